@@ -1,0 +1,75 @@
+// The worst supply that a repeating budget could give.
+//
+// In the worst case, one budget comes at the very start of its period, just before the interval,
+// and every later one at the very end. So the interval opens with two gaps:
+//
+//   | gap | gap | budget | gap | budget | gap | budget …
+
+// At a nanosecond a tick, this is over a quarter of an hour. It leaves room in 64 bits for
+// intervals of a million periods.
+pub const max_ticks = 1_000_000_000_000
+
+pub type Ticks = Int where 0 <= it <= max_ticks
+pub type PositiveTicks = Int where 1 <= it <= max_ticks
+
+// `budget` ticks in every `period`, at any times within it.
+pub data Supply { period: PositiveTicks, budget: Ticks } where budget <= period
+
+// The fewest ticks that any interval of this length is given.
+pub spec fn worst_supply(period: Int, budget: Int, interval: Int) -> Int {
+  gap = period - budget
+  if period <= 0 or interval < gap { return 0 }
+  (interval - gap) / period * budget + max((interval - gap) % period - gap, 0)
+}
+
+// The ticks of each period that go to others.
+pub fn Supply.gap(self) -> Ticks { @period - @budget }
+
+pub fn Supply.least_in(self, interval: Int) -> Int {
+  claim result == worst_supply(@period, @budget, interval)
+
+  gap = @gap()
+  if interval < 2 * gap { return 0 }
+  served = interval - 2 * gap
+  served / @period * @budget + min(served % @period, @budget)
+}
+
+// Returns the shortest interval that's sure to be given `work` ticks, or none if that's longer than
+// `limit`.
+pub fn Supply.time_for(self, work: Int, limit: Int) -> Int? {
+  require work > 0
+  claim (result is none) == (worst_supply(@period, @budget, limit) < work)
+  claim if result is some(time) {
+    0 < time <= limit
+      and worst_supply(@period, @budget, time - 1) < work <= worst_supply(@period, @budget, time)
+  }
+
+  if @budget == 0 { return none }
+  time = (i128(work.ceil_div(@budget)) + 1) * @gap() + work
+  if time <= limit { Int(time) } else { none }
+}
+
+// Returns the smallest budget that's sure to give `work` ticks in `interval`, if any is.
+pub fn least_budget_for(period: PositiveTicks, work: Int, interval: Int) -> PositiveTicks? {
+  require work > 0
+  claim (result is none) == (worst_supply(period, period, interval) < work)
+  claim if result is some(budget) {
+    budget <= period
+      and worst_supply(period, budget - 1, interval)
+        < work
+        <= worst_supply(period, budget, interval)
+  }
+
+  if work > interval { return none }
+  var short = 0, enough: Int = period
+  while enough - short > 1 {
+    budget = (short + enough) / 2
+    if Supply { period, budget }.least_in(interval) < work {
+      short = budget
+    } else {
+      enough = budget
+    }
+  }
+
+  enough
+}
