@@ -1,0 +1,39 @@
+import random
+import ./model { draw_tasks, first_late_task, task }
+
+test "two tasks, worked by hand" {
+  // With 4 in every 5, the first 12 ticks give 8, and b needs 3 of its own and 6 of a's.
+  tasks = [task("a", 3, 7), task("b", 3, 12)]
+  expect least_supply(tasks, Supply { period: 5, budget: 1 }) == Supply { period: 5, budget: 5 }
+  expect bottleneck(tasks, Supply { period: 5, budget: 4 })
+    == Bottleneck { task: "b", interval: :ticks(12, 9) }
+}
+
+test "the interval that matters can end before the deadline" {
+  tasks = [task("a", 20, 100), task("b", 21, 105)]
+  expect least_supply(tasks, Supply { period: 10, budget: 1 })?.budget == 5
+  expect bottleneck(tasks, Supply { period: 10, budget: 4 })
+    == Bottleneck { task: "b", interval: :ticks(100, 41) }
+}
+
+test "budgets and bottlenecks agree with the plain version" {
+  var rng = random.new(1)
+  for _ in 0..2000 {
+    tasks = draw_tasks(edit rng)
+    period = 1 + rng.below(12)
+    least = least_supply(tasks, Supply { period, budget: 0 })
+    for budget in 0..=period {
+      supply = Supply { period, budget }
+      late = first_late_task(tasks, period, budget)
+      expect (late is none) == (least is some(found) and budget >= found.budget)
+      named = bottleneck(tasks, supply)
+      expect named?.task == late
+      if named?.interval is some(:ticks(length, work)) {
+        expect supply.least_in(length) < work
+        if least is some(found) and found.budget == budget + 1 {
+          expect work <= found.least_in(length)
+        }
+      }
+    }
+  }
+}

@@ -1,0 +1,49 @@
+// Small task sets, and a plain version of the supply test that looks at every tick. It calls
+// nothing of the code that it checks.
+import random
+import ./workload { Task }
+
+pub fn task(name: Str, cost: Int, period: Int, deadline: Int? = none) -> Task {
+  Task { name, cost, period, deadline: deadline else period }
+}
+
+// Draws up to four tasks. Each takes up to a `1 / lightness` share, or a tick if that's more.
+pub fn draw_tasks(edit rng: random.Rng, lightness: Int = 3) -> List<Task> {
+  var tasks = List<Task>()
+  for number in 0..1 + rng.below(4) {
+    period = [2, 3, 4, 5, 6, 7, 10, 12][rng.below(8)] * lightness
+    cost = 1 + rng.below(period / lightness)
+    deadline = if rng.below(2) == 0 { period } else { cost + rng.below(period - cost + 1) }
+    tasks.push(Task { name: "t{number}", cost, period, deadline, offset: rng.below(period) })
+  }
+
+  tasks
+}
+
+// Whether the worst supply includes this tick, counting from 1.
+fn is_supplied(period: Int, budget: Int, tick: Int) -> Bool {
+  blackout = 2 * (period - budget)
+  tick > blackout and (tick - blackout - 1) % period < budget
+}
+
+// The first task that isn't done by its deadline, if all start together on the worst supply.
+pub fn first_late_task(tasks: [Task], period: Int, budget: Int) -> Text? {
+  for rank, candidate in tasks {
+    var pending = 0, is_done = false
+    for tick in 1..=candidate.deadline {
+      for rival in tasks[..rank + 1] {
+        if (tick - 1) % rival.period == 0 { pending += rival.cost }
+      }
+
+      if is_supplied(period, budget, tick) { pending -= 1 }
+      if pending == 0 {
+        is_done = true
+        break
+      }
+    }
+
+    if not is_done { return candidate.name }
+  }
+
+  none
+}
