@@ -7,6 +7,12 @@ pub fn task(name: Str, cost: Int, period: Int, deadline: Int? = none) -> Task {
   Task { name, cost, period, deadline: deadline else period }
 }
 
+// Up to ten tasks, which each take exactly a tenth of the processor, and have a vast hyperperiod.
+pub fn coprime_tenths(count: Int) -> List<Task> {
+  primes = [10007, 10009, 10037, 10039, 10061, 10067, 10069, 10079, 10091, 10093]
+  primes[..count].map(prime => task("p{prime}", prime, 10 * prime))
+}
+
 // Draws up to four tasks. Each takes up to a `1 / lightness` share, or a tick if that's more.
 pub fn draw_tasks(edit rng: random.Rng, lightness: Int = 3) -> List<Task> {
   var tasks = List<Task>()
