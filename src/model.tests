@@ -53,3 +53,22 @@ pub fn first_late_task(tasks: [Task], period: Int, budget: Int) -> Text? {
 
   none
 }
+
+// The shortest interval in which more work is due than the worst supply gives, for drawn tasks.
+// Demand and supply each repeat, so if they haven't crossed after two rounds of both, they never
+// will.
+pub fn first_short_interval(tasks: [Task], period: Int, budget: Int) -> Int? {
+  var round = period
+  while tasks.any(each => round % each.period != 0) { round += period }
+  var balance = 0
+  for tick in 1..=2 * round + 2 * period {
+    if is_supplied(period, budget, tick) { balance += 1 }
+    for each in tasks {
+      if tick % each.period == each.deadline % each.period { balance -= each.cost }
+    }
+
+    if balance < 0 { return tick }
+  }
+
+  none
+}
