@@ -3,7 +3,7 @@
 // Intervals are tested in windows that double, until it's clear that no longer one can fail. Each
 // window is walked backward, since one deadline with time to spare vouches for many before it.
 import ./supply { Supply, least_budget_for, worst_supply }
-import ./workload { Task, Workload }
+import ./workload { Bottleneck, Task, Workload }
 
 // The work that can be both released and due within an interval.
 pub spec fn due(tasks: [Task], interval: Int) -> Int {
@@ -25,6 +25,7 @@ pub spec fn passes(tasks: [Task], period: Int, budget: Int) -> Bool {
 pub data Undecided { supply: Supply }
 
 const max_interval = 1 << 60
+const far_periods = 1 << 16
 
 // Raises the budget of `floor` just until it passes. Returns none if even the whole period fails.
 pub fn least_supply(workload: Workload, floor: Supply) -> Supply? {
@@ -33,8 +34,7 @@ pub fn least_supply(workload: Workload, floor: Supply) -> Supply? {
   var least = Supply { period, budget: max(floor.budget, try workload.sustaining_budget(period)) }
   var checked = 0
   while not is_settled(workload, least, checked) {
-    if is_endless(workload, least, checked) { fail Undecided { supply: least } }
-    end = window_end(tasks, checked)
+    end = window_end(workload, least, checked)
     var unchecked = end
     while last_shortfall(tasks, least, checked, unchecked) is some(interval) {
       least.budget = try least_budget_for(period, demand(tasks, interval), interval)
@@ -47,9 +47,70 @@ pub fn least_supply(workload: Workload, floor: Supply) -> Supply? {
   least
 }
 
-fn window_end(tasks: [Task], checked: Int) -> Int {
+// Returns the shortest interval that fails with `short`, if any does. A supply that only just falls
+// behind the load may take ages to fail, and for that this returns the hyperperiod, where it must.
+pub fn bottleneck(workload: Workload, short: Supply) -> Bottleneck? {
+  tasks = workload.tasks
+  keeps_up = workload.sustaining_budget(short.period) is some(budget) and budget <= short.budget
+  var checked = 0
+  while not is_settled(workload, short, checked) {
+    if not keeps_up and is_far(tasks, checked) {
+      return Bottleneck { task: heaviest(tasks), interval: :hyperperiod }
+    }
+
+    end = window_end(workload, short, checked)
+    if first_shortfall(tasks, short, checked, end) is some(length) {
+      due_at_end = tasks.filter(task => since_deadline(task, length) == 0)
+      return Bottleneck {
+        task: heaviest(due_at_end),
+        interval: :ticks(length, demand(tasks, length)),
+      }
+    }
+
+    checked = end
+  }
+
+  none
+}
+
+// The name of the first task with the largest share of the processor.
+fn heaviest(tasks: [Task]) -> Text {
+  var top = 0
+  for at, task in tasks {
+    if i128(task.cost) * tasks[top].period > i128(tasks[top].cost) * task.period { top = at }
+  }
+
+  tasks[top].name
+}
+
+// Returns where the window after `checked` ends. A search that would never settle still goes far
+// before it fails, since a shortfall on the way gives an exact answer.
+fn window_end(workload: Workload, supply: Supply, checked: Int) -> Int {
+  if is_far(workload.tasks, checked) and not is_settled(workload, supply, max_interval) {
+    fail Undecided { supply }
+  }
+
   if checked > 0 { return min(2 * checked, max_interval) }
-  tasks.map(task => task.deadline).min() else max_interval
+  workload.tasks.map(task => task.deadline).min() else max_interval
+}
+
+fn is_far(tasks: [Task], interval: Int) -> Bool {
+  tasks.all(task => interval >= far_periods * task.period)
+}
+
+// Returns the first deadline that fails, of those above `checked` and up to `end`.
+fn first_shortfall(tasks: [Task], supply: Supply, checked: Int, end: Int) -> Int? {
+  var passing = checked, failing = try last_shortfall(tasks, supply, checked, end)
+  while failing - passing > 1 {
+    middle = (passing + failing) / 2
+    if last_shortfall(tasks, supply, passing, middle) is some(interval) {
+      failing = interval
+    } else {
+      passing = middle
+    }
+  }
+
+  failing
 }
 
 // Returns the last deadline that fails, of those above `checked` and up to `end`.
@@ -87,14 +148,6 @@ fn has_pulled_ahead(tasks: [Task], supply: Supply, interval: Int) -> Bool {
   ceiling * supply.period <= i128(interval - 2 * supply.gap()) * supply.budget
 }
 
-// Whether to give up on a search that would never settle. It first gets this many of the longest
-// task's periods, since a shortfall that turns up there still gives an exact answer.
-fn is_endless(workload: Workload, supply: Supply, checked: Int) -> Bool {
-  patience = 1 << 16
-  workload.tasks.all(task => checked >= patience * task.period)
-    and not is_settled(workload, supply, max_interval)
-}
-
 fn demand(tasks: [Task], interval: Int) -> Int {
   claim result == due(tasks, interval)
 
@@ -109,9 +162,10 @@ fn demand(tasks: [Task], interval: Int) -> Int {
 // The last deadline in the interval, or 0 if it has none.
 fn last_deadline(tasks: [Task], interval: Int) -> Int {
   var last = 0
-  for task in tasks {
-    last = max(last, interval - (interval + task.period - task.deadline) % task.period)
-  }
-
+  for task in tasks { last = max(last, interval - since_deadline(task, interval)) }
   last
+}
+
+fn since_deadline(task: Task, interval: Int) -> Int {
+  (interval + task.period - task.deadline) % task.period
 }

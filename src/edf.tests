@@ -34,3 +34,38 @@ test "a case that can't be settled isn't guessed" {
   tasks[0].deadline -= 1
   expect least_budget(tasks, 100) fails Undecided { .. }
 }
+
+test "the bottleneck is the plain version's first short interval, and its task is due then" {
+  var rng = random.new(3)
+  for _ in 0..1000 {
+    tasks = draw_tasks(edit rng)
+    period = 1 + rng.below(12)
+    supply = Supply { period, budget: rng.below(period + 1) }
+    named = bottleneck(Workload.new(tasks), supply)
+    length = first_short_interval(tasks, period, supply.budget) else {
+      expect named is none
+      continue
+    }
+
+    var work = 0
+    for each in tasks {
+      for _ in each.deadline..=length by each.period { work += each.cost }
+    }
+
+    expect named?.interval == :ticks(length, work)
+    expect tasks.any(
+      each => named?.task == each.name and (length - each.deadline) % each.period == 0
+    )
+  }
+}
+
+test "of tasks that are due together, the heaviest is named" {
+  workload = Workload.new([task("light", 1, 10), task("heavy", 3, 10), task("later", 9, 20)])
+  expect bottleneck(workload, Supply { period: 4, budget: 1 })
+    == Bottleneck { task: "heavy", interval: :ticks(10, 4) }
+}
+
+test "a supply that equals the load fails over the hyperperiod" {
+  expect bottleneck(Workload.new(coprime_tenths(9)), Supply { period: 100, budget: 90 })
+    == Bottleneck { task: "p10007", interval: :hyperperiod }
+}
