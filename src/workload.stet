@@ -1,4 +1,4 @@
-// What each team declares: its periodic tasks, and how they're scheduled.
+// Periodic tasks, and the load that they put on the processor.
 import big { Integer }
 import ./supply { PositiveTicks, Ticks }
 

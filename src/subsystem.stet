@@ -1,0 +1,64 @@
+// One team's tasks under that team's policy.
+import ./edf
+import ./fixed_priority
+import ./supply { PositiveTicks, Supply, max_ticks }
+import ./workload { Bottleneck, Task, Workload }
+
+pub type Policy =
+  | edf  // earliest deadline first
+  | rm   // rate monotonic: the shortest period has the highest priority
+  | dm   // deadline monotonic: the shortest deadline has
+  | fp   // fixed priorities, in the order listed
+
+// The periods that a subsystem's budget may have.
+pub data Periods { shortest: PositiveTicks = 1, longest: PositiveTicks = max_ticks }
+  where shortest <= longest
+
+pub type Subsystem {
+  pub readonly name: Text,
+  pub readonly policy: Policy,
+  pub readonly periods: Periods,
+  // Its tasks are in order of priority, with ties as they were listed.
+  pub readonly workload: Workload,
+}
+
+pub fn Subsystem.new(
+  name: Str,
+  policy: Policy,
+  take tasks: List<Task>,
+  periods: Periods = Periods {},
+) -> Subsystem {
+  require not tasks.is_empty()
+
+  match policy {
+    :rm => tasks.sort_by(task => task.period)
+    :dm => tasks.sort_by(task => task.deadline)
+    :edf | :fp => {}
+  }
+
+  Subsystem { name, policy, periods, workload: Workload.new(tasks) }
+}
+
+// The supply test.
+pub spec fn Subsystem.passes(self, period: Int, budget: Int) -> Bool {
+  match @policy {
+    :edf => edf.passes(@workload.tasks, period, budget)
+    :rm | :dm | :fp => fixed_priority.passes(@workload.tasks, period, budget)
+  }
+}
+
+// Raises the budget of `floor` just until it passes. Returns none if even the whole period fails.
+pub fn Subsystem.least_supply(self, floor: Supply) -> Supply? {
+  match @policy {
+    :edf => edf.least_supply(@workload, floor)
+    :rm | :dm | :fp => fixed_priority.least_supply(@workload.tasks, floor)
+  }
+}
+
+// Returns where this supply fails, or none if it passes.
+pub fn Subsystem.bottleneck(self, short: Supply) -> Bottleneck? {
+  match @policy {
+    :edf => edf.bottleneck(@workload, short)
+    :rm | :dm | :fp => fixed_priority.bottleneck(@workload.tasks, short)
+  }
+}
