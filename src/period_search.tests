@@ -1,0 +1,58 @@
+import random
+import ./model { coprime_tenths, draw_tasks, task }
+import ./subsystem { Periods, Policy }
+import ./workload { Task }
+
+// The ticks taken in each period, if they fit.
+fn taken(subsystem: Subsystem, period: Int, overhead: Int) -> Int? {
+  least = try subsystem.least_supply(Supply { period, budget: 0 })
+  if least.budget + overhead <= period { least.budget + overhead } else { none }
+}
+
+fn expect_best(subsystem: Subsystem, overhead: Int, up_to: Int) {
+  chosen = best_period(subsystem, overhead)
+  expect subsystem.periods.shortest <= chosen <= subsystem.periods.longest
+  chosen_ticks = taken(subsystem, chosen, overhead)
+  for period in subsystem.periods.shortest..=min(subsystem.periods.longest, up_to) {
+    rival = taken(subsystem, period, overhead) else continue
+    expect chosen_ticks is some(ticks) and ticks * period * 9999 <= rival * chosen * 10_000
+  }
+}
+
+test "no other period saves more than one part in 10,000" {
+  var rng = random.new(4)
+  for _ in 0..200 {
+    shortest = 1 + rng.below(10)
+    range = Periods { shortest, longest: shortest + rng.below(20) }
+    periods = if rng.below(2) == 0 { range } else { Periods {} }
+    policy = Policy.all[rng.below(4)]
+    expect_best(
+      Subsystem.new("team", policy, draw_tasks(edit rng), periods),
+      rng.below(4),
+      up_to: 80,
+    )
+  }
+}
+
+test "nor does one when ticks are fine enough for the sweep to skip most periods" {
+  var rng = random.new(5)
+  for round in 0..12 {
+    var tasks = List<Task>()
+    for _ in 0..3 {
+      tasks.push(task("t", 200 + rng.below(300), 3000 + rng.below(9000)))
+    }
+
+    expect_best(Subsystem.new("team", Policy.all[round % 2], tasks), round / 2 * 3, up_to: 3000)
+  }
+}
+
+test "dearer switching calls for a longer period" {
+  subsystem = Subsystem.new("team", :edf, [task("a", 100, 1000), task("b", 300, 2500)])
+  expect best_period(subsystem, 0) < best_period(subsystem, 4) < best_period(subsystem, 100)
+}
+
+test "a subsystem that needs the whole processor gets a short period, if switching is free" {
+  subsystem = Subsystem.new("team", :edf, coprime_tenths(10))
+  expect best_period(subsystem, 0) == 1
+  expect best_period(subsystem, 2) == subsystem.periods.longest
+}
