@@ -1,0 +1,132 @@
+// Reads a system's description. README.md gives the format.
+import ./subsystem { Periods, Policy, Subsystem }
+import ./supply { Ticks, max_ticks }
+import ./workload { Task }
+
+pub data System { switch_cost: Ticks, subsystems: List<Subsystem> }
+
+// `line` is none for a mistake in the description as a whole.
+pub data Mistake { line: Int?, message: Text }
+
+pub fn parse(text: Str) -> System fails Mistake {
+  var draft = Draft {}
+  for index, line in text.trim_prefix("\u{feff}").lines() {
+    (content, _) = line.cut('#')
+    draft.add_line(content.words().list(), index + 1) catch e {
+      fail Mistake { line: index + 1, message: e.message }
+    }
+  }
+
+  var subsystems = List<Subsystem>()
+  for name, section in draft.sections {
+    if section.tasks.is_empty() {
+      fail Mistake { line: section.line, message: "subsystem {name} has no tasks" }
+    }
+
+    subsystems.push(Subsystem.new(name, section.policy, section.tasks.values(), section.periods))
+  }
+
+  if subsystems.is_empty() {
+    fail Mistake { line: none, message: "there are no subsystems" }
+  }
+
+  // With a default of 0, a forgotten line would give budgets that no real kernel could honor.
+  switch_cost = draft.switch_cost
+    else fail Mistake { line: none, message: "there's no line 'switch TICKS'" }
+
+  System { switch_cost, subsystems }
+}
+
+type Draft {
+  switch_cost: Ticks? = none,
+  sections: Map<Text, Section> = Map(),
+  current: Text? = none,
+}
+
+type Section { line: Int, policy: Policy, periods: Periods, tasks: Map<Text, Task> = Map() }
+type BadLine { message: Text }
+
+fn bad(take message: Text) -> BadLine { BadLine { message } }
+
+fn Draft.add_line(edit self, words: [Str], line: Int) {
+  match words {
+    [] => {}
+    ["switch", ticks] => @set_switch_cost(parse_ticks("switch", ticks, least: 0))
+    ["subsystem", name, policy] => @add_subsystem(name, policy, Periods {}, line)
+    ["subsystem", name, policy, "period", range] =>
+      @add_subsystem(name, policy, parse_periods(range), line)
+    ["task", name, ..] => @add_task(parse_task(name, words[2..]))
+    ["switch", ..] => fail bad("expected 'switch TICKS'")
+    ["subsystem", ..] => fail bad("expected 'subsystem NAME POLICY [period TICKS[..TICKS]]'")
+    ["task"] => fail bad("expected 'task NAME cost TICKS period TICKS'")
+    else => fail bad("expected switch, subsystem or task, not '{words[0]}'")
+  }
+}
+
+fn Draft.set_switch_cost(edit self, ticks: Ticks) {
+  if @switch_cost is not none { fail bad("switch is given twice") }
+  @switch_cost = ticks
+}
+
+fn Draft.add_subsystem(edit self, name: Str, policy_name: Str, periods: Periods, line: Int) {
+  check_name(name)
+  if @sections.has(name) { fail bad("there's already a subsystem {name}") }
+  policy = Policy.from_name(policy_name)
+    else fail bad("the policy must be edf, rm, dm or fp, not '{policy_name}'")
+  @sections[name] = Section { line, policy, periods }
+  @current = name
+}
+
+fn Draft.add_task(edit self, take task: Task) {
+  current = @current else fail bad("a task must come after its subsystem")
+  edit section = @sections.get(current) else panic("the current section was added")
+  if section.tasks.has(task.name) { fail bad("{current} already has a task {task.name}") }
+  section.tasks[task.name] = task
+}
+
+type Field = cost | period | deadline | offset
+
+fn parse_task(name: Str, words: [Str]) -> Task {
+  check_name(name)
+  var fields = Map<Field, Ticks>()
+  for pair in words.chunks(2) {
+    field = Field.from_name(pair[0])
+      else fail bad("expected cost, period, deadline or offset, not '{pair[0]}'")
+    [_, value] = pair else fail bad("{field.name} needs a number of ticks")
+    if fields.has(field) { fail bad("{field.name} is given twice") }
+    fields[field] = parse_ticks(field.name, value, least: if field == :offset { 0 } else { 1 })
+  }
+
+  cost = fields.get(:cost) else fail bad("task {name} has no cost")
+  period = fields.get(:period) else fail bad("task {name} has no period")
+  deadline = fields.get(:deadline) else period
+  if deadline > period {
+    fail bad("the deadline of {deadline} is past the period of {period}")
+  }
+
+  if cost > deadline {
+    fail bad("the cost of {cost} is more than the deadline of {deadline}")
+  }
+
+  Task { name, cost, period, deadline, offset: fields.get(:offset) else 0 }
+}
+
+fn parse_periods(range: Str) -> Periods {
+  (first, last) = range.cut_text("..")
+  shortest = parse_ticks("period", first, least: 1)
+  longest = parse_ticks("period", last else first, least: 1)
+  if shortest > longest { fail bad("the range {range} is empty") }
+  Periods { shortest, longest }
+}
+
+fn parse_ticks(label: Str, word: Str, least: Ticks) -> Ticks {
+  if word.to_int() is some(ticks) and least <= ticks <= max_ticks { return ticks }
+  fail bad("{label} must be a whole number from {least} to {max_ticks}, not '{word}'")
+}
+
+// A dot or an equals sign would make `SUBSYSTEM.TASK=PERCENT` ambiguous.
+fn check_name(name: Str) {
+  if not name.bytes.all(byte => byte.is_letter() or byte.is_digit() or byte is '_' | '-') {
+    fail bad("a name may only have ASCII letters, digits, _ and -, not '{name}'")
+  }
+}

@@ -1,0 +1,71 @@
+test "every part of the format" {
+  system = parse("""
+    # Ticks are microseconds.
+    switch 3
+
+    subsystem motion rm period 10..20  # a range
+      task washout cost 2 period 50
+      task legs period 90 offset 4 deadline 60 cost 7
+    subsystem sound edf period 15
+      task legs cost 1 period 40
+    subsystem dials fp
+      task needle cost 1 period 40
+    """)
+
+  expect system.switch_cost == 3
+  expect system.subsystems.map(each => "{each.name} {each.policy.name}")
+    == ["motion rm", "sound edf", "dials fp"]
+  expect system.subsystems.map(each => (each.periods.shortest, each.periods.longest))
+    == [(10, 20), (15, 15), (1, 1_000_000_000_000)]
+  expect system.subsystems[0].workload.tasks == [
+    Task { name: "washout", cost: 2, period: 50, deadline: 50 },
+    Task { name: "legs", cost: 7, period: 90, deadline: 60, offset: 4 },
+  ]
+}
+
+test "a file from Windows" {
+  expect parse("\u{feff}switch 1\r\nsubsystem a rm\r\n\ttask t cost 1 period 2\r\n").switch_cost
+    == 1
+}
+
+fn mistake(text: Str) -> Text {
+  _ = parse(text) catch e {
+    return if e.line is some(line) { "{line}: {e.message}" } else { e.message }
+  }
+
+  "no mistake"
+}
+
+test "mistakes in the layout" {
+  expect mistake("") == "there are no subsystems"
+  expect mistake("subsystem a rm\ntask t cost 1 period 2") == "there's no line 'switch TICKS'"
+  expect mistake("switch 1\nswitch 1") == "2: switch is given twice"
+  expect mistake("switch") == "1: expected 'switch TICKS'"
+  expect mistake("parent edf") == "1: expected switch, subsystem or task, not 'parent'"
+  expect mistake("task t cost 1 period 2") == "1: a task must come after its subsystem"
+  expect mistake("\nsubsystem a rm\n\n") == "2: subsystem a has no tasks"
+  expect mistake("subsystem a rm\nsubsystem a edf") == "2: there's already a subsystem a"
+  expect mistake("subsystem a fifo") == "1: the policy must be edf, rm, dm or fp, not 'fifo'"
+  expect mistake("subsystem a rm period 9..8") == "1: the range 9..8 is empty"
+  expect mistake("subsystem a rm period 9..").starts_with("1: period must be a whole number")
+  expect mistake("subsystem a").starts_with("1: expected 'subsystem NAME POLICY")
+  expect mistake("subsystem a.b rm").starts_with("1: a name may only have")
+}
+
+fn task_mistake(fields: Str) -> Text { mistake("switch 0\nsubsystem a rm\ntask t {fields}") }
+
+test "mistakes in a task" {
+  expect task_mistake("period 5") == "3: task t has no cost"
+  expect task_mistake("cost 5") == "3: task t has no period"
+  expect task_mistake("cost 5 period") == "3: period needs a number of ticks"
+  expect task_mistake("cost 5 cost 5") == "3: cost is given twice"
+  expect task_mistake("wcet 5") == "3: expected cost, period, deadline or offset, not 'wcet'"
+  expect task_mistake("cost 6 period 5") == "3: the cost of 6 is more than the deadline of 5"
+  expect task_mistake("cost 1 period 5 deadline 6")
+    == "3: the deadline of 6 is past the period of 5"
+  expect task_mistake("cost 1 period 5\ntask t cost 1 period 5") == "4: a already has a task t"
+  for word in ["0", "-1", "1.5", "1000000000001", "99999999999999999999"] {
+    expect task_mistake("cost {word} period 5")
+      == "3: cost must be a whole number from 1 to 1000000000000, not '{word}'"
+  }
+}
