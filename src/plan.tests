@@ -1,0 +1,31 @@
+import ./description { parse }
+
+// Each needs 3 ticks in every 10, for a task that's due after 25.
+fn twins(switch_cost: Int) -> Plan {
+  team = "edf period 10\ntask t cost 4 period 100 deadline 25"
+  Plan.new(parse("switch {switch_cost}\nsubsystem a {team}\nsubsystem b {team}"))
+}
+
+test "a system that exactly fills the processor is accepted" {
+  plan = twins(switch_cost: 1)
+  expect plan.verdict is :accepted(_)
+  expect plan.sizings[1]
+    == :fits(Supply { period: 10, budget: 3 }, Bottleneck { task: "t", interval: :ticks(25, 4) })
+}
+
+test "switching can overload a system whose budgets would fit" {
+  expect twins(switch_cost: 2).verdict is :overloaded(_)
+}
+
+test "switching can leave too little of a period, or none of it" {
+  plan = twins(switch_cost: 4)
+  expect plan.verdict is :some_cannot_fit
+  expect plan.sizings[0] is :cannot_fit(Supply { period: 10, budget: 2 }, _)
+  expect twins(switch_cost: 6).sizings[0] is :cannot_fit(Supply { period: 10, budget: 0 }, _)
+}
+
+test "tasks that overload a whole processor get no budget" {
+  policy = each("edf", "rm")
+  system = parse("switch 0\nsubsystem a {policy}\ntask x cost 3 period 5\ntask y cost 3 period 6")
+  expect Plan.new(system).sizings[0] is :cannot_fit(most, _) and most.gap() == 0
+}
