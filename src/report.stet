@@ -1,0 +1,78 @@
+// Puts the results into words.
+import big { Integer }
+import ./description { System }
+import ./parent
+import ./plan { Plan, Sizing, Verdict }
+import ./subsystem { Subsystem }
+import ./supply { Supply, Ticks }
+import ./workload { Bottleneck, Workload }
+
+pub fn plan_text(system: System, plan: Plan) -> Text {
+  var text = ""
+  for at, sizing in plan.sizings {
+    text.add(sizing_text(system.subsystems[at], sizing, system.switch_cost))
+  }
+
+  "{text}{verdict_text(plan.verdict)}\n"
+}
+
+fn sizing_text(subsystem: Subsystem, sizing: Sizing, switch_cost: Ticks) -> Text {
+  title = "{subsystem.name} ({subsystem.policy.name})"
+  overhead = parent.overhead(switch_cost)
+  match sizing {
+    :fits(least, bottleneck) => {
+      share = percent(Integer.from_int(least.budget + overhead), Integer.from_int(least.period))
+      one_less = Supply { ..least, budget: least.budget - 1 }
+      "{title}: budget {least.budget}, period {least.period}, {share} with switching\n"
+        + "  set by {demand_text(subsystem.workload, bottleneck, least.period)}\n"
+        + "  worst supply {supply_text(least, bottleneck)}, "
+        + "or {supply_text(one_less, bottleneck)} with one tick less\n\n"
+    }
+
+    :cannot_fit(most, bottleneck) => "{title}: no budget is enough\n"
+      + "  fails at {demand_text(subsystem.workload, bottleneck, most.period)}\n"
+      + "  worst supply {supply_text(most, bottleneck)}, with all that switching leaves\n\n"
+  }
+}
+
+fn demand_text(workload: Workload, bottleneck: Bottleneck, period: Int) -> Text {
+  match bottleneck.interval {
+    :ticks(length, demand) => "task {bottleneck.task}, interval {length}, demand {demand}"
+    :hyperperiod =>
+      "task {bottleneck.task}, interval {abridged(workload.hyperperiod)} (the hyperperiod), "
+        + "demand at least {workload.average_in(period)} a period"
+  }
+}
+
+fn supply_text(supply: Supply, bottleneck: Bottleneck) -> Text {
+  match bottleneck.interval {
+    :ticks(length, _) => "{supply.least_in(length)}"
+    :hyperperiod if supply.gap() == 0 => "{supply.budget} a period"
+    :hyperperiod => "just under {supply.budget} a period"
+  }
+}
+
+fn verdict_text(verdict: Verdict) -> Text {
+  match verdict {
+    :accepted(load) => "accepted: {load_text(load)}"
+    :overloaded(load) => "rejected: {load_text(load)}"
+    :some_cannot_fit => "rejected: not every subsystem has a budget"
+  }
+}
+
+fn load_text(load: Workload) -> Text {
+  "budgets and switching take {percent(load.work, load.hyperperiod)} of the processor"
+}
+
+// This rounds up, so that an overload never shows as 100.00%.
+fn percent(part: Integer, whole: Integer) -> Text {
+  hundredths = part.mul_int(10_000).div_rounded(whole, :ceiling)?.to_int()
+    else panic("each subsystem takes at most the whole of a period")
+  "{hundredths / 100}.{(hundredths % 100).zero_pad(2)}%"
+}
+
+// A hyperperiod can have thousands of digits.
+fn abridged(number: Integer) -> Text {
+  digits = number.decimal()
+  if digits.size <= 20 { digits } else { "about {digits[..1]}.{digits[1..3]}e{digits.size - 1}" }
+}
