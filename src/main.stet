@@ -40,7 +40,7 @@ fn main() -> u8 {
 
 fn perform(command: Command) -> Exit {
   match command {
-    :plan(file) => if print_plan(read_system(file)).verdict is :accepted(_) {
+    :plan(file) => if print_plan(read_system(file)).verdict is :accepted(_, _) {
       :ok
     } else {
       :rejected

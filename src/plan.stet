@@ -2,7 +2,7 @@
 import parallel
 import ./description { System }
 import ./edf
-import ./parent
+import ./parent { Parent }
 import ./period_search { best_period }
 import ./subsystem { Subsystem }
 import ./supply { Supply, Ticks }
@@ -12,7 +12,7 @@ pub type Sizing =
   | fits(least: Supply, Bottleneck)       // with where one tick less fails
   | cannot_fit(most: Supply, Bottleneck)  // with where the most that switching leaves fails
 
-pub type Verdict = accepted(load: Workload) | overloaded(load: Workload) | some_cannot_fit
+pub type Verdict = accepted(load: Workload, Parent) | overloaded(load: Workload) | some_cannot_fit
 
 // There's a sizing for each subsystem, in order.
 pub data Plan { sizings: List<Sizing>, verdict: Verdict }
@@ -29,7 +29,9 @@ pub fn Plan.new(system: System) -> Plan fails Undecided {
   supplies = fitting_supplies(sizings)
   if supplies.size < sizings.size { return Plan { sizings, verdict: :some_cannot_fit } }
   load = parent.load(supplies, system.switch_cost)
-  Plan { sizings, verdict: if load.fits_processor() { :accepted(load) } else { :overloaded(load) } }
+  admitted = Parent.admit(supplies, system.switch_cost)
+    else return Plan { sizings, verdict: :overloaded(load) }
+  Plan { sizings, verdict: :accepted(load, admitted) }
 }
 
 fn fitting_supplies(sizings: [Sizing]) -> List<Supply> {

@@ -8,7 +8,7 @@ fn twins(switch_cost: Int) -> Plan {
 
 test "a system that exactly fills the processor is accepted" {
   plan = twins(switch_cost: 1)
-  expect plan.verdict is :accepted(_)
+  expect plan.verdict is :accepted(_, _)
   expect plan.sizings[1]
     == :fits(Supply { period: 10, budget: 3 }, Bottleneck { task: "t", interval: :ticks(25, 4) })
 }

@@ -54,7 +54,7 @@ fn supply_text(supply: Supply, bottleneck: Bottleneck) -> Text {
 
 fn verdict_text(verdict: Verdict) -> Text {
   match verdict {
-    :accepted(load) => "accepted: {load_text(load)}"
+    :accepted(load, _) => "accepted: {load_text(load)}"
     :overloaded(load) => "rejected: {load_text(load)}"
     :some_cannot_fit => "rejected: not every subsystem has a budget"
   }
