@@ -2,14 +2,22 @@ import cli
 import io
 import system as host
 import ./description { System }
+import ./kernel { Kernel }
 import ./plan { Plan }
 import ./report
+import ./trial
 
-// Finds the smallest periodic budget that each subsystem needs.
+// Finds the smallest periodic budget that each subsystem needs, and runs them beneath one parent.
 type Command =
-  | plan(file: cli.FileOrDash)  // print each subsystem's budget, and what determines it
+  | plan(file: cli.FileOrDash)             // print each subsystem's budget, and what determines it
+  | run(file: cli.FileOrDash, RunOptions)  // do that, and then run the kernel
+
+data RunOptions {
+  ticks: trial.RunTicks?,  // how long to run (default: ten jobs of every task)
+}
 
 Command is cli.Cli
+RunOptions is cli.Cli
 
 table Exit    | code: u8 {
   ok          | 0
@@ -17,6 +25,7 @@ table Exit    | code: u8 {
   bad_input   | 2
   output_lost | 3
   undecided   | 4
+  missed      | 5
 }
 
 type Failure { exit: Exit, message: Text }
@@ -40,12 +49,21 @@ fn main() -> u8 {
 
 fn perform(command: Command) -> Exit {
   match command {
-    :plan(file) => if print_plan(read_system(file)).verdict is :accepted(_, _) {
-      :ok
-    } else {
-      :rejected
-    }
+    :plan(file) => plan_system(read_system(file))
+    :run(file, options) => run_system(read_system(file), options)
   }
+}
+
+fn plan_system(system: System) -> Exit {
+  if print_plan(system).verdict is :accepted(_, _) { :ok } else { :rejected }
+}
+
+fn run_system(system: System, options: RunOptions) -> Exit {
+  children = trial.children(system)
+  :accepted(_, parent) = print_plan(system).verdict else return :rejected
+  outcome = trial.run(Kernel { parent, children }, options.ticks else trial.default_ticks(system))
+  io.with_stdout(add => add("\n{report.outcome_text(system, outcome)}"))
+  if outcome.missed() == 0 { :ok } else { :missed }
 }
 
 fn read_system(file: cli.FileOrDash) -> System {

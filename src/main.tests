@@ -79,6 +79,52 @@ test "a budget that only the long run determines" with scenarios {
   })
 }
 
+// Each turn takes 5 ticks of every 10, a's first.
+const pair = """
+  switch 1
+  subsystem a rm period 10
+  task x cost 4 period 25
+  subsystem b edf period 10
+  task y cost 1 period 20
+  task z cost 2 period 25
+  """
+
+// The exit code, and what's printed after the plan.
+fn run_pair(options: Str) -> (Int, Text) {
+  plan_text = run_command("plan -", input: pair).stdout
+  result = run_command("run - {options}", input: pair)
+  (result.exit_code, "{result.stdout.trim_prefix(plan_text).trim()}{result.stderr}")
+}
+
+test "a run, worked by hand" with scenarios {
+  expected = """
+    subsystem  budget  most used in a period  used in all
+    a               3                      3            8
+    b               3                      3            7
+
+    task  deadline  worst response  finished  missed
+    a.x         25              17         2       0
+    b.y         20               7         3       0
+    b.z         25               9         2       0
+
+    ran 50 ticks: 0 deadlines missed
+    """
+
+  with_tool(() => {
+    expect run_pair("--ticks 50") == (0, expected)
+    expect run_pair("").1.ends_with("ran 250 ticks: 0 deadlines missed")
+    expect run_pair("--ticks 0").0 == 2
+  })
+}
+
+test "a rejected system isn't run" with scenarios {
+  input = pair.replace("switch 1", "switch 2")
+  with_tool(() => {
+    result = run_command("run -", input: input)
+    expect result.exit_code == 1 and result == run_command("plan -", input: input)
+  })
+}
+
 fn refusal(exit_code: u8, message: Str) -> CommandResult {
   CommandResult { exit_code, stderr: "budgets: {message}\n" }
 }

@@ -42,6 +42,8 @@ pub fn Parent.admit(supplies: [Supply], switch_cost: Ticks) -> Parent? {
   Parent { now: 0, switch_cost, servers }
 }
 
+pub fn Parent.supplies(self) -> List<Supply> { @servers.map(server => server.supply) }
+
 // Gives out the processor from now to the next event, or to `limit` if that comes first.
 pub fn Parent.next_slot(edit self, limit: Int) -> Slot {
   require @now < limit

@@ -1,10 +1,12 @@
 // Puts the results into words.
 import big { Integer }
+import unicode
 import ./description { System }
 import ./parent
 import ./plan { Plan, Sizing, Verdict }
 import ./subsystem { Subsystem }
 import ./supply { Supply, Ticks }
+import ./trial { Outcome }
 import ./workload { Bottleneck, Workload }
 
 pub fn plan_text(system: System, plan: Plan) -> Text {
@@ -75,4 +77,40 @@ fn percent(part: Integer, whole: Integer) -> Text {
 fn abridged(number: Integer) -> Text {
   digits = number.decimal()
   if digits.size <= 20 { digits } else { "about {digits[..1]}.{digits[1..3]}e{digits.size - 1}" }
+}
+
+pub fn outcome_text(system: System, outcome: Outcome) -> Text {
+  var usage: List<List<Text>> = [["subsystem", "budget", "most used in a period", "used in all"]]
+  var jobs: List<List<Text>> = [["task", "deadline", "worst response", "finished", "missed"]]
+  for at, subsystem in system.subsystems {
+    meter = outcome.meters[at]
+    usage.push([
+      subsystem.name,
+      "{meter.supply.budget}",
+      "{meter.most_in_a_period}",
+      "{meter.total}",
+    ])
+    for rank, record in outcome.records[at] {
+      deadline = subsystem.workload.tasks[rank].deadline
+      response = if record.finished == 0 { "-" } else { "{record.worst_response}" }
+      jobs.push([
+        task_name(subsystem, rank),
+        "{deadline}",
+        response,
+        "{record.finished}",
+        "{record.missed}",
+      ])
+    }
+  }
+
+  "{table_text(usage)}\n{table_text(jobs)}\nran {outcome.ticks.with_noun("tick", "ticks")}: "
+    + "{outcome.missed().with_noun("deadline", "deadlines")} missed\n"
+}
+
+fn task_name(subsystem: Subsystem, rank: Size) -> Text {
+  "{subsystem.name}.{subsystem.workload.tasks[rank].name}"
+}
+
+fn table_text(rows: [List<Text>]) -> Text {
+  unicode.format_table(rows, [:left, :right, :right, :right, :right])
 }

@@ -1,0 +1,60 @@
+// A run of the kernel, and what was measured in it.
+import ./child { Child, TaskRecord }
+import ./description { System }
+import ./kernel { Kernel }
+import ./parent { Parent, Slot }
+import ./supply { Supply }
+
+pub type RunTicks = Int where 1 <= it <= 1_000_000_000_000_000_000
+
+// What one subsystem's tasks were seen to use. It doesn't rely on the parent's own accounts.
+pub type Meter {
+  pub readonly supply: Supply,
+  pub readonly total: Int = 0,
+  pub readonly most_in_a_period: Int = 0,
+  period_end: Int = 0,
+  in_period: Int = 0,
+}
+
+fn Meter.add(edit self, slot: Slot) {
+  if slot.start >= @period_end {
+    @period_end = (slot.start + 1).round_up(@supply.period)
+    @in_period = 0
+  }
+
+  @total += slot.end - slot.start
+  @in_period += slot.end - slot.start
+  @most_in_a_period = max(@most_in_a_period, @in_period)
+}
+
+// Each list has an item for each subsystem, in order.
+pub data Outcome { ticks: RunTicks, meters: List<Meter>, records: List<List<TaskRecord>> }
+
+pub fn Outcome.missed(self) -> Int {
+  @records.sum(records => records.sum(record => record.missed))
+}
+
+// Long enough for every task to release ten jobs.
+pub fn default_ticks(system: System) -> RunTicks {
+  var ticks: RunTicks = 1
+  for subsystem in system.subsystems {
+    for task in subsystem.workload.tasks { ticks = max(ticks, task.offset + 10 * task.period) }
+  }
+
+  ticks
+}
+
+pub fn children(system: System) -> List<Child> {
+  system.subsystems.map(
+    subsystem => Child.new(subsystem, subsystem.workload.tasks.map(task => task.cost))
+  )
+}
+
+pub fn run(take kernel: Kernel, ticks: RunTicks) -> Outcome {
+  var meters = kernel.parent.supplies().map(supply => Meter { supply })
+  kernel.run(ticks, span => {
+    if span.slot.use is :grant(at) and span.task is not none { meters[at].add(span.slot) }
+  })
+
+  Outcome { ticks, meters, records: kernel.children.map(child => child.records(ticks)) }
+}
