@@ -3,6 +3,7 @@ import io
 import system as host
 import ./description { System }
 import ./kernel { Kernel }
+import ./overrun
 import ./plan { Plan }
 import ./report
 import ./trial
@@ -14,10 +15,12 @@ type Command =
 
 data RunOptions {
   ticks: trial.RunTicks?,  // how long to run (default: ten jobs of every task)
+  // SUBSYSTEM[.TASK]=PERCENT of the declared cost, or with no percentage, hang
+  overruns: List<Text>,
 }
 
 Command is cli.Cli
-RunOptions is cli.Cli
+RunOptions is cli.Cli { overruns as "--overrun WHO" }
 
 table Exit    | code: u8 {
   ok          | 0
@@ -59,7 +62,10 @@ fn plan_system(system: System) -> Exit {
 }
 
 fn run_system(system: System, options: RunOptions) -> Exit {
-  children = trial.children(system)
+  children = overrun.children_with(system, options.overruns) catch e {
+    fail bad_input("--overrun {e.argument}: {e.problem.message}")
+  }
+
   :accepted(_, parent) = print_plan(system).verdict else return :rejected
   outcome = trial.run(Kernel { parent, children }, options.ticks else trial.default_ticks(system))
   io.with_stdout(add => add("\n{report.outcome_text(system, outcome)}"))

@@ -117,6 +117,48 @@ test "a run, worked by hand" with scenarios {
   })
 }
 
+test "a team that hangs uses just its budget, and misses only its own deadlines" with scenarios {
+  expected = """
+    subsystem  budget  most used in a period  used in all
+    a               3                      3           15
+    b               3                      3            7
+
+    task  deadline  worst response  finished  missed
+    a.x         25               -         0       2
+    b.y         20               7         3       0
+    b.z         25               9         2       0
+
+    ran 50 ticks: 2 deadlines missed
+    """
+
+  with_tool(() => { expect run_pair("--ticks 50 --overrun a") == (5, expected) })
+}
+
+test "an overrun is rounded up, and the last that covers a task wins" with scenarios {
+  with_tool(() => {
+    (exit_code, text) = run_pair("--ticks 20 --overrun b=101 --overrun b.z=200")
+    expect exit_code == 0
+    expect text.contains("b.y         20               8         1       0")
+    expect text.contains("b.z         25              19         1       0")
+  })
+}
+
+test "a mistaken overrun is refused before anything is printed" with scenarios {
+  with_tool(() => {
+    for argument in ["nobody", "motion.mixer=200", "motion."] {
+      expect run_command("run simulator --overrun {argument}")
+        == refusal(2, "--overrun {argument}: there's no such subsystem or task")
+    }
+
+    for argument in ["motion=", "motion=99", "motion=1000001"] {
+      expect run_command("run simulator --overrun {argument}") == refusal(
+        2,
+        "--overrun {argument}: the percentage must be a whole number from 100 to 1000000",
+      )
+    }
+  })
+}
+
 test "a rejected system isn't run" with scenarios {
   input = pair.replace("switch 1", "switch 2")
   with_tool(() => {

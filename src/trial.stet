@@ -1,5 +1,5 @@
 // A run of the kernel, and what was measured in it.
-import ./child { Child, TaskRecord }
+import ./child { TaskRecord }
 import ./description { System }
 import ./kernel { Kernel }
 import ./parent { Parent, Slot }
@@ -42,12 +42,6 @@ pub fn default_ticks(system: System) -> RunTicks {
   }
 
   ticks
-}
-
-pub fn children(system: System) -> List<Child> {
-  system.subsystems.map(
-    subsystem => Child.new(subsystem, subsystem.workload.tasks.map(task => task.cost))
-  )
 }
 
 pub fn run(take kernel: Kernel, ticks: RunTicks) -> Outcome {
