@@ -17,6 +17,7 @@ data RunOptions {
   ticks: trial.RunTicks?,  // how long to run (default: ten jobs of every task)
   // SUBSYSTEM[.TASK]=PERCENT of the declared cost, or with no percentage, hang
   overruns: List<Text>,
+  trace: Bool,  // print what the processor does at each moment
 }
 
 Command is cli.Cli
@@ -67,8 +68,15 @@ fn run_system(system: System, options: RunOptions) -> Exit {
   }
 
   :accepted(_, parent) = print_plan(system).verdict else return :rejected
-  outcome = trial.run(Kernel { parent, children }, options.ticks else trial.default_ticks(system))
-  io.with_stdout(add => add("\n{report.outcome_text(system, outcome)}"))
+  kernel = Kernel { parent, children }
+  ticks = options.ticks else trial.default_ticks(system)
+  print("\n")
+  outcome = trial.run(kernel, ticks, span => {
+    if options.trace { print(report.span_line(system, span)) }
+  })
+
+  if options.trace { print("\n") }
+  print(report.outcome_text(system, outcome))
   if outcome.missed() == 0 { :ok } else { :missed }
 }
 
@@ -92,6 +100,8 @@ fn print_plan(system: System) -> Plan {
     }
   }
 
-  io.with_stdout(add => add(report.plan_text(system, chosen)))
+  print(report.plan_text(system, chosen))
   chosen
 }
+
+fn print(text: Str) { io.with_stdout(add => add(text)) }

@@ -159,6 +159,35 @@ test "a mistaken overrun is refused before anything is printed" with scenarios {
   })
 }
 
+test "a trace accounts for every tick" with scenarios {
+  expected = """
+    0..1 enter a
+    1..4 run a.x
+    4..5 leave a
+    5..6 enter b
+    6..7 run b.y
+    7..9 run b.z
+    9..10 leave b
+    10..11 enter a
+    11..12 run a.x
+    12..13 unused a
+
+    subsystem
+    """
+
+  with_tool(() => {
+    expect run_pair("--ticks 13 --trace").1.starts_with(expected)
+  })
+}
+
+test "a trace doesn't break a span at the end of a period" with scenarios {
+  with_tool(() => {
+    whole = "switch 0\nsubsystem a rm period 1\ntask t cost 3 period 5"
+    expect run_command("run - --ticks 5 --trace", input: whole).stdout
+      .contains("\n\n0..3 run a.t\n3..5 unused a\n\n")
+  })
+}
+
 test "a rejected system isn't run" with scenarios {
   input = pair.replace("switch 1", "switch 2")
   with_tool(() => {

@@ -2,6 +2,7 @@
 import big { Integer }
 import unicode
 import ./description { System }
+import ./kernel { Span }
 import ./parent
 import ./plan { Plan, Sizing, Verdict }
 import ./subsystem { Subsystem }
@@ -105,6 +106,19 @@ pub fn outcome_text(system: System, outcome: Outcome) -> Text {
 
   "{table_text(usage)}\n{table_text(jobs)}\nran {outcome.ticks.with_noun("tick", "ticks")}: "
     + "{outcome.missed().with_noun("deadline", "deadlines")} missed\n"
+}
+
+pub fn span_line(system: System, span: Span) -> Text {
+  teams = system.subsystems
+  activity = match span.slot.use {
+    :idle => "idle"
+    :enter(at) => "enter {teams[at].name}"
+    :grant(at) if span.task is some(rank) => "run {task_name(teams[at], rank)}"
+    :grant(at) => "unused {teams[at].name}"
+    :leave(at) => "leave {teams[at].name}"
+  }
+
+  "{span.slot.start}..{span.slot.end} {activity}\n"
 }
 
 fn task_name(subsystem: Subsystem, rank: Size) -> Text {

@@ -1,7 +1,7 @@
 // A run of the kernel, and what was measured in it.
 import ./child { TaskRecord }
 import ./description { System }
-import ./kernel { Kernel }
+import ./kernel { Kernel, Span }
 import ./parent { Parent, Slot }
 import ./supply { Supply }
 
@@ -44,11 +44,19 @@ pub fn default_ticks(system: System) -> RunTicks {
   ticks
 }
 
-pub fn run(take kernel: Kernel, ticks: RunTicks) -> Outcome {
+// Passes `observe` each longest span in which the processor does one thing.
+pub fn run<E>(take kernel: Kernel, ticks: RunTicks, observe: fn(Span) fails E) -> Outcome {
   var meters = kernel.parent.supplies().map(supply => Meter { supply })
+  var growing: Span? = none
   kernel.run(ticks, span => {
     if span.slot.use is :grant(at) and span.task is not none { meters[at].add(span.slot) }
+    if edit growing is some(last) and last.slot.use == span.slot.use and last.task == span.task {
+      last.slot.end = span.slot.end
+    } else if replace(edit growing, span) is some(whole) {
+      observe(whole)
+    }
   })
 
+  if growing is some(whole) { observe(whole) }
   Outcome { ticks, meters, records: kernel.children.map(child => child.records(ticks)) }
 }
