@@ -70,14 +70,19 @@ fn run_system(system: System, options: RunOptions) -> Exit {
   :accepted(_, parent) = print_plan(system).verdict else return :rejected
   kernel = Kernel { parent, children }
   ticks = options.ticks else trial.default_ticks(system)
-  print("\n")
-  outcome = trial.run(kernel, ticks, span => {
-    if options.trace { print(report.span_line(system, span)) }
+  var missed = 0
+  io.with_stdout(add => {
+    add("\n")
+    outcome = trial.run(kernel, ticks, span => {
+      if options.trace { add(report.span_line(system, span)) }
+    })
+
+    if options.trace { add("\n") }
+    add(report.outcome_text(system, outcome))
+    missed = outcome.missed()
   })
 
-  if options.trace { print("\n") }
-  print(report.outcome_text(system, outcome))
-  if outcome.missed() == 0 { :ok } else { :missed }
+  if missed == 0 { :ok } else { :missed }
 }
 
 fn read_system(file: cli.FileOrDash) -> System {
@@ -100,8 +105,6 @@ fn print_plan(system: System) -> Plan {
     }
   }
 
-  print(report.plan_text(system, chosen))
+  io.with_stdout(add => add(report.plan_text(system, chosen)))
   chosen
 }
-
-fn print(text: Str) { io.with_stdout(add => add(text)) }
