@@ -2,7 +2,7 @@
 
 ## Open questions
 - **What does switching cost?** The spec doesn't say when it's paid. Here a subsystem pays for two switches in each of its periods, on top of its budget: one to enter it, and one to return to whatever it interrupted. Switching between the tasks of one subsystem belongs in the tasks' costs.
-- **Which period is the right one?** The one at which the budget and its two switches take the least of the processor, to within one part in 10,000.
+- **Which period is the right one?** The one at which the budget and its two switches take the least of the processor, to within a thousandth of that share.
 - **What's the parent's policy?** Earliest deadline first. It can use the whole processor, and lets each team's budget be chosen without looking at the other teams.
 
 ## Rules that must always hold

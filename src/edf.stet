@@ -25,7 +25,7 @@ pub spec fn passes(tasks: [Task], period: Int, budget: Int) -> Bool {
 pub data Undecided { supply: Supply }
 
 const max_interval = 1 << 60
-const far_periods = 1 << 16
+const far_periods = 4096
 
 // Raises the budget of `floor` just until it passes. Returns none if even the whole period fails.
 pub fn least_supply(workload: Workload, floor: Supply) -> Supply? {

@@ -101,7 +101,7 @@ fn print_plan(system: System) -> Plan {
     fail Failure {
       exit: :undecided,
       message: "{e.subsystem}: can't decide whether {e.supply.budget} ticks in every {e.supply.period} "
-        + "are enough, as that would mean testing intervals of over 2^60 ticks",
+        + "are enough, as that would mean testing intervals of over 2^60 ticks; try a shorter period",
     }
   }
 

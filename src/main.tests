@@ -209,7 +209,7 @@ test "failures are explained" with scenarios {
     expect run_command("plan -", input: tenths(10) + " deadline 100929") == refusal(
       4,
       "a: can't decide whether 100 ticks in every 100 are enough, "
-        + "as that would mean testing intervals of over 2^60 ticks",
+        + "as that would mean testing intervals of over 2^60 ticks; try a shorter period",
     )
   })
 }

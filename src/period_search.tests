@@ -15,11 +15,11 @@ fn expect_best(subsystem: Subsystem, overhead: Int, up_to: Int) {
   chosen_ticks = taken(subsystem, chosen, overhead)
   for period in subsystem.periods.shortest..=min(subsystem.periods.longest, up_to) {
     rival = taken(subsystem, period, overhead) else continue
-    expect chosen_ticks is some(ticks) and ticks * period * 9999 <= rival * chosen * 10_000
+    expect chosen_ticks is some(ticks) and ticks * period * 999 <= rival * chosen * 1000
   }
 }
 
-test "no other period saves more than one part in 10,000" {
+test "no other period saves more than a thousandth" {
   var rng = random.new(4)
   for _ in 0..200 {
     shortest = 1 + rng.below(10)

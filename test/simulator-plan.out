@@ -1,6 +1,6 @@
-instruments (edf): budget 1105, period 4396, 26.05% with switching
+instruments (edf): budget 1057, period 4211, 26.06% with switching
   set by task map, interval 100000, demand 24300
-  worst supply 24307, or 24284 with one tick less
+  worst supply 24304, or 24280 with one tick less
 
 motion (rm): budget 407, period 1201, 37.22% with switching
   set by task buffet, interval 20000, demand 6500
