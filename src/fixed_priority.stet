@@ -1,6 +1,8 @@
 // The supply test for tasks with fixed priorities, which are listed from the highest to the lowest.
-import ./supply { PositiveTicks, Supply, worst_supply }
+import ./supply { PositiveTicks, Supply, larger_supplies_more, longer_supplies_more, worst_supply }
 import ./workload { Bottleneck, Task }
+
+part proofs/fixed_priority
 
 // The work that a task and those above it can release in an interval.
 pub spec fn released(tasks: [Task], interval: Int) -> Int {
@@ -20,31 +22,74 @@ pub spec fn passes(tasks: [Task], period: Int, budget: Int) -> Bool {
 
 // Raises the budget of `floor` just until it passes. Returns none if even the whole period fails.
 pub fn least_supply(tasks: [Task], floor: Supply) -> Supply? {
+  claim if result is some(found) {
+    found.period == floor.period
+      and passes(tasks, floor.period, found.budget)
+      and (found == floor or not passes(tasks, floor.period, found.budget - 1))
+  } else {
+    not passes(tasks, floor.period, floor.period)
+  }
+
   period = floor.period
   var least = floor
 
   // The lowest priorities tend to need the most, and once they have it, the rest pass at one try.
   for rank in reverse 0..tasks.size {
+    invariant least.period == period
+    invariant every done in rank..tasks.size { meets_deadline(tasks, done, period, least.budget) }
+    invariant least == floor or not passes(tasks, period, least.budget - 1)
+
     if catch_up_time(tasks, rank, least) is not none { continue }
-    var short: Int = least.budget
-    least = Supply { period, budget: period }
-    if catch_up_time(tasks, rank, least) is none { return none }
-    while least.budget - short > 1 {
-      middle = Supply { period, budget: (short + least.budget) / 2 }
-      if catch_up_time(tasks, rank, middle) is none {
-        short = middle.budget
-      } else {
-        least = middle
-      }
+    raised = try raise_for(tasks, rank, least)
+    prove every done in rank + 1..tasks.size {
+      meets_deadline(tasks, done, period, raised.budget)
+    } by {
+      still_meets_deadline(tasks, done, period, least.budget, raised.budget)
     }
+
+    least = raised
   }
 
   least
 }
 
+// Returns the least supply that's enough for one task, given one that isn't.
+fn raise_for(tasks: [Task], rank: Size, failed: Supply) -> Supply? {
+  require rank < tasks.size
+  proved require not meets_deadline(tasks, rank, failed.period, failed.budget)
+  claim if result is some(found) {
+    found.period == failed.period
+      and found.budget > failed.budget
+      and meets_deadline(tasks, rank, failed.period, found.budget)
+      and not meets_deadline(tasks, rank, failed.period, found.budget - 1)
+  } else {
+    not meets_deadline(tasks, rank, failed.period, failed.period)
+  }
+
+  var short = failed, enough = Supply { ..failed, budget: failed.period }
+  if catch_up_time(tasks, rank, enough) is none { return none }
+  while enough.budget - short.budget > 1 {
+    invariant enough.period == failed.period and failed.budget <= short.budget < enough.budget
+    invariant meets_deadline(tasks, rank, failed.period, enough.budget)
+    invariant not meets_deadline(tasks, rank, failed.period, short.budget)
+
+    middle = Supply { ..failed, budget: (short.budget + enough.budget) / 2 }
+    if catch_up_time(tasks, rank, middle) is none { short = middle } else { enough = middle }
+  }
+
+  enough
+}
+
 // Returns the highest task that fails with `short`, if any does. It fails in every interval up to
 // its deadline, so this names one that another tick of budget would mend, or else the deadline.
 pub fn bottleneck(tasks: [Task], short: Supply) -> Bottleneck? {
+  claim (result is none) == passes(tasks, short.period, short.budget)
+  claim if result is some(found) {
+    any rank, task in tasks {
+      task.name == found.task and not meets_deadline(tasks, rank, short.period, short.budget)
+    }
+  }
+
   for rank, task in tasks {
     if catch_up_time(tasks, rank, short) is not none { continue }
     var length = task.deadline
@@ -66,6 +111,7 @@ pub fn bottleneck(tasks: [Task], short: Supply) -> Bottleneck? {
 // Returns a time, up to the task's deadline, by which the supply covers the demand.
 fn catch_up_time(tasks: [Task], rank: Size, supply: Supply) -> PositiveTicks? {
   require rank < tasks.size
+  claim (result is not none) == meets_deadline(tasks, rank, supply.period, supply.budget)
 
   rivals = tasks[..rank + 1]
   deadline = tasks[rank].deadline
@@ -74,8 +120,19 @@ fn catch_up_time(tasks: [Task], rank: Size, supply: Supply) -> PositiveTicks? {
   // Demand only grows, so skip to the time that it takes to supply the demand so far.
   var time: PositiveTicks = 1
   loop {
-    supplied_by = try supply.time_for(demand(rivals, time), deadline)
-    if supplied_by <= time { return time }
+    invariant time <= deadline and is_behind_until(rivals, supply, time)
+
+    supplied_by = supply.time_for(demand(rivals, time), deadline) else {
+      proof stays_behind(rivals, supply, time, deadline)
+      return none
+    }
+
+    if supplied_by <= time {
+      proof longer_supplies_more(supply.period, supply.budget, supplied_by, time)
+      return time
+    }
+
+    proof stays_behind(rivals, supply, time, supplied_by - 1)
     time = supplied_by
   }
 }

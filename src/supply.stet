@@ -73,3 +73,13 @@ pub fn least_budget_for(period: PositiveTicks, work: Int, interval: Int) -> Posi
 
   enough
 }
+
+pub proof fn longer_supplies_more(period: Int, budget: Int, shorter: Int, longer: Int) {
+  require 0 <= budget <= period, shorter <= longer
+  claim 0 <= worst_supply(period, budget, shorter) <= worst_supply(period, budget, longer)
+}
+
+pub proof fn larger_supplies_more(period: Int, smaller: Int, larger: Int, interval: Int) {
+  require 0 <= smaller <= larger <= period
+  claim worst_supply(period, smaller, interval) <= worst_supply(period, larger, interval)
+}
