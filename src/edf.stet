@@ -2,8 +2,14 @@
 //
 // Intervals are tested in windows that double, until it's clear that no longer one can fail. Each
 // window is walked backward, since one deadline with time to spare vouches for many before it.
-import ./supply { Supply, least_budget_for, worst_supply }
-import ./workload { Bottleneck, Task, Workload }
+import ./supply {
+  Supply, larger_supplies_more, least_budget_for, longer_supplies_more, worst_supply,
+}
+import ./workload {
+  Bottleneck, Task, Workload, is_common_multiple, never_outruns_processor, work_in,
+}
+
+part proofs/edf
 
 // The work that can be both released and due within an interval.
 pub spec fn due(tasks: [Task], interval: Int) -> Int {
@@ -29,19 +35,65 @@ const far_periods = 4096
 
 // Raises the budget of `floor` just until it passes. Returns none if even the whole period fails.
 pub fn least_supply(workload: Workload, floor: Supply) -> Supply? {
+  require not workload.tasks.is_empty()
+  claim if succeeds and result is some(found) {
+    found.period == floor.period
+      and passes(workload.tasks, floor.period, found.budget)
+      and (found == floor or not passes(workload.tasks, floor.period, found.budget - 1))
+  }
+
+  claim if succeeds and result is none { not passes(workload.tasks, floor.period, floor.period) }
+
   tasks = workload.tasks
   period = floor.period
-  var least = Supply { period, budget: max(floor.budget, try workload.sustaining_budget(period)) }
+  sustaining = workload.sustaining_budget(period) else {
+    proof overload_fails(workload, period)
+    return none
+  }
+
+  proof falls_behind(workload, period, sustaining - 1)
+  var least = Supply { period, budget: max(floor.budget, sustaining) }
   var checked = 0
   while not is_settled(workload, least, checked) {
+    invariant least.period == period and checked >= 0 and covers(tasks, least, 0, checked)
+    invariant least == floor or not passes(tasks, period, least.budget - 1)
+
     end = window_end(workload, least, checked)
-    var unchecked = end
-    while last_shortfall(tasks, least, checked, unchecked) is some(interval) {
-      least.budget = try least_budget_for(period, demand(tasks, interval), interval)
-      unchecked = interval
+    least = try raise_for(tasks, least, checked, end)
+    checked = end
+  }
+
+  least
+}
+
+// Raises the budget of `floor` just until it covers the next window too.
+fn raise_for(tasks: [Task], floor: Supply, checked: Int, end: Int) -> Supply? {
+  require checked >= 0
+  proved require covers(tasks, floor, 0, checked)
+  claim if result is some(found) {
+    found.period == floor.period
+      and covers(tasks, found, 0, end)
+      and (found == floor or not passes(tasks, floor.period, found.budget - 1))
+  } else {
+    not passes(tasks, floor.period, floor.period)
+  }
+
+  period = floor.period
+  var least = floor, unchecked = end
+  while last_shortfall(tasks, least, checked, unchecked) is some(interval) {
+    invariant least.period == period
+    invariant covers(tasks, least, 0, checked) and covers(tasks, least, unchecked, end)
+    invariant least == floor or not passes(tasks, period, least.budget - 1)
+
+    proof fails_at(tasks, period, period, interval)
+    raised = Supply {
+      period,
+      budget: try least_budget_for(period, demand(tasks, interval), interval),
     }
 
-    checked = end
+    proof fails_at(tasks, period, raised.budget - 1, interval)
+    proof raising_covers(tasks, least, raised, checked, interval, unchecked, end)
+    (least, unchecked) = (raised, interval)
   }
 
   least
@@ -50,6 +102,10 @@ pub fn least_supply(workload: Workload, floor: Supply) -> Supply? {
 // Returns the shortest interval that fails with `short`, if any does. A supply that only just falls
 // behind the load may take ages to fail, and for that this returns the hyperperiod, where it must.
 pub fn bottleneck(workload: Workload, short: Supply) -> Bottleneck? {
+  claim if succeeds and result?.interval is some(:ticks(length, work)) {
+    work == due(workload.tasks, length) and work > worst_supply(short.period, short.budget, length)
+  }
+
   tasks = workload.tasks
   keeps_up = workload.sustaining_budget(short.period) is some(budget) and budget <= short.budget
   var checked = 0
@@ -86,6 +142,8 @@ fn heaviest(tasks: [Task]) -> Text {
 // Returns where the window after `checked` ends. A search that would never settle still goes far
 // before it fails, since a shortfall on the way gives an exact answer.
 fn window_end(workload: Workload, supply: Supply, checked: Int) -> Int {
+  claim if succeeds { result > 0 }
+
   if is_far(workload.tasks, checked) and not is_settled(workload, supply, max_interval) {
     fail Undecided { supply }
   }
@@ -100,6 +158,9 @@ fn is_far(tasks: [Task], interval: Int) -> Bool {
 
 // Returns the first deadline that fails, of those above `checked` and up to `end`.
 fn first_shortfall(tasks: [Task], supply: Supply, checked: Int, end: Int) -> Int? {
+  require checked >= 0
+  claim if result is some(found) { not is_covered(tasks, supply.period, supply.budget, found) }
+
   var passing = checked, failing = try last_shortfall(tasks, supply, checked, end)
   while failing - passing > 1 {
     middle = (passing + failing) / 2
@@ -115,11 +176,25 @@ fn first_shortfall(tasks: [Task], supply: Supply, checked: Int, end: Int) -> Int
 
 // Returns the last deadline that fails, of those above `checked` and up to `end`.
 fn last_shortfall(tasks: [Task], supply: Supply, checked: Int, end: Int) -> Int? {
+  require checked >= 0
+  claim if result is some(found) {
+    is_last_shortfall(tasks, supply, found, end)
+  } else {
+    covers(tasks, supply, checked, end)
+  }
+
   var interval = end
   while interval > checked {
+    invariant interval <= end and covers(tasks, supply, interval, end)
+
     work = demand(tasks, interval)
-    if work == 0 { break }
-    supplied_by = supply.time_for(work, interval) else return last_deadline(tasks, interval)
+    supplied_by = (if work == 0 { 1 } else { supply.time_for(work, interval) }) else {
+      deadline = last_deadline(tasks, interval)
+      proof shortfall_starts_at(tasks, supply, deadline, interval, end)
+      return deadline
+    }
+
+    proof vouches_for(tasks, supply, supplied_by, interval)
     interval = supplied_by - 1
   }
 
@@ -128,6 +203,11 @@ fn last_shortfall(tasks: [Task], supply: Supply, checked: Int, end: Int) -> Int?
 
 // Whether every interval passes, given that those up to `checked` do.
 fn is_settled(workload: Workload, supply: Supply, checked: Int) -> Bool {
+  claim if result and covers(workload.tasks, supply, 0, checked) {
+    passes(workload.tasks, supply.period, supply.budget)
+  }
+
+  proof ways_to_settle(workload, supply, checked)
   if workload.hyperperiod.to_int() is some(hyperperiod) and hyperperiod <= checked { return true }
   if supply.gap() == 0 and workload.tasks.all(task => task.deadline == task.period) {
     return workload.fits_processor()
@@ -139,8 +219,12 @@ fn is_settled(workload: Workload, supply: Supply, checked: Int) -> Bool {
 // Whether a straight line below the supply has crossed one above the demand. They don't cross
 // again.
 fn has_pulled_ahead(tasks: [Task], supply: Supply, interval: Int) -> Bool {
+  claim result == lines_have_crossed(tasks, supply, interval)
+
   var ceiling = i128(0)
-  for task in tasks {
+  for at, task in tasks {
+    invariant ceiling == demand_line(tasks[..at], interval)
+
     scaled = i128(interval + task.period - task.deadline) * task.cost
     ceiling += (scaled + task.period - 1) / task.period
   }
@@ -161,8 +245,17 @@ fn demand(tasks: [Task], interval: Int) -> Int {
 
 // The last deadline in the interval, or 0 if it has none.
 fn last_deadline(tasks: [Task], interval: Int) -> Int {
+  require interval >= 0
+  claim 0 <= result <= interval and due(tasks, result) == due(tasks, interval)
+
   var last = 0
-  for task in tasks { last = max(last, interval - since_deadline(task, interval)) }
+  for at, task in tasks {
+    invariant 0 <= last <= interval and has_no_deadline(tasks[..at], last, interval)
+
+    last = max(last, interval - since_deadline(task, interval))
+  }
+
+  proof nothing_falls_due(tasks, last, interval)
   last
 }
 

@@ -19,7 +19,19 @@ pub data Plan { sizings: List<Sizing>, verdict: Verdict }
 
 pub data Undecided { subsystem: Text, supply: Supply }
 
+// The budget passes the supply test, and one tick less fails it.
+pub spec fn is_exact(subsystem: Subsystem, sizing: Sizing) -> Bool {
+  :fits(least, _) = sizing else return true
+  subsystem.passes(least.period, least.budget)
+    and not subsystem.passes(least.period, least.budget - 1)
+}
+
 pub fn Plan.new(system: System) -> Plan fails Undecided {
+  claim if succeeds {
+    result.sizings.size == system.subsystems.size
+      and every at, subsystem in system.subsystems { is_exact(subsystem, result.sizings[at]) }
+  }
+
   sizings = parallel.map(system.subsystems, subsystem => {
     size(subsystem, system.switch_cost) catch edf.Undecided { supply } {
       fail Undecided { subsystem: subsystem.name, supply }
@@ -39,6 +51,8 @@ fn fitting_supplies(sizings: [Sizing]) -> List<Supply> {
 }
 
 fn size(subsystem: Subsystem, switch_cost: Ticks) -> Sizing {
+  claim if succeeds { is_exact(subsystem, result) }
+
   overhead = parent.overhead(switch_cost)
   period = best_period(subsystem, overhead)
   if subsystem.least_supply(Supply { period, budget: 0 }) is some(least)

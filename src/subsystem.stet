@@ -49,6 +49,14 @@ pub spec fn Subsystem.passes(self, period: Int, budget: Int) -> Bool {
 
 // Raises the budget of `floor` just until it passes. Returns none if even the whole period fails.
 pub fn Subsystem.least_supply(self, floor: Supply) -> Supply? {
+  claim if succeeds and result is some(found) {
+    found.period == floor.period
+      and @passes(floor.period, found.budget)
+      and (found == floor or not @passes(floor.period, found.budget - 1))
+  }
+
+  claim if succeeds and result is none { not @passes(floor.period, floor.period) }
+
   match @policy {
     :edf => edf.least_supply(@workload, floor)
     :rm | :dm | :fp => fixed_priority.least_supply(@workload.tasks, floor)

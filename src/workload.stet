@@ -2,6 +2,8 @@
 import big { Integer }
 import ./supply { PositiveTicks, Ticks }
 
+part proofs/workload
+
 // From `offset` on, a job is released every `period`, and needs `cost` ticks within `deadline`.
 pub data Task {
   name: Text,
@@ -18,26 +20,64 @@ pub type Workload {
   pub readonly hyperperiod: Integer,
   pub readonly work: Integer,
 }
+  claim is_common_multiple(@tasks, @hyperperiod.value())
+  claim @work.value() == work_in(@tasks, @hyperperiod.value())
+
+pub spec fn is_common_multiple(tasks: [Task], ticks: Int) -> Bool {
+  ticks >= 1 and every task in tasks { ticks % task.period == 0 }
+}
+
+// The cost of a job for each whole period in this many ticks.
+pub spec fn work_in(tasks: [Task], ticks: Int) -> Int {
+  tasks.sum(task => ticks / task.period * task.cost)
+}
 
 pub fn Workload.new(take tasks: List<Task>) -> Workload {
-  var hyperperiod = Integer.from_int(1), work = Integer.from_int(0)
-  for task in tasks {
-    left_over =
-      divide(hyperperiod, task.period).remainder.to_int() else panic("it's under a period")
-    common = task.period.gcd(left_over)
-    jobs = divide(hyperperiod, common).quotient
-    work = work.mul_int(task.period / common).add(jobs.mul_int(task.cost))
-    hyperperiod = jobs.mul_int(task.period)
+  claim result.tasks == old tasks
+
+  var hyperperiod = Integer.from_int(1)
+  for at, task in tasks {
+    invariant is_common_multiple(tasks[..at], hyperperiod.value())
+
+    factor = missing_factor(hyperperiod, task.period)
+    proof stays_common_multiple(tasks[..at], hyperperiod.value(), factor)
+    hyperperiod = hyperperiod.mul_int(factor)
+  }
+
+  var work = Integer.from_int(0)
+  for at, task in tasks {
+    invariant work.value() == work_in(tasks[..at], hyperperiod.value())
+
+    work = work.add(divide(hyperperiod, task.period).quotient.mul_int(task.cost))
   }
 
   Workload { tasks, hyperperiod, work }
 }
 
+// The smallest factor that makes the number a multiple of the period.
+fn missing_factor(number: Integer, period: PositiveTicks) -> PositiveTicks {
+  claim if number.value() >= 0 { number.value() * result % period == 0 }
+
+  left_over = divide(number, period).remainder.to_int() else panic("it's under a period")
+  common = period.gcd(left_over)
+  proof completes_multiple(number.value(), period, common)
+  period / common
+}
+
 fn divide(number: Integer, divisor: PositiveTicks) -> big.Division {
+  claim if number.value() >= 0 {
+    result.quotient.value() == number.value() / divisor
+      and result.remainder.value() == number.value() % divisor
+  }
+
   number.div_rem_floor(Integer.from_int(divisor)) else panic("the divisor isn't 0")
 }
 
-pub fn Workload.fits_processor(self) -> Bool { @work.compare(@hyperperiod) <= 0 }
+pub fn Workload.fits_processor(self) -> Bool {
+  claim result == (@work.value() <= @hyperperiod.value())
+
+  @work.compare(@hyperperiod) <= 0
+}
 
 // The work that comes in this many ticks on average, rounded down.
 pub fn Workload.average_in(self, ticks: Int) -> Integer {
@@ -48,6 +88,11 @@ pub fn Workload.average_in(self, ticks: Int) -> Integer {
 // Returns the smallest budget that keeps up in the long run, if any does. One that only equals the
 // average work never makes up for its first gaps, unless it has none.
 pub fn Workload.sustaining_budget(self, period: PositiveTicks) -> PositiveTicks? {
+  claim (result is none) == (@work.value() > @hyperperiod.value())
+  claim if result is some(budget) {
+    budget <= period and (budget - 1) * @hyperperiod.value() <= @work.value() * period
+  }
+
   if not @fits_processor() { return none }
   average = @average_in(period).to_int() else panic("it's at most the period")
   min(average + 1, period)

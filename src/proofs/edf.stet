@@ -1,0 +1,302 @@
+part of edf
+
+// Whether the intervals above `after` and up to `end` pass.
+spec fn covers(tasks: [Task], supply: Supply, after: Int, end: Int) -> Bool {
+  every interval in after + 1..=end { is_covered(tasks, supply.period, supply.budget, interval) }
+}
+
+// Whether `found` fails, and any longer one that does, up to `end`, has no more demand.
+spec fn is_last_shortfall(tasks: [Task], supply: Supply, found: Int, end: Int) -> Bool {
+  not is_covered(tasks, supply.period, supply.budget, found) and every interval in found + 1..=end {
+    is_covered(tasks, supply.period, supply.budget, interval)
+      or due(tasks, interval) <= due(tasks, found)
+  }
+}
+
+spec fn has_no_deadline(tasks: [Task], after: Int, end: Int) -> Bool {
+  every task in tasks {
+    end - (end + task.period - task.deadline) % task.period <= after
+  }
+}
+
+proof fn fails_at(tasks: [Task], period: Int, budget: Int, interval: Int) {
+  claim is_covered(tasks, period, budget, interval) or not passes(tasks, period, budget)
+
+  prove is_covered(tasks, period, budget, Length { ticks: interval }.ticks)
+    or not passes(tasks, period, budget)
+}
+
+// Walking a window.
+
+proof fn longer_has_more_due(tasks: [Task], shorter: Int, longer: Int) {
+  require 0 <= shorter <= longer
+  claim due(tasks, shorter) <= due(tasks, longer)
+}
+
+proof fn nothing_is_due_at_once(tasks: [Task]) { claim due(tasks, 0) == 0 }
+
+proof fn nothing_falls_due(tasks: [Task], after: Int, end: Int) {
+  require 0 <= after <= end, has_no_deadline(tasks, after, end)
+  claim due(tasks, after) == due(tasks, end)
+}
+
+proof fn vouches_for(tasks: [Task], supply: Supply, first: Int, last: Int) {
+  require first >= 1
+  require due(tasks, last) <= max(worst_supply(supply.period, supply.budget, first), 0)
+  claim covers(tasks, supply, first - 1, last)
+
+  prove every interval in first..=last {
+    is_covered(tasks, supply.period, supply.budget, interval)
+  } by {
+    longer_has_more_due(tasks, interval, last)
+    longer_supplies_more(supply.period, supply.budget, first, interval)
+  }
+}
+
+proof fn shortfall_starts_at(tasks: [Task], supply: Supply, deadline: Int, failed: Int, end: Int) {
+  require 0 <= deadline <= failed, due(tasks, deadline) == due(tasks, failed)
+  require not is_covered(tasks, supply.period, supply.budget, failed),
+    covers(tasks, supply, failed, end)
+  claim is_last_shortfall(tasks, supply, deadline, end)
+
+  nothing_is_due_at_once(tasks)
+  longer_supplies_more(supply.period, supply.budget, deadline, failed)
+  prove every interval in deadline..=failed { due(tasks, interval) <= due(tasks, failed) } by {
+    longer_has_more_due(tasks, interval, failed)
+  }
+}
+
+proof fn raising_covers(
+  tasks: [Task],
+  short: Supply,
+  raised: Supply,
+  checked: Int,
+  failed: Int,
+  unchecked: Int,
+  end: Int,
+) {
+  require covers(tasks, short, 0, checked), covers(tasks, short, unchecked, end)
+  require is_last_shortfall(tasks, short, failed, unchecked)
+  require raised.period == short.period, is_covered(tasks, raised.period, raised.budget, failed)
+  claim covers(tasks, raised, 0, checked), covers(tasks, raised, failed, end)
+
+  period = short.period
+  if raised.budget < short.budget {
+    larger_supplies_more(period, raised.budget, short.budget, failed)
+  }
+
+  prove every interval in 1..=checked { is_covered(tasks, period, raised.budget, interval) } by {
+    larger_supplies_more(period, short.budget, raised.budget, interval)
+  }
+
+  prove every interval in failed + 1..=end {
+    is_covered(tasks, period, raised.budget, interval)
+  } by {
+    larger_supplies_more(period, short.budget, raised.budget, interval)
+    longer_supplies_more(period, raised.budget, failed, interval)
+  }
+}
+
+// The long run.
+
+proof fn due_repeats(tasks: [Task], hyperperiod: Int, interval: Int) {
+  require is_common_multiple(tasks, hyperperiod), interval >= 0
+  claim due(tasks, interval + hyperperiod) == due(tasks, interval) + work_in(tasks, hyperperiod)
+
+  task = tasks.last() else return
+  due_repeats(tasks[..tasks.size - 1], hyperperiod, interval)
+  jobs_add_up(interval + task.period - task.deadline, hyperperiod, task.period, task.cost)
+}
+
+proof fn jobs_add_up(ticks: Int, multiple: Int, period: Int, cost: Int) {
+  require ticks >= 0, multiple >= 0, period >= 1, multiple % period == 0
+  claim (ticks + multiple) / period * cost == ticks / period * cost + multiple / period * cost
+
+  prove (ticks + multiple) / period == ticks / period + multiple / period
+}
+
+proof fn due_in_hyperperiod(workload: Workload) {
+  claim due(workload.tasks, workload.hyperperiod.value()) == workload.work.value()
+
+  nothing_is_due_at_once(workload.tasks)
+  due_repeats(workload.tasks, workload.hyperperiod.value(), 0)
+}
+
+proof fn overload_fails(workload: Workload, period: Int) {
+  require period >= 1, workload.work.value() > workload.hyperperiod.value()
+  claim not passes(workload.tasks, period, period)
+
+  due_in_hyperperiod(workload)
+  fails_at(workload.tasks, period, period, workload.hyperperiod.value())
+}
+
+proof fn supply_is_below_its_rate(period: Int, budget: Int, interval: Int, work: Int) {
+  require 0 <= budget < period, interval >= 1, work >= 1, budget * interval <= work * period
+  claim worst_supply(period, budget, interval) < work
+}
+
+proof fn falls_behind(workload: Workload, period: Int, budget: Int) {
+  require 0 <= budget < period
+  require budget * workload.hyperperiod.value() <= workload.work.value() * period
+  claim workload.tasks.is_empty() or not passes(workload.tasks, period, budget)
+
+  if workload.tasks.is_empty() { return }
+  due_in_hyperperiod(workload)
+  has_work(workload.tasks, workload.hyperperiod.value())
+  supply_is_below_its_rate(period, budget, workload.hyperperiod.value(), workload.work.value())
+  fails_at(workload.tasks, period, budget, workload.hyperperiod.value())
+}
+
+proof fn has_work(tasks: [Task], hyperperiod: Int) {
+  require is_common_multiple(tasks, hyperperiod)
+  claim work_in(tasks, hyperperiod) >= tasks.size
+}
+
+// When the search can stop.
+
+spec fn demand_line(tasks: [Task], interval: Int) -> Int {
+  tasks.sum(
+    task => ((interval + task.period - task.deadline) * task.cost + task.period - 1) / task.period
+  )
+}
+
+spec fn lines_have_crossed(tasks: [Task], supply: Supply, interval: Int) -> Bool {
+  demand_line(tasks, interval) * supply.period <= (interval - 2 * supply.gap()) * supply.budget
+}
+
+spec fn is_full_and_implicit(workload: Workload, supply: Supply) -> Bool {
+  supply.gap() == 0
+    and workload.work.value() <= workload.hyperperiod.value()
+    and every task in workload.tasks { task.deadline == task.period }
+}
+
+proof fn ways_to_settle(workload: Workload, supply: Supply, checked: Int) {
+  claim if covers(workload.tasks, supply, 0, checked)
+      and (workload.hyperperiod.value() <= checked
+        or is_full_and_implicit(workload, supply)
+        or (checked > 2 * supply.gap() and lines_have_crossed(workload.tasks, supply, checked))) {
+    passes(workload.tasks, supply.period, supply.budget)
+  }
+
+  tasks = workload.tasks
+  if not covers(tasks, supply, 0, checked) { return }
+  if workload.hyperperiod.value() <= checked {
+    prove every length: Length {
+      is_covered(tasks, supply.period, supply.budget, length.ticks)
+    } by {
+      one_hyperperiod_is_enough(workload, supply, length.ticks)
+    }
+  } else if is_full_and_implicit(workload, supply) {
+    prove every length: Length {
+      is_covered(tasks, supply.period, supply.budget, length.ticks)
+    } by {
+      load_is_enough(workload, supply, length.ticks)
+    }
+  } else if checked > 2 * supply.gap() and lines_have_crossed(tasks, supply, checked) {
+    prove every length: Length {
+      is_covered(tasks, supply.period, supply.budget, length.ticks)
+    } by {
+      if length.ticks > checked { stays_ahead(tasks, supply, checked, length.ticks) }
+    }
+  }
+}
+
+proof fn supplies_add_up(period: Int, budget: Int, first: Int, second: Int) {
+  require 0 <= budget <= period, first >= 0, second >= 0
+  claim worst_supply(period, budget, first) + worst_supply(period, budget, second)
+    <= worst_supply(period, budget, first + second)
+
+  gap = period - budget
+  if period == 0 or first < gap or second < gap {
+    longer_supplies_more(period, budget, first, first + second)
+    longer_supplies_more(period, budget, second, first + second)
+    return
+  }
+
+  whole = (first - gap) / period + (second - gap) / period
+  rest = (first - gap) % period + (second - gap) % period + gap
+  whole_periods_supply_budgets(period, budget, whole, rest)
+  prove rest / period <= 2
+  prove max((first - gap) % period - gap, 0) + max((second - gap) % period - gap, 0)
+      <= worst_supply(period, budget, rest + gap) by {
+    cases rest / period
+  }
+}
+
+proof fn whole_periods_supply_budgets(period: Int, budget: Int, whole: Int, rest: Int) {
+  require 0 <= budget <= period, period >= 1, whole >= 0, rest >= 0
+  claim worst_supply(period, budget, whole * period + rest + period - budget)
+    == whole * budget + worst_supply(period, budget, rest + period - budget)
+
+  prove (whole * period + rest) / period == whole + rest / period
+}
+
+proof fn one_hyperperiod_is_enough(workload: Workload, supply: Supply, interval: Int) {
+  require covers(workload.tasks, supply, 0, workload.hyperperiod.value())
+  claim is_covered(workload.tasks, supply.period, supply.budget, interval)
+  decreases interval
+
+  hyperperiod = workload.hyperperiod.value()
+  if interval <= hyperperiod { return }
+  one_hyperperiod_is_enough(workload, supply, interval - hyperperiod)
+  prove is_covered(workload.tasks, supply.period, supply.budget, hyperperiod)
+  due_in_hyperperiod(workload)
+  due_repeats(workload.tasks, hyperperiod, interval - hyperperiod)
+  supplies_add_up(supply.period, supply.budget, interval - hyperperiod, hyperperiod)
+}
+
+proof fn load_is_enough(workload: Workload, supply: Supply, interval: Int) {
+  require is_full_and_implicit(workload, supply)
+  claim is_covered(workload.tasks, supply.period, supply.budget, interval)
+
+  if interval <= 0 { return }
+  never_outruns_processor(workload, interval)
+  prove due(workload.tasks, interval) == work_in(workload.tasks, interval)
+}
+
+// From `crossed` on, demand grows no faster than its line's average so far, and supply no slower.
+proof fn stays_ahead(tasks: [Task], supply: Supply, crossed: Int, interval: Int) {
+  require 2 * supply.gap() < crossed <= interval, lines_have_crossed(tasks, supply, crossed)
+  claim is_covered(tasks, supply.period, supply.budget, interval)
+
+  demand_is_under_line(tasks, crossed, interval)
+  supply_is_over_line(supply.period, supply.budget, demand_line(tasks, crossed), crossed, interval)
+}
+
+proof fn supply_is_over_line(period: Int, budget: Int, level: Int, crossed: Int, interval: Int) {
+  require period >= 1, 0 <= budget <= period, 2 * (period - budget) < crossed <= interval
+  require level * period <= (crossed - 2 * (period - budget)) * budget
+  claim level * interval <= worst_supply(period, budget, interval) * crossed
+
+  blackout = 2 * (period - budget)
+  mul_monotonic(level * period, (crossed - blackout) * budget, interval)
+  mul_monotonic((crossed - blackout) * interval, (interval - blackout) * crossed, budget)
+  mul_monotonic(
+    (interval - blackout) * budget,
+    worst_supply(period, budget, interval) * period,
+    crossed,
+  )
+}
+
+proof fn demand_is_under_line(tasks: [Task], crossed: Int, interval: Int) {
+  require 0 < crossed <= interval
+  claim due(tasks, interval) * crossed <= demand_line(tasks, crossed) * interval
+
+  task = tasks.last() else return
+  demand_is_under_line(tasks[..tasks.size - 1], crossed, interval)
+  task_is_under_line(task.cost, task.period, task.period - task.deadline, crossed, interval)
+}
+
+proof fn task_is_under_line(cost: Int, period: Int, lead: Int, crossed: Int, interval: Int) {
+  require cost >= 1, period >= 1, lead >= 0, 0 < crossed <= interval
+  claim (interval + lead) / period * cost * crossed
+    <= ((crossed + lead) * cost + period - 1) / period * interval
+
+  mul_monotonic((interval + lead) / period * period, interval + lead, cost * crossed)
+  mul_monotonic((interval + lead) * crossed, (crossed + lead) * interval, cost)
+  mul_monotonic(
+    (crossed + lead) * cost,
+    ((crossed + lead) * cost + period - 1) / period * period,
+    interval,
+  )
+}
