@@ -4,20 +4,23 @@
 // switch out, and a more urgent turn may interrupt any of those, as interrupts nest. A budget runs
 // down whether or not it's used, so the parent needs to know nothing of what the tasks do.
 import ./supply { Supply, Ticks }
-import ./workload { Task, Workload }
+import ./workload { Task, Workload, never_outruns_processor, work_in }
+
+part proofs/parent, proofs/parent_history
 
 // In each period, one switch enters a subsystem, and one returns to whatever that interrupted.
 pub fn overhead(switch_cost: Ticks) -> Size { 2 * switch_cost }
 
-// To the parent, each subsystem is one task.
 pub fn load(supplies: [Supply], switch_cost: Ticks) -> Workload {
-  Workload.new(supplies.map(supply => Task {
-    name: "",
-    cost: supply.budget + overhead(switch_cost),
-    period: supply.period,
-    deadline: supply.period,
-  }))
+  Workload.new(supplies.map(supply => as_task(supply, switch_cost)))
 }
+
+// To the parent, each subsystem is one task.
+fn as_task(supply: Supply, switch_cost: Ticks) -> Task {
+  Task { name: "", cost: turn(supply, switch_cost), period: supply.period, deadline: supply.period }
+}
+
+fn turn(supply: Supply, switch_cost: Ticks) -> Size { supply.budget + overhead(switch_cost) }
 
 // Each case holds the subsystem's position in the system.
 pub type Use = idle | enter(Size) | grant(Size) | leave(Size)
@@ -27,18 +30,61 @@ pub data Slot { start: Int, end: Int, use: Use }
 // A subsystem's current period, which ends at `deadline`, and the ticks that are left of its turn.
 type Server { supply: Supply, deadline: Int, left: Int }
 
-pub type Parent { pub readonly now: Int, switch_cost: Ticks, servers: List<Server> }
+// The ticks from `start` up to `end` that these slots grant to one subsystem.
+pub spec fn granted(slots: [Slot], subsystem: Int, start: Int, end: Int) -> Int {
+  slots.sum(slot => if slot.use is :grant(at) and at == subsystem {
+    max(min(slot.end, end) - max(slot.start, start), 0)
+  } else {
+    0
+  })
+}
+
+pub type Parent {
+  pub readonly now: Int,
+  switch_cost: Ticks,
+  servers: List<Server>,
+  history: ProofOnly<List<Slot>> = proof_only([]),
+}
+  claim is_on_track(@servers, @switch_cost, @now)
+  claim matches_history(@servers, @switch_cost, @now, @history)
+
+// No subsystem is granted more than its budget in any of its periods, and it has had all of it by
+// the time that the period ends.
+pub proof fn grants_exact_budgets(parent: Parent, subsystem: Int, round: Int) {
+  require 0 <= subsystem < parent.servers.size, round >= 0
+
+  spec supply = parent.servers[subsystem].supply
+  spec received =
+    granted(parent.history, subsystem, round * supply.period, (round + 1) * supply.period)
+  claim received <= supply.budget
+  claim if (round + 1) * supply.period <= parent.now { received == supply.budget }
+
+  accounts_give_budget(
+    parent.servers[subsystem],
+    parent.switch_cost,
+    parent.now,
+    parent.history,
+    subsystem,
+    round,
+  )
+}
 
 // Returns none if the budgets and their switches need more than the processor.
 pub fn Parent.admit(supplies: [Supply], switch_cost: Ticks) -> Parent? {
+  claim if result is some(parent) {
+    parent.supplies() == supplies and parent.now == 0 and parent.history.size == 0
+  }
+
   if supplies.any(supply => supply.gap() < overhead(switch_cost)) { return none }
-  if not load(supplies, switch_cost).fits_processor() { return none }
+  workload = load(supplies, switch_cost)
+  if not workload.fits_processor() { return none }
   servers = supplies.map(supply => Server {
     supply,
     deadline: supply.period,
-    left: supply.budget + overhead(switch_cost),
+    left: turn(supply, switch_cost),
   })
 
+  proof starts_on_track(servers, switch_cost, workload)
   Parent { now: 0, switch_cost, servers }
 }
 
@@ -47,38 +93,66 @@ pub fn Parent.supplies(self) -> List<Supply> { @servers.map(server => server.sup
 // Gives out the processor from now to the next event, or to `limit` if that comes first.
 pub fn Parent.next_slot(edit self, limit: Int) -> Slot {
   require @now < limit
+  claim old @now == result.start < result.end == @now, @now <= limit
+  claim @history == old @history + [result]
+  claim @supplies() == (old self).supplies()
 
   // There are only a few subsystems, so a scan is quicker than a heap.
-  start = @now
-  var end = limit, use = Use.idle
-  for server in @servers { end = min(end, server.deadline) }
-  if most_urgent(@servers) is some(at) {
-    edit server = @servers[at]
-    after_entry = server.supply.budget + @switch_cost
-    if server.left > after_entry {
-      (use, end) = (:enter(at), min(end, start + server.left - after_entry))
-    } else if server.left > @switch_cost {
-      (use, end) = (:grant(at), min(end, start + server.left - @switch_cost))
-    } else {
-      (use, end) = (:leave(at), min(end, start + server.left))
-    }
-
-    server.left -= end - start
+  urgent = most_urgent(@servers)
+  var slot = Slot { start: @now, end: next_deadline(@servers, limit), use: :idle }
+  if urgent is some(at) {
+    slot = @servers[at].next_part(at, @switch_cost, slot.start, slot.end)
+    @servers[at].left -= slot.end - slot.start
   }
 
-  for edit server in @servers {
-    if server.deadline == end {
+  spec charged = @servers
+  proof charging_keeps_track(old @servers, charged, @switch_cost, urgent, slot)
+  proof charging_matches_history(old @servers, charged, @switch_cost, urgent, slot, @history)
+  renew(edit @servers, @switch_cost, slot.end)
+  proof renewing_keeps_track(charged, @servers, @switch_cost, slot.end)
+  proof renewing_matches_history(charged, @servers, @switch_cost, slot.end, @history + [slot])
+  @now = slot.end
+  @history = proof_only(@history + [slot])
+  slot
+}
+
+// The rest of the switch in, the budget or the switch out, up to `limit`.
+fn Server.next_part(self, at: Size, switch_cost: Ticks, start: Int, limit: Int) -> Slot {
+  after_entry = @supply.budget + switch_cost
+  if @left > after_entry {
+    Slot { start, end: min(limit, start + @left - after_entry), use: :enter(at) }
+  } else if @left > switch_cost {
+    Slot { start, end: min(limit, start + @left - switch_cost), use: :grant(at) }
+  } else {
+    Slot { start, end: min(limit, start + @left), use: :leave(at) }
+  }
+}
+
+// Starts a new period for each server whose period ends now.
+fn renew(edit servers: [Server], switch_cost: Ticks, now: Int) {
+  claim are_renewed(old servers, servers, switch_cost, now)
+
+  for edit server in servers {
+    if server.deadline == now {
       server.deadline += server.supply.period
-      server.left = server.supply.budget + overhead(@switch_cost)
+      server.left = turn(server.supply, switch_cost)
     }
   }
+}
 
-  @now = end
-  Slot { start, end, use }
+fn next_deadline(servers: [Server], limit: Int) -> Int {
+  claim result <= limit and every server in servers { result <= server.deadline }
+  claim result == limit or any server in servers { result == server.deadline }
+
+  var soonest = limit
+  for server in servers { soonest = min(soonest, server.deadline) }
+  soonest
 }
 
 // Of the unfinished turns, the first whose period ends soonest.
 fn most_urgent(servers: [Server]) -> Size? {
+  claim is_most_urgent(servers, result)
+
   var urgent: Size? = none
   for at, server in servers {
     if server.left == 0 { continue }

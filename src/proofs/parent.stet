@@ -1,0 +1,280 @@
+part of parent
+
+// Every turn ends in time. The argument is that the work due by any future time always fits before
+// it. Running the most urgent turn keeps that true of its deadline and all later times. Before its
+// deadline, only turns that haven't been released are due, and admission showed that those fit.
+
+// A time, or a number of ticks or periods, that needn't fit in an Int.
+spec data Count { value: Int }
+
+spec fn whole_turns(server: Server, switch_cost: Ticks, ticks: Int) -> Int {
+  ticks / server.supply.period * turn(server.supply, switch_cost)
+}
+
+spec fn owed_by(server: Server, switch_cost: Ticks, time: Int) -> Int {
+  if time < server.deadline {
+    0
+  } else {
+    server.left + whole_turns(server, switch_cost, time - server.deadline)
+  }
+}
+
+spec fn all_turns(servers: [Server], switch_cost: Ticks, ticks: Int) -> Int {
+  servers.sum(server => whole_turns(server, switch_cost, ticks))
+}
+
+spec fn all_owed(servers: [Server], switch_cost: Ticks, time: Int) -> Int {
+  servers.sum(server => owed_by(server, switch_cost, time))
+}
+
+spec fn fits_ahead(servers: [Server], switch_cost: Ticks, now: Int) -> Bool {
+  (every ticks: Count {
+    ticks.value < 0 or all_turns(servers, switch_cost, ticks.value) <= ticks.value
+  })
+    and every time: Count {
+      time.value < now or all_owed(servers, switch_cost, time.value) <= time.value - now
+    }
+}
+
+proof fn fits_at(servers: [Server], switch_cost: Ticks, now: Int, ticks: Count, time: Count) {
+  require fits_ahead(servers, switch_cost, now), ticks.value >= 0, time.value >= now
+  claim all_turns(servers, switch_cost, ticks.value) <= ticks.value
+  claim all_owed(servers, switch_cost, time.value) <= time.value - now
+}
+
+spec fn is_in_period(server: Server, switch_cost: Ticks, now: Int) -> Bool {
+  server.deadline - server.supply.period <= now <= server.deadline
+    and 0 <= server.left <= turn(server.supply, switch_cost)
+}
+
+spec fn is_on_track(servers: [Server], switch_cost: Ticks, now: Int) -> Bool {
+  fits_ahead(servers, switch_cost, now) and every server in servers {
+    is_in_period(server, switch_cost, now) and now < server.deadline
+  }
+}
+
+spec fn is_ready_to_renew(servers: [Server], switch_cost: Ticks, now: Int) -> Bool {
+  fits_ahead(servers, switch_cost, now) and every server in servers {
+    is_in_period(server, switch_cost, now) and (now < server.deadline or server.left == 0)
+  }
+}
+
+spec fn is_most_urgent(servers: [Server], urgent: Size?) -> Bool {
+  at = urgent else return every server in servers { server.left == 0 }
+  at < servers.size
+    and servers[at].left != 0
+    and every server in servers { server.left == 0 or servers[at].deadline <= server.deadline }
+}
+
+// Whether the slot lies within one part of the server's turn, and is named for it.
+spec fn is_part_of_turn(server: Server, switch_cost: Ticks, at: Int, slot: Slot) -> Bool {
+  left = server.left - (slot.end - slot.start)
+  after_entry = server.supply.budget + switch_cost
+  if slot.use is :grant(holder) {
+    holder == at and server.left <= after_entry and left >= switch_cost
+  } else {
+    left >= after_entry or (server.left <= switch_cost and left >= 0)
+  }
+}
+
+spec fn are_charged(
+  before: [Server],
+  after: [Server],
+  switch_cost: Ticks,
+  urgent: Size?,
+  slot: Slot,
+) -> Bool {
+  is_most_urgent(before, urgent)
+    and slot.start < slot.end
+    and (every server in before { slot.end <= server.deadline })
+    and if urgent is some(at) {
+      is_part_of_turn(before[at], switch_cost, at, slot)
+        and after == before.with_item_at(at, Server {
+          ..before[at],
+          left: before[at].left - (slot.end - slot.start),
+        })
+    } else {
+      slot.use == :idle and after == before
+    }
+}
+
+spec fn is_renewed(before: Server, after: Server, switch_cost: Ticks, now: Int) -> Bool {
+  if before.deadline != now { return after == before }
+  after.supply == before.supply
+    and after.deadline == now + before.supply.period
+    and after.left == turn(before.supply, switch_cost)
+}
+
+spec fn are_renewed(before: [Server], after: [Server], switch_cost: Ticks, now: Int) -> Bool {
+  after.size == before.size
+    and every at in 0..before.size { is_renewed(before[at], after[at], switch_cost, now) }
+}
+
+proof fn sums_match<A: Exact, B: Exact>(xs: [A], ys: [B], f: fn(A) -> Int, g: fn(B) -> Int) {
+  require xs.size == ys.size, every at in 0..xs.size { f(xs[at]) == g(ys[at]) }
+  claim xs.sum(f) == ys.sum(g)
+
+  if xs.size > 0 { sums_match(xs[..xs.size - 1], ys[..ys.size - 1], f, g) }
+}
+
+proof fn first_turn_is_whole(server: Server, switch_cost: Ticks, ticks: Int) {
+  require ticks >= 0
+  claim whole_turns(server, switch_cost, ticks)
+    == if ticks < server.supply.period {
+      0
+    } else {
+      turn(server.supply, switch_cost)
+        + whole_turns(server, switch_cost, ticks - server.supply.period)
+    }
+}
+
+proof fn starts_on_track(servers: [Server], switch_cost: Ticks, workload: Workload) {
+  require workload.work.value() <= workload.hyperperiod.value(), workload.tasks.size == servers.size
+  require every at, server in servers {
+    server.deadline == server.supply.period == workload.tasks[at].period
+      and server.left == turn(server.supply, switch_cost) == workload.tasks[at].cost
+  }
+
+  claim is_on_track(servers, switch_cost, 0)
+
+  prove every ticks: Count {
+    if ticks.value >= 0 {
+      all_owed(servers, switch_cost, ticks.value)
+        == all_turns(servers, switch_cost, ticks.value)
+        <= ticks.value
+    }
+  } by {
+    never_outruns_processor(workload, ticks.value)
+    sums_match(
+      servers,
+      workload.tasks,
+      server => whole_turns(server, switch_cost, ticks.value),
+      task => ticks.value / task.period * task.cost,
+    )
+    prove every server in servers {
+      owed_by(server, switch_cost, ticks.value) == whole_turns(server, switch_cost, ticks.value)
+    } by {
+      first_turn_is_whole(server, switch_cost, ticks.value)
+    }
+  }
+}
+
+proof fn charging_keeps_track(
+  before: [Server],
+  after: [Server],
+  switch_cost: Ticks,
+  urgent: Size?,
+  slot: Slot,
+) {
+  require is_on_track(before, switch_cost, slot.start),
+    are_charged(before, after, switch_cost, urgent, slot)
+  claim is_ready_to_renew(after, switch_cost, slot.end)
+
+  prove every server in after { is_in_period(server, switch_cost, slot.end) }
+  prove every ticks: Count {
+    all_turns(after, switch_cost, ticks.value) == all_turns(before, switch_cost, ticks.value)
+  } by {
+    sums_match(
+      after,
+      before,
+      server => whole_turns(server, switch_cost, ticks.value),
+      server => whole_turns(server, switch_cost, ticks.value),
+    )
+  }
+
+  prove every time: Count {
+    if time.value >= slot.end {
+      all_owed(after, switch_cost, time.value) <= time.value - slot.end
+    }
+  } by {
+    fits_at(before, switch_cost, slot.start, Count { value: time.value - slot.end }, time)
+    if urgent is some(at) and before[at].deadline <= time.value {
+      sum_with(before, at, after[at], server => owed_by(server, switch_cost, time.value))
+    } else {
+      only_new_turns_are_owed(before, after, switch_cost, slot.end, time.value)
+    }
+  }
+
+  fits_at(after, switch_cost, slot.end, Count { value: 0 }, Count { value: slot.end })
+  nothing_is_overdue(after, switch_cost, slot.end)
+}
+
+proof fn only_new_turns_are_owed(
+  before: [Server],
+  after: [Server],
+  switch_cost: Ticks,
+  now: Int,
+  time: Int,
+) {
+  require now <= time, before.size == after.size
+  require every at, server in after {
+    server.supply == before[at].supply
+      and now <= server.deadline
+      and (server.left == 0 or time < server.deadline)
+  }
+
+  claim all_owed(after, switch_cost, time) <= all_turns(before, switch_cost, time - now)
+
+  prove every server in after {
+    owed_by(server, switch_cost, time) <= whole_turns(server, switch_cost, time - now)
+  }
+
+  sum_le(
+    after,
+    server => owed_by(server, switch_cost, time),
+    server => whole_turns(server, switch_cost, time - now),
+  )
+  sums_match(
+    after,
+    before,
+    server => whole_turns(server, switch_cost, time - now),
+    server => whole_turns(server, switch_cost, time - now),
+  )
+}
+
+proof fn nothing_is_overdue(servers: [Server], switch_cost: Ticks, now: Int) {
+  require every server in servers { is_in_period(server, switch_cost, now) }
+  claim all_owed(servers, switch_cost, now) >= 0
+  claim every server in servers {
+    now < server.deadline or server.left <= all_owed(servers, switch_cost, now)
+  }
+
+  if servers.size > 0 {
+    nothing_is_overdue(servers[..servers.size - 1], switch_cost, now)
+  }
+}
+
+proof fn renewing_keeps_track(before: [Server], after: [Server], switch_cost: Ticks, now: Int) {
+  require is_ready_to_renew(before, switch_cost, now), are_renewed(before, after, switch_cost, now)
+  claim is_on_track(after, switch_cost, now)
+
+  prove every ticks: Count {
+    all_turns(after, switch_cost, ticks.value) == all_turns(before, switch_cost, ticks.value)
+  } by {
+    sums_match(
+      after,
+      before,
+      server => whole_turns(server, switch_cost, ticks.value),
+      server => whole_turns(server, switch_cost, ticks.value),
+    )
+  }
+
+  prove every time: Count {
+    if time.value >= now {
+      all_owed(after, switch_cost, time.value) == all_owed(before, switch_cost, time.value)
+    }
+  } by {
+    prove every at in 0..before.size {
+      owed_by(after[at], switch_cost, time.value) == owed_by(before[at], switch_cost, time.value)
+    } by {
+      first_turn_is_whole(before[at], switch_cost, time.value - now)
+    }
+
+    sums_match(
+      after,
+      before,
+      server => owed_by(server, switch_cost, time.value),
+      server => owed_by(server, switch_cost, time.value),
+    )
+  }
+}
