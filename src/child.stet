@@ -57,6 +57,7 @@ pub fn Child.new(subsystem: Subsystem, costs: [ActualCost]) -> Child {
 // Runs from `start` until a job is released or finishes, or until `limit`.
 pub fn Child.run(edit self, start: Int, limit: Int) -> Burst {
   require start < limit
+  claim start < result.end <= limit
 
   var end = limit
   while @waiting.peek() is some(next) {

@@ -2,6 +2,8 @@
 import ./child { Child }
 import ./parent { Parent, Slot }
 
+part proofs/kernel
+
 // There's a child for each of the parent's subsystems, in order.
 pub data Kernel { parent: Parent, children: List<Child> }
 
@@ -23,10 +25,49 @@ fn Kernel.run_slot<E>(edit self, limit: Int, observe: fn(Span) fails E) {
 }
 
 fn run_grant<E>(edit child: Child, slot: Slot, observe: fn(Span) fails E) {
+  claim if succeeds {
+    identical(child, after_running(old child, slot.start, slot.end))
+  }
+
   var start = slot.start
   while start < slot.end {
+    invariant identical(
+      after_running(child, start, slot.end),
+      after_running(old child, slot.start, slot.end),
+    )
+
     burst = child.run(start, slot.end)
     observe(Span { slot: Slot { start, end: burst.end, use: slot.use }, task: burst.task })
     start = burst.end
   }
 }
+
+// Whatever the other subsystems' jobs cost, and whatever state they're in, a run leaves the parent
+// and this subsystem the same, with the same record of deadlines. Only the prover uses this.
+pub fn others_make_no_difference(
+  take one: Kernel,
+  take other: Kernel,
+  at: Size,
+  end: Int,
+) -> ProofOnly<Bool> {
+  proved require agree_on(one, other, at)
+  claim result
+
+  while one.parent.now < end {
+    invariant agree_on(one, other, at)
+
+    one.run_slot(end, ignore)
+    other.run_slot(end, ignore)
+  }
+
+  proof_only(agree_on(one, other, at))
+}
+
+spec fn agree_on(one: Kernel, other: Kernel, at: Size) -> Bool {
+  at < one.children.size
+    and at < other.children.size
+    and identical(one.parent, other.parent)
+    and identical(one.children[at], other.children[at])
+}
+
+fn ignore(_span: Span) {}
