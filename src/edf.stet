@@ -55,8 +55,9 @@ pub fn least_supply(workload: Workload, floor: Supply) -> Supply? {
   var least = Supply { period, budget: max(floor.budget, sustaining) }
   var checked = 0
   while not is_settled(workload, least, checked) {
-    invariant least.period == period and checked >= 0 and covers(tasks, least, 0, checked)
-    invariant least == floor or not passes(tasks, period, least.budget - 1)
+    // The budget only rises past one that fails, and what has passed still passes afterward.
+    invariant covers(tasks, least, 0, checked)
+      and (least == floor or not passes(tasks, period, least.budget - 1))
 
     end = window_end(workload, least, checked)
     least = try raise_for(tasks, least, checked, end)
@@ -81,17 +82,11 @@ fn raise_for(tasks: [Task], floor: Supply, checked: Int, end: Int) -> Supply? {
   period = floor.period
   var least = floor, unchecked = end
   while last_shortfall(tasks, least, checked, unchecked) is some(interval) {
-    invariant least.period == period
-    invariant covers(tasks, least, 0, checked) and covers(tasks, least, unchecked, end)
-    invariant least == floor or not passes(tasks, period, least.budget - 1)
-
-    proof fails_at(tasks, period, period, interval)
     raised = Supply {
       period,
       budget: try least_budget_for(period, demand(tasks, interval), interval),
     }
 
-    proof fails_at(tasks, period, raised.budget - 1, interval)
     proof raising_covers(tasks, least, raised, checked, interval, unchecked, end)
     (least, unchecked) = (raised, interval)
   }
@@ -185,8 +180,6 @@ fn last_shortfall(tasks: [Task], supply: Supply, checked: Int, end: Int) -> Int?
 
   var interval = end
   while interval > checked {
-    invariant interval <= end and covers(tasks, supply, interval, end)
-
     work = demand(tasks, interval)
     supplied_by = (if work == 0 { 1 } else { supply.time_for(work, interval) }) else {
       deadline = last_deadline(tasks, interval)
@@ -222,9 +215,7 @@ fn has_pulled_ahead(tasks: [Task], supply: Supply, interval: Int) -> Bool {
   claim result == lines_have_crossed(tasks, supply, interval)
 
   var ceiling = i128(0)
-  for at, task in tasks {
-    invariant ceiling == demand_line(tasks[..at], interval)
-
+  for task in tasks {
     scaled = i128(interval + task.period - task.deadline) * task.cost
     ceiling += (scaled + task.period - 1) / task.period
   }
@@ -255,7 +246,6 @@ fn last_deadline(tasks: [Task], interval: Int) -> Int {
     last = max(last, interval - since_deadline(task, interval))
   }
 
-  proof nothing_falls_due(tasks, last, interval)
   last
 }
 

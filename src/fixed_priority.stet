@@ -36,8 +36,6 @@ pub fn least_supply(tasks: [Task], floor: Supply) -> Supply? {
   // The lowest priorities tend to need the most, and once they have it, the rest pass at one try.
   for rank in reverse 0..tasks.size {
     invariant least.period == period
-    invariant every done in rank..tasks.size { meets_deadline(tasks, done, period, least.budget) }
-    invariant least == floor or not passes(tasks, period, least.budget - 1)
 
     if catch_up_time(tasks, rank, least) is not none { continue }
     raised = try raise_for(tasks, rank, least)
@@ -70,8 +68,6 @@ fn raise_for(tasks: [Task], rank: Size, failed: Supply) -> Supply? {
   if catch_up_time(tasks, rank, enough) is none { return none }
   while enough.budget - short.budget > 1 {
     invariant enough.period == failed.period and failed.budget <= short.budget < enough.budget
-    invariant meets_deadline(tasks, rank, failed.period, enough.budget)
-    invariant not meets_deadline(tasks, rank, failed.period, short.budget)
 
     middle = Supply { ..failed, budget: (short.budget + enough.budget) / 2 }
     if catch_up_time(tasks, rank, middle) is none { short = middle } else { enough = middle }

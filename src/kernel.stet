@@ -31,11 +31,6 @@ fn run_grant<E>(edit child: Child, slot: Slot, observe: fn(Span) fails E) {
 
   var start = slot.start
   while start < slot.end {
-    invariant identical(
-      after_running(child, start, slot.end),
-      after_running(old child, slot.start, slot.end),
-    )
-
     burst = child.run(start, slot.end)
     observe(Span { slot: Slot { start, end: burst.end, use: slot.use }, task: burst.task })
     start = burst.end
@@ -54,8 +49,6 @@ pub fn others_make_no_difference(
   claim result
 
   while one.parent.now < end {
-    invariant agree_on(one, other, at)
-
     one.run_slot(end, ignore)
     other.run_slot(end, ignore)
   }

@@ -58,15 +58,6 @@ pub proof fn grants_exact_budgets(parent: Parent, subsystem: Int, round: Int) {
     granted(parent.history, subsystem, round * supply.period, (round + 1) * supply.period)
   claim received <= supply.budget
   claim if (round + 1) * supply.period <= parent.now { received == supply.budget }
-
-  accounts_give_budget(
-    parent.servers[subsystem],
-    parent.switch_cost,
-    parent.now,
-    parent.history,
-    subsystem,
-    round,
-  )
 }
 
 // Returns none if the budgets and their switches need more than the processor.

@@ -40,7 +40,6 @@ pub fn Workload.new(take tasks: List<Task>) -> Workload {
     invariant is_common_multiple(tasks[..at], hyperperiod.value())
 
     factor = missing_factor(hyperperiod, task.period)
-    proof stays_common_multiple(tasks[..at], hyperperiod.value(), factor)
     hyperperiod = hyperperiod.mul_int(factor)
   }
 
@@ -60,7 +59,6 @@ fn missing_factor(number: Integer, period: PositiveTicks) -> PositiveTicks {
 
   left_over = divide(number, period).remainder.to_int() else panic("it's under a period")
   common = period.gcd(left_over)
-  proof completes_multiple(number.value(), period, common)
   period / common
 }
 

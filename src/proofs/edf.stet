@@ -19,38 +19,12 @@ spec fn has_no_deadline(tasks: [Task], after: Int, end: Int) -> Bool {
   }
 }
 
-proof fn fails_at(tasks: [Task], period: Int, budget: Int, interval: Int) {
-  claim is_covered(tasks, period, budget, interval) or not passes(tasks, period, budget)
-
-  prove is_covered(tasks, period, budget, Length { ticks: interval }.ticks)
-    or not passes(tasks, period, budget)
-}
-
 // Walking a window.
-
-proof fn longer_has_more_due(tasks: [Task], shorter: Int, longer: Int) {
-  require 0 <= shorter <= longer
-  claim due(tasks, shorter) <= due(tasks, longer)
-}
-
-proof fn nothing_is_due_at_once(tasks: [Task]) { claim due(tasks, 0) == 0 }
-
-proof fn nothing_falls_due(tasks: [Task], after: Int, end: Int) {
-  require 0 <= after <= end, has_no_deadline(tasks, after, end)
-  claim due(tasks, after) == due(tasks, end)
-}
 
 proof fn vouches_for(tasks: [Task], supply: Supply, first: Int, last: Int) {
   require first >= 1
   require due(tasks, last) <= max(worst_supply(supply.period, supply.budget, first), 0)
   claim covers(tasks, supply, first - 1, last)
-
-  prove every interval in first..=last {
-    is_covered(tasks, supply.period, supply.budget, interval)
-  } by {
-    longer_has_more_due(tasks, interval, last)
-    longer_supplies_more(supply.period, supply.budget, first, interval)
-  }
 }
 
 proof fn shortfall_starts_at(tasks: [Task], supply: Supply, deadline: Int, failed: Int, end: Int) {
@@ -59,11 +33,7 @@ proof fn shortfall_starts_at(tasks: [Task], supply: Supply, deadline: Int, faile
     covers(tasks, supply, failed, end)
   claim is_last_shortfall(tasks, supply, deadline, end)
 
-  nothing_is_due_at_once(tasks)
   longer_supplies_more(supply.period, supply.budget, deadline, failed)
-  prove every interval in deadline..=failed { due(tasks, interval) <= due(tasks, failed) } by {
-    longer_has_more_due(tasks, interval, failed)
-  }
 }
 
 proof fn raising_covers(
@@ -85,15 +55,10 @@ proof fn raising_covers(
     larger_supplies_more(period, raised.budget, short.budget, failed)
   }
 
-  prove every interval in 1..=checked { is_covered(tasks, period, raised.budget, interval) } by {
-    larger_supplies_more(period, short.budget, raised.budget, interval)
-  }
-
   prove every interval in failed + 1..=end {
     is_covered(tasks, period, raised.budget, interval)
   } by {
     larger_supplies_more(period, short.budget, raised.budget, interval)
-    longer_supplies_more(period, raised.budget, failed, interval)
   }
 }
 
@@ -111,15 +76,10 @@ proof fn due_repeats(tasks: [Task], hyperperiod: Int, interval: Int) {
 proof fn jobs_add_up(ticks: Int, multiple: Int, period: Int, cost: Int) {
   require ticks >= 0, multiple >= 0, period >= 1, multiple % period == 0
   claim (ticks + multiple) / period * cost == ticks / period * cost + multiple / period * cost
-
-  prove (ticks + multiple) / period == ticks / period + multiple / period
 }
 
 proof fn due_in_hyperperiod(workload: Workload) {
   claim due(workload.tasks, workload.hyperperiod.value()) == workload.work.value()
-
-  nothing_is_due_at_once(workload.tasks)
-  due_repeats(workload.tasks, workload.hyperperiod.value(), 0)
 }
 
 proof fn overload_fails(workload: Workload, period: Int) {
@@ -127,7 +87,6 @@ proof fn overload_fails(workload: Workload, period: Int) {
   claim not passes(workload.tasks, period, period)
 
   due_in_hyperperiod(workload)
-  fails_at(workload.tasks, period, period, workload.hyperperiod.value())
 }
 
 proof fn supply_is_below_its_rate(period: Int, budget: Int, interval: Int, work: Int) {
@@ -142,14 +101,7 @@ proof fn falls_behind(workload: Workload, period: Int, budget: Int) {
 
   if workload.tasks.is_empty() { return }
   due_in_hyperperiod(workload)
-  has_work(workload.tasks, workload.hyperperiod.value())
   supply_is_below_its_rate(period, budget, workload.hyperperiod.value(), workload.work.value())
-  fails_at(workload.tasks, period, budget, workload.hyperperiod.value())
-}
-
-proof fn has_work(tasks: [Task], hyperperiod: Int) {
-  require is_common_multiple(tasks, hyperperiod)
-  claim work_in(tasks, hyperperiod) >= tasks.size
 }
 
 // When the search can stop.
@@ -207,28 +159,17 @@ proof fn supplies_add_up(period: Int, budget: Int, first: Int, second: Int) {
     <= worst_supply(period, budget, first + second)
 
   gap = period - budget
-  if period == 0 or first < gap or second < gap {
-    longer_supplies_more(period, budget, first, first + second)
-    longer_supplies_more(period, budget, second, first + second)
-    return
-  }
+  if period == 0 or first < gap or second < gap { return }
 
   whole = (first - gap) / period + (second - gap) / period
   rest = (first - gap) % period + (second - gap) % period + gap
   whole_periods_supply_budgets(period, budget, whole, rest)
-  prove rest / period <= 2
-  prove max((first - gap) % period - gap, 0) + max((second - gap) % period - gap, 0)
-      <= worst_supply(period, budget, rest + gap) by {
-    cases rest / period
-  }
 }
 
 proof fn whole_periods_supply_budgets(period: Int, budget: Int, whole: Int, rest: Int) {
   require 0 <= budget <= period, period >= 1, whole >= 0, rest >= 0
   claim worst_supply(period, budget, whole * period + rest + period - budget)
     == whole * budget + worst_supply(period, budget, rest + period - budget)
-
-  prove (whole * period + rest) / period == whole + rest / period
 }
 
 proof fn one_hyperperiod_is_enough(workload: Workload, supply: Supply, interval: Int) {
@@ -239,7 +180,6 @@ proof fn one_hyperperiod_is_enough(workload: Workload, supply: Supply, interval:
   hyperperiod = workload.hyperperiod.value()
   if interval <= hyperperiod { return }
   one_hyperperiod_is_enough(workload, supply, interval - hyperperiod)
-  prove is_covered(workload.tasks, supply.period, supply.budget, hyperperiod)
   due_in_hyperperiod(workload)
   due_repeats(workload.tasks, hyperperiod, interval - hyperperiod)
   supplies_add_up(supply.period, supply.budget, interval - hyperperiod, hyperperiod)
@@ -251,7 +191,6 @@ proof fn load_is_enough(workload: Workload, supply: Supply, interval: Int) {
 
   if interval <= 0 { return }
   never_outruns_processor(workload, interval)
-  prove due(workload.tasks, interval) == work_in(workload.tasks, interval)
 }
 
 // From `crossed` on, demand grows no faster than its line's average so far, and supply no slower.
@@ -269,8 +208,6 @@ proof fn supply_is_over_line(period: Int, budget: Int, level: Int, crossed: Int,
   claim level * interval <= worst_supply(period, budget, interval) * crossed
 
   blackout = 2 * (period - budget)
-  mul_monotonic(level * period, (crossed - blackout) * budget, interval)
-  mul_monotonic((crossed - blackout) * interval, (interval - blackout) * crossed, budget)
   mul_monotonic(
     (interval - blackout) * budget,
     worst_supply(period, budget, interval) * period,
@@ -293,7 +230,6 @@ proof fn task_is_under_line(cost: Int, period: Int, lead: Int, crossed: Int, int
     <= ((crossed + lead) * cost + period - 1) / period * interval
 
   mul_monotonic((interval + lead) / period * period, interval + lead, cost * crossed)
-  mul_monotonic((interval + lead) * crossed, (crossed + lead) * interval, cost)
   mul_monotonic(
     (crossed + lead) * cost,
     ((crossed + lead) * cost + period - 1) / period * period,

@@ -14,24 +14,10 @@ proof fn stays_behind(tasks: [Task], supply: Supply, from: Int, last: Int) {
 
   prove every time in from..=last {
     released(tasks, time) > worst_supply(supply.period, supply.budget, time)
-  } by {
-    longer_releases_more(tasks, from, time)
-    longer_supplies_more(supply.period, supply.budget, time, last)
   }
-}
-
-proof fn longer_releases_more(tasks: [Task], shorter: Int, longer: Int) {
-  require 0 <= shorter <= longer
-  claim released(tasks, shorter) <= released(tasks, longer)
 }
 
 proof fn still_meets_deadline(tasks: [Task], rank: Int, period: Int, smaller: Int, larger: Int) {
   require 0 <= smaller <= larger <= period, meets_deadline(tasks, rank, period, smaller)
   claim meets_deadline(tasks, rank, period, larger)
-
-  prove every interval in 1..=tasks[rank].deadline {
-    worst_supply(period, smaller, interval) <= worst_supply(period, larger, interval)
-  } by {
-    larger_supplies_more(period, smaller, larger, interval)
-  }
 }

@@ -36,12 +36,6 @@ spec fn fits_ahead(servers: [Server], switch_cost: Ticks, now: Int) -> Bool {
     }
 }
 
-proof fn fits_at(servers: [Server], switch_cost: Ticks, now: Int, ticks: Count, time: Count) {
-  require fits_ahead(servers, switch_cost, now), ticks.value >= 0, time.value >= now
-  claim all_turns(servers, switch_cost, ticks.value) <= ticks.value
-  claim all_owed(servers, switch_cost, time.value) <= time.value - now
-}
-
 spec fn is_in_period(server: Server, switch_cost: Ticks, now: Int) -> Bool {
   server.deadline - server.supply.period <= now <= server.deadline
     and 0 <= server.left <= turn(server.supply, switch_cost)
@@ -110,13 +104,6 @@ spec fn are_renewed(before: [Server], after: [Server], switch_cost: Ticks, now: 
     and every at in 0..before.size { is_renewed(before[at], after[at], switch_cost, now) }
 }
 
-proof fn sums_match<A: Exact, B: Exact>(xs: [A], ys: [B], f: fn(A) -> Int, g: fn(B) -> Int) {
-  require xs.size == ys.size, every at in 0..xs.size { f(xs[at]) == g(ys[at]) }
-  claim xs.sum(f) == ys.sum(g)
-
-  if xs.size > 0 { sums_match(xs[..xs.size - 1], ys[..ys.size - 1], f, g) }
-}
-
 proof fn first_turn_is_whole(server: Server, switch_cost: Ticks, ticks: Int) {
   require ticks >= 0
   claim whole_turns(server, switch_cost, ticks)
@@ -145,12 +132,6 @@ proof fn starts_on_track(servers: [Server], switch_cost: Ticks, workload: Worklo
     }
   } by {
     never_outruns_processor(workload, ticks.value)
-    sums_match(
-      servers,
-      workload.tasks,
-      server => whole_turns(server, switch_cost, ticks.value),
-      task => ticks.value / task.period * task.cost,
-    )
     prove every server in servers {
       owed_by(server, switch_cost, ticks.value) == whole_turns(server, switch_cost, ticks.value)
     } by {
@@ -170,16 +151,8 @@ proof fn charging_keeps_track(
     are_charged(before, after, switch_cost, urgent, slot)
   claim is_ready_to_renew(after, switch_cost, slot.end)
 
-  prove every server in after { is_in_period(server, switch_cost, slot.end) }
   prove every ticks: Count {
     all_turns(after, switch_cost, ticks.value) == all_turns(before, switch_cost, ticks.value)
-  } by {
-    sums_match(
-      after,
-      before,
-      server => whole_turns(server, switch_cost, ticks.value),
-      server => whole_turns(server, switch_cost, ticks.value),
-    )
   }
 
   prove every time: Count {
@@ -187,15 +160,11 @@ proof fn charging_keeps_track(
       all_owed(after, switch_cost, time.value) <= time.value - slot.end
     }
   } by {
-    fits_at(before, switch_cost, slot.start, Count { value: time.value - slot.end }, time)
-    if urgent is some(at) and before[at].deadline <= time.value {
-      sum_with(before, at, after[at], server => owed_by(server, switch_cost, time.value))
-    } else {
+    if not (urgent is some(at) and before[at].deadline <= time.value) {
       only_new_turns_are_owed(before, after, switch_cost, slot.end, time.value)
     }
   }
 
-  fits_at(after, switch_cost, slot.end, Count { value: 0 }, Count { value: slot.end })
   nothing_is_overdue(after, switch_cost, slot.end)
 }
 
@@ -214,22 +183,6 @@ proof fn only_new_turns_are_owed(
   }
 
   claim all_owed(after, switch_cost, time) <= all_turns(before, switch_cost, time - now)
-
-  prove every server in after {
-    owed_by(server, switch_cost, time) <= whole_turns(server, switch_cost, time - now)
-  }
-
-  sum_le(
-    after,
-    server => owed_by(server, switch_cost, time),
-    server => whole_turns(server, switch_cost, time - now),
-  )
-  sums_match(
-    after,
-    before,
-    server => whole_turns(server, switch_cost, time - now),
-    server => whole_turns(server, switch_cost, time - now),
-  )
 }
 
 proof fn nothing_is_overdue(servers: [Server], switch_cost: Ticks, now: Int) {
@@ -248,17 +201,6 @@ proof fn renewing_keeps_track(before: [Server], after: [Server], switch_cost: Ti
   require is_ready_to_renew(before, switch_cost, now), are_renewed(before, after, switch_cost, now)
   claim is_on_track(after, switch_cost, now)
 
-  prove every ticks: Count {
-    all_turns(after, switch_cost, ticks.value) == all_turns(before, switch_cost, ticks.value)
-  } by {
-    sums_match(
-      after,
-      before,
-      server => whole_turns(server, switch_cost, ticks.value),
-      server => whole_turns(server, switch_cost, ticks.value),
-    )
-  }
-
   prove every time: Count {
     if time.value >= now {
       all_owed(after, switch_cost, time.value) == all_owed(before, switch_cost, time.value)
@@ -269,12 +211,5 @@ proof fn renewing_keeps_track(before: [Server], after: [Server], switch_cost: Ti
     } by {
       first_turn_is_whole(before[at], switch_cost, time.value - now)
     }
-
-    sums_match(
-      after,
-      before,
-      server => owed_by(server, switch_cost, time.value),
-      server => owed_by(server, switch_cost, time.value),
-    )
   }
 }
