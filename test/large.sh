@@ -1,0 +1,44 @@
+#!/bin/sh
+# Runs the built program, $PROGRAM, on a large system and on the largest numbers that it accepts.
+set -eu
+
+expect_text() {
+  grep -q -- "$1" out || { echo "expected '$1', but got: $(tail -n 20 out)"; exit 1; }
+}
+
+# Forty teams with 250 tasks each, on unrelated periods. The first team hangs.
+awk 'BEGIN {
+  split("edf rm dm fp", policies)
+  print "switch 2"
+  for (team = 0; team < 40; team++) {
+    print "subsystem team" team, policies[team % 4 + 1]
+    for (task = 0; task < 250; task++) {
+      period = 200003 + 7919 * task + 101 * team
+      print "task t" task, "cost", int(period / 16000), "period", period, "deadline", period - 37 * task
+    }
+  }
+}' > many
+code=0
+"$PROGRAM" run many --overrun team0 > out || code=$?
+[ "$code" = 5 ]
+expect_text '^accepted'
+[ "$(awk '$1 ~ /^team[1-9][0-9]*\./ && $4 >= 10 && $5 == 0' out | wc -l)" -eq 9750 ]
+[ "$(awk '$1 ~ /^team[0-9]+$/ && NF == 4 && $3 <= $2' out | wc -l)" -eq 40 ]
+
+cat > huge <<END
+switch 1000000000
+subsystem a edf
+  task t cost 300000000000 period 1000000000000 offset 1000000000000
+subsystem b rm
+  task t cost 300000000000 period 999999999999
+END
+code=0
+"$PROGRAM" run huge --ticks 1000000000000000000 --overrun b=1000000 > out || code=$?
+[ "$code" = 5 ]
+expect_text '^a\.t .* 999999  *0$'
+
+printf 'switch 1000000000000\nsubsystem a edf\ntask t cost 1 period 1000000000000\n' > dear
+code=0
+"$PROGRAM" plan dear > out || code=$?
+[ "$code" = 1 ]
+expect_text 'no budget is enough'
