@@ -102,10 +102,9 @@ pub fn bottleneck(workload: Workload, short: Supply) -> Bottleneck? {
   }
 
   tasks = workload.tasks
-  keeps_up = workload.sustaining_budget(short.period) is some(budget) and budget <= short.budget
   var checked = 0
   while not is_settled(workload, short, checked) {
-    if not keeps_up and is_far(tasks, checked) {
+    if is_left_to_hyperperiod(workload, short, checked) {
       return Bottleneck { task: heaviest(tasks), interval: :hyperperiod }
     }
 
@@ -122,6 +121,15 @@ pub fn bottleneck(workload: Workload, short: Supply) -> Bottleneck? {
   }
 
   none
+}
+
+// Whether the supply falls behind the load, and the search for a shortfall has gone on long enough.
+// In an overload that's sooner, since short tasks that fill the processor leave no slack to skip
+// by.
+fn is_left_to_hyperperiod(workload: Workload, short: Supply, checked: Int) -> Bool {
+  sustaining = workload.sustaining_budget(short.period)
+    else return workload.tasks.any(task => checked >= far_periods * task.period)
+  short.budget < sustaining and is_far(workload.tasks, checked)
 }
 
 // The name of the first task with the largest share of the processor.

@@ -69,3 +69,9 @@ test "a supply that equals the load fails over the hyperperiod" {
   expect bottleneck(Workload.new(coprime_tenths(9)), Supply { period: 100, budget: 90 })
     == Bottleneck { task: "p10007", interval: :hyperperiod }
 }
+
+test "tasks that fill the processor aren't followed to a distant deadline" {
+  workload = Workload.new([task("busy", 3, 3), task("background", 1, 1_000_000_000_000)])
+  expect bottleneck(workload, Supply { period: 9, budget: 9 })
+    == Bottleneck { task: "busy", interval: :hyperperiod }
+}

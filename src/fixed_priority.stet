@@ -112,6 +112,10 @@ fn catch_up_time(tasks: [Task], rank: Size, supply: Supply) -> PositiveTicks? {
   rivals = tasks[..rank + 1]
   deadline = tasks[rank].deadline
   if demand(rivals, deadline) <= supply.least_in(deadline) { return deadline }
+  if is_outpaced(rivals, supply, deadline) {
+    proof never_catches_up(rivals, supply, deadline)
+    return none
+  }
 
   // Demand only grows, so skip to the time that it takes to supply the demand so far.
   var time: PositiveTicks = 1
@@ -132,6 +136,24 @@ fn catch_up_time(tasks: [Task], rank: Size, supply: Supply) -> PositiveTicks? {
     time = supplied_by
   }
 }
+
+// Whether a straight line below the demand is steeper than the supply. Without this, tasks that
+// just saturate the supply would be followed a job at a time, all the way to a distant deadline.
+fn is_outpaced(tasks: [Task], supply: Supply, deadline: PositiveTicks) -> Bool {
+  claim if result {
+    demand_line(tasks, deadline) * supply.period > subticks * deadline * supply.budget
+  }
+
+  var line = i128(0)
+  for task in tasks {
+    line += i128(subticks * max(deadline, task.period)) * task.cost / task.period
+  }
+
+  line > i128(subticks * deadline) * supply.budget / supply.period
+}
+
+// The line is drawn in these parts of a tick, so that rounding can't hide a job of one tick.
+const subticks = 1 << 20
 
 fn demand(tasks: [Task], interval: PositiveTicks) -> Int {
   claim result == released(tasks, interval)

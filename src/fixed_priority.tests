@@ -37,3 +37,9 @@ test "budgets and bottlenecks agree with the plain version" {
     }
   }
 }
+
+test "tasks that saturate the supply aren't followed to a distant deadline" {
+  tasks = [task("a", 1, 3), task("b", 2, 3), task("background", 1, 1_000_000_000_000)]
+  expect least_supply(tasks, Supply { period: 9, budget: 0 }) is none
+  expect bottleneck(tasks, Supply { period: 9, budget: 9 })?.task == "background"
+}

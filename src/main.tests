@@ -48,7 +48,7 @@ test "a team whose deadline leaves no time to switch is told so" with scenarios 
         stdout: """
           a (edf): no budget is enough
             fails at task t, interval 11, demand 4
-            worst supply 3, with all that switching leaves
+            worst supply 3, with all that switching leaves of period 1000000000000
 
           rejected: not every subsystem has a budget
 

@@ -34,7 +34,8 @@ fn sizing_text(subsystem: Subsystem, sizing: Sizing, switch_cost: Ticks) -> Text
 
     :cannot_fit(most, bottleneck) => "{title}: no budget is enough\n"
       + "  fails at {demand_text(subsystem.workload, bottleneck, most.period)}\n"
-      + "  worst supply {supply_text(most, bottleneck)}, with all that switching leaves\n\n"
+      + "  worst supply {supply_text(most, bottleneck)}, "
+      + "with all that switching leaves of period {most.period}\n\n"
   }
 }
 

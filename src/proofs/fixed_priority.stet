@@ -21,3 +21,53 @@ proof fn still_meets_deadline(tasks: [Task], rank: Int, period: Int, smaller: In
   require 0 <= smaller <= larger <= period, meets_deadline(tasks, rank, period, smaller)
   claim meets_deadline(tasks, rank, period, larger)
 }
+
+spec fn demand_line(tasks: [Task], deadline: Int) -> Int {
+  tasks.sum(task => subticks * max(deadline, task.period) * task.cost / task.period)
+}
+
+proof fn never_catches_up(tasks: [Task], supply: Supply, deadline: Int) {
+  require demand_line(tasks, deadline) * supply.period > subticks * deadline * supply.budget
+  claim is_behind_until(tasks, supply, deadline + 1)
+
+  prove every time in 1..=deadline {
+    released(tasks, time) > worst_supply(supply.period, supply.budget, time)
+  } by {
+    demand_is_over_line(tasks, deadline, time)
+    steeper_stays_above(
+      supply,
+      demand_line(tasks, deadline),
+      subticks * deadline,
+      released(tasks, time),
+      time,
+    )
+  }
+}
+
+proof fn steeper_stays_above(supply: Supply, rise: Int, run: Int, work: Int, time: Int) {
+  require run >= 1, time >= 1, rise * supply.period > run * supply.budget, work * run >= rise * time
+  claim work > worst_supply(supply.period, supply.budget, time)
+
+  prove work * supply.period > time * supply.budget
+  prove worst_supply(supply.period, supply.budget, time) * supply.period <= time * supply.budget
+}
+
+proof fn demand_is_over_line(tasks: [Task], deadline: Int, time: Int) {
+  require 1 <= time <= deadline
+  claim released(tasks, time) * (subticks * deadline) >= demand_line(tasks, deadline) * time
+
+  task = tasks.last() else return
+  demand_is_over_line(tasks[..tasks.size - 1], deadline, time)
+  task_is_over_line(task.cost, task.period, deadline, time)
+}
+
+proof fn task_is_over_line(cost: Int, period: Int, deadline: Int, time: Int) {
+  require cost >= 1, period >= 1, 1 <= time <= deadline
+  claim (time + period - 1) / period * cost * (subticks * deadline)
+    >= subticks * max(deadline, period) * cost / period * time
+
+  jobs = (time + period - 1) / period
+  scaled = subticks * max(deadline, period) * cost
+  mul_monotonic(max(deadline, period) * time, jobs * period * deadline, subticks * cost)
+  mul_monotonic(scaled / period * period, scaled, time)
+}
