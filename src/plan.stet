@@ -32,6 +32,13 @@ pub fn Plan.new(system: System) -> Plan fails Undecided {
       and every at, subsystem in system.subsystems { is_exact(subsystem, result.sizings[at]) }
   }
 
+  // The parent that runs an accepted system has exactly the budgets that the teams are told.
+  claim if succeeds and result.verdict is :accepted(_, scheduler) {
+    scheduler.supplies().size == result.sizings.size and every at, sizing in result.sizings {
+      sizing is :fits(least, _) and scheduler.supplies()[at] == least
+    }
+  }
+
   sizings = parallel.map(system.subsystems, subsystem => {
     size(subsystem, system.switch_cost) catch edf.Undecided { supply } {
       fail Undecided { subsystem: subsystem.name, supply }
