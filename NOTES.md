@@ -11,3 +11,15 @@
 3. In an accepted system, another team's overrun never makes me miss a deadline.
 4. No subsystem receives more than its budget in any of its periods.
 5. In an accepted system, I receive my whole budget in each of my periods, and switching never eats into it.
+
+## Other rules
+- The `switch` line is required, even if it's 0. Names have ASCII letters, digits, `_` and `-`.
+- The supply test ignores offsets, and assumes that all tasks are released together. Only a run uses them.
+- A budget runs down even if its subsystem has nothing to do, and no other subsystem gets the time.
+- A more urgent subsystem can interrupt a switch, which then resumes where it stopped.
+- Ties between subsystems, or between tasks, go to the one that's listed first.
+- A late job runs on, and its task's later jobs wait behind it. Finishing exactly at the deadline is on time. A job that's due but unfinished when the run ends counts as missed.
+- An overrun's cost is rounded up to a whole tick. If several `--overrun` options cover a task, the last wins.
+- Under fixed priorities, the task that's reported is the highest that fails with one tick less, with an interval that the budget covers and one tick less doesn't.
+- Under EDF, it's the shortest interval that fails, and the heaviest task that's due at its end. If the supply falls behind the average load, yet nothing fails within 4096 of the longest task's periods, it's the hyperperiod and the heaviest task. For tasks that overload a whole processor, that's 4096 of the shortest.
+- A subsystem that can't fit is told where it fails at its longest allowed period, with all that two switches leave of it.
