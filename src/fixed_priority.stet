@@ -120,8 +120,6 @@ fn catch_up_time(tasks: [Task], rank: Size, supply: Supply) -> PositiveTicks? {
   // Demand only grows, so skip to the time that it takes to supply the demand so far.
   var time: PositiveTicks = 1
   loop {
-    invariant time <= deadline and is_behind_until(rivals, supply, time)
-
     supplied_by = supply.time_for(demand(rivals, time), deadline) else {
       proof stays_behind(rivals, supply, time, deadline)
       return none

@@ -48,7 +48,6 @@ proof fn steeper_stays_above(supply: Supply, rise: Int, run: Int, work: Int, tim
   require run >= 1, time >= 1, rise * supply.period > run * supply.budget, work * run >= rise * time
   claim work > worst_supply(supply.period, supply.budget, time)
 
-  prove work * supply.period > time * supply.budget
   prove worst_supply(supply.period, supply.budget, time) * supply.period <= time * supply.budget
 }
 

@@ -151,10 +151,6 @@ proof fn charging_keeps_track(
     are_charged(before, after, switch_cost, urgent, slot)
   claim is_ready_to_renew(after, switch_cost, slot.end)
 
-  prove every ticks: Count {
-    all_turns(after, switch_cost, ticks.value) == all_turns(before, switch_cost, ticks.value)
-  }
-
   prove every time: Count {
     if time.value >= slot.end {
       all_owed(after, switch_cost, time.value) <= time.value - slot.end
