@@ -21,6 +21,16 @@ pub type Subsystem {
   // Its tasks are in order of priority, with ties as they were listed.
   pub readonly workload: Workload,
 }
+  claim not @workload.tasks.is_empty()
+
+// Whether the policy puts one task ahead of another, wherever they're listed.
+pub spec fn outranks(policy: Policy, one: Task, other: Task) -> Bool {
+  match policy {
+    :rm => one.period < other.period
+    :dm => one.deadline < other.deadline
+    :edf | :fp => false
+  }
+}
 
 pub fn Subsystem.new(
   name: Str,
@@ -29,6 +39,17 @@ pub fn Subsystem.new(
   periods: Periods = Periods {},
 ) -> Subsystem {
   require not tasks.is_empty()
+  claim result.name == name, result.policy == policy, result.periods == periods
+
+  // It has just the tasks that were described, in the policy's order, with ties as they were
+  // listed.
+  claim is_permutation(result.workload.tasks, tasks)
+  claim result.workload.tasks.sorted((one, other) => outranks(policy, one, other))
+  claim match policy {
+    :rm | :dm =>
+      keeps_ties(result.workload.tasks, tasks, (one, other) => outranks(policy, one, other))
+    :edf | :fp => result.workload.tasks == tasks
+  }
 
   match policy {
     :rm => tasks.sort_by(task => task.period)
