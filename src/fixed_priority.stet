@@ -20,6 +20,24 @@ pub spec fn passes(tasks: [Task], period: Int, budget: Int) -> Bool {
   every rank in 0..tasks.size { meets_deadline(tasks, rank, period, budget) }
 }
 
+// Whether `found` names the highest task that fails with `short`, and an interval within its
+// deadline whose demand `short` doesn't cover. If another tick of budget is enough for that task,
+// it's enough for that interval.
+pub spec fn fails_at(tasks: [Task], short: Supply, found: Bottleneck) -> Bool {
+  :ticks(length, work) = found.interval else return false
+  any rank, task in tasks {
+    task.name == found.task
+      and not meets_deadline(tasks, rank, short.period, short.budget)
+      and (every above in 0..rank { meets_deadline(tasks, above, short.period, short.budget) })
+      and 1 <= length <= task.deadline
+      and work == released(tasks[..rank + 1], length)
+      and work > worst_supply(short.period, short.budget, length)
+      and if short.gap() > 0 and meets_deadline(tasks, rank, short.period, short.budget + 1) {
+        work <= worst_supply(short.period, short.budget + 1, length)
+      }
+  }
+}
+
 // Raises the budget of `floor` just until it passes. Returns none if even the whole period fails.
 pub fn least_supply(tasks: [Task], floor: Supply) -> Supply? {
   claim if result is some(found) {
@@ -80,11 +98,7 @@ fn raise_for(tasks: [Task], rank: Size, failed: Supply) -> Supply? {
 // its deadline, so this names one that another tick of budget would mend, or else the deadline.
 pub fn bottleneck(tasks: [Task], short: Supply) -> Bottleneck? {
   claim (result is none) == passes(tasks, short.period, short.budget)
-  claim if result is some(found) {
-    any rank, task in tasks {
-      task.name == found.task and not meets_deadline(tasks, rank, short.period, short.budget)
-    }
-  }
+  claim if result is some(found) { fails_at(tasks, short, found) }
 
   for rank, task in tasks {
     if catch_up_time(tasks, rank, short) is not none { continue }
@@ -92,7 +106,8 @@ pub fn bottleneck(tasks: [Task], short: Supply) -> Bottleneck? {
     if short.gap() > 0
         and catch_up_time(tasks, rank, Supply { ..short, budget: short.budget + 1 }) is some(time) {
       // The demand stays the same until the next release, so that's the point that matters.
-      for above in tasks[..rank] { length = min(length, time.round_up(above.period)) }
+      length = next_release(tasks[..rank + 1], time, task.deadline)
+      proof longer_supplies_more(short.period, short.budget + 1, time, length)
     }
 
     return Bottleneck {
@@ -104,10 +119,30 @@ pub fn bottleneck(tasks: [Task], short: Supply) -> Bottleneck? {
   none
 }
 
+// The first release from `time` on, or `limit` if that comes first.
+fn next_release(tasks: [Task], time: PositiveTicks, limit: PositiveTicks) -> PositiveTicks {
+  proved require time <= limit
+  claim time <= result <= limit and released(tasks, result) == released(tasks, time)
+
+  var next = limit
+  for at, task in tasks {
+    invariant time <= next <= limit and has_no_release(tasks[..at], time, next)
+
+    next = min(next, time.round_up(task.period))
+  }
+
+  proof demand_is_level(tasks, time, next)
+  next
+}
+
 // Returns a time, up to the task's deadline, by which the supply covers the demand.
 fn catch_up_time(tasks: [Task], rank: Size, supply: Supply) -> PositiveTicks? {
   require rank < tasks.size
   claim (result is not none) == meets_deadline(tasks, rank, supply.period, supply.budget)
+  claim if result is some(time) {
+    time <= tasks[rank].deadline
+      and released(tasks[..rank + 1], time) <= worst_supply(supply.period, supply.budget, time)
+  }
 
   rivals = tasks[..rank + 1]
   deadline = tasks[rank].deadline

@@ -70,3 +70,12 @@ proof fn task_is_over_line(cost: Int, period: Int, deadline: Int, time: Int) {
   mul_monotonic(max(deadline, period) * time, jobs * period * deadline, subticks * cost)
   mul_monotonic(scaled / period * period, scaled, time)
 }
+
+spec fn has_no_release(tasks: [Task], from: Int, end: Int) -> Bool {
+  every task in tasks { end <= (from + task.period - 1) / task.period * task.period }
+}
+
+proof fn demand_is_level(tasks: [Task], from: Int, end: Int) {
+  require 1 <= from <= end, has_no_release(tasks, from, end)
+  claim released(tasks, end) == released(tasks, from)
+}
