@@ -27,6 +27,35 @@ pub spec fn passes(tasks: [Task], period: Int, budget: Int) -> Bool {
   every length: Length { is_covered(tasks, period, budget, length.ticks) }
 }
 
+// Whether `found` names the shortest interval that fails with `short`, and the heaviest task that's
+// due at its end. Or else the hyperperiod fails, and it names that and the heaviest task of all.
+pub spec fn fails_at(workload: Workload, short: Supply, found: Bottleneck) -> Bool {
+  tasks = workload.tasks
+  match found.interval {
+    :ticks(length, work) => work == due(tasks, length)
+      and is_first_shortfall(tasks, short, length)
+      and is_heaviest(tasks.filter(task => is_due_at(task, length)), found.task)
+    :hyperperiod => not is_covered(tasks, short.period, short.budget, workload.hyperperiod.value())
+      and is_heaviest(tasks, found.task)
+  }
+}
+
+spec fn is_first_shortfall(tasks: [Task], short: Supply, length: Int) -> Bool {
+  not is_covered(tasks, short.period, short.budget, length)
+    and every shorter in 1..length { is_covered(tasks, short.period, short.budget, shorter) }
+}
+
+spec fn is_due_at(task: Task, time: Int) -> Bool {
+  time >= task.deadline and (time - task.deadline) % task.period == 0
+}
+
+spec fn is_heaviest(tasks: [Task], name: Str) -> Bool {
+  any task in tasks {
+    task.name == name
+      and every other in tasks { other.cost * task.period <= task.cost * other.period }
+  }
+}
+
 // The supply is so close to the load that the answer depends on intervals too long for 64 bits.
 pub data Undecided { supply: Supply }
 
@@ -97,22 +126,26 @@ fn raise_for(tasks: [Task], floor: Supply, checked: Int, end: Int) -> Supply? {
 // Returns the shortest interval that fails with `short`, if any does. A supply that only just falls
 // behind the load may take ages to fail, and for that this returns the hyperperiod, where it must.
 pub fn bottleneck(workload: Workload, short: Supply) -> Bottleneck? {
-  claim if succeeds and result?.interval is some(:ticks(length, work)) {
-    work == due(workload.tasks, length) and work > worst_supply(short.period, short.budget, length)
+  proved require not workload.tasks.is_empty()
+  claim if succeeds {
+    (result is none) == passes(workload.tasks, short.period, short.budget)
   }
+
+  claim if succeeds and result is some(found) { fails_at(workload, short, found) }
 
   tasks = workload.tasks
   var checked = 0
   while not is_settled(workload, short, checked) {
+    invariant checked >= 0 and covers(tasks, short, 0, checked)
+
     if is_left_to_hyperperiod(workload, short, checked) {
       return Bottleneck { task: heaviest(tasks), interval: :hyperperiod }
     }
 
     end = window_end(workload, short, checked)
     if first_shortfall(tasks, short, checked, end) is some(length) {
-      due_at_end = tasks.filter(task => since_deadline(task, length) == 0)
       return Bottleneck {
-        task: heaviest(due_at_end),
+        task: heaviest(due_at(tasks, length)),
         interval: :ticks(length, demand(tasks, length)),
       }
     }
@@ -127,15 +160,37 @@ pub fn bottleneck(workload: Workload, short: Supply) -> Bottleneck? {
 // In an overload that's sooner, since short tasks that fill the processor leave no slack to skip
 // by.
 fn is_left_to_hyperperiod(workload: Workload, short: Supply, checked: Int) -> Bool {
+  claim if result and not workload.tasks.is_empty() {
+    not is_covered(workload.tasks, short.period, short.budget, workload.hyperperiod.value())
+  }
+
+  proof hyperperiod_fails(workload, short)
   sustaining = workload.sustaining_budget(short.period)
     else return workload.tasks.any(task => checked >= far_periods * task.period)
   short.budget < sustaining and is_far(workload.tasks, checked)
 }
 
+fn due_at(tasks: [Task], time: Int) -> List<Task> {
+  proved require time > 0
+  claim result == tasks.filter(task => is_due_at(task, time))
+
+  prove every task in tasks {
+    ((time + task.period - task.deadline) % task.period == 0) == is_due_at(task, time)
+  }
+
+  tasks.filter(task => since_deadline(task, time) == 0)
+}
+
 // The name of the first task with the largest share of the processor.
 fn heaviest(tasks: [Task]) -> Text {
+  claim is_heaviest(tasks, result)
+
   var top = 0
   for at, task in tasks {
+    invariant 0 <= top <= at and (top == 0 or top < at) and every other in tasks[..at] {
+      other.cost * tasks[top].period <= tasks[top].cost * other.period
+    }
+
     if i128(task.cost) * tasks[top].period > i128(tasks[top].cost) * task.period { top = at }
   }
 
@@ -162,10 +217,19 @@ fn is_far(tasks: [Task], interval: Int) -> Bool {
 // Returns the first deadline that fails, of those above `checked` and up to `end`.
 fn first_shortfall(tasks: [Task], supply: Supply, checked: Int, end: Int) -> Int? {
   require checked >= 0
-  claim if result is some(found) { not is_covered(tasks, supply.period, supply.budget, found) }
+  proved require covers(tasks, supply, 0, checked)
+  claim if result is some(found) {
+    is_first_shortfall(tasks, supply, found)
+  } else {
+    covers(tasks, supply, 0, end)
+  }
 
   var passing = checked, failing = try last_shortfall(tasks, supply, checked, end)
   while failing - passing > 1 {
+    invariant passing >= 0
+      and covers(tasks, supply, 0, passing)
+      and not is_covered(tasks, supply.period, supply.budget, failing)
+
     middle = (passing + failing) / 2
     if last_shortfall(tasks, supply, passing, middle) is some(interval) {
       failing = interval

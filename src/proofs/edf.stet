@@ -104,6 +104,23 @@ proof fn falls_behind(workload: Workload, period: Int, budget: Int) {
   supply_is_below_its_rate(period, budget, workload.hyperperiod.value(), workload.work.value())
 }
 
+proof fn hyperperiod_fails(workload: Workload, short: Supply) {
+  spec hyperperiod = workload.hyperperiod.value()
+  spec work = workload.work.value()
+  claim if not workload.tasks.is_empty()
+      and (work > hyperperiod
+        or (short.gap() > 0 and short.budget * hyperperiod <= work * short.period)) {
+    not is_covered(workload.tasks, short.period, short.budget, hyperperiod)
+  }
+
+  if workload.tasks.is_empty() { return }
+  due_in_hyperperiod(workload)
+  larger_supplies_more(short.period, short.budget, short.period, hyperperiod)
+  if short.gap() > 0 and short.budget * hyperperiod <= work * short.period {
+    supply_is_below_its_rate(short.period, short.budget, hyperperiod, work)
+  }
+}
+
 // When the search can stop.
 
 spec fn demand_line(tasks: [Task], interval: Int) -> Int {
