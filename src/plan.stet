@@ -4,7 +4,7 @@ import ./description { System }
 import ./edf
 import ./parent { Parent }
 import ./period_search { best_period }
-import ./subsystem { Subsystem }
+import ./subsystem { Subsystem, larger_budget_passes, empty_budget_fails }
 import ./supply { Supply, Ticks }
 import ./workload { Bottleneck, Workload }
 
@@ -19,17 +19,26 @@ pub data Plan { sizings: List<Sizing>, verdict: Verdict }
 
 pub data Undecided { subsystem: Text, supply: Supply }
 
-// The budget passes the supply test, and one tick less fails it.
-pub spec fn is_exact(subsystem: Subsystem, sizing: Sizing) -> Bool {
-  :fits(least, _) = sizing else return true
-  subsystem.passes(least.period, least.budget)
-    and not subsystem.passes(least.period, least.budget - 1)
+// A budget leaves room for two switches and passes the supply test, and one tick less fails it.
+// With no budget, all that two switches leave fails it. Either way, it fails where the team is
+// told.
+pub spec fn is_exact(subsystem: Subsystem, switch_cost: Ticks, sizing: Sizing) -> Bool {
+  match sizing {
+    :fits(least, found) => 1 <= least.budget <= least.period - 2 * switch_cost
+      and subsystem.passes(least.period, least.budget)
+      and not subsystem.passes(least.period, least.budget - 1)
+      and subsystem.fails_at(Supply { ..least, budget: least.budget - 1 }, found)
+    :cannot_fit(most, found) => most.budget == max(most.period - 2 * switch_cost, 0)
+      and not subsystem.passes(most.period, most.budget)
+      and subsystem.fails_at(most, found)
+  }
 }
 
 pub fn Plan.new(system: System) -> Plan fails Undecided {
   claim if succeeds {
-    result.sizings.size == system.subsystems.size
-      and every at, subsystem in system.subsystems { is_exact(subsystem, result.sizings[at]) }
+    result.sizings.size == system.subsystems.size and every at, subsystem in system.subsystems {
+      is_exact(subsystem, system.switch_cost, result.sizings[at])
+    }
   }
 
   // The parent that runs an accepted system has exactly the budgets that the teams are told.
@@ -58,19 +67,27 @@ fn fitting_supplies(sizings: [Sizing]) -> List<Supply> {
 }
 
 fn size(subsystem: Subsystem, switch_cost: Ticks) -> Sizing {
-  claim if succeeds { is_exact(subsystem, result) }
+  claim if succeeds { is_exact(subsystem, switch_cost, result) }
 
   overhead = parent.overhead(switch_cost)
   period = best_period(subsystem, overhead)
-  if subsystem.least_supply(Supply { period, budget: 0 }) is some(least)
-      and least.gap() >= overhead {
-    return :fits(least, where_it_fails(subsystem, Supply { period, budget: least.budget - 1 }))
+  most = Supply { period, budget: max(period - overhead, 0) }
+  proof empty_budget_fails(subsystem, period)
+  if subsystem.least_supply(Supply { period, budget: 0 }) is some(least) {
+    if least.gap() >= overhead {
+      return :fits(least, where_it_fails(subsystem, Supply { period, budget: least.budget - 1 }))
+    }
+
+    proof larger_budget_passes(subsystem, period, most.budget, least.budget - 1)
   }
 
-  most = Supply { period, budget: max(period - overhead, 0) }
+  proof larger_budget_passes(subsystem, period, most.budget, period)
   :cannot_fit(most, where_it_fails(subsystem, most))
 }
 
 fn where_it_fails(subsystem: Subsystem, short: Supply) -> Bottleneck {
+  proved require not subsystem.passes(short.period, short.budget)
+  claim if succeeds { subsystem.fails_at(short, result) }
+
   subsystem.bottleneck(short) else panic("a budget below the least one fails")
 }

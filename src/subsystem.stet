@@ -1,8 +1,10 @@
 // One team's tasks under that team's policy.
 import ./edf
 import ./fixed_priority
-import ./supply { PositiveTicks, Supply, max_ticks }
+import ./supply { PositiveTicks, Supply, larger_supplies_more, max_ticks, worst_supply }
 import ./workload { Bottleneck, Task, Workload }
+
+part proofs/subsystem
 
 pub type Policy =
   | edf  // earliest deadline first
@@ -68,6 +70,14 @@ pub spec fn Subsystem.passes(self, period: Int, budget: Int) -> Bool {
   }
 }
 
+// Whether the supply test fails at this task and interval, as the policy has it.
+pub spec fn Subsystem.fails_at(self, short: Supply, found: Bottleneck) -> Bool {
+  match @policy {
+    :edf => edf.fails_at(@workload, short, found)
+    :rm | :dm | :fp => fixed_priority.fails_at(@workload.tasks, short, found)
+  }
+}
+
 // Raises the budget of `floor` just until it passes. Returns none if even the whole period fails.
 pub fn Subsystem.least_supply(self, floor: Supply) -> Supply? {
   claim if succeeds and result is some(found) {
@@ -86,6 +96,9 @@ pub fn Subsystem.least_supply(self, floor: Supply) -> Supply? {
 
 // Returns where this supply fails, or none if it passes.
 pub fn Subsystem.bottleneck(self, short: Supply) -> Bottleneck? {
+  claim if succeeds { (result is none) == @passes(short.period, short.budget) }
+  claim if succeeds and result is some(found) { @fails_at(short, found) }
+
   match @policy {
     :edf => edf.bottleneck(@workload, short)
     :rm | :dm | :fp => fixed_priority.bottleneck(@workload.tasks, short)

@@ -94,7 +94,7 @@ proof fn supply_is_below_its_rate(period: Int, budget: Int, interval: Int, work:
   claim worst_supply(period, budget, interval) < work
 }
 
-proof fn falls_behind(workload: Workload, period: Int, budget: Int) {
+pub proof fn falls_behind(workload: Workload, period: Int, budget: Int) {
   require 0 <= budget < period
   require budget * workload.hyperperiod.value() <= workload.work.value() * period
   claim workload.tasks.is_empty() or not passes(workload.tasks, period, budget)
