@@ -60,14 +60,28 @@ pub proof fn grants_exact_budgets(parent: Parent, subsystem: Int, round: Int) {
   claim if (round + 1) * supply.period <= parent.now { received == supply.budget }
 }
 
+// Whether the budgets that are due by any time, with two switches each, fit before that time.
+pub spec fn all_fit(supplies: [Supply], switch_cost: Ticks) -> Bool {
+  every time: Count {
+    time.value < 0 or needed_by(supplies, switch_cost, time.value) <= time.value
+  }
+}
+
+spec fn needed_by(supplies: [Supply], switch_cost: Ticks, time: Int) -> Int {
+  supplies.sum(supply => time / supply.period * (supply.budget + 2 * switch_cost))
+}
+
 // Returns none if the budgets and their switches need more than the processor.
 pub fn Parent.admit(supplies: [Supply], switch_cost: Ticks) -> Parent? {
+  claim (result is not none) == all_fit(supplies, switch_cost)
   claim if result is some(parent) {
     parent.supplies() == supplies and parent.now == 0 and parent.history.size == 0
   }
 
+  proof each_turn_must_fit(supplies, switch_cost)
   if supplies.any(supply => supply.gap() < overhead(switch_cost)) { return none }
   workload = load(supplies, switch_cost)
+  proof load_decides_fit(supplies, switch_cost, workload)
   if not workload.fits_processor() { return none }
   servers = supplies.map(supply => Server {
     supply,

@@ -34,11 +34,28 @@ pub spec fn is_exact(subsystem: Subsystem, switch_cost: Ticks, sizing: Sizing) -
   }
 }
 
+pub spec fn Sizing.supply(self) -> Supply {
+  match self {
+    :fits(supply, _) | :cannot_fit(supply, _) => supply
+  }
+}
+
 pub fn Plan.new(system: System) -> Plan fails Undecided {
   claim if succeeds {
     result.sizings.size == system.subsystems.size and every at, subsystem in system.subsystems {
       is_exact(subsystem, system.switch_cost, result.sizings[at])
     }
+  }
+
+  // A system is rejected only if a subsystem has no budget, or the budgets don't fit together.
+  claim if succeeds {
+    (result.verdict is :some_cannot_fit)
+      == result.sizings.any(sizing => sizing is :cannot_fit(_, _))
+  }
+
+  claim if succeeds and result.verdict is not :some_cannot_fit {
+    (result.verdict is :accepted(_, _))
+      == parent.all_fit(result.sizings.map(sizing => sizing.supply()), system.switch_cost)
   }
 
   // The parent that runs an accepted system has exactly the budgets that the teams are told.
@@ -63,6 +80,9 @@ pub fn Plan.new(system: System) -> Plan fails Undecided {
 }
 
 fn fitting_supplies(sizings: [Sizing]) -> List<Supply> {
+  claim (result.size < sizings.size) == sizings.any(sizing => sizing is :cannot_fit(_, _))
+  claim result.size < sizings.size or result == sizings.map(sizing => sizing.supply())
+
   sizings.filter_map(sizing => if sizing is :fits(supply, _) { some(supply) } else { none })
 }
 

@@ -104,6 +104,48 @@ spec fn are_renewed(before: [Server], after: [Server], switch_cost: Ticks, now: 
     and every at in 0..before.size { is_renewed(before[at], after[at], switch_cost, now) }
 }
 
+proof fn each_turn_must_fit(supplies: [Supply], switch_cost: Ticks) {
+  claim every at, supply in supplies {
+    if all_fit(supplies, switch_cost) { supply.budget + 2 * switch_cost <= supply.period }
+  } by {
+    first_turn_is_needed(supplies, switch_cost, at)
+  }
+}
+
+proof fn first_turn_is_needed(supplies: [Supply], switch_cost: Ticks, at: Int) {
+  require 0 <= at < supplies.size
+  claim supplies[at].budget + 2 * switch_cost
+    <= needed_by(supplies, switch_cost, supplies[at].period)
+
+  time = supplies[at].period
+  prove needed_by(supplies.without(at), switch_cost, time) >= 0
+  sum_without(supplies, at, supply => time / supply.period * (supply.budget + 2 * switch_cost))
+}
+
+proof fn load_decides_fit(supplies: [Supply], switch_cost: Ticks, workload: Workload) {
+  require workload.tasks.size == supplies.size
+  require every at, task in workload.tasks {
+    task.period == supplies[at].period and task.cost == turn(supplies[at], switch_cost)
+  }
+
+  claim all_fit(supplies, switch_cost) == (workload.work.value() <= workload.hyperperiod.value())
+
+  prove every time: Count {
+    needed_by(supplies, switch_cost, time.value) == work_in(workload.tasks, time.value)
+  }
+
+  if workload.work.value() > workload.hyperperiod.value() {
+    prove needed_by(supplies, switch_cost, workload.hyperperiod.value()) == workload.work.value()
+    return
+  }
+
+  prove every time: Count {
+    if time.value >= 0 { needed_by(supplies, switch_cost, time.value) <= time.value }
+  } by {
+    never_outruns_processor(workload, time.value)
+  }
+}
+
 proof fn first_turn_is_whole(server: Server, switch_cost: Ticks, ticks: Int) {
   require ticks >= 0
   claim whole_turns(server, switch_cost, ticks)
