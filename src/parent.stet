@@ -3,10 +3,13 @@
 // The subsystem whose period ends first goes first. Its turn is a switch in, its budget and a
 // switch out, and a more urgent turn may interrupt any of those, as interrupts nest. A budget runs
 // down whether or not it's used, so the parent needs to know nothing of what the tasks do.
-import ./supply { Supply, Ticks }
+import ./supply {
+  Count, Supply, Ticks, available, available_in, available_splits, budgets_honor_supply,
+  worst_supply,
+}
 import ./workload { Task, Workload, never_outruns_processor, work_in }
 
-part proofs/parent, proofs/parent_history
+part proofs/parent, proofs/parent_history, proofs/parent_supply
 
 // In each period, one switch enters a subsystem, and one returns to whatever that interrupted.
 pub fn overhead(switch_cost: Ticks) -> Size { 2 * switch_cost }
@@ -45,8 +48,19 @@ pub type Parent {
   servers: List<Server>,
   history: ProofOnly<List<Slot>> = proof_only([]),
 }
+  claim @now >= 0
   claim is_on_track(@servers, @switch_cost, @now)
   claim matches_history(@servers, @switch_cost, @now, @history)
+  claim are_in_order(@history)
+
+// Whether a subsystem was granted each tick so far.
+pub spec fn Parent.grants(self, subsystem: Int) -> [Bool] {
+  granted_ticks(@history, subsystem, @now)
+}
+
+spec fn granted_ticks(slots: [Slot], subsystem: Int, now: Int) -> [Bool] {
+  range_list(0, now).map(tick => granted(slots, subsystem, tick, tick + 1) > 0)
+}
 
 // No subsystem is granted more than its budget in any of its periods, and it has had all of it by
 // the time that the period ends.
@@ -58,6 +72,38 @@ pub proof fn grants_exact_budgets(parent: Parent, subsystem: Int, round: Int) {
     granted(parent.history, subsystem, round * supply.period, (round + 1) * supply.period)
   claim received <= supply.budget
   claim if (round + 1) * supply.period <= parent.now { received == supply.budget }
+}
+
+// So in every interval, it's granted at least what the supply test counts on.
+pub proof fn grants_worst_supply(parent: Parent, subsystem: Int) {
+  require 0 <= subsystem < parent.supplies().size
+
+  spec supply = parent.supplies()[subsystem]
+  claim supply.is_honored(parent.grants(subsystem))
+  claim every end in 0..=parent.now {
+    every start in 0..=end {
+      granted(parent.history, subsystem, start, end)
+        >= worst_supply(supply.period, supply.budget, end - start)
+    }
+  }
+
+  grants = parent.grants(subsystem)
+  prove every round: Count {
+    if round.value >= 0 {
+      available_in(grants, supply.period, round.value) >= supply.budget
+    }
+  } by {
+    budget_is_available(parent, subsystem, round.value)
+  }
+
+  budgets_honor_supply(grants, supply)
+  prove every end in 0..=parent.now {
+    every start in 0..=end {
+      granted(parent.history, subsystem, start, end) == available(grants, start, end)
+    }
+  } by {
+    past_is_as_granted(parent.history, subsystem, parent.now, start, end)
+  }
 }
 
 // Whether the budgets that are due by any time, with two switches each, fit before that time.

@@ -5,6 +5,8 @@
 //
 //   | gap | gap | budget | gap | budget | gap | budget …
 
+part proofs/supply
+
 // At a nanosecond a tick, this is over a quarter of an hour. It leaves room in 64 bits for
 // intervals of a million periods.
 pub const max_ticks = 1_000_000_000_000
@@ -20,6 +22,32 @@ pub spec fn worst_supply(period: Int, budget: Int, interval: Int) -> Int {
   gap = period - budget
   if period <= 0 or interval < gap { return 0 }
   (interval - gap) / period * budget + max((interval - gap) % period - gap, 0)
+}
+
+// A time, or a number of ticks or periods, that needn't fit in an Int.
+pub spec data Count { value: Int }
+
+// The ticks from `start` up to `end` that a subsystem has been granted, or may still be. `grants`
+// says whether it had each tick of the run so far.
+pub spec fn available(grants: [Bool], start: Int, end: Int) -> Int {
+  decreases end - start
+  claim 0 <= result <= max(end - start, 0)
+
+  if end <= start { return 0 }
+  available(grants, start, end - 1)
+    + if 0 < end <= grants.size and not grants[end - 1] { 0 } else { 1 }
+}
+
+// Whether no interval has been left with less than the worst supply.
+pub spec fn Supply.is_honored(self, grants: [Bool]) -> Bool {
+  every start: Count {
+    every end: Count {
+      if 0 <= start.value <= end.value {
+        available(grants, start.value, end.value)
+          >= worst_supply(@period, @budget, end.value - start.value)
+      }
+    }
+  }
 }
 
 // The ticks of each period that go to others.
@@ -72,14 +100,4 @@ pub fn least_budget_for(period: PositiveTicks, work: Int, interval: Int) -> Posi
   }
 
   enough
-}
-
-pub proof fn longer_supplies_more(period: Int, budget: Int, shorter: Int, longer: Int) {
-  require 0 <= budget <= period, shorter <= longer
-  claim 0 <= worst_supply(period, budget, shorter) <= worst_supply(period, budget, longer)
-}
-
-pub proof fn larger_supplies_more(period: Int, smaller: Int, larger: Int, interval: Int) {
-  require 0 <= smaller <= larger <= period
-  claim worst_supply(period, smaller, interval) <= worst_supply(period, larger, interval)
 }

@@ -4,9 +4,6 @@ part of parent
 // it. Running the most urgent turn keeps that true of its deadline and all later times. Before its
 // deadline, only turns that haven't been released are due, and admission showed that those fit.
 
-// A time, or a number of ticks or periods, that needn't fit in an Int.
-spec data Count { value: Int }
-
 spec fn whole_turns(server: Server, switch_cost: Ticks, ticks: Int) -> Int {
   ticks / server.supply.period * turn(server.supply, switch_cost)
 }

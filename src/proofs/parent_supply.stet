@@ -1,0 +1,82 @@
+part of parent
+
+// The slots, taken a tick at a time, leave every period its budget.
+
+spec fn are_in_order(history: [Slot]) -> Bool {
+  every later in 0..history.size {
+    every earlier in 0..later { history[earlier].end <= history[later].start }
+  }
+}
+
+proof fn no_tick_is_granted_twice(history: [Slot], at: Int, tick: Int) {
+  require are_in_order(history)
+  claim 0 <= granted(history, at, tick, tick + 1) <= 1
+
+  last = history.last() else return
+  earlier = history[..history.size - 1]
+  no_tick_is_granted_twice(earlier, at, tick)
+  prove every slot in earlier { slot.end <= last.start }
+  prove if last.start <= tick { granted(earlier, at, tick, tick + 1) == 0 }
+}
+
+proof fn granted_splits(history: [Slot], at: Int, start: Int, middle: Int, end: Int) {
+  require start <= middle <= end
+  claim granted(history, at, start, end)
+    == granted(history, at, start, middle) + granted(history, at, middle, end)
+}
+
+proof fn past_is_as_granted(history: [Slot], at: Int, now: Int, start: Int, end: Int) {
+  require are_in_order(history), 0 <= start <= end <= now
+  claim available(granted_ticks(history, at, now), start, end) == granted(history, at, start, end)
+  decreases end - start
+
+  if start == end { return }
+  past_is_as_granted(history, at, now, start, end - 1)
+  granted_splits(history, at, start, end - 1, end)
+  no_tick_is_granted_twice(history, at, end - 1)
+}
+
+proof fn future_is_open(grants: [Bool], start: Int, end: Int) {
+  require grants.size <= start <= end
+  claim available(grants, start, end) == end - start
+  decreases end - start
+
+  if start < end { future_is_open(grants, start, end - 1) }
+}
+
+proof fn turn_can_finish(servers: [Server], switch_cost: Ticks, now: Int, at: Int) {
+  require is_on_track(servers, switch_cost, now), 0 <= at < servers.size
+  claim servers[at].left <= servers[at].deadline - now
+
+  time = servers[at].deadline
+  prove all_owed(servers, switch_cost, time) <= time - now
+  prove all_owed(servers.without(at), switch_cost, time) >= 0
+  sum_without(servers, at, server => owed_by(server, switch_cost, time))
+}
+
+proof fn budget_is_available(parent: Parent, at: Int, round: Int) {
+  require 0 <= at < parent.servers.size, round >= 0
+
+  spec supply = parent.servers[at].supply
+  claim available_in(parent.grants(at), supply.period, round) >= supply.budget
+
+  start = round * supply.period
+  end = (round + 1) * supply.period
+  if end <= parent.now {
+    grants_exact_budgets(parent, at, round)
+    past_is_as_granted(parent.history, at, parent.now, start, end)
+  } else if start >= parent.now {
+    future_is_open(parent.grants(at), start, end)
+  } else {
+    server = parent.servers[at]
+    prove is_accounted_for(server, parent.switch_cost, parent.history, at)
+    unfold is_accounted_for(server, parent.switch_cost, parent.history, at)
+    prove server.deadline == end
+    turn_can_finish(parent.servers, parent.switch_cost, parent.now, at)
+    prove granted(parent.history, at, parent.now, end) == 0
+    granted_splits(parent.history, at, start, parent.now, end)
+    past_is_as_granted(parent.history, at, parent.now, start, parent.now)
+    future_is_open(parent.grants(at), parent.now, end)
+    available_splits(parent.grants(at), start, parent.now, end)
+  }
+}
