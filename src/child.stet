@@ -2,8 +2,11 @@
 //
 // A late job keeps running, and its task's later jobs wait behind it. So only each task's oldest
 // unfinished job is stored, and a backlog takes no memory.
+import ./schedule { Progress, Schedule, idling_changes_nothing, picked_task_keeps_running }
 import ./subsystem { Subsystem }
 import ./supply { PositiveTicks }
+
+part proofs/child
 
 // What a job really takes, whatever its task declared.
 pub type ActualCost = Int where it >= 1
@@ -31,11 +34,54 @@ pub type Child {
   is_edf: Bool,
   runners: List<Runner> = [],
   waiting: Heap<Entry> = Heap(),  // by release
-  ready: Heap<Entry> = Heap(),    // by deadline under EDF, and otherwise by rank alone
+  ready: Heap<Entry> = Heap(),  // by deadline under EDF, and otherwise by rank alone
+  pub readonly clock: ProofOnly<Int> = proof_only(0),  // when it last ran
 }
+  claim is_heap(@waiting.items(), comes_first), is_heap(@ready.items(), comes_first)
+  claim are_queued_once(@waiting.items(), @ready.items(), @runners.size)
+  claim are_waiting(@waiting.items(), @runners)
+  claim are_ready(@ready.items(), @runners, @is_edf, @clock)
+
+// Its state, without the queues.
+pub spec fn Child.schedule(self) -> Schedule {
+  Schedule { is_edf: @is_edf, tasks: @runners.map(runner => runner.progress()) }
+}
+
+spec fn Runner.progress(self) -> Progress {
+  Progress {
+    period: @period,
+    deadline: @deadline,
+    cost: @cost,
+    release: @release,
+    left: @left,
+    finished: @record.finished,
+    late: @record.missed,
+    worst_response: @record.worst_response,
+  }
+}
+
+// Whether it's this subsystem's scheduler, and hasn't run yet. Its jobs may have any costs.
+pub spec fn Child.starts(self, subsystem: Subsystem) -> Bool {
+  @clock == 0
+    and @is_edf == (subsystem.policy == :edf)
+    and @runners.size == subsystem.workload.tasks.size
+    and every rank, task in subsystem.workload.tasks {
+      cost = @runners[rank].cost
+      @runners[rank].progress() == Progress {
+        period: task.period,
+        deadline: task.deadline,
+        cost,
+        release: task.offset,
+        left: cost,
+      }
+    }
+}
+
+pub spec fn Child.costs(self) -> [Int] { @runners.map(runner => Int(runner.cost)) }
 
 pub fn Child.new(subsystem: Subsystem, costs: [ActualCost]) -> Child {
   require costs.size == subsystem.workload.tasks.size
+  claim result.starts(subsystem), result.costs() == costs
 
   var child = Child { is_edf: subsystem.policy == :edf }
   for rank, task in subsystem.workload.tasks {
@@ -57,13 +103,47 @@ pub fn Child.new(subsystem: Subsystem, costs: [ActualCost]) -> Child {
 // Runs from `start` until a job is released or finishes, or until `limit`.
 pub fn Child.run(edit self, start: Int, limit: Int) -> Burst {
   require start < limit
-  claim start < result.end <= limit
+  proved require @clock <= start
+  claim start < result.end <= limit, @clock == result.end
+  claim @schedule() == (old self).schedule().after_grant(start, result.end)
+  claim if result.task is some(rank) {
+    (old self).schedule().picks(rank, start)
+  } else {
+    every task in @schedule().tasks { task.release >= result.end }
+  }
 
-  var end = limit
+  var end = @release_jobs(start, limit)
+  proof queues_decide(self, start, end)
+  rank = @ready.peek()?.rank else {
+    proof idling_changes_nothing(@schedule(), start, end)
+    @clock = proof_only(end)
+    return Burst { end, task: none }
+  }
+
+  if @runners[rank].left > end - start {
+    @runners[rank].left -= end - start
+  } else {
+    end = start + @runners[rank].left
+    @finish_first(rank, end)
+  }
+
+  proof picked_task_keeps_running((old self).schedule(), rank, start, end)
+  @clock = proof_only(end)
+  Burst { end, task: rank }
+}
+
+// Readies the jobs that are released by `now`. Returns the next release, or `limit` if that's
+// sooner.
+fn Child.release_jobs(edit self, now: Int, limit: Int) -> Int {
+  proved require @clock <= now < limit
+  claim now < result <= limit, @has_released(result), @clock == now
+  claim @runners == old @runners, @is_edf == old @is_edf
+
+  @clock = proof_only(now)
   while @waiting.peek() is some(next) {
-    if next.time > start {
-      end = min(end, next.time)
-      break
+    if next.time > now {
+      proof heap_root_is_minimum(@waiting.items(), comes_first)
+      return min(limit, next.time)
     }
 
     due = if @is_edf { next.time + @runners[next.rank].deadline } else { 0 }
@@ -71,18 +151,21 @@ pub fn Child.run(edit self, start: Int, limit: Int) -> Burst {
     @waiting.pop(comes_first)
   }
 
-  rank = @ready.peek()?.rank else return Burst { end, task: none }
-  edit runner = @runners[rank]
-  if runner.left > end - start {
-    runner.left -= end - start
-  } else {
-    end = start + runner.left
-    runner.finish_job(end)
-    @ready.pop(comes_first)
-    @waiting.push(Entry { time: runner.release, rank }, comes_first)
-  }
+  limit
+}
 
-  Burst { end, task: rank }
+// Finishes the first ready job, whose task then waits for its next release.
+fn Child.finish_first(edit self, rank: Size, now: Int) {
+  proved require @ready.items().first() is some(first) and first.rank == rank
+  spec before = (old self).schedule()
+  claim @schedule() == before.with_task(rank, before.tasks[rank].after_job(now))
+  claim @clock == old @clock
+
+  @runners[rank].finish_job(now)
+  @ready.pop(comes_first)
+  prove places(@ready.items(), rank) == 0
+  prove every entry in @ready.items() { entry.rank != rank }
+  @waiting.push(Entry { time: @runners[rank].release, rank }, comes_first)
 }
 
 fn Runner.finish_job(edit self, now: Int) {
@@ -94,8 +177,18 @@ fn Runner.finish_job(edit self, now: Int) {
   @left = @cost
 }
 
+pub spec fn are_records_of(records: [TaskRecord], schedule: Schedule, now: Int) -> Bool {
+  records.size == schedule.tasks.size and every rank, task in schedule.tasks {
+    records[rank].finished == task.finished
+      and records[rank].missed == task.missed(now)
+      and records[rank].worst_response == task.worst_response
+  }
+}
+
 // Each task's record, in which unfinished jobs that were due by `now` count as missed.
 pub fn Child.records(self, now: Int) -> List<TaskRecord> {
+  claim are_records_of(result, @schedule(), now)
+
   @runners.map(runner => {
     first_due = runner.release + runner.deadline
     overdue = if first_due <= now { (now - first_due) / runner.period + 1 } else { 0 }

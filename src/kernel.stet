@@ -1,11 +1,17 @@
 // The two-level kernel: the parent picks a subsystem, and that subsystem's scheduler picks a task.
 import ./child { Child }
 import ./parent { Parent, Slot }
-
-part proofs/kernel
+import ./schedule { grants_join }
 
 // There's a child for each of the parent's subsystems, in order.
-pub data Kernel { parent: Parent, children: List<Child> }
+pub type Kernel { pub readonly parent: Parent, pub readonly children: List<Child> }
+  claim every child in @children { child.clock <= @parent.now }
+
+pub fn Kernel.new(take parent: Parent, take children: List<Child>) -> Kernel {
+  proved require every child in children { child.clock == 0 }
+
+  Kernel { parent, children }
+}
 
 // Part of a slot. In a grant, `task` is the rank of the task that ran, if any was ready.
 pub data Span { slot: Slot, task: Size? }
@@ -25,13 +31,19 @@ fn Kernel.run_slot<E>(edit self, limit: Int, observe: fn(Span) fails E) {
 }
 
 fn run_grant<E>(edit child: Child, slot: Slot, observe: fn(Span) fails E) {
+  proved require child.clock <= slot.start < slot.end
+  claim child.clock <= slot.end
   claim if succeeds {
-    identical(child, after_running(old child, slot.start, slot.end))
+    child.schedule() == (old child).schedule().after_grant(slot.start, slot.end)
   }
 
   var start = slot.start
   while start < slot.end {
+    invariant child.clock <= start and slot.start <= start <= slot.end
+    invariant child.schedule() == (old child).schedule().after_grant(slot.start, start)
+
     burst = child.run(start, slot.end)
+    proof grants_join((old child).schedule(), slot.start, start, burst.end)
     observe(Span { slot: Slot { start, end: burst.end, use: slot.use }, task: burst.task })
     start = burst.end
   }
@@ -60,7 +72,7 @@ spec fn agree_on(one: Kernel, other: Kernel, at: Size) -> Bool {
   at < one.children.size
     and at < other.children.size
     and identical(one.parent, other.parent)
-    and identical(one.children[at], other.children[at])
+    and one.children[at].schedule() == other.children[at].schedule()
 }
 
 fn ignore(_span: Span) {}

@@ -68,7 +68,7 @@ fn run_system(system: System, options: RunOptions) -> Exit {
   }
 
   :accepted(_, parent) = print_plan(system).verdict else return :rejected
-  kernel = Kernel { parent, children }
+  kernel = Kernel.new(parent, children)
   ticks = options.ticks else trial.default_ticks(system)
   var missed = 0
   io.with_stdout(add => {

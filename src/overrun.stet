@@ -19,6 +19,11 @@ type Overrun { subsystem: Text, task: Text?, percent: Percent? }
 // Makes each subsystem's scheduler. An argument is `SUBSYSTEM[.TASK][=PERCENT]`, and where several
 // cover one task, the last wins.
 pub fn children_with(system: System, arguments: [Text]) -> List<Child> fails BadOverrun {
+  claim if succeeds {
+    result.size == system.subsystems.size
+      and every at, subsystem in system.subsystems { result[at].starts(subsystem) }
+  }
+
   overruns = arguments.map(argument => parse(system, argument))
   system.subsystems.map(subsystem => {
     costs = subsystem.workload.tasks.map(task => actual_cost(subsystem, task, overruns))

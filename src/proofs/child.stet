@@ -1,0 +1,54 @@
+part of child
+
+// Each task is in exactly one queue, in the place that its oldest unfinished job calls for.
+
+spec fn places(queue: [Entry], rank: Int) -> Int { queue.count(entry => entry.rank == rank) }
+
+spec fn are_queued_once(waiting: [Entry], ready: [Entry], count: Int) -> Bool {
+  every rank in 0..count { places(waiting, rank) + places(ready, rank) == 1 }
+}
+
+spec fn are_waiting(waiting: [Entry], runners: [Runner]) -> Bool {
+  every entry in waiting {
+    entry.rank < runners.size and entry.time == runners[entry.rank].release
+  }
+}
+
+spec fn are_ready(ready: [Entry], runners: [Runner], is_edf: Bool, now: Int) -> Bool {
+  every entry in ready {
+    entry.rank < runners.size
+      and runners[entry.rank].release <= now
+      and entry.time
+        == if is_edf { runners[entry.rank].release + runners[entry.rank].deadline } else { 0 }
+  }
+}
+
+// Whether every job that's released before `end` has been moved to the ready queue.
+spec fn Child.has_released(self, end: Int) -> Bool {
+  every entry in @waiting.items() { entry.time >= end }
+}
+
+proof fn is_ready_or_unreleased(child: Child, end: Int, rank: Int) {
+  require child.has_released(end), 0 <= rank < child.runners.size
+  claim child.runners[rank].release >= end
+    or any entry in child.ready.items() { entry.rank == rank }
+
+  prove places(child.waiting.items(), rank) + places(child.ready.items(), rank) == 1
+}
+
+proof fn queues_decide(child: Child, start: Int, end: Int) {
+  require child.has_released(end), child.clock <= start < end
+  claim every task in child.schedule().tasks { task.release <= start or task.release >= end }
+  claim if child.ready.items().first() is some(first) {
+    child.schedule().picks(first.rank, start)
+  } else {
+    every task in child.schedule().tasks { task.release >= end }
+  }
+
+  heap_root_is_minimum(child.ready.items(), comes_first)
+  prove every rank in 0..child.runners.size {
+    child.runners[rank].release >= end or any entry in child.ready.items() { entry.rank == rank }
+  } by {
+    is_ready_or_unreleased(child, end, rank)
+  }
+}

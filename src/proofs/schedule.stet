@@ -1,0 +1,48 @@
+part of schedule
+
+// Many ticks can be taken at once, as long as no job is released or finishes among them.
+
+proof fn picked_task_runs(schedule: Schedule, rank: Int, now: Int) {
+  require schedule.picks(rank, now)
+  claim schedule.after_tick(now) == schedule.with_task(rank, schedule.tasks[rank].after_tick(now))
+
+  unfold schedule.after_tick(now)
+}
+
+pub proof fn idling_changes_nothing(schedule: Schedule, start: Int, end: Int) {
+  require every task in schedule.tasks { task.release >= end }
+  claim schedule.after_grant(start, end) == schedule
+  decreases end - start
+
+  if end <= start { return }
+  idling_changes_nothing(schedule, start, end - 1)
+  unfold schedule.after_tick(end - 1)
+}
+
+pub spec fn Progress.after_burst(self, start: Int, end: Int) -> Progress {
+  if @left > end - start {
+    Progress { ..self, left: @left - (end - start) }
+  } else {
+    @after_job(end)
+  }
+}
+
+pub proof fn picked_task_keeps_running(schedule: Schedule, rank: Int, start: Int, end: Int) {
+  require schedule.picks(rank, start), start < end <= start + schedule.tasks[rank].left
+  require every task in schedule.tasks { task.release <= start or task.release >= end }
+  claim schedule.after_grant(start, end)
+    == schedule.with_task(rank, schedule.tasks[rank].after_burst(start, end))
+  decreases end - start
+
+  if end > start + 1 { picked_task_keeps_running(schedule, rank, start, end - 1) }
+  picked_task_runs(schedule.after_grant(start, end - 1), rank, end - 1)
+}
+
+pub proof fn grants_join(schedule: Schedule, start: Int, middle: Int, end: Int) {
+  require start <= middle <= end
+  claim schedule.after_grant(start, middle).after_grant(middle, end)
+    == schedule.after_grant(start, end)
+  decreases end - middle
+
+  if middle < end { grants_join(schedule, start, middle, end - 1) }
+}
