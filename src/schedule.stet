@@ -57,10 +57,14 @@ pub spec fn Schedule.picks(self, rank: Int, now: Int) -> Bool {
   }
 }
 
+pub spec fn Schedule.pick(self, now: Int) -> Int? {
+  range_list(0, @tasks.size).find_where(rank => @picks(rank, now))
+}
+
 // The subsystem is granted the tick that starts at `now`.
 pub spec fn Schedule.after_tick(self, now: Int) -> Schedule {
   opaque
-  rank = range_list(0, @tasks.size).find_where(each => @picks(each, now)) else return self
+  rank = @pick(now) else return self
   @with_task(rank, @tasks[rank].after_tick(now))
 }
 
@@ -75,4 +79,11 @@ pub spec fn Schedule.after_grant(self, start: Int, end: Int) -> Schedule {
   decreases end - start
 
   if end <= start { self } else { @after_grant(start, end - 1).after_tick(end - 1) }
+}
+
+// `grants` says whether it's granted each tick, from the start of a run.
+pub spec fn Schedule.after(self, grants: [Bool]) -> Schedule {
+  is_granted = grants.last() else return self
+  before = @after(grants[..grants.size - 1])
+  if is_granted { before.after_tick(grants.size - 1) } else { before }
 }

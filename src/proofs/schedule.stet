@@ -1,5 +1,39 @@
 part of schedule
 
+// Each tick goes to the task that's picked, and there is one if any job is ready.
+pub proof fn no_tick_is_wasted(schedule: Schedule, now: Int) {
+  claim if schedule.pick(now) is some(rank) {
+    schedule.picks(rank, now)
+      and schedule.after_tick(now) == schedule.with_task(rank, schedule.tasks[rank].after_tick(now))
+  } else {
+    schedule.after_tick(now) == schedule and every task in schedule.tasks { task.release > now }
+  }
+
+  unfold schedule.after_tick(now)
+  if first_ready(schedule, now, schedule.tasks.size) is some(rank) {
+    prove schedule.picks(range_list(0, schedule.tasks.size)[rank], now)
+  }
+}
+
+spec fn first_ready(schedule: Schedule, now: Int, count: Int) -> Int? {
+  require 0 <= count <= schedule.tasks.size
+  claim if result is some(rank) {
+    Schedule { ..schedule, tasks: schedule.tasks[..count] }.picks(rank, now)
+  } else {
+    every task in schedule.tasks[..count] { task.release > now }
+  }
+
+  if count == 0 { return none }
+  rival = first_ready(schedule, now, count - 1)
+  last = schedule.tasks[count - 1]
+  if last.release > now { return rival }
+  if rival is some(rank) and schedule.urgency(schedule.tasks[rank]) <= schedule.urgency(last) {
+    return rival
+  }
+
+  count - 1
+}
+
 // Many ticks can be taken at once, as long as no job is released or finishes among them.
 
 proof fn picked_task_runs(schedule: Schedule, rank: Int, now: Int) {
