@@ -1,11 +1,13 @@
 // Proves that the supply test is enough: tasks that pass it, and keep to their costs, meet every
 // deadline, whatever their offsets and wherever their budgets fall.
 import ./edf
+import ./fixed_priority { meets_deadline, released }
 import ./schedule { Progress, Schedule, no_tick_is_wasted }
+import ./subsystem { Subsystem }
 import ./supply { Count, Supply, available, available_splits, worst_supply }
 import ./workload { Task }
 
-part proofs/deadlines, proofs/deadlines_edf
+part proofs/deadlines, proofs/deadlines_edf, proofs/deadlines_fixed
 
 // Whether the schedule has these tasks, and none of its jobs costs more than was declared.
 pub spec fn keeps_to(schedule: Schedule, declared: [Task]) -> Bool {
@@ -26,4 +28,22 @@ pub spec fn is_unstarted(schedule: Schedule) -> Bool {
 // Whether no job has finished late, and none is due but unfinished.
 spec fn is_on_time(task: Progress, now: Int) -> Bool {
   task.late == 0 and now < task.release + task.deadline
+}
+
+pub proof fn none_is_missed(subsystem: Subsystem, supply: Supply, first: Schedule, grants: [Bool]) {
+  require subsystem.passes(supply.period, supply.budget), supply.is_honored(grants)
+  require first.is_edf == (subsystem.policy == :edf), is_unstarted(first)
+  require keeps_to(first, subsystem.workload.tasks)
+  claim every task in first.after(grants).tasks { task.missed(grants.size) == 0 }
+
+  prove grants[..grants.size] == grants
+
+  if first.is_edf {
+    edf_is_on_time(first, subsystem.workload.tasks, supply, grants, grants.size)
+  } else {
+    fixed_is_on_time(first, subsystem.workload.tasks, supply, grants, 0)
+    prove every rank, task in first.after(grants).tasks { is_on_time(task, grants.size) } by {
+      fixed_is_on_time(first, subsystem.workload.tasks, supply, grants, rank)
+    }
+  }
 }

@@ -14,7 +14,7 @@ spec fn all_owed_fits(tasks: [Progress], grants: [Bool], now: Int) -> Bool {
   }
 }
 
-pub proof fn edf_is_on_time(
+proof fn edf_is_on_time(
   first: Schedule,
   declared: [Task],
   supply: Supply,
