@@ -1,7 +1,9 @@
 // The two-level kernel: the parent picks a subsystem, and that subsystem's scheduler picks a task.
 import ./child { Child }
-import ./parent { Parent, Slot }
-import ./schedule { grants_join }
+import ./parent { Parent, Slot, slot_adds_ticks }
+import ./schedule { grants_join, slot_continues }
+
+part proofs/kernel
 
 // There's a child for each of the parent's subsystems, in order.
 pub type Kernel { pub readonly parent: Parent, pub readonly children: List<Child> }
@@ -9,6 +11,7 @@ pub type Kernel { pub readonly parent: Parent, pub readonly children: List<Child
 
 pub fn Kernel.new(take parent: Parent, take children: List<Child>) -> Kernel {
   proved require every child in children { child.clock == 0 }
+  claim identical(result.parent, parent), identical(result.children, children)
 
   Kernel { parent, children }
 }
@@ -16,15 +19,43 @@ pub fn Kernel.new(take parent: Parent, take children: List<Child>) -> Kernel {
 // Part of a slot. In a grant, `task` is the rank of the task that ran, if any was ready.
 pub data Span { slot: Slot, task: Size? }
 
-// Runs up to the time `end`, and passes `observe` every span on the way.
-pub fn Kernel.run<E>(edit self, end: Int, observe: fn(Span) fails E) {
-  while @parent.now < end { @run_slot(end, observe) }
+// Whether each child has done just what its policy says, in just the ticks that it was granted
+// since.
+pub spec fn Kernel.has_run_from(self, before: Kernel) -> Bool {
+  @children.size == before.children.size and every at, child in before.children {
+    @children[at].schedule() == child.schedule().resumed(@parent.grants(at), before.parent.now)
+  }
 }
 
-fn Kernel.run_slot<E>(edit self, limit: Int, observe: fn(Span) fails E) {
-  slot = @parent.next_slot(limit)
+// Runs up to the time `end`, and passes `observe` every span on the way.
+pub fn Kernel.run<E>(edit self, end: Int, observe: fn(Span) fails E) {
+  claim if succeeds {
+    @parent.now == max(end, old @parent.now) and @parent.supplies() == (old @parent).supplies()
+  }
+
+  claim if succeeds { identical(@parent, (old @parent).alone_until(end)) }
+  claim if succeeds { @has_run_from(old self) }
+
+  while @parent.now < end {
+    invariant old @parent.now <= @parent.now <= max(end, old @parent.now)
+    invariant @parent.supplies() == (old @parent).supplies()
+    invariant identical(@parent.alone_until(end), (old @parent).alone_until(end))
+    invariant @has_run_from(old self)
+
+    spec before = self
+    slot = @parent.next_slot(end)
+    run_slot(edit @children, slot, observe)
+    proof slot_extends_run(old self, before, self, slot)
+  }
+}
+
+fn run_slot<E>(edit children: [Child], slot: Slot, observe: fn(Span) fails E) {
+  proved require slot.start < slot.end, every child in children { child.clock <= slot.start }
+  claim every child in children { child.clock <= slot.end }
+  claim if succeeds { have_run_slot(old children, children, slot) }
+
   if slot.use is :grant(at) {
-    run_grant(edit @children[at], slot, observe)
+    run_grant(edit children[at], slot, observe)
   } else {
     observe(Span { slot, task: none })
   }
@@ -60,11 +91,8 @@ pub fn others_make_no_difference(
   proved require agree_on(one, other, at)
   claim result
 
-  while one.parent.now < end {
-    one.run_slot(end, ignore)
-    other.run_slot(end, ignore)
-  }
-
+  one.run(end, ignore)
+  other.run(end, ignore)
   proof_only(agree_on(one, other, at))
 }
 

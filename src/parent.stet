@@ -167,6 +167,23 @@ pub fn Parent.next_slot(edit self, limit: Int) -> Slot {
   slot
 }
 
+// The parent at the time `end`, when it's run with no subsystems beneath it.
+pub spec fn Parent.alone_until(self, end: Int) -> Parent {
+  decreases end - @now
+
+  if not (@now < end <= Int.max_value()) { return self }
+  next = after_slot(self, end) else return self
+  next.alone_until(end)
+}
+
+// To a proof, the result is none if the call doesn't return, as when the clock overflows.
+fn after_slot(take parent: Parent, limit: Int) -> Parent? {
+  claim if result is some(next) { next.now > parent.now }
+
+  _ = parent.next_slot(limit)
+  parent
+}
+
 // The rest of the switch in, the budget or the switch out, up to `limit`.
 fn Server.next_part(self, at: Size, switch_cost: Ticks, start: Int, limit: Int) -> Slot {
   after_entry = @supply.budget + switch_cost

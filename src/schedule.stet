@@ -82,8 +82,12 @@ pub spec fn Schedule.after_grant(self, start: Int, end: Int) -> Schedule {
 }
 
 // `grants` says whether it's granted each tick, from the start of a run.
-pub spec fn Schedule.after(self, grants: [Bool]) -> Schedule {
-  is_granted = grants.last() else return self
-  before = @after(grants[..grants.size - 1])
-  if is_granted { before.after_tick(grants.size - 1) } else { before }
+pub spec fn Schedule.after(self, grants: [Bool]) -> Schedule { @resumed(grants, 0) }
+
+// The same, for a schedule that has already reached the time `start`.
+pub spec fn Schedule.resumed(self, grants: [Bool], start: Int) -> Schedule {
+  last = grants.size - 1
+  if last < max(start, 0) { return self }
+  before = @resumed(grants[..last], start)
+  if grants[last] { before.after_tick(last) } else { before }
 }

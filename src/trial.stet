@@ -1,5 +1,5 @@
 // A run of the kernel, and what was measured in it.
-import ./child { TaskRecord }
+import ./child { TaskRecord, are_records_of }
 import ./description { System }
 import ./kernel { Kernel, Span }
 import ./parent { Parent, Slot }
@@ -46,6 +46,17 @@ pub fn default_ticks(system: System) -> RunTicks {
 
 // Passes `observe` each longest span in which the processor does one thing.
 pub fn run<E>(take kernel: Kernel, ticks: RunTicks, observe: fn(Span) fails E) -> Outcome {
+  proved require kernel.parent.now == 0
+
+  // A subsystem's records depend on its own jobs and on the parent, and on no other subsystem's
+  // jobs.
+  spec parent = (old kernel).parent.alone_until(ticks)
+  claim if succeeds {
+    result.records.size == kernel.children.size and every at, child in kernel.children {
+      are_records_of(result.records[at], child.schedule().after(parent.grants(at)), ticks)
+    }
+  }
+
   var meters = kernel.parent.supplies().map(supply => Meter { supply })
   var growing: Span? = none
   kernel.run(ticks, span => {

@@ -80,3 +80,18 @@ proof fn budget_is_available(parent: Parent, at: Int, round: Int) {
     available_splits(parent.grants(at), start, parent.now, end)
   }
 }
+
+pub spec fn Parent.follows(self, before: Parent, slot: Slot) -> Bool {
+  before.now == slot.start < slot.end == @now and @history == before.history + [slot]
+}
+
+pub proof fn slot_adds_ticks(before: Parent, after: Parent, slot: Slot, at: Int) {
+  require after.follows(before, slot)
+  claim before.grants(at).size == slot.start, after.grants(at).size == slot.end
+  claim before.grants(at).is_prefix_of(after.grants(at))
+  claim every tick in slot.start..slot.end {
+    after.grants(at)[tick] == (slot.use is :grant(holder) and holder == at)
+  }
+
+  prove every tick in slot.start..slot.end { granted(before.history, at, tick, tick + 1) == 0 }
+}

@@ -80,3 +80,27 @@ pub proof fn grants_join(schedule: Schedule, start: Int, middle: Int, end: Int) 
 
   if middle < end { grants_join(schedule, start, middle, end - 1) }
 }
+
+// Adds one slot's ticks to a run.
+pub proof fn slot_continues(
+  first: Schedule,
+  start: Int,
+  before: [Bool],
+  grants: [Bool],
+  is_granted: Bool,
+) {
+  require start <= before.size, before.is_prefix_of(grants)
+  require every tick in before.size..grants.size { grants[tick] == is_granted }
+
+  spec so_far = first.resumed(before, start)
+  claim first.resumed(grants, start)
+    == if is_granted { so_far.after_grant(before.size, grants.size) } else { so_far }
+
+  decreases grants.size
+
+  if grants.size > before.size {
+    slot_continues(first, start, before, grants[..grants.size - 1], is_granted)
+  } else {
+    prove grants == before
+  }
+}

@@ -1,0 +1,34 @@
+part of kernel
+
+spec fn have_run_slot(before: [Child], after: [Child], slot: Slot) -> Bool {
+  after.size == before.size and every at, child in before {
+    after[at].schedule()
+      == if slot.use is :grant(holder) and holder == at {
+        child.schedule().after_grant(slot.start, slot.end)
+      } else {
+        child.schedule()
+      }
+  }
+}
+
+proof fn slot_extends_run(first: Kernel, before: Kernel, after: Kernel, slot: Slot) {
+  require before.has_run_from(first), first.parent.now <= before.parent.now
+  require after.parent.follows(before.parent, slot),
+    have_run_slot(before.children, after.children, slot)
+  claim after.has_run_from(first)
+
+  prove every at, child in first.children {
+    after.children[at].schedule()
+      == child.schedule().resumed(after.parent.grants(at), first.parent.now)
+  } by {
+    slot_adds_ticks(before.parent, after.parent, slot, at)
+    is_granted = slot.use is :grant(holder) and holder == at
+    slot_continues(
+      child.schedule(),
+      first.parent.now,
+      before.parent.grants(at),
+      after.parent.grants(at),
+      is_granted,
+    )
+  }
+}
