@@ -63,12 +63,38 @@ fn plan_system(system: System) -> Exit {
 }
 
 fn run_system(system: System, options: RunOptions) -> Exit {
+  // In what's reported, a subsystem has missed no deadline unless `--overrun` named one of its
+  // tasks.
+  claim before report.outcome_text(_, outcome) {
+    every at, subsystem in system.subsystems {
+      if every task in subsystem.workload.tasks {
+        overrun.is_spared(options.overruns, subsystem, task)
+      } {
+        outcome.is_on_time(at)
+      }
+    }
+  }
+
+  claim if succeeds and options.overruns.is_empty() { result is :ok | :rejected }
+
   children = overrun.children_with(system, options.overruns) catch e {
     fail bad_input("--overrun {e.argument}: {e.problem.message}")
   }
 
   :accepted(_, parent) = print_plan(system).verdict else return :rejected
   kernel = Kernel.new(parent, children)
+  prove every at, subsystem in system.subsystems {
+    if every task in subsystem.workload.tasks {
+      overrun.is_spared(options.overruns, subsystem, task)
+    } {
+      trial.is_provided_for(kernel, at, subsystem)
+    }
+  }
+
+  prove if options.overruns.is_empty() {
+    every at in 0..kernel.children.size { trial.is_provided_for(kernel, at, system.subsystems[at]) }
+  }
+
   ticks = options.ticks else trial.default_ticks(system)
   var missed = 0
   io.with_stdout(add => {

@@ -1,8 +1,10 @@
 // A run of the kernel, and what was measured in it.
 import ./child { TaskRecord, are_records_of }
+import ./deadlines { none_is_missed }
 import ./description { System }
 import ./kernel { Kernel, Span }
-import ./parent { Parent, Slot }
+import ./parent { Parent, Slot, grants_worst_supply }
+import ./subsystem { Subsystem }
 import ./supply { Supply }
 
 pub type RunTicks = Int where 1 <= it <= 1_000_000_000_000_000_000
@@ -31,6 +33,8 @@ fn Meter.add(edit self, slot: Slot) {
 pub data Outcome { ticks: RunTicks, meters: List<Meter>, records: List<List<TaskRecord>> }
 
 pub fn Outcome.missed(self) -> Int {
+  claim if every at in 0..@records.size { @is_on_time(at) } { result == 0 }
+
   @records.sum(records => records.sum(record => record.missed))
 }
 
@@ -42,6 +46,30 @@ pub fn default_ticks(system: System) -> RunTicks {
   }
 
   ticks
+}
+
+// Whether the subsystem is granted a budget that passes, and no job of its costs more than
+// declared.
+pub spec fn is_provided_for(kernel: Kernel, at: Int, subsystem: Subsystem) -> Bool {
+  supply = kernel.parent.supplies().get(at) else return false
+  child = kernel.children.get(at) else return false
+  subsystem.passes(supply.period, supply.budget)
+    and child.starts(subsystem)
+    and every rank, task in subsystem.workload.tasks { child.costs()[rank] <= task.cost }
+}
+
+pub spec fn Outcome.is_on_time(self, at: Int) -> Bool {
+  @records.get(at) is some(records) and every record in records { record.missed == 0 }
+}
+
+proof fn provision_is_enough(kernel: Kernel, at: Int, subsystem: Subsystem, later: Parent) {
+  require is_provided_for(kernel, at, subsystem), later.supplies() == kernel.parent.supplies()
+  claim every task in kernel.children[at].schedule().after(later.grants(at)).tasks {
+    task.missed(later.now) == 0
+  }
+
+  grants_worst_supply(later, at)
+  none_is_missed(subsystem, later.supplies()[at], kernel.children[at].schedule(), later.grants(at))
 }
 
 // Passes `observe` each longest span in which the processor does one thing.
@@ -57,6 +85,15 @@ pub fn run<E>(take kernel: Kernel, ticks: RunTicks, observe: fn(Span) fails E) -
     }
   }
 
+  // One that keeps to its costs misses no deadline.
+  claim if succeeds {
+    every at in 0..kernel.children.size {
+      every subsystem: Subsystem {
+        if is_provided_for(kernel, at, subsystem) { result.is_on_time(at) }
+      }
+    }
+  }
+
   var meters = kernel.parent.supplies().map(supply => Meter { supply })
   var growing: Span? = none
   kernel.run(ticks, span => {
@@ -69,5 +106,14 @@ pub fn run<E>(take kernel: Kernel, ticks: RunTicks, observe: fn(Span) fails E) -
   })
 
   if growing is some(whole) { observe(whole) }
-  Outcome { ticks, meters, records: kernel.children.map(child => child.records(ticks)) }
+  outcome = Outcome { ticks, meters, records: kernel.children.map(child => child.records(ticks)) }
+  prove every at in 0..kernel.children.size {
+    every subsystem: Subsystem {
+      if is_provided_for(old kernel, at, subsystem) { outcome.is_on_time(at) }
+    }
+  } by {
+    provision_is_enough(old kernel, at, subsystem, kernel.parent)
+  }
+
+  outcome
 }
