@@ -4,7 +4,7 @@ import ./description { System }
 import ./edf
 import ./parent { Parent }
 import ./period_search { best_period }
-import ./subsystem { Subsystem, larger_budget_passes, empty_budget_fails }
+import ./subsystem { Subsystem, better_supply_passes, empty_budget_fails }
 import ./supply { Supply, Ticks }
 import ./workload { Bottleneck, Workload }
 
@@ -100,10 +100,10 @@ fn size(subsystem: Subsystem, switch_cost: Ticks) -> Sizing {
       return :fits(least, where_it_fails(subsystem, Supply { period, budget: least.budget - 1 }))
     }
 
-    proof larger_budget_passes(subsystem, period, most.budget, least.budget - 1)
+    proof better_supply_passes(subsystem, most, Supply { period, budget: least.budget - 1 })
   }
 
-  proof larger_budget_passes(subsystem, period, most.budget, period)
+  proof better_supply_passes(subsystem, most, Supply { period, budget: period })
   :cannot_fit(most, where_it_fails(subsystem, most))
 }
 

@@ -1,7 +1,10 @@
 // One team's tasks under that team's policy.
 import ./edf
 import ./fixed_priority
-import ./supply { PositiveTicks, Supply, larger_supplies_more, max_ticks, worst_supply }
+import ./supply {
+  PositiveTicks, Supply, half_the_period_supplies_more, max_ticks, shorter_gaps_supply_more,
+  worst_supply,
+}
 import ./workload { Bottleneck, Task, Workload }
 
 part proofs/subsystem

@@ -2,38 +2,31 @@ part of subsystem
 
 // How the supply test's answer for one supply settles it for others.
 
-proof fn better_supply_passes(subsystem: Subsystem, worse: Supply, better: Supply) {
-  require subsystem.passes(worse.period, worse.budget)
-  require every length: edf.Length {
-    worst_supply(worse.period, worse.budget, length.ticks)
-      <= worst_supply(better.period, better.budget, length.ticks)
-  }
-
-  claim subsystem.passes(better.period, better.budget)
+// Whether it has no gaps, or as much budget and no longer gaps, or as large a share at half the
+// period or less.
+pub spec fn is_as_good(better: Supply, worse: Supply) -> Bool {
+  better.gap() == 0
+    or (better.budget >= worse.budget and better.gap() <= worse.gap())
+    or (2 * better.period <= worse.period
+      and worse.budget * better.period <= better.budget * worse.period)
 }
 
-pub proof fn larger_budget_passes(
-  subsystem: Subsystem,
-  period: PositiveTicks,
-  smaller: Int,
-  larger: Int,
-) {
-  claim if 0 <= smaller <= larger <= period and subsystem.passes(period, smaller) {
-    subsystem.passes(period, larger)
+pub proof fn better_supply_passes(subsystem: Subsystem, worse: Supply, better: Supply) {
+  claim if subsystem.passes(worse.period, worse.budget) and is_as_good(better, worse) {
+    subsystem.passes(better.period, better.budget)
   }
 
-  if not (0 <= smaller <= larger <= period and subsystem.passes(period, smaller)) { return }
+  if not is_as_good(better, worse) { return }
   prove every length: edf.Length {
-    worst_supply(period, smaller, length.ticks) <= worst_supply(period, larger, length.ticks)
+    worst_supply(worse.period, worse.budget, length.ticks)
+      <= worst_supply(better.period, better.budget, length.ticks)
   } by {
-    larger_supplies_more(period, smaller, larger, length.ticks)
+    if better.gap() == 0 or (better.budget >= worse.budget and better.gap() <= worse.gap()) {
+      shorter_gaps_supply_more(worse, better, length.ticks)
+    } else {
+      half_the_period_supplies_more(worse, better, length.ticks)
+    }
   }
-
-  better_supply_passes(
-    subsystem,
-    Supply { period, budget: smaller },
-    Supply { period, budget: larger },
-  )
 }
 
 pub proof fn empty_budget_fails(subsystem: Subsystem, period: PositiveTicks) {

@@ -10,6 +10,54 @@ pub proof fn larger_supplies_more(period: Int, smaller: Int, larger: Int, interv
   claim worst_supply(period, smaller, interval) <= worst_supply(period, larger, interval)
 }
 
+proof fn time_to_supply(period: Int, budget: Int, work: Int, interval: Int) {
+  require 1 <= budget <= period, work >= 1
+  claim (worst_supply(period, budget, interval) >= work)
+    == (interval >= ((work - 1) / budget + 2) * (period - budget) + work)
+}
+
+pub proof fn shorter_gaps_supply_more(worse: Supply, better: Supply, interval: Int) {
+  require better.gap() <= worse.gap(), better.budget >= worse.budget or better.gap() == 0
+  claim worst_supply(worse.period, worse.budget, interval)
+    <= worst_supply(better.period, better.budget, interval)
+
+  work = worst_supply(worse.period, worse.budget, interval)
+  longer_supplies_more(better.period, better.budget, interval, interval)
+  if work <= 0 { return }
+  time_to_supply(worse.period, worse.budget, work, interval)
+  time_to_supply(better.period, better.budget, work, interval)
+  if better.gap() == 0 { return }
+  mul_monotonic((work - 1) / better.budget + 2, (work - 1) / worse.budget + 2, better.gap())
+  mul_monotonic(better.gap(), worse.gap(), (work - 1) / worse.budget + 2)
+}
+
+proof fn supply_is_between_lines(period: Int, budget: Int, interval: Int) {
+  require 0 <= budget <= period, period >= 1, interval >= period - budget
+  claim (interval - 2 * (period - budget)) * budget
+    <= worst_supply(period, budget, interval) * period
+  claim worst_supply(period, budget, interval) * period <= (interval - (period - budget)) * budget
+}
+
+pub proof fn half_the_period_supplies_more(worse: Supply, better: Supply, interval: Int) {
+  require 2 * better.period <= worse.period,
+    worse.budget * better.period <= better.budget * worse.period
+  claim worst_supply(worse.period, worse.budget, interval)
+    <= worst_supply(better.period, better.budget, interval)
+
+  longer_supplies_more(better.period, better.budget, interval, interval)
+  if interval < worse.gap() { return }
+  mul_monotonic(2 * better.period, worse.period, better.gap())
+  prove 2 * better.gap() <= worse.gap()
+  supply_is_between_lines(worse.period, worse.budget, interval)
+  supply_is_between_lines(better.period, better.budget, interval)
+  served = interval - worse.gap()
+  work = worst_supply(worse.period, worse.budget, interval)
+  mul_monotonic(work * worse.period, served * worse.budget, better.period)
+  mul_monotonic(worse.budget * better.period, better.budget * worse.period, served)
+  prove work * better.period <= served * better.budget
+  mul_monotonic(served, interval - 2 * better.gap(), better.budget)
+}
+
 pub proof fn available_splits(grants: [Bool], start: Int, middle: Int, end: Int) {
   require start <= middle <= end
   claim available(grants, start, end)
