@@ -1,6 +1,6 @@
 // The supply test for tasks with fixed priorities, which are listed from the highest to the lowest.
 import ./supply { PositiveTicks, Supply, larger_supplies_more, longer_supplies_more, worst_supply }
-import ./workload { Bottleneck, Task }
+import ./workload { Bottleneck, Task, is_common_multiple, work_in }
 
 part proofs/fixed_priority
 

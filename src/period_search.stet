@@ -6,22 +6,70 @@
 // - It fails at every longer period.
 // - The same fraction fails at every period that's at least twice as long. For a fraction f and a
 //   gap g, the worst supply over t lies between f(t - 2g) and f(t - g), and the gap has doubled.
-import ./subsystem { Subsystem }
+import ./subsystem { Subsystem, better_supply_passes, hyperperiod_is_supplied }
 import ./supply { PositiveTicks, Supply }
+
+part proofs/period_search
 
 // The last slivers of a share would take almost all of the time, so the search gives up one part in
 // this many, in each of `worthwhile_period` and `clear_of_load`. That's a thousandth in all.
 const precision = 2000
 
+// Whether the period is allowed and has room for `overhead`, and the budget passes the supply test.
+pub spec fn is_usable(subsystem: Subsystem, overhead: Int, supply: Supply) -> Bool {
+  subsystem.allows(supply.period)
+    and supply.gap() >= overhead
+    and subsystem.passes(supply.period, supply.budget)
+}
+
+// Whether the rival would save at most a thousandth of the chosen supply's share.
+pub spec fn is_nearly_as_cheap(chosen: Supply, rival: Supply, overhead: Int) -> Bool {
+  999 * (chosen.budget + overhead) * rival.period
+    <= 1000 * (rival.budget + overhead) * chosen.period
+}
+
 // Returns the allowed period at which the least budget and `overhead` take the least of the
 // processor. If they fit in none, it returns the longest, which has the most room.
 pub fn best_period(subsystem: Subsystem, overhead: Size) -> PositiveTicks {
+  claim if succeeds { subsystem.allows(result) }
+  claim every rival: Supply {
+    if succeeds and is_usable(subsystem, overhead, rival) {
+      any chosen: Supply {
+        chosen.period == result
+          and is_usable(subsystem, overhead, chosen)
+          and is_nearly_as_cheap(chosen, rival, overhead)
+      }
+    }
+  }
+
+  claim if succeeds and result != subsystem.periods.longest {
+    any chosen: Supply {
+      chosen.period == result and is_usable(subsystem, overhead, chosen)
+    }
+  }
+
+  prove every rival: Supply {
+    if is_usable(subsystem, overhead, rival) {
+      subsystem.workload.work.value() <= subsystem.workload.hyperperiod.value()
+    }
+  } by {
+    passing_keeps_up(subsystem, rival)
+  }
+
   shortest = subsystem.periods.shortest
   longest = subsystem.periods.longest
   if shortest == longest or not subsystem.workload.fits_processor() { return longest }
   var search = Search { subsystem, overhead }
   search.sample(shortest, longest)
   if search.best is not none { search.sweep(shortest, longest) }
+  prove every rival: Supply {
+    if is_usable(subsystem, overhead, rival) {
+      search.best is some(best) and is_nearly_as_cheap(best, rival, overhead)
+    }
+  } by {
+    contenders_stand_for_all(subsystem, overhead, search.best, rival)
+  }
+
   search.best?.period else longest
 }
 
@@ -31,9 +79,17 @@ type Search {
   best: Supply? = none,
   failed_samples: List<Supply> = [],
 }
+  claim if @best is some(best) { best.budget >= 1 and is_usable(@subsystem, @overhead, best) }
+  claim every failed in @failed_samples { not @subsystem.passes(failed.period, failed.budget) }
+  claim every method {
+    identical(@subsystem, old @subsystem) and @overhead == old @overhead
+  }
 
 // Tries periods that double. Their rough answer lets the sweep take long strides.
 fn Search.sample(edit self, shortest: PositiveTicks, longest: PositiveTicks) {
+  proved require @subsystem.allows(shortest), longest == @subsystem.periods.longest
+  claim if succeeds { matches_all(@subsystem, @overhead, @best, longest, longest) }
+
   var period = shortest
   loop {
     floor = @floor(period)
@@ -45,29 +101,75 @@ fn Search.sample(edit self, shortest: PositiveTicks, longest: PositiveTicks) {
 }
 
 fn Search.sweep(edit self, shortest: PositiveTicks, longest: PositiveTicks) {
+  proved require shortest == @subsystem.periods.shortest, longest == @subsystem.periods.longest
+  proved require @best is not none
+  claim if succeeds {
+    @best is not none and matches_all(@subsystem, @overhead, @best, shortest, longest)
+  }
+
   // It's over once even a budget that just matched the load would save too little.
   bare_load = @sustaining_budget(longest) - 1
   var period: Int = shortest, budget = 1
   while period <= longest and @worthwhile_period(bare_load) <= longest {
+    invariant period >= shortest
+      and @best is not none
+      and is_floor(@subsystem, @overhead, period, budget)
+    invariant matches_all(@subsystem, @overhead, @best, shortest, period - 1)
+
     budget = @visit(period, max(budget, @floor(period)))
+    proof skipping_is_safe(self, period, budget)
     period = max(period + 1, @worthwhile_period(budget))
   }
+
+  proof stopping_is_safe(self)
 }
 
 // Keeps this period if it's the best so far. Returns `floor`, or a larger budget if all below it
 // fail.
 fn Search.visit(edit self, period: PositiveTicks, floor: Int) -> Int {
+  proved require @subsystem.allows(period),
+    floor >= 0,
+    is_floor(@subsystem, @overhead, period, floor)
+  claim if succeeds {
+    result >= 0 and is_floor(@subsystem, @overhead, period, result)
+  }
+
+  claim if succeeds and result > floor { not @subsystem.passes(period, result - 1) }
+  claim if succeeds { matches_all(@subsystem, @overhead, @best, period, period) }
+  claim old @best is none or @best is not none
+  claim every rival: Supply {
+    if matches(old @best, rival, @overhead) { matches(@best, rival, @overhead) }
+  }
+
+  proof skipping_is_safe(self, period, floor)
   if period < @worthwhile_period(floor) { return floor }
-  least = @subsystem.least_supply(Supply { period, budget: floor }) else return period + 1
+  least = @subsystem.least_supply(Supply { period, budget: floor }) else {
+    proof failure_sets_floor(@subsystem, @overhead, Supply { period, budget: period })
+    return period + 1
+  }
+
+  proof if least.budget > floor {
+    failure_sets_floor(@subsystem, @overhead, Supply { period, budget: least.budget - 1 })
+  }
+
+  proof passing_keeps_up(@subsystem, least)
+  proof if @best is some(best) { cheaper_matches_more(@overhead, best, least) }
   if @is_better(least) { @best = least }
+  proof floor_matches_period(@subsystem, @overhead, @best, least)
   least.budget
 }
 
 // The smallest budget that's worth testing.
 fn Search.floor(self, period: PositiveTicks) -> Int {
+  claim result >= 0, is_floor(@subsystem, @overhead, period, result)
+
   var floor = @clear_of_load(period)
+  proof clearance_sets_floor(@subsystem, @overhead, period)
   for failed in @failed_samples {
+    invariant floor >= 0 and is_floor(@subsystem, @overhead, period, floor)
+
     if 2 * failed.period > period { break }
+    proof failed_share_sets_floor(@subsystem, @overhead, failed, period)
     floor = max(floor, Int(i128(failed.budget) * period / failed.period) + 1)
   }
 
@@ -77,11 +179,15 @@ fn Search.floor(self, period: PositiveTicks) -> Int {
 // A budget a little above the load, where there's room for that. The closer the two are, the longer
 // the intervals that have to be tested.
 fn Search.clear_of_load(self, period: PositiveTicks) -> Int {
+  claim result == clearance(@subsystem, @overhead, period)
+
   budget = @sustaining_budget(period)
   max(budget, min(budget + budget / precision, period - @overhead))
 }
 
 fn Search.sustaining_budget(self, period: PositiveTicks) -> PositiveTicks {
+  claim result == @subsystem.workload.above_average(period)
+
   @subsystem.workload.sustaining_budget(period) else panic("the load fits the processor")
 }
 
@@ -93,6 +199,8 @@ fn Search.is_better(self, supply: Supply) -> Bool {
 // The shortest period at which this budget would save enough, or would fit if nothing has yet. If
 // no allowed period would do, it's one past the longest.
 fn Search.worthwhile_period(self, budget: Int) -> Int {
+  claim result == @first_worthwhile(budget)
+
   best = @best else return budget + @overhead
   break_even = i128(budget + @overhead) * best.period * precision
     / (i128(best.budget + @overhead) * (precision - 1))

@@ -65,6 +65,10 @@ pub fn Subsystem.new(
   Subsystem { name, policy, periods, workload: Workload.new(tasks) }
 }
 
+pub spec fn Subsystem.allows(self, period: Int) -> Bool {
+  @periods.shortest <= period <= @periods.longest
+}
+
 // The supply test.
 pub spec fn Subsystem.passes(self, period: Int, budget: Int) -> Bool {
   match @policy {

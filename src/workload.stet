@@ -22,6 +22,7 @@ pub type Workload {
 }
   claim is_common_multiple(@tasks, @hyperperiod.value())
   claim @work.value() == work_in(@tasks, @hyperperiod.value())
+  claim @work.value() >= 0
 
 pub spec fn is_common_multiple(tasks: [Task], ticks: Int) -> Bool {
   ticks >= 1 and every task in tasks { ticks % task.period == 0 }
@@ -83,6 +84,10 @@ pub fn Workload.average_in(self, ticks: Int) -> Integer {
   division.quotient
 }
 
+pub spec fn Workload.above_average(self, period: Int) -> Int {
+  min(@work.value() * period / @hyperperiod.value() + 1, period)
+}
+
 // Returns the smallest budget that keeps up in the long run, if any does. One that only equals the
 // average work never makes up for its first gaps, unless it has none.
 pub fn Workload.sustaining_budget(self, period: PositiveTicks) -> PositiveTicks? {
@@ -90,6 +95,8 @@ pub fn Workload.sustaining_budget(self, period: PositiveTicks) -> PositiveTicks?
   claim if result is some(budget) {
     budget <= period and (budget - 1) * @hyperperiod.value() <= @work.value() * period
   }
+
+  claim if result is some(budget) { budget == @above_average(period) }
 
   if not @fits_processor() { return none }
   average = @average_in(period).to_int() else panic("it's at most the period")

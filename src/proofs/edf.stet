@@ -104,7 +104,7 @@ pub proof fn falls_behind(workload: Workload, period: Int, budget: Int) {
   supply_is_below_its_rate(period, budget, workload.hyperperiod.value(), workload.work.value())
 }
 
-proof fn hyperperiod_fails(workload: Workload, short: Supply) {
+pub proof fn hyperperiod_fails(workload: Workload, short: Supply) {
   spec hyperperiod = workload.hyperperiod.value()
   spec work = workload.work.value()
   claim if not workload.tasks.is_empty()

@@ -79,3 +79,59 @@ proof fn demand_is_level(tasks: [Task], from: Int, end: Int) {
   require 1 <= from <= end, has_no_release(tasks, from, end)
   claim released(tasks, end) == released(tasks, from)
 }
+
+// The lowest task passes in some interval, where at least the average work is released.
+pub proof fn passing_outpaces_load(tasks: [Task], hyperperiod: Int, supply: Supply) {
+  require not tasks.is_empty(),
+    is_common_multiple(tasks, hyperperiod),
+    passes(tasks, supply.period, supply.budget)
+
+  spec work = work_in(tasks, hyperperiod)
+  spec outpaces = if supply.gap() == 0 {
+    work <= hyperperiod
+  } else {
+    work * supply.period < supply.budget * hyperperiod
+  }
+
+  claim outpaces
+
+  prove meets_deadline(tasks, tasks.size - 1, supply.period, supply.budget)
+  prove tasks[..tasks.size] == tasks
+  prove every time in 1..=tasks[tasks.size - 1].deadline {
+    if released(tasks, time) <= worst_supply(supply.period, supply.budget, time) { outpaces }
+  } by {
+    at_least_average(tasks, hyperperiod, time)
+    covering_outpaces(supply, work, hyperperiod, released(tasks, time), time)
+  }
+}
+
+proof fn covering_outpaces(supply: Supply, work: Int, hyperperiod: Int, covered: Int, time: Int) {
+  require time >= 1, hyperperiod >= 1, work * time <= covered * hyperperiod
+  require 1 <= covered <= worst_supply(supply.period, supply.budget, time)
+  claim if supply.gap() == 0 {
+    work <= hyperperiod
+  } else {
+    work * supply.period < supply.budget * hyperperiod
+  }
+
+  if supply.gap() == 0 {
+    mul_monotonic(covered, time, hyperperiod)
+    return
+  }
+
+  prove covered * supply.period < supply.budget * time
+  mul_monotonic(covered * supply.period + 1, supply.budget * time, hyperperiod)
+  mul_monotonic(work * time, covered * hyperperiod, supply.period)
+}
+
+proof fn at_least_average(tasks: [Task], hyperperiod: Int, time: Int) {
+  require is_common_multiple(tasks, hyperperiod), time >= 1
+  claim work_in(tasks, hyperperiod) * time <= released(tasks, time) * hyperperiod
+  claim released(tasks, time) >= tasks.size
+
+  task = tasks.last() else return
+  at_least_average(tasks[..tasks.size - 1], hyperperiod, time)
+  jobs = (time + task.period - 1) / task.period
+  prove hyperperiod / task.period * time <= jobs * hyperperiod
+  mul_monotonic(hyperperiod / task.period * time, jobs * hyperperiod, task.cost)
+}

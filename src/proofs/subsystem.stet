@@ -36,3 +36,22 @@ pub proof fn empty_budget_fails(subsystem: Subsystem, period: PositiveTicks) {
   edf.falls_behind(subsystem.workload, period, 0)
   prove not fixed_priority.meets_deadline(tasks, 0, period, 0)
 }
+
+// A supply that passes keeps up with the load, and is ahead of it if it has gaps.
+pub proof fn hyperperiod_is_supplied(subsystem: Subsystem, supply: Supply) {
+  require subsystem.passes(supply.period, supply.budget)
+
+  spec work = subsystem.workload.work.value()
+  spec hyperperiod = subsystem.workload.hyperperiod.value()
+  claim if supply.gap() == 0 {
+    work <= hyperperiod
+  } else {
+    work * supply.period < supply.budget * hyperperiod
+  }
+
+  if subsystem.policy == :edf {
+    edf.hyperperiod_fails(subsystem.workload, supply)
+  } else {
+    fixed_priority.passing_outpaces_load(subsystem.workload.tasks, hyperperiod, supply)
+  }
+}
