@@ -3,7 +3,7 @@ import parallel
 import ./description { System }
 import ./edf
 import ./parent { Parent }
-import ./period_search { best_period }
+import ./period_search { best_period, is_nearly_as_cheap, is_usable }
 import ./subsystem { Subsystem, better_supply_passes, empty_budget_fails }
 import ./supply { Supply, Ticks }
 import ./workload { Bottleneck, Workload }
@@ -26,11 +26,24 @@ pub spec fn is_exact(subsystem: Subsystem, switch_cost: Ticks, sizing: Sizing) -
   match sizing {
     :fits(least, found) => 1 <= least.budget <= least.period - 2 * switch_cost
       and subsystem.passes(least.period, least.budget)
-      and not subsystem.passes(least.period, least.budget - 1)
+      and (every less in 0..least.budget { not subsystem.passes(least.period, less) })
       and subsystem.fails_at(Supply { ..least, budget: least.budget - 1 }, found)
     :cannot_fit(most, found) => most.budget == max(most.period - 2 * switch_cost, 0)
       and not subsystem.passes(most.period, most.budget)
       and subsystem.fails_at(most, found)
+  }
+}
+
+// A subsystem has a budget if any allowed period has room for one, and no other would save more
+// than a thousandth of its share. Otherwise it's told of its longest period.
+pub spec fn is_well_chosen(subsystem: Subsystem, switch_cost: Ticks, sizing: Sizing) -> Bool {
+  overhead = 2 * switch_cost
+  match sizing {
+    :fits(least, _) => subsystem.allows(least.period) and every rival: Supply {
+      if is_usable(subsystem, overhead, rival) { is_nearly_as_cheap(least, rival, overhead) }
+    }
+    :cannot_fit(most, _) => most.period == subsystem.periods.longest
+      and every rival: Supply { not is_usable(subsystem, overhead, rival) }
   }
 }
 
@@ -44,6 +57,7 @@ pub fn Plan.new(system: System) -> Plan fails Undecided {
   claim if succeeds {
     result.sizings.size == system.subsystems.size and every at, subsystem in system.subsystems {
       is_exact(subsystem, system.switch_cost, result.sizings[at])
+        and is_well_chosen(subsystem, system.switch_cost, result.sizings[at])
     }
   }
 
@@ -90,20 +104,25 @@ fn fitting_supplies(sizings: [Sizing]) -> List<Supply> {
 
 fn size(subsystem: Subsystem, switch_cost: Ticks) -> Sizing {
   claim if succeeds { is_exact(subsystem, switch_cost, result) }
+  claim if succeeds { is_well_chosen(subsystem, switch_cost, result) }
 
   overhead = parent.overhead(switch_cost)
   period = best_period(subsystem, overhead)
   most = Supply { period, budget: max(period - overhead, 0) }
   proof empty_budget_fails(subsystem, period)
   if subsystem.least_supply(Supply { period, budget: 0 }) is some(least) {
+    proof least_is_cheapest(subsystem, least, overhead)
     if least.gap() >= overhead {
       return :fits(least, where_it_fails(subsystem, Supply { period, budget: least.budget - 1 }))
     }
-
-    proof better_supply_passes(subsystem, most, Supply { period, budget: least.budget - 1 })
   }
 
-  proof better_supply_passes(subsystem, most, Supply { period, budget: period })
+  prove every rival: Supply {
+    if subsystem.passes(rival.period, rival.budget) { subsystem.passes(period, period) }
+  } by {
+    better_supply_passes(subsystem, rival, Supply { period, budget: period })
+  }
+
   :cannot_fit(most, where_it_fails(subsystem, most))
 }
 
@@ -112,4 +131,25 @@ fn where_it_fails(subsystem: Subsystem, short: Supply) -> Bottleneck {
   claim if succeeds { subsystem.fails_at(short, result) }
 
   subsystem.bottleneck(short) else panic("a budget below the least one fails")
+}
+
+proof fn least_is_cheapest(subsystem: Subsystem, least: Supply, overhead: Size) {
+  require least.budget >= 1, not subsystem.passes(least.period, least.budget - 1)
+  claim every budget in 0..least.budget { not subsystem.passes(least.period, budget) } by {
+    better_supply_passes(
+      subsystem,
+      Supply { ..least, budget },
+      Supply { ..least, budget: least.budget - 1 },
+    )
+  }
+
+  claim every other: Supply {
+    every rival: Supply {
+      if other.period == least.period
+          and other.budget >= least.budget
+          and is_nearly_as_cheap(other, rival, overhead) {
+        is_nearly_as_cheap(least, rival, overhead)
+      }
+    }
+  }
 }
