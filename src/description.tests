@@ -1,3 +1,6 @@
+import random
+import ./model { draw_tasks }
+
 test "every part of the format" {
   system = parse("""
     # Ticks are microseconds.
@@ -21,6 +24,30 @@ test "every part of the format" {
     Task { name: "washout", cost: 2, period: 50, deadline: 50 },
     Task { name: "legs", cost: 7, period: 90, deadline: 60, offset: 4 },
   ]
+}
+
+// Has the fields in any order, and may leave out those that have their defaults.
+fn task_line(edit rng: random.Rng, task: Task) -> Text {
+  var fields: List<Text> = ["cost {task.cost}", "period {task.period}"]
+  if task.deadline < task.period or rng.below(2) == 0 { fields.push("deadline {task.deadline}") }
+  if task.offset > 0 or rng.below(2) == 0 { fields.push("offset {task.offset}") }
+  rng.shuffle(edit fields)
+  "task {task.name} {fields.join(" ")}\n"
+}
+
+test "each subsystem is made from the tasks written under it, in order" (seed: u32) {
+  var rng = random.new(seed), text = "", described = List<Subsystem>()
+  for name in ["sound", "motion", "dials"] {
+    policy = Policy.all[rng.below(4)]
+    periods = Periods { shortest: 1 + rng.below(5), longest: 5 + rng.below(5) }
+    var tasks = draw_tasks(edit rng)
+    rng.shuffle(edit tasks)  // so that they aren't in order of name
+    text.add("subsystem {name} {policy.name} period {periods.shortest}..{periods.longest}\n")
+    for task in tasks { text.add(task_line(edit rng, task)) }
+    described.push(Subsystem.new(name, policy, tasks, periods))
+  }
+
+  expect parse("{text}switch 7") == System { switch_cost: 7, subsystems: described }
 }
 
 test "a file from Windows" {

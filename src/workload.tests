@@ -1,4 +1,5 @@
-import ./model { coprime_tenths, task }
+import random
+import ./model { coprime_tenths, draw_tasks, task }
 
 test "the load is exact" {
   workload = Workload.new([task("a", 1, 4), task("b", 1, 6), task("c", 2, 6)])
@@ -6,6 +7,13 @@ test "the load is exact" {
   expect workload.sustaining_budget(8) == 7
   expect workload.sustaining_budget(9) == 7
   expect workload.sustaining_budget(1) == 1
+}
+
+test "the hyperperiod is the least that every period divides" (seed: u32) {
+  var rng = random.new(seed), least = 1
+  tasks = draw_tasks(edit rng)
+  while tasks.any(each => least % each.period != 0) { least += 1 }
+  expect Workload.new(tasks).hyperperiod.to_int() == least
 }
 
 test "a full processor fits, and a trillionth more doesn't" {
