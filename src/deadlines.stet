@@ -36,13 +36,12 @@ pub proof fn none_is_missed(subsystem: Subsystem, supply: Supply, first: Schedul
   require keeps_to(first, subsystem.workload.tasks)
   claim every task in first.after(grants).tasks { task.missed(grants.size) == 0 }
 
-  prove grants[..grants.size] == grants
-
   if first.is_edf {
     edf_is_on_time(first, subsystem.workload.tasks, supply, grants, grants.size)
   } else {
     fixed_is_on_time(first, subsystem.workload.tasks, supply, grants, 0)
     prove every rank, task in first.after(grants).tasks { is_on_time(task, grants.size) } by {
+      // Each rank has its own argument, since the tasks below it can't delay it.
       fixed_is_on_time(first, subsystem.workload.tasks, supply, grants, rank)
     }
   }

@@ -136,8 +136,6 @@ pub fn bottleneck(workload: Workload, short: Supply) -> Bottleneck? {
   tasks = workload.tasks
   var checked = 0
   while not is_settled(workload, short, checked) {
-    invariant checked >= 0 and covers(tasks, short, 0, checked)
-
     if is_left_to_hyperperiod(workload, short, checked) {
       return Bottleneck { task: heaviest(tasks), interval: :hyperperiod }
     }
@@ -173,10 +171,6 @@ fn is_left_to_hyperperiod(workload: Workload, short: Supply, checked: Int) -> Bo
 fn due_at(tasks: [Task], time: Int) -> List<Task> {
   proved require time > 0
   claim result == tasks.filter(task => is_due_at(task, time))
-
-  prove every task in tasks {
-    ((time + task.period - task.deadline) % task.period == 0) == is_due_at(task, time)
-  }
 
   tasks.filter(task => since_deadline(task, time) == 0)
 }
@@ -226,10 +220,6 @@ fn first_shortfall(tasks: [Task], supply: Supply, checked: Int, end: Int) -> Int
 
   var passing = checked, failing = try last_shortfall(tasks, supply, checked, end)
   while failing - passing > 1 {
-    invariant passing >= 0
-      and covers(tasks, supply, 0, passing)
-      and not is_covered(tasks, supply.period, supply.budget, failing)
-
     middle = (passing + failing) / 2
     if last_shortfall(tasks, supply, passing, middle) is some(interval) {
       failing = interval

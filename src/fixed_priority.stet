@@ -131,7 +131,6 @@ fn next_release(tasks: [Task], time: PositiveTicks, limit: PositiveTicks) -> Pos
     next = min(next, time.round_up(task.period))
   }
 
-  proof demand_is_level(tasks, time, next)
   next
 }
 

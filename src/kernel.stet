@@ -37,9 +37,9 @@ pub fn Kernel.run<E>(edit self, end: Int, observe: fn(Span) fails E) {
   claim if succeeds { @has_run_from(old self) }
 
   while @parent.now < end {
-    invariant old @parent.now <= @parent.now <= max(end, old @parent.now)
-    invariant @parent.supplies() == (old @parent).supplies()
     invariant identical(@parent.alone_until(end), (old @parent).alone_until(end))
+
+    // The children have kept up with the slots so far.
     invariant @has_run_from(old self)
 
     spec before = self
@@ -70,7 +70,6 @@ fn run_grant<E>(edit child: Child, slot: Slot, observe: fn(Span) fails E) {
 
   var start = slot.start
   while start < slot.end {
-    invariant child.clock <= start and slot.start <= start <= slot.end
     invariant child.schedule() == (old child).schedule().after_grant(slot.start, start)
 
     burst = child.run(start, slot.end)

@@ -91,10 +91,6 @@ fn run_system(system: System, options: RunOptions) -> Exit {
     }
   }
 
-  prove if options.overruns.is_empty() {
-    every at in 0..kernel.children.size { trial.is_provided_for(kernel, at, system.subsystems[at]) }
-  }
-
   ticks = options.ticks else trial.default_ticks(system)
   var missed = 0
   io.with_stdout(add => {

@@ -135,7 +135,6 @@ pub fn Parent.admit(supplies: [Supply], switch_cost: Ticks) -> Parent? {
     left: turn(supply, switch_cost),
   })
 
-  proof starts_on_track(servers, switch_cost, workload)
   Parent { now: 0, switch_cost, servers }
 }
 

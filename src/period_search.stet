@@ -114,6 +114,8 @@ fn Search.sweep(edit self, shortest: PositiveTicks, longest: PositiveTicks) {
     invariant period >= shortest
       and @best is not none
       and is_floor(@subsystem, @overhead, period, budget)
+
+    // No shorter period, whether it was visited or skipped, would save enough.
     invariant matches_all(@subsystem, @overhead, @best, shortest, period - 1)
 
     budget = @visit(period, max(budget, @floor(period)))
@@ -141,7 +143,6 @@ fn Search.visit(edit self, period: PositiveTicks, floor: Int) -> Int {
     if matches(old @best, rival, @overhead) { matches(@best, rival, @overhead) }
   }
 
-  proof skipping_is_safe(self, period, floor)
   if period < @worthwhile_period(floor) { return floor }
   least = @subsystem.least_supply(Supply { period, budget: floor }) else {
     proof failure_sets_floor(@subsystem, @overhead, Supply { period, budget: period })
@@ -153,7 +154,6 @@ fn Search.visit(edit self, period: PositiveTicks, floor: Int) -> Int {
   }
 
   proof passing_keeps_up(@subsystem, least)
-  proof if @best is some(best) { cheaper_matches_more(@overhead, best, least) }
   if @is_better(least) { @best = least }
   proof floor_matches_period(@subsystem, @overhead, @best, least)
   least.budget
@@ -166,8 +166,6 @@ fn Search.floor(self, period: PositiveTicks) -> Int {
   var floor = @clear_of_load(period)
   proof clearance_sets_floor(@subsystem, @overhead, period)
   for failed in @failed_samples {
-    invariant floor >= 0 and is_floor(@subsystem, @overhead, period, floor)
-
     if 2 * failed.period > period { break }
     proof failed_share_sets_floor(@subsystem, @overhead, failed, period)
     floor = max(floor, Int(i128(failed.budget) * period / failed.period) + 1)

@@ -28,14 +28,6 @@ spec fn Child.has_released(self, end: Int) -> Bool {
   every entry in @waiting.items() { entry.time >= end }
 }
 
-proof fn is_ready_or_unreleased(child: Child, end: Int, rank: Int) {
-  require child.has_released(end), 0 <= rank < child.runners.size
-  claim child.runners[rank].release >= end
-    or any entry in child.ready.items() { entry.rank == rank }
-
-  prove places(child.waiting.items(), rank) + places(child.ready.items(), rank) == 1
-}
-
 proof fn queues_decide(child: Child, start: Int, end: Int) {
   require child.has_released(end), child.clock <= start < end
   claim every task in child.schedule().tasks { task.release <= start or task.release >= end }
@@ -43,12 +35,5 @@ proof fn queues_decide(child: Child, start: Int, end: Int) {
     child.schedule().picks(first.rank, start)
   } else {
     every task in child.schedule().tasks { task.release >= end }
-  }
-
-  heap_root_is_minimum(child.ready.items(), comes_first)
-  prove every rank in 0..child.runners.size {
-    child.runners[rank].release >= end or any entry in child.ready.items() { entry.rank == rank }
-  } by {
-    is_ready_or_unreleased(child, end, rank)
   }
 }

@@ -13,14 +13,6 @@ spec fn step(schedule: Schedule, grants: [Bool], now: Int) -> Schedule {
   if grants[now] { schedule.after_tick(now) } else { schedule }
 }
 
-proof fn step_keeps_to(schedule: Schedule, declared: [Task], grants: [Bool], now: Int) {
-  require keeps_to(schedule, declared), 0 <= now < grants.size
-  claim keeps_to(step(schedule, grants, now), declared),
-    step(schedule, grants, now).is_edf == schedule.is_edf
-
-  no_tick_is_wasted(schedule, now)
-}
-
 proof fn tick_does_work(task: Progress, now: Int, time: Int) {
   require task.left >= 1
   claim work_by(task.after_tick(now), time)
@@ -30,9 +22,4 @@ proof fn tick_does_work(task: Progress, now: Int, time: Int) {
 proof fn new_work_is_as_declared(task: Progress, declared: Task, now: Int, time: Int) {
   require is_as_declared(task, declared), task.release >= now, time - now + task.period >= 0
   claim work_by(task, time) <= (time - now + declared.period) / declared.period * declared.cost
-
-  if time < task.release { return }
-  later_jobs = (time - task.release) / task.period
-  mul_monotonic(task.cost, declared.cost, later_jobs)
-  mul_monotonic(later_jobs + 1, (time - now + task.period) / task.period, declared.cost)
 }

@@ -47,7 +47,6 @@ proof fn edf_is_on_time(
   edf_is_on_time(first, declared, supply, grants, now - 1)
   before = first.after(grants[..now - 1])
   prove schedule == step(before, grants, now - 1)
-  step_keeps_to(before, declared, grants, now - 1)
   prove every time: Count {
     if time.value >= now {
       owed(schedule.tasks, time.value) <= available(grants, now, time.value)
@@ -64,18 +63,6 @@ proof fn stays_on_time(schedule: Schedule, declared: [Task], grants: [Bool], now
   require every task in schedule.tasks { is_on_time(task, now) }
   require owed(step(schedule, grants, now).tasks, now + 1) <= 0
   claim every task in step(schedule, grants, now).tasks { is_on_time(task, now + 1) }
-
-  no_tick_is_wasted(schedule, now)
-  step_keeps_to(schedule, declared, grants, now)
-  due_jobs_are_owed(step(schedule, grants, now).tasks, now + 1)
-}
-
-proof fn due_jobs_are_owed(tasks: [Progress], time: Int) {
-  require every task in tasks { 1 <= task.left <= task.cost }
-  claim owed(tasks, time) >= 0
-  claim every task in tasks { time < task.release + task.deadline or owed(tasks, time) > 0 }
-
-  if tasks.size > 0 { due_jobs_are_owed(tasks[..tasks.size - 1], time) }
 }
 
 // Whether none of the work that's due by `time` was released before `now`.
@@ -127,9 +114,6 @@ proof fn new_owed_fits(
   claim owed(schedule.tasks, time) <= available(grants, now, time)
 
   new_owed_is_due(schedule.tasks, declared, now, time)
-  prove edf.due(declared, 0) == 0
-  prove edf.is_covered(declared, supply.period, supply.budget, time - now)
-  prove worst_supply(supply.period, supply.budget, time - now) <= available(grants, now, time)
 }
 
 proof fn new_owed_is_due(tasks: [Progress], declared: [Task], now: Int, time: Int) {

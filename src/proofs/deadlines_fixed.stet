@@ -84,23 +84,11 @@ proof fn always_catches_up(
 
   always_catches_up(first, declared, supply, grants, rank, interval, now - 1)
   before = first.after(grants[..now - 1])
-  prove schedule == step(before, grants, now - 1)
-  step_keeps_to(before, declared, grants, now - 1)
-  step_is_not_late(before, grants, rank, now - 1)
   if are_unreleased(schedule.tasks, rank, now) {
     new_backlog_fits(schedule, declared, supply, grants, rank, interval, now)
   } else {
     still_catches_up(before, declared, grants, rank, now - 1, time)
   }
-}
-
-proof fn step_is_not_late(schedule: Schedule, grants: [Bool], rank: Int, now: Int) {
-  require 0 <= rank < schedule.tasks.size,
-    0 <= now < grants.size,
-    is_on_time(schedule.tasks[rank], now)
-  claim step(schedule, grants, now).tasks.get(rank) is some(task) and task.late == 0
-
-  no_tick_is_wasted(schedule, now)
 }
 
 proof fn still_catches_up(
@@ -117,10 +105,8 @@ proof fn still_catches_up(
   claim catches_up_by(step(schedule, grants, now).tasks, rank, grants, now + 1, time)
 
   no_tick_is_wasted(schedule, now)
-  step_keeps_to(schedule, declared, grants, now)
   if grants[now] { tick_cuts_backlog(schedule, rank, now, time) }
   available_splits(grants, now, now + 1, time)
-  released_jobs_are_backlog(step(schedule, grants, now).tasks[..rank + 1], time)
 }
 
 proof fn tick_cuts_backlog(schedule: Schedule, rank: Int, now: Int, time: Int) {
@@ -137,16 +123,6 @@ proof fn tick_cuts_backlog(schedule: Schedule, rank: Int, now: Int, time: Int) {
   picked = schedule.pick(now) else return
   task = schedule.tasks[picked]
   tick_does_work(task, now, time - 1)
-  prove picked <= rank
-  prove after[..rank + 1] == schedule.tasks[..rank + 1].with_item_at(picked, task.after_tick(now))
-}
-
-proof fn released_jobs_are_backlog(tasks: [Progress], time: Int) {
-  require every task in tasks { 1 <= task.left <= task.cost }
-  claim backlog(tasks, time) >= 0
-  claim every task in tasks { time <= task.release or backlog(tasks, time) > 0 }
-
-  if tasks.size > 0 { released_jobs_are_backlog(tasks[..tasks.size - 1], time) }
 }
 
 proof fn new_backlog_fits(
@@ -163,8 +139,6 @@ proof fn new_backlog_fits(
   claim catches_up_by(schedule.tasks, rank, grants, now, now + interval)
 
   new_backlog_is_released(schedule.tasks[..rank + 1], declared[..rank + 1], now, interval)
-  prove worst_supply(supply.period, supply.budget, interval)
-    <= available(grants, now, now + interval)
 }
 
 proof fn new_backlog_is_released(tasks: [Progress], declared: [Task], now: Int, interval: Int) {

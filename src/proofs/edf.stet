@@ -94,7 +94,7 @@ proof fn supply_is_below_its_rate(period: Int, budget: Int, interval: Int, work:
   claim worst_supply(period, budget, interval) < work
 }
 
-pub proof fn falls_behind(workload: Workload, period: Int, budget: Int) {
+proof fn falls_behind(workload: Workload, period: Int, budget: Int) {
   require 0 <= budget < period
   require budget * workload.hyperperiod.value() <= workload.work.value() * period
   claim workload.tasks.is_empty() or not passes(workload.tasks, period, budget)
@@ -115,7 +115,6 @@ pub proof fn hyperperiod_fails(workload: Workload, short: Supply) {
 
   if workload.tasks.is_empty() { return }
   due_in_hyperperiod(workload)
-  larger_supplies_more(short.period, short.budget, short.period, hyperperiod)
   if short.gap() > 0 and short.budget * hyperperiod <= work * short.period {
     supply_is_below_its_rate(short.period, short.budget, hyperperiod, work)
   }

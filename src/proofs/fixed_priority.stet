@@ -75,11 +75,6 @@ spec fn has_no_release(tasks: [Task], from: Int, end: Int) -> Bool {
   every task in tasks { end <= (from + task.period - 1) / task.period * task.period }
 }
 
-proof fn demand_is_level(tasks: [Task], from: Int, end: Int) {
-  require 1 <= from <= end, has_no_release(tasks, from, end)
-  claim released(tasks, end) == released(tasks, from)
-}
-
 // The lowest task passes in some interval, where at least the average work is released.
 pub proof fn passing_outpaces_load(tasks: [Task], hyperperiod: Int, supply: Supply) {
   require not tasks.is_empty(),
@@ -95,8 +90,6 @@ pub proof fn passing_outpaces_load(tasks: [Task], hyperperiod: Int, supply: Supp
 
   claim outpaces
 
-  prove meets_deadline(tasks, tasks.size - 1, supply.period, supply.budget)
-  prove tasks[..tasks.size] == tasks
   prove every time in 1..=tasks[tasks.size - 1].deadline {
     if released(tasks, time) <= worst_supply(supply.period, supply.budget, time) { outpaces }
   } by {

@@ -113,10 +113,6 @@ proof fn first_turn_is_needed(supplies: [Supply], switch_cost: Ticks, at: Int) {
   require 0 <= at < supplies.size
   claim supplies[at].budget + 2 * switch_cost
     <= needed_by(supplies, switch_cost, supplies[at].period)
-
-  time = supplies[at].period
-  prove needed_by(supplies.without(at), switch_cost, time) >= 0
-  sum_without(supplies, at, supply => time / supply.period * (supply.budget + 2 * switch_cost))
 }
 
 proof fn load_decides_fit(supplies: [Supply], switch_cost: Ticks, workload: Workload) {
@@ -131,10 +127,7 @@ proof fn load_decides_fit(supplies: [Supply], switch_cost: Ticks, workload: Work
     needed_by(supplies, switch_cost, time.value) == work_in(workload.tasks, time.value)
   }
 
-  if workload.work.value() > workload.hyperperiod.value() {
-    prove needed_by(supplies, switch_cost, workload.hyperperiod.value()) == workload.work.value()
-    return
-  }
+  if workload.work.value() > workload.hyperperiod.value() { return }
 
   prove every time: Count {
     if time.value >= 0 { needed_by(supplies, switch_cost, time.value) <= time.value }
@@ -152,31 +145,6 @@ proof fn first_turn_is_whole(server: Server, switch_cost: Ticks, ticks: Int) {
       turn(server.supply, switch_cost)
         + whole_turns(server, switch_cost, ticks - server.supply.period)
     }
-}
-
-proof fn starts_on_track(servers: [Server], switch_cost: Ticks, workload: Workload) {
-  require workload.work.value() <= workload.hyperperiod.value(), workload.tasks.size == servers.size
-  require every at, server in servers {
-    server.deadline == server.supply.period == workload.tasks[at].period
-      and server.left == turn(server.supply, switch_cost) == workload.tasks[at].cost
-  }
-
-  claim is_on_track(servers, switch_cost, 0)
-
-  prove every ticks: Count {
-    if ticks.value >= 0 {
-      all_owed(servers, switch_cost, ticks.value)
-        == all_turns(servers, switch_cost, ticks.value)
-        <= ticks.value
-    }
-  } by {
-    never_outruns_processor(workload, ticks.value)
-    prove every server in servers {
-      owed_by(server, switch_cost, ticks.value) == whole_turns(server, switch_cost, ticks.value)
-    } by {
-      first_turn_is_whole(server, switch_cost, ticks.value)
-    }
-  }
 }
 
 proof fn charging_keeps_track(

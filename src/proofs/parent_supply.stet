@@ -36,22 +36,12 @@ proof fn past_is_as_granted(history: [Slot], at: Int, now: Int, start: Int, end:
   no_tick_is_granted_twice(history, at, end - 1)
 }
 
-proof fn future_is_open(grants: [Bool], start: Int, end: Int) {
-  require grants.size <= start <= end
-  claim available(grants, start, end) == end - start
-  decreases end - start
-
-  if start < end { future_is_open(grants, start, end - 1) }
-}
-
 proof fn turn_can_finish(servers: [Server], switch_cost: Ticks, now: Int, at: Int) {
   require is_on_track(servers, switch_cost, now), 0 <= at < servers.size
   claim servers[at].left <= servers[at].deadline - now
 
   time = servers[at].deadline
   prove all_owed(servers, switch_cost, time) <= time - now
-  prove all_owed(servers.without(at), switch_cost, time) >= 0
-  sum_without(servers, at, server => owed_by(server, switch_cost, time))
 }
 
 proof fn budget_is_available(parent: Parent, at: Int, round: Int) {
@@ -63,21 +53,15 @@ proof fn budget_is_available(parent: Parent, at: Int, round: Int) {
   start = round * supply.period
   end = (round + 1) * supply.period
   if end <= parent.now {
-    grants_exact_budgets(parent, at, round)
     past_is_as_granted(parent.history, at, parent.now, start, end)
-  } else if start >= parent.now {
-    future_is_open(parent.grants(at), start, end)
-  } else {
+  } else if start < parent.now {
+    // In the current period, there's still time for what's left of the budget.
     server = parent.servers[at]
     prove is_accounted_for(server, parent.switch_cost, parent.history, at)
     unfold is_accounted_for(server, parent.switch_cost, parent.history, at)
     prove server.deadline == end
     turn_can_finish(parent.servers, parent.switch_cost, parent.now, at)
-    prove granted(parent.history, at, parent.now, end) == 0
-    granted_splits(parent.history, at, start, parent.now, end)
     past_is_as_granted(parent.history, at, parent.now, start, parent.now)
-    future_is_open(parent.grants(at), parent.now, end)
-    available_splits(parent.grants(at), start, parent.now, end)
   }
 }
 
@@ -92,6 +76,4 @@ pub proof fn slot_adds_ticks(before: Parent, after: Parent, slot: Slot, at: Int)
   claim every tick in slot.start..slot.end {
     after.grants(at)[tick] == (slot.use is :grant(holder) and holder == at)
   }
-
-  prove every tick in slot.start..slot.end { granted(before.history, at, tick, tick + 1) == 0 }
 }

@@ -66,9 +66,6 @@ proof fn shares_are_ordered(
   require low_of >= 1, middle_of >= 1, high_of >= 1
   require low * middle_of <= middle * low_of, middle * high_of <= high * middle_of
   claim low * high_of <= high * low_of
-
-  mul_monotonic(low * middle_of, middle * low_of, high_of)
-  mul_monotonic(middle * high_of, high * middle_of, low_of)
 }
 
 proof fn passing_keeps_up(subsystem: Subsystem, supply: Supply) {
@@ -92,7 +89,6 @@ proof fn clearance_sets_floor(subsystem: Subsystem, overhead: Size, period: Posi
       clearance(subsystem, overhead, period) <= clearance(subsystem, overhead, rival.period)
     }
   } by {
-    mul_monotonic(period, rival.period, subsystem.workload.work.value())
     prove subsystem.workload.above_average(period) <= subsystem.workload.above_average(rival.period)
   }
 }
@@ -127,8 +123,6 @@ proof fn failed_share_sets_floor(
     }
   } by {
     better_supply_passes(subsystem, rival, failed)
-    prove rival.budget * failed.period > failed.budget * rival.period
-    mul_monotonic(period, rival.period, failed.budget)
   }
 }
 
@@ -138,10 +132,6 @@ proof fn too_dear_is_matched(search: Search, budget: Int, rival: Supply) {
   require 0 <= budget <= rival.budget, rival.period < search.first_worthwhile(budget)
   require search.best is not none or rival.gap() >= search.overhead
   claim matches(search.best, rival, search.overhead)
-
-  unfold search.first_worthwhile(budget)
-  best = search.best else return
-  mul_monotonic(budget, rival.budget, best.period)
 }
 
 proof fn skipping_is_safe(search: Search, period: Int, budget: Int) {
@@ -153,15 +143,6 @@ proof fn skipping_is_safe(search: Search, period: Int, budget: Int) {
     period,
     search.first_worthwhile(budget) - 1,
   )
-
-  prove every rival: Supply {
-    if period <= rival.period < search.first_worthwhile(budget)
-        and is_contender(search.subsystem, search.overhead, rival) {
-      matches(search.best, rival, search.overhead)
-    }
-  } by {
-    too_dear_is_matched(search, budget, rival)
-  }
 }
 
 proof fn stopping_is_safe(search: Search) {
@@ -182,7 +163,6 @@ proof fn stopping_is_safe(search: Search) {
     }
   } by {
     none_beats_the_load(search.subsystem, search.overhead, bare, rival)
-    dearer_is_matched(search.overhead, search.best, bare, rival)
   }
 }
 
@@ -199,55 +179,9 @@ proof fn none_beats_the_load(subsystem: Subsystem, overhead: Size, bare: Supply,
   work = subsystem.workload.work.value()
   hyperperiod = subsystem.workload.hyperperiod.value()
   shares_are_ordered(bare.budget, bare.period, work, hyperperiod, rival.budget, rival.period)
-  mul_monotonic(rival.period, bare.period, overhead)
 }
 
 // Keeping the best.
-
-proof fn dearer_is_matched(overhead: Size, best: Supply?, cheap: Supply, dear: Supply) {
-  require matches(best, cheap, overhead), is_as_cheap(cheap, dear, overhead)
-  claim matches(best, dear, overhead)
-
-  found = best else return
-  shares_are_ordered(
-    (precision - 1) * (found.budget + overhead),
-    found.period,
-    precision * (cheap.budget + overhead),
-    cheap.period,
-    precision * (dear.budget + overhead),
-    dear.period,
-  )
-}
-
-proof fn cheaper_matches_more(overhead: Size, dear: Supply, cheap: Supply) {
-  claim if is_as_cheap(cheap, dear, overhead) and dear.gap() >= overhead {
-    cheap.gap() >= overhead
-  } by {
-    shares_are_ordered(
-      cheap.budget + overhead,
-      cheap.period,
-      dear.budget + overhead,
-      dear.period,
-      1,
-      1,
-    )
-  }
-
-  claim every rival: Supply {
-    if is_as_cheap(cheap, dear, overhead) and matches(dear, rival, overhead) {
-      matches(cheap, rival, overhead)
-    }
-  } by {
-    shares_are_ordered(
-      cheap.budget + overhead,
-      cheap.period,
-      dear.budget + overhead,
-      dear.period,
-      precision * (rival.budget + overhead),
-      (precision - 1) * rival.period,
-    )
-  }
-}
 
 proof fn floor_matches_period(subsystem: Subsystem, overhead: Size, best: Supply?, least: Supply) {
   require is_floor(subsystem, overhead, least.period, least.budget)
@@ -258,15 +192,6 @@ proof fn floor_matches_period(subsystem: Subsystem, overhead: Size, best: Supply
   }
 
   claim matches_all(subsystem, overhead, best, least.period, least.period)
-
-  prove every rival: Supply {
-    if rival.period == least.period and is_contender(subsystem, overhead, rival) {
-      matches(best, rival, overhead)
-    }
-  } by {
-    mul_monotonic(least.budget, rival.budget, least.period)
-    dearer_is_matched(overhead, best, least, rival)
-  }
 }
 
 proof fn contenders_stand_for_all(
@@ -293,17 +218,14 @@ proof fn contenders_stand_for_all(
   better_supply_passes(subsystem, rival, roomiest)
   passing_keeps_up(subsystem, roomiest)
   prove is_contender(subsystem, overhead, roomiest)
-  prove matches(best, roomiest, overhead)
   found = best else return
 
-  passing_keeps_up(subsystem, rival)
   raised = Supply {
     ..rival,
     budget: max(rival.budget, clearance(subsystem, overhead, rival.period)),
   }
 
   better_supply_passes(subsystem, rival, raised)
-  prove is_contender(subsystem, overhead, raised)
   prove matches(best, raised, overhead)
   mul_monotonic(
     precision * (raised.budget + overhead),

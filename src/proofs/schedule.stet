@@ -9,7 +9,6 @@ pub proof fn no_tick_is_wasted(schedule: Schedule, now: Int) {
     schedule.after_tick(now) == schedule and every task in schedule.tasks { task.release > now }
   }
 
-  unfold schedule.after_tick(now)
   if first_ready(schedule, now, schedule.tasks.size) is some(rank) {
     prove schedule.picks(range_list(0, schedule.tasks.size)[rank], now)
   }
@@ -39,8 +38,6 @@ spec fn first_ready(schedule: Schedule, now: Int, count: Int) -> Int? {
 proof fn picked_task_runs(schedule: Schedule, rank: Int, now: Int) {
   require schedule.picks(rank, now)
   claim schedule.after_tick(now) == schedule.with_task(rank, schedule.tasks[rank].after_tick(now))
-
-  unfold schedule.after_tick(now)
 }
 
 pub proof fn idling_changes_nothing(schedule: Schedule, start: Int, end: Int) {
@@ -50,7 +47,6 @@ pub proof fn idling_changes_nothing(schedule: Schedule, start: Int, end: Int) {
 
   if end <= start { return }
   idling_changes_nothing(schedule, start, end - 1)
-  unfold schedule.after_tick(end - 1)
 }
 
 pub spec fn Progress.after_burst(self, start: Int, end: Int) -> Progress {
@@ -100,7 +96,5 @@ pub proof fn slot_continues(
 
   if grants.size > before.size {
     slot_continues(first, start, before, grants[..grants.size - 1], is_granted)
-  } else {
-    prove grants == before
   }
 }

@@ -33,7 +33,6 @@ pub proof fn empty_budget_fails(subsystem: Subsystem, period: PositiveTicks) {
   claim not subsystem.passes(period, 0)
 
   tasks = subsystem.workload.tasks
-  edf.falls_behind(subsystem.workload, period, 0)
   prove not fixed_priority.meets_deadline(tasks, 0, period, 0)
 }
 

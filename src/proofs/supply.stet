@@ -10,25 +10,15 @@ pub proof fn larger_supplies_more(period: Int, smaller: Int, larger: Int, interv
   claim worst_supply(period, smaller, interval) <= worst_supply(period, larger, interval)
 }
 
-proof fn time_to_supply(period: Int, budget: Int, work: Int, interval: Int) {
-  require 1 <= budget <= period, work >= 1
-  claim (worst_supply(period, budget, interval) >= work)
-    == (interval >= ((work - 1) / budget + 2) * (period - budget) + work)
-}
-
 pub proof fn shorter_gaps_supply_more(worse: Supply, better: Supply, interval: Int) {
   require better.gap() <= worse.gap(), better.budget >= worse.budget or better.gap() == 0
   claim worst_supply(worse.period, worse.budget, interval)
     <= worst_supply(better.period, better.budget, interval)
 
   work = worst_supply(worse.period, worse.budget, interval)
-  longer_supplies_more(better.period, better.budget, interval, interval)
   if work <= 0 { return }
-  time_to_supply(worse.period, worse.budget, work, interval)
-  time_to_supply(better.period, better.budget, work, interval)
   if better.gap() == 0 { return }
   mul_monotonic((work - 1) / better.budget + 2, (work - 1) / worse.budget + 2, better.gap())
-  mul_monotonic(better.gap(), worse.gap(), (work - 1) / worse.budget + 2)
 }
 
 proof fn supply_is_between_lines(period: Int, budget: Int, interval: Int) {
@@ -44,10 +34,7 @@ pub proof fn half_the_period_supplies_more(worse: Supply, better: Supply, interv
   claim worst_supply(worse.period, worse.budget, interval)
     <= worst_supply(better.period, better.budget, interval)
 
-  longer_supplies_more(better.period, better.budget, interval, interval)
   if interval < worse.gap() { return }
-  mul_monotonic(2 * better.period, worse.period, better.gap())
-  prove 2 * better.gap() <= worse.gap()
   supply_is_between_lines(worse.period, worse.budget, interval)
   supply_is_between_lines(better.period, better.budget, interval)
   served = interval - worse.gap()
@@ -55,7 +42,6 @@ pub proof fn half_the_period_supplies_more(worse: Supply, better: Supply, interv
   mul_monotonic(work * worse.period, served * worse.budget, better.period)
   mul_monotonic(worse.budget * better.period, better.budget * worse.period, served)
   prove work * better.period <= served * better.budget
-  mul_monotonic(served, interval - 2 * better.gap(), better.budget)
 }
 
 pub proof fn available_splits(grants: [Bool], start: Int, middle: Int, end: Int) {
@@ -109,8 +95,6 @@ proof fn interval_is_supplied(grants: [Bool], supply: Supply, start: Int, end: I
     return
   }
 
-  prove first < last
-  mul_monotonic(first + 1, last, period)
   part_is_supplied(grants, supply, first, start, (first + 1) * period)
   rounds_are_supplied(grants, supply, first + 1, last)
   part_is_supplied(grants, supply, last, last * period, end)
@@ -130,10 +114,7 @@ proof fn part_is_supplied(grants: [Bool], supply: Supply, round: Int, start: Int
   require round * supply.period <= start <= end <= (round + 1) * supply.period
   claim available(grants, start, end) >= end - start - supply.gap()
 
-  prove available_in(grants, supply.period, round) >= supply.budget
-
   available_splits(grants, round * supply.period, start, (round + 1) * supply.period)
-  available_splits(grants, start, end, (round + 1) * supply.period)
 }
 
 proof fn rounds_are_supplied(grants: [Bool], supply: Supply, first: Int, end: Int) {
@@ -144,8 +125,6 @@ proof fn rounds_are_supplied(grants: [Bool], supply: Supply, first: Int, end: In
 
   if first == end { return }
   rounds_are_supplied(grants, supply, first, end - 1)
-  prove available_in(grants, supply.period, end - 1) >= supply.budget
-  mul_monotonic(first, end - 1, supply.period)
   available_splits(grants, first * supply.period, (end - 1) * supply.period, end * supply.period)
 }
 
