@@ -34,6 +34,9 @@ pub data Outcome { ticks: RunTicks, meters: List<Meter>, records: List<List<Task
 
 pub fn Outcome.missed(self) -> Int {
   claim if every at in 0..@records.size { @is_on_time(at) } { result == 0 }
+  claim if result == 0 and @records.all(records => records.all(record => record.missed >= 0)) {
+    every at in 0..@records.size { @is_on_time(at) }
+  }
 
   @records.sum(records => records.sum(record => record.missed))
 }
