@@ -11,6 +11,8 @@
 3. In an accepted system, another team's overrun never makes me miss a deadline.
 4. No subsystem receives more than its budget in any of its periods.
 5. In an accepted system, I receive my whole budget in each of my periods, and switching never eats into it.
+6. In an accepted system, if my jobs keep to their costs, I miss no deadline.
+7. I'm refused a budget only if no period that I allow has room for one. If every team has one, the system is rejected only if they don't fit together.
 
 ## Other rules
 - The `switch` line is required, even if it's 0. Names have ASCII letters, digits, `_` and `-`.

@@ -44,20 +44,36 @@ It exits with 0 if all is well, 1 for a rejected system, 2 for bad input, 3 for 
 
 ## What's proved
 
-These hold whenever the program gives an answer.
+These hold for systems of any size, whenever the program gives an answer. They start from the tasks as the parser has read them, and stop at the values that are handed to the printer.
 
-- A budget that a subsystem is given passes the supply test at its period, and one tick less fails. The test is defined over every interval, though the code only looks at a few. An accepted system's parent has exactly those budgets.
-- The parent never grants a subsystem more than its budget in any of its periods, and has granted all of it by the end of each.
-- Nothing that other subsystems' jobs do changes when a subsystem runs, or which deadlines it meets. So an overrun can't cause a miss in another subsystem.
+**The plan**
+
+- A subsystem is tested and run with exactly the tasks that were read, in its policy's order, with ties as listed.
+- Its budget passes the supply test at its period, and every smaller one fails. The test is defined over every interval, though the code only looks at a few.
+- One tick less fails at the task and interval that are reported, and the reported demand is that interval's. Under fixed priorities, that's the highest task that fails, and an interval within its deadline that the budget does cover. Under EDF, it's the shortest interval that fails and the heaviest task due at its end, or else a failing hyperperiod and the heaviest task of all.
+- The period is one that's allowed, and has room for the budget and two switches. No other allowed period would cut the subsystem's share by more than a thousandth of it.
+- A subsystem is refused a budget only if no allowed period has room for one. It then fails where it's told, with all that switching leaves of its longest period.
+- Otherwise the system is accepted exactly if the chosen budgets and their switches fit in the processor. One that would fit only with that last thousandth may be rejected.
+
+**The run**
+
+- The parent has exactly the planned budgets. It never grants a subsystem more than its budget in any of its periods, and has granted all of it by the end of each. So every interval gets at least the worst supply that the test counts on.
+- A subsystem's jobs advance only in the ticks that it's granted, and each of those goes to the ready job that its policy picks. Its finished jobs, misses and worst responses are those of the tick-by-tick definition in src/schedule.stet.
+- Nothing that other subsystems' jobs do changes when a subsystem is granted the processor, or any of those records.
+- `--overrun` changes the cost of only the tasks that it names, and never lowers one.
+- In an accepted system, a subsystem that `--overrun` doesn't name misses no deadline, whatever its policy and offsets, and however long the run. With no `--overrun`, a run never ends with a miss.
 
 ## What's only tested
 
-- A subsystem that keeps to its costs misses no deadline at all. Tests check the supply formula against the worst placing of budgets, and the subsystems' schedulers against a plain one that decides at every tick.
-- No other allowed period would cut a subsystem's share by more than a thousandth of it, and a system isn't rejected needlessly, beyond that thousandth.
-- Every change of subsystem is paid for by a switch.
-- The choice of task and interval to report, the order of priorities, reading the description, and printing.
+- Reading the description and the options, and printing: the text, the percentages, the average demand that's shown for a hyperperiod, and the exit codes.
+- The trace, and the ticks that each subsystem is shown to have used.
+- That a named task does overrun, by how much, and which `--overrun` wins.
+- Every change of subsystem is paid for by a switch, and ties between subsystems go to the first.
+- When EDF reports the hyperperiod in place of the shortest interval, and that it's the *least* common multiple of the periods.
+- On the worst supply, one tick less really misses a deadline, as well as failing the test.
+- That the program gives an answer. No proof says that a search ends, or when it may give up with exit code 4.
 
-Overflow is checked at run time.
+Overflow and indexes are checked at run time. `stet prove` lists one assumption about this code, that `after_slot` returns. That only wraps the step of the parent that the kernel takes itself.
 
 ## Speed
 
