@@ -29,3 +29,20 @@ test "tasks that overload a whole processor get no budget" {
   system = parse("switch 0\nsubsystem a {policy}\ntask x cost 3 period 5\ntask y cost 3 period 6")
   expect Plan.new(system).sizings[0] is :cannot_fit(most, _) and most.gap() == 0
 }
+
+test "tasks that fill the processor, and so leave no time to switch, get no budget" {
+  halves = """
+    task a cost 1000000007 period 2000000014 deadline 2000000013
+    task b cost 1000000009 period 2000000018
+    """
+
+  quarters = """
+    task a cost 4167 period 16668 deadline 16660
+    task b cost 5003 period 20012
+    task c cost 5333 period 21332
+    task d cost 25013 period 100052
+    """
+
+  system = parse("switch 20\nsubsystem a edf {each("", "period 1000")}\n{each(halves, quarters)}")
+  expect Plan.new(system).sizings[0] is :cannot_fit(most, _) and most.gap() == 40
+}
