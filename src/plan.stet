@@ -106,6 +106,11 @@ fn size(subsystem: Subsystem, switch_cost: Ticks) -> Sizing {
   claim if succeeds { is_exact(subsystem, switch_cost, result) }
   claim if succeeds { is_well_chosen(subsystem, switch_cost, result) }
 
+  // The search for a least budget can take ages or give up, so a refusal never waits for one.
+  claim before Subsystem.least_supply(_, _) {
+    any supply: Supply { is_usable(subsystem, 2 * switch_cost, supply) }
+  }
+
   overhead = parent.overhead(switch_cost)
   period = best_period(subsystem, overhead)
   most = Supply { period, budget: max(period - overhead, 0) }

@@ -1,4 +1,7 @@
+import random
 import ./description { parse }
+import ./model { task }
+import ./subsystem { Periods, Policy }
 
 // Each needs 3 ticks in every 10, for a task that's due after 25.
 fn twins(switch_cost: Int) -> Plan {
@@ -45,4 +48,22 @@ test "tasks that fill the processor, and so leave no time to switch, get no budg
 
   system = parse("switch 20\nsubsystem a edf {each("", "period 1000")}\n{each(halves, quarters)}")
   expect Plan.new(system).sizings[0] is :cannot_fit(most, _) and most.gap() == 40
+}
+
+test "any load that's more than switching leaves is refused, however close it is" (seed: u32) {
+  var rng = random.new(seed)
+  count = 2 + rng.below(4)
+
+  // Rounding the costs down leaves at most 500 ticks in 10^12, and two switches take more.
+  switch_cost = 251 + rng.below(1000)
+  tasks = List.filled_by(count, number => {
+    period = 10_000_000_000 + rng.below(990_000_000_000)
+    task("t{number}", period / count, period, period - rng.below(2))
+  })
+
+  longest = 10.pow(1 + rng.below(12))
+  periods = Periods { shortest: [1, longest][rng.below(2)], longest }
+  for policy in Policy.all {
+    expect size(Subsystem.new("team", policy, tasks, periods), switch_cost) is :cannot_fit(_, _)
+  }
 }
