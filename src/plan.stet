@@ -112,23 +112,17 @@ fn size(subsystem: Subsystem, switch_cost: Ticks) -> Sizing {
   }
 
   overhead = parent.overhead(switch_cost)
+  longest = subsystem.periods.longest
+  most = Supply { period: longest, budget: max(longest - overhead, 0) }
+  proof longest_has_most_room(subsystem, most, overhead)
+  if subsystem.bottleneck(most) is some(found) { return :cannot_fit(most, found) }
+
   period = best_period(subsystem, overhead)
-  most = Supply { period, budget: max(period - overhead, 0) }
+  least = subsystem.least_supply(Supply { period, budget: 0 })
+    else panic("the best period has room, since the longest does")
   proof empty_budget_fails(subsystem, period)
-  if subsystem.least_supply(Supply { period, budget: 0 }) is some(least) {
-    proof least_is_cheapest(subsystem, least, overhead)
-    if least.gap() >= overhead {
-      return :fits(least, where_it_fails(subsystem, Supply { period, budget: least.budget - 1 }))
-    }
-  }
-
-  prove every rival: Supply {
-    if subsystem.passes(rival.period, rival.budget) { subsystem.passes(period, period) }
-  } by {
-    better_supply_passes(subsystem, rival, Supply { period, budget: period })
-  }
-
-  :cannot_fit(most, where_it_fails(subsystem, most))
+  proof least_is_cheapest(subsystem, least, overhead)
+  :fits(least, where_it_fails(subsystem, Supply { period, budget: least.budget - 1 }))
 }
 
 fn where_it_fails(subsystem: Subsystem, short: Supply) -> Bottleneck {
@@ -136,6 +130,19 @@ fn where_it_fails(subsystem: Subsystem, short: Supply) -> Bottleneck {
   claim if succeeds { subsystem.fails_at(short, result) }
 
   subsystem.bottleneck(short) else panic("a budget below the least one fails")
+}
+
+// One supply test decides whether any allowed period has room for a budget.
+proof fn longest_has_most_room(subsystem: Subsystem, most: Supply, overhead: Size) {
+  require most.period == subsystem.periods.longest, most.budget == max(most.period - overhead, 0)
+  claim subsystem.passes(most.period, most.budget) == is_usable(subsystem, overhead, most)
+  claim every rival: Supply {
+    if is_usable(subsystem, overhead, rival) { is_usable(subsystem, overhead, most) }
+  } by {
+    better_supply_passes(subsystem, rival, most)
+  }
+
+  empty_budget_fails(subsystem, most.period)
 }
 
 proof fn least_is_cheapest(subsystem: Subsystem, least: Supply, overhead: Size) {
