@@ -206,11 +206,39 @@ test "failures are explained" with scenarios {
     write_file("x", "switch 1\nswitch 2")
     expect run_command("plan x") == refusal(2, "x:2: switch is given twice")
     expect run_command("plan -", input: "") == refusal(2, "-: there are no subsystems")
-    expect run_command("plan -", input: tenths(10) + " deadline 100929") == refusal(
-      4,
-      "a: can't decide whether 100 ticks in every 100 are enough, "
-        + "as that would mean testing intervals of over 2^60 ticks; try a shorter period",
-    )
+  })
+}
+
+test "a shorter period is only advised where it could settle the test" with scenarios {
+  reason = "as that would mean testing intervals of over 2^60 ticks"
+  tasks = """
+    task x cost 5022028047 period 63264109951
+    task y cost 1481024199 period 71728383662
+    task z cost 8564805149 period 69709108386
+    task w cost 3038320592 period 38234330104
+    """
+
+  with_tool(() => {
+    expect run_command("plan -", input: "switch 0\nsubsystem a edf period 134217728\n{tasks}")
+      == refusal(
+        4,
+        "a: can't decide whether 40582116 ticks in every 134217728 are enough, {reason}; "
+          + "try a shorter period",
+      )
+    expect run_command(
+      "plan -",
+      input: "switch 0\nsubsystem a edf period 1000000\n{tasks}",
+    ).exit_code == 0
+
+    // The whole processor is the same supply at every period.
+    for period in [100, 1] {
+      full = tenths(10).replace("edf period 100", "edf period {period}") + " deadline 100929"
+      expect run_command("plan -", input: full) == refusal(
+        4,
+        "a: can't decide whether the whole processor is enough, {reason}; "
+          + "try lighter tasks or rounder task periods",
+      )
+    }
   })
 }
 
