@@ -1,6 +1,7 @@
 // These tests run the real main on a simulated machine.
 import server/scenarios { CommandResult, run_command, start_command, write_file }
 import ./model { coprime_tenths }
+import ./supply { PositiveTicks }
 
 const simulator: Str = embed "../examples/simulator.txt"
 const simulator_plan: Str = embed "../test/simulator-plan.out"
@@ -239,6 +240,19 @@ test "a shorter period is only advised where it could settle the test" with scen
           + "try lighter tasks or rounder task periods",
       )
     }
+  })
+}
+
+test "a team that's told to shorten its period gets an answer by doing so" (
+  period: PositiveTicks,
+  pays_to_switch: Bool,
+) with scenarios {
+  full = tenths(10).replace("switch 0", if pays_to_switch { "switch 1" } else { "switch 0" })
+    + " deadline 100929"
+  with_tool(() => {
+    first = run_command("plan -", input: full.replace("edf period 100", "edf period {period}"))
+    retry = run_command("plan -", input: full.replace("edf period 100", "edf period 1"))
+    expect retry.exit_code != 4 or not first.stderr.contains("try a shorter period")
   })
 }
 
