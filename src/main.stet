@@ -120,11 +120,7 @@ fn bad_input(take message: Text) -> Failure { Failure { exit: :bad_input, messag
 
 fn print_plan(system: System) -> Plan {
   chosen = Plan.new(system) catch e {
-    fail Failure {
-      exit: :undecided,
-      message: "{e.subsystem}: can't decide whether {e.supply.budget} ticks in every {e.supply.period} "
-        + "are enough, as that would mean testing intervals of over 2^60 ticks; try a shorter period",
-    }
+    fail Failure { exit: :undecided, message: report.undecided_text(e) }
   }
 
   io.with_stdout(add => add(report.plan_text(system, chosen)))

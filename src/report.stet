@@ -4,7 +4,7 @@ import unicode
 import ./description { System }
 import ./kernel { Span }
 import ./parent
-import ./plan { Plan, Sizing, Verdict }
+import ./plan { Plan, Sizing, Undecided, Verdict }
 import ./subsystem { Subsystem }
 import ./supply { Supply, Ticks }
 import ./trial { Outcome }
@@ -79,6 +79,20 @@ fn percent(part: Integer, whole: Integer) -> Text {
 fn abridged(number: Integer) -> Text {
   digits = number.decimal()
   if digits.size <= 20 { digits } else { "about {digits[..1]}.{digits[1..3]}e{digits.size - 1}" }
+}
+
+pub fn undecided_text(undecided: Undecided) -> Text {
+  supply = undecided.supply
+
+  // The whole processor is the same supply at every period.
+  (question, advice) = if supply.gap() > 0 {
+    ("{supply.budget} ticks in every {supply.period} are enough", "a shorter period")
+  } else {
+    ("the whole processor is enough", "lighter tasks or rounder task periods")
+  }
+
+  "{undecided.subsystem}: can't decide whether {question}, "
+    + "as that would mean testing intervals of over 2^60 ticks; try {advice}"
 }
 
 pub fn outcome_text(system: System, outcome: Outcome) -> Text {
