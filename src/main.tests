@@ -80,6 +80,24 @@ test "a budget that only the long run determines" with scenarios {
   })
 }
 
+test "an overload of under a tick a period still shows as one" with scenarios {
+  tasks = "task busy cost 1000 period 1000\ntask rare cost 1 period 10000000"
+  with_tool(() => {
+    expect run_command("plan -", input: "switch 0\nsubsystem a edf period 100\n{tasks}")
+      == CommandResult {
+        exit_code: 1,
+        stdout: """
+          a (edf): no budget is enough
+            fails at task busy, interval 10000000 (the hyperperiod), demand over 100 a period
+            worst supply 100 a period, with all that switching leaves of period 100
+
+          rejected: not every subsystem has a budget
+
+          """,
+      }
+  })
+}
+
 // Each turn takes 5 ticks of every 10, a's first.
 const pair = """
   switch 1
