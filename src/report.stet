@@ -44,8 +44,16 @@ fn demand_text(workload: Workload, bottleneck: Bottleneck, period: Int) -> Text 
     :ticks(length, demand) => "task {bottleneck.task}, interval {length}, demand {demand}"
     :hyperperiod =>
       "task {bottleneck.task}, interval {abridged(workload.hyperperiod)} (the hyperperiod), "
-        + "demand at least {workload.average_in(period)} a period"
+        + "demand {average_text(workload, period)} a period"
   }
+}
+
+fn average_text(workload: Workload, period: Int) -> Text {
+  average = workload.average_in(period)
+
+  // Rounding down mustn't hide an overload of under a tick a period.
+  if average.to_int() == period and not workload.fits_processor() { return "over {average}" }
+  "at least {average}"
 }
 
 fn supply_text(supply: Supply, bottleneck: Bottleneck) -> Text {
