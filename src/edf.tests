@@ -75,3 +75,10 @@ test "tasks that fill the processor aren't followed to a distant deadline" {
   expect bottleneck(workload, Supply { period: 9, budget: 9 })
     == Bottleneck { task: "busy", interval: :hyperperiod }
 }
+
+// Through the command it takes 9.3 million of these tasks, at their first deadline.
+test "a demand that outgrows 64 bits is a shortfall" {
+  tasks = List.filled(10, task("t", 1_000_000_000_000, 1_000_000_000_000))
+  end = 1_000_000_000_000_000_000
+  expect last_shortfall(tasks, Supply { period: 1, budget: 1 }, 0, end) == end
+}
