@@ -286,7 +286,9 @@ fn has_pulled_ahead(tasks: [Task], supply: Supply, interval: Int) -> Bool {
 }
 
 fn demand(tasks: [Task], interval: Int) -> Int {
+  require 0 <= interval <= max_interval
   claim result == due(tasks, interval)
+  claim never panics
 
   var total = 0
   for task in tasks {

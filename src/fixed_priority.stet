@@ -189,6 +189,7 @@ const subticks = 1 << 20
 
 fn demand(tasks: [Task], interval: PositiveTicks) -> Int {
   claim result == released(tasks, interval)
+  claim never panics
 
   var total = 0
   for task in tasks { total += ((interval - 1) / task.period + 1) * task.cost }
