@@ -285,14 +285,15 @@ fn has_pulled_ahead(tasks: [Task], supply: Supply, interval: Int) -> Bool {
   ceiling * supply.period <= i128(interval - 2 * supply.gap()) * supply.budget
 }
 
-fn demand(tasks: [Task], interval: Int) -> Int {
+fn demand(tasks: [Task], interval: Int) -> i128 {
   require 0 <= interval <= max_interval
   claim result == due(tasks, interval)
   claim never panics
 
-  var total = 0
+  var total = i128(0)
   for task in tasks {
-    total += (interval + task.period - task.deadline) / task.period * task.cost
+    jobs = (interval + task.period - task.deadline) / task.period
+    total += jobs * task.cost
   }
 
   total

@@ -187,11 +187,15 @@ fn is_outpaced(tasks: [Task], supply: Supply, deadline: PositiveTicks) -> Bool {
 // The line is drawn in these parts of a tick, so that rounding can't hide a job of one tick.
 const subticks = 1 << 20
 
-fn demand(tasks: [Task], interval: PositiveTicks) -> Int {
+fn demand(tasks: [Task], interval: PositiveTicks) -> i128 {
   claim result == released(tasks, interval)
   claim never panics
 
-  var total = 0
-  for task in tasks { total += ((interval - 1) / task.period + 1) * task.cost }
+  var total = i128(0)
+  for task in tasks {
+    jobs = (interval - 1) / task.period + 1
+    total += jobs * task.cost
+  }
+
   total
 }

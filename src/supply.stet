@@ -64,7 +64,7 @@ pub fn Supply.least_in(self, interval: Int) -> Int {
 
 // Returns the shortest interval that's sure to be given `work` ticks, or none if that's longer than
 // `limit`.
-pub fn Supply.time_for(self, work: Int, limit: Int) -> Int? {
+pub fn Supply.time_for(self, work: i128, limit: Int) -> Int? {
   require work > 0
   claim (result is none) == (worst_supply(@period, @budget, limit) < work)
   claim if result is some(time) {
@@ -72,13 +72,13 @@ pub fn Supply.time_for(self, work: Int, limit: Int) -> Int? {
       and worst_supply(@period, @budget, time - 1) < work <= worst_supply(@period, @budget, time)
   }
 
-  if @budget == 0 { return none }
-  time = (i128(work.ceil_div(@budget)) + 1) * @gap() + work
+  if @budget == 0 or work > limit { return none }
+  time = (i128(Int(work).ceil_div(@budget)) + 1) * @gap() + work
   if time <= limit { Int(time) } else { none }
 }
 
 // Returns the smallest budget that's sure to give `work` ticks in `interval`, if any is.
-pub fn least_budget_for(period: PositiveTicks, work: Int, interval: Int) -> PositiveTicks? {
+pub fn least_budget_for(period: PositiveTicks, work: i128, interval: Int) -> PositiveTicks? {
   require work > 0
   claim (result is none) == (worst_supply(period, period, interval) < work)
   claim if result is some(budget) {

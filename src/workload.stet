@@ -106,4 +106,4 @@ pub fn Workload.sustaining_budget(self, period: PositiveTicks) -> PositiveTicks?
 // A task, and an interval over which some supply is too little for it.
 pub data Bottleneck { task: Text, interval: Interval }
 
-pub type Interval = ticks(length: Int, demand: Int) | hyperperiod
+pub type Interval = ticks(length: Int, demand: i128) | hyperperiod
