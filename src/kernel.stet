@@ -30,7 +30,9 @@ pub spec fn Kernel.has_run_from(self, before: Kernel) -> Bool {
 // Runs up to the time `end`, and passes `observe` every span on the way.
 pub fn Kernel.run<E>(edit self, end: Int, observe: fn(Span) fails E) {
   claim if succeeds {
-    @parent.now == max(end, old @parent.now) and @parent.supplies() == (old @parent).supplies()
+    @parent.now == max(end, old @parent.now)
+      and @parent.supplies() == (old @parent).supplies()
+      and @parent.switch_cost == old @parent.switch_cost
   }
 
   claim if succeeds { identical(@parent, (old @parent).alone_until(end)) }

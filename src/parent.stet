@@ -9,7 +9,7 @@ import ./supply {
 }
 import ./workload { Task, Workload, never_outruns_processor, work_in }
 
-part proofs/parent, proofs/parent_history, proofs/parent_supply
+part proofs/parent, proofs/parent_history, proofs/parent_supply, proofs/parent_switches
 
 // In each period, one switch enters a subsystem, and one returns to whatever that interrupted.
 pub fn overhead(switch_cost: Ticks) -> Size { 2 * switch_cost }
@@ -42,9 +42,31 @@ pub spec fn granted(slots: [Slot], subsystem: Int, start: Int, end: Int) -> Int 
   })
 }
 
+// The ticks of switching that are still due after these slots, before a subsystem may be granted
+// the processor.
+spec fn switching_due(slots: [Slot], switch_cost: Ticks, subsystem: Int) -> Int {
+  claim 0 <= result <= switch_cost
+
+  last = slots.last() else return switch_cost
+  before = switching_due(slots[..slots.size - 1], switch_cost, subsystem)
+  match last.use {
+    :grant(at) => if at == subsystem { 0 } else { switch_cost }
+    :enter(_) | :leave(_) => max(before - max(last.end - last.start, 0), 0)
+    :idle => before
+  }
+}
+
+// Whether a whole switch comes before the first grant, and between grants to different subsystems.
+spec fn pays_for_switches(slots: [Slot], switch_cost: Ticks) -> Bool {
+  last = slots.last() else return true
+  before = slots[..slots.size - 1]
+  pays_for_switches(before, switch_cost)
+    and if last.use is :grant(at) { switching_due(before, switch_cost, at) == 0 }
+}
+
 pub type Parent {
   pub readonly now: Int,
-  switch_cost: Ticks,
+  pub readonly switch_cost: Ticks,
   servers: List<Server>,
   history: ProofOnly<List<Slot>> = proof_only([]),
 }
@@ -52,6 +74,8 @@ pub type Parent {
   claim is_on_track(@servers, @switch_cost, @now)
   claim matches_history(@servers, @switch_cost, @now, @history)
   claim are_in_order(@history)
+  claim pays_for_switches(@history, @switch_cost)
+  claim will_pay(@servers, @switch_cost, @history)
 
 // Whether a subsystem was granted each tick so far.
 pub spec fn Parent.grants(self, subsystem: Int) -> [Bool] {
@@ -121,7 +145,10 @@ spec fn needed_by(supplies: [Supply], switch_cost: Ticks, time: Int) -> Int {
 pub fn Parent.admit(supplies: [Supply], switch_cost: Ticks) -> Parent? {
   claim (result is not none) == all_fit(supplies, switch_cost)
   claim if result is some(parent) {
-    parent.supplies() == supplies and parent.now == 0 and parent.history.size == 0
+    parent.supplies() == supplies
+      and parent.switch_cost == switch_cost
+      and parent.now == 0
+      and parent.history.size == 0
   }
 
   proof each_turn_must_fit(supplies, switch_cost)
@@ -145,7 +172,7 @@ pub fn Parent.next_slot(edit self, limit: Int) -> Slot {
   require @now < limit
   claim old @now == result.start < result.end == @now, @now <= limit
   claim @history == old @history + [result]
-  claim @supplies() == (old self).supplies()
+  claim @supplies() == (old self).supplies(), @switch_cost == old @switch_cost
 
   // There are only a few subsystems, so a scan is quicker than a heap.
   urgent = most_urgent(@servers)
@@ -158,9 +185,11 @@ pub fn Parent.next_slot(edit self, limit: Int) -> Slot {
   spec charged = @servers
   proof charging_keeps_track(old @servers, charged, @switch_cost, urgent, slot)
   proof charging_matches_history(old @servers, charged, @switch_cost, urgent, slot, @history)
+  proof charging_pays(old @servers, charged, @switch_cost, urgent, slot, @history)
   renew(edit @servers, @switch_cost, slot.end)
   proof renewing_keeps_track(charged, @servers, @switch_cost, slot.end)
   proof renewing_matches_history(charged, @servers, @switch_cost, slot.end, @history + [slot])
+  proof renewing_pays(charged, @servers, @switch_cost, slot.end, @history + [slot])
   @now = slot.end
   @history = proof_only(@history + [slot])
   slot

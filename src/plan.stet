@@ -75,6 +75,7 @@ pub fn Plan.new(system: System) -> Plan fails Undecided {
   // The parent that runs an accepted system has exactly the budgets that the teams are told.
   claim if succeeds and result.verdict is :accepted(_, scheduler) {
     scheduler.now == 0
+      and scheduler.switch_cost == system.switch_cost
       and scheduler.supplies().size == result.sizings.size
       and every at, sizing in result.sizings {
         sizing is :fits(least, _) and scheduler.supplies()[at] == least

@@ -50,11 +50,19 @@ spec fn is_ready_to_renew(servers: [Server], switch_cost: Ticks, now: Int) -> Bo
   }
 }
 
+// Ties go to the one that's listed first.
+spec fn goes_before(servers: [Server], one: Int, other: Int) -> Bool {
+  require 0 <= one < servers.size, 0 <= other < servers.size
+
+  servers[one].deadline < servers[other].deadline
+    or (servers[one].deadline == servers[other].deadline and one < other)
+}
+
 spec fn is_most_urgent(servers: [Server], urgent: Size?) -> Bool {
   at = urgent else return every server in servers { server.left == 0 }
-  at < servers.size
-    and servers[at].left != 0
-    and every server in servers { server.left == 0 or servers[at].deadline <= server.deadline }
+  at < servers.size and servers[at].left != 0 and every other, server in servers {
+    server.left == 0 or other == at or goes_before(servers, at, other)
+  }
 }
 
 // Whether the slot lies within one part of the server's turn, and is named for it.
@@ -64,7 +72,7 @@ spec fn is_part_of_turn(server: Server, switch_cost: Ticks, at: Int, slot: Slot)
   if slot.use is :grant(holder) {
     holder == at and server.left <= after_entry and left >= switch_cost
   } else {
-    left >= after_entry or (server.left <= switch_cost and left >= 0)
+    slot.use != :idle and (left >= after_entry or (server.left <= switch_cost and left >= 0))
   }
 }
 
