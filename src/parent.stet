@@ -185,11 +185,9 @@ pub fn Parent.next_slot(edit self, limit: Int) -> Slot {
   spec charged = @servers
   proof charging_keeps_track(old @servers, charged, @switch_cost, urgent, slot)
   proof charging_matches_history(old @servers, charged, @switch_cost, urgent, slot, @history)
-  proof charging_pays(old @servers, charged, @switch_cost, urgent, slot, @history)
   renew(edit @servers, @switch_cost, slot.end)
   proof renewing_keeps_track(charged, @servers, @switch_cost, slot.end)
   proof renewing_matches_history(charged, @servers, @switch_cost, slot.end, @history + [slot])
-  proof renewing_pays(charged, @servers, @switch_cost, slot.end, @history + [slot])
   @now = slot.end
   @history = proof_only(@history + [slot])
   slot

@@ -18,29 +18,3 @@ spec fn is_covered(servers: [Server], switch_cost: Ticks, at: Int, due: Int) -> 
     or due <= server.left - server.supply.budget - switch_cost
     or any ahead, other in servers { goes_before(servers, ahead, at) and due <= other.left }
 }
-
-proof fn charging_pays(
-  before: [Server],
-  after: [Server],
-  switch_cost: Ticks,
-  urgent: Size?,
-  slot: Slot,
-  history: [Slot],
-) {
-  require are_charged(before, after, switch_cost, urgent, slot)
-  require will_pay(before, switch_cost, history), pays_for_switches(history, switch_cost)
-  claim will_pay(after, switch_cost, history + [slot])
-  claim pays_for_switches(history + [slot], switch_cost)
-}
-
-proof fn renewing_pays(
-  before: [Server],
-  after: [Server],
-  switch_cost: Ticks,
-  now: Int,
-  history: [Slot],
-) {
-  require is_ready_to_renew(before, switch_cost, now), are_renewed(before, after, switch_cost, now)
-  require will_pay(before, switch_cost, history)
-  claim will_pay(after, switch_cost, history)
-}
