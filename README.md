@@ -52,12 +52,13 @@ These hold for systems of any size, whenever the program gives an answer. They s
 - Its budget passes the supply test at its period, and every smaller one fails. The test is defined over every interval, though the code only looks at a few.
 - One tick less fails at the task and interval that are reported, and the reported demand is that interval's. Under fixed priorities, that's the highest task that fails, and an interval within its deadline that the budget does cover. Under EDF, it's the shortest interval that fails and the heaviest task due at its end, or else a failing hyperperiod and the heaviest task of all.
 - The period is one that's allowed, and has room for the budget and two switches. No other allowed period would cut the subsystem's share by more than a thousandth of it.
-- A subsystem is refused a budget only if no allowed period has room for one. It then fails where it's told, with all that switching leaves of its longest period.
+- A subsystem is refused a budget only if no allowed period has room for one. It then fails where it's told, with all that switching leaves of its longest period. No search for a budget comes before that refusal.
 - Otherwise the system is accepted exactly if the chosen budgets and their switches fit in the processor. One that would fit only with that last thousandth may be rejected.
 
 **The run**
 
 - The parent has exactly the planned budgets. It never grants a subsystem more than its budget in any of its periods, and has granted all of it by the end of each. So every interval gets at least the worst supply that the test counts on.
+- The system's whole switch cost is spent on switching before the first grant, and between grants to different subsystems. It never comes out of a budget.
 - A subsystem's jobs advance only in the ticks that it's granted, and each of those goes to the ready job that its policy picks. Its finished jobs, misses and worst responses are those of the tick-by-tick definition in src/schedule.stet.
 - Nothing that other subsystems' jobs do changes when a subsystem is granted the processor, or any of those records.
 - `--overrun` changes the cost of only the tasks that it names, and never lowers one.
@@ -68,7 +69,7 @@ These hold for systems of any size, whenever the program gives an answer. They s
 - Reading the description and the options, and printing: the text, the percentages, the average demand that's shown for a hyperperiod, and the exit codes.
 - The trace, and the ticks that each subsystem is shown to have used.
 - That a named task does overrun, by how much, and which `--overrun` wins.
-- Every change of subsystem is paid for by a switch, and ties between subsystems go to the first.
+- Which subsystem each switch is shown to enter or leave.
 - When EDF reports the hyperperiod in place of the shortest interval, and that it's the *least* common multiple of the periods.
 - On the worst supply, one tick less really misses a deadline, as well as failing the test.
 - That the program gives an answer. No proof says that a search ends, or when it may give up with exit code 4.
@@ -77,6 +78,9 @@ Overflow and indexes are checked at run time. `stet prove` lists one assumption 
 
 ## Speed
 
-The example is planned in a few milliseconds, and an hour of it runs in under a second. Forty subsystems of 250 tasks are planned in about five seconds on four cores.
+The example is planned in a few milliseconds, and an hour of it runs in under a second. Forty subsystems of 250 tasks are planned in about five seconds on four cores. Under fixed priorities, the time grows with the square of one subsystem's tasks: a thousand take five seconds, and four thousand take over a minute.
 
-An exact EDF test is slow when the budget's period is very long, the budget is within a tick of the tasks' average load, and their periods are unrelated. At ten million ticks a period, such cases have taken 40 seconds. From about a billion, the answer can depend on intervals of over 2^60 ticks, and the command exits with 4. A shorter `period` range, coarser ticks or rounder task periods avoid both.
+An exact test is slow when the tasks' periods are unrelated, and the budget is within a hair of their average load. That happens in two ways:
+
+- **The budget's period is very long.** Under EDF, ten million ticks a period have taken 40 seconds. The answer can also depend on intervals of over 2^60 ticks, and then the command exits with 4 and prints no plan. That's been seen from 30 million ticks a period, and gets likelier toward a billion. The command may choose such a period itself, for tasks whose periods are tens of billions of ticks. A shorter `period` range, coarser ticks or rounder task periods avoid both.
+- **One subsystem takes nearly all of the processor,** to within about a millionth. Under any policy that can take minutes or far longer, and under EDF it can exit with 4.
