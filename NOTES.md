@@ -1,28 +1,33 @@
 # Notes
 
 ## Open questions
-- **What does switching cost?** The spec doesn't say when it's paid. Here a subsystem pays for two switches in each of its periods, on top of its budget: one to enter it, and one to return to whatever it interrupted. Switching between the tasks of one subsystem belongs in the tasks' costs. The supply test lets a budget fall anywhere in its period, though this parent never puts it where those switches must go. Counting on that would give slightly smaller budgets, which would only suit this parent.
-- **Which period is the right one?** The one at which the budget and its two switches take the least of the processor, to within a thousandth of that share. So a system can be rejected at up to 100.1% when other periods would just fit. An exact search would accept it, but can take far longer.
-- **What's the parent's policy?** Earliest deadline first. It can use the whole processor, and lets each team's budget be chosen without looking at the other teams.
-- **What if the least budget is too hard to find?** The command keeps trying with no time limit, or exits with 4 and prints no team's budget (README.md, Speed). It could instead give a budget that's sure to be enough, and say that one tick less might pass too, or settle for a shorter period that costs more. The first bends the spec, and the second the thousandth above.
+None.
 
 ## Rules that must always hold
-1. My budget is enough: at the chosen period, it passes the supply test.
+1. My budget is enough: at the chosen period, it passes the supply test, with holds too.
 2. My budget isn't padded: one tick less fails that test, at the task and interval that I'm told.
-3. In an accepted system, another team's overrun never makes me miss a deadline.
+3. In an accepted system, another team's hold or overrun never makes me miss a deadline.
 4. No subsystem receives more than its budget in any of its periods.
-5. In an accepted system, I receive my whole budget in each of my periods, and switching never eats into it.
+5. In an accepted system, I receive my whole budget in each of my periods, whatever other teams hold or overrun, and switching never eats into it.
 6. In an accepted system, if my jobs keep to their costs, I miss no deadline.
-7. I'm refused a budget only if no period that I allow has room for one. If every team has one, the system is rejected only if they don't fit together.
+7. I'm refused a budget only if no period that I allow has room for one. If every team has one, the system is rejected only if they don't fit together, or a hold would delay other budgets too long.
+8. Once my hold begins, nothing else has the processor until it ends, and it lasts just as long as I declared. An overrun never moves, lengthens or repeats it.
+9. In a system with no hold, no team's jobs affect when another is granted the processor.
 
 ## Other rules
 - The `switch` line is required, even if it's 0. Names have ASCII letters, digits, `_` and `-`. A line, and so a comment, ends at LF or CR LF, and not at a lone CR.
+- A subsystem pays for two switches in each of its periods, on top of its budget: one to enter it, and one to return to whatever it interrupted. Switching between the tasks of one subsystem belongs in the tasks' costs. The supply test lets a budget fall anywhere in its period.
+- The period is the one at which the whole budget and its two switches take the least of the processor, to within a thousandth of that share. It's chosen without looking at other teams or their holds.
+- The parent runs the earliest deadline first.
+- The command exits with 4 sooner than give a budget that may not be the least. The budget that it then names is a whole one, with what's set aside.
 - The supply test ignores offsets, and assumes that all tasks are released together. Only a run uses them.
 - A budget runs down even if its subsystem has nothing to do, and no other subsystem gets the time.
 - A more urgent subsystem can interrupt a switch, which then resumes where it stopped.
+- A job that's waiting to hold can be interrupted like any other, but no less urgent job runs in its place. A run can end in the middle of a hold.
 - Ties between subsystems, or between tasks, go to the one that's listed first.
 - A late job runs on, and its task's later jobs wait behind it. Finishing exactly at the deadline is on time. A job that's due but unfinished when the run ends counts as missed. A task's worst response only counts the jobs that finished.
 - An overrun's cost is rounded up to a whole tick. If several `--overrun` options cover a task, the last wins.
 - Under fixed priorities, the task that's reported is the highest that fails with one tick less, with an interval that the budget covers and one tick less doesn't.
 - Under EDF, it's the shortest interval that fails, and the heaviest task that's due at its end. If the supply falls behind the average load, yet nothing fails within 4096 of the longest task's periods, it's the hyperperiod and the heaviest task. For tasks that overload a whole processor, that's 4096 of the shortest.
 - A subsystem that can't fit is told where it fails at its longest allowed period, with all that two switches leave of it.
+- A hold of one tick delays nobody. It's still traced as a hold, and gives its subsystem the plan's fourth line. No demand over the hyperperiod is blocking.
