@@ -84,17 +84,18 @@ fn Draft.add_task(edit self, take task: Task) {
   section.tasks[task.name] = task
 }
 
-type Field = cost | period | deadline | offset
+type Field = cost | period | deadline | offset | hold | after
 
 fn parse_task(name: Str, words: [Str]) -> Task {
   check_name(name)
   var fields = Map<Field, Ticks>()
   for pair in words.chunks(2) {
     field = Field.from_name(pair[0])
-      else fail bad("expected cost, period, deadline or offset, not '{pair[0]}'")
+      else fail bad("expected cost, period, deadline, offset, hold or after, not '{pair[0]}'")
     [_, value] = pair else fail bad("{field.name} needs a number of ticks")
     if fields.has(field) { fail bad("{field.name} is given twice") }
-    fields[field] = parse_ticks(field.name, value, least: if field == :offset { 0 } else { 1 })
+    least = if field is :offset | :after { 0 } else { 1 }
+    fields[field] = parse_ticks(field.name, value, least)
   }
 
   cost = fields.get(:cost) else fail bad("task {name} has no cost")
@@ -108,7 +109,14 @@ fn parse_task(name: Str, words: [Str]) -> Task {
     fail bad("the cost of {cost} is more than the deadline of {deadline}")
   }
 
-  Task { name, cost, period, deadline, offset: fields.get(:offset) else 0 }
+  if fields.has(:after) and not fields.has(:hold) { fail bad("after needs a hold") }
+  hold = fields.get(:hold) else 0
+  after = fields.get(:after) else 0
+  if after + hold > cost {
+    fail bad("the hold ends after {after + hold} ticks, which is more than the cost of {cost}")
+  }
+
+  Task { name, cost, period, deadline, offset: fields.get(:offset) else 0, hold, after }
 }
 
 fn parse_periods(range: Str) -> Periods {

@@ -1,5 +1,5 @@
 import random
-import ./model { draw_tasks }
+import ./model { draw_tasks, with_holds }
 
 test "every part of the format" {
   system = parse("""
@@ -8,7 +8,7 @@ test "every part of the format" {
 
     subsystem motion rm period 10..20  # a range
       task washout cost 2 period 50
-      task legs period 90 offset 4 deadline 60 cost 7
+      task legs after 2 period 90 offset 4 hold 5 deadline 60 cost 7
     subsystem sound edf period 15
       task legs cost 1 period 40
     subsystem dials fp
@@ -22,7 +22,7 @@ test "every part of the format" {
     == [(10, 20), (15, 15), (1, 1_000_000_000_000)]
   expect system.subsystems[0].workload.tasks == [
     Task { name: "washout", cost: 2, period: 50, deadline: 50 },
-    Task { name: "legs", cost: 7, period: 90, deadline: 60, offset: 4 },
+    Task { name: "legs", cost: 7, period: 90, deadline: 60, offset: 4, hold: 5, after: 2 },
   ]
 }
 
@@ -31,6 +31,11 @@ fn task_line(edit rng: random.Rng, task: Task) -> Text {
   var fields: List<Text> = ["cost {task.cost}", "period {task.period}"]
   if task.deadline < task.period or rng.below(2) == 0 { fields.push("deadline {task.deadline}") }
   if task.offset > 0 or rng.below(2) == 0 { fields.push("offset {task.offset}") }
+  if task.hold > 0 {
+    fields.push("hold {task.hold}")
+    if task.after > 0 or rng.below(2) == 0 { fields.push("after {task.after}") }
+  }
+
   rng.shuffle(edit fields)
   "task {task.name} {fields.join(" ")}\n"
 }
@@ -40,7 +45,7 @@ test "each subsystem is made from the tasks written under it, in order" (seed: u
   for name in ["sound", "motion", "dials"] {
     policy = Policy.all[rng.below(4)]
     periods = Periods { shortest: 1 + rng.below(5), longest: 5 + rng.below(5) }
-    var tasks = draw_tasks(edit rng)
+    var tasks = with_holds(edit rng, draw_tasks(edit rng))
     rng.shuffle(edit tasks)  // so that they aren't in order of name
     text.add("subsystem {name} {policy.name} period {periods.shortest}..{periods.longest}\n")
     for task in tasks { text.add(task_line(edit rng, task)) }
@@ -86,7 +91,8 @@ test "mistakes in a task" {
   expect task_mistake("cost 5") == "3: task t has no period"
   expect task_mistake("cost 5 period") == "3: period needs a number of ticks"
   expect task_mistake("cost 5 cost 5") == "3: cost is given twice"
-  expect task_mistake("wcet 5") == "3: expected cost, period, deadline or offset, not 'wcet'"
+  expect task_mistake("wcet 5")
+    == "3: expected cost, period, deadline, offset, hold or after, not 'wcet'"
   expect task_mistake("cost 6 period 5") == "3: the cost of 6 is more than the deadline of 5"
   expect task_mistake("cost 1 period 5 deadline 6")
     == "3: the deadline of 6 is past the period of 5"
@@ -95,4 +101,18 @@ test "mistakes in a task" {
     expect task_mistake("cost {word} period 5")
       == "3: cost must be a whole number from 1 to 1000000000000, not '{word}'"
   }
+}
+
+test "mistakes in a hold" {
+  expect task_mistake("cost 5 period 9 after {each(0, 1)}") == "3: after needs a hold"
+  expect task_mistake("cost 5 period 9 hold 1 hold 1") == "3: hold is given twice"
+  expect task_mistake("cost 5 period 9 hold") == "3: hold needs a number of ticks"
+  expect task_mistake("cost 5 period 9 hold 0")
+    == "3: hold must be a whole number from 1 to 1000000000000, not '0'"
+  expect task_mistake("cost 5 period 9 hold 1 after -1")
+    == "3: after must be a whole number from 0 to 1000000000000, not '-1'"
+  expect task_mistake("cost 5 period 9 {each("hold 6", "hold 2 after 4")}")
+    == "3: the hold ends after 6 ticks, which is more than the cost of 5"
+  expect task_mistake("cost 5 period 9 hold 1000000000000 after 1000000000000")
+    == "3: the hold ends after 2000000000000 ticks, which is more than the cost of 5"
 }

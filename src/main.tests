@@ -228,6 +228,14 @@ test "failures are explained" with scenarios {
   })
 }
 
+test "a hold that outlasts its job is refused, with its line" with scenarios {
+  input = "switch 1\nsubsystem motion rm\n  task buffet cost 10 period 400 hold 4 after 7\n"
+  with_tool(() => {
+    expect run_command("plan -", input: input)
+      == refusal(2, "-:3: the hold ends after 11 ticks, which is more than the cost of 10")
+  })
+}
+
 test "a shorter period is only advised where it could settle the test" with scenarios {
   reason = "as that would mean testing intervals of over 2^60 ticks"
   tasks = """

@@ -26,6 +26,17 @@ pub fn draw_tasks(edit rng: random.Rng, lightness: Int = 3) -> List<Task> {
   tasks
 }
 
+// Gives about half of the tasks a hold, anywhere in their jobs.
+pub fn with_holds(edit rng: random.Rng, take tasks: List<Task>) -> List<Task> {
+  for edit each in tasks {
+    if rng.below(2) == 0 { continue }
+    hold = 1 + rng.below(each.cost)
+    each = Task { ..each, hold, after: rng.below(each.cost - hold + 1) }
+  }
+
+  tasks
+}
+
 // Whether the worst supply includes this tick, counting from 1.
 fn is_supplied(period: Int, budget: Int, tick: Int) -> Bool {
   blackout = 2 * (period - budget)

@@ -5,13 +5,16 @@ import ./supply { PositiveTicks, Ticks }
 part proofs/workload
 
 // From `offset` on, a job is released every `period`, and needs `cost` ticks within `deadline`.
+// Nothing may interrupt the `hold` ticks that follow its first `after`. With no hold, both are 0.
 pub data Task {
   name: Text,
   cost: PositiveTicks,
   period: PositiveTicks,
   deadline: PositiveTicks,
   offset: Ticks = 0,
-} where cost <= deadline <= period
+  hold: Ticks = 0,
+  after: Ticks = 0,
+} where after + hold <= cost <= deadline <= period
 
 // Some tasks, and their exact share of the processor, which is `work / hyperperiod`. The
 // hyperperiod of just a few unrelated periods outgrows 128 bits.
