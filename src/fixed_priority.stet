@@ -1,6 +1,10 @@
 // The supply test for tasks with fixed priorities, which are listed from the highest to the lowest.
-import ./supply { PositiveTicks, Supply, larger_supplies_more, longer_supplies_more, worst_supply }
-import ./workload { Bottleneck, Task, is_common_multiple, work_in }
+import ./supply {
+  PositiveTicks, Supply, Ticks, larger_supplies_more, longer_supplies_more, worst_supply,
+}
+import ./workload {
+  Bottleneck, Task, find_longest_delay, is_common_multiple, longest_delay, work_in,
+}
 
 part proofs/fixed_priority
 
@@ -9,10 +13,18 @@ pub spec fn released(tasks: [Task], interval: Int) -> Int {
   tasks.sum(task => (interval + task.period - 1) / task.period * task.cost)
 }
 
-// Whether the supply catches up with that work at some time, up to the task's deadline.
+// How long a task below this one can hold it up.
+pub spec fn blocking(tasks: [Task], rank: Int) -> Int {
+  require 0 <= rank < tasks.size
+
+  longest_delay(tasks[rank + 1..])
+}
+
+// Whether the supply catches up with both at some time, up to the task's deadline.
 pub spec fn meets_deadline(tasks: [Task], rank: Int, period: Int, budget: Int) -> Bool {
   0 <= rank < tasks.size and any interval in 1..=tasks[rank].deadline {
-    released(tasks[..rank + 1], interval) <= worst_supply(period, budget, interval)
+    released(tasks[..rank + 1], interval) + blocking(tasks, rank)
+      <= worst_supply(period, budget, interval)
   }
 }
 
@@ -30,7 +42,8 @@ pub spec fn fails_at(tasks: [Task], short: Supply, found: Bottleneck) -> Bool {
       and not meets_deadline(tasks, rank, short.period, short.budget)
       and (every above in 0..rank { meets_deadline(tasks, above, short.period, short.budget) })
       and 1 <= length <= task.deadline
-      and work == released(tasks[..rank + 1], length)
+      and found.blocking == blocking(tasks, rank)
+      and work == released(tasks[..rank + 1], length) + found.blocking
       and work > worst_supply(short.period, short.budget, length)
       and if short.gap() > 0 and meets_deadline(tasks, rank, short.period, short.budget + 1) {
         work <= worst_supply(short.period, short.budget + 1, length)
@@ -110,9 +123,11 @@ pub fn bottleneck(tasks: [Task], short: Supply) -> Bottleneck? {
       proof longer_supplies_more(short.period, short.budget + 1, time, length)
     }
 
+    blocked = find_longest_delay(tasks[rank + 1..])
     return Bottleneck {
       task: task.name,
-      interval: :ticks(length, demand(tasks[..rank + 1], length)),
+      interval: :ticks(length, demand(tasks[..rank + 1], blocked, length)),
+      blocking: blocked,
     }
   }
 
@@ -140,12 +155,14 @@ fn catch_up_time(tasks: [Task], rank: Size, supply: Supply) -> PositiveTicks? {
   claim (result is not none) == meets_deadline(tasks, rank, supply.period, supply.budget)
   claim if result is some(time) {
     time <= tasks[rank].deadline
-      and released(tasks[..rank + 1], time) <= worst_supply(supply.period, supply.budget, time)
+      and released(tasks[..rank + 1], time) + blocking(tasks, rank)
+        <= worst_supply(supply.period, supply.budget, time)
   }
 
   rivals = tasks[..rank + 1]
   deadline = tasks[rank].deadline
-  if demand(rivals, deadline) <= supply.least_in(deadline) { return deadline }
+  blocked = find_longest_delay(tasks[rank + 1..])
+  if demand(rivals, blocked, deadline) <= supply.least_in(deadline) { return deadline }
   if is_outpaced(rivals, supply, deadline) {
     proof never_catches_up(rivals, supply, deadline)
     return none
@@ -154,8 +171,8 @@ fn catch_up_time(tasks: [Task], rank: Size, supply: Supply) -> PositiveTicks? {
   // Demand only grows, so skip to the time that it takes to supply the demand so far.
   var time: PositiveTicks = 1
   loop {
-    supplied_by = supply.time_for(demand(rivals, time), deadline) else {
-      proof stays_behind(rivals, supply, time, deadline)
+    supplied_by = supply.time_for(demand(rivals, blocked, time), deadline) else {
+      proof stays_behind(rivals, blocked, supply, time, deadline)
       return none
     }
 
@@ -164,7 +181,7 @@ fn catch_up_time(tasks: [Task], rank: Size, supply: Supply) -> PositiveTicks? {
       return time
     }
 
-    proof stays_behind(rivals, supply, time, supplied_by - 1)
+    proof stays_behind(rivals, blocked, supply, time, supplied_by - 1)
     time = supplied_by
   }
 }
@@ -187,11 +204,11 @@ fn is_outpaced(tasks: [Task], supply: Supply, deadline: PositiveTicks) -> Bool {
 // The line is drawn in these parts of a tick, so that rounding can't hide a job of one tick.
 const subticks = 1 << 20
 
-fn demand(tasks: [Task], interval: PositiveTicks) -> i128 {
-  claim result == released(tasks, interval)
+fn demand(tasks: [Task], blocked: Ticks, interval: PositiveTicks) -> i128 {
+  claim result == released(tasks, interval) + blocked
   claim never panics
 
-  var total = i128(0)
+  var total = i128(blocked)
   for task in tasks {
     jobs = (interval - 1) / task.period + 1
     total += jobs * task.cost

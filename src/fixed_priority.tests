@@ -1,5 +1,5 @@
 import random
-import ./model { draw_tasks, first_late_task, task }
+import ./model { draw_tasks, first_late_task, most_delay, task, with_holds }
 
 test "two tasks, worked by hand" {
   // With 4 in every 5, the first 12 ticks give 8, and b needs 3 of its own and 6 of a's.
@@ -16,10 +16,24 @@ test "the interval that matters can end before the deadline" {
     == Bottleneck { task: "b", interval: :ticks(100, 41) }
 }
 
+test "a task is blocked by the longest hold below it, and not by its own or one above" {
+  tasks = [
+    Task { ..task("a", 9, 100), hold: 9 },
+    Task { ..task("b", 8, 100, 19), hold: 8 },
+    Task { ..task("c", 3, 100), hold: 3 },
+    Task { ..task("d", 4, 100), hold: 4 },
+  ]
+
+  expect bottleneck(tasks, Supply { period: 1, budget: 1 })
+    == Bottleneck { task: "b", interval: :ticks(19, 20), blocking: 3 }
+}
+
 test "budgets and bottlenecks agree with the plain version" {
   var rng = random.new(1)
+  may_hold = each(false, true)
   for _ in 0..2000 {
-    tasks = draw_tasks(edit rng)
+    var tasks = draw_tasks(edit rng)
+    if may_hold { tasks = with_holds(edit rng, tasks) }
     period = 1 + rng.below(12)
     least = least_supply(tasks, Supply { period, budget: 0 })
     for budget in 0..=period {
@@ -28,6 +42,8 @@ test "budgets and bottlenecks agree with the plain version" {
       expect (late is none) == (least is some(found) and budget >= found.budget)
       named = bottleneck(tasks, supply)
       expect named?.task == late
+      expect named?.blocking
+        == tasks.find_where(one => late == one.name).map(rank => most_delay(tasks[rank + 1..]))
       if named?.interval is some(:ticks(length, work)) {
         expect supply.least_in(length) < work
         if least is some(found) and found.budget == budget + 1 {

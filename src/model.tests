@@ -43,10 +43,16 @@ fn is_supplied(period: Int, budget: Int, tick: Int) -> Bool {
   tick > blackout and (tick - blackout - 1) % period < budget
 }
 
-// The first task that isn't done by its deadline, if all start together on the worst supply.
+// The longest of these tasks' holds, less one.
+pub fn most_delay(tasks: [Task]) -> Int {
+  tasks.filter(each => each.hold > 0).map(each => each.hold - 1).max() else 0
+}
+
+// The first task that isn't done by its deadline, if all start together on the worst supply, just
+// after the longest hold below it has begun.
 pub fn first_late_task(tasks: [Task], period: Int, budget: Int) -> Text? {
   for rank, candidate in tasks {
-    var pending = 0, is_done = false
+    var pending = most_delay(tasks[rank + 1..]), is_done = false
     for tick in 1..=candidate.deadline {
       for rival in tasks[..rank + 1] {
         if (tick - 1) % rival.period == 0 { pending += rival.cost }

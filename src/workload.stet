@@ -1,6 +1,6 @@
 // Periodic tasks, and the load that they put on the processor.
 import big { Integer }
-import ./supply { PositiveTicks, Ticks }
+import ./supply { PositiveTicks, Ticks, max_ticks }
 
 part proofs/workload
 
@@ -15,6 +15,38 @@ pub data Task {
   hold: Ticks = 0,
   after: Ticks = 0,
 } where after + hold <= cost <= deadline <= period
+
+// How long a hold that has just begun can keep others waiting.
+pub fn Task.delay(self) -> Ticks {
+  claim result == if @hold == 0 { 0 } else { @hold - 1 }
+
+  max(@hold - 1, 0)
+}
+
+// The longest delay of the tasks whose deadline is longer than `beyond`, or 0 if there are none.
+pub spec fn longest_delay_beyond(tasks: [Task], beyond: Int) -> Int {
+  claim 0 <= result < max_ticks
+  claim every task in tasks { task.deadline <= beyond or task.delay() <= result }
+  claim result == 0 or any task in tasks { task.deadline > beyond and task.delay() == result }
+
+  last = tasks.last() else return 0
+  others = longest_delay_beyond(tasks[..tasks.size - 1], beyond)
+  if last.deadline > beyond { max(others, last.delay()) } else { others }
+}
+
+pub spec fn longest_delay(tasks: [Task]) -> Int { longest_delay_beyond(tasks, 0) }
+
+pub fn find_longest_delay(tasks: [Task], beyond: Int = 0) -> Ticks {
+  claim result == longest_delay_beyond(tasks, beyond)
+  claim never panics
+
+  var longest: Ticks = 0
+  for task in tasks {
+    if task.deadline > beyond { longest = max(longest, task.delay()) }
+  }
+
+  longest
+}
 
 // Some tasks, and their exact share of the processor, which is `work / hyperperiod`. The
 // hyperperiod of just a few unrelated periods outgrows 128 bits.
@@ -106,7 +138,8 @@ pub fn Workload.sustaining_budget(self, period: PositiveTicks) -> PositiveTicks?
   min(average + 1, period)
 }
 
-// A task, and an interval over which some supply is too little for it.
-pub data Bottleneck { task: Text, interval: Interval }
+// A task, and an interval over which some supply is too little for it. `blocking` is the part
+// of its demand that's another task's hold.
+pub data Bottleneck { task: Text, interval: Interval, blocking: Ticks = 0 }
 
 pub type Interval = ticks(length: Int, demand: i128) | hyperperiod

@@ -1,19 +1,19 @@
 part of fixed_priority
 
-spec fn is_behind_until(tasks: [Task], supply: Supply, time: Int) -> Bool {
+spec fn is_behind_until(tasks: [Task], blocked: Int, supply: Supply, time: Int) -> Bool {
   every earlier in 1..time {
-    released(tasks, earlier) > worst_supply(supply.period, supply.budget, earlier)
+    released(tasks, earlier) + blocked > worst_supply(supply.period, supply.budget, earlier)
   }
 }
 
 // The times that the search skips can't pass.
-proof fn stays_behind(tasks: [Task], supply: Supply, from: Int, last: Int) {
-  require from >= 1, is_behind_until(tasks, supply, from)
-  require released(tasks, from) > worst_supply(supply.period, supply.budget, last)
-  claim is_behind_until(tasks, supply, last + 1)
+proof fn stays_behind(tasks: [Task], blocked: Int, supply: Supply, from: Int, last: Int) {
+  require from >= 1, is_behind_until(tasks, blocked, supply, from)
+  require released(tasks, from) + blocked > worst_supply(supply.period, supply.budget, last)
+  claim is_behind_until(tasks, blocked, supply, last + 1)
 
   prove every time in from..=last {
-    released(tasks, time) > worst_supply(supply.period, supply.budget, time)
+    released(tasks, time) + blocked > worst_supply(supply.period, supply.budget, time)
   }
 }
 
@@ -28,7 +28,7 @@ spec fn demand_line(tasks: [Task], deadline: Int) -> Int {
 
 proof fn never_catches_up(tasks: [Task], supply: Supply, deadline: Int) {
   require demand_line(tasks, deadline) * supply.period > subticks * deadline * supply.budget
-  claim is_behind_until(tasks, supply, deadline + 1)
+  claim is_behind_until(tasks, 0, supply, deadline + 1)
 
   prove every time in 1..=deadline {
     released(tasks, time) > worst_supply(supply.period, supply.budget, time)
