@@ -3,10 +3,11 @@
 // Intervals are tested in windows that double, until it's clear that no longer one can fail. Each
 // window is walked backward, since one deadline with time to spare vouches for many before it.
 import ./supply {
-  Supply, larger_supplies_more, least_budget_for, longer_supplies_more, worst_supply,
+  Supply, Ticks, larger_supplies_more, least_budget_for, longer_supplies_more, worst_supply,
 }
 import ./workload {
-  Bottleneck, Task, Workload, is_common_multiple, never_outruns_processor, work_in,
+  Bottleneck, Task, Workload, find_longest_delay, is_common_multiple, longest_delay_beyond,
+  never_outruns_processor, work_in,
 }
 
 part proofs/edf
@@ -16,8 +17,18 @@ pub spec fn due(tasks: [Task], interval: Int) -> Int {
   tasks.sum(task => (interval + task.period - task.deadline) / task.period * task.cost)
 }
 
+// How long that work can be held up by a task that has more time.
+pub spec fn blocking(tasks: [Task], interval: Int) -> Int {
+  if due(tasks, interval) == 0 { 0 } else { longest_delay_beyond(tasks, interval) }
+}
+
+// This never falls as the interval grows, since a task that stops blocking has a whole job due.
+pub spec fn needed(tasks: [Task], interval: Int) -> Int {
+  due(tasks, interval) + blocking(tasks, interval)
+}
+
 pub spec fn is_covered(tasks: [Task], period: Int, budget: Int, interval: Int) -> Bool {
-  interval <= 0 or due(tasks, interval) <= worst_supply(period, budget, interval)
+  interval <= 0 or needed(tasks, interval) <= worst_supply(period, budget, interval)
 }
 
 // Unlike an Int, this may be as long as any hyperperiod.
@@ -32,10 +43,12 @@ pub spec fn passes(tasks: [Task], period: Int, budget: Int) -> Bool {
 pub spec fn fails_at(workload: Workload, short: Supply, found: Bottleneck) -> Bool {
   tasks = workload.tasks
   match found.interval {
-    :ticks(length, work) => work == due(tasks, length)
+    :ticks(length, work) => work == needed(tasks, length)
+      and found.blocking == blocking(tasks, length)
       and is_first_shortfall(tasks, short, length)
       and is_heaviest(tasks.filter(task => is_due_at(task, length)), found.task)
     :hyperperiod => not is_covered(tasks, short.period, short.budget, workload.hyperperiod.value())
+      and found.blocking == 0
       and is_heaviest(tasks, found.task)
   }
 }
@@ -145,6 +158,7 @@ pub fn bottleneck(workload: Workload, short: Supply) -> Bottleneck? {
       return Bottleneck {
         task: heaviest(due_at(tasks, length)),
         interval: :ticks(length, demand(tasks, length)),
+        blocking: find_longest_delay(tasks, beyond: length),
       }
     }
 
@@ -264,19 +278,23 @@ fn is_settled(workload: Workload, supply: Supply, checked: Int) -> Bool {
 
   proof ways_to_settle(workload, supply, checked)
   if workload.hyperperiod.to_int() is some(hyperperiod) and hyperperiod <= checked { return true }
-  if supply.gap() == 0 and workload.tasks.all(task => task.deadline == task.period) {
+  blocked = find_longest_delay(workload.tasks, beyond: checked)
+  if supply.gap() == 0
+      and blocked == 0
+      and workload.tasks.all(task => task.deadline == task.period) {
     return workload.fits_processor()
   }
 
-  checked > 2 * supply.gap() and has_pulled_ahead(workload.tasks, supply, checked)
+  checked > 2 * supply.gap() and has_pulled_ahead(workload.tasks, blocked, supply, checked)
 }
 
 // Whether a straight line below the supply has crossed one above the demand. They don't cross
 // again.
-fn has_pulled_ahead(tasks: [Task], supply: Supply, interval: Int) -> Bool {
+fn has_pulled_ahead(tasks: [Task], blocked: Ticks, supply: Supply, interval: Int) -> Bool {
+  proved require blocked == longest_delay_beyond(tasks, interval)
   claim result == lines_have_crossed(tasks, supply, interval)
 
-  var ceiling = i128(0)
+  var ceiling = i128(blocked)
   for task in tasks {
     scaled = i128(interval + task.period - task.deadline) * task.cost
     ceiling += (scaled + task.period - 1) / task.period
@@ -287,22 +305,23 @@ fn has_pulled_ahead(tasks: [Task], supply: Supply, interval: Int) -> Bool {
 
 fn demand(tasks: [Task], interval: Int) -> i128 {
   require 0 <= interval <= max_interval
-  claim result == due(tasks, interval)
+  claim result == needed(tasks, interval)
   claim never panics
 
-  var total = i128(0)
+  var total = i128(0), blocked: Ticks = 0
   for task in tasks {
     jobs = (interval + task.period - task.deadline) / task.period
     total += jobs * task.cost
+    if task.deadline > interval { blocked = max(blocked, task.delay()) }
   }
 
-  total
+  if total == 0 { 0 } else { total + blocked }
 }
 
 // The last deadline in the interval, or 0 if it has none.
 fn last_deadline(tasks: [Task], interval: Int) -> Int {
   require interval >= 0
-  claim 0 <= result <= interval and due(tasks, result) == due(tasks, interval)
+  claim 0 <= result <= interval and needed(tasks, result) == needed(tasks, interval)
 
   var last = 0
   for at, task in tasks {

@@ -1,5 +1,5 @@
 import random
-import ./model { coprime_tenths, draw_tasks, first_short_interval, task }
+import ./model { coprime_tenths, draw_tasks, edf_blocking, first_short_interval, task, with_holds }
 
 fn least_budget(tasks: [Task], period: Int) -> Int? {
   least_supply(Workload.new(tasks), Supply { period, budget: 0 })?.budget
@@ -12,8 +12,10 @@ test "two tasks, worked by hand" {
 
 test "budgets agree with the plain version" {
   var rng = random.new(2)
+  may_hold = each(false, true)
   for _ in 0..1000 {
-    tasks = draw_tasks(edit rng)
+    var tasks = draw_tasks(edit rng)
+    if may_hold { tasks = with_holds(edit rng, tasks) }
     period = 1 + rng.below(12)
     if least_budget(tasks, period) is some(budget) {
       expect first_short_interval(tasks, period, budget) is none
@@ -37,8 +39,10 @@ test "a case that can't be settled isn't guessed" {
 
 test "the bottleneck is the plain version's first short interval, and its task is due then" {
   var rng = random.new(3)
+  may_hold = each(false, true)
   for _ in 0..1000 {
-    tasks = draw_tasks(edit rng)
+    var tasks = draw_tasks(edit rng)
+    if may_hold { tasks = with_holds(edit rng, tasks) }
     period = 1 + rng.below(12)
     supply = Supply { period, budget: rng.below(period + 1) }
     named = bottleneck(Workload.new(tasks), supply)
@@ -47,7 +51,8 @@ test "the bottleneck is the plain version's first short interval, and its task i
       continue
     }
 
-    var work = 0
+    var work = edf_blocking(tasks, length)
+    expect named?.blocking == work
     for each in tasks {
       for _ in each.deadline..=length by each.period { work += each.cost }
     }
@@ -63,6 +68,15 @@ test "of tasks that are due together, the heaviest is named" {
   workload = Workload.new([task("light", 1, 10), task("heavy", 3, 10), task("later", 9, 20)])
   expect bottleneck(workload, Supply { period: 4, budget: 1 })
     == Bottleneck { task: "heavy", interval: :ticks(10, 4) }
+}
+
+test "a hold blocks the intervals in which another task is due, and its own isn't" {
+  whole = Supply { period: 1, budget: 1 }
+  holder = Task { ..task("holder", 9, 100), hold: 9 }
+  expect bottleneck(Workload.new([holder, task("quick", 2, 10)]), whole) is none
+  expect bottleneck(Workload.new([holder, task("quick", 3, 10)]), whole)
+    == Bottleneck { task: "quick", interval: :ticks(10, 11), blocking: 8 }
+  expect bottleneck(Workload.new([holder, task("slow", 91, 100)]), whole) is none
 }
 
 test "a supply that equals the load fails over the hyperperiod" {

@@ -71,7 +71,13 @@ pub fn first_late_task(tasks: [Task], period: Int, budget: Int) -> Text? {
   none
 }
 
-// The shortest interval in which more work is due than the worst supply gives, for drawn tasks.
+pub fn edf_blocking(tasks: [Task], interval: Int) -> Int {
+  later = tasks.filter(each => each.deadline > interval)
+  if later.size == tasks.size { 0 } else { most_delay(later) }
+}
+
+// The shortest interval in which the work that's due, and its blocking, are more than the worst
+// supply gives, for drawn tasks.
 // Demand and supply each repeat, so if they haven't crossed after two rounds of both, they never
 // will.
 pub fn first_short_interval(tasks: [Task], period: Int, budget: Int) -> Int? {
@@ -84,7 +90,7 @@ pub fn first_short_interval(tasks: [Task], period: Int, budget: Int) -> Int? {
       if tick % each.period == each.deadline % each.period { balance -= each.cost }
     }
 
-    if balance < 0 { return tick }
+    if balance < edf_blocking(tasks, tick) { return tick }
   }
 
   none

@@ -9,7 +9,7 @@ spec fn covers(tasks: [Task], supply: Supply, after: Int, end: Int) -> Bool {
 spec fn is_last_shortfall(tasks: [Task], supply: Supply, found: Int, end: Int) -> Bool {
   not is_covered(tasks, supply.period, supply.budget, found) and every interval in found + 1..=end {
     is_covered(tasks, supply.period, supply.budget, interval)
-      or due(tasks, interval) <= due(tasks, found)
+      or needed(tasks, interval) <= needed(tasks, found)
   }
 }
 
@@ -23,12 +23,12 @@ spec fn has_no_deadline(tasks: [Task], after: Int, end: Int) -> Bool {
 
 proof fn vouches_for(tasks: [Task], supply: Supply, first: Int, last: Int) {
   require first >= 1
-  require due(tasks, last) <= max(worst_supply(supply.period, supply.budget, first), 0)
+  require needed(tasks, last) <= max(worst_supply(supply.period, supply.budget, first), 0)
   claim covers(tasks, supply, first - 1, last)
 }
 
 proof fn shortfall_starts_at(tasks: [Task], supply: Supply, deadline: Int, failed: Int, end: Int) {
-  require 0 <= deadline <= failed, due(tasks, deadline) == due(tasks, failed)
+  require 0 <= deadline <= failed, needed(tasks, deadline) == needed(tasks, failed)
   require not is_covered(tasks, supply.period, supply.budget, failed),
     covers(tasks, supply, failed, end)
   claim is_last_shortfall(tasks, supply, deadline, end)
@@ -129,7 +129,8 @@ spec fn demand_line(tasks: [Task], interval: Int) -> Int {
 }
 
 spec fn lines_have_crossed(tasks: [Task], supply: Supply, interval: Int) -> Bool {
-  demand_line(tasks, interval) * supply.period <= (interval - 2 * supply.gap()) * supply.budget
+  (demand_line(tasks, interval) + longest_delay_beyond(tasks, interval)) * supply.period
+    <= (interval - 2 * supply.gap()) * supply.budget
 }
 
 spec fn is_full_and_implicit(workload: Workload, supply: Supply) -> Bool {
