@@ -32,10 +32,12 @@ pub spec fn passes(tasks: [Task], period: Int, budget: Int) -> Bool {
   every rank in 0..tasks.size { meets_deadline(tasks, rank, period, budget) }
 }
 
-// Whether `found` names the highest task that fails with `short`, and an interval within its
-// deadline whose demand `short` doesn't cover. If another tick of budget is enough for that task,
-// it's enough for that interval.
-pub spec fn fails_at(tasks: [Task], short: Supply, found: Bottleneck) -> Bool {
+// Whether `found` names the highest task that fails with what's left of `whole`, and an interval
+// within its deadline whose demand that doesn't cover. If another tick of budget is enough for that
+// task, it's enough for that interval.
+pub spec fn fails_at(tasks: [Task], whole: Supply, set_aside: Ticks, found: Bottleneck) -> Bool {
+  short = whole.less(set_aside)
+  raised = max(whole.budget + 1 - set_aside, 0)
   :ticks(length, work) = found.interval else return false
   any rank, task in tasks {
     task.name == found.task
@@ -45,8 +47,8 @@ pub spec fn fails_at(tasks: [Task], short: Supply, found: Bottleneck) -> Bool {
       and found.blocking == blocking(tasks, rank)
       and work == released(tasks[..rank + 1], length) + found.blocking
       and work > worst_supply(short.period, short.budget, length)
-      and if short.gap() > 0 and meets_deadline(tasks, rank, short.period, short.budget + 1) {
-        work <= worst_supply(short.period, short.budget + 1, length)
+      and if whole.gap() > 0 and meets_deadline(tasks, rank, short.period, raised) {
+        work <= worst_supply(short.period, raised, length)
       }
   }
 }
@@ -107,20 +109,22 @@ fn raise_for(tasks: [Task], rank: Size, failed: Supply) -> Supply? {
   enough
 }
 
-// Returns the highest task that fails with `short`, if any does. It fails in every interval up to
-// its deadline, so this names one that another tick of budget would mend, or else the deadline.
-pub fn bottleneck(tasks: [Task], short: Supply) -> Bottleneck? {
-  claim (result is none) == passes(tasks, short.period, short.budget)
-  claim if result is some(found) { fails_at(tasks, short, found) }
+// Returns the highest task that fails with what's left of `whole`, if any does. It fails in every
+// interval up to its deadline, so this names one that another tick of budget would mend, or else
+// the deadline.
+pub fn bottleneck(tasks: [Task], whole: Supply, set_aside: Ticks = 0) -> Bottleneck? {
+  claim (result is none) == passes(tasks, whole.period, whole.less(set_aside).budget)
+  claim if result is some(found) { fails_at(tasks, whole, set_aside, found) }
 
+  short = whole.less(set_aside)
+  raised = Supply { ..whole, budget: min(whole.budget + 1, whole.period) }.less(set_aside)
   for rank, task in tasks {
     if catch_up_time(tasks, rank, short) is not none { continue }
     var length = task.deadline
-    if short.gap() > 0
-        and catch_up_time(tasks, rank, Supply { ..short, budget: short.budget + 1 }) is some(time) {
+    if raised != short and catch_up_time(tasks, rank, raised) is some(time) {
       // The demand stays the same until the next release, so that's the point that matters.
       length = next_release(tasks[..rank + 1], time, task.deadline)
-      proof longer_supplies_more(short.period, short.budget + 1, time, length)
+      proof longer_supplies_more(raised.period, raised.budget, time, length)
     }
 
     blocked = find_longest_delay(tasks[rank + 1..])

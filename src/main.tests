@@ -98,6 +98,66 @@ test "an overload of under a tick a period still shows as one" with scenarios {
   })
 }
 
+test "a plan tells each team what its holds cost" with scenarios {
+  input = """
+    switch 1
+    subsystem instruments edf period 50
+      task attitude cost 10 period 200 deadline 110
+      task map cost 40 period 1000 hold 6 after 34
+    subsystem motion rm period 40
+      task buffet cost 20 period 800 hold 5
+      task actuators cost 8 period 100 hold 3 after 2
+    subsystem sound dm period 100
+      task mixer cost 12 period 400
+    """
+
+  stdout = """
+    instruments (edf): budget 20, period 50, 44.00% with switching
+      set by task attitude, interval 110, demand 15
+      worst supply 15, or 14 with one tick less
+      holds: 5 of each budget set aside, 5 of the demand is blocking
+
+    motion (rm): budget 15, period 40, 42.50% with switching
+      set by task actuators, interval 100, demand 12
+      worst supply 13, or 10 with one tick less
+      holds: 4 of each budget set aside, 4 of the demand is blocking
+
+    sound (dm): budget 4, period 100, 6.00% with switching
+      set by task mixer, interval 400, demand 12
+      worst supply 12, or 9 with one tick less
+
+    accepted: budgets and switching take 92.50% of the processor
+
+    """
+
+  with_tool(() => {
+    expect run_command("plan -", input: input) == CommandResult { stdout }
+  })
+}
+
+test "a team that a hold leaves no room for is told what it cost" with scenarios {
+  input = """
+    switch 1
+    subsystem motion dm period 20
+      task actuators cost 4 period 50 deadline 25
+      task buffet cost 10 period 400 hold 8
+    """
+
+  stdout = """
+    motion (dm): no budget is enough
+      fails at task actuators, interval 25, demand 11
+      worst supply 7, with all that switching leaves of period 20
+      holds: 7 of each budget set aside, 7 of the demand is blocking
+
+    rejected: not every subsystem has a budget
+
+    """
+
+  with_tool(() => {
+    expect run_command("plan -", input: input) == CommandResult { exit_code: 1, stdout }
+  })
+}
+
 // Each turn takes 5 ticks of every 10, a's first.
 const pair = """
   switch 1
@@ -256,6 +316,10 @@ test "a shorter period is only advised where it could settle the test" with scen
       "plan -",
       input: "switch 0\nsubsystem a edf period 1000000\n{tasks}",
     ).exit_code == 0
+
+    // The budget that's named is the whole one, with the tick that's set aside.
+    holding = "switch 0\nsubsystem a edf period 134217728\n{tasks} hold 2"
+    expect run_command("plan -", input: holding).stderr.contains("whether 40582117 ticks in")
 
     // The whole processor is the same supply at every period.
     for period in [100, 1] {

@@ -17,7 +17,8 @@ pub type Verdict = accepted(load: Workload, Parent) | overloaded(load: Workload)
 // There's a sizing for each subsystem, in order.
 pub data Plan { sizings: List<Sizing>, verdict: Verdict }
 
-pub data Undecided { subsystem: Text, supply: Supply }
+// `supply` is what was being tested, which leaves out what's set aside.
+pub data Undecided { subsystem: Text, supply: Supply, set_aside: Ticks }
 
 // A budget leaves room for two switches and passes the supply test, and one tick less fails it.
 // With no budget, all that two switches leave fails it. Either way, it fails where the team is
@@ -25,13 +26,20 @@ pub data Undecided { subsystem: Text, supply: Supply }
 pub spec fn is_exact(subsystem: Subsystem, switch_cost: Ticks, sizing: Sizing) -> Bool {
   match sizing {
     :fits(least, found) => 1 <= least.budget <= least.period - 2 * switch_cost
-      and subsystem.passes(least.period, least.budget)
-      and (every less in 0..least.budget { not subsystem.passes(least.period, less) })
+      and subsystem.is_enough(least.period, least.budget)
+      and (every less in 0..least.budget { not subsystem.is_enough(least.period, less) })
       and subsystem.fails_at(Supply { ..least, budget: least.budget - 1 }, found)
     :cannot_fit(most, found) => most.budget == max(most.period - 2 * switch_cost, 0)
-      and not subsystem.passes(most.period, most.budget)
+      and not subsystem.is_enough(most.period, most.budget)
       and subsystem.fails_at(most, found)
   }
+}
+
+// Whether the period is allowed and has room for `overhead`, and the whole budget is enough.
+pub spec fn would_do(subsystem: Subsystem, overhead: Int, supply: Supply) -> Bool {
+  subsystem.allows(supply.period)
+    and supply.gap() >= overhead
+    and subsystem.is_enough(supply.period, supply.budget)
 }
 
 // A subsystem has a budget if any allowed period has room for one, and no other would save more
@@ -40,10 +48,10 @@ pub spec fn is_well_chosen(subsystem: Subsystem, switch_cost: Ticks, sizing: Siz
   overhead = 2 * switch_cost
   match sizing {
     :fits(least, _) => subsystem.allows(least.period) and every rival: Supply {
-      if is_usable(subsystem, overhead, rival) { is_nearly_as_cheap(least, rival, overhead) }
+      if would_do(subsystem, overhead, rival) { is_nearly_as_cheap(least, rival, overhead) }
     }
     :cannot_fit(most, _) => most.period == subsystem.periods.longest
-      and every rival: Supply { not is_usable(subsystem, overhead, rival) }
+      and every rival: Supply { not would_do(subsystem, overhead, rival) }
   }
 }
 
@@ -84,7 +92,7 @@ pub fn Plan.new(system: System) -> Plan fails Undecided {
 
   sizings = parallel.map(system.subsystems, subsystem => {
     size(subsystem, system.switch_cost) catch edf.Undecided { supply } {
-      fail Undecided { subsystem: subsystem.name, supply }
+      fail Undecided { subsystem: subsystem.name, supply, set_aside: subsystem.set_aside() }
     }
   })
 
@@ -109,7 +117,7 @@ fn size(subsystem: Subsystem, switch_cost: Ticks) -> Sizing {
 
   // The search for a least budget can take ages or give up, so a refusal never waits for one.
   claim before Subsystem.least_supply(_, _) {
-    any supply: Supply { is_usable(subsystem, 2 * switch_cost, supply) }
+    any supply: Supply { would_do(subsystem, 2 * switch_cost, supply) }
   }
 
   overhead = parent.overhead(switch_cost)
@@ -118,16 +126,19 @@ fn size(subsystem: Subsystem, switch_cost: Ticks) -> Sizing {
   proof longest_has_most_room(subsystem, most, overhead)
   if subsystem.bottleneck(most) is some(found) { return :cannot_fit(most, found) }
 
-  period = best_period(subsystem, overhead)
-  least = subsystem.least_supply(Supply { period, budget: 0 })
+  // What's set aside is paid for in every period and supplies nothing, just as the switches are.
+  set_aside = subsystem.set_aside()
+  period = best_period(subsystem, overhead + set_aside)
+  tested = subsystem.least_supply(Supply { period, budget: 0 })
     else panic("the best period has room, since the longest does")
+  least = Supply { period, budget: tested.budget + set_aside }
   proof empty_budget_fails(subsystem, period)
   proof least_is_cheapest(subsystem, least, overhead)
   :fits(least, where_it_fails(subsystem, Supply { period, budget: least.budget - 1 }))
 }
 
 fn where_it_fails(subsystem: Subsystem, short: Supply) -> Bottleneck {
-  proved require not subsystem.passes(short.period, short.budget)
+  proved require not subsystem.is_enough(short.period, short.budget)
   claim if succeeds { subsystem.fails_at(short, result) }
 
   subsystem.bottleneck(short) else panic("a budget below the least one fails")

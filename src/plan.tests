@@ -1,6 +1,6 @@
 import random
 import ./description { parse }
-import ./model { task }
+import ./model { draw_tasks, first_late_task, first_short_interval, most_delay, task, with_holds }
 import ./subsystem { Periods, Policy }
 
 // Each needs 3 ticks in every 10, for a task that's due after 25.
@@ -66,4 +66,47 @@ test "any load that's more than switching leaves is refused, however close it is
   for policy in Policy.all {
     expect size(Subsystem.new("team", policy, tasks, periods), switch_cost) is :cannot_fit(_, _)
   }
+}
+
+// The least whole budget that the plain version of the test allows, with room for two switches.
+fn plain_budget(subsystem: Subsystem, period: Int, switch_cost: Int) -> Int? {
+  tasks = subsystem.workload.tasks
+  for budget in 1..=period - 2 * switch_cost {
+    left = max(budget - most_delay(tasks), 0)
+    is_enough = if subsystem.policy == :edf {
+      first_short_interval(tasks, period, left) is none
+    } else {
+      first_late_task(tasks, period, left) is none
+    }
+
+    if is_enough { return budget }
+  }
+
+  none
+}
+
+test "with holds, the budget is the plain version's, at its cheapest period" (seed: u32) {
+  var rng = random.new(seed)
+  tasks = with_holds(edit rng, draw_tasks(edit rng, lightness: 6))
+  periods = Periods { shortest: 1 + rng.below(8), longest: 8 + rng.below(12) }
+  subsystem = Subsystem.new("team", Policy.all[rng.below(4)], tasks, periods)
+  switch_cost = rng.below(3)
+  sizing = size(subsystem, switch_cost)
+  if sizing is :fits(least, _) {
+    expect plain_budget(subsystem, least.period, switch_cost) == least.budget
+  }
+
+  for period in periods.shortest..=periods.longest {
+    rival = plain_budget(subsystem, period, switch_cost) else continue
+    expect sizing is :fits(least, _)
+      and (least.budget + 2 * switch_cost) * period <= (rival + 2 * switch_cost) * least.period
+  }
+}
+
+test "a refusal doesn't count on what's set aside as room for another tick" {
+  tasks = "task a cost 20 period 100 hold 2\ntask b cost 70 period 105"
+  expect Plan.new(parse("switch 0\nsubsystem s rm period 10\n{tasks}")).sizings[0] == :cannot_fit(
+    Supply { period: 10, budget: 10 },
+    Bottleneck { task: "b", interval: :ticks(105, 110) },
+  )
 }

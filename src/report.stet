@@ -22,21 +22,30 @@ pub fn plan_text(system: System, plan: Plan) -> Text {
 fn sizing_text(subsystem: Subsystem, sizing: Sizing, switch_cost: Ticks) -> Text {
   title = "{subsystem.name} ({subsystem.policy.name})"
   overhead = parent.overhead(switch_cost)
+  set_aside = subsystem.set_aside()
   match sizing {
     :fits(least, bottleneck) => {
       share = percent(Integer.from_int(least.budget + overhead), Integer.from_int(least.period))
-      one_less = Supply { ..least, budget: least.budget - 1 }
+      one_less = Supply { ..least, budget: least.budget - 1 }.less(set_aside)
       "{title}: budget {least.budget}, period {least.period}, {share} with switching\n"
         + "  set by {demand_text(subsystem.workload, bottleneck, least.period)}\n"
-        + "  worst supply {supply_text(least, bottleneck)}, "
-        + "or {supply_text(one_less, bottleneck)} with one tick less\n\n"
+        + "  worst supply {supply_text(least.less(set_aside), bottleneck)}, "
+        + "or {supply_text(one_less, bottleneck)} with one tick less\n"
+        + "{holds_line(subsystem, bottleneck)}\n"
     }
 
     :cannot_fit(most, bottleneck) => "{title}: no budget is enough\n"
       + "  fails at {demand_text(subsystem.workload, bottleneck, most.period)}\n"
-      + "  worst supply {supply_text(most, bottleneck)}, "
-      + "with all that switching leaves of period {most.period}\n\n"
+      + "  worst supply {supply_text(most.less(set_aside), bottleneck)}, "
+      + "with all that switching leaves of period {most.period}\n"
+      + "{holds_line(subsystem, bottleneck)}\n"
   }
+}
+
+fn holds_line(subsystem: Subsystem, bottleneck: Bottleneck) -> Text {
+  if not subsystem.has_hold() { return "" }
+  "  holds: {subsystem.set_aside()} of each budget set aside, "
+    + "{bottleneck.blocking} of the demand is blocking\n"
 }
 
 fn demand_text(workload: Workload, bottleneck: Bottleneck, period: Int) -> Text {
@@ -94,7 +103,8 @@ pub fn undecided_text(undecided: Undecided) -> Text {
 
   // The whole processor is the same supply at every period.
   (question, advice) = if supply.gap() > 0 {
-    ("{supply.budget} ticks in every {supply.period} are enough", "a shorter period")
+    budget = supply.budget + undecided.set_aside
+    ("{budget} ticks in every {supply.period} are enough", "a shorter period")
   } else {
     ("the whole processor is enough", "lighter tasks or rounder task periods")
   }

@@ -1,5 +1,5 @@
 import random
-import ./model { coprime_tenths, draw_tasks, task }
+import ./model { coprime_tenths, draw_tasks, task, with_holds }
 import ./subsystem { Periods, Policy }
 
 // The figure that's printed after `label`, in half ticks, so that "over" and "just under" count.
@@ -10,16 +10,20 @@ fn figure(text: Str, label: Str) -> Int {
   if rest.starts_with("just under") { 2 * ticks - 1 } else { 2 * ticks }
 }
 
-test "the printed demand is above the supply that fails, and within the budget's" (seed: u32) {
+test "the printed demand is above the supply that fails, and within the budget's" (
+  seed: u32,
+  may_hold: Bool,
+) {
   var rng = random.new(seed)
 
   // The last two kinds often fail only in the long run.
-  tasks = match rng.below(3) {
+  var tasks = match rng.below(3) {
     0 => draw_tasks(edit rng)
     1 => coprime_tenths(1 + rng.below(10))
     else => draw_tasks(edit rng) + [task("slow", 1 + rng.below(1_000_000), 1_000_000)]
   }
 
+  if may_hold { tasks = with_holds(edit rng, tasks) }
   period = 1 + rng.below(10)
   periods = Periods { shortest: period, longest: period }
   for policy in Policy.all {

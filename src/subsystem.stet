@@ -2,10 +2,10 @@
 import ./edf
 import ./fixed_priority
 import ./supply {
-  PositiveTicks, Supply, half_the_period_supplies_more, max_ticks, shorter_gaps_supply_more,
+  PositiveTicks, Supply, Ticks, half_the_period_supplies_more, max_ticks, shorter_gaps_supply_more,
   worst_supply,
 }
-import ./workload { Bottleneck, Task, Workload }
+import ./workload { Bottleneck, Task, Workload, find_longest_delay, longest_delay }
 
 part proofs/subsystem
 
@@ -69,7 +69,22 @@ pub spec fn Subsystem.allows(self, period: Int) -> Bool {
   @periods.shortest <= period <= @periods.longest
 }
 
-// The supply test.
+pub fn Subsystem.has_hold(self) -> Bool { @workload.tasks.any(task => task.hold > 0) }
+
+// The end of each budget, which may be wasted by a job that's waiting to hold.
+pub fn Subsystem.set_aside(self) -> Ticks {
+  claim result == longest_delay(@workload.tasks)
+  claim never panics
+
+  find_longest_delay(@workload.tasks)
+}
+
+// The supply test, for a whole budget.
+pub spec fn Subsystem.is_enough(self, period: Int, budget: Int) -> Bool {
+  @passes(period, max(budget - longest_delay(@workload.tasks), 0))
+}
+
+// The same, for the part of a budget that isn't set aside.
 pub spec fn Subsystem.passes(self, period: Int, budget: Int) -> Bool {
   match @policy {
     :edf => edf.passes(@workload.tasks, period, budget)
@@ -77,15 +92,16 @@ pub spec fn Subsystem.passes(self, period: Int, budget: Int) -> Bool {
   }
 }
 
-// Whether the supply test fails at this task and interval, as the policy has it.
+// Whether a whole budget fails the supply test at this task and interval, as the policy has it.
 pub spec fn Subsystem.fails_at(self, short: Supply, found: Bottleneck) -> Bool {
   match @policy {
-    :edf => edf.fails_at(@workload, short, found)
-    :rm | :dm | :fp => fixed_priority.fails_at(@workload.tasks, short, found)
+    :edf => edf.fails_at(@workload, short.less(@set_aside()), found)
+    :rm | :dm | :fp => fixed_priority.fails_at(@workload.tasks, short, @set_aside(), found)
   }
 }
 
-// Raises the budget of `floor` just until it passes. Returns none if even the whole period fails.
+// Raises the budget of `floor` just until it passes, with nothing set aside. Returns none if even
+// the whole period fails.
 pub fn Subsystem.least_supply(self, floor: Supply) -> Supply? {
   claim if succeeds and result is some(found) {
     found.period == floor.period
@@ -101,13 +117,13 @@ pub fn Subsystem.least_supply(self, floor: Supply) -> Supply? {
   }
 }
 
-// Returns where this supply fails, or none if it passes.
+// Returns where a whole budget fails, or none if it's enough.
 pub fn Subsystem.bottleneck(self, short: Supply) -> Bottleneck? {
-  claim if succeeds { (result is none) == @passes(short.period, short.budget) }
+  claim if succeeds { (result is none) == @is_enough(short.period, short.budget) }
   claim if succeeds and result is some(found) { @fails_at(short, found) }
 
   match @policy {
-    :edf => edf.bottleneck(@workload, short)
-    :rm | :dm | :fp => fixed_priority.bottleneck(@workload.tasks, short)
+    :edf => edf.bottleneck(@workload, short.less(@set_aside()))
+    :rm | :dm | :fp => fixed_priority.bottleneck(@workload.tasks, short, @set_aside())
   }
 }

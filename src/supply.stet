@@ -53,6 +53,11 @@ pub spec fn Supply.is_honored(self, grants: [Bool]) -> Bool {
 // The ticks of each period that go to others.
 pub fn Supply.gap(self) -> Ticks { @period - @budget }
 
+// What's left when some of each budget is set aside.
+pub fn Supply.less(self, set_aside: Ticks) -> Supply {
+  Supply { period: @period, budget: max(@budget - set_aside, 0) }
+}
+
 pub fn Supply.least_in(self, interval: Int) -> Int {
   claim result == worst_supply(@period, @budget, interval)
 
