@@ -158,6 +158,76 @@ test "a team that a hold leaves no room for is told what it cost" with scenarios
   })
 }
 
+test "a hold that delays other budgets is rejected, and a tie names the first" with scenarios {
+  input = """
+    switch 1
+    subsystem sound rm period 10
+      task mixer cost 2 period 30
+    subsystem instruments edf period 100
+      task map cost 20 period 500 hold 9
+    subsystem motion edf period 100
+      task buffet cost 10 period 500 hold 9
+    """
+
+  stdout = """
+    sound (rm): budget 1, period 10, 30.00% with switching
+      set by task mixer, interval 30, demand 2
+      worst supply 2, or 0 with one tick less
+
+    instruments (edf): budget 13, period 100, 15.00% with switching
+      set by task map, interval 500, demand 20
+      worst supply 20, or 16 with one tick less
+      holds: 8 of each budget set aside, 0 of the demand is blocking
+
+    motion (edf): budget 11, period 100, 13.00% with switching
+      set by task buffet, interval 500, demand 10
+      worst supply 12, or 8 with one tick less
+      holds: 8 of each budget set aside, 0 of the demand is blocking
+
+    rejected: a hold in instruments delays other budgets, interval 10, demand 11
+
+    """
+
+  with_tool(() => {
+    expect run_command("plan -", input: input) == CommandResult { exit_code: 1, stdout }
+  })
+}
+
+test "a hold that just leaves time for other budgets is accepted" with scenarios {
+  input = """
+    switch 1
+    subsystem sound rm period 10
+      task mixer cost 2 period 30
+    subsystem instruments edf period 100
+      task map cost 20 period 500 hold 8
+    subsystem motion edf period 100
+      task buffet cost 10 period 500 hold 1
+    """
+
+  stdout = """
+    sound (rm): budget 1, period 10, 30.00% with switching
+      set by task mixer, interval 30, demand 2
+      worst supply 2, or 0 with one tick less
+
+    instruments (edf): budget 12, period 100, 14.00% with switching
+      set by task map, interval 500, demand 20
+      worst supply 20, or 16 with one tick less
+      holds: 7 of each budget set aside, 0 of the demand is blocking
+
+    motion (edf): budget 3, period 100, 5.00% with switching
+      set by task buffet, interval 500, demand 10
+      worst supply 12, or 8 with one tick less
+      holds: 0 of each budget set aside, 0 of the demand is blocking
+
+    accepted: budgets and switching take 49.00% of the processor
+
+    """
+
+  with_tool(() => {
+    expect run_command("plan -", input: input) == CommandResult { stdout }
+  })
+}
+
 // Each turn takes 5 ticks of every 10, a's first.
 const pair = """
   switch 1

@@ -3,6 +3,7 @@
 // The subsystem whose period ends first goes first. Its turn is a switch in, its budget and a
 // switch out, and a more urgent turn may interrupt any of those, as interrupts nest. A budget runs
 // down whether or not it's used, so the parent needs to know nothing of what the tasks do.
+import ./holdup { Holdup, first_holdup, holds_fit, is_first_holdup }
 import ./supply {
   Count, Supply, Ticks, available, available_in, available_splits, budgets_honor_supply,
   worst_supply,
@@ -19,7 +20,7 @@ pub fn load(supplies: [Supply], switch_cost: Ticks) -> Workload {
 }
 
 // To the parent, each subsystem is one task.
-fn as_task(supply: Supply, switch_cost: Ticks) -> Task {
+pub fn as_task(supply: Supply, switch_cost: Ticks) -> Task {
   Task { name: "", cost: turn(supply, switch_cost), period: supply.period, deadline: supply.period }
 }
 
@@ -67,10 +68,12 @@ spec fn pays_for_switches(slots: [Slot], switch_cost: Ticks) -> Bool {
 pub type Parent {
   pub readonly now: Int,
   pub readonly switch_cost: Ticks,
+  pub readonly delays: List<Ticks>,  // the longest that each subsystem may keep the others waiting
   servers: List<Server>,
   history: ProofOnly<List<Slot>> = proof_only([]),
 }
   claim @now >= 0
+  claim @delays.size == @servers.size and holds_fit(supplies_of(@servers), @delays, @switch_cost)
   claim is_on_track(@servers, @switch_cost, @now)
   claim matches_history(@servers, @switch_cost, @now, @history)
   claim are_in_order(@history)
@@ -137,16 +140,17 @@ pub spec fn all_fit(supplies: [Supply], switch_cost: Ticks) -> Bool {
   }
 }
 
-spec fn needed_by(supplies: [Supply], switch_cost: Ticks, time: Int) -> Int {
+pub spec fn needed_by(supplies: [Supply], switch_cost: Ticks, time: Int) -> Int {
   supplies.sum(supply => time / supply.period * (supply.budget + 2 * switch_cost))
 }
 
-// Returns none if the budgets and their switches need more than the processor.
+// Returns none if the budgets and their switches need more than the processor. It allows no delays.
 pub fn Parent.admit(supplies: [Supply], switch_cost: Ticks) -> Parent? {
   claim (result is not none) == all_fit(supplies, switch_cost)
   claim if result is some(parent) {
     parent.supplies() == supplies
       and parent.switch_cost == switch_cost
+      and (every delay in parent.delays { delay == 0 })
       and parent.now == 0
       and parent.history.size == 0
   }
@@ -162,8 +166,23 @@ pub fn Parent.admit(supplies: [Supply], switch_cost: Ticks) -> Parent? {
     left: turn(supply, switch_cost),
   })
 
-  Parent { now: 0, switch_cost, servers }
+  Parent { now: 0, switch_cost, delays: List.filled(servers.size, 0), servers }
 }
+
+// Allows each subsystem its delay, unless that would hold up the others' budgets.
+pub fn Parent.allow(edit self, delays: [Ticks]) -> Holdup? {
+  proved require @now == 0, delays.size == @supplies().size
+  claim (result is none) == holds_fit(@supplies(), delays, @switch_cost)
+  claim if result is some(found) { is_first_holdup(@supplies(), delays, @switch_cost, found) }
+  claim if result is none { @delays == delays }
+  claim @supplies() == (old self).supplies(), @switch_cost == old @switch_cost, @now == 0
+
+  holdup = first_holdup(@supplies(), delays, @switch_cost)
+  if holdup is none { @delays = delays }
+  holdup
+}
+
+spec fn supplies_of(servers: [Server]) -> [Supply] { servers.map(server => server.supply) }
 
 pub fn Parent.supplies(self) -> List<Supply> { @servers.map(server => server.supply) }
 
@@ -172,7 +191,9 @@ pub fn Parent.next_slot(edit self, limit: Int) -> Slot {
   require @now < limit
   claim old @now == result.start < result.end == @now, @now <= limit
   claim @history == old @history + [result]
-  claim @supplies() == (old self).supplies(), @switch_cost == old @switch_cost
+  claim @supplies() == (old self).supplies(),
+    @switch_cost == old @switch_cost,
+    @delays == old @delays
 
   // There are only a few subsystems, so a scan is quicker than a heap.
   urgent = most_urgent(@servers)

@@ -2,6 +2,7 @@
 import parallel
 import ./description { System }
 import ./edf
+import ./holdup { Holdup, holds_fit, is_first_holdup }
 import ./parent { Parent }
 import ./period_search { best_period, is_nearly_as_cheap, is_usable }
 import ./subsystem { Subsystem, better_supply_passes, empty_budget_fails }
@@ -12,7 +13,11 @@ pub type Sizing =
   | fits(least: Supply, Bottleneck)       // with where one tick less fails
   | cannot_fit(most: Supply, Bottleneck)  // with where the most that switching leaves fails
 
-pub type Verdict = accepted(load: Workload, Parent) | overloaded(load: Workload) | some_cannot_fit
+pub type Verdict =
+  | accepted(load: Workload, Parent)
+  | overloaded(load: Workload)
+  | held_up(Holdup)
+  | some_cannot_fit
 
 // There's a sizing for each subsystem, in order.
 pub data Plan { sizings: List<Sizing>, verdict: Verdict }
@@ -61,7 +66,10 @@ pub spec fn Sizing.supply(self) -> Supply {
   }
 }
 
+pub spec fn Plan.supplies(self) -> [Supply] { @sizings.map(sizing => sizing.supply()) }
+
 pub fn Plan.new(system: System) -> Plan fails Undecided {
+  spec delays = system.subsystems.map(subsystem => subsystem.set_aside())
   claim if succeeds {
     result.sizings.size == system.subsystems.size and every at, subsystem in system.subsystems {
       is_exact(subsystem, system.switch_cost, result.sizings[at])
@@ -69,21 +77,30 @@ pub fn Plan.new(system: System) -> Plan fails Undecided {
     }
   }
 
-  // A system is rejected only if a subsystem has no budget, or the budgets don't fit together.
+  // A system is rejected only if a subsystem has no budget, or else the budgets don't fit together,
+  // or else a hold would delay them too long.
   claim if succeeds {
     (result.verdict is :some_cannot_fit)
       == result.sizings.any(sizing => sizing is :cannot_fit(_, _))
   }
 
   claim if succeeds and result.verdict is not :some_cannot_fit {
-    (result.verdict is :accepted(_, _))
-      == parent.all_fit(result.sizings.map(sizing => sizing.supply()), system.switch_cost)
+    (result.verdict is :overloaded(_)) != parent.all_fit(result.supplies(), system.switch_cost)
+  }
+
+  claim if succeeds and result.verdict is :held_up(found) {
+    is_first_holdup(result.supplies(), delays, system.switch_cost, found)
+  }
+
+  claim if succeeds and result.verdict is :accepted(_, _) {
+    holds_fit(result.supplies(), delays, system.switch_cost)
   }
 
   // The parent that runs an accepted system has exactly the budgets that the teams are told.
   claim if succeeds and result.verdict is :accepted(_, scheduler) {
     scheduler.now == 0
       and scheduler.switch_cost == system.switch_cost
+      and scheduler.delays == delays
       and scheduler.supplies().size == result.sizings.size
       and every at, sizing in result.sizings {
         sizing is :fits(least, _) and scheduler.supplies()[at] == least
@@ -99,8 +116,12 @@ pub fn Plan.new(system: System) -> Plan fails Undecided {
   supplies = fitting_supplies(sizings)
   if supplies.size < sizings.size { return Plan { sizings, verdict: :some_cannot_fit } }
   load = parent.load(supplies, system.switch_cost)
-  admitted = Parent.admit(supplies, system.switch_cost)
+  var admitted = Parent.admit(supplies, system.switch_cost)
     else return Plan { sizings, verdict: :overloaded(load) }
+  if admitted.allow(system.subsystems.map(subsystem => subsystem.set_aside())) is some(found) {
+    return Plan { sizings, verdict: :held_up(found) }
+  }
+
   Plan { sizings, verdict: :accepted(load, admitted) }
 }
 

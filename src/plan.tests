@@ -20,6 +20,17 @@ test "switching can overload a system whose budgets would fit" {
   expect twins(switch_cost: 2).verdict is :overloaded(_)
 }
 
+test "a hold is only blamed if every subsystem has a budget, and they fit together" {
+  holder = "subsystem a rm period 100\ntask t cost 20 period 500 hold 20"
+  verdicts = [4, 19, 30].map(
+    cost => Plan.new(
+      parse("switch 1\n{holder}\nsubsystem b rm period 10\ntask t cost {cost} period 30")
+    ).verdict
+  )
+
+  expect verdicts is [:held_up(_), :overloaded(_), :some_cannot_fit]
+}
+
 test "switching can leave too little of a period, or none of it" {
   plan = twins(switch_cost: 4)
   expect plan.verdict is :some_cannot_fit

@@ -16,7 +16,7 @@ pub fn plan_text(system: System, plan: Plan) -> Text {
     text.add(sizing_text(system.subsystems[at], sizing, system.switch_cost))
   }
 
-  "{text}{verdict_text(plan.verdict)}\n"
+  "{text}{verdict_text(system, plan.verdict)}\n"
 }
 
 fn sizing_text(subsystem: Subsystem, sizing: Sizing, switch_cost: Ticks) -> Text {
@@ -73,10 +73,12 @@ fn supply_text(supply: Supply, bottleneck: Bottleneck) -> Text {
   }
 }
 
-fn verdict_text(verdict: Verdict) -> Text {
+fn verdict_text(system: System, verdict: Verdict) -> Text {
   match verdict {
     :accepted(load, _) => "accepted: {load_text(load)}"
     :overloaded(load) => "rejected: {load_text(load)}"
+    :held_up(found) => "rejected: a hold in {system.subsystems[found.subsystem].name} delays other "
+      + "budgets, interval {found.interval}, demand {found.demand}"
     :some_cannot_fit => "rejected: not every subsystem has a budget"
   }
 }
