@@ -2,7 +2,8 @@
 //
 // The subsystem whose period ends first goes first. Its turn is a switch in, its budget and a
 // switch out, and a more urgent turn may interrupt any of those, as interrupts nest. A budget runs
-// down whether or not it's used, so the parent needs to know nothing of what the tasks do.
+// down whether or not it's used, so all that the parent needs to know of the tasks is when one
+// holds the processor. Until that hold ends, its subsystem goes first.
 import ./holdup { Holdup, first_holdup, holds_fit, is_first_holdup }
 import ./supply {
   Count, Supply, Ticks, available, available_in, available_splits, budgets_honor_supply,
@@ -29,7 +30,8 @@ fn turn(supply: Supply, switch_cost: Ticks) -> Size { supply.budget + overhead(s
 // Each case holds the subsystem's position in the system.
 pub type Use = idle | enter(Size) | grant(Size) | leave(Size)
 
-pub data Slot { start: Int, end: Int, use: Use }
+// In a grant, `budget` is what's left of this period's budget at `start`.
+pub data Slot { start: Int, end: Int, use: Use, budget: Int = 0 }
 
 // A subsystem's current period, which ends at `deadline`, and the ticks that are left of its turn.
 type Server { supply: Supply, deadline: Int, left: Int }
@@ -70,6 +72,8 @@ pub type Parent {
   pub readonly switch_cost: Ticks,
   pub readonly delays: List<Ticks>,  // the longest that each subsystem may keep the others waiting
   servers: List<Server>,
+  holder: Size = 0,  // whose hold lasts until `hold_end`, if that's still ahead
+  hold_end: Int = 0,
   history: ProofOnly<List<Slot>> = proof_only([]),
 }
   claim @now >= 0
@@ -186,6 +190,14 @@ spec fn supplies_of(servers: [Server]) -> [Supply] { servers.map(server => serve
 
 pub fn Parent.supplies(self) -> List<Supply> { @servers.map(server => server.supply) }
 
+pub fn Parent.is_held(self) -> Bool { @now < @hold_end }
+
+// Lets the subsystem that had the last slot keep the processor for this many more ticks.
+pub fn Parent.hold(edit self, subsystem: Size, ticks: Int) {
+  @holder = subsystem
+  @hold_end = @now + ticks
+}
+
 // Gives out the processor from now to the next event, or to `limit` if that comes first.
 pub fn Parent.next_slot(edit self, limit: Int) -> Slot {
   require @now < limit
@@ -196,8 +208,9 @@ pub fn Parent.next_slot(edit self, limit: Int) -> Slot {
     @delays == old @delays
 
   // There are only a few subsystems, so a scan is quicker than a heap.
-  urgent = most_urgent(@servers)
-  var slot = Slot { start: @now, end: next_deadline(@servers, limit), use: :idle }
+  urgent = if @is_held() { some(@holder) } else { most_urgent(@servers) }
+  end = next_deadline(@servers, if @is_held() { min(limit, @hold_end) } else { limit })
+  var slot = Slot { start: @now, end, use: :idle }
   if urgent is some(at) {
     slot = @servers[at].next_part(at, @switch_cost, slot.start, slot.end)
     @servers[at].left -= slot.end - slot.start
@@ -237,7 +250,8 @@ fn Server.next_part(self, at: Size, switch_cost: Ticks, start: Int, limit: Int) 
   if @left > after_entry {
     Slot { start, end: min(limit, start + @left - after_entry), use: :enter(at) }
   } else if @left > switch_cost {
-    Slot { start, end: min(limit, start + @left - switch_cost), use: :grant(at) }
+    budget = @left - switch_cost
+    Slot { start, end: min(limit, start + budget), use: :grant(at), budget }
   } else {
     Slot { start, end: min(limit, start + @left), use: :leave(at) }
   }

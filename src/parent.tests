@@ -1,12 +1,18 @@
 import random
 
-// What each tick is used for.
+// What each tick is used for. A subsystem holds on for as long as it may, whenever it's
+// interrupted.
 fn uses_of(take parent: Parent, ticks: Int) -> List<Use> {
   var by_tick = List<Use>()
   while parent.now < ticks {
+    was_held = parent.is_held()
     slot = parent.next_slot(ticks)
     expect slot.start == by_tick.size
     by_tick.grow_to(slot.end, slot.use)
+    if slot.use is :grant(at) and not was_held {
+      held = min(parent.delays[at], slot.budget - (slot.end - slot.start))
+      if held > 0 { parent.hold(at, held) }
+    }
   }
 
   by_tick
@@ -27,6 +33,14 @@ test "a short period's turn nests inside a long one's" {
   expect uses_of(parent, 21).map(letter).join("") == "(a)(bb(a)bbb(a))..(a)"
 }
 
+test "a more urgent turn waits for the end of a hold" {
+  supplies = [Supply { period: 6, budget: 1 }, Supply { period: 18, budget: 6 }]
+  var parent = Parent.admit(supplies, switch_cost: 1) else panic("it fits")
+  expect parent.allow([0, 4]) == Holdup { subsystem: 1, interval: 6, demand: 7 }
+  expect parent.allow([0, 3]) is none
+  expect uses_of(parent, 21).map(letter).join("") == "(a)(bbbbb(a)(a)b).(a)"
+}
+
 test "admission is exact" {
   thirds = List.filled(3, Supply { period: 9, budget: 1 })
   expect Parent.admit(thirds, switch_cost: 1) is not none
@@ -34,8 +48,19 @@ test "admission is exact" {
   expect Parent.admit(thirds[..1], switch_cost: 5) is none
 }
 
+fn allow_longest_delays(edit parent: Parent) {
+  for at, supply in parent.supplies() {
+    for delay in 1..supply.budget {
+      var delays = copy parent.delays
+      delays[at] = delay
+      if parent.allow(delays) is not none { break }
+    }
+  }
+}
+
 test "each period has exactly its budget, and each change of subsystem is paid for" {
   var rng = random.new(6)
+  may_hold = each(false, true)
   for _ in 0..150 {
     // Adding whatever still fits brings most of these close to a full processor.
     switch_cost = rng.below(3)
@@ -46,7 +71,9 @@ test "each period has exactly its budget, and each change of subsystem is paid f
       if Parent.admit(supplies, switch_cost) is none { _ = supplies.pop() }
     }
 
-    by_tick = uses_of(Parent.admit(supplies, switch_cost) else panic("it fits"), 600)
+    var parent = Parent.admit(supplies, switch_cost) else panic("it fits")
+    if may_hold { allow_longest_delays(edit parent) }
+    by_tick = uses_of(parent, 600)
     for at, supply in supplies {
       for end in supply.period..=by_tick.size by supply.period {
         expect by_tick[end - supply.period..end].count(use => use == :grant(at)) == supply.budget
