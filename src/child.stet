@@ -4,7 +4,7 @@
 // unfinished job is stored, and a backlog takes no memory.
 import ./schedule { Progress, Schedule, idling_changes_nothing, picked_task_keeps_running }
 import ./subsystem { Subsystem }
-import ./supply { PositiveTicks }
+import ./supply { PositiveTicks, Ticks }
 
 part proofs/child
 
@@ -13,13 +13,18 @@ pub type ActualCost = Int where it >= 1
 
 pub data TaskRecord { finished: Int = 0, missed: Int = 0, worst_response: Int = 0 }
 
-// A stretch up to `end` in which one task ran, or none was ready.
-pub data Burst { end: Int, task: Size? }
+// What the job that's picked does. It waits if there's too little budget left for its hold.
+pub type Activity = run | hold | wait
+
+// A stretch up to `end` in which one task was picked, or none was ready.
+pub data Burst { end: Int, task: Size?, activity: Activity = :run }
 
 type Runner {
   period: PositiveTicks,
   deadline: PositiveTicks,
   cost: ActualCost,
+  hold: Ticks,
+  after: Ticks,
   release: Int,
   left: ActualCost,
   record: TaskRecord = TaskRecord {},
@@ -34,7 +39,9 @@ pub type Child {
   is_edf: Bool,
   runners: List<Runner> = [],
   waiting: Heap<Entry> = Heap(),  // by release
-  ready: Heap<Entry> = Heap(),  // by deadline under EDF, and otherwise by rank alone
+  ready: Heap<Entry> = Heap(),    // by deadline under EDF, and otherwise by rank alone
+  // The ticks that are left of a hold. No job is readied until then, so the holder stays first.
+  pub readonly held: Ticks = 0,
   pub readonly clock: ProofOnly<Int> = proof_only(0),  // when it last ran
 }
   claim is_heap(@waiting.items(), comes_first), is_heap(@ready.items(), comes_first)
@@ -81,6 +88,10 @@ pub spec fn Child.costs(self) -> [Int] { @runners.map(runner => Int(runner.cost)
 
 pub fn Child.new(subsystem: Subsystem, costs: [ActualCost]) -> Child {
   require costs.size == subsystem.workload.tasks.size
+  proved require every rank, task in subsystem.workload.tasks {
+    task.after + task.hold <= costs[rank]
+  }
+
   claim result.starts(subsystem), result.costs() == costs
 
   var child = Child { is_edf: subsystem.policy == :edf }
@@ -90,6 +101,8 @@ pub fn Child.new(subsystem: Subsystem, costs: [ActualCost]) -> Child {
       period: task.period,
       deadline: task.deadline,
       cost,
+      hold: task.hold,
+      after: task.after,
       release: task.offset,
       left: cost,
     })
@@ -100,8 +113,9 @@ pub fn Child.new(subsystem: Subsystem, costs: [ActualCost]) -> Child {
   child
 }
 
-// Runs from `start` until a job is released or finishes, or until `limit`.
-pub fn Child.run(edit self, start: Int, limit: Int) -> Burst {
+// Runs from `start` until a job is released or finishes, a hold begins or ends, or until `limit`.
+// `budget` is what's left of this period's budget at `start`.
+pub fn Child.run(edit self, start: Int, limit: Int, budget: Int) -> Burst {
   require start < limit
   proved require @clock <= start
   claim start < result.end <= limit, @clock == result.end
@@ -112,7 +126,7 @@ pub fn Child.run(edit self, start: Int, limit: Int) -> Burst {
     every task in @schedule().tasks { task.release >= result.end }
   }
 
-  var end = @release_jobs(start, limit)
+  var end = if @held > 0 { limit } else { @release_jobs(start, limit) }
   proof queues_decide(self, start, end)
   rank = @ready.peek()?.rank else {
     proof idling_changes_nothing(@schedule(), start, end)
@@ -120,16 +134,20 @@ pub fn Child.run(edit self, start: Int, limit: Int) -> Burst {
     return Burst { end, task: none }
   }
 
-  if @runners[rank].left > end - start {
-    @runners[rank].left -= end - start
-  } else {
-    end = start + @runners[rank].left
-    @finish_first(rank, end)
+  hold = if @held > 0 { @held } else { @runners[rank].hold_reached() }
+  if @held == 0 and hold > budget {
+    @clock = proof_only(end)
+    return Burst { end, task: rank, activity: :wait }
   }
+
+  ticks = min(end - start, if hold > 0 { hold } else { @runners[rank].ordinary_ticks() })
+  end = start + ticks
+  @held = if hold > 0 { hold - ticks } else { 0 }
+  if @runners[rank].left > ticks { @runners[rank].left -= ticks } else { @finish_first(rank, end) }
 
   proof picked_task_keeps_running((old self).schedule(), rank, start, end)
   @clock = proof_only(end)
-  Burst { end, task: rank }
+  Burst { end, task: rank, activity: if hold > 0 { :hold } else { :run } }
 }
 
 // Readies the jobs that are released by `now`. Returns the next release, or `limit` if that's
@@ -166,6 +184,18 @@ fn Child.finish_first(edit self, rank: Size, now: Int) {
   prove places(@ready.items(), rank) == 0
   prove every entry in @ready.items() { entry.rank != rank }
   @waiting.push(Entry { time: @runners[rank].release, rank }, comes_first)
+}
+
+// The length of the job's hold if that comes next, or else 0. Its place is counted from the job's
+// start, so an overrun doesn't move it.
+fn Runner.hold_reached(self) -> Ticks {
+  if @cost - @left == @after { @hold } else { 0 }
+}
+
+// The ticks until the job reaches its hold, or else its end.
+fn Runner.ordinary_ticks(self) -> Int {
+  done = @cost - @left
+  if done < @after { @after - done } else { @left }
 }
 
 fn Runner.finish_job(edit self, now: Int) {

@@ -1,5 +1,5 @@
 // The two-level kernel: the parent picks a subsystem, and that subsystem's scheduler picks a task.
-import ./child { Child }
+import ./child { Activity, Child }
 import ./parent { Parent, Slot, slot_adds_ticks }
 import ./schedule { grants_join, slot_continues }
 
@@ -16,8 +16,8 @@ pub fn Kernel.new(take parent: Parent, take children: List<Child>) -> Kernel {
   Kernel { parent, children }
 }
 
-// Part of a slot. In a grant, `task` is the rank of the task that ran, if any was ready.
-pub data Span { slot: Slot, task: Size? }
+// Part of a slot. In a grant, `task` is the rank of the task that was picked, if any was ready.
+pub data Span { slot: Slot, task: Size?, activity: Activity = :run }
 
 // Whether each child has done just what its policy says, in just the ticks that it was granted
 // since.
@@ -47,6 +47,10 @@ pub fn Kernel.run<E>(edit self, end: Int, observe: fn(Span) fails E) {
     spec before = self
     slot = @parent.next_slot(end)
     run_slot(edit @children, slot, observe)
+    if slot.use is :grant(at) and @children[at].held > 0 and not @parent.is_held() {
+      @parent.hold(at, @children[at].held)
+    }
+
     proof slot_extends_run(old self, before, self, slot)
   }
 }
@@ -74,9 +78,11 @@ fn run_grant<E>(edit child: Child, slot: Slot, observe: fn(Span) fails E) {
   while start < slot.end {
     invariant child.schedule() == (old child).schedule().after_grant(slot.start, start)
 
-    burst = child.run(start, slot.end)
+    budget = slot.budget - (start - slot.start)
+    burst = child.run(start, slot.end, budget)
     proof grants_join((old child).schedule(), slot.start, start, burst.end)
-    observe(Span { slot: Slot { start, end: burst.end, use: slot.use }, task: burst.task })
+    part = Slot { start, end: burst.end, use: slot.use, budget }
+    observe(Span { slot: part, task: burst.task, activity: burst.activity })
     start = burst.end
   }
 }

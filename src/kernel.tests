@@ -105,7 +105,7 @@ fn misses_on_worst_supply(subsystem: Subsystem, supply: Supply, ticks: Int) -> I
   for start in 2 * supply.gap()..ticks by supply.period {
     run_grant(
       edit child,
-      Slot { start, end: min(start + supply.budget, ticks), use: :grant(0) },
+      Slot { start, end: min(start + supply.budget, ticks), use: :grant(0), budget: supply.budget },
       _ => {},
     )
   }

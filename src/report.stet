@@ -148,7 +148,7 @@ pub fn span_line(system: System, span: Span) -> Text {
   activity = match span.slot.use {
     :idle => "idle"
     :enter(at) => "enter {teams[at].name}"
-    :grant(at) if span.task is some(rank) => "run {task_name(teams[at], rank)}"
+    :grant(at) if span.task is some(rank) => "{span.activity.name} {task_name(teams[at], rank)}"
     :grant(at) => "unused {teams[at].name}"
     :leave(at) => "leave {teams[at].name}"
   }

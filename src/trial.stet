@@ -100,8 +100,14 @@ pub fn run<E>(take kernel: Kernel, ticks: RunTicks, observe: fn(Span) fails E) -
   var meters = kernel.parent.supplies().map(supply => Meter { supply })
   var growing: Span? = none
   kernel.run(ticks, span => {
-    if span.slot.use is :grant(at) and span.task is not none { meters[at].add(span.slot) }
-    if edit growing is some(last) and last.slot.use == span.slot.use and last.task == span.task {
+    if span.slot.use is :grant(at) and span.task is not none and span.activity != :wait {
+      meters[at].add(span.slot)
+    }
+
+    if edit growing is some(last)
+        and last.slot.use == span.slot.use
+        and last.task == span.task
+        and last.activity == span.activity {
       last.slot.end = span.slot.end
     } else if replace(edit growing, span) is some(whole) {
       observe(whole)
