@@ -1,9 +1,9 @@
 import random
 import ./description { System }
-import ./model { draw_tasks }
+import ./model { draw_tasks, with_holds }
 import ./parent { Use }
 import ./plan { Plan }
-import ./subsystem { Policy, Subsystem }
+import ./subsystem { Periods, Policy, Subsystem }
 import ./supply { Supply }
 import ./workload { Task }
 
@@ -18,35 +18,54 @@ fn declared_costs(subsystem: Subsystem) -> List<Int> {
 }
 
 // Adds whichever drawn subsystems are still accepted, so that the processor is nearly full.
-fn draw_system(edit rng: random.Rng) -> System {
+fn draw_system(edit rng: random.Rng, may_hold: Bool) -> System {
   var system = System { switch_cost: rng.below(3), subsystems: [] }
   for _ in 0..8 {
     policy = Policy.all[rng.below(4)]
-    system.subsystems.push(Subsystem.new("team", policy, draw_tasks(edit rng, lightness: 12)))
+    var tasks = draw_tasks(edit rng, lightness: 12), periods = Periods {}
+    if may_hold {
+      // The shortest periods leave no time for another team's hold.
+      (tasks, periods) = (with_holds(edit rng, tasks), Periods { shortest: 1 + rng.below(20) })
+    }
+
+    system.subsystems.push(Subsystem.new("team", policy, tasks, periods))
     if Plan.new(system).verdict is not :accepted(_, _) { _ = system.subsystems.pop() }
   }
 
   system
 }
 
-// A plain scheduler that stores every job and decides at every tick. Returns the task that runs in
-// each granted tick, and the number of deadlines missed.
-fn plain_schedule(subsystem: Subsystem, costs: [Int], is_granted: [Bool]) -> (List<Int?>, Int) {
-  var jobs = List<Job>(), ran = List<Int?>(), missed = 0
+// A plain scheduler that stores every job and decides at every tick. Returns the task that's picked
+// in each granted tick and what it does, and the number of deadlines missed.
+fn plain_schedule(
+  subsystem: Subsystem,
+  supply: Supply,
+  costs: [Int],
+  is_granted: [Bool],
+) -> (List<(Int?, Activity)>, Int) {
+  var jobs = List<Job>(), ran = List<(Int?, Activity)>(), missed = 0, budget = 0
   for now, may_run in is_granted {
+    if now % supply.period == 0 { budget = supply.budget }
     for rank, task in subsystem.workload.tasks {
       if now >= task.offset and (now - task.offset) % task.period == 0 {
         jobs.push(Job { rank, due: now + task.deadline, left: costs[rank] })
       }
     }
 
+    holder = jobs.find_where(job => job.held > 0)
+    expect holder is none or may_run
     if may_run {
-      next = jobs.find_min_by(
+      next = holder else jobs.find_min_by(
         job => (if subsystem.policy == :edf { job.due } else { 0 }, job.rank, job.due)
       )
-      ran.push(next.map(at => jobs[at].rank))
-      if next is some(at) { jobs[at].left -= 1 }
+      var activity = Activity.run
+      if next is some(at) {
+        activity = jobs[at].tick(subsystem.workload.tasks[jobs[at].rank], budget)
+      }
+
+      ran.push((next.map(at => jobs[at].rank), activity))
       jobs.retain(job => job.left > 0)
+      budget -= 1
     }
 
     missed += jobs.count(job => job.due == now + 1)
@@ -55,48 +74,77 @@ fn plain_schedule(subsystem: Subsystem, costs: [Int], is_granted: [Bool]) -> (Li
   (ran, missed)
 }
 
-type Job { rank: Int, due: Int, left: Int }
+type Job { rank: Int, due: Int, left: Int, done: Int = 0, held: Int = 0 }
 
-test "whoever overruns, nobody else misses a deadline, and nobody gets more than their budget" {
-  var rng = random.new(7), overruns_that_hurt = 0
+fn Job.tick(edit self, task: Task, budget: Int) -> Activity {
+  if task.hold > 0 and @done == task.after {
+    if budget < task.hold { return :wait }
+    @held = task.hold
+  }
+
+  @left -= 1
+  @done += 1
+  if @held == 0 { return :run }
+  @held -= 1
+  :hold
+}
+
+test "whoever overruns, nobody else misses a deadline, and everybody gets just their budget" {
+  var rng = random.new(7), overruns_that_hurt = 0, waits = 0, holds_into_a_period = 0
+  may_hold = each(false, true)
   for _ in 0..60 {
-    system = draw_system(edit rng)
+    system = draw_system(edit rng, may_hold)
     plan = Plan.new(system)
     :accepted(_, parent) = plan.verdict else panic("it was drawn to be accepted")
 
     // Each team keeps to its costs, finishes early, or takes up to ten times as long.
-    costs = system.subsystems.map(subsystem => match rng.below(4) {
+    var costs = system.subsystems.map(subsystem => match rng.below(4) {
       0 => declared_costs(subsystem).map(cost => 1 + rng.below(10 * cost))
       1 => declared_costs(subsystem).map(cost => 1 + rng.below(cost))
       else => declared_costs(subsystem)
     })
 
+    // No job finishes before its hold does.
+    for at, subsystem in system.subsystems {
+      for rank, task in subsystem.workload.tasks {
+        costs[at][rank] = max(costs[at][rank], task.after + task.hold)
+      }
+    }
+
     children = List.filled_by(costs.size, at => child_with(system.subsystems[at], costs[at]))
-    var kernel = Kernel { parent, children }, by_tick = List<(Use, Int?)>()
+    var kernel = Kernel { parent, children }, by_tick = List<(Use, Int?, Activity)>()
     kernel.run(
       run_ticks,
-      span => by_tick.grow_by(span.slot.end - span.slot.start, (span.slot.use, span.task)),
+      span => by_tick.grow_by(
+        span.slot.end - span.slot.start,
+        (span.slot.use, span.task, span.activity),
+      ),
     )
     expect by_tick.size == run_ticks
 
     for at, subsystem in system.subsystems {
+      :fits(supply, _) = plan.sizings[at] else panic("it was accepted")
       (ran, missed) =
-        plain_schedule(subsystem, costs[at], by_tick.map(tick => tick.0 == :grant(at)))
-      expect by_tick.filter(tick => tick.0 == :grant(at)).map(tick => tick.1) == ran
+        plain_schedule(subsystem, supply, costs[at], by_tick.map(tick => tick.0 == :grant(at)))
+      expect by_tick.filter(tick => tick.0 == :grant(at)).map(tick => (tick.1, tick.2)) == ran
       expect kernel.children[at].records(run_ticks).sum(record => record.missed) == missed
       if missed > 0 {
         expect any rank, task in subsystem.workload.tasks { costs[at][rank] > task.cost }
         overruns_that_hurt += 1
       }
 
-      :fits(supply, _) = plan.sizings[at] else panic("it was accepted")
+      waits += ran.count(tick => tick.1 == :wait)
       for period in by_tick.chunks(supply.period) {
-        expect period.count(tick => tick.0 == :grant(at)) <= supply.budget
+        received = period.count(tick => tick.0 == :grant(at))
+        expect received == supply.budget
+          or (period.size < supply.period and received < supply.budget)
+        if period[0].2 == :hold and period[0].0 != :grant(at) { holds_into_a_period += 1 }
       }
     }
   }
 
   expect overruns_that_hurt > 20
+  if may_hold { expect waits > 20 and holds_into_a_period > 20 }
 }
 
 // Runs the real scheduler on the worst supply, with all tasks released together.
