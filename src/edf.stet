@@ -254,9 +254,10 @@ fn last_shortfall(tasks: [Task], supply: Supply, checked: Int, end: Int) -> Int?
     covers(tasks, supply, checked, end)
   }
 
+  may_block = find_longest_delay(tasks, beyond: checked) > 0
   var interval = end
   while interval > checked {
-    work = demand(tasks, interval)
+    work = if may_block { demand(tasks, interval) } else { work_due(tasks, interval) }
     supplied_by = (if work == 0 { 1 } else { supply.time_for(work, interval) }) else {
       deadline = last_deadline(tasks, interval)
       proof shortfall_starts_at(tasks, supply, deadline, interval, end)
@@ -308,14 +309,22 @@ fn demand(tasks: [Task], interval: Int) -> i128 {
   claim result == needed(tasks, interval)
   claim never panics
 
-  var total = i128(0), blocked: Ticks = 0
+  work = work_due(tasks, interval)
+  if work == 0 { 0 } else { work + find_longest_delay(tasks, beyond: interval) }
+}
+
+fn work_due(tasks: [Task], interval: Int) -> i128 {
+  require 0 <= interval <= max_interval
+  claim result == due(tasks, interval)
+  claim never panics
+
+  var total = i128(0)
   for task in tasks {
     jobs = (interval + task.period - task.deadline) / task.period
     total += jobs * task.cost
-    if task.deadline > interval { blocked = max(blocked, task.delay()) }
   }
 
-  if total == 0 { 0 } else { total + blocked }
+  total
 }
 
 // The last deadline in the interval, or 0 if it has none.

@@ -64,29 +64,33 @@ pub fn least_supply(tasks: [Task], floor: Supply) -> Supply? {
   }
 
   period = floor.period
-  var least = floor
+  var least = floor, blocked: Ticks = 0
 
   // The lowest priorities tend to need the most, and once they have it, the rest pass at one try.
   for rank in reverse 0..tasks.size {
-    invariant least.period == period
+    invariant least.period == period and blocked == longest_delay(tasks[rank..])
 
-    if catch_up_time(tasks, rank, least) is not none { continue }
-    raised = try raise_for(tasks, rank, least)
-    prove every done in rank + 1..tasks.size {
-      meets_deadline(tasks, done, period, raised.budget)
-    } by {
-      still_meets_deadline(tasks, done, period, least.budget, raised.budget)
+    if catch_up_time(tasks, rank, blocked, least) is none {
+      raised = try raise_for(tasks, rank, blocked, least)
+      prove every done in rank + 1..tasks.size {
+        meets_deadline(tasks, done, period, raised.budget)
+      } by {
+        still_meets_deadline(tasks, done, period, least.budget, raised.budget)
+      }
+
+      least = raised
     }
 
-    least = raised
+    blocked = max(blocked, tasks[rank].delay())
   }
 
   least
 }
 
 // Returns the least supply that's enough for one task, given one that isn't.
-fn raise_for(tasks: [Task], rank: Size, failed: Supply) -> Supply? {
+fn raise_for(tasks: [Task], rank: Size, blocked: Ticks, failed: Supply) -> Supply? {
   require rank < tasks.size
+  proved require blocked == blocking(tasks, rank)
   proved require not meets_deadline(tasks, rank, failed.period, failed.budget)
   claim if result is some(found) {
     found.period == failed.period
@@ -98,12 +102,16 @@ fn raise_for(tasks: [Task], rank: Size, failed: Supply) -> Supply? {
   }
 
   var short = failed, enough = Supply { ..failed, budget: failed.period }
-  if catch_up_time(tasks, rank, enough) is none { return none }
+  if catch_up_time(tasks, rank, blocked, enough) is none { return none }
   while enough.budget - short.budget > 1 {
     invariant enough.period == failed.period and failed.budget <= short.budget < enough.budget
 
     middle = Supply { ..failed, budget: (short.budget + enough.budget) / 2 }
-    if catch_up_time(tasks, rank, middle) is none { short = middle } else { enough = middle }
+    if catch_up_time(tasks, rank, blocked, middle) is none {
+      short = middle
+    } else {
+      enough = middle
+    }
   }
 
   enough
@@ -119,15 +127,15 @@ pub fn bottleneck(tasks: [Task], whole: Supply, set_aside: Ticks = 0) -> Bottlen
   short = whole.less(set_aside)
   raised = Supply { ..whole, budget: min(whole.budget + 1, whole.period) }.less(set_aside)
   for rank, task in tasks {
-    if catch_up_time(tasks, rank, short) is not none { continue }
+    blocked = find_longest_delay(tasks[rank + 1..])
+    if catch_up_time(tasks, rank, blocked, short) is not none { continue }
     var length = task.deadline
-    if raised != short and catch_up_time(tasks, rank, raised) is some(time) {
+    if raised != short and catch_up_time(tasks, rank, blocked, raised) is some(time) {
       // The demand stays the same until the next release, so that's the point that matters.
       length = next_release(tasks[..rank + 1], time, task.deadline)
       proof longer_supplies_more(raised.period, raised.budget, time, length)
     }
 
-    blocked = find_longest_delay(tasks[rank + 1..])
     return Bottleneck {
       task: task.name,
       interval: :ticks(length, demand(tasks[..rank + 1], blocked, length)),
@@ -154,8 +162,9 @@ fn next_release(tasks: [Task], time: PositiveTicks, limit: PositiveTicks) -> Pos
 }
 
 // Returns a time, up to the task's deadline, by which the supply covers the demand.
-fn catch_up_time(tasks: [Task], rank: Size, supply: Supply) -> PositiveTicks? {
+fn catch_up_time(tasks: [Task], rank: Size, blocked: Ticks, supply: Supply) -> PositiveTicks? {
   require rank < tasks.size
+  proved require blocked == blocking(tasks, rank)
   claim (result is not none) == meets_deadline(tasks, rank, supply.period, supply.budget)
   claim if result is some(time) {
     time <= tasks[rank].deadline
@@ -165,7 +174,6 @@ fn catch_up_time(tasks: [Task], rank: Size, supply: Supply) -> PositiveTicks? {
 
   rivals = tasks[..rank + 1]
   deadline = tasks[rank].deadline
-  blocked = find_longest_delay(tasks[rank + 1..])
   if demand(rivals, blocked, deadline) <= supply.least_in(deadline) { return deadline }
   if is_outpaced(rivals, supply, deadline) {
     proof never_catches_up(rivals, supply, deadline)
