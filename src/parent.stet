@@ -11,7 +11,11 @@ import ./supply {
 }
 import ./workload { Task, Workload, never_outruns_processor, work_in }
 
-part proofs/parent, proofs/parent_history, proofs/parent_supply, proofs/parent_switches
+part proofs/parent
+part proofs/parent_history
+part proofs/parent_holds
+part proofs/parent_supply
+part proofs/parent_switches
 
 // In each period, one switch enters a subsystem, and one returns to whatever that interrupted.
 pub fn overhead(switch_cost: Ticks) -> Size { 2 * switch_cost }
@@ -83,6 +87,7 @@ pub type Parent {
   claim are_in_order(@history)
   claim pays_for_switches(@history, @switch_cost)
   claim will_pay(@servers, @switch_cost, @history)
+  claim @hold_end <= @now or can_hold(@servers, @switch_cost, @history, @now, @holder, @hold_end)
 
 // Whether a subsystem was granted each tick so far.
 pub spec fn Parent.grants(self, subsystem: Int) -> [Bool] {
@@ -156,6 +161,7 @@ pub fn Parent.admit(supplies: [Supply], switch_cost: Ticks) -> Parent? {
       and parent.switch_cost == switch_cost
       and (every delay in parent.delays { delay == 0 })
       and parent.now == 0
+      and not parent.is_held()
       and parent.history.size == 0
   }
 
@@ -179,7 +185,8 @@ pub fn Parent.allow(edit self, delays: [Ticks]) -> Holdup? {
   claim (result is none) == holds_fit(@supplies(), delays, @switch_cost)
   claim if result is some(found) { is_first_holdup(@supplies(), delays, @switch_cost, found) }
   claim if result is none { @delays == delays }
-  claim @supplies() == (old self).supplies(), @switch_cost == old @switch_cost, @now == 0
+  claim @supplies() == (old self).supplies(), @switch_cost == old @switch_cost
+  claim @now == 0, @is_held() == (old self).is_held()
 
   holdup = first_holdup(@supplies(), delays, @switch_cost)
   if holdup is none { @delays = delays }
@@ -192,8 +199,20 @@ pub fn Parent.supplies(self) -> List<Supply> { @servers.map(server => server.sup
 
 pub fn Parent.is_held(self) -> Bool { @now < @hold_end }
 
+// The ticks for which this subsystem still has the processor to itself.
+pub spec fn Parent.held_by(self, subsystem: Int) -> Int {
+  if subsystem == @holder { max(@hold_end - @now, 0) } else { 0 }
+}
+
+pub spec fn Parent.may_hold(self, subsystem: Int, ticks: Int) -> Bool {
+  can_hold(@servers, @switch_cost, @history, @now, subsystem, @now + ticks)
+}
+
 // Lets the subsystem that had the last slot keep the processor for this many more ticks.
 pub fn Parent.hold(edit self, subsystem: Size, ticks: Int) {
+  proved require ticks > 0, @may_hold(subsystem, ticks)
+  claim identical(self, Parent { ..old self, holder: subsystem, hold_end: @now + ticks })
+
   @holder = subsystem
   @hold_end = @now + ticks
 }
@@ -206,6 +225,20 @@ pub fn Parent.next_slot(edit self, limit: Int) -> Slot {
   claim @supplies() == (old self).supplies(),
     @switch_cost == old @switch_cost,
     @delays == old @delays
+  claim @follows(old self, result), @holder == old @holder, @hold_end == old @hold_end
+
+  // Nothing else has the processor until a hold ends, and the budget lasts until then.
+  claim if (old self).is_held() {
+    result.use == :grant(@holder) and result.end <= @hold_end <= result.start + result.budget
+  }
+
+  // A grant may be followed by any hold that's within the subsystem's delay and its budget.
+  claim if result.use is :grant(at) and not (old self).is_held() {
+    at < @delays.size
+      and every ticks in 1..=min(@delays[at], result.budget - (result.end - result.start)) {
+        @may_hold(at, ticks)
+      }
+  }
 
   // There are only a few subsystems, so a scan is quicker than a heap.
   urgent = if @is_held() { some(@holder) } else { most_urgent(@servers) }
@@ -222,6 +255,17 @@ pub fn Parent.next_slot(edit self, limit: Int) -> Slot {
   renew(edit @servers, @switch_cost, slot.end)
   proof renewing_keeps_track(charged, @servers, @switch_cost, slot.end)
   proof renewing_matches_history(charged, @servers, @switch_cost, slot.end, @history + [slot])
+  proof if urgent is some(at) and slot.use is :grant(_) {
+    if @now < @hold_end {
+      if slot.end < @hold_end {
+        hold_goes_on(old @servers, charged, @servers, @switch_cost, @history, at, slot, @hold_end)
+      }
+    } else {
+      hold_may_begin(old @servers, charged, @servers, @switch_cost, @history, @delays, at, slot)
+    }
+  }
+
+  proof slot_is_paid_for(old @servers, charged, @servers, @switch_cost, @history, urgent, slot)
   @now = slot.end
   @history = proof_only(@history + [slot])
   slot

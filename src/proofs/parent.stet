@@ -70,7 +70,10 @@ spec fn is_part_of_turn(server: Server, switch_cost: Ticks, at: Int, slot: Slot)
   left = server.left - (slot.end - slot.start)
   after_entry = server.supply.budget + switch_cost
   if slot.use is :grant(holder) {
-    holder == at and server.left <= after_entry and left >= switch_cost
+    holder == at
+      and server.left <= after_entry
+      and left >= switch_cost
+      and slot.budget == server.left - switch_cost
   } else {
     slot.use != :idle and (left >= after_entry or (server.left <= switch_cost and left >= 0))
   }
@@ -83,7 +86,9 @@ spec fn are_charged(
   urgent: Size?,
   slot: Slot,
 ) -> Bool {
-  is_most_urgent(before, urgent)
+  (is_most_urgent(before, urgent)
+      or (urgent is some(holder)
+        and has_time_to_hold(before, switch_cost, slot.start, holder, slot.end)))
     and slot.start < slot.end
     and (every server in before { slot.end <= server.deadline })
     and if urgent is some(at) {
@@ -171,7 +176,12 @@ proof fn charging_keeps_track(
       all_owed(after, switch_cost, time.value) <= time.value - slot.end
     }
   } by {
-    if not (urgent is some(at) and before[at].deadline <= time.value) {
+    if urgent is some(at) and time.value < before[at].deadline {
+      later_turn_is_not_owed(before, after, switch_cost, at, time.value)
+    }
+
+    if is_most_urgent(before, urgent)
+        and not (urgent is some(at) and before[at].deadline <= time.value) {
       only_new_turns_are_owed(before, after, switch_cost, slot.end, time.value)
     }
   }
@@ -212,7 +222,12 @@ proof fn renewing_keeps_track(before: [Server], after: [Server], switch_cost: Ti
   require is_ready_to_renew(before, switch_cost, now), are_renewed(before, after, switch_cost, now)
   claim is_on_track(after, switch_cost, now)
 
-  prove every time: Count {
+  renewing_keeps_owed(before, after, switch_cost, now)
+}
+
+proof fn renewing_keeps_owed(before: [Server], after: [Server], switch_cost: Ticks, now: Int) {
+  require is_ready_to_renew(before, switch_cost, now), are_renewed(before, after, switch_cost, now)
+  claim every time: Count {
     if time.value >= now {
       all_owed(after, switch_cost, time.value) == all_owed(before, switch_cost, time.value)
     }

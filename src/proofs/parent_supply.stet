@@ -66,7 +66,14 @@ proof fn budget_is_available(parent: Parent, at: Int, round: Int) {
 }
 
 pub spec fn Parent.follows(self, before: Parent, slot: Slot) -> Bool {
-  before.now == slot.start < slot.end == @now and @history == before.history + [slot]
+  before.now == slot.start < slot.end == @now
+    and @history == before.history + [slot]
+    and supplies_of(@servers) == supplies_of(before.servers)
+    and if slot.use is :grant(at) {
+      at < before.servers.size
+        and is_part_of_turn(before.servers[at], before.switch_cost, at, slot)
+        and slot.end <= before.servers[at].deadline
+    }
 }
 
 pub proof fn slot_adds_ticks(before: Parent, after: Parent, slot: Slot, at: Int) {
