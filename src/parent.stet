@@ -6,7 +6,7 @@
 // holds the processor. Until that hold ends, its subsystem goes first.
 import ./holdup { Holdup, first_holdup, holds_fit, is_first_holdup }
 import ./supply {
-  Count, Supply, Ticks, available, available_in, available_splits, budgets_honor_supply,
+  Count, Supply, Ticks, available, available_in, available_splits, budgets_honor_supply, dependable,
   worst_supply,
 }
 import ./workload { Task, Workload, never_outruns_processor, work_in }
@@ -98,6 +98,29 @@ spec fn granted_ticks(slots: [Slot], subsystem: Int, now: Int) -> [Bool] {
   range_list(0, now).map(tick => granted(slots, subsystem, tick, tick + 1) > 0)
 }
 
+// For each tick so far, what was left of that period's budget, or 0 if the tick wasn't granted.
+pub spec fn Parent.budgets(self, subsystem: Int) -> [Int] {
+  claim result.size == @now
+
+  server = @servers.get(subsystem) else return range_list(0, @now).map(_ => 0)
+  range_list(0, @now).map(tick => budget_at(@history, subsystem, server.supply, tick))
+}
+
+spec fn budget_at(slots: [Slot], subsystem: Int, supply: Supply, tick: Int) -> Int {
+  if granted(slots, subsystem, tick, tick + 1) <= 0 { return 0 }
+  supply.budget - granted(slots, subsystem, tick / supply.period * supply.period, tick)
+}
+
+// A tick in which a subsystem has its budget is in no slot for anything else.
+pub proof fn grants_are_exclusive(parent: Parent, subsystem: Int, tick: Int) {
+  require 0 <= tick < parent.now, parent.budgets(subsystem)[tick] > 0
+  claim every slot in parent.history {
+    if slot.start <= tick < slot.end { slot.use is :grant(at) and at == subsystem }
+  }
+
+  only_one_slot_has(parent.history, subsystem, tick)
+}
+
 // No subsystem is granted more than its budget in any of its periods, and it has had all of it by
 // the time that the period ends.
 pub proof fn grants_exact_budgets(parent: Parent, subsystem: Int, round: Int) {
@@ -140,6 +163,32 @@ pub proof fn grants_worst_supply(parent: Parent, subsystem: Int) {
   } by {
     past_is_as_granted(parent.history, subsystem, parent.now, start, end)
   }
+}
+
+// The same goes for the start of each budget, if its end is set aside.
+pub proof fn grants_dependable_supply(parent: Parent, subsystem: Int, set_aside: Ticks) {
+  require 0 <= subsystem < parent.supplies().size
+
+  spec supply = parent.supplies()[subsystem].less(set_aside)
+  spec ticks = dependable(parent.budgets(subsystem), set_aside)
+  claim supply.is_honored(ticks)
+
+  prove every round: Count {
+    if round.value >= 0 {
+      available_in(ticks, supply.period, round.value) >= supply.budget
+    }
+  } by {
+    budget_is_available(parent, subsystem, round.value)
+    first_ticks_are_dependable(
+      parent,
+      subsystem,
+      set_aside,
+      round.value,
+      (round.value + 1) * supply.period,
+    )
+  }
+
+  budgets_honor_supply(ticks, supply)
 }
 
 // Whether the budgets that are due by any time, with two switches each, fit before that time.

@@ -38,6 +38,12 @@ pub spec fn available(grants: [Bool], start: Int, end: Int) -> Int {
     + if 0 < end <= grants.size and not grants[end - 1] { 0 } else { 1 }
 }
 
+// Which ticks were granted before the part of a budget that's set aside. For each tick, `budgets`
+// has what was left of that period's budget, or 0 if the tick wasn't granted.
+pub spec fn dependable(budgets: [Int], set_aside: Int) -> [Bool] {
+  budgets.map(budget => budget > set_aside)
+}
+
 // Whether no interval has been left with less than the worst supply.
 pub spec fn Supply.is_honored(self, grants: [Bool]) -> Bool {
   every start: Count {
@@ -55,6 +61,9 @@ pub fn Supply.gap(self) -> Ticks { @period - @budget }
 
 // What's left when some of each budget is set aside.
 pub fn Supply.less(self, set_aside: Ticks) -> Supply {
+  claim result.period == @period
+  claim result.budget == if @budget > set_aside { @budget - set_aside } else { 0 }
+
   Supply { period: @period, budget: max(@budget - set_aside, 0) }
 }
 
