@@ -2,7 +2,10 @@
 //
 // A late job keeps running, and its task's later jobs wait behind it. So only each task's oldest
 // unfinished job is stored, and a backlog takes no memory.
-import ./schedule { Progress, Schedule, idling_changes_nothing, picked_task_keeps_running }
+import ./schedule {
+  Progress, Schedule, holder_keeps_running, idling_changes_nothing, picked_task_keeps_running,
+  waiting_changes_nothing,
+}
 import ./subsystem { Subsystem }
 import ./supply { PositiveTicks, Ticks }
 
@@ -48,10 +51,17 @@ pub type Child {
   claim are_queued_once(@waiting.items(), @ready.items(), @runners.size)
   claim are_waiting(@waiting.items(), @runners)
   claim are_ready(@ready.items(), @runners, @is_edf, @clock)
+  claim every runner in @runners { runner.after + runner.hold <= runner.cost }
+  claim @held == 0 or is_first_holding(@ready.items(), @runners, @held)
 
 // Its state, without the queues.
 pub spec fn Child.schedule(self) -> Schedule {
-  Schedule { is_edf: @is_edf, tasks: @runners.map(runner => runner.progress()) }
+  Schedule {
+    is_edf: @is_edf,
+    tasks: @runners.map(runner => runner.progress()),
+    holder: if @held > 0 and @ready.items().first() is some(first) { first.rank } else { 0 },
+    held: @held,
+  }
 }
 
 spec fn Runner.progress(self) -> Progress {
@@ -59,6 +69,8 @@ spec fn Runner.progress(self) -> Progress {
     period: @period,
     deadline: @deadline,
     cost: @cost,
+    hold: @hold,
+    after: @after,
     release: @release,
     left: @left,
     finished: @record.finished,
@@ -70,6 +82,7 @@ spec fn Runner.progress(self) -> Progress {
 // Whether it's this subsystem's scheduler, and hasn't run yet. Its jobs may have any costs.
 pub spec fn Child.starts(self, subsystem: Subsystem) -> Bool {
   @clock == 0
+    and @held == 0
     and @is_edf == (subsystem.policy == :edf)
     and @runners.size == subsystem.workload.tasks.size
     and every rank, task in subsystem.workload.tasks {
@@ -78,6 +91,8 @@ pub spec fn Child.starts(self, subsystem: Subsystem) -> Bool {
         period: task.period,
         deadline: task.deadline,
         cost,
+        hold: task.hold,
+        after: task.after,
         release: task.offset,
         left: cost,
       }
@@ -117,9 +132,9 @@ pub fn Child.new(subsystem: Subsystem, costs: [ActualCost]) -> Child {
 // `budget` is what's left of this period's budget at `start`.
 pub fn Child.run(edit self, start: Int, limit: Int, budget: Int) -> Burst {
   require start < limit
-  proved require @clock <= start
+  proved require @clock <= start, limit - start <= budget
   claim start < result.end <= limit, @clock == result.end
-  claim @schedule() == (old self).schedule().after_grant(start, result.end)
+  claim @schedule() == (old self).schedule().after_grant(start, result.end, budget)
   claim if result.task is some(rank) {
     (old self).schedule().picks(rank, start)
   } else {
@@ -127,15 +142,16 @@ pub fn Child.run(edit self, start: Int, limit: Int, budget: Int) -> Burst {
   }
 
   var end = if @held > 0 { limit } else { @release_jobs(start, limit) }
-  proof queues_decide(self, start, end)
+  proof if @held == 0 { queues_decide(self, start, end) }
   rank = @ready.peek()?.rank else {
-    proof idling_changes_nothing(@schedule(), start, end)
+    proof idling_changes_nothing(@schedule(), start, end, budget)
     @clock = proof_only(end)
     return Burst { end, task: none }
   }
 
   hold = if @held > 0 { @held } else { @runners[rank].hold_reached() }
   if @held == 0 and hold > budget {
+    proof waiting_changes_nothing(@schedule(), rank, start, end, budget)
     @clock = proof_only(end)
     return Burst { end, task: rank, activity: :wait }
   }
@@ -145,7 +161,12 @@ pub fn Child.run(edit self, start: Int, limit: Int, budget: Int) -> Burst {
   @held = if hold > 0 { hold - ticks } else { 0 }
   if @runners[rank].left > ticks { @runners[rank].left -= ticks } else { @finish_first(rank, end) }
 
-  proof picked_task_keeps_running((old self).schedule(), rank, start, end)
+  proof if hold > 0 {
+    holder_keeps_running((old self).schedule(), rank, start, end, budget)
+  } else {
+    picked_task_keeps_running((old self).schedule(), rank, start, end, budget)
+  }
+
   @clock = proof_only(end)
   Burst { end, task: rank, activity: if hold > 0 { :hold } else { :run } }
 }
@@ -153,9 +174,9 @@ pub fn Child.run(edit self, start: Int, limit: Int, budget: Int) -> Burst {
 // Readies the jobs that are released by `now`. Returns the next release, or `limit` if that's
 // sooner.
 fn Child.release_jobs(edit self, now: Int, limit: Int) -> Int {
-  proved require @clock <= now < limit
+  proved require @clock <= now < limit, @held == 0
   claim now < result <= limit, @has_released(result), @clock == now
-  claim @runners == old @runners, @is_edf == old @is_edf
+  claim @runners == old @runners, @is_edf == old @is_edf, @held == 0
 
   @clock = proof_only(now)
   while @waiting.peek() is some(next) {
@@ -174,9 +195,9 @@ fn Child.release_jobs(edit self, now: Int, limit: Int) -> Int {
 
 // Finishes the first ready job, whose task then waits for its next release.
 fn Child.finish_first(edit self, rank: Size, now: Int) {
-  proved require @ready.items().first() is some(first) and first.rank == rank
+  proved require @ready.items().first() is some(first) and first.rank == rank, @held == 0
   spec before = (old self).schedule()
-  claim @schedule() == before.with_task(rank, before.tasks[rank].after_job(now))
+  claim @schedule() == before.with_task(rank, before.tasks[rank].after_job(now), 0)
   claim @clock == old @clock
 
   @runners[rank].finish_job(now)

@@ -4,8 +4,8 @@ import ./edf
 import ./fixed_priority { meets_deadline, released }
 import ./schedule { Progress, Schedule, no_tick_is_wasted }
 import ./subsystem { Subsystem }
-import ./supply { Count, Supply, available, available_splits, worst_supply }
-import ./workload { Task }
+import ./supply { Count, Supply, available, available_splits, dependable, worst_supply }
+import ./workload { Task, longest_delay }
 
 part proofs/deadlines, proofs/deadlines_edf, proofs/deadlines_fixed
 
@@ -18,11 +18,14 @@ pub spec fn keeps_to(schedule: Schedule, declared: [Task]) -> Bool {
 spec fn is_as_declared(task: Progress, declared: Task) -> Bool {
   task.period == declared.period
     and task.deadline == declared.deadline
+    and task.hold == declared.hold
+    and task.after == declared.after
+    and task.after + task.hold <= task.cost
     and 1 <= task.left <= task.cost <= declared.cost
 }
 
 pub spec fn is_unstarted(schedule: Schedule) -> Bool {
-  every task in schedule.tasks { task.release >= 0 and task.late == 0 }
+  schedule.held == 0 and every task in schedule.tasks { task.release >= 0 and task.late == 0 }
 }
 
 // Whether no job has finished late, and none is due but unfinished.
@@ -30,19 +33,21 @@ spec fn is_on_time(task: Progress, now: Int) -> Bool {
   task.late == 0 and now < task.release + task.deadline
 }
 
-pub proof fn none_is_missed(subsystem: Subsystem, supply: Supply, first: Schedule, grants: [Bool]) {
-  require subsystem.passes(supply.period, supply.budget), supply.is_honored(grants)
+// `supply` leaves out what's set aside.
+pub proof fn none_is_missed(subsystem: Subsystem, supply: Supply, first: Schedule, budgets: [Int]) {
+  require subsystem.passes(supply.period, supply.budget)
+  require supply.is_honored(dependable(budgets, longest_delay(subsystem.workload.tasks)))
   require first.is_edf == (subsystem.policy == :edf), is_unstarted(first)
   require keeps_to(first, subsystem.workload.tasks)
-  claim every task in first.after(grants).tasks { task.missed(grants.size) == 0 }
+  claim every task in first.after(budgets).tasks { task.missed(budgets.size) == 0 }
 
   if first.is_edf {
-    edf_is_on_time(first, subsystem.workload.tasks, supply, grants, grants.size)
+    edf_is_on_time(first, subsystem.workload.tasks, supply, budgets, budgets.size)
   } else {
-    fixed_is_on_time(first, subsystem.workload.tasks, supply, grants, 0)
-    prove every rank, task in first.after(grants).tasks { is_on_time(task, grants.size) } by {
+    fixed_is_on_time(first, subsystem.workload.tasks, supply, budgets, 0)
+    prove every rank, task in first.after(budgets).tasks { is_on_time(task, budgets.size) } by {
       // Each rank has its own argument, since the tasks below it can't delay it.
-      fixed_is_on_time(first, subsystem.workload.tasks, supply, grants, rank)
+      fixed_is_on_time(first, subsystem.workload.tasks, supply, budgets, rank)
     }
   }
 }

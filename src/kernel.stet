@@ -1,6 +1,6 @@
 // The two-level kernel: the parent picks a subsystem, and that subsystem's scheduler picks a task.
 import ./child { Activity, Child }
-import ./parent { Parent, Slot, slot_adds_ticks }
+import ./parent { Parent, Slot, slot_adds_budgets }
 import ./schedule { grants_join, slot_continues }
 
 part proofs/kernel
@@ -23,7 +23,7 @@ pub data Span { slot: Slot, task: Size?, activity: Activity = :run }
 // since.
 pub spec fn Kernel.has_run_from(self, before: Kernel) -> Bool {
   @children.size == before.children.size and every at, child in before.children {
-    @children[at].schedule() == child.schedule().resumed(@parent.grants(at), before.parent.now)
+    @children[at].schedule() == child.schedule().resumed(@parent.budgets(at), before.parent.now)
   }
 }
 
@@ -71,16 +71,16 @@ fn run_grant<E>(edit child: Child, slot: Slot, observe: fn(Span) fails E) {
   proved require child.clock <= slot.start < slot.end
   claim child.clock <= slot.end
   claim if succeeds {
-    child.schedule() == (old child).schedule().after_grant(slot.start, slot.end)
+    child.schedule() == (old child).schedule().after_grant(slot.start, slot.end, slot.budget)
   }
 
   var start = slot.start
   while start < slot.end {
-    invariant child.schedule() == (old child).schedule().after_grant(slot.start, start)
+    invariant child.schedule() == (old child).schedule().after_grant(slot.start, start, slot.budget)
 
     budget = slot.budget - (start - slot.start)
     burst = child.run(start, slot.end, budget)
-    proof grants_join((old child).schedule(), slot.start, start, burst.end)
+    proof grants_join((old child).schedule(), slot.start, start, burst.end, slot.budget)
     part = Slot { start, end: burst.end, use: slot.use, budget }
     observe(Span { slot: part, task: burst.task, activity: burst.activity })
     start = burst.end

@@ -9,11 +9,18 @@ pub spec data Progress {
   period: PositiveTicks,
   deadline: PositiveTicks,
   cost: Int,
+  hold: Int,
+  after: Int,
   release: Int,
   left: Int,
   finished: Int = 0,
   late: Int = 0,
   worst_response: Int = 0,
+}
+
+// The length of the job's hold if it has just reached it, or else 0.
+pub spec fn Progress.hold_reached(self) -> Int {
+  if @cost - @left == @after { @hold } else { 0 }
 }
 
 // The task runs for the tick that starts at `now`.
@@ -40,8 +47,8 @@ pub spec fn Progress.jobs_by(self, time: Int) -> Int {
 // The jobs that finished late, and those that are due but unfinished.
 pub spec fn Progress.missed(self, now: Int) -> Int { @late + @jobs_by(now - @deadline) }
 
-// Its tasks are in order of rank.
-pub spec data Schedule { is_edf: Bool, tasks: List<Progress> }
+// Its tasks are in order of rank. If a hold has begun, `holder` has `held` ticks left of it.
+pub spec data Schedule { is_edf: Bool, tasks: List<Progress>, holder: Int = 0, held: Int = 0 }
 
 pub spec fn Schedule.urgency(self, task: Progress) -> Int {
   if @is_edf { task.release + task.deadline } else { 0 }
@@ -49,7 +56,7 @@ pub spec fn Schedule.urgency(self, task: Progress) -> Int {
 
 // Whether this task has a job ready, and none that does has an earlier deadline under EDF, or else
 // a better rank.
-pub spec fn Schedule.picks(self, rank: Int, now: Int) -> Bool {
+pub spec fn Schedule.prefers(self, rank: Int, now: Int) -> Bool {
   0 <= rank < @tasks.size and @tasks[rank].release <= now and every at, other in @tasks {
     other.release > now
       or @urgency(@tasks[rank]) < @urgency(other)
@@ -57,37 +64,65 @@ pub spec fn Schedule.picks(self, rank: Int, now: Int) -> Bool {
   }
 }
 
+pub spec fn Schedule.picks(self, rank: Int, now: Int) -> Bool {
+  if @held > 0 { 0 <= rank < @tasks.size and rank == @holder } else { @prefers(rank, now) }
+}
+
 pub spec fn Schedule.pick(self, now: Int) -> Int? {
   range_list(0, @tasks.size).find_where(rank => @picks(rank, now))
 }
 
-// The subsystem is granted the tick that starts at `now`.
-pub spec fn Schedule.after_tick(self, now: Int) -> Schedule {
-  opaque
-  rank = @pick(now) else return self
-  @with_task(rank, @tasks[rank].after_tick(now))
-}
-
-pub spec fn Schedule.with_task(self, rank: Int, task: Progress) -> Schedule {
+// The ticks that the task that's picked is about to hold for.
+pub spec fn Schedule.hold_ahead(self, rank: Int) -> Int {
   require 0 <= rank < @tasks.size
 
-  Schedule { ..self, tasks: @tasks.with_item_at(rank, task) }
+  if @held > 0 { @held } else { @tasks[rank].hold_reached() }
 }
 
-// It's granted every tick from `start` up to `end`.
-pub spec fn Schedule.after_grant(self, start: Int, end: Int) -> Schedule {
+// Whether the task that's picked has reached a hold that what's left of the budget is too little
+// for.
+pub spec fn Schedule.waits(self, rank: Int, budget: Int) -> Bool {
+  require 0 <= rank < @tasks.size
+
+  @held <= 0 and @tasks[rank].hold_reached() > budget
+}
+
+// The subsystem is granted the tick that starts at `now`, with `budget` left in this period.
+pub spec fn Schedule.after_tick(self, now: Int, budget: Int) -> Schedule {
+  opaque
+  rank = @pick(now) else return self
+  if @waits(rank, budget) { return self }
+  @with_task(rank, @tasks[rank].after_tick(now), @hold_ahead(rank) - 1)
+}
+
+// The task that ran has got this far, and holds on if `held` is above 0.
+pub spec fn Schedule.with_task(self, rank: Int, task: Progress, held: Int) -> Schedule {
+  require 0 <= rank < @tasks.size
+
+  Schedule {
+    is_edf: @is_edf,
+    tasks: @tasks.with_item_at(rank, task),
+    holder: if held > 0 { rank } else { 0 },
+    held: max(held, 0),
+  }
+}
+
+// It's granted every tick from `start` up to `end`, and has `budget` left at `start`.
+pub spec fn Schedule.after_grant(self, start: Int, end: Int, budget: Int) -> Schedule {
   decreases end - start
 
-  if end <= start { self } else { @after_grant(start, end - 1).after_tick(end - 1) }
+  if end <= start { return self }
+  @after_grant(start, end - 1, budget).after_tick(end - 1, budget - (end - 1 - start))
 }
 
-// `grants` says whether it's granted each tick, from the start of a run.
-pub spec fn Schedule.after(self, grants: [Bool]) -> Schedule { @resumed(grants, 0) }
+// For each tick from the start of a run, `budgets` has what's left of that period's budget, or 0 if
+// the tick isn't granted.
+pub spec fn Schedule.after(self, budgets: [Int]) -> Schedule { @resumed(budgets, 0) }
 
 // The same, for a schedule that has already reached the time `start`.
-pub spec fn Schedule.resumed(self, grants: [Bool], start: Int) -> Schedule {
-  last = grants.size - 1
+pub spec fn Schedule.resumed(self, budgets: [Int], start: Int) -> Schedule {
+  last = budgets.size - 1
   if last < max(start, 0) { return self }
-  before = @resumed(grants[..last], start)
-  if grants[last] { before.after_tick(last) } else { before }
+  before = @resumed(budgets[..last], start)
+  if budgets[last] > 0 { before.after_tick(last, budgets[last]) } else { before }
 }

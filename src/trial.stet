@@ -3,7 +3,7 @@ import ./child { TaskRecord, are_records_of }
 import ./deadlines { none_is_missed }
 import ./description { System }
 import ./kernel { Kernel, Span }
-import ./parent { Parent, Slot, grants_worst_supply }
+import ./parent { Parent, Slot, grants_dependable_supply }
 import ./subsystem { Subsystem }
 import ./supply { Supply }
 
@@ -56,7 +56,7 @@ pub fn default_ticks(system: System) -> RunTicks {
 pub spec fn is_provided_for(kernel: Kernel, at: Int, subsystem: Subsystem) -> Bool {
   supply = kernel.parent.supplies().get(at) else return false
   child = kernel.children.get(at) else return false
-  subsystem.passes(supply.period, supply.budget)
+  subsystem.is_enough(supply.period, supply.budget)
     and child.starts(subsystem)
     and every rank, task in subsystem.workload.tasks { child.costs()[rank] <= task.cost }
 }
@@ -67,12 +67,17 @@ pub spec fn Outcome.is_on_time(self, at: Int) -> Bool {
 
 proof fn provision_is_enough(kernel: Kernel, at: Int, subsystem: Subsystem, later: Parent) {
   require is_provided_for(kernel, at, subsystem), later.supplies() == kernel.parent.supplies()
-  claim every task in kernel.children[at].schedule().after(later.grants(at)).tasks {
+  claim every task in kernel.children[at].schedule().after(later.budgets(at)).tasks {
     task.missed(later.now) == 0
   }
 
-  grants_worst_supply(later, at)
-  none_is_missed(subsystem, later.supplies()[at], kernel.children[at].schedule(), later.grants(at))
+  grants_dependable_supply(later, at, subsystem.set_aside())
+  none_is_missed(
+    subsystem,
+    later.supplies()[at].less(subsystem.set_aside()),
+    kernel.children[at].schedule(),
+    later.budgets(at),
+  )
 }
 
 // Passes `observe` each longest span in which the processor does one thing.
@@ -84,7 +89,7 @@ pub fn run<E>(take kernel: Kernel, ticks: RunTicks, observe: fn(Span) fails E) -
   spec parent = (old kernel).parent.alone_until(ticks)
   claim if succeeds {
     result.records.size == kernel.children.size and every at, child in kernel.children {
-      are_records_of(result.records[at], child.schedule().after(parent.grants(at)), ticks)
+      are_records_of(result.records[at], child.schedule().after(parent.budgets(at)), ticks)
     }
   }
 

@@ -23,13 +23,17 @@ spec fn are_ready(ready: [Entry], runners: [Runner], is_edf: Bool, now: Int) -> 
   }
 }
 
+spec fn is_first_holding(ready: [Entry], runners: [Runner], held: Int) -> Bool {
+  ready.first() is some(first) and first.rank < runners.size and held <= runners[first.rank].left
+}
+
 // Whether every job that's released before `end` has been moved to the ready queue.
 spec fn Child.has_released(self, end: Int) -> Bool {
   every entry in @waiting.items() { entry.time >= end }
 }
 
 proof fn queues_decide(child: Child, start: Int, end: Int) {
-  require child.has_released(end), child.clock <= start < end
+  require child.has_released(end), child.clock <= start < end, child.held == 0
   claim every task in child.schedule().tasks { task.release <= start or task.release >= end }
   claim if child.ready.items().first() is some(first) {
     child.schedule().picks(first.rank, start)

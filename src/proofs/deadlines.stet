@@ -7,10 +7,65 @@ spec fn work_by(task: Progress, time: Int) -> Int {
   if time < task.release { 0 } else { task.left + (time - task.release) / task.period * task.cost }
 }
 
-spec fn step(schedule: Schedule, grants: [Bool], now: Int) -> Schedule {
-  require 0 <= now < grants.size
+// The ticks from `start` up to `end` in which no job can be left waiting to hold.
+spec fn sure_ticks(declared: [Task], budgets: [Int], start: Int, end: Int) -> Int {
+  available(dependable(budgets, longest_delay(declared)), start, end)
+}
 
-  if grants[now] { schedule.after_tick(now) } else { schedule }
+spec fn is_supplied(declared: [Task], supply: Supply, budgets: [Int]) -> Bool {
+  supply.is_honored(dependable(budgets, longest_delay(declared)))
+}
+
+proof fn first_tick_is_sure(declared: [Task], budgets: [Int], now: Int, time: Int) {
+  require 0 <= now < budgets.size, now < time
+  claim sure_ticks(declared, budgets, now, time)
+    == sure_ticks(declared, budgets, now + 1, time) + work_is_sure(declared, budgets[now])
+
+  available_splits(dependable(budgets, longest_delay(declared)), now, now + 1, time)
+}
+
+spec fn work_is_sure(declared: [Task], budget: Int) -> Int {
+  if budget > longest_delay(declared) { 1 } else { 0 }
+}
+
+// Whether the jobs are as declared, and any hold is part of a job that began before `now`.
+spec fn is_sound(schedule: Schedule, declared: [Task], now: Int) -> Bool {
+  keeps_to(schedule, declared)
+    and (schedule.held == 0
+      or (0 <= schedule.holder < declared.size
+        and schedule.tasks[schedule.holder].release < now
+        and 0 < schedule.held <= schedule.tasks[schedule.holder].left
+        and schedule.held <= declared[schedule.holder].delay()))
+}
+
+spec fn step(schedule: Schedule, budget: Int, now: Int) -> Schedule {
+  if budget > 0 { schedule.after_tick(now, budget) } else { schedule }
+}
+
+// A tick changes nothing only if it isn't sure, or no job is ready.
+proof fn step_is_sound(schedule: Schedule, declared: [Task], budget: Int, now: Int) {
+  require is_sound(schedule, declared, now)
+
+  spec next = step(schedule, budget, now)
+  claim is_sound(next, declared, now + 1), next.is_edf == schedule.is_edf
+  claim every rank, task in schedule.tasks { next.tasks[rank].release >= task.release }
+  claim if budget > 0 and schedule.pick(now) is some(rank) and not schedule.waits(rank, budget) {
+    schedule.picks(rank, now)
+      and schedule.tasks[rank].release <= now
+      and next == schedule.with_task(
+        rank,
+        schedule.tasks[rank].after_tick(now),
+        schedule.hold_ahead(rank) - 1,
+      )
+      and (next.held == 0 or next.tasks[rank].release == schedule.tasks[rank].release)
+  } else {
+    next == schedule
+      and (budget <= longest_delay(declared) or every task in schedule.tasks { task.release > now })
+  }
+
+  no_tick_is_wasted(schedule, now, budget)
+  rank = schedule.pick(now) else return
+  prove schedule.tasks[rank].hold <= declared[rank].delay() + 1 <= longest_delay(declared) + 1
 }
 
 proof fn tick_does_work(task: Progress, now: Int, time: Int) {

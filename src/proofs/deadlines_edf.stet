@@ -1,16 +1,23 @@
 part of deadlines
 
-// Under EDF, the work that's due by any time always fits in the ticks that are available before it.
-// While some of that work is ready, every granted tick goes to it. When none is, it's all still to
-// be released, and the supply test showed that it fits.
+// Under EDF, the work that's due by any time, and the rest of any hold that's in its way, always
+// fit in the sure ticks before it. While some of that work is ready, every sure tick goes to one or
+// the other. When none is, it's all still to be released, and the supply test showed that it fits.
 
 spec fn owed(tasks: [Progress], time: Int) -> Int {
   tasks.sum(task => work_by(task, time - task.deadline))
 }
 
-spec fn all_owed_fits(tasks: [Progress], grants: [Bool], now: Int) -> Bool {
+spec fn owed_or_held(schedule: Schedule, time: Int) -> Int {
+  work = owed(schedule.tasks, time)
+  holder = schedule.tasks.get(schedule.holder) else return work
+  if work > 0 and holder.release + holder.deadline > time { work + schedule.held } else { work }
+}
+
+spec fn all_owed_fits(schedule: Schedule, declared: [Task], budgets: [Int], now: Int) -> Bool {
   every time: Count {
-    time.value < now or owed(tasks, time.value) <= available(grants, now, time.value)
+    time.value < now
+      or owed_or_held(schedule, time.value) <= sure_ticks(declared, budgets, now, time.value)
   }
 }
 
@@ -18,16 +25,16 @@ proof fn edf_is_on_time(
   first: Schedule,
   declared: [Task],
   supply: Supply,
-  grants: [Bool],
+  budgets: [Int],
   now: Int,
 ) {
-  require first.is_edf, keeps_to(first, declared), is_unstarted(first), 0 <= now <= grants.size
-  require edf.passes(declared, supply.period, supply.budget), supply.is_honored(grants)
+  require first.is_edf, keeps_to(first, declared), is_unstarted(first), 0 <= now <= budgets.size
+  require edf.passes(declared, supply.period, supply.budget), is_supplied(declared, supply, budgets)
 
-  spec schedule = first.after(grants[..now])
+  spec schedule = first.after(budgets[..now])
   claim schedule.is_edf
-    and keeps_to(schedule, declared)
-    and all_owed_fits(schedule.tasks, grants, now)
+    and is_sound(schedule, declared, now)
+    and all_owed_fits(schedule, declared, budgets, now)
     and every task in schedule.tasks { is_on_time(task, now) }
 
   decreases now
@@ -35,34 +42,36 @@ proof fn edf_is_on_time(
   if now == 0 {
     prove every time: Count {
       if time.value >= 0 {
-        owed(first.tasks, time.value) <= available(grants, 0, time.value)
+        owed_or_held(first, time.value) <= sure_ticks(declared, budgets, 0, time.value)
       }
     } by {
-      new_owed_fits(first, declared, supply, grants, 0, time.value)
+      new_owed_fits(first, declared, supply, budgets, 0, time.value)
     }
 
     return
   }
 
-  edf_is_on_time(first, declared, supply, grants, now - 1)
-  before = first.after(grants[..now - 1])
-  prove schedule == step(before, grants, now - 1)
+  edf_is_on_time(first, declared, supply, budgets, now - 1)
+  before = first.after(budgets[..now - 1])
+  prove schedule == step(before, budgets[now - 1], now - 1)
+  step_is_sound(before, declared, budgets[now - 1], now - 1)
   prove every time: Count {
     if time.value >= now {
-      owed(schedule.tasks, time.value) <= available(grants, now, time.value)
+      owed_or_held(schedule, time.value) <= sure_ticks(declared, budgets, now, time.value)
     }
   } by {
-    owed_still_fits(before, declared, supply, grants, now - 1, time.value)
+    owed_still_fits(before, declared, supply, budgets, now - 1, time.value)
   }
 
-  stays_on_time(before, declared, grants, now - 1)
+  stays_on_time(before, declared, budgets[now - 1], now - 1)
 }
 
-proof fn stays_on_time(schedule: Schedule, declared: [Task], grants: [Bool], now: Int) {
-  require keeps_to(schedule, declared), 0 <= now < grants.size
-  require every task in schedule.tasks { is_on_time(task, now) }
-  require owed(step(schedule, grants, now).tasks, now + 1) <= 0
-  claim every task in step(schedule, grants, now).tasks { is_on_time(task, now + 1) }
+proof fn stays_on_time(schedule: Schedule, declared: [Task], budget: Int, now: Int) {
+  require is_sound(schedule, declared, now), every task in schedule.tasks { is_on_time(task, now) }
+  require owed(step(schedule, budget, now).tasks, now + 1) <= 0
+  claim every task in step(schedule, budget, now).tasks { is_on_time(task, now + 1) }
+
+  step_is_sound(schedule, declared, budget, now)
 }
 
 // Whether none of the work that's due by `time` was released before `now`.
@@ -74,46 +83,62 @@ proof fn owed_still_fits(
   schedule: Schedule,
   declared: [Task],
   supply: Supply,
-  grants: [Bool],
+  budgets: [Int],
   now: Int,
   time: Int,
 ) {
-  require schedule.is_edf, keeps_to(schedule, declared), 0 <= now < grants.size, now < time
-  require edf.passes(declared, supply.period, supply.budget), supply.is_honored(grants)
-  require owed(schedule.tasks, time) <= available(grants, now, time)
-  claim owed(step(schedule, grants, now).tasks, time) <= available(grants, now + 1, time)
+  require schedule.is_edf, is_sound(schedule, declared, now), 0 <= now < budgets.size, now < time
+  require edf.passes(declared, supply.period, supply.budget), is_supplied(declared, supply, budgets)
+  require owed_or_held(schedule, time) <= sure_ticks(declared, budgets, now, time)
 
-  if grants[now] { tick_pays_owed(schedule, now, time) }
-  if is_all_new(schedule.tasks, now + 1, time) {
-    new_owed_fits(schedule, declared, supply, grants, now + 1, time)
+  spec next = step(schedule, budgets[now], now)
+  claim owed_or_held(next, time) <= sure_ticks(declared, budgets, now + 1, time)
+
+  step_is_sound(schedule, declared, budgets[now], now)
+  if is_all_new(next.tasks, now + 1, time) {
+    new_owed_fits(next, declared, supply, budgets, now + 1, time)
   } else {
-    available_splits(grants, now, now + 1, time)
+    tick_pays_owed(schedule, declared, budgets[now], now, time)
+    first_tick_is_sure(declared, budgets, now, time)
   }
 }
 
-proof fn tick_pays_owed(schedule: Schedule, now: Int, time: Int) {
-  require schedule.is_edf, every task in schedule.tasks { task.left >= 1 }
-  claim owed(schedule.after_tick(now).tasks, time)
-    == owed(schedule.tasks, time) - if is_all_new(schedule.tasks, now + 1, time) { 0 } else { 1 }
+proof fn tick_pays_owed(schedule: Schedule, declared: [Task], budget: Int, now: Int, time: Int) {
+  require schedule.is_edf,
+    is_sound(schedule, declared, now),
+    not is_all_new(schedule.tasks, now + 1, time)
 
-  no_tick_is_wasted(schedule, now)
+  spec next = step(schedule, budget, now)
+  claim owed_or_held(next, time) <= owed_or_held(schedule, time) - work_is_sure(declared, budget)
+
+  step_is_sound(schedule, declared, budget, now)
   rank = schedule.pick(now) else return
-  tick_does_work(schedule.tasks[rank], now, time - schedule.tasks[rank].deadline)
+  if budget <= 0 or schedule.waits(rank, budget) { return }
+  task = schedule.tasks[rank]
+  is_due = task.release + task.deadline <= time
+  tick_does_work(task, now, time - task.deadline)
+  prove owed(next.tasks, time) == owed(schedule.tasks, time) - if is_due { 1 } else { 0 }
+  prove owed(schedule.tasks, time) > 0
+  prove is_due or schedule.held > 0
 }
 
 proof fn new_owed_fits(
   schedule: Schedule,
   declared: [Task],
   supply: Supply,
-  grants: [Bool],
+  budgets: [Int],
   now: Int,
   time: Int,
 ) {
-  require keeps_to(schedule, declared), 0 <= now <= time, is_all_new(schedule.tasks, now, time)
-  require edf.passes(declared, supply.period, supply.budget), supply.is_honored(grants)
-  claim owed(schedule.tasks, time) <= available(grants, now, time)
+  require is_sound(schedule, declared, now), 0 <= now <= time, is_all_new(schedule.tasks, now, time)
+  require edf.passes(declared, supply.period, supply.budget), is_supplied(declared, supply, budgets)
+  claim owed_or_held(schedule, time) <= sure_ticks(declared, budgets, now, time)
 
   new_owed_is_due(schedule.tasks, declared, now, time)
+  prove schedule.held == 0 or declared[schedule.holder].deadline > time - now
+  prove owed_or_held(schedule, time) <= edf.needed(declared, time - now)
+  length = edf.Length { ticks: time - now }
+  prove edf.is_covered(declared, supply.period, supply.budget, length.ticks)
 }
 
 proof fn new_owed_is_due(tasks: [Progress], declared: [Task], now: Int, time: Int) {

@@ -1,22 +1,37 @@
 part of deadlines
 
 // Under fixed priorities, a task always has a time, no later than its deadline, by which the
-// available ticks catch up with all that it and its betters release. While any of them is ready,
-// every granted tick goes to that work. When none is, the supply test gives a new such time.
+// sure ticks catch up with all that it and its betters release, and the rest of any hold below it.
+// While any of them is ready, every sure tick goes to that work. When none is, the supply test
+// gives a new such time.
 
 spec fn backlog(tasks: [Progress], time: Int) -> Int { tasks.sum(task => work_by(task, time - 1)) }
 
-spec fn catches_up_by(tasks: [Progress], rank: Int, grants: [Bool], now: Int, time: Int) -> Bool {
+spec fn backlog_or_held(schedule: Schedule, rank: Int, time: Int) -> Int {
+  require 0 <= rank < schedule.tasks.size
+
+  backlog(schedule.tasks[..rank + 1], time) + if schedule.holder > rank { schedule.held } else { 0 }
+}
+
+spec fn catches_up_by(
+  schedule: Schedule,
+  declared: [Task],
+  rank: Int,
+  budgets: [Int],
+  now: Int,
+  time: Int,
+) -> Bool {
+  tasks = schedule.tasks
   0 <= rank < tasks.size
     and now < time <= tasks[rank].release + tasks[rank].deadline
-    and backlog(tasks[..rank + 1], time) <= available(grants, now, time)
+    and backlog_or_held(schedule, rank, time) <= sure_ticks(declared, budgets, now, time)
 }
 
 // Whether this is the interval in which the task passes the supply test.
 spec fn passes_in(declared: [Task], rank: Int, supply: Supply, interval: Int) -> Bool {
   0 <= rank < declared.size
     and 1 <= interval <= declared[rank].deadline
-    and released(declared[..rank + 1], interval)
+    and released(declared[..rank + 1], interval) + fixed_priority.blocking(declared, rank)
       <= worst_supply(supply.period, supply.budget, interval)
 }
 
@@ -25,34 +40,35 @@ spec fn are_unreleased(tasks: [Progress], rank: Int, now: Int) -> Bool {
 }
 
 // The last time, up to `now`, at which the task and its betters had no earlier work left.
-spec fn busy_since(first: Schedule, rank: Int, grants: [Bool], now: Int) -> Int {
-  require 0 <= now <= grants.size
+spec fn busy_since(first: Schedule, rank: Int, budgets: [Int], now: Int) -> Int {
+  require 0 <= now <= budgets.size
   decreases now
 
-  if now == 0 or are_unreleased(first.after(grants[..now]).tasks, rank, now) { return now }
-  busy_since(first, rank, grants, now - 1)
+  if now == 0 or are_unreleased(first.after(budgets[..now]).tasks, rank, now) { return now }
+  busy_since(first, rank, budgets, now - 1)
 }
 
 proof fn fixed_is_on_time(
   first: Schedule,
   declared: [Task],
   supply: Supply,
-  grants: [Bool],
+  budgets: [Int],
   rank: Int,
 ) {
   require not first.is_edf, keeps_to(first, declared), is_unstarted(first)
-  require meets_deadline(declared, rank, supply.period, supply.budget), supply.is_honored(grants)
+  require meets_deadline(declared, rank, supply.period, supply.budget),
+    is_supplied(declared, supply, budgets)
 
-  spec tasks = first.after(grants[..grants.size]).tasks
-  claim tasks.size == declared.size and is_on_time(tasks[rank], grants.size)
+  spec tasks = first.after(budgets[..budgets.size]).tasks
+  claim tasks.size == declared.size and is_on_time(tasks[rank], budgets.size)
 
   prove every interval in 1..=declared[rank].deadline {
-    if released(declared[..rank + 1], interval)
+    if released(declared[..rank + 1], interval) + fixed_priority.blocking(declared, rank)
         <= worst_supply(supply.period, supply.budget, interval) {
-      tasks.size == declared.size and is_on_time(tasks[rank], grants.size)
+      tasks.size == declared.size and is_on_time(tasks[rank], budgets.size)
     }
   } by {
-    always_catches_up(first, declared, supply, grants, rank, interval, grants.size)
+    always_catches_up(first, declared, supply, budgets, rank, interval, budgets.size)
   }
 }
 
@@ -60,83 +76,105 @@ proof fn always_catches_up(
   first: Schedule,
   declared: [Task],
   supply: Supply,
-  grants: [Bool],
+  budgets: [Int],
   rank: Int,
   interval: Int,
   now: Int,
 ) {
-  require not first.is_edf, keeps_to(first, declared), is_unstarted(first), 0 <= now <= grants.size
-  require passes_in(declared, rank, supply, interval), supply.is_honored(grants)
+  require not first.is_edf, keeps_to(first, declared), is_unstarted(first), 0 <= now <= budgets.size
+  require passes_in(declared, rank, supply, interval), is_supplied(declared, supply, budgets)
 
-  spec schedule = first.after(grants[..now])
-  spec time = busy_since(first, rank, grants, now) + interval
+  spec schedule = first.after(budgets[..now])
+  spec time = busy_since(first, rank, budgets, now) + interval
   claim not schedule.is_edf
-    and keeps_to(schedule, declared)
-    and catches_up_by(schedule.tasks, rank, grants, now, time)
+    and is_sound(schedule, declared, now)
+    and catches_up_by(schedule, declared, rank, budgets, now, time)
     and is_on_time(schedule.tasks[rank], now)
 
   decreases now
 
   if now == 0 {
-    new_backlog_fits(first, declared, supply, grants, rank, interval, 0)
+    new_backlog_fits(first, declared, supply, budgets, rank, interval, 0)
     return
   }
 
-  always_catches_up(first, declared, supply, grants, rank, interval, now - 1)
-  before = first.after(grants[..now - 1])
+  always_catches_up(first, declared, supply, budgets, rank, interval, now - 1)
+  before = first.after(budgets[..now - 1])
+  prove schedule == step(before, budgets[now - 1], now - 1)
+  step_is_sound(before, declared, budgets[now - 1], now - 1)
   if are_unreleased(schedule.tasks, rank, now) {
-    new_backlog_fits(schedule, declared, supply, grants, rank, interval, now)
+    new_backlog_fits(schedule, declared, supply, budgets, rank, interval, now)
   } else {
-    still_catches_up(before, declared, grants, rank, now - 1, time)
+    still_catches_up(before, declared, budgets, rank, now - 1, time)
   }
 }
 
 proof fn still_catches_up(
   schedule: Schedule,
   declared: [Task],
-  grants: [Bool],
+  budgets: [Int],
   rank: Int,
   now: Int,
   time: Int,
 ) {
-  require not schedule.is_edf, keeps_to(schedule, declared), 0 <= now < grants.size
-  require catches_up_by(schedule.tasks, rank, grants, now, time)
-  require not are_unreleased(step(schedule, grants, now).tasks, rank, now + 1)
-  claim catches_up_by(step(schedule, grants, now).tasks, rank, grants, now + 1, time)
+  require not schedule.is_edf, is_sound(schedule, declared, now), 0 <= now < budgets.size
+  require catches_up_by(schedule, declared, rank, budgets, now, time)
 
-  no_tick_is_wasted(schedule, now)
-  if grants[now] { tick_cuts_backlog(schedule, rank, now, time) }
-  available_splits(grants, now, now + 1, time)
+  spec next = step(schedule, budgets[now], now)
+
+  require not are_unreleased(next.tasks, rank, now + 1)
+
+  claim catches_up_by(next, declared, rank, budgets, now + 1, time)
+
+  step_is_sound(schedule, declared, budgets[now], now)
+  tick_cuts_backlog(schedule, declared, budgets[now], rank, now, time)
+  first_tick_is_sure(declared, budgets, now, time)
+  prove backlog(next.tasks[..rank + 1], time) > 0
 }
 
-proof fn tick_cuts_backlog(schedule: Schedule, rank: Int, now: Int, time: Int) {
-  require not schedule.is_edf, every task in schedule.tasks { task.left >= 1 }
+proof fn tick_cuts_backlog(
+  schedule: Schedule,
+  declared: [Task],
+  budget: Int,
+  rank: Int,
+  now: Int,
+  time: Int,
+) {
+  require not schedule.is_edf, is_sound(schedule, declared, now)
   require 0 <= rank < schedule.tasks.size,
     now < time,
     not are_unreleased(schedule.tasks, rank, now + 1)
 
-  spec after = schedule.after_tick(now).tasks
-  claim rank < after.size
-    and backlog(after[..rank + 1], time) == backlog(schedule.tasks[..rank + 1], time) - 1
+  spec next = step(schedule, budget, now)
+  claim rank < next.tasks.size
+    and backlog_or_held(next, rank, time)
+      <= backlog_or_held(schedule, rank, time) - work_is_sure(declared, budget)
 
-  no_tick_is_wasted(schedule, now)
+  step_is_sound(schedule, declared, budget, now)
   picked = schedule.pick(now) else return
-  task = schedule.tasks[picked]
-  tick_does_work(task, now, time - 1)
+  if budget <= 0 or schedule.waits(picked, budget) { return }
+  tick_does_work(schedule.tasks[picked], now, time - 1)
+  prove picked <= rank or schedule.held > 0
+  prove backlog(next.tasks[..rank + 1], time)
+    == backlog(schedule.tasks[..rank + 1], time) - if picked <= rank { 1 } else { 0 }
 }
 
 proof fn new_backlog_fits(
   schedule: Schedule,
   declared: [Task],
   supply: Supply,
-  grants: [Bool],
+  budgets: [Int],
   rank: Int,
   interval: Int,
   now: Int,
 ) {
-  require keeps_to(schedule, declared), now >= 0, are_unreleased(schedule.tasks, rank, now)
-  require passes_in(declared, rank, supply, interval), supply.is_honored(grants)
-  claim catches_up_by(schedule.tasks, rank, grants, now, now + interval)
+  require is_sound(schedule, declared, now), now >= 0, are_unreleased(schedule.tasks, rank, now)
+  require passes_in(declared, rank, supply, interval), is_supplied(declared, supply, budgets)
+  claim catches_up_by(schedule, declared, rank, budgets, now, now + interval)
+
+  prove if schedule.holder > rank and schedule.held > 0 {
+    declared[rank + 1..][schedule.holder - rank - 1].delay() >= schedule.held
+  }
 
   new_backlog_is_released(schedule.tasks[..rank + 1], declared[..rank + 1], now, interval)
 }

@@ -4,7 +4,7 @@ spec fn have_run_slot(before: [Child], after: [Child], slot: Slot) -> Bool {
   after.size == before.size and every at, child in before {
     after[at].schedule()
       == if slot.use is :grant(holder) and holder == at {
-        child.schedule().after_grant(slot.start, slot.end)
+        child.schedule().after_grant(slot.start, slot.end, slot.budget)
       } else {
         child.schedule()
       }
@@ -19,16 +19,16 @@ proof fn slot_extends_run(first: Kernel, before: Kernel, after: Kernel, slot: Sl
 
   prove every at, child in first.children {
     after.children[at].schedule()
-      == child.schedule().resumed(after.parent.grants(at), first.parent.now)
+      == child.schedule().resumed(after.parent.budgets(at), first.parent.now)
   } by {
-    slot_adds_ticks(before.parent, after.parent, slot, at)
+    slot_adds_budgets(before.parent, after.parent, slot, at)
     is_granted = slot.use is :grant(holder) and holder == at
     slot_continues(
       child.schedule(),
       first.parent.now,
-      before.parent.grants(at),
-      after.parent.grants(at),
-      is_granted,
+      before.parent.budgets(at),
+      after.parent.budgets(at),
+      if is_granted { slot.budget } else { 0 },
     )
   }
 }

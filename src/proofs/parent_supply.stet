@@ -116,15 +116,6 @@ pub spec fn Parent.follows(self, before: Parent, slot: Slot) -> Bool {
     }
 }
 
-pub proof fn slot_adds_ticks(before: Parent, after: Parent, slot: Slot, at: Int) {
-  require after.follows(before, slot)
-  claim before.grants(at).size == slot.start, after.grants(at).size == slot.end
-  claim before.grants(at).is_prefix_of(after.grants(at))
-  claim every tick in slot.start..slot.end {
-    after.grants(at)[tick] == (slot.use is :grant(holder) and holder == at)
-  }
-}
-
 pub proof fn slot_adds_budgets(before: Parent, after: Parent, slot: Slot, at: Int) {
   require after.follows(before, slot), 0 <= at < before.supplies().size
   claim before.budgets(at).is_prefix_of(after.budgets(at))

@@ -1,23 +1,35 @@
 part of schedule
 
-// Each tick goes to the task that's picked, and there is one if any job is ready.
-pub proof fn no_tick_is_wasted(schedule: Schedule, now: Int) {
+// Each tick goes to the task that's picked, unless it waits, and there is one if any job is ready.
+pub proof fn no_tick_is_wasted(schedule: Schedule, now: Int, budget: Int) {
+  require schedule.held <= 0 or 0 <= schedule.holder < schedule.tasks.size
   claim if schedule.pick(now) is some(rank) {
     schedule.picks(rank, now)
-      and schedule.after_tick(now) == schedule.with_task(rank, schedule.tasks[rank].after_tick(now))
+      and schedule.after_tick(now, budget) == schedule.after_picking(rank, now, budget)
   } else {
-    schedule.after_tick(now) == schedule and every task in schedule.tasks { task.release > now }
+    schedule.after_tick(now, budget) == schedule
+      and schedule.held <= 0
+      and every task in schedule.tasks { task.release > now }
   }
 
-  if first_ready(schedule, now, schedule.tasks.size) is some(rank) {
+  if schedule.held > 0 {
+    prove schedule.picks(range_list(0, schedule.tasks.size)[schedule.holder], now)
+  } else if first_ready(schedule, now, schedule.tasks.size) is some(rank) {
     prove schedule.picks(range_list(0, schedule.tasks.size)[rank], now)
   }
+}
+
+pub spec fn Schedule.after_picking(self, rank: Int, now: Int, budget: Int) -> Schedule {
+  require 0 <= rank < @tasks.size
+
+  if @waits(rank, budget) { return self }
+  @with_task(rank, @tasks[rank].after_tick(now), @hold_ahead(rank) - 1)
 }
 
 spec fn first_ready(schedule: Schedule, now: Int, count: Int) -> Int? {
   require 0 <= count <= schedule.tasks.size
   claim if result is some(rank) {
-    Schedule { ..schedule, tasks: schedule.tasks[..count] }.picks(rank, now)
+    Schedule { ..schedule, tasks: schedule.tasks[..count] }.prefers(rank, now)
   } else {
     every task in schedule.tasks[..count] { task.release > now }
   }
@@ -33,20 +45,38 @@ spec fn first_ready(schedule: Schedule, now: Int, count: Int) -> Int? {
   count - 1
 }
 
-// Many ticks can be taken at once, as long as no job is released or finishes among them.
+// Many ticks can be taken at once, as long as no job is released or finishes among them, and
+// no hold begins or ends.
 
-proof fn picked_task_runs(schedule: Schedule, rank: Int, now: Int) {
+proof fn picked_task_runs(schedule: Schedule, rank: Int, now: Int, budget: Int) {
   require schedule.picks(rank, now)
-  claim schedule.after_tick(now) == schedule.with_task(rank, schedule.tasks[rank].after_tick(now))
+  claim schedule.after_tick(now, budget) == schedule.after_picking(rank, now, budget)
 }
 
-pub proof fn idling_changes_nothing(schedule: Schedule, start: Int, end: Int) {
-  require every task in schedule.tasks { task.release >= end }
-  claim schedule.after_grant(start, end) == schedule
+pub proof fn idling_changes_nothing(schedule: Schedule, start: Int, end: Int, budget: Int) {
+  require schedule.held == 0, every task in schedule.tasks { task.release >= end }
+  claim schedule.after_grant(start, end, budget) == schedule
   decreases end - start
 
   if end <= start { return }
-  idling_changes_nothing(schedule, start, end - 1)
+  idling_changes_nothing(schedule, start, end - 1, budget)
+}
+
+pub proof fn waiting_changes_nothing(
+  schedule: Schedule,
+  rank: Int,
+  start: Int,
+  end: Int,
+  budget: Int,
+) {
+  require schedule.picks(rank, start), schedule.waits(rank, budget)
+  require every task in schedule.tasks { task.release <= start or task.release >= end }
+  claim schedule.after_grant(start, end, budget) == schedule
+  decreases end - start
+
+  if end <= start { return }
+  waiting_changes_nothing(schedule, rank, start, end - 1, budget)
+  picked_task_runs(schedule, rank, end - 1, budget - (end - 1 - start))
 }
 
 pub spec fn Progress.after_burst(self, start: Int, end: Int) -> Progress {
@@ -57,44 +87,101 @@ pub spec fn Progress.after_burst(self, start: Int, end: Int) -> Progress {
   }
 }
 
-pub proof fn picked_task_keeps_running(schedule: Schedule, rank: Int, start: Int, end: Int) {
+pub proof fn picked_task_keeps_running(
+  schedule: Schedule,
+  rank: Int,
+  start: Int,
+  end: Int,
+  budget: Int,
+) {
   require schedule.picks(rank, start), start < end <= start + schedule.tasks[rank].left
+
+  spec job = schedule.tasks[rank]
+  spec done = job.cost - job.left
+
+  require schedule.held == 0,
+    job.hold == 0 or not (done <= job.after < done + end - start),
+    end - start <= budget
   require every task in schedule.tasks { task.release <= start or task.release >= end }
-  claim schedule.after_grant(start, end)
-    == schedule.with_task(rank, schedule.tasks[rank].after_burst(start, end))
+
+  claim schedule.after_grant(start, end, budget)
+    == schedule.with_task(rank, job.after_burst(start, end), 0)
+
   decreases end - start
 
-  if end > start + 1 { picked_task_keeps_running(schedule, rank, start, end - 1) }
-  picked_task_runs(schedule.after_grant(start, end - 1), rank, end - 1)
+  if end > start + 1 {
+    picked_task_keeps_running(schedule, rank, start, end - 1, budget)
+  }
+
+  picked_task_runs(
+    schedule.after_grant(start, end - 1, budget),
+    rank,
+    end - 1,
+    budget - (end - 1 - start),
+  )
 }
 
-pub proof fn grants_join(schedule: Schedule, start: Int, middle: Int, end: Int) {
+// Whatever is released meanwhile, a hold gives its job every tick, and counts down from its length.
+pub proof fn holder_keeps_running(
+  schedule: Schedule,
+  rank: Int,
+  start: Int,
+  end: Int,
+  budget: Int,
+) {
+  require schedule.picks(rank, start), not schedule.waits(rank, budget)
+
+  spec job = schedule.tasks[rank]
+  spec hold = schedule.hold_ahead(rank)
+
+  require 0 < end - start <= hold <= job.left
+
+  claim schedule.after_grant(start, end, budget)
+    == schedule.with_task(rank, job.after_burst(start, end), hold - (end - start))
+
+  decreases end - start
+
+  if end > start + 1 { holder_keeps_running(schedule, rank, start, end - 1, budget) }
+  picked_task_runs(
+    schedule.after_grant(start, end - 1, budget),
+    rank,
+    end - 1,
+    budget - (end - 1 - start),
+  )
+}
+
+pub proof fn grants_join(schedule: Schedule, start: Int, middle: Int, end: Int, budget: Int) {
   require start <= middle <= end
-  claim schedule.after_grant(start, middle).after_grant(middle, end)
-    == schedule.after_grant(start, end)
+  claim schedule
+      .after_grant(start, middle, budget)
+      .after_grant(middle, end, budget - (middle - start))
+    == schedule.after_grant(start, end, budget)
   decreases end - middle
 
-  if middle < end { grants_join(schedule, start, middle, end - 1) }
+  if middle < end { grants_join(schedule, start, middle, end - 1, budget) }
 }
 
-// Adds one slot's ticks to a run.
+// Adds one slot's ticks to a run. It opens with `budget` left, which is 0 if it isn't granted.
 pub proof fn slot_continues(
   first: Schedule,
   start: Int,
-  before: [Bool],
-  grants: [Bool],
-  is_granted: Bool,
+  before: [Int],
+  budgets: [Int],
+  budget: Int,
 ) {
-  require start <= before.size, before.is_prefix_of(grants)
-  require every tick in before.size..grants.size { grants[tick] == is_granted }
+  require start <= before.size, before.is_prefix_of(budgets)
+  require budget == 0 or budget >= budgets.size - before.size
+  require every tick in before.size..budgets.size {
+    budgets[tick] == max(budget - (tick - before.size), 0)
+  }
 
   spec so_far = first.resumed(before, start)
-  claim first.resumed(grants, start)
-    == if is_granted { so_far.after_grant(before.size, grants.size) } else { so_far }
+  claim first.resumed(budgets, start)
+    == if budget > 0 { so_far.after_grant(before.size, budgets.size, budget) } else { so_far }
 
-  decreases grants.size
+  decreases budgets.size
 
-  if grants.size > before.size {
-    slot_continues(first, start, before, grants[..grants.size - 1], is_granted)
+  if budgets.size > before.size {
+    slot_continues(first, start, before, budgets[..budgets.size - 1], budget)
   }
 }
