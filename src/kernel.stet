@@ -1,7 +1,7 @@
 // The two-level kernel: the parent picks a subsystem, and that subsystem's scheduler picks a task.
 import ./child { Activity, Child }
 import ./parent { Parent, Slot, slot_adds_budgets }
-import ./schedule { grants_join, slot_continues }
+import ./schedule { grant_limits_holds, grants_join, slot_continues }
 
 part proofs/kernel
 
@@ -20,26 +20,42 @@ pub fn Kernel.new(take parent: Parent, take children: List<Child>) -> Kernel {
 pub data Span { slot: Slot, task: Size?, activity: Activity = :run }
 
 // Whether each child has done just what its policy says, in just the ticks that it was granted
-// since.
+// since, and was granted every tick of its holds.
 pub spec fn Kernel.has_run_from(self, before: Kernel) -> Bool {
   @children.size == before.children.size and every at, child in before.children {
     @children[at].schedule() == child.schedule().resumed(@parent.budgets(at), before.parent.now)
+      and child.schedule().has_unbroken_holds(@parent.budgets(at), before.parent.now)
+  }
+}
+
+// Whether the parent allows for each child's holds, and knows of any that has begun.
+pub spec fn Kernel.is_in_step(self) -> Bool {
+  @children.size == @parent.delays.size and every at, child in @children {
+    child.schedule().delays_at_most(@parent.delays[at]) and child.held == @parent.held_by(at)
   }
 }
 
 // Runs up to the time `end`, and passes `observe` every span on the way.
 pub fn Kernel.run<E>(edit self, end: Int, observe: fn(Span) fails E) {
+  proved require @is_in_step()
   claim if succeeds {
     @parent.now == max(end, old @parent.now)
       and @parent.supplies() == (old @parent).supplies()
       and @parent.switch_cost == old @parent.switch_cost
+      and @parent.delays == old @parent.delays
   }
 
-  claim if succeeds { identical(@parent, (old @parent).alone_until(end)) }
+  claim if succeeds and @parent.allows_no_delay() {
+    identical(@parent, (old @parent).alone_until(end))
+  }
+
   claim if succeeds { @has_run_from(old self) }
 
   while @parent.now < end {
-    invariant identical(@parent.alone_until(end), (old @parent).alone_until(end))
+    invariant @is_in_step() and @parent.delays == old @parent.delays
+    invariant if @parent.allows_no_delay() {
+      identical(@parent.alone_until(end), (old @parent).alone_until(end))
+    }
 
     // The children have kept up with the slots so far.
     invariant @has_run_from(old self)
@@ -47,16 +63,17 @@ pub fn Kernel.run<E>(edit self, end: Int, observe: fn(Span) fails E) {
     spec before = self
     slot = @parent.next_slot(end)
     run_slot(edit @children, slot, observe)
+    proof slot_extends_run(old self, before, self, slot)
+    proof slot_limits_holds(before, self, slot)
     if slot.use is :grant(at) and @children[at].held > 0 and not @parent.is_held() {
       @parent.hold(at, @children[at].held)
     }
-
-    proof slot_extends_run(old self, before, self, slot)
   }
 }
 
 fn run_slot<E>(edit children: [Child], slot: Slot, observe: fn(Span) fails E) {
   proved require slot.start < slot.end, every child in children { child.clock <= slot.start }
+  proved require if slot.use is :grant(_) { slot.end - slot.start <= slot.budget }
   claim every child in children { child.clock <= slot.end }
   claim if succeeds { have_run_slot(old children, children, slot) }
 
@@ -68,7 +85,7 @@ fn run_slot<E>(edit children: [Child], slot: Slot, observe: fn(Span) fails E) {
 }
 
 fn run_grant<E>(edit child: Child, slot: Slot, observe: fn(Span) fails E) {
-  proved require child.clock <= slot.start < slot.end
+  proved require child.clock <= slot.start < slot.end <= slot.start + slot.budget
   claim child.clock <= slot.end
   claim if succeeds {
     child.schedule() == (old child).schedule().after_grant(slot.start, slot.end, slot.budget)
@@ -87,15 +104,17 @@ fn run_grant<E>(edit child: Child, slot: Slot, observe: fn(Span) fails E) {
   }
 }
 
-// Whatever the other subsystems' jobs cost, and whatever state they're in, a run leaves the parent
-// and this subsystem the same, with the same record of deadlines. Only the prover uses this.
+// Where no hold can delay anyone, whatever the other subsystems' jobs cost, and whatever state
+// they're in, a run leaves the parent and this subsystem the same, with the same record of
+// deadlines. Only the prover uses this.
 pub fn others_make_no_difference(
   take one: Kernel,
   take other: Kernel,
   at: Size,
   end: Int,
 ) -> ProofOnly<Bool> {
-  proved require agree_on(one, other, at)
+  proved require agree_on(one, other, at), one.parent.allows_no_delay()
+  proved require one.is_in_step(), other.is_in_step()
   claim result
 
   one.run(end, ignore)

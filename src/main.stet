@@ -84,6 +84,10 @@ fn run_system(system: System, options: RunOptions) -> Exit {
   :accepted(_, parent) = print_plan(system).verdict else return :rejected
   kernel = Kernel.new(parent, children)
   prove every at, subsystem in system.subsystems {
+    kernel.children[at].schedule().delays_at_most(subsystem.set_aside())
+  }
+
+  prove every at, subsystem in system.subsystems {
     if every task in subsystem.workload.tasks {
       overrun.is_spared(options.overruns, subsystem, task)
     } {

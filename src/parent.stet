@@ -208,7 +208,7 @@ pub fn Parent.admit(supplies: [Supply], switch_cost: Ticks) -> Parent? {
   claim if result is some(parent) {
     parent.supplies() == supplies
       and parent.switch_cost == switch_cost
-      and (every delay in parent.delays { delay == 0 })
+      and parent.allows_no_delay()
       and parent.now == 0
       and not parent.is_held()
       and parent.history.size == 0
@@ -248,6 +248,10 @@ pub fn Parent.supplies(self) -> List<Supply> { @servers.map(server => server.sup
 
 pub fn Parent.is_held(self) -> Bool { @now < @hold_end }
 
+pub spec fn Parent.allows_no_delay(self) -> Bool {
+  every delay in @delays { delay == 0 }
+}
+
 // The ticks for which this subsystem still has the processor to itself.
 pub spec fn Parent.held_by(self, subsystem: Int) -> Int {
   if subsystem == @holder { max(@hold_end - @now, 0) } else { 0 }
@@ -275,6 +279,8 @@ pub fn Parent.next_slot(edit self, limit: Int) -> Slot {
     @switch_cost == old @switch_cost,
     @delays == old @delays
   claim @follows(old self, result), @holder == old @holder, @hold_end == old @hold_end
+
+  claim if result.use is :grant(_) { result.end - result.start <= result.budget }
 
   // Nothing else has the processor until a hold ends, and the budget lasts until then.
   claim if (old self).is_held() {

@@ -99,6 +99,7 @@ pub fn Plan.new(system: System) -> Plan fails Undecided {
   // The parent that runs an accepted system has exactly the budgets that the teams are told.
   claim if succeeds and result.verdict is :accepted(_, scheduler) {
     scheduler.now == 0
+      and not scheduler.is_held()
       and scheduler.switch_cost == system.switch_cost
       and scheduler.delays == delays
       and scheduler.supplies().size == result.sizings.size

@@ -126,3 +126,18 @@ pub spec fn Schedule.resumed(self, budgets: [Int], start: Int) -> Schedule {
   before = @resumed(budgets[..last], start)
   if budgets[last] > 0 { before.after_tick(last, budgets[last]) } else { before }
 }
+
+// Whether it's granted every tick of that run in which a hold has begun and not ended.
+pub spec fn Schedule.has_unbroken_holds(self, budgets: [Int], start: Int) -> Bool {
+  last = budgets.size - 1
+  if last < max(start, 0) { return true }
+  @has_unbroken_holds(budgets[..last], start)
+    and (budgets[last] > 0 or @resumed(budgets[..last], start).held == 0)
+}
+
+// Whether no hold of its can keep others waiting for longer than this.
+pub spec fn Schedule.delays_at_most(self, delay: Int) -> Bool {
+  0 <= @held <= delay
+    and (@held == 0 or 0 <= @holder < @tasks.size)
+    and every task in @tasks { task.hold <= delay + 1 }
+}

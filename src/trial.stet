@@ -29,8 +29,13 @@ fn Meter.add(edit self, slot: Slot) {
   @most_in_a_period = max(@most_in_a_period, @in_period)
 }
 
-// Each list has an item for each subsystem, in order.
-pub data Outcome { ticks: RunTicks, meters: List<Meter>, records: List<List<TaskRecord>> }
+// Each list has an item for each subsystem, in order. `parent` is as the run left it.
+pub data Outcome {
+  ticks: RunTicks,
+  meters: List<Meter>,
+  records: List<List<TaskRecord>>,
+  parent: ProofOnly<Parent>,
+}
 
 pub fn Outcome.missed(self) -> Int {
   claim if every at in 0..@records.size { @is_on_time(at) } { result == 0 }
@@ -82,15 +87,24 @@ proof fn provision_is_enough(kernel: Kernel, at: Int, subsystem: Subsystem, late
 
 // Passes `observe` each longest span in which the processor does one thing.
 pub fn run<E>(take kernel: Kernel, ticks: RunTicks, observe: fn(Span) fails E) -> Outcome {
-  proved require kernel.parent.now == 0
+  proved require kernel.parent.now == 0, kernel.is_in_step()
 
-  // A subsystem's records depend on its own jobs and on the parent, and on no other subsystem's
-  // jobs.
-  spec parent = (old kernel).parent.alone_until(ticks)
+  // A subsystem's records depend on its own jobs and on the ticks that it's granted, which include
+  // every tick of its holds.
   claim if succeeds {
     result.records.size == kernel.children.size and every at, child in kernel.children {
-      are_records_of(result.records[at], child.schedule().after(parent.budgets(at)), ticks)
+      are_records_of(result.records[at], child.schedule().after(result.parent.budgets(at)), ticks)
+        and child.schedule().has_unbroken_holds(result.parent.budgets(at), 0)
     }
+  }
+
+  claim if succeeds {
+    result.parent.now == ticks and result.parent.supplies() == kernel.parent.supplies()
+  }
+
+  // With no holds, those ticks depend on no subsystem's jobs.
+  claim if succeeds and kernel.parent.allows_no_delay() {
+    identical(result.parent, (old kernel).parent.alone_until(ticks))
   }
 
   // One that keeps to its costs misses no deadline.
@@ -120,7 +134,13 @@ pub fn run<E>(take kernel: Kernel, ticks: RunTicks, observe: fn(Span) fails E) -
   })
 
   if growing is some(whole) { observe(whole) }
-  outcome = Outcome { ticks, meters, records: kernel.children.map(child => child.records(ticks)) }
+  outcome = Outcome {
+    ticks,
+    meters,
+    records: kernel.children.map(child => child.records(ticks)),
+    parent: proof_only(kernel.parent),
+  }
+
   prove every at in 0..kernel.children.size {
     every subsystem: Subsystem {
       if is_provided_for(old kernel, at, subsystem) { outcome.is_on_time(at) }

@@ -161,6 +161,26 @@ pub proof fn grants_join(schedule: Schedule, start: Int, middle: Int, end: Int, 
   if middle < end { grants_join(schedule, start, middle, end - 1, budget) }
 }
 
+// A hold that's left over from a grant is within the subsystem's delay and its budget.
+pub proof fn grant_limits_holds(schedule: Schedule, start: Int, end: Int, budget: Int, delay: Int) {
+  require schedule.delays_at_most(delay), schedule.held <= budget, 0 <= end - start <= budget
+
+  spec later = schedule.after_grant(start, end, budget)
+  claim later.delays_at_most(delay)
+    and later.held <= budget - (end - start)
+    and (end - start > schedule.held or later.held == schedule.held - (end - start))
+
+  decreases end - start
+
+  if end == start { return }
+  grant_limits_holds(schedule, start, end - 1, budget, delay)
+  no_tick_is_wasted(
+    schedule.after_grant(start, end - 1, budget),
+    end - 1,
+    budget - (end - 1 - start),
+  )
+}
+
 // Adds one slot's ticks to a run. It opens with `budget` left, which is 0 if it isn't granted.
 pub proof fn slot_continues(
   first: Schedule,
@@ -178,6 +198,10 @@ pub proof fn slot_continues(
   spec so_far = first.resumed(before, start)
   claim first.resumed(budgets, start)
     == if budget > 0 { so_far.after_grant(before.size, budgets.size, budget) } else { so_far }
+
+  claim if first.has_unbroken_holds(before, start) and (budget > 0 or so_far.held == 0) {
+    first.has_unbroken_holds(budgets, start)
+  }
 
   decreases budgets.size
 
