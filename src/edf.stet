@@ -315,7 +315,7 @@ fn demand(tasks: [Task], interval: Int) -> i128 {
 
 fn work_due(tasks: [Task], interval: Int) -> i128 {
   require 0 <= interval <= max_interval
-  claim result == due(tasks, interval)
+  claim result == due(tasks, interval), 0 <= result <= tasks.size * 2 * max_interval
   claim never panics
 
   var total = i128(0)

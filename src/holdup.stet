@@ -5,7 +5,9 @@
 import ./edf
 import ./parent { as_task, needed_by }
 import ./supply { Count, Supply, Ticks }
-import ./workload { Task, Workload }
+import ./workload { Bottleneck, Task, Workload, longest_delay_beyond }
+
+part proofs/holdup
 
 // An interval that's too short for the turns that are due in it, after a hold in `subsystem`.
 pub data Holdup { subsystem: Size, interval: Int, demand: i128 }
@@ -66,6 +68,7 @@ pub fn first_holdup(supplies: [Supply], delays: [Ticks], switch_cost: Ticks) -> 
     hold: delays[at] + 1,
   }))
 
+  proof passing_turns_fit(supplies, delays, switch_cost, turns.tasks)
   shortfall = edf.bottleneck(turns, Supply { period: 1, budget: 1 }) catch _ {
     panic("turns that fit are settled by their longest period")
   }
@@ -75,5 +78,7 @@ pub fn first_holdup(supplies: [Supply], delays: [Ticks], switch_cost: Ticks) -> 
   subsystem = turns.tasks.find_where(
     turn => turn.deadline > interval and turn.delay() == found.blocking
   ) else panic("turns that fit only fail when they're blocked")
-  Holdup { subsystem, interval, demand }
+  holdup = Holdup { subsystem, interval, demand }
+  proof shortfall_is_holdup(supplies, delays, switch_cost, turns, found, holdup)
+  holdup
 }

@@ -23,7 +23,7 @@ pub type Verdict =
 pub data Plan { sizings: List<Sizing>, verdict: Verdict }
 
 // `supply` is what was being tested, which leaves out what's set aside.
-pub data Undecided { subsystem: Text, supply: Supply, set_aside: Ticks }
+pub data Undecided { subsystem: Subsystem, supply: Supply }
 
 // A budget leaves room for two switches and passes the supply test, and one tick less fails it.
 // With no budget, all that two switches leave fails it. Either way, it fails where the team is
@@ -110,7 +110,7 @@ pub fn Plan.new(system: System) -> Plan fails Undecided {
 
   sizings = parallel.map(system.subsystems, subsystem => {
     size(subsystem, system.switch_cost) catch edf.Undecided { supply } {
-      fail Undecided { subsystem: subsystem.name, supply, set_aside: subsystem.set_aside() }
+      fail Undecided { subsystem, supply }
     }
   })
 
@@ -155,7 +155,8 @@ fn size(subsystem: Subsystem, switch_cost: Ticks) -> Sizing {
     else panic("the best period has room, since the longest does")
   least = Supply { period, budget: tested.budget + set_aside }
   proof empty_budget_fails(subsystem, period)
-  proof least_is_cheapest(subsystem, least, overhead)
+  proof least_is_cheapest(subsystem, tested, overhead + set_aside)
+  proof whole_is_cheapest(subsystem, least, overhead)
   :fits(least, where_it_fails(subsystem, Supply { period, budget: least.budget - 1 }))
 }
 
@@ -169,11 +170,18 @@ fn where_it_fails(subsystem: Subsystem, short: Supply) -> Bottleneck {
 // One supply test decides whether any allowed period has room for a budget.
 proof fn longest_has_most_room(subsystem: Subsystem, most: Supply, overhead: Size) {
   require most.period == subsystem.periods.longest, most.budget == max(most.period - overhead, 0)
-  claim subsystem.passes(most.period, most.budget) == is_usable(subsystem, overhead, most)
+
+  spec set_aside = subsystem.set_aside()
+  claim subsystem.is_enough(most.period, most.budget) == would_do(subsystem, overhead, most)
+  claim if would_do(subsystem, overhead, most) {
+    is_usable(subsystem, overhead + set_aside, most.less(set_aside))
+  }
+
   claim every rival: Supply {
-    if is_usable(subsystem, overhead, rival) { is_usable(subsystem, overhead, most) }
+    if would_do(subsystem, overhead, rival) { would_do(subsystem, overhead, most) }
   } by {
-    better_supply_passes(subsystem, rival, most)
+    empty_budget_fails(subsystem, rival.period)
+    better_supply_passes(subsystem, rival.less(set_aside), most.less(set_aside))
   }
 
   empty_budget_fails(subsystem, most.period)
@@ -197,5 +205,26 @@ proof fn least_is_cheapest(subsystem: Subsystem, least: Supply, overhead: Size) 
         is_nearly_as_cheap(least, rival, overhead)
       }
     }
+  }
+}
+
+// What holds of the part of a budget that's tested holds of the whole.
+proof fn whole_is_cheapest(subsystem: Subsystem, least: Supply, overhead: Size) {
+  spec set_aside = subsystem.set_aside()
+
+  require least.budget > set_aside
+  require every budget in 0..least.budget - set_aside { not subsystem.passes(least.period, budget) }
+  require every rival: Supply {
+    if is_usable(subsystem, overhead + set_aside, rival) {
+      is_nearly_as_cheap(least.less(set_aside), rival, overhead + set_aside)
+    }
+  }
+
+  claim every budget in 0..least.budget { not subsystem.is_enough(least.period, budget) }
+  claim every rival: Supply {
+    if would_do(subsystem, overhead, rival) { is_nearly_as_cheap(least, rival, overhead) }
+  } by {
+    empty_budget_fails(subsystem, rival.period)
+    prove is_usable(subsystem, overhead + set_aside, rival.less(set_aside))
   }
 }

@@ -105,13 +105,13 @@ pub fn undecided_text(undecided: Undecided) -> Text {
 
   // The whole processor is the same supply at every period.
   (question, advice) = if supply.gap() > 0 {
-    budget = supply.budget + undecided.set_aside
+    budget = supply.budget + undecided.subsystem.set_aside()
     ("{budget} ticks in every {supply.period} are enough", "a shorter period")
   } else {
     ("the whole processor is enough", "lighter tasks or rounder task periods")
   }
 
-  "{undecided.subsystem}: can't decide whether {question}, "
+  "{undecided.subsystem.name}: can't decide whether {question}, "
     + "as that would mean testing intervals of over 2^60 ticks; try {advice}"
 }
 

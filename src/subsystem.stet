@@ -94,9 +94,10 @@ pub spec fn Subsystem.passes(self, period: Int, budget: Int) -> Bool {
 
 // Whether a whole budget fails the supply test at this task and interval, as the policy has it.
 pub spec fn Subsystem.fails_at(self, short: Supply, found: Bottleneck) -> Bool {
+  set_aside = longest_delay(@workload.tasks)
   match @policy {
-    :edf => edf.fails_at(@workload, short.less(@set_aside()), found)
-    :rm | :dm | :fp => fixed_priority.fails_at(@workload.tasks, short, @set_aside(), found)
+    :edf => edf.fails_at(@workload, short.less(set_aside), found)
+    :rm | :dm | :fp => fixed_priority.fails_at(@workload.tasks, short, set_aside, found)
   }
 }
 

@@ -19,12 +19,33 @@ spec fn has_no_deadline(tasks: [Task], after: Int, end: Int) -> Bool {
   }
 }
 
+proof fn longer_needs_more(tasks: [Task], shorter: Int, longer: Int) {
+  require 0 <= shorter <= longer
+  claim 0 <= due(tasks, shorter) <= due(tasks, longer)
+  claim due(tasks, shorter) + longest_delay_beyond(tasks, shorter)
+    <= due(tasks, longer) + longest_delay_beyond(tasks, longer)
+
+  task = tasks.last() else return
+  longer_needs_more(tasks[..tasks.size - 1], shorter, longer)
+  jobs = (shorter + task.period - task.deadline) / task.period
+  more_jobs = (longer + task.period - task.deadline) / task.period
+  mul_monotonic(jobs, more_jobs, task.cost)
+  prove if shorter < task.deadline <= longer { jobs == 0 and more_jobs * task.cost >= task.cost }
+}
+
 // Walking a window.
 
 proof fn vouches_for(tasks: [Task], supply: Supply, first: Int, last: Int) {
   require first >= 1
   require needed(tasks, last) <= max(worst_supply(supply.period, supply.budget, first), 0)
   claim covers(tasks, supply, first - 1, last)
+
+  prove every interval in first..=last {
+    is_covered(tasks, supply.period, supply.budget, interval)
+  } by {
+    longer_needs_more(tasks, interval, last)
+    longer_supplies_more(supply.period, supply.budget, first, interval)
+  }
 }
 
 proof fn shortfall_starts_at(tasks: [Task], supply: Supply, deadline: Int, failed: Int, end: Int) {
@@ -34,6 +55,11 @@ proof fn shortfall_starts_at(tasks: [Task], supply: Supply, deadline: Int, faile
   claim is_last_shortfall(tasks, supply, deadline, end)
 
   longer_supplies_more(supply.period, supply.budget, deadline, failed)
+  prove every interval in deadline + 1..=failed {
+    needed(tasks, interval) <= needed(tasks, failed)
+  } by {
+    longer_needs_more(tasks, interval, failed)
+  }
 }
 
 proof fn raising_covers(
@@ -133,8 +159,9 @@ spec fn lines_have_crossed(tasks: [Task], supply: Supply, interval: Int) -> Bool
     <= (interval - 2 * supply.gap()) * supply.budget
 }
 
-spec fn is_full_and_implicit(workload: Workload, supply: Supply) -> Bool {
+spec fn is_full_and_implicit(workload: Workload, supply: Supply, checked: Int) -> Bool {
   supply.gap() == 0
+    and longest_delay_beyond(workload.tasks, checked) == 0
     and workload.work.value() <= workload.hyperperiod.value()
     and every task in workload.tasks { task.deadline == task.period }
 }
@@ -142,7 +169,7 @@ spec fn is_full_and_implicit(workload: Workload, supply: Supply) -> Bool {
 proof fn ways_to_settle(workload: Workload, supply: Supply, checked: Int) {
   claim if covers(workload.tasks, supply, 0, checked)
       and (workload.hyperperiod.value() <= checked
-        or is_full_and_implicit(workload, supply)
+        or is_full_and_implicit(workload, supply, checked)
         or (checked > 2 * supply.gap() and lines_have_crossed(workload.tasks, supply, checked))) {
     passes(workload.tasks, supply.period, supply.budget)
   }
@@ -155,11 +182,11 @@ proof fn ways_to_settle(workload: Workload, supply: Supply, checked: Int) {
     } by {
       one_hyperperiod_is_enough(workload, supply, length.ticks)
     }
-  } else if is_full_and_implicit(workload, supply) {
+  } else if is_full_and_implicit(workload, supply, checked) {
     prove every length: Length {
       is_covered(tasks, supply.period, supply.budget, length.ticks)
     } by {
-      load_is_enough(workload, supply, length.ticks)
+      if length.ticks > checked { load_is_enough(workload, supply, length.ticks) }
     }
   } else if checked > 2 * supply.gap() and lines_have_crossed(tasks, supply, checked) {
     prove every length: Length {
@@ -203,7 +230,7 @@ proof fn one_hyperperiod_is_enough(workload: Workload, supply: Supply, interval:
 }
 
 proof fn load_is_enough(workload: Workload, supply: Supply, interval: Int) {
-  require is_full_and_implicit(workload, supply)
+  require is_full_and_implicit(workload, supply, interval)
   claim is_covered(workload.tasks, supply.period, supply.budget, interval)
 
   if interval <= 0 { return }
@@ -216,7 +243,17 @@ proof fn stays_ahead(tasks: [Task], supply: Supply, crossed: Int, interval: Int)
   claim is_covered(tasks, supply.period, supply.budget, interval)
 
   demand_is_under_line(tasks, crossed, interval)
-  supply_is_over_line(supply.period, supply.budget, demand_line(tasks, crossed), crossed, interval)
+  blocked = longest_delay_beyond(tasks, crossed)
+  prove blocking(tasks, interval) <= blocked
+  mul_monotonic(blocking(tasks, interval), blocked, crossed)
+  mul_monotonic(crossed, interval, blocked)
+  supply_is_over_line(
+    supply.period,
+    supply.budget,
+    demand_line(tasks, crossed) + blocked,
+    crossed,
+    interval,
+  )
 }
 
 proof fn supply_is_over_line(period: Int, budget: Int, level: Int, crossed: Int, interval: Int) {
