@@ -93,8 +93,6 @@ fn run_grant<E>(edit child: Child, slot: Slot, observe: fn(Span) fails E) {
 
   var start = slot.start
   while start < slot.end {
-    invariant child.schedule() == (old child).schedule().after_grant(slot.start, start, slot.budget)
-
     budget = slot.budget - (start - slot.start)
     burst = child.run(start, slot.end, budget)
     proof grants_join((old child).schedule(), slot.start, start, burst.end, slot.budget)

@@ -117,8 +117,6 @@ pub proof fn grants_are_exclusive(parent: Parent, subsystem: Int, tick: Int) {
   claim every slot in parent.history {
     if slot.start <= tick < slot.end { slot.use is :grant(at) and at == subsystem }
   }
-
-  only_one_slot_has(parent.history, subsystem, tick)
 }
 
 // No subsystem is granted more than its budget in any of its periods, and it has had all of it by

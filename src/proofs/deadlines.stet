@@ -20,8 +20,6 @@ proof fn first_tick_is_sure(declared: [Task], budgets: [Int], now: Int, time: In
   require 0 <= now < budgets.size, now < time
   claim sure_ticks(declared, budgets, now, time)
     == sure_ticks(declared, budgets, now + 1, time) + work_is_sure(declared, budgets[now])
-
-  available_splits(dependable(budgets, longest_delay(declared)), now, now + 1, time)
 }
 
 spec fn work_is_sure(declared: [Task], budget: Int) -> Int {
@@ -65,6 +63,8 @@ proof fn step_is_sound(schedule: Schedule, declared: [Task], budget: Int, now: I
 
   no_tick_is_wasted(schedule, now, budget)
   rank = schedule.pick(now) else return
+
+  // This is why setting the longest delay aside is enough: a sure tick has room for any hold.
   prove schedule.tasks[rank].hold <= declared[rank].delay() + 1 <= longest_delay(declared) + 1
 }
 

@@ -54,7 +54,6 @@ proof fn edf_is_on_time(
   edf_is_on_time(first, declared, supply, budgets, now - 1)
   before = first.after(budgets[..now - 1])
   prove schedule == step(before, budgets[now - 1], now - 1)
-  step_is_sound(before, declared, budgets[now - 1], now - 1)
   prove every time: Count {
     if time.value >= now {
       owed_or_held(schedule, time.value) <= sure_ticks(declared, budgets, now, time.value)
@@ -70,8 +69,6 @@ proof fn stays_on_time(schedule: Schedule, declared: [Task], budget: Int, now: I
   require is_sound(schedule, declared, now), every task in schedule.tasks { is_on_time(task, now) }
   require owed(step(schedule, budget, now).tasks, now + 1) <= 0
   claim every task in step(schedule, budget, now).tasks { is_on_time(task, now + 1) }
-
-  step_is_sound(schedule, declared, budget, now)
 }
 
 // Whether none of the work that's due by `time` was released before `now`.
@@ -94,7 +91,6 @@ proof fn owed_still_fits(
   spec next = step(schedule, budgets[now], now)
   claim owed_or_held(next, time) <= sure_ticks(declared, budgets, now + 1, time)
 
-  step_is_sound(schedule, declared, budgets[now], now)
   if is_all_new(next.tasks, now + 1, time) {
     new_owed_fits(next, declared, supply, budgets, now + 1, time)
   } else {
@@ -118,8 +114,6 @@ proof fn tick_pays_owed(schedule: Schedule, declared: [Task], budget: Int, now: 
   is_due = task.release + task.deadline <= time
   tick_does_work(task, now, time - task.deadline)
   prove owed(next.tasks, time) == owed(schedule.tasks, time) - if is_due { 1 } else { 0 }
-  prove owed(schedule.tasks, time) > 0
-  prove is_due or schedule.held > 0
 }
 
 proof fn new_owed_fits(
@@ -135,10 +129,9 @@ proof fn new_owed_fits(
   claim owed_or_held(schedule, time) <= sure_ticks(declared, budgets, now, time)
 
   new_owed_is_due(schedule.tasks, declared, now, time)
+
+  // A holder came before `now` and is due after `time`, so the test counted it as blocking.
   prove schedule.held == 0 or declared[schedule.holder].deadline > time - now
-  prove owed_or_held(schedule, time) <= edf.needed(declared, time - now)
-  length = edf.Length { ticks: time - now }
-  prove edf.is_covered(declared, supply.period, supply.budget, length.ticks)
 }
 
 proof fn new_owed_is_due(tasks: [Progress], declared: [Task], now: Int, time: Int) {

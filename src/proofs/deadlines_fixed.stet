@@ -100,7 +100,6 @@ proof fn always_catches_up(
 
   always_catches_up(first, declared, supply, budgets, rank, interval, now - 1)
   before = first.after(budgets[..now - 1])
-  prove schedule == step(before, budgets[now - 1], now - 1)
   step_is_sound(before, declared, budgets[now - 1], now - 1)
   if are_unreleased(schedule.tasks, rank, now) {
     new_backlog_fits(schedule, declared, supply, budgets, rank, interval, now)
@@ -126,7 +125,6 @@ proof fn still_catches_up(
 
   claim catches_up_by(next, declared, rank, budgets, now + 1, time)
 
-  step_is_sound(schedule, declared, budgets[now], now)
   tick_cuts_backlog(schedule, declared, budgets[now], rank, now, time)
   first_tick_is_sure(declared, budgets, now, time)
   prove backlog(next.tasks[..rank + 1], time) > 0
@@ -154,9 +152,6 @@ proof fn tick_cuts_backlog(
   picked = schedule.pick(now) else return
   if budget <= 0 or schedule.waits(picked, budget) { return }
   tick_does_work(schedule.tasks[picked], now, time - 1)
-  prove picked <= rank or schedule.held > 0
-  prove backlog(next.tasks[..rank + 1], time)
-    == backlog(schedule.tasks[..rank + 1], time) - if picked <= rank { 1 } else { 0 }
 }
 
 proof fn new_backlog_fits(
@@ -171,10 +166,6 @@ proof fn new_backlog_fits(
   require is_sound(schedule, declared, now), now >= 0, are_unreleased(schedule.tasks, rank, now)
   require passes_in(declared, rank, supply, interval), is_supplied(declared, supply, budgets)
   claim catches_up_by(schedule, declared, rank, budgets, now, now + interval)
-
-  prove if schedule.holder > rank and schedule.held > 0 {
-    declared[rank + 1..][schedule.holder - rank - 1].delay() >= schedule.held
-  }
 
   new_backlog_is_released(schedule.tasks[..rank + 1], declared[..rank + 1], now, interval)
 }

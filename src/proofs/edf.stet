@@ -30,7 +30,6 @@ proof fn longer_needs_more(tasks: [Task], shorter: Int, longer: Int) {
   jobs = (shorter + task.period - task.deadline) / task.period
   more_jobs = (longer + task.period - task.deadline) / task.period
   mul_monotonic(jobs, more_jobs, task.cost)
-  prove if shorter < task.deadline <= longer { jobs == 0 and more_jobs * task.cost >= task.cost }
 }
 
 // Walking a window.
@@ -44,7 +43,6 @@ proof fn vouches_for(tasks: [Task], supply: Supply, first: Int, last: Int) {
     is_covered(tasks, supply.period, supply.budget, interval)
   } by {
     longer_needs_more(tasks, interval, last)
-    longer_supplies_more(supply.period, supply.budget, first, interval)
   }
 }
 
@@ -54,7 +52,6 @@ proof fn shortfall_starts_at(tasks: [Task], supply: Supply, deadline: Int, faile
     covers(tasks, supply, failed, end)
   claim is_last_shortfall(tasks, supply, deadline, end)
 
-  longer_supplies_more(supply.period, supply.budget, deadline, failed)
   prove every interval in deadline + 1..=failed {
     needed(tasks, interval) <= needed(tasks, failed)
   } by {
@@ -126,7 +123,6 @@ proof fn falls_behind(workload: Workload, period: Int, budget: Int) {
   claim workload.tasks.is_empty() or not passes(workload.tasks, period, budget)
 
   if workload.tasks.is_empty() { return }
-  due_in_hyperperiod(workload)
   supply_is_below_its_rate(period, budget, workload.hyperperiod.value(), workload.work.value())
 }
 
@@ -245,7 +241,6 @@ proof fn stays_ahead(tasks: [Task], supply: Supply, crossed: Int, interval: Int)
   demand_is_under_line(tasks, crossed, interval)
   blocked = longest_delay_beyond(tasks, crossed)
   prove blocking(tasks, interval) <= blocked
-  mul_monotonic(blocking(tasks, interval), blocked, crossed)
   mul_monotonic(crossed, interval, blocked)
   supply_is_over_line(
     supply.period,

@@ -11,10 +11,6 @@ proof fn stays_behind(tasks: [Task], blocked: Int, supply: Supply, from: Int, la
   require from >= 1, is_behind_until(tasks, blocked, supply, from)
   require released(tasks, from) + blocked > worst_supply(supply.period, supply.budget, last)
   claim is_behind_until(tasks, blocked, supply, last + 1)
-
-  prove every time in from..=last {
-    released(tasks, time) + blocked > worst_supply(supply.period, supply.budget, time)
-  }
 }
 
 proof fn still_meets_deadline(tasks: [Task], rank: Int, period: Int, smaller: Int, larger: Int) {

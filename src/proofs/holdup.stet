@@ -34,8 +34,6 @@ proof fn covered_is_not_held_up(
   claim not holds_up(supplies, delays, switch_cost, at, interval)
 
   if not holds_up(supplies, delays, switch_cost, at, interval) { return }
-  turns_are_due(supplies, delays, switch_cost, turns, interval)
-  prove turns[at].delay() <= longest_delay_beyond(turns, interval)
 }
 
 proof fn passing_turns_fit(supplies: [Supply], delays: [Ticks], switch_cost: Ticks, turns: [Task]) {
@@ -78,9 +76,5 @@ proof fn shortfall_is_holdup(
     every shorter in 1..found.interval { not holds_up(supplies, delays, switch_cost, at, shorter) }
   } by {
     covered_is_not_held_up(supplies, delays, switch_cost, turns.tasks, at, shorter)
-  }
-
-  prove every at, turn in turns.tasks {
-    turn.deadline <= found.interval or delays[at] <= shortfall.blocking
   }
 }

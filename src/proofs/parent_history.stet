@@ -36,29 +36,6 @@ proof fn charging_matches_history(
     are_charged(before, after, switch_cost, urgent, slot)
   require matches_history(before, switch_cost, slot.start, history)
   claim matches_history(after, switch_cost, slot.end, history + [slot])
-
-  prove every at in 0..after.size {
-    is_accounted_for(after[at], switch_cost, history + [slot], at)
-  } by {
-    slot_is_accounted_for(before[at], after[at], switch_cost, history, at, slot)
-  }
-}
-
-proof fn slot_is_accounted_for(
-  before: Server,
-  after: Server,
-  switch_cost: Ticks,
-  history: [Slot],
-  at: Int,
-  slot: Slot,
-) {
-  require is_accounted_for(before, switch_cost, history, at)
-  require before.deadline - before.supply.period <= slot.start < slot.end <= before.deadline
-  require after.supply == before.supply, after.deadline == before.deadline
-  require (after == before and not (slot.use is :grant(holder) and holder == at))
-    or (is_part_of_turn(before, switch_cost, at, slot)
-      and after.left == before.left - (slot.end - slot.start))
-  claim is_accounted_for(after, switch_cost, history + [slot], at)
 }
 
 proof fn renewing_matches_history(

@@ -68,14 +68,6 @@ proof fn hold_goes_on(
   claim can_hold(after, switch_cost, history + [slot], slot.end, at, end)
 
   renewing_keeps_owed(charged, after, switch_cost, slot.end)
-  prove after[at] == charged[at]
-  prove every time: Count {
-    if slot.end <= time.value < after[at].deadline {
-      all_owed(after, switch_cost, time.value) <= max(time.value - end, 0)
-    }
-  } by {
-    later_turn_is_not_owed(before, charged, switch_cost, at, time.value)
-  }
 }
 
 proof fn hold_may_begin(
@@ -99,7 +91,6 @@ proof fn hold_may_begin(
 
   if slot.budget <= slot.end - slot.start { return }
   renewing_keeps_owed(charged, after, switch_cost, slot.end)
-  prove after[at] == charged[at]
   prove every time: Count {
     if slot.end <= time.value < after[at].deadline {
       all_owed(after, switch_cost, time.value) <= max(time.value - slot.end - delays[at], 0)

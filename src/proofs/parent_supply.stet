@@ -19,19 +19,6 @@ proof fn no_tick_is_granted_twice(history: [Slot], at: Int, tick: Int) {
   prove if last.start <= tick { granted(earlier, at, tick, tick + 1) == 0 }
 }
 
-proof fn only_one_slot_has(history: [Slot], at: Int, tick: Int) {
-  require are_in_order(history), granted(history, at, tick, tick + 1) > 0
-  claim any slot in history { slot.start <= tick < slot.end }
-  claim every slot in history {
-    if slot.start <= tick < slot.end { slot.use is :grant(holder) and holder == at }
-  }
-
-  last = history.last() else return
-  earlier = history[..history.size - 1]
-  prove every slot in earlier { slot.end <= last.start }
-  if granted(earlier, at, tick, tick + 1) > 0 { only_one_slot_has(earlier, at, tick) }
-}
-
 proof fn granted_splits(history: [Slot], at: Int, start: Int, middle: Int, end: Int) {
   require start <= middle <= end
   claim granted(history, at, start, end)
@@ -71,7 +58,6 @@ proof fn budget_is_available(parent: Parent, at: Int, round: Int) {
     // In the current period, there's still time for what's left of the budget.
     server = parent.servers[at]
     prove is_accounted_for(server, parent.switch_cost, parent.history, at)
-    unfold is_accounted_for(server, parent.switch_cost, parent.history, at)
     prove server.deadline == end
     turn_can_finish(parent.servers, parent.switch_cost, parent.now, at)
     past_is_as_granted(parent.history, at, parent.now, start, parent.now)
@@ -101,8 +87,6 @@ proof fn first_ticks_are_dependable(
   first_ticks_are_dependable(parent, at, set_aside, round, end - 1)
   if end > parent.now { return }
   past_is_as_granted(parent.history, at, parent.now, start, end - 1)
-  prove (end - 1) / supply.period == round
-  prove parent.budgets(at)[end - 1] == budget_at(parent.history, at, supply, end - 1)
 }
 
 pub spec fn Parent.follows(self, before: Parent, slot: Slot) -> Bool {
@@ -129,7 +113,6 @@ pub proof fn slot_adds_budgets(before: Parent, after: Parent, slot: Slot, at: In
   }
 
   server = before.servers[at]
-  prove after.servers[at].supply == server.supply
   prove every tick in 0..slot.start {
     budget_at(before.history + [slot], at, server.supply, tick)
       == budget_at(before.history, at, server.supply, tick)
@@ -143,16 +126,10 @@ pub proof fn slot_adds_budgets(before: Parent, after: Parent, slot: Slot, at: In
         0
       }
   } by {
-    nothing_is_granted_yet(before.history, at, slot.start, tick, tick + 1)
     if slot.use is :grant(holder) and holder == at {
       budget_runs_down(server, before.switch_cost, before.history, at, slot, tick)
     }
   }
-}
-
-proof fn nothing_is_granted_yet(history: [Slot], at: Int, now: Int, start: Int, end: Int) {
-  require now <= start, every slot in history { slot.end <= now }
-  claim granted(history, at, start, end) == 0
 }
 
 proof fn budget_runs_down(
@@ -169,10 +146,6 @@ proof fn budget_runs_down(
   require server.deadline - server.supply.period <= slot.start <= tick < slot.end <= server.deadline
   claim budget_at(history + [slot], at, server.supply, tick) == slot.budget - (tick - slot.start)
 
-  unfold is_accounted_for(server, switch_cost, history, at)
   start = server.deadline - server.supply.period
   prove tick / server.supply.period * server.supply.period == start
-  granted_splits(history, at, start, tick, server.deadline)
-  nothing_is_granted_yet(history, at, slot.start, tick, server.deadline)
-  nothing_is_granted_yet(history, at, slot.start, tick, tick + 1)
 }

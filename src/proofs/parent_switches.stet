@@ -38,6 +38,4 @@ proof fn slot_is_paid_for(
     are_renewed(charged, after, switch_cost, slot.end)
   claim if slot.use is :grant(at) { switching_due(history, switch_cost, at) == 0 }
   claim will_pay(after, switch_cost, history + [slot])
-
-  prove will_pay(charged, switch_cost, history + [slot])
 }

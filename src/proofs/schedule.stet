@@ -76,7 +76,6 @@ pub proof fn waiting_changes_nothing(
 
   if end <= start { return }
   waiting_changes_nothing(schedule, rank, start, end - 1, budget)
-  picked_task_runs(schedule, rank, end - 1, budget - (end - 1 - start))
 }
 
 pub spec fn Progress.after_burst(self, start: Int, end: Int) -> Progress {

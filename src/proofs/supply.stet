@@ -35,7 +35,6 @@ pub proof fn half_the_period_supplies_more(worse: Supply, better: Supply, interv
     <= worst_supply(better.period, better.budget, interval)
 
   if interval < worse.gap() { return }
-  supply_is_between_lines(worse.period, worse.budget, interval)
   supply_is_between_lines(better.period, better.budget, interval)
   served = interval - worse.gap()
   work = worst_supply(worse.period, worse.budget, interval)
@@ -125,7 +124,6 @@ proof fn rounds_are_supplied(grants: [Bool], supply: Supply, first: Int, end: In
 
   if first == end { return }
   rounds_are_supplied(grants, supply, first, end - 1)
-  available_splits(grants, first * supply.period, (end - 1) * supply.period, end * supply.period)
 }
 
 proof fn no_placing_is_worse(period: Int, budget: Int, head: Int, whole: Int, tail: Int) {
