@@ -99,10 +99,7 @@ fn run_system(system: System, options: RunOptions) -> Exit {
   var missed = 0
   io.with_stdout(add => {
     add("\n")
-    outcome = trial.run(kernel, ticks, span => {
-      if options.trace { add(report.span_line(system, span)) }
-    })
-
+    outcome = trial.run(kernel, ticks, options.trace, span => add(report.span_line(system, span)))
     if options.trace { add("\n") }
     add(report.outcome_text(system, outcome))
     missed = outcome.missed()

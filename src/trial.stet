@@ -85,8 +85,13 @@ proof fn provision_is_enough(kernel: Kernel, at: Int, subsystem: Subsystem, late
   )
 }
 
-// Passes `observe` each longest span in which the processor does one thing.
-pub fn run<E>(take kernel: Kernel, ticks: RunTicks, observe: fn(Span) fails E) -> Outcome {
+// Passes `observe` each longest span in which the processor does one thing, if `is_traced`.
+pub fn run<E>(
+  take kernel: Kernel,
+  ticks: RunTicks,
+  is_traced: Bool,
+  observe: fn(Span) fails E,
+) -> Outcome {
   proved require kernel.parent.now == 0, kernel.is_in_step()
 
   // A subsystem's records depend on its own jobs and on the ticks that it's granted, which include
@@ -123,6 +128,7 @@ pub fn run<E>(take kernel: Kernel, ticks: RunTicks, observe: fn(Span) fails E) -
       meters[at].add(span.slot)
     }
 
+    if not is_traced { return }
     if edit growing is some(last)
         and last.slot.use == span.slot.use
         and last.task == span.task

@@ -16,7 +16,7 @@ fn watch(system: System, overruns: [Text]) -> Watched {
   :accepted(_, parent) = Plan.new(system).verdict else panic("it was drawn to be accepted")
   kernel = Kernel.new(parent, overrun.children_with(system, overruns))
   var by_tick = List<(Use, Size?)>()
-  outcome = run(kernel, run_ticks, span => {
+  outcome = run(kernel, run_ticks, true, span => {
     expect span.slot.start == by_tick.size and by_tick.last() != (span.slot.use, span.task)
     by_tick.grow_to(span.slot.end, (span.slot.use, span.task))
   })
