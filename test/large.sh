@@ -42,3 +42,23 @@ code=0
 "$PROGRAM" plan dear > out || code=$?
 [ "$code" = 1 ]
 expect_text 'no budget is enough'
+
+# The first system again, with a hold in every task.
+sed 's/^task .*/& hold 4 after 3/' many > holding
+code=0
+"$PROGRAM" run holding --overrun team0 > out || code=$?
+[ "$code" = 5 ]
+[ "$(grep -c '^  holds: 3 of each budget' out)" -eq 40 ]
+[ "$(awk '$1 ~ /^team[1-9][0-9]*\./ && $4 >= 10 && $5 == 0' out | wc -l)" -eq 9750 ]
+
+cat > long <<END
+switch 1000000000
+subsystem a edf
+  task t cost 200000000000 period 1000000000000 offset 1000000000000 hold 20000000000
+subsystem b rm
+  task t cost 200000000000 period 999999999999 hold 20000000000 after 180000000000
+END
+code=0
+"$PROGRAM" run long --ticks 1000000000000000000 --overrun b=1000000 > out || code=$?
+[ "$code" = 5 ]
+expect_text '^a\.t .* 999999  *0$'
