@@ -20,6 +20,12 @@ Finds the smallest periodic budget that each subsystem needs for its own tasks, 
 
 Times are whole ticks, up to 10^12. A deadline is at most the task's period, which is its default. The policies are all preemptive: `edf` (earliest deadline first), `rm` (shortest period first), `dm` (shortest deadline first) and `fp` (first listed first). A file named `-` is standard input.
 
+A task can hold the processor, for a transfer that mustn't be interrupted:
+
+      task buffet     cost 1200 period 25000  hold 40 after 300
+
+Each of its jobs does 300 ticks of work (`after` is 0 by default), and then 40 that nothing may interrupt, not even another subsystem. Both are part of its cost. The hold begins only if it fits in what's left of this period's budget. Otherwise the job waits, and while it's the one picked, the budget runs down and no task runs.
+
 ## Reading the plan
 
     motion (rm): budget 407, period 1201, 37.22% with switching
@@ -28,7 +34,17 @@ Times are whole ticks, up to 10^12. A deadline is at most the task's period, whi
 
 Motion gets 407 ticks in every 1201. Over 20000 ticks, `buffet` and the tasks ahead of it can ask for 6500. However badly the budgets fall, they supply 6502, but budgets of 406 might not.
 
-Each period also costs two switches. The system is accepted if budgets and switches together fit in the processor.
+A subsystem with a hold gets a fourth line:
+
+      holds: 4 of each budget set aside, 2 of the demand is blocking
+
+A task's *delay* is its hold less one. Waiting can waste the end of any budget, so the worst supply is that of the budget less the subsystem's longest delay. The demand includes *blocking*, which is the longest delay of a task that's ranked lower, or under EDF, of one whose deadline is longer than the interval, if anything is due in it.
+
+Each period also costs two switches. The system is accepted if budgets and switches together fit in the processor, and no hold delays them too long:
+
+    rejected: a hold in motion delays other budgets, interval 10, demand 11
+
+That's the shortest interval that's too short for the budgets and switches of the whole periods in it, plus the longest delay of a subsystem with a longer period. Each team's period is chosen without looking at other teams, and can be very short if switching is cheap. A `period` range that starts higher leaves more time for others' holds.
 
 ## Running it
 
@@ -38,7 +54,9 @@ Each period also costs two switches. The system is accepted if budgets and switc
 |-|-|
 | `--ticks N` | How long to run. The default is ten jobs of the slowest task. |
 | `--overrun motion=300` | Motion's jobs take 300% of their cost. `motion.buffet=300` picks one task, and with no percentage the jobs never finish. It can be repeated. |
-| `--trace` | Lists what the processor does at each moment. |
+| `--trace` | Lists what the processor does at each moment: `enter`, `leave`, `run`, `hold`, `wait`, `unused` or `idle`. |
+
+Held ticks count as used, and waiting ones don't. An overrun never moves, lengthens or repeats a hold.
 
 It exits with 0 if all is well, 1 for a rejected system, 2 for bad input, 3 for lost output, 4 if the test can't be decided, and 5 if a deadline was missed in the run.
 
@@ -49,29 +67,31 @@ These hold for systems of any size, whenever the program gives an answer. They s
 **The plan**
 
 - A subsystem is tested and run with exactly the tasks that were read, in its policy's order, with ties as listed.
-- Its budget passes the supply test at its period, and every smaller one fails. The test is defined over every interval, though the code only looks at a few.
-- One tick less fails at the task and interval that are reported, and the reported demand is that interval's. Under fixed priorities, that's the highest task that fails, and an interval within its deadline that the budget does cover. Under EDF, it's the shortest interval that fails and the heaviest task due at its end, or else a failing hyperperiod and the heaviest task of all.
+- Its budget passes the supply test at its period, with its longest delay set aside and blocking counted, and every smaller one fails. The test is defined over every interval, though the code only looks at a few.
+- One tick less fails at the task and interval that are reported, and the reported demand and blocking are that interval's. Under fixed priorities, that's the highest task that fails, and an interval within its deadline that the budget does cover. Under EDF, it's the shortest interval that fails and the heaviest task due at its end, or else a failing hyperperiod and the heaviest task of all.
 - The period is one that's allowed, and has room for the budget and two switches. No other allowed period would cut the subsystem's share by more than a thousandth of it.
 - A subsystem is refused a budget only if no allowed period has room for one. It then fails where it's told, with all that switching leaves of its longest period. No search for a budget comes before that refusal.
-- Otherwise the system is accepted exactly if the chosen budgets and their switches fit in the processor. One that would fit only with that last thousandth may be rejected.
+- Otherwise the system is accepted exactly if the chosen budgets and their switches fit in the processor, and no hold delays them too long in any interval. One that would fit only with that last thousandth, or at other periods that leave time for a hold, may be rejected.
+- A rejection for a hold comes only if the budgets fit. It has the shortest such interval, its demand, and the first subsystem with that delay.
 
 **The run**
 
-- The parent has exactly the planned budgets. It never grants a subsystem more than its budget in any of its periods, and has granted all of it by the end of each. So every interval gets at least the worst supply that the test counts on.
+- The parent has exactly the planned budgets. Whatever is held or overrun, it never grants a subsystem more than its budget in any of its periods, and has granted all of it by the end of each. So every interval gets at least the worst supply that the test counts on.
 - The system's whole switch cost is spent on switching before the first grant, and between grants to different subsystems. It never comes out of a budget.
-- A subsystem's jobs advance only in the ticks that it's granted, and each of those goes to the ready job that its policy picks. Its finished jobs, misses and worst responses are those of the tick-by-tick definition in src/schedule.stet.
-- Nothing that other subsystems' jobs do changes when a subsystem is granted the processor, or any of those records.
+- A subsystem's jobs advance only in the ticks that it's granted, and each of those goes to the job that's holding, or else to the ready job that its policy picks, unless that must wait to hold. Its finished jobs, misses and worst responses are those of the tick-by-tick definition in src/schedule.stet.
+- A hold begins just where it was declared in the job, whatever the job really costs, and only if it fits in what's left of the budget. Its job then has every tick for the declared length, with no other task, subsystem or switch among them.
+- In a system with no hold of over one tick, nothing that other subsystems' jobs do changes when a subsystem is granted the processor, or any of those records.
 - `--overrun` changes the cost of only the tasks that it names, and never lowers one.
-- In an accepted system, a subsystem that `--overrun` doesn't name misses no deadline, whatever its policy and offsets, and however long the run. With no `--overrun`, a run never ends with a miss.
+- In an accepted system, a subsystem that `--overrun` doesn't name misses no deadline, whatever its policy and offsets, whatever any team holds, and however long the run. With no `--overrun`, a run never ends with a miss.
 
 ## What's only tested
 
-- Reading the description and the options, and printing: the text, the percentages, the average demand that's shown for a hyperperiod, and the exit codes.
-- The trace, and the ticks that each subsystem is shown to have used.
+- Reading the description and the options, and printing: the text, the percentages, the worst supplies and set-aside ticks that are shown, the average demand that's shown for a hyperperiod, and the exit codes.
+- The trace, including which ticks it calls `hold` or `wait`, and the ticks that each subsystem is shown to have used.
 - That a named task does overrun, by how much, and which `--overrun` wins.
 - Which subsystem each switch is shown to enter or leave.
 - When EDF reports the hyperperiod in place of the shortest interval, and that it's the *least* common multiple of the periods.
-- On the worst supply, one tick less really misses a deadline, as well as failing the test.
+- With no holds, one tick less really misses a deadline on the worst supply, as well as failing the test. With holds the test is cautious, and it may not.
 - That the program gives an answer. No proof says that a search ends, or when it may give up with exit code 4.
 
 Overflow and indexes are checked at run time. `stet prove` lists one assumption about this code, that `after_slot` returns. That only wraps the step of the parent that the kernel takes itself.
@@ -84,3 +104,5 @@ An exact test is slow when the tasks' periods are unrelated, and the budget is w
 
 - **The budget's period is very long.** Under EDF, ten million ticks a period have taken 40 seconds. The answer can also depend on intervals of over 2^60 ticks, and then the command exits with 4 and prints no plan. That's been seen from 30 million ticks a period, and gets likelier toward a billion. The command may choose such a period itself, for tasks whose periods are tens of billions of ticks. A shorter `period` range, coarser ticks or rounder task periods avoid both.
 - **One subsystem takes nearly all of the processor,** to within about a millionth. Under any policy that can take minutes or far longer, and under EDF it can exit with 4.
+
+Testing holds against other budgets is slow in the same way, if budgets with short, unrelated periods fill all but a sliver of the processor, and the holder's period is vast. With a sliver of three billionths that has taken ten seconds, and with less, over a minute.
