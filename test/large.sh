@@ -43,8 +43,8 @@ code=0
 [ "$code" = 1 ]
 expect_text 'no budget is enough'
 
-# The first system again, with a hold in every task.
-sed 's/^task .*/& hold 4 after 3/' many > holding
+# The first system again, with a hold in every task. Narrow ranges keep the searches short.
+sed 's/^task .*/& hold 4 after 3/; s/^subsystem .*/& period 5000..5100/' many > holding
 code=0
 "$PROGRAM" run holding --overrun team0 > out || code=$?
 [ "$code" = 5 ]
