@@ -1,7 +1,7 @@
 # Notes
 
 ## Open questions
-None.
+- Should a `late drop` job be cut off if its deadline falls in the middle of its hold? The ticket drops a job at its deadline, but rule 8 says that a hold lasts as long as declared. Rule 8 is kept: the hold runs to its end, and just the work after it is abandoned. The job still counts as dropped, and not as finished, even if the hold was the last of its work. A hold may begin at any tick before the deadline.
 
 ## Rules that must always hold
 1. My budget is enough: at the chosen period, it passes the supply test, with holds too.
@@ -11,8 +11,11 @@ None.
 5. In an accepted system, I receive my whole budget in each of my periods, whatever other teams hold or overrun, and switching never eats into it.
 6. In an accepted system, if my jobs keep to their costs, I miss no deadline.
 7. I'm refused a budget only if no period that I allow has room for one. If every team has one, the system is rejected only if they don't fit together, or a hold would delay other budgets too long.
-8. Once my hold begins, nothing else has the processor until it ends, and it lasts just as long as I declared. An overrun never moves, lengthens or repeats it.
+8. Once my hold begins, nothing else has the processor until it ends, and it lasts just as long as I declared. An overrun never moves, lengthens or repeats it, and dropping its job never cuts it short.
 9. In a system with no hold, no team's jobs affect when another is granted the processor.
+10. Only a job of a task marked `late drop` is ever dropped, and never before its deadline.
+11. Every job that's due in a run is counted exactly once, as on time or as missed, so dropping never hides a miss.
+12. If my team's jobs keep to their costs, none of them is dropped.
 
 ## Other rules
 - The `switch` line is required, even if it's 0. Names have ASCII letters, digits, `_` and `-`. A line, and so a comment, ends at LF or CR LF, and not at a lone CR.
@@ -25,7 +28,8 @@ None.
 - A more urgent subsystem can interrupt a switch, which then resumes where it stopped.
 - A job that's waiting to hold can be interrupted like any other, but no less urgent job runs in its place. A run can end in the middle of a hold.
 - Ties between subsystems, or between tasks, go to the one that's listed first.
-- A late job runs on, and its task's later jobs wait behind it. Finishing exactly at the deadline is on time. A job that's due but unfinished when the run ends counts as missed. A task's worst response only counts the jobs that finished.
+- Under `late finish`, a late job runs on, and its task's later jobs wait behind it. Finishing exactly at the deadline is on time. A job that's due but unfinished when the run ends counts as missed. A task's worst response only counts the jobs that finished.
+- A `late drop` job that's waiting to hold is dropped at its deadline like any other, and never holds.
 - An overrun's cost is rounded up to a whole tick. If several `--overrun` options cover a task, the last wins.
 - Under fixed priorities, the task that's reported is the highest that fails with one tick less, with an interval that the budget covers and one tick less doesn't.
 - Under EDF, it's the shortest interval that fails, and the heaviest task that's due at its end. If the supply falls behind the average load, yet nothing fails within 4096 of the longest task's periods, it's the hyperperiod and the heaviest task. For tasks that overload a whole processor, that's 4096 of the shortest.
