@@ -1,7 +1,7 @@
 // Reads a system's description. README.md gives the format.
 import ./subsystem { Periods, Policy, Subsystem }
 import ./supply { Ticks, max_ticks }
-import ./workload { Task }
+import ./workload { Late, Task }
 
 pub data System { switch_cost: Ticks, subsystems: List<Subsystem> }
 
@@ -84,14 +84,21 @@ fn Draft.add_task(edit self, take task: Task) {
   section.tasks[task.name] = task
 }
 
-type Field = cost | period | deadline | offset | hold | after
+type Field = cost | period | deadline | offset | hold | after | late
 
 fn parse_task(name: Str, words: [Str]) -> Task {
   check_name(name)
-  var fields = Map<Field, Ticks>()
+  var fields = Map<Field, Ticks>(), late: Late? = none
   for pair in words.chunks(2) {
     field = Field.from_name(pair[0])
-      else fail bad("expected cost, period, deadline, offset, hold or after, not '{pair[0]}'")
+      else fail bad("expected cost, period, deadline, offset, hold, after or late, not '{pair[0]}'")
+    if field == :late {
+      [_, choice] = pair else fail bad("late needs drop or finish")
+      if late is not none { fail bad("late is given twice") }
+      late = Late.from_name(choice) else fail bad("late must be drop or finish, not '{choice}'")
+      continue
+    }
+
     [_, value] = pair else fail bad("{field.name} needs a number of ticks")
     if fields.has(field) { fail bad("{field.name} is given twice") }
     least = if field is :offset | :after { 0 } else { 1 }
@@ -116,7 +123,8 @@ fn parse_task(name: Str, words: [Str]) -> Task {
     fail bad("the hold ends after {after + hold} ticks, which is more than the cost of {cost}")
   }
 
-  Task { name, cost, period, deadline, offset: fields.get(:offset) else 0, hold, after }
+  offset = fields.get(:offset) else 0
+  Task { name, cost, period, deadline, offset, hold, after, late: late else :finish }
 }
 
 fn parse_periods(range: Str) -> Periods {

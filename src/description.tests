@@ -1,5 +1,5 @@
 import random
-import ./model { draw_tasks, with_holds }
+import ./model { draw_tasks, with_drops, with_holds }
 
 test "every part of the format" {
   system = parse("""
@@ -7,7 +7,7 @@ test "every part of the format" {
     switch 3
 
     subsystem motion rm period 10..20  # a range
-      task washout cost 2 period 50
+      task washout cost 2 late drop period 50
       task legs after 2 period 90 offset 4 hold 5 deadline 60 cost 7
     subsystem sound edf period 15
       task legs cost 1 period 40
@@ -21,7 +21,7 @@ test "every part of the format" {
   expect system.subsystems.map(each => (each.periods.shortest, each.periods.longest))
     == [(10, 20), (15, 15), (1, 1_000_000_000_000)]
   expect system.subsystems[0].workload.tasks == [
-    Task { name: "washout", cost: 2, period: 50, deadline: 50 },
+    Task { name: "washout", cost: 2, period: 50, deadline: 50, late: :drop },
     Task { name: "legs", cost: 7, period: 90, deadline: 60, offset: 4, hold: 5, after: 2 },
   ]
 }
@@ -36,6 +36,7 @@ fn task_line(edit rng: random.Rng, task: Task) -> Text {
     if task.after > 0 or rng.below(2) == 0 { fields.push("after {task.after}") }
   }
 
+  if task.late == :drop or rng.below(2) == 0 { fields.push("late {task.late.name}") }
   rng.shuffle(edit fields)
   "task {task.name} {fields.join(" ")}\n"
 }
@@ -46,6 +47,7 @@ test "each subsystem is made from the tasks written under it, in order" (seed: u
     policy = Policy.all[rng.below(4)]
     periods = Periods { shortest: 1 + rng.below(5), longest: 5 + rng.below(5) }
     var tasks = with_holds(edit rng, draw_tasks(edit rng))
+    tasks = with_drops(edit rng, tasks)
     rng.shuffle(edit tasks)  // so that they aren't in order of name
     text.add("subsystem {name} {policy.name} period {periods.shortest}..{periods.longest}\n")
     for task in tasks { text.add(task_line(edit rng, task)) }
@@ -92,7 +94,7 @@ test "mistakes in a task" {
   expect task_mistake("cost 5 period") == "3: period needs a number of ticks"
   expect task_mistake("cost 5 cost 5") == "3: cost is given twice"
   expect task_mistake("wcet 5")
-    == "3: expected cost, period, deadline, offset, hold or after, not 'wcet'"
+    == "3: expected cost, period, deadline, offset, hold, after or late, not 'wcet'"
   expect task_mistake("cost 6 period 5") == "3: the cost of 6 is more than the deadline of 5"
   expect task_mistake("cost 1 period 5 deadline 6")
     == "3: the deadline of 6 is past the period of 5"
@@ -115,4 +117,14 @@ test "mistakes in a hold" {
     == "3: the hold ends after 6 ticks, which is more than the cost of 5"
   expect task_mistake("cost 5 period 9 hold 1000000000000 after 1000000000000")
     == "3: the hold ends after 2000000000000 ticks, which is more than the cost of 5"
+}
+
+test "mistakes in what's done with a late job" {
+  expect task_mistake("cost 5 period 9 late") == "3: late needs drop or finish"
+  expect task_mistake("cost 5 late period 9") == "3: late must be drop or finish, not 'period'"
+  word = each("skip", "Drop", "1")
+  expect task_mistake("cost 5 period 9 late {word}")
+    == "3: late must be drop or finish, not '{word}'"
+  expect task_mistake("late {each("drop", "finish")} cost 5 period 9 late {each("drop", "finish")}")
+    == "3: late is given twice"
 }

@@ -16,6 +16,13 @@ test "the plan for the simulator" with scenarios {
   })
 }
 
+test "the plan doesn't depend on late" with scenarios {
+  input = simulator.replace(" cost ", " late {each("drop", "finish")} cost ")
+  with_tool(() => {
+    expect run_command("plan -", input: input) == CommandResult { stdout: simulator_plan }
+  })
+}
+
 test "an overloaded system is rejected, and each team still gets its budget" with scenarios {
   team = "rm period 10\ntask t cost 4 period 25"
   with_tool(() => {
@@ -562,6 +569,17 @@ test "a hold that outlasts its job is refused, with its line" with scenarios {
   with_tool(() => {
     expect run_command("plan -", input: input)
       == refusal(2, "-:3: the hold ends after 11 ticks, which is more than the cost of 10")
+  })
+}
+
+test "a mistaken or repeated late is refused, with its line" with scenarios {
+  start = "switch 0\nsubsystem panel edf period 5\n  task needle cost 2 period 10 late drop\n"
+  with_tool(() => {
+    write_file("system", "{start}  task map cost 4 period 20 late skip\n")
+    expect run_command("plan system")
+      == refusal(2, "system:4: late must be drop or finish, not 'skip'")
+    write_file("system", "{start}  task map cost 4 period 20 late drop late drop\n")
+    expect run_command("plan system") == refusal(2, "system:4: late is given twice")
   })
 }
 

@@ -37,6 +37,15 @@ pub fn with_holds(edit rng: random.Rng, take tasks: List<Task>) -> List<Task> {
   tasks
 }
 
+// Has about half of the tasks drop their late jobs.
+pub fn with_drops(edit rng: random.Rng, take tasks: List<Task>) -> List<Task> {
+  for edit each in tasks {
+    if rng.below(2) == 0 { each.late = :drop }
+  }
+
+  tasks
+}
+
 // Whether the worst supply includes this tick, counting from 1.
 fn is_supplied(period: Int, budget: Int, tick: Int) -> Bool {
   blackout = 2 * (period - budget)

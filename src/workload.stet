@@ -4,6 +4,9 @@ import ./supply { PositiveTicks, Ticks, max_ticks }
 
 part proofs/workload
 
+// What becomes of a job that's still unfinished at its deadline.
+pub type Late = finish | drop
+
 // From `offset` on, a job is released every `period`, and needs `cost` ticks within `deadline`.
 // Nothing may interrupt the `hold` ticks that follow its first `after`. With no hold, both are 0.
 pub data Task {
@@ -14,6 +17,7 @@ pub data Task {
   offset: Ticks = 0,
   hold: Ticks = 0,
   after: Ticks = 0,
+  late: Late = :finish,
 } where after + hold <= cost <= deadline <= period
 
 // How long a hold that has just begun can keep others waiting.
