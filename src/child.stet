@@ -1,7 +1,8 @@
 // A subsystem's own scheduler, which runs its tasks in the slots that the parent grants it.
 //
-// A late job keeps running, and its task's later jobs wait behind it. So only each task's oldest
-// unfinished job is stored, and a backlog takes no memory.
+// A late job keeps running, and its task's later jobs wait behind it, unless the task drops it. So
+// only each task's oldest unfinished job is stored, and a backlog takes no memory. A stale job is
+// only taken out of the ready queue when it comes first, since until then it's in nobody's way.
 import ./schedule {
   Progress, Schedule, holder_keeps_running, idling_changes_nothing, picked_task_keeps_running,
   waiting_changes_nothing,
@@ -28,9 +29,11 @@ type Runner {
   cost: ActualCost,
   hold: Ticks,
   after: Ticks,
+  drops_late: Bool,
   release: Int,
   left: ActualCost,
-  record: TaskRecord = TaskRecord {},
+  record: TaskRecord = TaskRecord {},  // of the jobs that finished
+  dropped: Int = 0,
 }
 
 // A task in a queue. Ties go to the better rank, which is its position in the subsystem.
@@ -118,6 +121,7 @@ pub fn Child.new(subsystem: Subsystem, costs: [ActualCost]) -> Child {
       cost,
       hold: task.hold,
       after: task.after,
+      drops_late: task.late == :drop,
       release: task.offset,
       left: cost,
     })
@@ -128,8 +132,8 @@ pub fn Child.new(subsystem: Subsystem, costs: [ActualCost]) -> Child {
   child
 }
 
-// Runs from `start` until a job is released or finishes, a hold begins or ends, or until `limit`.
-// `budget` is what's left of this period's budget at `start`.
+// Runs from `start` until a job is released, finishes or goes stale, a hold begins or ends, or
+// until `limit`. `budget` is what's left of this period's budget at `start`.
 pub fn Child.run(edit self, start: Int, limit: Int, budget: Int) -> Burst {
   require start < limit
   proved require @clock <= start, limit - start <= budget
@@ -141,7 +145,7 @@ pub fn Child.run(edit self, start: Int, limit: Int, budget: Int) -> Burst {
     every task in @schedule().tasks { task.release >= result.end }
   }
 
-  var end = if @held > 0 { limit } else { @release_jobs(start, limit) }
+  var end = if @held > 0 { limit } else { @catch_up(start, limit) }
   proof if @held == 0 { queues_decide(self, start, end) }
   rank = @ready.peek()?.rank else {
     proof idling_changes_nothing(@schedule(), start, end, budget)
@@ -169,6 +173,21 @@ pub fn Child.run(edit self, start: Int, limit: Int, budget: Int) -> Burst {
 
   @clock = proof_only(end)
   Burst { end, task: rank, activity: if hold > 0 { :hold } else { :run } }
+}
+
+// Readies the jobs that are released by `now`, and drops stale ones until the first isn't. Returns
+// when the next job is released or the first goes stale, or `limit` if that's sooner.
+fn Child.catch_up(edit self, now: Int, limit: Int) -> Int {
+  proved require @clock <= now < limit, @held == 0
+
+  loop {
+    end = @release_jobs(now, limit)
+    rank = @ready.peek()?.rank else return end
+    if not @runners[rank].drops_late { return end }
+    due = @runners[rank].release + @runners[rank].deadline
+    if due > now { return min(end, due) }
+    @drop_first(rank, now)
+  }
 }
 
 // Readies the jobs that are released by `now`. Returns the next release, or `limit` if that's
@@ -207,6 +226,15 @@ fn Child.finish_first(edit self, rank: Size, now: Int) {
   @waiting.push(Entry { time: @runners[rank].release, rank }, comes_first)
 }
 
+// Drops the first ready job, and any behind it that are stale too.
+fn Child.drop_first(edit self, rank: Size, now: Int) {
+  proved require @ready.items().first() is some(first) and first.rank == rank, @held == 0
+
+  @runners[rank].drop_jobs(@runners[rank].overdue(now))
+  @ready.pop(comes_first)
+  @waiting.push(Entry { time: @runners[rank].release, rank }, comes_first)
+}
+
 // The length of the job's hold if that comes next, or else 0. Its place is counted from the job's
 // start, so an overrun doesn't move it.
 fn Runner.hold_reached(self) -> Ticks {
@@ -221,11 +249,27 @@ fn Runner.ordinary_ticks(self) -> Int {
 
 fn Runner.finish_job(edit self, now: Int) {
   response = now - @release
+
+  // Its deadline fell inside the hold that it ended with, which nothing may cut short.
+  if @drops_late and response > @deadline { return @drop_jobs(1) }
+
   @record.finished += 1
   if response > @deadline { @record.missed += 1 }
   @record.worst_response = max(@record.worst_response, response)
   @release += @period
   @left = @cost
+}
+
+fn Runner.drop_jobs(edit self, count: Int) {
+  @dropped += count
+  @release += count * @period
+  @left = @cost
+}
+
+// The unfinished jobs that are due by `now`.
+fn Runner.overdue(self, now: Int) -> Int {
+  first_due = @release + @deadline
+  if first_due <= now { (now - first_due) / @period + 1 } else { 0 }
 }
 
 pub spec fn are_records_of(records: [TaskRecord], schedule: Schedule, now: Int) -> Bool {
@@ -236,13 +280,13 @@ pub spec fn are_records_of(records: [TaskRecord], schedule: Schedule, now: Int) 
   }
 }
 
-// Each task's record, in which unfinished jobs that were due by `now` count as missed.
+// Each task's record, in which dropped jobs, and unfinished ones that were due by `now`, count as
+// missed.
 pub fn Child.records(self, now: Int) -> List<TaskRecord> {
   claim are_records_of(result, @schedule(), now)
 
   @runners.map(runner => {
-    first_due = runner.release + runner.deadline
-    overdue = if first_due <= now { (now - first_due) / runner.period + 1 } else { 0 }
-    TaskRecord { ..runner.record, missed: runner.record.missed + overdue }
+    missed = runner.record.missed + runner.dropped + runner.overdue(now)
+    TaskRecord { ..runner.record, missed }
   })
 }

@@ -77,3 +77,65 @@ test "an overrun doesn't move, lengthen or repeat a hold" {
   expect draw(edit slow, [(0, 26)]) == "bBBBbbbbbbbbbbb.....bBBBbb"
   expect draw(edit stuck, [(0, 26)]) == "bBBB" + "b".repeat(22)
 }
+
+fn dropping(take plain: Task) -> Task { Task { ..plain, late: :drop } }
+
+test "a job is dropped at its deadline, and the next starts afresh" {
+  tasks = [dropping(task("a", 2, 6, 3)), task("b", 1, 12)]
+  var child = Child.new(Subsystem.new("team", each(Policy.all), tasks), [4, 1])
+  expect draw(edit child, [(0, 12)]) == "aaab..aaa..."
+  expect child.records(12)
+    == [TaskRecord { missed: 2 }, TaskRecord { finished: 1, worst_response: 4 }]
+}
+
+test "a job that finishes exactly at its deadline isn't dropped" {
+  var child = Child.new(Subsystem.new("team", :rm, [dropping(task("a", 2, 6, 3))]), [3])
+  expect draw(edit child, [(0, 6)]) == "aaa..."
+  expect child.records(6) == [TaskRecord { finished: 1, worst_response: 3 }]
+}
+
+test "a job that's due between budgets is missed once, and doesn't run in the next" {
+  var child = Child.new(Subsystem.new("team", :edf, [dropping(task("a", 2, 10, 4))]), [2])
+  expect draw(edit child, [(0, 1)]) == "a"
+  expect child.records(3) == [TaskRecord {}] and child.records(4) == [TaskRecord { missed: 1 }]
+  expect draw(edit child, [(8, 13)]) == "..aa."
+  expect child.records(13) == [TaskRecord { finished: 1, missed: 1, worst_response: 2 }]
+}
+
+test "jobs that never started are dropped all at once" {
+  long = 1_000_000_000_000
+  tasks = [task("a", long, long), dropping(task("b", 1, 2))]
+  var child = Child.new(Subsystem.new("team", :fp, tasks), [long - 1, 1])
+  expect child.run(0, 1, budget: long).task == 0
+  expect child.run(1, long, budget: long).end == long - 1
+  expect child.run(long - 1, long, budget: 1).task == 1
+  expect child.records(long)[1]
+    == TaskRecord { finished: 1, missed: long / 2 - 1, worst_response: 2 }
+}
+
+// `a` is due at 5, and holds for three ticks after its first.
+fn dropping_holder(cost: ActualCost) -> Child {
+  tasks = [Task { ..dropping(task("a", 4, 10, 5)), hold: 3, after: 1 }, task("b", 1, 20)]
+  Child.new(Subsystem.new("team", each(Policy.all), tasks), [cost, 1])
+}
+
+test "a hold outlasts the deadline, and its job is dropped even if it has no work left" {
+  var child = dropping_holder(each(4, 5, Int.max_value()))
+  expect draw(edit child, [(3, 9)]) == "aAAAb."
+  expect child.records(9)[0] == TaskRecord { missed: 1 }
+  expect draw(edit child, [(10, 14)]) == "aAAA"
+}
+
+test "a run can end in the hold of a job that's already missed" {
+  var child = dropping_holder(4)
+  expect child.run(3, 6, budget: 9).end == 4
+  expect child.run(4, 6, budget: 8) == Burst { end: 5, task: 0, activity: :hold }
+  expect child.run(5, 6, budget: 7) == Burst { end: 6, task: 0, activity: :hold }
+  expect child.records(6)[0] == TaskRecord { missed: 1 }
+}
+
+test "a job that hasn't begun its hold by the deadline never does" {
+  var waiting = dropping_holder(4), reached = dropping_holder(4)
+  expect draw(edit waiting, [(3, 6)]) == "a-b"
+  expect draw(edit reached, [(4, 9)]) == "ab..."
+}
