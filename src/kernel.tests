@@ -1,6 +1,7 @@
 import random
+import ./child { TaskRecord }
 import ./description { System }
-import ./model { draw_tasks, with_holds }
+import ./model { draw_tasks, with_drops, with_holds }
 import ./parent { Use }
 import ./plan { Plan }
 import ./subsystem { Periods, Policy, Subsystem }
@@ -18,7 +19,7 @@ fn declared_costs(subsystem: Subsystem) -> List<Int> {
 }
 
 // Adds whichever drawn subsystems are still accepted, so that the processor is nearly full.
-fn draw_system(edit rng: random.Rng, may_hold: Bool) -> System {
+fn draw_system(edit rng: random.Rng, may_hold: Bool, may_drop: Bool) -> System {
   var system = System { switch_cost: rng.below(3), subsystems: [] }
   for _ in 0..8 {
     policy = Policy.all[rng.below(4)]
@@ -28,6 +29,7 @@ fn draw_system(edit rng: random.Rng, may_hold: Bool) -> System {
       (tasks, periods) = (with_holds(edit rng, tasks), Periods { shortest: 1 + rng.below(20) })
     }
 
+    if may_drop { tasks = with_drops(edit rng, tasks) }
     system.subsystems.push(Subsystem.new("team", policy, tasks, periods))
     if Plan.new(system).verdict is not :accepted(_, _) { _ = system.subsystems.pop() }
   }
@@ -35,20 +37,27 @@ fn draw_system(edit rng: random.Rng, may_hold: Bool) -> System {
   system
 }
 
-// A plain scheduler that stores every job and decides at every tick. Returns the task that's picked
-// in each granted tick and what it does, and the number of deadlines missed.
+type PlainRun {
+  records: List<TaskRecord>,
+  // in each granted tick, the task that's picked and what it does
+  ran: List<(Int?, Activity)> = [],
+  drops: Int = 0,
+  drops_in_a_hold: Int = 0,
+}
+
+// A plain scheduler that stores every job and decides at every tick.
 fn plain_schedule(
   subsystem: Subsystem,
   supply: Supply,
   costs: [Int],
   is_granted: [Bool],
-) -> (List<(Int?, Activity)>, Int) {
-  var jobs = List<Job>(), ran = List<(Int?, Activity)>(), missed = 0, budget = 0
+) -> PlainRun {
+  var jobs = List<Job>(), run = PlainRun { records: costs.map(_ => TaskRecord {}) }, budget = 0
   for now, may_run in is_granted {
     if now % supply.period == 0 { budget = supply.budget }
     for rank, task in subsystem.workload.tasks {
       if now >= task.offset and (now - task.offset) % task.period == 0 {
-        jobs.push(Job { rank, due: now + task.deadline, left: costs[rank] })
+        jobs.push(Job { rank, release: now, due: now + task.deadline, left: costs[rank] })
       }
     }
 
@@ -63,18 +72,45 @@ fn plain_schedule(
         activity = jobs[at].tick(subsystem.workload.tasks[jobs[at].rank], budget)
       }
 
-      ran.push((next.map(at => jobs[at].rank), activity))
-      jobs.retain(job => job.left > 0)
+      run.ran.push((next.map(at => jobs[at].rank), activity))
       budget -= 1
     }
 
-    missed += jobs.count(job => job.due == now + 1)
+    for edit job in jobs {
+      run.judge(edit job, subsystem.workload.tasks[job.rank], now + 1)
+    }
+
+    // A hold that has begun runs out, even if its job has been dropped.
+    jobs.retain(job => job.left > 0 and (not job.is_dropped or job.held > 0))
   }
 
-  (ran, missed)
+  run
 }
 
-type Job { rank: Int, due: Int, left: Int, done: Int = 0, held: Int = 0 }
+fn PlainRun.judge(edit self, edit job: Job, task: Task, now: Int) {
+  edit record = @records[job.rank]
+  if job.left == 0 and not job.is_dropped {
+    record.finished += 1
+    record.worst_response = max(record.worst_response, now - job.release)
+  } else if job.due == now {
+    record.missed += 1
+    if task.late == :drop {
+      job.is_dropped = true
+      @drops += 1
+      if job.held > 0 { @drops_in_a_hold += 1 }
+    }
+  }
+}
+
+type Job {
+  rank: Int,
+  release: Int,
+  due: Int,
+  left: Int,
+  done: Int = 0,
+  held: Int = 0,
+  is_dropped: Bool = false,
+}
 
 fn Job.tick(edit self, task: Task, budget: Int) -> Activity {
   if task.hold > 0 and @done == task.after {
@@ -91,9 +127,11 @@ fn Job.tick(edit self, task: Task, budget: Int) -> Activity {
 
 test "whoever overruns, nobody else misses a deadline, and everybody gets just their budget" {
   var rng = random.new(7), overruns_that_hurt = 0, waits = 0, holds_into_a_period = 0
+  var drops = 0
   may_hold = each(false, true)
+  may_drop = each(false, true)
   for _ in 0..60 {
-    system = draw_system(edit rng, may_hold)
+    system = draw_system(edit rng, may_hold, may_drop)
     plan = Plan.new(system)
     :accepted(_, parent) = plan.verdict else panic("it was drawn to be accepted")
 
@@ -124,16 +162,17 @@ test "whoever overruns, nobody else misses a deadline, and everybody gets just t
 
     for at, subsystem in system.subsystems {
       :fits(supply, _) = plan.sizings[at] else panic("it was accepted")
-      (ran, missed) =
+      plain =
         plain_schedule(subsystem, supply, costs[at], by_tick.map(tick => tick.0 == :grant(at)))
-      expect by_tick.filter(tick => tick.0 == :grant(at)).map(tick => (tick.1, tick.2)) == ran
-      expect kernel.children[at].records(run_ticks).sum(record => record.missed) == missed
-      if missed > 0 {
+      expect by_tick.filter(tick => tick.0 == :grant(at)).map(tick => (tick.1, tick.2)) == plain.ran
+      expect kernel.children[at].records(run_ticks) == plain.records
+      if plain.records.any(record => record.missed > 0) {
         expect any rank, task in subsystem.workload.tasks { costs[at][rank] > task.cost }
         overruns_that_hurt += 1
       }
 
-      waits += ran.count(tick => tick.1 == :wait)
+      drops += plain.drops
+      waits += plain.ran.count(tick => tick.1 == :wait)
       for period in by_tick.chunks(supply.period) {
         received = period.count(tick => tick.0 == :grant(at))
         expect received == supply.budget
@@ -145,6 +184,38 @@ test "whoever overruns, nobody else misses a deadline, and everybody gets just t
 
   expect overruns_that_hurt > 20
   if may_hold { expect waits > 20 and holds_into_a_period > 20 }
+  if may_drop { expect drops > 20 }
+}
+
+// In accepted systems a hold seldom comes late enough to meet a deadline, so these budgets are
+// drawn whether or not they're enough.
+test "on any budget, jobs are dropped as by the plain scheduler, even in a hold" {
+  var rng = random.new(9), drops_in_a_hold = 0
+  for _ in 0..1000 {
+    tasks = with_holds(edit rng, draw_tasks(edit rng))
+    subsystem = Subsystem.new("team", Policy.all[rng.below(4)], with_drops(edit rng, tasks))
+    costs = declared_costs(subsystem).map(cost => cost * (1 + rng.below(3)))
+    period = 1 + rng.below(20)
+    supply = Supply { period, budget: 1 + rng.below(period) }
+    ticks = 1 + rng.below(300)
+
+    var child = child_with(subsystem, costs), ran = List<(Int?, Activity)>()
+    for start in 0..ticks by period {
+      end = min(start + supply.budget, ticks)
+      run_grant(
+        edit child,
+        Slot { start, end, use: :grant(0), budget: supply.budget },
+        span => ran.grow_by(span.slot.end - span.slot.start, (span.task, span.activity)),
+      )
+    }
+
+    is_granted = List.filled_by(ticks, now => now % period < supply.budget)
+    plain = plain_schedule(subsystem, supply, costs, is_granted)
+    expect ran == plain.ran and child.records(ticks) == plain.records
+    drops_in_a_hold += plain.drops_in_a_hold
+  }
+
+  expect drops_in_a_hold > 20
 }
 
 // Runs the real scheduler on the worst supply, with all tasks released together.

@@ -861,6 +861,22 @@ test "a job is dropped between its subsystem's budgets" with scenarios {
   })
 }
 
+test "a hold runs on past the deadline at which its job is dropped" with scenarios {
+  input = """
+    switch 0
+    subsystem a fp period 10
+      task x cost 1 period 40
+      task t cost 4 period 40 deadline 22 hold 3 after 1 late drop
+    """
+
+  with_tool(() => {
+    result = run_command("run - --ticks 30 --trace --overrun a.x=1400", input: input)
+    expect result.exit_code == 5
+    expect result.stdout.contains("\n20..21 run a.t\n21..24 hold a.t\n24..27 unused a\n")
+    expect result.stdout.contains("\na.t         22               -         0       1\n")
+  })
+}
+
 test "a rejected system isn't run" with scenarios {
   input = pair.replace("switch 1", "switch 2")
   with_tool(() => {
