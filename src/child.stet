@@ -4,8 +4,9 @@
 // only each task's oldest unfinished job is stored, and a backlog takes no memory. A stale job is
 // only taken out of the ready queue when it comes first, since until then it's in nobody's way.
 import ./schedule {
-  Progress, Schedule, holder_keeps_running, idling_changes_nothing, picked_task_keeps_running,
-  waiting_changes_nothing,
+  Progress, Schedule, dropping_can_wait, dropping_keeps_misses, dropping_keeps_pick,
+  dropping_one_is_hidden, grants_agree, nothing_is_stale, holder_keeps_running,
+  idling_changes_nothing, picked_task_keeps_running, waiting_changes_nothing,
 }
 import ./subsystem { Subsystem }
 import ./supply { PositiveTicks, Ticks }
@@ -57,8 +58,10 @@ pub type Child {
   claim every runner in @runners { runner.after + runner.hold <= runner.cost }
   claim @held == 0 or is_first_holding(@ready.items(), @runners, @held)
 
-// Its state, without the queues.
-pub spec fn Child.schedule(self) -> Schedule {
+// Its state, without the queues or the stale jobs that are still in them.
+pub spec fn Child.schedule(self) -> Schedule { @stored().without_stale(@clock) }
+
+spec fn Child.stored(self) -> Schedule {
   Schedule {
     is_edf: @is_edf,
     tasks: @runners.map(runner => runner.progress()),
@@ -74,10 +77,12 @@ spec fn Runner.progress(self) -> Progress {
     cost: @cost,
     hold: @hold,
     after: @after,
+    drops_late: @drops_late,
     release: @release,
     left: @left,
     finished: @record.finished,
     late: @record.missed,
+    dropped: @dropped,
     worst_response: @record.worst_response,
   }
 }
@@ -96,6 +101,7 @@ pub spec fn Child.starts(self, subsystem: Subsystem) -> Bool {
         cost,
         hold: task.hold,
         after: task.after,
+        drops_late: task.late == :drop,
         release: task.offset,
         left: cost,
       }
@@ -140,22 +146,28 @@ pub fn Child.run(edit self, start: Int, limit: Int, budget: Int) -> Burst {
   claim start < result.end <= limit, @clock == result.end
   claim @schedule() == (old self).schedule().after_grant(start, result.end, budget)
   claim if result.task is some(rank) {
-    (old self).schedule().picks(rank, start)
+    (old self).schedule().without_stale(start).picks(rank, start)
   } else {
     every task in @schedule().tasks { task.release >= result.end }
   }
 
   var end = if @held > 0 { limit } else { @catch_up(start, limit) }
+  spec caught_up = @stored()
+  proof dropping_can_wait((old self).stored(), old @clock, start)
   proof if @held == 0 { queues_decide(self, start, end) }
   rank = @ready.peek()?.rank else {
-    proof idling_changes_nothing(@schedule(), start, end, budget)
+    proof idling_changes_nothing(caught_up, start, end, budget)
+    proof nothing_is_stale(caught_up, end)
+    proof grants_agree((old self).schedule(), caught_up, start, end, budget)
     @clock = proof_only(end)
     return Burst { end, task: none }
   }
 
+  proof dropping_keeps_pick(caught_up, rank, start)
   hold = if @held > 0 { @held } else { @runners[rank].hold_reached() }
   if @held == 0 and hold > budget {
-    proof waiting_changes_nothing(@schedule(), rank, start, end, budget)
+    proof waiting_changes_nothing(caught_up, rank, start, end, budget)
+    proof grants_agree((old self).schedule(), caught_up, start, end, budget)
     @clock = proof_only(end)
     return Burst { end, task: rank, activity: :wait }
   }
@@ -166,11 +178,13 @@ pub fn Child.run(edit self, start: Int, limit: Int, budget: Int) -> Burst {
   if @runners[rank].left > ticks { @runners[rank].left -= ticks } else { @finish_first(rank, end) }
 
   proof if hold > 0 {
-    holder_keeps_running((old self).schedule(), rank, start, end, budget)
+    holder_keeps_running(caught_up, rank, start, end, budget)
   } else {
-    picked_task_keeps_running((old self).schedule(), rank, start, end, budget)
+    picked_task_keeps_running(caught_up, rank, start, end, budget)
   }
 
+  proof grants_agree((old self).schedule(), caught_up, start, end, budget)
+  prove @stored() == caught_up.with_task(rank, caught_up.tasks[rank].after_burst(start, end), @held)
   @clock = proof_only(end)
   Burst { end, task: rank, activity: if hold > 0 { :hold } else { :run } }
 }
@@ -179,13 +193,22 @@ pub fn Child.run(edit self, start: Int, limit: Int, budget: Int) -> Burst {
 // when the next job is released or the first goes stale, or `limit` if that's sooner.
 fn Child.catch_up(edit self, now: Int, limit: Int) -> Int {
   proved require @clock <= now < limit, @held == 0
+  claim now < result <= limit, @has_released(result), @clock == now, @held == 0
+  claim @stored().without_stale(now) == (old self).stored().without_stale(now)
+  claim if @ready.items().first() is some(first) {
+    not @runners[first.rank].progress().is_stale(result - 1)
+  }
 
   loop {
+    invariant @clock <= now and @held == 0
+    invariant @stored().without_stale(now) == (old self).stored().without_stale(now)
+
     end = @release_jobs(now, limit)
     rank = @ready.peek()?.rank else return end
     if not @runners[rank].drops_late { return end }
     due = @runners[rank].release + @runners[rank].deadline
     if due > now { return min(end, due) }
+    proof dropping_one_is_hidden(@stored(), rank, now)
     @drop_first(rank, now)
   }
 }
@@ -215,8 +238,8 @@ fn Child.release_jobs(edit self, now: Int, limit: Int) -> Int {
 // Finishes the first ready job, whose task then waits for its next release.
 fn Child.finish_first(edit self, rank: Size, now: Int) {
   proved require @ready.items().first() is some(first) and first.rank == rank, @held == 0
-  spec before = (old self).schedule()
-  claim @schedule() == before.with_task(rank, before.tasks[rank].after_job(now), 0)
+  spec before = (old self).stored()
+  claim @stored() == before.with_task(rank, before.tasks[rank].after_job(now), 0)
   claim @clock == old @clock
 
   @runners[rank].finish_job(now)
@@ -229,9 +252,15 @@ fn Child.finish_first(edit self, rank: Size, now: Int) {
 // Drops the first ready job, and any behind it that are stale too.
 fn Child.drop_first(edit self, rank: Size, now: Int) {
   proved require @ready.items().first() is some(first) and first.rank == rank, @held == 0
+  proved require @runners[rank].progress().is_stale(now)
+  spec before = (old self).stored()
+  claim @stored() == before.with_task(rank, before.tasks[rank].without_stale(now), 0)
+  claim @clock == old @clock
 
   @runners[rank].drop_jobs(@runners[rank].overdue(now))
   @ready.pop(comes_first)
+  prove places(@ready.items(), rank) == 0
+  prove every entry in @ready.items() { entry.rank != rank }
   @waiting.push(Entry { time: @runners[rank].release, rank }, comes_first)
 }
 
@@ -283,8 +312,10 @@ pub spec fn are_records_of(records: [TaskRecord], schedule: Schedule, now: Int) 
 // Each task's record, in which dropped jobs, and unfinished ones that were due by `now`, count as
 // missed.
 pub fn Child.records(self, now: Int) -> List<TaskRecord> {
+  proved require @clock <= now
   claim are_records_of(result, @schedule(), now)
 
+  proof dropping_keeps_misses(@stored(), @clock, now)
   @runners.map(runner => {
     missed = runner.record.missed + runner.dropped + runner.overdue(now)
     TaskRecord { ..runner.record, missed }

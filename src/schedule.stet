@@ -3,18 +3,20 @@ import ./supply { PositiveTicks }
 
 part proofs/schedule
 
-// How far a task has got. Its oldest unfinished job comes at `release`, and needs `left` more
-// ticks.
+// How far a task has got. Its oldest job that's neither finished nor dropped comes at `release`,
+// and needs `left` more ticks. `late` counts the jobs that finished late.
 pub spec data Progress {
   period: PositiveTicks,
   deadline: PositiveTicks,
   cost: Int,
   hold: Int,
   after: Int,
+  drops_late: Bool,
   release: Int,
   left: Int,
   finished: Int = 0,
   late: Int = 0,
+  dropped: Int = 0,
   worst_response: Int = 0,
 }
 
@@ -28,7 +30,9 @@ pub spec fn Progress.after_tick(self, now: Int) -> Progress {
   if @left > 1 { Progress { ..self, left: @left - 1 } } else { @after_job(now + 1) }
 }
 
+// A job whose hold has taken it past its deadline is still dropped, though it has no work left.
 pub spec fn Progress.after_job(self, end: Int) -> Progress {
+  if @drops_late and end > @release + @deadline { return @after_drops(1) }
   Progress {
     ..self,
     release: @release + @period,
@@ -39,13 +43,25 @@ pub spec fn Progress.after_job(self, end: Int) -> Progress {
   }
 }
 
+pub spec fn Progress.after_drops(self, count: Int) -> Progress {
+  Progress { ..self, release: @release + count * @period, left: @cost, dropped: @dropped + count }
+}
+
+pub spec fn Progress.is_stale(self, now: Int) -> Bool {
+  @drops_late and @release + @deadline <= now
+}
+
+pub spec fn Progress.without_stale(self, now: Int) -> Progress {
+  if @is_stale(now) { @after_drops(@jobs_by(now - @deadline)) } else { self }
+}
+
 // The unfinished jobs that are released by this time.
 pub spec fn Progress.jobs_by(self, time: Int) -> Int {
   if time < @release { 0 } else { (time - @release) / @period + 1 }
 }
 
-// The jobs that finished late, and those that are due but unfinished.
-pub spec fn Progress.missed(self, now: Int) -> Int { @late + @jobs_by(now - @deadline) }
+// The jobs that finished late or were dropped, and those that are due but unfinished.
+pub spec fn Progress.missed(self, now: Int) -> Int { @late + @dropped + @jobs_by(now - @deadline) }
 
 // Its tasks are in order of rank. If a hold has begun, `holder` has `held` ticks left of it.
 pub spec data Schedule { is_edf: Bool, tasks: List<Progress>, holder: Int = 0, held: Int = 0 }
@@ -87,8 +103,31 @@ pub spec fn Schedule.waits(self, rank: Int, budget: Int) -> Bool {
   @held <= 0 and @tasks[rank].hold_reached() > budget
 }
 
-// The subsystem is granted the tick that starts at `now`, with `budget` left in this period.
+pub spec fn Schedule.is_holding(self, rank: Int) -> Bool { @held > 0 and rank == @holder }
+
+// Drops every job that's stale by `now`, unless it's in the middle of its hold.
+pub spec fn Schedule.without_stale(self, now: Int) -> Schedule {
+  opaque
+
+  claim result.is_edf == @is_edf, result.holder == @holder, result.held == @held
+  claim result.tasks.size == @tasks.size and every rank, task in @tasks {
+    result.tasks[rank] == if @is_holding(rank) { task } else { task.without_stale(now) }
+  }
+
+  tasks = range_list(0, @tasks.size)
+    .map(rank => if @is_holding(rank) { @tasks[rank] } else { @tasks[rank].without_stale(now) })
+  Schedule { ..self, tasks }
+}
+
+// The subsystem is granted the tick that starts at `now`, with `budget` left in this period. Jobs
+// may have gone stale since its last tick, and more may as this one ends.
 pub spec fn Schedule.after_tick(self, now: Int, budget: Int) -> Schedule {
+  opaque
+  @without_stale(now).after_work(now, budget).without_stale(now + 1)
+}
+
+// The job that's picked has that tick, unless it waits.
+pub spec fn Schedule.after_work(self, now: Int, budget: Int) -> Schedule {
   opaque
   rank = @pick(now) else return self
   if @waits(rank, budget) { return self }

@@ -34,10 +34,10 @@ spec fn Child.has_released(self, end: Int) -> Bool {
 
 proof fn queues_decide(child: Child, start: Int, end: Int) {
   require child.has_released(end), child.clock <= start < end, child.held == 0
-  claim every task in child.schedule().tasks { task.release <= start or task.release >= end }
+  claim every task in child.stored().tasks { task.release <= start or task.release >= end }
   claim if child.ready.items().first() is some(first) {
-    child.schedule().picks(first.rank, start)
+    child.stored().picks(first.rank, start)
   } else {
-    every task in child.schedule().tasks { task.release >= end }
+    every task in child.stored().tasks { task.release >= end }
   }
 }

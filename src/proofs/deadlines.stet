@@ -37,7 +37,34 @@ spec fn is_sound(schedule: Schedule, declared: [Task], now: Int) -> Bool {
 }
 
 spec fn step(schedule: Schedule, budget: Int, now: Int) -> Schedule {
-  if budget > 0 { schedule.after_tick(now, budget) } else { schedule }
+  if budget > 0 { schedule.after_work(now, budget) } else { schedule }
+}
+
+// The run up to `now`, if stale jobs were never passed over.
+spec fn keeping_stale(first: Schedule, budgets: [Int], now: Int) -> Schedule {
+  require 0 <= now <= budgets.size
+  decreases now
+
+  if now == 0 { return first }
+  step(keeping_stale(first, budgets, now - 1), budgets[now - 1], now - 1)
+}
+
+spec fn would_be_on_time(first: Schedule, budgets: [Int], now: Int) -> Bool {
+  require 0 <= now <= budgets.size
+
+  every task in keeping_stale(first, budgets, now).tasks { is_on_time(task, now) }
+}
+
+proof fn dropping_changes_nothing(first: Schedule, budgets: [Int], now: Int) {
+  require 0 <= now <= budgets.size, every time in 0..=now { would_be_on_time(first, budgets, time) }
+  claim first.after(budgets[..now]) == keeping_stale(first, budgets, now)
+  decreases now
+
+  if now == 0 { return }
+  dropping_changes_nothing(first, budgets, now - 1)
+  prove would_be_on_time(first, budgets, now - 1) and would_be_on_time(first, budgets, now)
+  nothing_is_stale(keeping_stale(first, budgets, now - 1), now - 1)
+  nothing_is_stale(keeping_stale(first, budgets, now), now)
 }
 
 // A tick changes nothing only if it isn't sure, or no job is ready.

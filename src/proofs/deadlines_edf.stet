@@ -31,7 +31,7 @@ proof fn edf_is_on_time(
   require first.is_edf, keeps_to(first, declared), is_unstarted(first), 0 <= now <= budgets.size
   require edf.passes(declared, supply.period, supply.budget), is_supplied(declared, supply, budgets)
 
-  spec schedule = first.after(budgets[..now])
+  spec schedule = keeping_stale(first, budgets, now)
   claim schedule.is_edf
     and is_sound(schedule, declared, now)
     and all_owed_fits(schedule, declared, budgets, now)
@@ -52,7 +52,7 @@ proof fn edf_is_on_time(
   }
 
   edf_is_on_time(first, declared, supply, budgets, now - 1)
-  before = first.after(budgets[..now - 1])
+  before = keeping_stale(first, budgets, now - 1)
   prove schedule == step(before, budgets[now - 1], now - 1)
   prove every time: Count {
     if time.value >= now {

@@ -44,7 +44,7 @@ spec fn busy_since(first: Schedule, rank: Int, budgets: [Int], now: Int) -> Int 
   require 0 <= now <= budgets.size
   decreases now
 
-  if now == 0 or are_unreleased(first.after(budgets[..now]).tasks, rank, now) { return now }
+  if now == 0 or are_unreleased(keeping_stale(first, budgets, now).tasks, rank, now) { return now }
   busy_since(first, rank, budgets, now - 1)
 }
 
@@ -54,21 +54,22 @@ proof fn fixed_is_on_time(
   supply: Supply,
   budgets: [Int],
   rank: Int,
+  now: Int,
 ) {
-  require not first.is_edf, keeps_to(first, declared), is_unstarted(first)
+  require not first.is_edf, keeps_to(first, declared), is_unstarted(first), 0 <= now <= budgets.size
   require meets_deadline(declared, rank, supply.period, supply.budget),
     is_supplied(declared, supply, budgets)
 
-  spec tasks = first.after(budgets[..budgets.size]).tasks
-  claim tasks.size == declared.size and is_on_time(tasks[rank], budgets.size)
+  spec tasks = keeping_stale(first, budgets, now).tasks
+  claim tasks.size == declared.size and is_on_time(tasks[rank], now)
 
   prove every interval in 1..=declared[rank].deadline {
     if released(declared[..rank + 1], interval) + fixed_priority.blocking(declared, rank)
         <= worst_supply(supply.period, supply.budget, interval) {
-      tasks.size == declared.size and is_on_time(tasks[rank], budgets.size)
+      tasks.size == declared.size and is_on_time(tasks[rank], now)
     }
   } by {
-    always_catches_up(first, declared, supply, budgets, rank, interval, budgets.size)
+    always_catches_up(first, declared, supply, budgets, rank, interval, now)
   }
 }
 
@@ -84,7 +85,7 @@ proof fn always_catches_up(
   require not first.is_edf, keeps_to(first, declared), is_unstarted(first), 0 <= now <= budgets.size
   require passes_in(declared, rank, supply, interval), is_supplied(declared, supply, budgets)
 
-  spec schedule = first.after(budgets[..now])
+  spec schedule = keeping_stale(first, budgets, now)
   spec time = busy_since(first, rank, budgets, now) + interval
   claim not schedule.is_edf
     and is_sound(schedule, declared, now)
@@ -99,7 +100,7 @@ proof fn always_catches_up(
   }
 
   always_catches_up(first, declared, supply, budgets, rank, interval, now - 1)
-  before = first.after(budgets[..now - 1])
+  before = keeping_stale(first, budgets, now - 1)
   step_is_sound(before, declared, budgets[now - 1], now - 1)
   if are_unreleased(schedule.tasks, rank, now) {
     new_backlog_fits(schedule, declared, supply, budgets, rank, interval, now)

@@ -5,9 +5,9 @@ pub proof fn no_tick_is_wasted(schedule: Schedule, now: Int, budget: Int) {
   require schedule.held <= 0 or 0 <= schedule.holder < schedule.tasks.size
   claim if schedule.pick(now) is some(rank) {
     schedule.picks(rank, now)
-      and schedule.after_tick(now, budget) == schedule.after_picking(rank, now, budget)
+      and schedule.after_work(now, budget) == schedule.after_picking(rank, now, budget)
   } else {
-    schedule.after_tick(now, budget) == schedule
+    schedule.after_work(now, budget) == schedule
       and schedule.held <= 0
       and every task in schedule.tasks { task.release > now }
   }
@@ -45,12 +45,100 @@ spec fn first_ready(schedule: Schedule, now: Int, count: Int) -> Int? {
   count - 1
 }
 
-// Many ticks can be taken at once, as long as no job is released or finishes among them, and
-// no hold begins or ends.
+// It makes no difference how soon a stale job is dropped, as long as it isn't picked.
+
+proof fn drops_join(task: Progress, sooner: Int, later: Int) {
+  require sooner <= later
+  claim task.without_stale(sooner).without_stale(later) == task.without_stale(later)
+  claim task.without_stale(sooner).missed(later) == task.missed(later)
+  claim task.without_stale(sooner).release >= task.release
+  claim not task.without_stale(sooner).is_stale(sooner)
+}
+
+pub proof fn dropping_can_wait(schedule: Schedule, sooner: Int, later: Int) {
+  require sooner <= later
+  claim schedule.without_stale(sooner).without_stale(later) == schedule.without_stale(later)
+
+  prove every rank, task in schedule.tasks {
+    schedule.without_stale(sooner).without_stale(later).tasks[rank]
+      == schedule.without_stale(later).tasks[rank]
+  } by {
+    drops_join(task, sooner, later)
+  }
+}
+
+pub proof fn dropping_keeps_misses(schedule: Schedule, sooner: Int, later: Int) {
+  require sooner <= later
+  claim every rank, task in schedule.tasks {
+    schedule.without_stale(sooner).tasks[rank].missed(later) == task.missed(later)
+  } by {
+    drops_join(task, sooner, later)
+  }
+}
+
+pub proof fn dropping_one_is_hidden(schedule: Schedule, rank: Int, now: Int) {
+  require 0 <= rank < schedule.tasks.size, schedule.held == 0, schedule.holder == 0
+  claim schedule.with_task(rank, schedule.tasks[rank].without_stale(now), 0).without_stale(now)
+    == schedule.without_stale(now)
+
+  drops_join(schedule.tasks[rank], now, now)
+}
+
+pub proof fn grants_agree(one: Schedule, other: Schedule, start: Int, end: Int, budget: Int) {
+  require one.without_stale(start) == other.without_stale(start), start < end
+  claim one.after_grant(start, end, budget) == other.after_grant(start, end, budget)
+  decreases end - start
+
+  if end > start + 1 { grants_agree(one, other, start, end - 1, budget) }
+}
+
+// Whether it picks this task at `start`, and nothing drops its job before `end`.
+pub spec fn Schedule.picks_until(self, rank: Int, start: Int, end: Int) -> Bool {
+  @picks(rank, start) and (@held > 0 or not @tasks[rank].is_stale(end - 1))
+}
+
+pub proof fn dropping_keeps_pick(schedule: Schedule, rank: Int, now: Int) {
+  require schedule.picks_until(rank, now, now + 1)
+  claim schedule.without_stale(now).picks(rank, now)
+
+  prove every at, task in schedule.tasks {
+    schedule.without_stale(now).tasks[at].release >= task.release
+      and schedule.without_stale(now).tasks[at].deadline == task.deadline
+  } by {
+    drops_join(task, now, now)
+  }
+}
+
+// Many ticks can be taken at once, as long as no job is released or finishes among them, no hold
+// begins or ends, and the job that's picked isn't dropped.
+
+proof fn picked_task_works(schedule: Schedule, rank: Int, now: Int, budget: Int) {
+  require schedule.picks(rank, now)
+  claim schedule.after_work(now, budget) == schedule.after_picking(rank, now, budget)
+}
 
 proof fn picked_task_runs(schedule: Schedule, rank: Int, now: Int, budget: Int) {
-  require schedule.picks(rank, now)
-  claim schedule.after_tick(now, budget) == schedule.after_picking(rank, now, budget)
+  require schedule.picks_until(rank, now, now + 1)
+
+  spec next = schedule.after_picking(rank, now, budget).without_stale(now + 1)
+  claim schedule.after_tick(now, budget) == next
+  claim schedule.without_stale(now).after_tick(now, budget) == next
+
+  fresh = schedule.without_stale(now)
+  dropping_can_wait(schedule, now, now)
+  dropping_keeps_pick(schedule, rank, now)
+  picked_task_works(fresh, rank, now, budget)
+  worked = fresh.after_picking(rank, now, budget).without_stale(now + 1)
+  prove every at, task in schedule.tasks { worked.tasks[at] == next.tasks[at] } by {
+    drops_join(task, now, now + 1)
+  }
+
+  prove worked == next
+}
+
+pub proof fn nothing_is_stale(schedule: Schedule, now: Int) {
+  require every task in schedule.tasks { not task.is_stale(now) }
+  claim schedule.without_stale(now) == schedule
 }
 
 pub proof fn idling_changes_nothing(schedule: Schedule, start: Int, end: Int, budget: Int) {
@@ -60,6 +148,9 @@ pub proof fn idling_changes_nothing(schedule: Schedule, start: Int, end: Int, bu
 
   if end <= start { return }
   idling_changes_nothing(schedule, start, end - 1, budget)
+  nothing_is_stale(schedule, end - 1)
+  nothing_is_stale(schedule, end)
+  no_tick_is_wasted(schedule, end - 1, budget - (end - 1 - start))
 }
 
 pub proof fn waiting_changes_nothing(
@@ -69,13 +160,16 @@ pub proof fn waiting_changes_nothing(
   end: Int,
   budget: Int,
 ) {
-  require schedule.picks(rank, start), schedule.waits(rank, budget)
+  require schedule.picks_until(rank, start, end), schedule.waits(rank, budget), start < end
   require every task in schedule.tasks { task.release <= start or task.release >= end }
-  claim schedule.after_grant(start, end, budget) == schedule
+  claim schedule.after_grant(start, end, budget) == schedule.without_stale(end)
   decreases end - start
 
-  if end <= start { return }
-  waiting_changes_nothing(schedule, rank, start, end - 1, budget)
+  if end > start + 1 {
+    waiting_changes_nothing(schedule, rank, start, end - 1, budget)
+  }
+
+  picked_task_runs(schedule, rank, end - 1, budget - (end - 1 - start))
 }
 
 pub spec fn Progress.after_burst(self, start: Int, end: Int) -> Progress {
@@ -93,7 +187,7 @@ pub proof fn picked_task_keeps_running(
   end: Int,
   budget: Int,
 ) {
-  require schedule.picks(rank, start), start < end <= start + schedule.tasks[rank].left
+  require schedule.picks_until(rank, start, end), start < end <= start + schedule.tasks[rank].left
 
   spec job = schedule.tasks[rank]
   spec done = job.cost - job.left
@@ -104,23 +198,24 @@ pub proof fn picked_task_keeps_running(
   require every task in schedule.tasks { task.release <= start or task.release >= end }
 
   claim schedule.after_grant(start, end, budget)
-    == schedule.with_task(rank, job.after_burst(start, end), 0)
+    == schedule.with_task(rank, job.after_burst(start, end), 0).without_stale(end)
 
   decreases end - start
 
-  if end > start + 1 {
-    picked_task_keeps_running(schedule, rank, start, end - 1, budget)
+  if end == start + 1 {
+    picked_task_runs(schedule, rank, start, budget)
+    return
   }
 
-  picked_task_runs(
-    schedule.after_grant(start, end - 1, budget),
-    rank,
-    end - 1,
-    budget - (end - 1 - start),
-  )
+  picked_task_keeps_running(schedule, rank, start, end - 1, budget)
+  before = schedule.with_task(rank, job.after_burst(start, end - 1), 0)
+  picked_task_runs(before, rank, end - 1, budget - (end - 1 - start))
+  prove before.after_picking(rank, end - 1, budget - (end - 1 - start))
+    == schedule.with_task(rank, job.after_burst(start, end), 0)
 }
 
-// Whatever is released meanwhile, a hold gives its job every tick, and counts down from its length.
+// Whatever is released or falls due meanwhile, a hold gives its job every tick, and counts down
+// from its length.
 pub proof fn holder_keeps_running(
   schedule: Schedule,
   rank: Int,
@@ -128,7 +223,7 @@ pub proof fn holder_keeps_running(
   end: Int,
   budget: Int,
 ) {
-  require schedule.picks(rank, start), not schedule.waits(rank, budget)
+  require schedule.picks_until(rank, start, start + 1), not schedule.waits(rank, budget)
 
   spec job = schedule.tasks[rank]
   spec hold = schedule.hold_ahead(rank)
@@ -137,16 +232,20 @@ pub proof fn holder_keeps_running(
 
   claim schedule.after_grant(start, end, budget)
     == schedule.with_task(rank, job.after_burst(start, end), hold - (end - start))
+      .without_stale(end)
 
   decreases end - start
 
-  if end > start + 1 { holder_keeps_running(schedule, rank, start, end - 1, budget) }
-  picked_task_runs(
-    schedule.after_grant(start, end - 1, budget),
-    rank,
-    end - 1,
-    budget - (end - 1 - start),
-  )
+  if end == start + 1 {
+    picked_task_runs(schedule, rank, start, budget)
+    return
+  }
+
+  holder_keeps_running(schedule, rank, start, end - 1, budget)
+  before = schedule.with_task(rank, job.after_burst(start, end - 1), hold - (end - 1 - start))
+  picked_task_runs(before, rank, end - 1, budget - (end - 1 - start))
+  prove before.after_picking(rank, end - 1, budget - (end - 1 - start))
+    == schedule.with_task(rank, job.after_burst(start, end), hold - (end - start))
 }
 
 pub proof fn grants_join(schedule: Schedule, start: Int, middle: Int, end: Int, budget: Int) {
@@ -173,11 +272,26 @@ pub proof fn grant_limits_holds(schedule: Schedule, start: Int, end: Int, budget
 
   if end == start { return }
   grant_limits_holds(schedule, start, end - 1, budget, delay)
-  no_tick_is_wasted(
+  tick_limits_holds(
     schedule.after_grant(start, end - 1, budget),
     end - 1,
     budget - (end - 1 - start),
+    delay,
   )
+}
+
+proof fn tick_limits_holds(schedule: Schedule, now: Int, budget: Int, delay: Int) {
+  require schedule.delays_at_most(delay), schedule.held <= budget, budget >= 1
+
+  spec next = schedule.after_tick(now, budget)
+  claim next.delays_at_most(delay)
+    and next.held < budget
+    and (schedule.held == 0 or next.held == schedule.held - 1)
+
+  fresh = schedule.without_stale(now)
+  prove fresh.delays_at_most(delay)
+  no_tick_is_wasted(fresh, now, budget)
+  prove fresh.after_work(now, budget).delays_at_most(delay)
 }
 
 // Adds one slot's ticks to a run. It opens with `budget` left, which is 0 if it isn't granted.
