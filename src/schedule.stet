@@ -1,7 +1,7 @@
 // What a subsystem's scheduler has to do, stated a tick at a time. Only claims use this.
 import ./supply { PositiveTicks }
 
-part proofs/schedule
+part proofs/schedule, proofs/schedule_drops
 
 // How far a task has got. Its oldest job that's neither finished nor dropped comes at `release`,
 // and needs `left` more ticks. `late` counts the jobs that finished late.
@@ -179,4 +179,63 @@ pub spec fn Schedule.delays_at_most(self, delay: Int) -> Bool {
   0 <= @held <= delay
     and (@held == 0 or 0 <= @holder < @tasks.size)
     and every task in @tasks { task.hold <= delay + 1 }
+}
+
+// Only a job of a task that drops its late ones is ever dropped, and never before its deadline.
+pub proof fn only_stale_jobs_are_dropped(schedule: Schedule, rank: Int, now: Int, budget: Int) {
+  require 0 <= rank < schedule.tasks.size
+
+  spec task = schedule.tasks[rank]
+  spec next = schedule.after_tick(now, budget).tasks[rank]
+  claim task.drops_late or next.dropped == task.dropped
+  claim task.dropped <= next.dropped <= task.dropped + task.jobs_by(now + 1 - task.deadline)
+
+  // A job that isn't due yet is only left behind by getting the last tick of its work.
+  claim if next.release > task.release and next.release - task.period + task.deadline > now + 1 {
+    schedule.without_stale(now).picks(rank, now)
+      and schedule.without_stale(now).tasks[rank].left <= 1
+      and next.finished == task.finished + 1
+      and next.late == task.late
+  }
+
+  tick_by_task(schedule, rank, now, budget)
+  drops_are_due(task, schedule.without_stale(now).tasks[rank], next, now)
+}
+
+// The only stale job that's ever picked is one whose hold has already begun.
+pub proof fn stale_jobs_are_passed_over(schedule: Schedule, rank: Int, now: Int) {
+  spec fresh = schedule.without_stale(now)
+
+  require fresh.picks(rank, now), fresh.tasks[rank].is_stale(now)
+
+  claim schedule.is_holding(rank)
+
+  drops_join(schedule.tasks[rank], now, now)
+}
+
+// Each job that's due in a run is counted once, as on time or as missed. The only others that are
+// counted are those that it has already left behind, which it can only do by finishing them.
+pub proof fn every_job_counts_once(first: Schedule, rank: Int, budgets: [Int]) {
+  require 0 <= rank < first.tasks.size, first.tasks[rank].has_no_record()
+
+  spec task = first.after(budgets).tasks[rank]
+  spec due = first.tasks[rank].jobs_by(budgets.size - task.deadline)
+  spec on_time = task.finished - task.late
+  claim on_time + task.missed(budgets.size) == max(due, task.finished + task.dropped)
+  claim on_time >= 0 and 0 <= task.dropped <= task.missed(budgets.size)
+
+  // A task that drops its late jobs never has one count as finished, or in its worst response.
+  claim if task.drops_late { task.late == 0 and task.worst_response <= task.deadline }
+
+  run_keeps_count(first, rank, budgets)
+  jobs_left_behind(
+    first.tasks[rank],
+    task,
+    task.finished + task.dropped,
+    budgets.size - task.deadline,
+  )
+}
+
+pub spec fn Progress.has_no_record(self) -> Bool {
+  @finished == 0 and @late == 0 and @dropped == 0 and @worst_response == 0
 }
