@@ -4,9 +4,9 @@
 // only each task's oldest unfinished job is stored, and a backlog takes no memory. A stale job is
 // only taken out of the ready queue when it comes first, since until then it's in nobody's way.
 import ./schedule {
-  Progress, Schedule, dropping_can_wait, dropping_keeps_misses, dropping_keeps_pick,
-  dropping_one_is_hidden, grants_agree, nothing_is_stale, holder_keeps_running,
-  idling_changes_nothing, picked_task_keeps_running, waiting_changes_nothing,
+  Progress, Schedule, dropping_can_wait, dropping_keeps_misses, dropping_keeps_pick, grants_agree,
+  nothing_is_stale, holder_keeps_running, idling_changes_nothing, picked_task_keeps_running,
+  waiting_changes_nothing,
 }
 import ./subsystem { Subsystem }
 import ./supply { PositiveTicks, Ticks }
@@ -200,7 +200,6 @@ fn Child.catch_up(edit self, now: Int, limit: Int) -> Int {
   }
 
   loop {
-    invariant @clock <= now and @held == 0
     invariant @stored().without_stale(now) == (old self).stored().without_stale(now)
 
     end = @release_jobs(now, limit)
@@ -208,7 +207,6 @@ fn Child.catch_up(edit self, now: Int, limit: Int) -> Int {
     if not @runners[rank].drops_late { return end }
     due = @runners[rank].release + @runners[rank].deadline
     if due > now { return min(end, due) }
-    proof dropping_one_is_hidden(@stored(), rank, now)
     @drop_first(rank, now)
   }
 }

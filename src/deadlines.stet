@@ -49,7 +49,6 @@ pub proof fn none_is_missed(subsystem: Subsystem, supply: Supply, first: Schedul
   }
 
   dropping_changes_nothing(first, budgets, budgets.size)
-  prove would_be_on_time(first, budgets, budgets.size)
 }
 
 proof fn policy_is_on_time(

@@ -199,7 +199,6 @@ pub proof fn only_stale_jobs_are_dropped(schedule: Schedule, rank: Int, now: Int
   }
 
   tick_by_task(schedule, rank, now, budget)
-  drops_are_due(task, schedule.without_stale(now).tasks[rank], next, now)
 }
 
 // The only stale job that's ever picked is one whose hold has already begun.
@@ -209,8 +208,6 @@ pub proof fn stale_jobs_are_passed_over(schedule: Schedule, rank: Int, now: Int)
   require fresh.picks(rank, now), fresh.tasks[rank].is_stale(now)
 
   claim schedule.is_holding(rank)
-
-  drops_join(schedule.tasks[rank], now, now)
 }
 
 // Each job that's due in a run is counted once, as on time or as missed. The only others that are
@@ -228,12 +225,6 @@ pub proof fn every_job_counts_once(first: Schedule, rank: Int, budgets: [Int]) {
   claim if task.drops_late { task.late == 0 and task.worst_response <= task.deadline }
 
   run_keeps_count(first, rank, budgets)
-  jobs_left_behind(
-    first.tasks[rank],
-    task,
-    task.finished + task.dropped,
-    budgets.size - task.deadline,
-  )
 }
 
 pub spec fn Progress.has_no_record(self) -> Bool {

@@ -62,9 +62,7 @@ proof fn dropping_changes_nothing(first: Schedule, budgets: [Int], now: Int) {
 
   if now == 0 { return }
   dropping_changes_nothing(first, budgets, now - 1)
-  prove would_be_on_time(first, budgets, now - 1) and would_be_on_time(first, budgets, now)
   nothing_is_stale(keeping_stale(first, budgets, now - 1), now - 1)
-  nothing_is_stale(keeping_stale(first, budgets, now), now)
 }
 
 // A tick changes nothing only if it isn't sure, or no job is ready.

@@ -111,9 +111,7 @@ proof fn tick_pays_owed(schedule: Schedule, declared: [Task], budget: Int, now: 
   rank = schedule.pick(now) else return
   if budget <= 0 or schedule.waits(rank, budget) { return }
   task = schedule.tasks[rank]
-  is_due = task.release + task.deadline <= time
   tick_does_work(task, now, time - task.deadline)
-  prove owed(next.tasks, time) == owed(schedule.tasks, time) - if is_due { 1 } else { 0 }
 }
 
 proof fn new_owed_fits(

@@ -71,17 +71,7 @@ pub proof fn dropping_keeps_misses(schedule: Schedule, sooner: Int, later: Int) 
   require sooner <= later
   claim every rank, task in schedule.tasks {
     schedule.without_stale(sooner).tasks[rank].missed(later) == task.missed(later)
-  } by {
-    drops_join(task, sooner, later)
   }
-}
-
-pub proof fn dropping_one_is_hidden(schedule: Schedule, rank: Int, now: Int) {
-  require 0 <= rank < schedule.tasks.size, schedule.held == 0, schedule.holder == 0
-  claim schedule.with_task(rank, schedule.tasks[rank].without_stale(now), 0).without_stale(now)
-    == schedule.without_stale(now)
-
-  drops_join(schedule.tasks[rank], now, now)
 }
 
 pub proof fn grants_agree(one: Schedule, other: Schedule, start: Int, end: Int, budget: Int) {
@@ -100,13 +90,6 @@ pub spec fn Schedule.picks_until(self, rank: Int, start: Int, end: Int) -> Bool 
 pub proof fn dropping_keeps_pick(schedule: Schedule, rank: Int, now: Int) {
   require schedule.picks_until(rank, now, now + 1)
   claim schedule.without_stale(now).picks(rank, now)
-
-  prove every at, task in schedule.tasks {
-    schedule.without_stale(now).tasks[at].release >= task.release
-      and schedule.without_stale(now).tasks[at].deadline == task.deadline
-  } by {
-    drops_join(task, now, now)
-  }
 }
 
 // Many ticks can be taken at once, as long as no job is released or finishes among them, no hold
@@ -126,14 +109,11 @@ proof fn picked_task_runs(schedule: Schedule, rank: Int, now: Int, budget: Int) 
 
   fresh = schedule.without_stale(now)
   dropping_can_wait(schedule, now, now)
-  dropping_keeps_pick(schedule, rank, now)
   picked_task_works(fresh, rank, now, budget)
   worked = fresh.after_picking(rank, now, budget).without_stale(now + 1)
   prove every at, task in schedule.tasks { worked.tasks[at] == next.tasks[at] } by {
     drops_join(task, now, now + 1)
   }
-
-  prove worked == next
 }
 
 pub proof fn nothing_is_stale(schedule: Schedule, now: Int) {
@@ -148,9 +128,6 @@ pub proof fn idling_changes_nothing(schedule: Schedule, start: Int, end: Int, bu
 
   if end <= start { return }
   idling_changes_nothing(schedule, start, end - 1, budget)
-  nothing_is_stale(schedule, end - 1)
-  nothing_is_stale(schedule, end)
-  no_tick_is_wasted(schedule, end - 1, budget - (end - 1 - start))
 }
 
 pub proof fn waiting_changes_nothing(
@@ -210,8 +187,6 @@ pub proof fn picked_task_keeps_running(
   picked_task_keeps_running(schedule, rank, start, end - 1, budget)
   before = schedule.with_task(rank, job.after_burst(start, end - 1), 0)
   picked_task_runs(before, rank, end - 1, budget - (end - 1 - start))
-  prove before.after_picking(rank, end - 1, budget - (end - 1 - start))
-    == schedule.with_task(rank, job.after_burst(start, end), 0)
 }
 
 // Whatever is released or falls due meanwhile, a hold gives its job every tick, and counts down
@@ -244,8 +219,6 @@ pub proof fn holder_keeps_running(
   holder_keeps_running(schedule, rank, start, end - 1, budget)
   before = schedule.with_task(rank, job.after_burst(start, end - 1), hold - (end - 1 - start))
   picked_task_runs(before, rank, end - 1, budget - (end - 1 - start))
-  prove before.after_picking(rank, end - 1, budget - (end - 1 - start))
-    == schedule.with_task(rank, job.after_burst(start, end), hold - (end - start))
 }
 
 pub proof fn grants_join(schedule: Schedule, start: Int, middle: Int, end: Int, budget: Int) {
@@ -289,9 +262,7 @@ proof fn tick_limits_holds(schedule: Schedule, now: Int, budget: Int, delay: Int
     and (schedule.held == 0 or next.held == schedule.held - 1)
 
   fresh = schedule.without_stale(now)
-  prove fresh.delays_at_most(delay)
   no_tick_is_wasted(fresh, now, budget)
-  prove fresh.after_work(now, budget).delays_at_most(delay)
 }
 
 // Adds one slot's ticks to a run. It opens with `budget` left, which is 0 if it isn't granted.

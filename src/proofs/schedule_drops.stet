@@ -18,31 +18,6 @@ proof fn tick_by_task(schedule: Schedule, rank: Int, now: Int, budget: Int) {
         and may_drop(fresh.tasks[rank].after_tick(now), next.tasks[rank], now + 1)))
 }
 
-proof fn jobs_left_behind(task: Progress, later: Progress, count: Int, time: Int) {
-  require later.period == task.period, later.release == task.release + count * task.period
-  require count >= 0
-  claim later.jobs_by(time) == max(task.jobs_by(time) - count, 0)
-}
-
-proof fn drops_are_due(task: Progress, fresh: Progress, next: Progress, now: Int) {
-  require may_drop(task, fresh, now)
-  require may_drop(fresh, next, now + 1) or may_drop(fresh.after_tick(now), next, now + 1)
-  claim task.drops_late or next.dropped == task.dropped
-  claim task.dropped <= next.dropped <= task.dropped + task.jobs_by(now + 1 - task.deadline)
-  claim if next.release > task.release and next.release - task.period + task.deadline > now + 1 {
-    not may_drop(fresh, next, now + 1)
-      and fresh.left <= 1
-      and next.finished == task.finished + 1
-      and next.late == task.late
-  }
-
-  time = now + 1 - task.deadline
-  early = fresh.dropped - task.dropped
-  prove 0 <= early <= task.jobs_by(time)
-  jobs_left_behind(task, fresh, early, time)
-  jobs_left_behind(fresh, fresh.after_tick(now), if fresh.left > 1 { 0 } else { 1 }, time)
-}
-
 // Whether every job that the task has left behind since `first` was either finished or dropped.
 spec fn keeps_count(first: Progress, task: Progress) -> Bool {
   task.period == first.period
@@ -72,8 +47,5 @@ proof fn run_keeps_count(first: Schedule, rank: Int, budgets: [Int]) {
   before = first.after(budgets[..now])
   fresh = before.without_stale(now).tasks[rank]
   tick_by_task(before, rank, now, budget)
-  each_change_keeps_count(first.tasks[rank], before.tasks[rank], now)
   each_change_keeps_count(first.tasks[rank], fresh, now)
-  each_change_keeps_count(first.tasks[rank], fresh, now + 1)
-  each_change_keeps_count(first.tasks[rank], fresh.after_tick(now), now + 1)
 }
