@@ -62,3 +62,20 @@ code=0
 "$PROGRAM" run long --ticks 1000000000000000000 --overrun b=1000000 > out || code=$?
 [ "$code" = 5 ]
 expect_text '^a\.t .* 999999  *0$'
+
+# Every task drops its late jobs, so the one that hangs under EDF can't stop the rest of its team.
+sed 's/^task .*/& late drop/' holding > dropping
+code=0
+"$PROGRAM" run dropping --overrun team0.t0 --overrun team1 > out || code=$?
+[ "$code" = 5 ]
+expect_text '^team0\.t0 .* 0  *[1-9][0-9]*$'
+[ "$(awk '$1 ~ /^team0\./ && $4 > 0' out | wc -l)" -eq 249 ]
+[ "$(awk '$1 ~ /^team1\./ && $4 == 0 && $5 >= 10' out | wc -l)" -eq 250 ]
+[ "$(awk '$1 ~ /^team([2-9]|[1-9][0-9])\./ && $4 >= 10 && $5 == 0' out | wc -l)" -eq 9500 ]
+
+sed 's/^  task .*/& late drop/' long > stale
+code=0
+"$PROGRAM" run stale --ticks 1000000000000000000 --overrun b > out || code=$?
+[ "$code" = 5 ]
+expect_text '^a\.t .* 999999  *0$'
+expect_text '^b\.t .* -  *0  *1000000$'
