@@ -26,6 +26,12 @@ A task can hold the processor, for a transfer that mustn't be interrupted:
 
 Each of its jobs does 300 ticks of work (`after` is 0 by default), and then 40 that nothing may interrupt, not even another subsystem. Both are part of its cost. The hold begins only if it fits in what's left of this period's budget. Otherwise the job waits, and while it's the one picked, the budget runs down and no task runs.
 
+A task can abandon a job that has gone stale, so that it doesn't drag the team's other tasks down:
+
+      task map        cost 9000 period 100000 late drop
+
+With `late finish`, which is the default, a late job runs on. With `late drop`, a job that's still unfinished at its deadline is dropped, whatever made it late, and the task's next job starts afresh at its usual time. Finishing exactly at the deadline is on time. A hold that has begun still runs to its end, though its job counts as dropped. The plan doesn't depend on `late`.
+
 ## Reading the plan
 
     motion (rm): budget 407, period 1201, 37.22% with switching
@@ -56,7 +62,7 @@ That's the shortest interval that's too short for the budgets and switches of th
 | `--overrun motion=300` | Motion's jobs take 300% of their cost. `motion.buffet=300` picks one task, and with no percentage the jobs never finish. It can be repeated. |
 | `--trace` | Lists what the processor does at each moment: `enter`, `leave`, `run`, `hold`, `wait`, `unused` or `idle`. |
 
-Held ticks count as used, and waiting ones don't. An overrun never moves, lengthens or repeats a hold.
+Held ticks count as used, and waiting ones don't. An overrun never moves, lengthens or repeats a hold. A dropped job counts as missed, once, and not as finished or toward the worst response. The ticks that it ran count as used.
 
 It exits with 0 if all is well, 1 for a rejected system, 2 for bad input, 3 for lost output, 4 if the test can't be decided, and 5 if a deadline was missed in the run.
 
@@ -79,16 +85,19 @@ These hold for systems of any size, whenever the program gives an answer. They s
 - The parent has exactly the planned budgets. Whatever is held or overrun, it never grants a subsystem more than its budget in any of its periods, and has granted all of it by the end of each. So every interval gets at least the worst supply that the test counts on.
 - The system's whole switch cost is spent on switching before the first grant, and between grants to different subsystems. It never comes out of a budget.
 - A subsystem's jobs advance only in the ticks that it's granted, and each of those goes to the job that's holding, or else to the ready job that its policy picks, unless that must wait to hold. Its finished jobs, misses and worst responses are those of the tick-by-tick definition in src/schedule.stet.
-- A hold begins just where it was declared in the job, whatever the job really costs, and only if it fits in what's left of the budget. Its job then has every tick for the declared length, with no other task, subsystem or switch among them.
+- A hold begins just where it was declared in the job, whatever the job really costs, and only if it fits in what's left of the budget. Its job then has every tick for the declared length, with no other task, subsystem or switch among them, even if it's dropped meanwhile.
+- Only a job of a `late drop` task is ever dropped, and never before its deadline. From its deadline on, it's never picked, except to end a hold that has begun. It never counts as finished, or toward the worst response.
+- Every job that's due in a run is counted exactly once, as on time or as missed. A dropped job is missed.
 - In a system with no hold of over one tick, nothing that other subsystems' jobs do changes when a subsystem is granted the processor, or any of those records.
 - `--overrun` changes the cost of only the tasks that it names, and never lowers one.
-- In an accepted system, a subsystem that `--overrun` doesn't name misses no deadline, whatever its policy and offsets, whatever any team holds, and however long the run. With no `--overrun`, a run never ends with a miss.
+- In an accepted system, a subsystem that `--overrun` doesn't name misses no deadline and has no job dropped, whatever its policy and offsets, whatever any team holds, and however long the run. With no `--overrun`, a run never ends with a miss.
 
 ## What's only tested
 
 - Reading the description and the options, and printing: the text, the percentages, the worst supplies and set-aside ticks that are shown, the average demand that's shown for a hyperperiod, and the exit codes.
 - The trace, including which ticks it calls `hold` or `wait`, and the ticks that each subsystem is shown to have used.
 - That a named task does overrun, by how much, and which `--overrun` wins.
+- That `late` changes nothing in the plan.
 - Which subsystem each switch is shown to enter or leave.
 - When EDF reports the hyperperiod in place of the shortest interval, and that it's the *least* common multiple of the periods.
 - With no holds, one tick less really misses a deadline on the worst supply, as well as failing the test. With holds the test is cautious, and it may not.
