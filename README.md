@@ -68,42 +68,46 @@ It exits with 0 if all is well, 1 for a rejected system, 2 for bad input, 3 for 
 
 ## What's proved
 
-These hold for systems of any size, whenever the program gives an answer. They start from the tasks as the parser has read them, and stop at the values that are handed to the printer.
+These hold for systems of any size, whenever the program gives an answer. It isn't proved that it gives one: planning can take minutes or longer, or give up with exit code 4. The proofs start once the description has been read, and stop before the results are printed.
+
+The *supply test* asks whether a budget covers the tasks' demand in time, however badly it falls in its periods. It sets the subsystem's longest delay aside, and counts blocking as demand.
 
 **The plan**
 
 - A subsystem is tested and run with exactly the tasks that were read, in its policy's order, with ties as listed.
-- Its budget passes the supply test at its period, with its longest delay set aside and blocking counted, and every smaller one fails. The test is defined over every interval, though the code only looks at a few.
-- One tick less fails at the task and interval that are reported, and the reported demand and blocking are that interval's. Under fixed priorities, that's the highest task that fails, and an interval within its deadline that the budget does cover. Under EDF, it's the shortest interval that fails and the heaviest task due at its end, or else a failing hyperperiod and the heaviest task of all.
+- Its budget passes the supply test at its period, and every smaller one fails. The test is defined over every interval, though the code only looks at a few.
+- One tick less fails at the task and interval that are reported, and the reported demand and blocking are that interval's.
+  - Under fixed priorities, that's the highest task that fails, and an interval within its deadline that the budget does cover.
+  - Under EDF, it's the shortest interval that fails and the heaviest task due at its end, or else a failing hyperperiod and the heaviest task of all. The *heaviest* task takes the largest share of the processor, and a *hyperperiod* is a common multiple of the tasks' periods.
 - The period is one that's allowed, and has room for the budget and two switches. No other allowed period would cut the subsystem's share by more than a thousandth of it.
-- A subsystem is refused a budget only if no allowed period has room for one. It then fails where it's told, with all that switching leaves of its longest period. No search for a budget comes before that refusal.
-- Otherwise the system is accepted exactly if the chosen budgets and their switches fit in the processor, and no hold delays them too long in any interval. One that would fit only with that last thousandth, or at other periods that leave time for a hold, may be rejected.
-- A rejection for a hold comes only if the budgets fit. It has the shortest such interval, its demand, and the first subsystem with that delay.
+- A subsystem is refused a budget only if no allowed period has room for one. Even all that switching leaves of its longest period then fails, at the task and interval that are reported. That's decided without searching for its budget, though the refusal is only shown once every other subsystem has its answer.
+- If every subsystem has a budget, the system is accepted exactly if those budgets and their switches fit in the processor, and no hold delays them too long. That's only for the chosen periods. A rejected system may fit at others, which save that last thousandth or leave time for a hold.
+- A system is rejected for a hold only if its budgets fit. The rejection names the shortest interval that's too short, its demand, and the first subsystem whose hold causes the longest delay there.
 
 **The run**
 
 - The parent has exactly the planned budgets. Whatever is held or overrun, it never grants a subsystem more than its budget in any of its periods, and has granted all of it by the end of each. So every interval gets at least the worst supply that the test counts on.
-- The system's whole switch cost is spent on switching before the first grant, and between grants to different subsystems. It never comes out of a budget.
-- A subsystem's jobs advance only in the ticks that it's granted, and each of those goes to the job that's holding, or else to the ready job that its policy picks, unless that must wait to hold. Its finished jobs, misses and worst responses are those of the tick-by-tick definition in src/schedule.stet.
+- At least one whole switch comes before the first grant, and between grants to different subsystems. Switching never comes out of a budget.
+- A subsystem's jobs advance only in the ticks that it's granted, and each of those goes to the job that's holding, or else to the ready job that its policy picks. If that job must wait to hold, none runs. The subsystem's finished jobs, misses and worst responses are those of the tick-by-tick definition in src/schedule.stet.
 - A hold begins just where it was declared in the job, whatever the job really costs, and only if it fits in what's left of the budget. Its job then has every tick for the declared length, with no other task, subsystem or switch among them, even if it's dropped meanwhile.
-- Only a job of a `late drop` task is ever dropped, and never before its deadline. From its deadline on, it's never picked, except to end a hold that has begun. It never counts as finished, or toward the worst response.
+- Only a job of a `late drop` task is ever dropped, and never before its deadline. Such a job never runs past its deadline, except to end a hold that has begun. A dropped job never counts as finished, or toward the worst response.
 - Every job that's due in a run is counted exactly once, as on time or as missed. A dropped job is missed.
-- In a system with no hold of over one tick, nothing that other subsystems' jobs do changes when a subsystem is granted the processor, or any of those records.
+- In a system with no hold of over one tick, nothing that other subsystems' jobs do changes when a subsystem is granted the processor, or its finished jobs, misses and worst responses.
 - `--overrun` changes the cost of only the tasks that it names, and never lowers one.
-- In an accepted system, a subsystem that `--overrun` doesn't name misses no deadline and has no job dropped, whatever its policy and offsets, whatever any team holds, and however long the run. With no `--overrun`, a run never ends with a miss.
+- In an accepted system, a subsystem misses no deadline and has no job dropped, unless `--overrun` names it or one of its tasks. That's so whatever its policy and offsets, whatever any team holds, and however long the run. With no `--overrun`, a run never ends with a miss.
 
 ## What's only tested
 
 - Reading the description and the options, and printing: the text, the percentages, the worst supplies and set-aside ticks that are shown, the average demand that's shown for a hyperperiod, and the exit codes.
+- How long a run lasts, and the total of missed deadlines on its last line.
 - The trace, including which ticks it calls `hold` or `wait`, and the ticks that each subsystem is shown to have used.
 - That a named task does overrun, by how much, and which `--overrun` wins.
 - That `late` changes nothing in the plan.
 - Which subsystem each switch is shown to enter or leave.
 - When EDF reports the hyperperiod in place of the shortest interval, and that it's the *least* common multiple of the periods.
 - With no holds, one tick less really misses a deadline on the worst supply, as well as failing the test. With holds the test is cautious, and it may not.
-- That the program gives an answer. No proof says that a search ends, or when it may give up with exit code 4.
 
-Overflow and indexes are checked at run time. `stet prove` lists one assumption about this code, that `after_slot` returns. That only wraps the step of the parent that the kernel takes itself.
+Overflow and indexes are checked at run time. `stet prove` lists one assumption about this code: that `after_slot`, which is one step of the parent, returns.
 
 ## Speed
 
