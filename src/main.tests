@@ -87,6 +87,32 @@ test "a budget that only the long run determines" with scenarios {
   })
 }
 
+// Forty tasks on unrelated periods, which share a load of `thousandths` equally.
+fn forty_tasks(first: Int, step: Int, thousandths: Int) -> Text {
+  List
+    .filled_by(40, number => {
+      period = first + step * number
+      "task t{number} cost {period * thousandths / 40_000} period {period}\n"
+    })
+    .join("")
+}
+
+test "forty tasks on unrelated periods get a budget just above their load" with scenarios {
+  input = "switch 20\nsubsystem a edf period 65536\n{forty_tasks(100_003, 22_501, 800)}"
+  stdout = """
+    a (edf): budget 52427, period 65536, 80.06% with switching
+      set by task t0, interval about 1.49e192 (the hyperperiod), demand at least 52426 a period
+      worst supply just under 52427 a period, or just under 52426 a period with one tick less
+
+    accepted: budgets and switching take 80.06% of the processor
+
+    """
+
+  with_tool(() => {
+    expect run_command("plan -", input: input) == CommandResult { stdout }
+  })
+}
+
 test "an overload of under a tick a period still shows as one" with scenarios {
   tasks = "task busy cost 1000 period 1000\ntask rare cost 1 period 10000000"
   with_tool(() => {

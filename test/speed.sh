@@ -1,0 +1,32 @@
+#!/bin/sh
+# Checks that the built program, $PROGRAM, plans ordinary EDF subsystems within ten seconds each.
+set -eu
+
+# Plans the file `system`, and expects this exit code and a line that starts with this text.
+expect_plan() {
+  code=0
+  timeout 10 "$PROGRAM" plan system > out 2>&1 || code=$?
+  if [ "$code" != "$1" ] || ! grep -q -- "^$2" out; then
+    echo "expected exit code $1 and '$2', but got $code (124 is a timeout): $(cat out)"
+    echo "for $(grep -c '^task' system) tasks: $(head -n 4 system)"
+    exit 1
+  fi
+}
+
+# Writes `system` with no period for its budget. The tasks share the load, in thousandths, equally.
+# Usage: describe SWITCH COUNT LOAD FIRST_PERIOD STEP
+describe() {
+  awk -v switch_cost="$1" -v count="$2" -v load="$3" -v first="$4" -v step="$5" 'BEGIN {
+    print "switch", switch_cost
+    print "subsystem a edf"
+    for (k = 0; k < count; k++) {
+      period = first + step * k
+      printf "task t%d cost %.0f period %.0f\n", k, int(period * load / (1000 * count)), period
+    }
+  }' > system
+}
+
+describe 20 40 800 100003 22501
+expect_plan 0 accepted
+describe 20000 100 800 100000007 9000001
+expect_plan 0 accepted
