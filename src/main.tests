@@ -113,6 +113,15 @@ test "forty tasks on unrelated periods get a budget just above their load" with 
   })
 }
 
+test "a system that fits isn't left undecided over a period that the command chose" with scenarios {
+  input = "switch 20000\nsubsystem a edf\n{forty_tasks(1_000_000_007, 100_000_001, 999)}"
+  with_tool(() => {
+    result = run_command("plan -", input: input)
+    expect result.stderr == ""
+    expect result.exit_code == 0 and result.stdout.contains("\naccepted: ")
+  })
+}
+
 test "an overload of under a tick a period still shows as one" with scenarios {
   tasks = "task busy cost 1000 period 1000\ntask rare cost 1 period 10000000"
   with_tool(() => {
