@@ -14,14 +14,17 @@ expect_plan() {
 }
 
 # Writes `system` with no period for its budget. The tasks share the load, in thousandths, equally.
-# Usage: describe SWITCH COUNT LOAD FIRST_PERIOD STEP
+# With `early`, every third task is due a twentieth of its period early.
+# Usage: describe SWITCH COUNT LOAD FIRST_PERIOD STEP [early]
 describe() {
-  awk -v switch_cost="$1" -v count="$2" -v load="$3" -v first="$4" -v step="$5" 'BEGIN {
+  awk -v switch_cost="$1" -v count="$2" -v load="$3" -v first="$4" -v step="$5" \
+    -v due="${6-}" 'BEGIN {
     print "switch", switch_cost
     print "subsystem a edf"
     for (k = 0; k < count; k++) {
       period = first + step * k
-      printf "task t%d cost %.0f period %.0f\n", k, int(period * load / (1000 * count)), period
+      printf "task t%d cost %.0f period %.0f", k, int(period * load / (1000 * count)), period
+      printf " deadline %.0f\n", period - (due == "early" && k % 3 == 2 ? int(period / 20) : 0)
     }
   }' > system
 }
@@ -30,3 +33,19 @@ describe 20 40 800 100003 22501
 expect_plan 0 accepted
 describe 20000 100 800 100000007 9000001
 expect_plan 0 accepted
+
+# A subsystem that fits gets its plan without help, whatever its tick, size and load. Rounding the
+# costs down leaves a load like 75% a hair below a budget, at even the shortest periods.
+for scale in '8 20011' '20 100003' '0 100000007' '20000 100000007' '20000 1000000007'; do
+  first=${scale#* }
+  for count in 5 40 100; do
+    for load in 20 100 300 500 750 800 950 999; do
+      for spread in 1 9; do
+        for due in plain early; do
+          describe "${scale% *}" $count $load "$first" $((first * spread / count + 1)) $due
+          expect_plan 0 accepted
+        done
+      done
+    done
+  done
+done
