@@ -3,7 +3,8 @@
 // Intervals are tested in windows that double, until it's clear that no longer one can fail. Each
 // window is walked backward, since one deadline with time to spare vouches for many before it.
 import ./supply {
-  Supply, Ticks, larger_supplies_more, least_budget_for, longer_supplies_more, worst_supply,
+  Supply, Ticks, larger_supplies_more, least_budget_for, longer_supplies_more, max_ticks,
+  worst_supply,
 }
 import ./workload {
   Bottleneck, Task, Workload, find_longest_delay, is_common_multiple, longest_delay_beyond,
@@ -69,14 +70,17 @@ spec fn is_heaviest(tasks: [Task], name: Str) -> Bool {
   }
 }
 
-// The supply is so close to the load that the answer depends on intervals too long for 64 bits.
+// The supply is so close to the load that the answer depends on intervals too long for 64 bits, or
+// longer than the caller would have tested.
 pub data Undecided { supply: Supply }
 
 const max_interval = 1 << 60
 const far_periods = 4096
+const quick_rounds = 100_000
 
 // Raises the budget of `floor` just until it passes. Returns none if even the whole period fails.
-pub fn least_supply(workload: Workload, floor: Supply) -> Supply? {
+// It gives up once it has tested every interval up to `reach`.
+pub fn least_supply(workload: Workload, floor: Supply, reach: Int = max_interval) -> Supply? {
   require not workload.tasks.is_empty()
   claim if succeeds and result is some(found) {
     found.period == floor.period
@@ -101,12 +105,22 @@ pub fn least_supply(workload: Workload, floor: Supply) -> Supply? {
     invariant covers(tasks, least, 0, checked)
       and (least == floor or not passes(tasks, period, least.budget - 1))
 
+    if checked >= reach { fail Undecided { supply: least } }
     end = window_end(workload, least, checked)
     least = try raise_for(tasks, least, checked, end)
     checked = end
   }
 
   least
+}
+
+// How far a test can go in a moment. A round is the time that one job of every task takes to come
+// in, at their average load, and the walk takes about two steps for each. Counting those, and not
+// seconds, gives the same plan on any machine.
+pub fn quick_reach(workload: Workload) -> Int {
+  costs = workload.tasks.sum(task => i128(task.cost))
+  load = workload.sustaining_budget(max_ticks) else max_ticks
+  Int(min(quick_rounds * (costs * max_ticks / load), max_interval))
 }
 
 // Raises the budget of `floor` just until it covers the next window too.

@@ -6,10 +6,11 @@
 // - It fails at every longer period.
 // - The same fraction fails at every period that's at least twice as long. For a fraction f and a
 //   gap g, the worst supply over t lies between f(t - 2g) and f(t - g), and the gap has doubled.
+import ./edf
 import ./subsystem { Subsystem, better_supply_passes, hyperperiod_is_supplied }
 import ./supply { PositiveTicks, Supply }
 
-part proofs/period_search
+part lean, proofs/period_search
 
 // The last slivers of a share would take almost all of the time, so the search gives up one part in
 // this many, in each of `worthwhile_period` and `clear_of_load`. That's a thousandth in all.
@@ -28,7 +29,14 @@ pub spec fn is_nearly_as_cheap(chosen: Supply, rival: Supply, overhead: Int) -> 
     <= 1000 * (rival.budget + overhead) * chosen.period
 }
 
-// Returns the allowed period at which the least budget and `overhead` take the least of the
+// Whether it's usable, and no other that is would save more than a thousandth.
+spec fn is_good_choice(subsystem: Subsystem, overhead: Int, chosen: Supply) -> Bool {
+  is_usable(subsystem, overhead, chosen) and every rival: Supply {
+    if is_usable(subsystem, overhead, rival) { is_nearly_as_cheap(chosen, rival, overhead) }
+  }
+}
+
+// Returns an allowed period at which the least budget and `overhead` take nearly the least of the
 // processor. If they fit in none, it returns the longest, which has the most room.
 pub fn best_period(subsystem: Subsystem, overhead: Size) -> PositiveTicks {
   claim if succeeds { subsystem.allows(result) }
@@ -60,6 +68,7 @@ pub fn best_period(subsystem: Subsystem, overhead: Size) -> PositiveTicks {
   longest = subsystem.periods.longest
   if shortest == longest or not subsystem.workload.fits_processor() { return longest }
   var search = Search { subsystem, overhead }
+  if search.shortest_lean() is some(lean) { return lean.period }
   search.sample(shortest, longest)
   if search.best is not none { search.sweep(shortest, longest) }
   prove every rival: Supply {

@@ -56,3 +56,26 @@ test "a subsystem that needs the whole processor gets a short period, if switchi
   expect best_period(subsystem, 0) == 1
   expect best_period(subsystem, 2) == subsystem.periods.longest
 }
+
+// Forty tasks on unrelated periods, which take just under 80% of the processor.
+fn forty_tasks(first: Int) -> List<Task> {
+  List.filled_by(40, number => {
+    period = first + number * (first / 5 + 1)
+    task("t{number}", period / 50, period)
+  })
+}
+
+test "a budget that only the load sets gets about the shortest period that's cheap enough" {
+  // Two switches are a thousandth of the load's share of 50000 ticks.
+  subsystem = Subsystem.new("team", :edf, forty_tasks(100_003))
+  chosen = best_period(subsystem, 40)
+  expect 50_000 <= chosen <= 70_000
+  expect taken(subsystem, chosen, 40) is some(ticks) and 999 * ticks <= 800 * chosen
+}
+
+test "a range is kept to, and a period whose load is a hair below a tick is passed over" {
+  // At a multiple of 5, the load is within a millionth of a tick of the budget.
+  periods = Periods { shortest: 10_000, longest: 10_004 }
+  subsystem = Subsystem.new("team", :edf, forty_tasks(100_000_000_003), periods)
+  expect best_period(subsystem, 0) == 10_004
+}

@@ -233,3 +233,26 @@ proof fn contenders_stand_for_all(
     found.period,
   )
 }
+
+// Lean supplies.
+
+proof fn near_the_load_is_good(subsystem: Subsystem, overhead: Size, bare: Supply, lean: Supply) {
+  require bare.period == subsystem.periods.longest
+  require bare.budget == subsystem.workload.above_average(bare.period) - 1
+  require is_nearly_as_cheap(lean, bare, overhead)
+  claim if is_usable(subsystem, overhead, lean) { is_good_choice(subsystem, overhead, lean) }
+
+  prove every rival: Supply {
+    if is_usable(subsystem, overhead, rival) { is_nearly_as_cheap(lean, rival, overhead) }
+  } by {
+    none_beats_the_load(subsystem, overhead, bare, rival)
+    shares_are_ordered(
+      999 * (lean.budget + overhead),
+      lean.period,
+      1000 * (bare.budget + overhead),
+      bare.period,
+      1000 * (rival.budget + overhead),
+      rival.period,
+    )
+  }
+}
