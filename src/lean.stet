@@ -3,6 +3,9 @@
 // Under EDF, the least budget is often the first whole tick above the average load. Showing that it
 // passes takes time that grows with the square of the period, and has no bound if the load is a
 // hair below that tick. A *lean* budget is a little further above the load, so it's quick to test.
+//
+// So two kinds of period are quick: a short one, and one whose gaps are so long that the least
+// budget is itself a lean one.
 part of period_search
 
 // A lean budget is one part in this many above the load, where there's room for that.
@@ -36,6 +39,37 @@ fn Search.shortest_lean(self) -> Supply? {
   none
 }
 
+// Returns `found`, or if its period is slow, a cheaper supply whose period is quick.
+fn Search.quicker(self, found: Supply) -> Supply {
+  proved require is_good_choice(@subsystem, @overhead, found)
+  claim is_good_choice(@subsystem, @overhead, result)
+
+  if @subsystem.policy != :edf or @is_quick(found.period) { return found }
+  long = @longest_lean(found) else return found
+  if not @is_cheaper(long, found) or not @is_quick(long.period) { return found }
+  proof cheaper_is_good(@subsystem, @overhead, found, long)
+  long
+}
+
+// Returns a lean supply that passes, at the longest allowed period or just before one at which it
+// fails, or else `found`. Returns none if lean supplies aren't quick to test after all.
+fn Search.longest_lean(self, found: Supply) -> Supply? {
+  proved require @subsystem.policy == :edf, @subsystem.passes(found.period, found.budget)
+  proved require @subsystem.allows(found.period)
+  claim if result is some(long) {
+    @subsystem.allows(long.period) and @subsystem.passes(long.period, long.budget)
+  }
+
+  var passing = found, failing = @subsystem.periods.longest + 1
+  while failing - passing.period > 1 {
+    middle = @lean((passing.period + failing) / 2)
+    least = try @quick_supply(middle)
+    if least == middle { passing = middle } else { failing = middle.period }
+  }
+
+  passing
+}
+
 fn Search.lean(self, period: PositiveTicks) -> Supply {
   budget = @sustaining_budget(period)
   Supply { period, budget: budget + min(budget.ceil_div(lean_parts), (period - budget) / 4) }
@@ -51,6 +85,12 @@ fn Search.is_near(self, chosen: Supply, rival: Supply) -> Bool {
 // Whether the first whole tick above the load clears it by over three quarters of a tick.
 fn Search.has_tick_to_spare(self, period: PositiveTicks) -> Bool {
   @subsystem.workload.average_in(4 * period).to_int() is some(quarters) and quarters % 4 == 0
+}
+
+fn Search.is_quick(self, period: PositiveTicks) -> Bool {
+  proved require @subsystem.policy == :edf
+
+  @quick_supply(Supply { period, budget: 0 }) is not none
 }
 
 // Raises the budget of `floor` just until it passes. Returns none if that can't be done quickly.

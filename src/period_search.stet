@@ -68,7 +68,7 @@ pub fn best_period(subsystem: Subsystem, overhead: Size) -> PositiveTicks {
   longest = subsystem.periods.longest
   if shortest == longest or not subsystem.workload.fits_processor() { return longest }
   var search = Search { subsystem, overhead }
-  if search.shortest_lean() is some(lean) { return lean.period }
+  if search.shortest_lean() is some(lean) { return search.quicker(lean).period }
   search.sample(shortest, longest)
   if search.best is not none { search.sweep(shortest, longest) }
   prove every rival: Supply {
@@ -79,7 +79,8 @@ pub fn best_period(subsystem: Subsystem, overhead: Size) -> PositiveTicks {
     contenders_stand_for_all(subsystem, overhead, search.best, rival)
   }
 
-  search.best?.period else longest
+  best = search.best else return longest
+  search.quicker(best).period
 }
 
 type Search {
@@ -200,7 +201,11 @@ fn Search.sustaining_budget(self, period: PositiveTicks) -> PositiveTicks {
 
 fn Search.is_better(self, supply: Supply) -> Bool {
   best = @best else return supply.gap() >= @overhead
-  i128(supply.budget + @overhead) * best.period < i128(best.budget + @overhead) * supply.period
+  @is_cheaper(supply, best)
+}
+
+fn Search.is_cheaper(self, one: Supply, other: Supply) -> Bool {
+  i128(one.budget + @overhead) * other.period < i128(other.budget + @overhead) * one.period
 }
 
 // The shortest period at which this budget would save enough, or would fit if nothing has yet. If

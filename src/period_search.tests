@@ -79,3 +79,24 @@ test "a range is kept to, and a period whose load is a hair below a tick is pass
   subsystem = Subsystem.new("team", :edf, forty_tasks(100_000_000_003), periods)
   expect best_period(subsystem, 0) == 10_004
 }
+
+test "where even that period is slow, one is chosen at which a deadline sets the budget" {
+  subsystem = Subsystem.new("team", :edf, forty_tasks(100_000_007))
+  period = best_period(subsystem, 40_000)
+  ticks = taken(subsystem, period, 40_000) else panic("the tasks fit")
+  expect 999 * ticks <= 800 * period
+  short = Supply { period, budget: ticks - 40_000 - 1 }
+  expect subsystem.bottleneck(short)?.interval == :ticks(100_000_007, 2_000_000)
+}
+
+test "the longest period is chosen if it's quick, and the shortest would be undecided" {
+  tasks = [
+    task("x", 5_022_028_047, 63_264_109_951),
+    task("y", 1_481_024_199, 71_728_383_662),
+    task("z", 8_564_805_149, 69_709_108_386),
+    task("w", 3_038_320_592, 38_234_330_104),
+  ]
+
+  periods = Periods { shortest: 134_217_728, longest: 2_000_000_000 }
+  expect best_period(Subsystem.new("team", :edf, tasks, periods), 0) == periods.longest
+}
