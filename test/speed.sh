@@ -34,6 +34,12 @@ expect_plan 0 accepted
 describe 20000 100 800 100000007 9000001
 expect_plan 0 accepted
 
+# These have small budgets, and the search meets periods at which the load is a hair below one.
+describe 20 100 50 116300 4653
+expect_plan 0 accepted
+describe 5 40 20 174679 39303
+expect_plan 0 accepted
+
 # A subsystem that fits gets its plan without help, whatever its tick, size and load. Rounding the
 # costs down leaves a load like 75% a hair below a budget, at even the shortest periods.
 for scale in '8 20011' '20 100003' '0 100000007' '20000 100000007' '20000 1000000007'; do
