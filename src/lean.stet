@@ -45,10 +45,15 @@ fn Search.quicker(self, found: Supply) -> Supply {
   claim is_good_choice(@subsystem, @overhead, result)
 
   if @subsystem.policy != :edf or @is_quick(found.period) { return found }
-  long = @longest_lean(found) else return found
-  if not @is_cheaper(long, found) or not @is_quick(long.period) { return found }
-  proof cheaper_is_good(@subsystem, @overhead, found, long)
-  long
+  stand_in = @lean_stand_in(found.period, @sustaining_budget(found.period))
+  for candidate in [@longest_lean(found), stand_in] {
+    if candidate is some(lean) and @is_cheaper(lean, found) and @is_quick(lean.period) {
+      proof cheaper_is_good(@subsystem, @overhead, found, lean)
+      return lean
+    }
+  }
+
+  found
 }
 
 // Returns a lean supply that passes, at the longest allowed period or just before one at which it
@@ -68,6 +73,24 @@ fn Search.longest_lean(self, found: Supply) -> Supply? {
   }
 
   passing
+}
+
+// A small budget has no room to be raised clear of the load, but its period can be cut instead, by
+// less than the search's precision. Returns that supply if it passes.
+fn Search.lean_stand_in(self, period: PositiveTicks, budget: Int) -> Supply? {
+  proved require @subsystem.allows(period)
+  claim if result is some(found) {
+    found.budget >= 1 and is_usable(@subsystem, @overhead, found)
+  }
+
+  if @subsystem.policy != :edf or budget != @sustaining_budget(period) { return none }
+  shorter = period - (period + precision) / (2 * precision)
+  if shorter == period or shorter < max(@subsystem.periods.shortest, budget + @overhead) {
+    return none
+  }
+
+  lean = Supply { period: shorter, budget }
+  if @quick_supply(lean) == lean { lean } else { none }
 }
 
 fn Search.lean(self, period: PositiveTicks) -> Supply {

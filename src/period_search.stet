@@ -154,6 +154,11 @@ fn Search.visit(edit self, period: PositiveTicks, floor: Int) -> Int {
   }
 
   if period < @worthwhile_period(floor) { return floor }
+  if @lean_stand_in(period, floor) is some(lean) and @is_better(lean) {
+    @best = lean
+    if period < @worthwhile_period(floor) { return floor }
+  }
+
   least = @subsystem.least_supply(Supply { period, budget: floor }) else {
     proof failure_sets_floor(@subsystem, @overhead, Supply { period, budget: period })
     return period + 1

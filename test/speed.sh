@@ -39,6 +39,8 @@ describe 20 100 50 116300 4653
 expect_plan 0 accepted
 describe 5 40 20 174679 39303
 expect_plan 0 accepted
+describe 5 100 50 267374 2674
+expect_plan 0 accepted
 
 # A subsystem that fits gets its plan without help, whatever its tick, size and load. Rounding the
 # costs down leaves a load like 75% a hair below a budget, at even the shortest periods.
