@@ -84,6 +84,23 @@ test "a supply that equals the load fails over the hyperperiod" {
     == Bottleneck { task: "p10007", interval: :hyperperiod }
 }
 
+test "a supply that falls behind is followed for exactly a million of the shortest periods" {
+  // The slow task's first job is too much for what the fast one leaves.
+  short = Supply { period: 10, budget: 3 }
+  fast = task("fast", 200, 1000)
+  within = Workload.new([fast, task("slow", 150_000_000, 1_000_000_000)])
+  expect bottleneck(within, short)?.interval == :ticks(1_000_000_000, 350_000_000)
+  beyond = Workload.new([fast, task("slow", 150_000_000, 1_000_000_001)])
+  expect bottleneck(beyond, short) == Bottleneck { task: "fast", interval: :hyperperiod }
+}
+
+test "a supply that keeps up is told of its shortest failing interval, however long" {
+  workload =
+    Workload.new([task("fast", 200, 1000), task("slow", 300_000_000, 9_000_000_000, 2_000_000_000)])
+  expect bottleneck(workload, Supply { period: 10, budget: 3 })?.interval
+    == :ticks(2_000_000_000, 700_000_000)
+}
+
 test "tasks that fill the processor aren't followed to a distant deadline" {
   workload = Workload.new([task("busy", 3, 3), task("background", 1, 1_000_000_000_000)])
   expect bottleneck(workload, Supply { period: 9, budget: 9 })

@@ -87,6 +87,29 @@ test "a budget that only the long run determines" with scenarios {
   })
 }
 
+test "a slow task's deadline is named if it's within a million of the shortest periods"
+    with scenarios {
+  input = """
+    switch 2
+    subsystem a edf period 100
+    task fast cost 300 period 2000
+    task slow cost 3000000 period 60000000
+    """
+
+  stdout = """
+    a (edf): budget 21, period 100, 25.00% with switching
+      set by task fast, interval 60000000, demand 12000000
+      worst supply 12599979, or 11999980 with one tick less
+
+    accepted: budgets and switching take 25.00% of the processor
+
+    """
+
+  with_tool(() => {
+    expect run_command("plan -", input: input) == CommandResult { stdout }
+  })
+}
+
 // Forty tasks on unrelated periods, which share a load of `thousandths` equally.
 fn forty_tasks(first: Int, step: Int, thousandths: Int) -> Text {
   List

@@ -42,6 +42,36 @@ expect_plan 0 accepted
 describe 5 100 50 267374 2674
 expect_plan 0 accepted
 
+# Writes `system` with this period, thirty tasks that take exactly 60%, and one of 10 ticks a day.
+describe_daily() {
+  awk -v period="$1" 'BEGIN {
+    print "switch 20"
+    print "subsystem a edf period", period
+    for (ms = 20; ms < 50; ms++) print "task t" ms, "cost", 20 * ms, "period", 1000 * ms
+    print "task log cost 10 period 86400000000"
+  }' > system
+}
+
+describe_daily 1000
+expect_plan 0 accepted
+diff - out <<END
+a (edf): budget 601, period 1000, 64.10% with switching
+  set by task t20, interval about 1.23e28 (the hyperperiod), demand at least 600 a period
+  worst supply just under 601 a period, or just under 600 a period with one tick less
+
+accepted: budgets and switching take 64.10% of the processor
+END
+
+describe_daily 100
+expect_plan 1 rejected
+diff - out <<END
+a (edf): no budget is enough
+  fails at task t20, interval about 1.23e28 (the hyperperiod), demand at least 60 a period
+  worst supply just under 60 a period, with all that switching leaves of period 100
+
+rejected: not every subsystem has a budget
+END
+
 # A subsystem that fits gets its plan without help, whatever its tick, size and load. Rounding the
 # costs down leaves a load like 75% a hair below a budget, at even the shortest periods.
 for scale in '8 20011' '20 100003' '0 100000007' '20000 100000007' '20000 1000000007'; do
