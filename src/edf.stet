@@ -41,6 +41,7 @@ pub spec fn passes(tasks: [Task], period: Int, budget: Int) -> Bool {
 
 // Whether `found` names the shortest interval that fails with `short`, and the heaviest task that's
 // due at its end. Or else the hyperperiod fails, and it names that and the heaviest task of all.
+// A supply that falls behind the load is never followed past a million of the shortest periods.
 pub spec fn fails_at(workload: Workload, short: Supply, found: Bottleneck) -> Bool {
   tasks = workload.tasks
   match found.interval {
@@ -48,9 +49,33 @@ pub spec fn fails_at(workload: Workload, short: Supply, found: Bottleneck) -> Bo
       and found.blocking == blocking(tasks, length)
       and is_first_shortfall(tasks, short, length)
       and is_heaviest(tasks.filter(task => is_due_at(task, length)), found.task)
+      and if is_behind(workload, short) {
+        every task in tasks { length <= 1_000_000 * task.period }
+      }
     :hyperperiod => not is_covered(tasks, short.period, short.budget, workload.hyperperiod.value())
       and found.blocking == 0
       and is_heaviest(tasks, found.task)
+      and nothing_fails_soon(workload, short)
+  }
+}
+
+// Whether the supply falls behind a load that a whole processor could carry.
+spec fn is_behind(workload: Workload, short: Supply) -> Bool {
+  work = workload.work.value()
+  hyperperiod = workload.hyperperiod.value()
+  work <= hyperperiod and short.gap() > 0 and short.budget * hyperperiod <= work * short.period
+}
+
+// Whether nothing fails within a million of the shortest periods or 4096 of the longest, if the
+// supply is behind, or within 4096 of the shortest, if the tasks overload a whole processor.
+spec fn nothing_fails_soon(workload: Workload, short: Supply) -> Bool {
+  tasks = workload.tasks
+  if is_behind(workload, short) {
+    (any task in tasks { covers(tasks, short, 0, 1_000_000 * task.period) })
+      or every task in tasks { covers(tasks, short, 0, 4096 * task.period) }
+  } else {
+    workload.work.value() > workload.hyperperiod.value()
+      and any task in tasks { covers(tasks, short, 0, 4096 * task.period) }
   }
 }
 
