@@ -32,6 +32,6 @@
 - A `late drop` job that's waiting to hold is dropped at its deadline like any other, and never holds.
 - An overrun's cost is rounded up to a whole tick. If several `--overrun` options cover a task, the last wins.
 - Under fixed priorities, the task that's reported is the highest that fails with one tick less, with an interval that the budget covers and one tick less doesn't.
-- Under EDF, it's the shortest interval that fails, and the heaviest task that's due at its end. If the supply falls behind the average load, yet nothing fails within 4096 of the longest task's periods, it's the hyperperiod and the heaviest task. For tasks that overload a whole processor, that's 4096 of the shortest.
+- Under EDF, it's the shortest interval that fails, and the heaviest task that's due at its end. If the supply falls behind the average load, yet nothing fails within a million of the shortest task's periods, or 4096 of the longest's, it's the hyperperiod and the heaviest task. For tasks that overload a whole processor, that's 4096 of the shortest. The million is exact, but an interval up to twice as long as the 4096 may still be named.
 - A subsystem that can't fit is told where it fails at its longest allowed period, with all that two switches leave of it.
 - A hold of one tick delays nobody. It's still traced as a hold, and gives its subsystem the plan's fourth line. No demand over the hyperperiod is blocking.

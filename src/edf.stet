@@ -101,6 +101,7 @@ pub data Undecided { supply: Supply }
 
 const max_interval = 1 << 60
 const far_periods = 4096
+const lagging_periods = 1_000_000
 const quick_rounds = 100_000
 
 // Raises the budget of `floor` just until it passes. Returns none if even the whole period fails.
@@ -186,13 +187,14 @@ pub fn bottleneck(workload: Workload, short: Supply) -> Bottleneck? {
   claim if succeeds and result is some(found) { fails_at(workload, short, found) }
 
   tasks = workload.tasks
+  limit = longest_to_name(workload, short)
   var checked = 0
   while not is_settled(workload, short, checked) {
     if is_left_to_hyperperiod(workload, short, checked) {
       return Bottleneck { task: heaviest(tasks), interval: :hyperperiod }
     }
 
-    end = window_end(workload, short, checked)
+    end = min(window_end(workload, short, checked), limit)
     if first_shortfall(tasks, short, checked, end) is some(length) {
       return Bottleneck {
         task: heaviest(due_at(tasks, length)),
@@ -207,6 +209,18 @@ pub fn bottleneck(workload: Workload, short: Supply) -> Bottleneck? {
   none
 }
 
+// A supply that falls behind the load is sure to fail, and a vast interval tells its team nothing.
+fn longest_to_name(workload: Workload, short: Supply) -> Int {
+  claim result > 0
+  claim if is_behind(workload, short) {
+    every task in workload.tasks { result <= 1_000_000 * task.period }
+  }
+
+  sustaining = workload.sustaining_budget(short.period) else return max_interval
+  if short.budget >= sustaining { return max_interval }
+  workload.tasks.map(task => lagging_periods * task.period).min() else max_interval
+}
+
 // Whether the supply falls behind the load, and the search for a shortfall has gone on long enough.
 // In an overload that's sooner, since short tasks that fill the processor leave no slack to skip
 // by.
@@ -215,10 +229,15 @@ fn is_left_to_hyperperiod(workload: Workload, short: Supply, checked: Int) -> Bo
     not is_covered(workload.tasks, short.period, short.budget, workload.hyperperiod.value())
   }
 
+  claim if result and not workload.tasks.is_empty() and covers(workload.tasks, short, 0, checked) {
+    nothing_fails_soon(workload, short)
+  }
+
   proof hyperperiod_fails(workload, short)
   sustaining = workload.sustaining_budget(short.period)
     else return workload.tasks.any(task => checked >= far_periods * task.period)
-  short.budget < sustaining and is_far(workload.tasks, checked)
+  short.budget < sustaining
+    and (is_far(workload.tasks, checked) or checked >= longest_to_name(workload, short))
 }
 
 fn due_at(tasks: [Task], time: Int) -> List<Task> {
@@ -266,7 +285,7 @@ fn first_shortfall(tasks: [Task], supply: Supply, checked: Int, end: Int) -> Int
   require checked >= 0
   proved require covers(tasks, supply, 0, checked)
   claim if result is some(found) {
-    is_first_shortfall(tasks, supply, found)
+    found <= end and is_first_shortfall(tasks, supply, found)
   } else {
     covers(tasks, supply, 0, end)
   }
@@ -288,7 +307,7 @@ fn first_shortfall(tasks: [Task], supply: Supply, checked: Int, end: Int) -> Int
 fn last_shortfall(tasks: [Task], supply: Supply, checked: Int, end: Int) -> Int? {
   require checked >= 0
   claim if result is some(found) {
-    is_last_shortfall(tasks, supply, found, end)
+    found <= end and is_last_shortfall(tasks, supply, found, end)
   } else {
     covers(tasks, supply, checked, end)
   }
