@@ -975,6 +975,36 @@ test "a mistaken or repeated late is refused, with its line" with scenarios {
   })
 }
 
+test "a comment that would hide a task is refused, with its line and the character" with scenarios {
+  start = "switch 0\nsubsystem a edf period 10\ntask t cost 4 period 25"
+  advice = "but a line only ends at LF or CR LF"
+  with_tool(() => {
+    write_file("system", "{start} # c\rtask u cost 9 period 25\n")
+    expect run_command("plan system")
+      == refusal(2, "system:3: the comment has a lone CR (carriage return, U+000D), {advice}")
+    write_file("system", "{start}\n# added later\u{2028}task u cost 9 period 25\n")
+    expect run_command("plan system")
+      == refusal(2, "system:4: the comment has a line separator (U+2028), {advice}")
+  })
+}
+
+test "a comment may end at CR LF, and have tabs and accents" with scenarios {
+  input = "# café\tteam\r\nswitch 0 # c\r\nsubsystem a edf period 10 # c\r\n"
+    + "task t cost 4 period 25 # c\r\ntask u cost 9 period 25 # c\r\n"
+  stdout = """
+    a (edf): budget 7, period 10, 70.00% with switching
+      set by task u, interval 25, demand 13
+      worst supply 14, or 12 with one tick less
+
+    accepted: budgets and switching take 70.00% of the processor
+
+    """
+
+  with_tool(() => {
+    expect run_command("plan -", input: input) == CommandResult { stdout }
+  })
+}
+
 test "a shorter period is only advised where it could settle the test" with scenarios {
   reason = "as that would mean testing intervals of over 2^60 ticks"
   tasks = """
