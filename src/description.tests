@@ -1,4 +1,5 @@
 import random
+import extra/ucd/breaks
 import ./model { draw_tasks, with_drops, with_holds }
 
 test "every part of the format" {
@@ -68,6 +69,31 @@ fn mistake(text: Str) -> Text {
   }
 
   "no mistake"
+}
+
+// Unicode's own rules say where an editor may show a new line.
+fn shows_new_line(char: Char) -> Bool {
+  breaks.line_segments("a{char}b")
+    .any(part => part.break_kind == :mandatory and not part.text.ends_with("b"))
+}
+
+test "a comment is refused if an editor would break it, and any other character is ignored" {
+  start = "switch 0\r\nsubsystem a rm\ntask t cost 1 period 9"
+  var refused = 0
+  for code in u32(0)..0x1_0000 {
+    char = Char.of(code) else continue
+    if char == '\n' { continue }
+    said = mistake("{start} # c{char}task")
+    if shows_new_line(char) {
+      expect said.starts_with("3: the comment has")
+        and said.contains("U+{code.hex(4).upper_ascii()}")
+      refused += 1
+    } else {
+      expect said == "no mistake"
+    }
+  }
+
+  expect refused == 6
 }
 
 test "mistakes in the layout" {
