@@ -16,9 +16,10 @@
 10. Only a job of a task marked `late drop` is ever dropped, and never before its deadline.
 11. Every job that's due in a run is counted exactly once, as on time or as missed, so dropping never hides a miss.
 12. If my team's jobs keep to their costs, none of them is dropped.
+13. No line break inside a comment ever silently hides what follows it.
 
 ## Other rules
-- The `switch` line is required, even if it's 0. Names have ASCII letters, digits, `_` and `-`. A line, and so a comment, ends at LF or CR LF, and not at a lone CR.
+- The `switch` line is required, even if it's 0. Names have ASCII letters, digits, `_` and `-`. Outside a comment, a lone CR or a form feed is just a space.
 - A subsystem pays for two switches in each of its periods, on top of its budget: one to enter it, and one to return to whatever it interrupted. Switching between the tasks of one subsystem belongs in the tasks' costs. The supply test lets a budget fall anywhere in its period.
 - The period is the one at which the whole budget and its two switches take the least of the processor, to within a thousandth of that share. It's chosen without looking at other teams or their holds.
 - The parent runs the earliest deadline first.

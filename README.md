@@ -20,6 +20,8 @@ Finds the smallest periodic budget that each subsystem needs for its own tasks, 
 
 Times are whole ticks, up to 10^12. A deadline is at most the task's period, which is its default. The policies are all preemptive: `edf` (earliest deadline first), `rm` (shortest period first), `dm` (shortest deadline first) and `fp` (first listed first). A file named `-` is standard input.
 
+Lines end, and are counted, at LF or CR LF. A comment is bad input if it has another character that an editor may show as a new line: a lone CR, a vertical tab, a form feed, U+0085, U+2028 or U+2029.
+
 A task can hold the processor, for a transfer that mustn't be interrupted:
 
       task buffet     cost 1200 period 25000  hold 40 after 300

@@ -11,8 +11,7 @@ pub data Mistake { line: Int?, message: Text }
 pub fn parse(text: Str) -> System fails Mistake {
   var draft = Draft {}
   for index, line in text.trim_prefix("\u{feff}").lines() {
-    (content, _) = line.cut('#')
-    draft.add_line(content.words().list(), index + 1) catch e {
+    draft.add_line(without_comment(line).words().list(), index + 1) catch e {
       fail Mistake { line: index + 1, message: e.message }
     }
   }
@@ -47,6 +46,28 @@ type Section { line: Int, policy: Policy, periods: Periods, tasks: Map<Text, Tas
 type BadLine { message: Text }
 
 fn bad(take message: Text) -> BadLine { BadLine { message } }
+
+// An editor may show what follows one of these on a new line, which a comment would swallow.
+table line_break_name(char: Char) -> Str? {
+  '\r'       => "a lone CR (carriage return, U+000D)"
+  '\u{b}'    => "a vertical tab (U+000B)"
+  '\u{c}'    => "a form feed (U+000C)"
+  '\u{85}'   => "a next line character (U+0085)"
+  '\u{2028}' => "a line separator (U+2028)"
+  '\u{2029}' => "a paragraph separator (U+2029)"
+  else       => none
+}
+
+fn without_comment(line: Str) -> Str {
+  (content, some(comment)) = line.cut('#') else return line
+  for char in comment.chars {
+    if line_break_name(char) is some(name) {
+      fail bad("the comment has {name}, but a line only ends at LF or CR LF")
+    }
+  }
+
+  content
+}
 
 fn Draft.add_line(edit self, words: [Str], line: Int) {
   match words {

@@ -96,6 +96,12 @@ test "a comment is refused if an editor would break it, and any other character 
   expect refused == 6
 }
 
+test "a CR is lone unless an LF follows it, and outside a comment it's still a space" {
+  start = "switch 0\nsubsystem a rm\ntask t cost 1\rperiod\u{c}9"
+  expect mistake("{start}\r# c\r\n") == "no mistake"
+  expect mistake("{start} # c{each("\r", "\r\r\n")}").starts_with("3: the comment has a lone CR")
+}
+
 test "mistakes in the layout" {
   expect mistake("") == "there are no subsystems"
   expect mistake("subsystem a rm\ntask t cost 1 period 2") == "there's no line 'switch TICKS'"
