@@ -1005,6 +1005,32 @@ test "a comment may end at CR LF, and have tabs and accents" with scenarios {
   })
 }
 
+test "joined files may each start with a byte order mark" with scenarios {
+  files = [
+    "switch 1\n",
+    "subsystem a edf period 10\ntask t cost 4 period 25\n",
+    "# sound\nsubsystem b rm period 20\ntask u cost 5 period 60\n",
+  ]
+
+  stdout = """
+    a (edf): budget 3, period 10, 50.00% with switching
+      set by task t, interval 25, demand 4
+      worst supply 4, or 2 with one tick less
+
+    b (rm): budget 3, period 20, 25.00% with switching
+      set by task u, interval 60, demand 5
+      worst supply 6, or 4 with one tick less
+
+    accepted: budgets and switching take 75.00% of the processor
+
+    """
+
+  with_tool(() => {
+    write_file("system", files.map(file => "\u{feff}{file}").join(""))
+    expect run_command("plan system") == CommandResult { stdout }
+  })
+}
+
 test "a shorter period is only advised where it could settle the test" with scenarios {
   reason = "as that would mean testing intervals of over 2^60 ticks"
   tasks = """
