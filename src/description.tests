@@ -63,6 +63,29 @@ test "a file from Windows" {
     == 1
 }
 
+test "wherever files were joined, their marks and line endings change nothing" (
+  marks: [Bool; 7],
+  returns: [Bool; 7],
+) {
+  lines = [
+    "switch 1",
+    "# motion",
+    "subsystem a rm",
+    "  task t cost 1 period 9",
+    "",
+    "subsystem b edf",
+    "task u cost 2 period 9",
+  ]
+
+  var joined = ""
+  for at, line in lines {
+    if marks[at] { joined.add("\u{feff}") }
+    joined.add(if returns[at] { "{line}\r\n" } else { "{line}\n" })
+  }
+
+  expect parse(joined) == parse(lines.join("\n"))
+}
+
 fn mistake(text: Str) -> Text {
   _ = parse(text) catch e {
     return if e.line is some(line) { "{line}: {e.message}" } else { e.message }
