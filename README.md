@@ -20,7 +20,7 @@ Finds the smallest periodic budget that each subsystem needs for its own tasks, 
 
 Times are whole ticks, up to 10^12. A deadline is at most the task's period, which is its default. The policies are all preemptive: `edf` (earliest deadline first), `rm` (shortest period first), `dm` (shortest deadline first) and `fp` (first listed first). A file named `-` is standard input.
 
-Lines end, and are counted, at LF or CR LF. A comment is bad input if it has another character that an editor may show as a new line: a lone CR, a vertical tab, a form feed, U+0085, U+2028 or U+2029.
+Lines end, and are counted, at LF or CR LF. A comment is bad input if it has another character that an editor may show as a new line: a lone CR, a vertical tab, a form feed, U+0085, U+2028 or U+2029. One byte order mark is ignored at the start of any line, so teams' files can be joined.
 
 A task can hold the processor, for a transfer that mustn't be interrupted:
 

@@ -10,8 +10,12 @@ pub data Mistake { line: Int?, message: Text }
 
 pub fn parse(text: Str) -> System fails Mistake {
   var draft = Draft {}
-  for index, line in text.trim_prefix("\u{feff}").lines() {
-    draft.add_line(without_comment(line).words().list(), index + 1) catch e {
+  for index, line in text.lines() {
+    // Files are joined, and each may have started with a byte order mark.
+    draft.add_line(
+      without_comment(line.trim_prefix("\u{feff}")).words().list(),
+      index + 1,
+    ) catch e {
       fail Mistake { line: index + 1, message: e.message }
     }
   }

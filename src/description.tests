@@ -143,6 +143,11 @@ test "mistakes in the layout" {
 
 fn task_mistake(fields: Str) -> Text { mistake("switch 0\nsubsystem a rm\ntask t {fields}") }
 
+test "only one mark is ignored, and only at the start of a line" {
+  expect mistake("switch 1\n{each("\u{feff}", " ")}\u{feff}subsystem a rm")
+    == "2: expected switch, subsystem or task, not '\u{feff}subsystem'"
+}
+
 test "mistakes in a task" {
   expect task_mistake("period 5") == "3: task t has no cost"
   expect task_mistake("cost 5") == "3: task t has no period"
