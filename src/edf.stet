@@ -145,7 +145,7 @@ pub fn least_supply(workload: Workload, floor: Supply, reach: Int = max_interval
 // seconds, gives the same plan on any machine.
 pub fn quick_reach(workload: Workload) -> Int {
   costs = workload.tasks.sum(task => i128(task.cost))
-  load = workload.sustaining_budget(max_ticks) else max_ticks
+  load = workload.sustaining_budget(max_ticks) else panic("the load fits the processor")
   Int(min(quick_rounds * (costs * max_ticks / load), max_interval))
 }
 

@@ -76,21 +76,22 @@ fn Search.longest_lean(self, found: Supply) -> Supply? {
 }
 
 // A small budget has no room to be raised clear of the load, but its period can be cut instead, by
-// less than the search's precision. Returns that supply if it passes.
+// less than the search's precision. Returns that supply if it's needed, and passes.
 fn Search.lean_stand_in(self, period: PositiveTicks, budget: Int) -> Supply? {
   proved require @subsystem.allows(period)
   claim if result is some(found) {
     found.budget >= 1 and is_usable(@subsystem, @overhead, found)
   }
 
-  if @subsystem.policy != :edf or budget != @sustaining_budget(period) { return none }
-  shorter = period - (period + precision) / (2 * precision)
-  if shorter == period or shorter < max(@subsystem.periods.shortest, budget + @overhead) {
-    return none
-  }
-
-  lean = Supply { period: shorter, budget }
-  if @quick_supply(lean) == lean { lean } else { none }
+  cut = (period + precision) / (2 * precision)
+  if @subsystem.policy != :edf or cut == 0 { return none }
+  if period - cut < max(@subsystem.periods.shortest, budget + @overhead) { return none }
+  is_clear = @subsystem.workload.average_in(period + cut).to_int() is some(load) and load < budget
+  if is_clear { return none }
+  lean = Supply { period: period - cut, budget }
+  if @quick_supply(lean) != lean { return none }
+  proof passing_keeps_up(@subsystem, lean)
+  lean
 }
 
 fn Search.lean(self, period: PositiveTicks) -> Supply {
