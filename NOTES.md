@@ -17,6 +17,8 @@
 11. Every job that's due in a run is counted exactly once, as on time or as missed, so dropping never hides a miss.
 12. If my team's jobs keep to their costs, none of them is dropped.
 13. No line break inside a comment ever silently hides what follows it.
+14. No period that I allow would save over a thousandth of my share.
+15. The same description always gives the same plan, however fast or busy the machine is.
 
 ## Other rules
 - The `switch` line is required, even if it's 0. Names have ASCII letters, digits, `_` and `-`. Outside a comment, a lone CR or a form feed is just a space.

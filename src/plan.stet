@@ -68,7 +68,8 @@ pub spec fn Sizing.supply(self) -> Supply {
 
 pub spec fn Plan.supplies(self) -> [Supply] { @sizings.map(sizing => sizing.supply()) }
 
-pub fn Plan.new(system: System) -> Plan fails Undecided {
+// It has no clock, so a description has the same plan however fast or busy the machine is.
+pub fn Plan.new(system: System) -> Plan fails Undecided uses nothing {
   spec delays = system.subsystems.map(subsystem => subsystem.set_aside())
   claim if succeeds {
     result.sizings.size == system.subsystems.size and every at, subsystem in system.subsystems {
