@@ -81,6 +81,7 @@ The *supply test* asks whether a budget covers the tasks' demand in time, howeve
 - One tick less fails at the task and interval that are reported, and the reported demand and blocking are that interval's.
   - Under fixed priorities, that's the highest task that fails, and an interval within its deadline that the budget does cover.
   - Under EDF, it's the shortest interval that fails and the heaviest task due at its end, or else a failing hyperperiod and the heaviest task of all. The *heaviest* task takes the largest share of the processor, and a *hyperperiod* is a common multiple of the tasks' periods.
+  - If the supply falls behind the tasks' average load, an interval of over a million of the shortest task's periods is only ever reported as the hyperperiod. That's named only if nothing fails within that million, or within 4096 of the longest task's periods. Otherwise it's only named for tasks that overload a whole processor, if nothing fails within 4096 of the shortest.
 - The period is one that's allowed, and has room for the budget and two switches. No other allowed period would cut the subsystem's share by more than a thousandth of it.
 - A subsystem is refused a budget only if no allowed period has room for one. Even all that switching leaves of its longest period then fails, at the task and interval that are reported. That's decided without searching for its budget, though the refusal is only shown once every other subsystem has its answer.
 - If every subsystem has a budget, the system is accepted exactly if those budgets and their switches fit in the processor, and no hold delays them too long. That's only for the chosen periods. A rejected system may fit at others, which save that last thousandth or leave time for a hold.
@@ -106,18 +107,23 @@ The *supply test* asks whether a budget covers the tasks' demand in time, howeve
 - That a named task does overrun, by how much, and which `--overrun` wins.
 - That `late` changes nothing in the plan.
 - Which subsystem each switch is shown to enter or leave.
-- When EDF reports the hyperperiod in place of the shortest interval, and that it's the *least* common multiple of the periods.
+- That EDF does go on to the hyperperiod soon after those 4096 periods, and that it's the *least* common multiple of the periods.
+- How long planning takes, and that a chosen period is one that can be decided.
 - With no holds, one tick less really misses a deadline on the worst supply, as well as failing the test. With holds the test is cautious, and it may not.
 
-Overflow and indexes are checked at run time. `stet prove` lists one assumption about this code: that `after_slot`, which is one step of the parent, returns.
+The compiler checks that planning reads no clock, or anything else but the description, so a plan doesn't depend on how fast or busy the machine is. Overflow and indexes are checked at run time. `stet prove` lists one assumption about this code: that `after_slot`, which is one step of the parent, returns.
 
 ## Speed
 
-The example is planned in a few milliseconds, and an hour of it runs in under a second. Forty subsystems of 250 tasks are planned in about five seconds on four cores. Under fixed priorities, the time grows with the square of one subsystem's tasks: a thousand take five seconds, and four thousand take over a minute.
+The example is planned in a few milliseconds, and an hour of it runs in under a second. Forty subsystems of 250 tasks are planned in a second or two on four cores. Under fixed priorities, the time grows with the square of one subsystem's tasks: a thousand take five seconds, and four thousand take over a minute.
 
-An exact test is slow when the tasks' periods are unrelated, and the budget is within a hair of their average load. That happens in two ways:
+Under EDF, with no period given, a hundred tasks are typically planned in under half a second, a thousand in two or three seconds, and ten thousand in up to half a minute. The command uses its thousandth to find a period that's quick to test. That can be far longer than the tasks' own periods, if they nearly fill the processor.
 
-- **The budget's period is very long.** Under EDF, ten million ticks a period have taken 40 seconds. The answer can also depend on intervals of over 2^60 ticks, and then the command exits with 4 and prints no plan. That's been seen from 30 million ticks a period, and gets likelier toward a billion. The command may choose such a period itself, for tasks whose periods are tens of billions of ticks. A shorter `period` range, coarser ticks or rounder task periods avoid both.
-- **One subsystem takes nearly all of the processor,** to within about a millionth. Under any policy that can take minutes or far longer, and under EDF it can exit with 4.
+An exact test is still slow when the tasks' periods are unrelated, and the budget is within a hair of their average load. It can then take minutes or far longer. Under EDF, the answer can also depend on intervals of over 2^60 ticks, and then the command exits with 4 and prints no plan. That happens in these ways:
+
+- **A fixed period is long, or unlucky.** Under EDF, the time grows with the square of the period. Ten million ticks have taken 40 seconds, and exit code 4 has been seen from 30 million. At any period, the load may also happen to fall just short of a whole tick: forty tasks take minutes at 184830, and an instant at 200000. Leaving the period out usually avoids both.
+- **A range has no quick period that's cheap enough.** That's been seen where those within the thousandth are all of ten million ticks or more, and the range ends before a deadline would set the budget. With no range, the longest period is 10^12, so it takes slow tasks and a high load, with dear switches, holds or early deadlines. It's been seen from a shortest task period of 20 billion ticks at 99%, 3 billion at 99.9%, and 300 million at 99.99%. Coarser ticks or rounder task periods avoid it.
+- **The search has to test an unlucky period.** That's rare, and needs a period of under 2000 ticks, which is too short to trade for a neighbor, or one at the start of a range. The slowest that's been seen took a few seconds.
+- **One subsystem needs nearly all of the processor,** to within about a millionth. This one can be slow under any policy.
 
 Testing holds against other budgets is slow in the same way, if budgets with short, unrelated periods fill all but a sliver of the processor, and the holder's period is vast. With a sliver of three billionths that has taken ten seconds, and with less, over a minute.
