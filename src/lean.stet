@@ -48,7 +48,6 @@ fn Search.quicker(self, found: Supply) -> Supply {
   stand_in = @lean_stand_in(found.period, @sustaining_budget(found.period))
   for candidate in [@longest_lean(found), stand_in] {
     if candidate is some(lean) and @is_cheaper(lean, found) and @is_quick(lean.period) {
-      proof cheaper_is_good(@subsystem, @overhead, found, lean)
       return lean
     }
   }

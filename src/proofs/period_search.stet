@@ -246,40 +246,5 @@ proof fn near_the_load_is_good(subsystem: Subsystem, overhead: Size, bare: Suppl
     if is_usable(subsystem, overhead, rival) { is_nearly_as_cheap(lean, rival, overhead) }
   } by {
     none_beats_the_load(subsystem, overhead, bare, rival)
-    shares_are_ordered(
-      999 * (lean.budget + overhead),
-      lean.period,
-      1000 * (bare.budget + overhead),
-      bare.period,
-      1000 * (rival.budget + overhead),
-      rival.period,
-    )
-  }
-}
-
-proof fn cheaper_is_good(subsystem: Subsystem, overhead: Size, good: Supply, cheaper: Supply) {
-  require is_good_choice(subsystem, overhead, good), is_as_cheap(cheaper, good, overhead)
-  require subsystem.allows(cheaper.period), subsystem.passes(cheaper.period, cheaper.budget)
-  claim is_good_choice(subsystem, overhead, cheaper)
-
-  shares_are_ordered(
-    cheaper.budget + overhead,
-    cheaper.period,
-    good.budget + overhead,
-    good.period,
-    1,
-    1,
-  )
-  prove every rival: Supply {
-    if is_usable(subsystem, overhead, rival) { is_nearly_as_cheap(cheaper, rival, overhead) }
-  } by {
-    shares_are_ordered(
-      999 * (cheaper.budget + overhead),
-      cheaper.period,
-      999 * (good.budget + overhead),
-      good.period,
-      1000 * (rival.budget + overhead),
-      rival.period,
-    )
   }
 }
