@@ -81,7 +81,7 @@ The *supply test* asks whether a budget covers the tasks' demand in time, howeve
 - One tick less fails at the task and interval that are reported, and the reported demand and blocking are that interval's.
   - Under fixed priorities, that's the highest task that fails, and an interval within its deadline that the budget does cover.
   - Under EDF, it's the shortest interval that fails and the heaviest task due at its end, or else a failing hyperperiod and the heaviest task of all. The *heaviest* task takes the largest share of the processor, and a *hyperperiod* is a common multiple of the tasks' periods.
-  - If the supply falls behind the tasks' average load, an interval of over a million of the shortest task's periods is only ever reported as the hyperperiod. That's named only if nothing fails within that million, or within 4096 of the longest task's periods. Otherwise it's only named for tasks that overload a whole processor, if nothing fails within 4096 of the shortest.
+  - The hyperperiod is only named in two cases. In one, the tasks overload a whole processor, and nothing fails within 4096 of the shortest task's periods. In the other, they'd fit a processor but the supply falls behind their average load, and nothing fails within a million of the shortest task's periods, or within 4096 of the longest's. Such a supply is never told of another interval that's past that million.
 - The period is one that's allowed, and has room for the budget and two switches. No other allowed period would cut the subsystem's share by more than a thousandth of it.
 - A subsystem is refused a budget only if no allowed period has room for one. Even all that switching leaves of its longest period then fails, at the task and interval that are reported. That's decided without searching for its budget, though the refusal is only shown once every other subsystem has its answer.
 - If every subsystem has a budget, the system is accepted exactly if those budgets and their switches fit in the processor, and no hold delays them too long. That's only for the chosen periods. A rejected system may fit at others, which save that last thousandth or leave time for a hold.
