@@ -1,5 +1,4 @@
 import random
-import extra/ucd/breaks
 import ./model { draw_tasks, with_drops, with_holds }
 
 test "every part of the format" {
@@ -94,10 +93,9 @@ fn mistake(text: Str) -> Text {
   "no mistake"
 }
 
-// Unicode's own rules say where an editor may show a new line.
+// Unicode's line breaks are the white space that doesn't print as a blank, apart from the tab.
 fn shows_new_line(char: Char) -> Bool {
-  breaks.line_segments("a{char}b")
-    .any(part => part.break_kind == :mandatory and not part.text.ends_with("b"))
+  char.is_space() and char.is_unsafe_to_print() and char != '\t'
 }
 
 test "a comment is refused if an editor would break it, and any other character is ignored" {
