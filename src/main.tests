@@ -1,68 +1,65 @@
 // These tests run the real main on a simulated machine.
-import server/scenarios { CommandResult, run_command, start_command, write_file }
+import server/scenarios { CommandResult, run_command, start_command }
 import ./model { coprime_tenths }
 import ./supply { PositiveTicks }
+
+with scenarios
 
 const simulator: Str = embed "../examples/simulator.txt"
 const simulator_plan: Str = embed "../test/simulator-plan.out"
 
-fn with_tool(scene: fn()) {
-  scenarios.run(main, autostart: false, files: [("simulator", simulator)], scene)
-}
-
-test "the plan for the simulator" with scenarios {
-  with_tool(() => {
-    expect run_command("plan simulator") == CommandResult { stdout: simulator_plan }
+// Runs the command once, on a new machine whose file `system` holds `file`.
+fn budgets(arguments: Str, input: Str = "", file: Str = "") -> CommandResult {
+  var result = CommandResult {}
+  scenarios.run(main, autostart: false, files: [("system", file)], () => {
+    result = run_command(arguments, input: input)
   })
+
+  result
 }
 
-test "the plan doesn't depend on late" with scenarios {
+test "the plan for the simulator" {
+  expect budgets("plan system", file: simulator) == CommandResult { stdout: simulator_plan }
+}
+
+test "the plan doesn't depend on late" {
   input = simulator.replace(" cost ", " late {each("drop", "finish")} cost ")
-  with_tool(() => {
-    expect run_command("plan -", input: input) == CommandResult { stdout: simulator_plan }
-  })
+  expect budgets("plan -", input: input) == CommandResult { stdout: simulator_plan }
 }
 
-test "an overloaded system is rejected, and each team still gets its budget" with scenarios {
+test "an overloaded system is rejected, and each team still gets its budget" {
   team = "rm period 10\ntask t cost 4 period 25"
-  with_tool(() => {
-    expect run_command("plan -", input: "switch 2\nsubsystem a {team}\nsubsystem b {team}")
-      == CommandResult {
-        exit_code: 1,
-        stdout: """
-          a (rm): budget 3, period 10, 70.00% with switching
-            set by task t, interval 25, demand 4
-            worst supply 4, or 2 with one tick less
+  expect budgets("plan -", input: "switch 2\nsubsystem a {team}\nsubsystem b {team}")
+    == CommandResult {
+      exit_code: 1,
+      stdout: """
+        a (rm): budget 3, period 10, 70.00% with switching
+          set by task t, interval 25, demand 4
+          worst supply 4, or 2 with one tick less
 
-          b (rm): budget 3, period 10, 70.00% with switching
-            set by task t, interval 25, demand 4
-            worst supply 4, or 2 with one tick less
+        b (rm): budget 3, period 10, 70.00% with switching
+          set by task t, interval 25, demand 4
+          worst supply 4, or 2 with one tick less
 
-          rejected: budgets and switching take 140.00% of the processor
+        rejected: budgets and switching take 140.00% of the processor
 
-          """,
-      }
-  })
+        """,
+    }
 }
 
-test "a team whose deadline leaves no time to switch is told so" with scenarios {
-  with_tool(() => {
-    expect run_command(
-      "plan -",
-      input: "switch 2\nsubsystem a edf\ntask t cost 4 period 99 deadline 11",
-    )
-      == CommandResult {
-        exit_code: 1,
-        stdout: """
-          a (edf): no budget is enough
-            fails at task t, interval 11, demand 4
-            worst supply 3, with all that switching leaves of period 1000000000000
+test "a team whose deadline leaves no time to switch is told so" {
+  expect budgets("plan -", input: "switch 2\nsubsystem a edf\ntask t cost 4 period 99 deadline 11")
+    == CommandResult {
+      exit_code: 1,
+      stdout: """
+        a (edf): no budget is enough
+          fails at task t, interval 11, demand 4
+          worst supply 3, with all that switching leaves of period 1000000000000
 
-          rejected: not every subsystem has a budget
+        rejected: not every subsystem has a budget
 
-          """,
-      }
-  })
+        """,
+    }
 }
 
 // Tasks that each take exactly a tenth of the processor, and have a vast hyperperiod.
@@ -72,23 +69,20 @@ fn tenths(count: Int) -> Text {
   "switch 0\nsubsystem a edf period 100\n" + lines.join("\n")
 }
 
-test "a budget that only the long run determines" with scenarios {
-  with_tool(() => {
-    expect run_command("plan -", input: tenths(9)) == CommandResult {
-      stdout: """
-        a (edf): budget 91, period 100, 91.00% with switching
-          set by task p10007, interval about 1.04e37 (the hyperperiod), demand at least 90 a period
-          worst supply just under 91 a period, or just under 90 a period with one tick less
+test "a budget that only the long run determines" {
+  expect budgets("plan -", input: tenths(9)) == CommandResult {
+    stdout: """
+      a (edf): budget 91, period 100, 91.00% with switching
+        set by task p10007, interval about 1.04e37 (the hyperperiod), demand at least 90 a period
+        worst supply just under 91 a period, or just under 90 a period with one tick less
 
-        accepted: budgets and switching take 91.00% of the processor
+      accepted: budgets and switching take 91.00% of the processor
 
-        """,
-    }
-  })
+      """,
+  }
 }
 
-test "a slow task's deadline is named if it's within a million of the shortest periods"
-    with scenarios {
+test "a slow task's deadline is named if it's within a million of the shortest periods" {
   input = """
     switch 2
     subsystem a edf period 100
@@ -105,9 +99,7 @@ test "a slow task's deadline is named if it's within a million of the shortest p
 
     """
 
-  with_tool(() => {
-    expect run_command("plan -", input: input) == CommandResult { stdout }
-  })
+  expect budgets("plan -", input: input) == CommandResult { stdout }
 }
 
 // Forty tasks on unrelated periods, which share a load of `thousandths` equally.
@@ -120,7 +112,7 @@ fn forty_tasks(first: Int, step: Int, thousandths: Int) -> Text {
     .join("")
 }
 
-test "forty tasks on unrelated periods get a budget just above their load" with scenarios {
+test "forty tasks on unrelated periods get a budget just above their load" {
   input = "switch 20\nsubsystem a edf period 65536\n{forty_tasks(100_003, 22_501, 800)}"
   stdout = """
     a (edf): budget 52427, period 65536, 80.06% with switching
@@ -131,39 +123,33 @@ test "forty tasks on unrelated periods get a budget just above their load" with 
 
     """
 
-  with_tool(() => {
-    expect run_command("plan -", input: input) == CommandResult { stdout }
-  })
+  expect budgets("plan -", input: input) == CommandResult { stdout }
 }
 
-test "a system that fits isn't left undecided over a period that the command chose" with scenarios {
+test "a system that fits isn't left undecided over a period that the command chose" {
   input = "switch 20000\nsubsystem a edf\n{forty_tasks(1_000_000_007, 100_000_001, 999)}"
-  with_tool(() => {
-    result = run_command("plan -", input: input)
-    expect result.stderr == ""
-    expect result.exit_code == 0 and result.stdout.contains("\naccepted: ")
-  })
+  result = budgets("plan -", input: input)
+  expect result.stderr == ""
+  expect result.exit_code == 0 and result.stdout.contains("\naccepted: ")
 }
 
-test "an overload of under a tick a period still shows as one" with scenarios {
+test "an overload of under a tick a period still shows as one" {
   tasks = "task busy cost 1000 period 1000\ntask rare cost 1 period 10000000"
-  with_tool(() => {
-    expect run_command("plan -", input: "switch 0\nsubsystem a edf period 100\n{tasks}")
-      == CommandResult {
-        exit_code: 1,
-        stdout: """
-          a (edf): no budget is enough
-            fails at task busy, interval 10000000 (the hyperperiod), demand over 100 a period
-            worst supply 100 a period, with all that switching leaves of period 100
+  expect budgets("plan -", input: "switch 0\nsubsystem a edf period 100\n{tasks}")
+    == CommandResult {
+      exit_code: 1,
+      stdout: """
+        a (edf): no budget is enough
+          fails at task busy, interval 10000000 (the hyperperiod), demand over 100 a period
+          worst supply 100 a period, with all that switching leaves of period 100
 
-          rejected: not every subsystem has a budget
+        rejected: not every subsystem has a budget
 
-          """,
-      }
-  })
+        """,
+    }
 }
 
-test "a plan tells each team what its holds cost" with scenarios {
+test "a plan tells each team what its holds cost" {
   input = """
     switch 1
     subsystem instruments edf period 50
@@ -195,12 +181,10 @@ test "a plan tells each team what its holds cost" with scenarios {
 
     """
 
-  with_tool(() => {
-    expect run_command("plan -", input: input) == CommandResult { stdout }
-  })
+  expect budgets("plan -", input: input) == CommandResult { stdout }
 }
 
-test "a team that a hold leaves no room for is told what it cost" with scenarios {
+test "a team that a hold leaves no room for is told what it cost" {
   input = """
     switch 1
     subsystem motion dm period 20
@@ -218,12 +202,10 @@ test "a team that a hold leaves no room for is told what it cost" with scenarios
 
     """
 
-  with_tool(() => {
-    expect run_command("plan -", input: input) == CommandResult { exit_code: 1, stdout }
-  })
+  expect budgets("plan -", input: input) == CommandResult { exit_code: 1, stdout }
 }
 
-test "a hold that delays other budgets is rejected, and a tie names the first" with scenarios {
+test "a hold that delays other budgets is rejected, and a tie names the first" {
   input = """
     switch 1
     subsystem sound rm period 10
@@ -253,12 +235,10 @@ test "a hold that delays other budgets is rejected, and a tie names the first" w
 
     """
 
-  with_tool(() => {
-    expect run_command("plan -", input: input) == CommandResult { exit_code: 1, stdout }
-  })
+  expect budgets("plan -", input: input) == CommandResult { exit_code: 1, stdout }
 }
 
-test "a hold that just leaves time for other budgets is accepted" with scenarios {
+test "a hold that just leaves time for other budgets is accepted" {
   input = """
     switch 1
     subsystem sound rm period 10
@@ -288,9 +268,7 @@ test "a hold that just leaves time for other budgets is accepted" with scenarios
 
     """
 
-  with_tool(() => {
-    expect run_command("plan -", input: input) == CommandResult { stdout }
-  })
+  expect budgets("plan -", input: input) == CommandResult { stdout }
 }
 
 // Each turn takes 5 ticks of every 10, a's first.
@@ -305,12 +283,12 @@ const pair = """
 
 // The exit code, and what's printed after the plan.
 fn run_pair(options: Str) -> (Int, Text) {
-  plan_text = run_command("plan -", input: pair).stdout
-  result = run_command("run - {options}", input: pair)
+  plan_text = budgets("plan -", input: pair).stdout
+  result = budgets("run - {options}", input: pair)
   (result.exit_code, "{result.stdout.trim_prefix(plan_text).trim()}{result.stderr}")
 }
 
-test "a run, worked by hand" with scenarios {
+test "a run, worked by hand" {
   expected = """
     subsystem  budget  most used in a period  used in all
     a               3                      3            8
@@ -324,14 +302,12 @@ test "a run, worked by hand" with scenarios {
     ran 50 ticks: 0 deadlines missed
     """
 
-  with_tool(() => {
-    expect run_pair("--ticks 50") == (0, expected)
-    expect run_pair("").1.ends_with("ran 250 ticks: 0 deadlines missed")
-    expect run_pair("--ticks 0").0 == 2
-  })
+  expect run_pair("--ticks 50") == (0, expected)
+  expect run_pair("").1.ends_with("ran 250 ticks: 0 deadlines missed")
+  expect run_pair("--ticks 0").0 == 2
 }
 
-test "a team that hangs uses just its budget, and misses only its own deadlines" with scenarios {
+test "a team that hangs uses just its budget, and misses only its own deadlines" {
   expected = """
     subsystem  budget  most used in a period  used in all
     a               3                      3           15
@@ -345,35 +321,31 @@ test "a team that hangs uses just its budget, and misses only its own deadlines"
     ran 50 ticks: 2 deadlines missed
     """
 
-  with_tool(() => { expect run_pair("--ticks 50 --overrun a") == (5, expected) })
+  expect run_pair("--ticks 50 --overrun a") == (5, expected)
 }
 
-test "an overrun is rounded up, and the last that covers a task wins" with scenarios {
-  with_tool(() => {
-    (exit_code, text) = run_pair("--ticks 20 --overrun b=101 --overrun b.z=200")
-    expect exit_code == 0
-    expect text.contains("b.y         20               8         1       0")
-    expect text.contains("b.z         25              19         1       0")
-  })
+test "an overrun is rounded up, and the last that covers a task wins" {
+  (exit_code, text) = run_pair("--ticks 20 --overrun b=101 --overrun b.z=200")
+  expect exit_code == 0
+  expect text.contains("b.y         20               8         1       0")
+  expect text.contains("b.z         25              19         1       0")
 }
 
-test "a mistaken overrun is refused before anything is printed" with scenarios {
-  with_tool(() => {
-    for argument in ["nobody", "motion.mixer=200", "motion."] {
-      expect run_command("run simulator --overrun {argument}")
-        == refusal(2, "--overrun {argument}: there's no such subsystem or task")
-    }
+test "a mistaken overrun is refused before anything is printed" {
+  for argument in ["nobody", "motion.mixer=200", "motion."] {
+    expect budgets("run - --overrun {argument}", input: simulator)
+      == refusal(2, "--overrun {argument}: there's no such subsystem or task")
+  }
 
-    for argument in ["motion=", "motion=99", "motion=1000001"] {
-      expect run_command("run simulator --overrun {argument}") == refusal(
-        2,
-        "--overrun {argument}: the percentage must be a whole number from 100 to 1000000",
-      )
-    }
-  })
+  for argument in ["motion=", "motion=99", "motion=1000001"] {
+    expect budgets("run - --overrun {argument}", input: simulator) == refusal(
+      2,
+      "--overrun {argument}: the percentage must be a whole number from 100 to 1000000",
+    )
+  }
 }
 
-test "a trace accounts for every tick" with scenarios {
+test "a trace accounts for every tick" {
   expected = """
     0..1 enter a
     1..4 run a.x
@@ -389,20 +361,16 @@ test "a trace accounts for every tick" with scenarios {
     subsystem
     """
 
-  with_tool(() => {
-    expect run_pair("--ticks 13 --trace").1.starts_with(expected)
-  })
+  expect run_pair("--ticks 13 --trace").1.starts_with(expected)
 }
 
-test "a trace doesn't break a span at the end of a period" with scenarios {
-  with_tool(() => {
-    whole = "switch 0\nsubsystem a rm period 1\ntask t cost 3 period 5"
-    expect run_command("run - --ticks 5 --trace", input: whole).stdout
-      .contains("\n\n0..3 run a.t\n3..5 unused a\n\n")
-  })
+test "a trace doesn't break a span at the end of a period" {
+  whole = "switch 0\nsubsystem a rm period 1\ntask t cost 3 period 5"
+  expect budgets("run - --ticks 5 --trace", input: whole).stdout
+    .contains("\n\n0..3 run a.t\n3..5 unused a\n\n")
 }
 
-test "a job waits for the next budget if its hold won't fit in this one" with scenarios {
+test "a job waits for the next budget if its hold won't fit in this one" {
   input = """
     switch 1
     subsystem motion fp period 10
@@ -446,12 +414,10 @@ test "a job waits for the next budget if its hold won't fit in this one" with sc
 
     """
 
-  with_tool(() => {
-    expect run_command("run - --ticks 30 --trace", input: input) == CommandResult { stdout }
-  })
+  expect budgets("run - --ticks 30 --trace", input: input) == CommandResult { stdout }
 }
 
-test "a hold keeps a more urgent task waiting" with scenarios {
+test "a hold keeps a more urgent task waiting" {
   input = """
     switch 0
     subsystem motion edf period 20
@@ -486,13 +452,10 @@ test "a hold keeps a more urgent task waiting" with scenarios {
 
     """
 
-  with_tool(() => {
-    expect run_command("run - --ticks 40 --trace", input: input) == CommandResult { stdout }
-  })
+  expect budgets("run - --ticks 40 --trace", input: input) == CommandResult { stdout }
 }
 
-test "a hold keeps a more urgent subsystem waiting, and a job that hangs holds once"
-    with scenarios {
+test "a hold keeps a more urgent subsystem waiting, and a job that hangs holds once" {
   input = """
     switch 1
     subsystem sound rm period 10
@@ -584,24 +547,18 @@ test "a hold keeps a more urgent subsystem waiting, and a job that hangs holds o
 
     """
 
-  with_tool(() => {
-    expect run_command("run - --ticks 120 --trace --overrun motion", input: input)
-      == CommandResult { exit_code: 5, stdout }
-  })
+  expect budgets("run - --ticks 120 --trace --overrun motion", input: input)
+    == CommandResult { exit_code: 5, stdout }
 }
 
-test "a trace merges neighboring holds, and a run can end in one" with scenarios {
-  with_tool(() => {
-    whole = "switch 0\nsubsystem a rm period 1\ntask t cost 1 period 1 hold 1"
-    expect run_command("run - --ticks 5 --trace", input: whole).stdout
-      .contains("\n\n0..5 hold a.t\n\n")
-    long = "switch 0\nsubsystem a rm period 10\ntask t cost 4 period 100 hold 4"
-    expect run_command("run - --ticks 3 --trace", input: long).stdout
-      .contains("\n\n0..3 hold a.t\n\n")
-  })
+test "a trace merges neighboring holds, and a run can end in one" {
+  whole = "switch 0\nsubsystem a rm period 1\ntask t cost 1 period 1 hold 1"
+  expect budgets("run - --ticks 5 --trace", input: whole).stdout.contains("\n\n0..5 hold a.t\n\n")
+  long = "switch 0\nsubsystem a rm period 10\ntask t cost 4 period 100 hold 4"
+  expect budgets("run - --ticks 3 --trace", input: long).stdout.contains("\n\n0..3 hold a.t\n\n")
 }
 
-test "dropping a job that hangs spares its team's other tasks" with scenarios {
+test "dropping a job that hangs spares its team's other tasks" {
   input = """
     switch 0
     subsystem panel edf period 5
@@ -648,13 +605,11 @@ test "dropping a job that hangs spares its team's other tasks" with scenarios {
 
     """
 
-  with_tool(() => {
-    expect run_command("run - --ticks 40 --trace --overrun panel.map", input: input)
-      == CommandResult { exit_code: 5, stdout }
-  })
+  expect budgets("run - --ticks 40 --trace --overrun panel.map", input: input)
+    == CommandResult { exit_code: 5, stdout }
 }
 
-test "with late finish, the same job drags its team down" with scenarios {
+test "with late finish, the same job drags its team down" {
   input = """
     switch 0
     subsystem panel edf period 5
@@ -699,14 +654,11 @@ test "with late finish, the same job drags its team down" with scenarios {
 
     """
 
-  with_tool(() => {
-    expect run_command("run - --ticks 40 --trace --overrun panel.map", input: input)
-      == CommandResult { exit_code: 5, stdout }
-  })
+  expect budgets("run - --ticks 40 --trace --overrun panel.map", input: input)
+    == CommandResult { exit_code: 5, stdout }
 }
 
-test "a job is dropped in the middle of a budget, and the ticks that it ran are used"
-    with scenarios {
+test "a job is dropped in the middle of a budget, and the ticks that it ran are used" {
   input = """
     switch 0
     subsystem panel dm period 10
@@ -744,13 +696,11 @@ test "a job is dropped in the middle of a budget, and the ticks that it ran are 
 
     """
 
-  with_tool(() => {
-    expect run_command("run - --ticks 40 --trace --overrun panel.map=300", input: input)
-      == CommandResult { exit_code: 5, stdout }
-  })
+  expect budgets("run - --ticks 40 --trace --overrun panel.map=300", input: input)
+    == CommandResult { exit_code: 5, stdout }
 }
 
-test "a job that finishes exactly at its deadline is kept" with scenarios {
+test "a job that finishes exactly at its deadline is kept" {
   input = """
     switch 0
     subsystem panel rm period 4
@@ -787,13 +737,11 @@ test "a job that finishes exactly at its deadline is kept" with scenarios {
 
     """
 
-  with_tool(() => {
-    expect run_command("run - --ticks 24 --trace --overrun panel.map=200", input: input)
-      == CommandResult { stdout }
-  })
+  expect budgets("run - --ticks 24 --trace --overrun panel.map=200", input: input)
+    == CommandResult { stdout }
 }
 
-test "a job that another made late is dropped without having started" with scenarios {
+test "a job that another made late is dropped without having started" {
   input = """
     switch 0
     subsystem motion fp period 5
@@ -839,13 +787,11 @@ test "a job that another made late is dropped without having started" with scena
 
     """
 
-  with_tool(() => {
-    expect run_command("run - --ticks 40 --trace --overrun motion.washout=400", input: input)
-      == CommandResult { exit_code: 5, stdout }
-  })
+  expect budgets("run - --ticks 40 --trace --overrun motion.washout=400", input: input)
+    == CommandResult { exit_code: 5, stdout }
 }
 
-test "a job is dropped between its subsystem's budgets" with scenarios {
+test "a job is dropped between its subsystem's budgets" {
   input = """
     switch 1
     subsystem motion rm period 10
@@ -913,13 +859,11 @@ test "a job is dropped between its subsystem's budgets" with scenarios {
 
     """
 
-  with_tool(() => {
-    expect run_command("run - --ticks 45 --trace --overrun sound.mixer=400", input: input)
-      == CommandResult { exit_code: 5, stdout }
-  })
+  expect budgets("run - --ticks 45 --trace --overrun sound.mixer=400", input: input)
+    == CommandResult { exit_code: 5, stdout }
 }
 
-test "a hold runs on past the deadline at which its job is dropped" with scenarios {
+test "a hold runs on past the deadline at which its job is dropped" {
   input = """
     switch 0
     subsystem a fp period 10
@@ -927,68 +871,53 @@ test "a hold runs on past the deadline at which its job is dropped" with scenari
       task t cost 4 period 40 deadline 22 hold 3 after 1 late drop
     """
 
-  with_tool(() => {
-    result = run_command("run - --ticks 30 --trace --overrun a.x=1400", input: input)
-    expect result.exit_code == 5
-    expect result.stdout.contains("\n20..21 run a.t\n21..24 hold a.t\n24..27 unused a\n")
-    expect result.stdout.contains("\na.t         22               -         0       1\n")
-  })
+  result = budgets("run - --ticks 30 --trace --overrun a.x=1400", input: input)
+  expect result.exit_code == 5
+  expect result.stdout.contains("\n20..21 run a.t\n21..24 hold a.t\n24..27 unused a\n")
+  expect result.stdout.contains("\na.t         22               -         0       1\n")
 }
 
-test "a rejected system isn't run" with scenarios {
+test "a rejected system isn't run" {
   input = pair.replace("switch 1", "switch 2")
-  with_tool(() => {
-    result = run_command("run -", input: input)
-    expect result.exit_code == 1 and result == run_command("plan -", input: input)
-  })
+  result = budgets("run -", input: input)
+  expect result.exit_code == 1 and result == budgets("plan -", input: input)
 }
 
 fn refusal(exit_code: u8, message: Str) -> CommandResult {
   CommandResult { exit_code, stderr: "budgets: {message}\n" }
 }
 
-test "failures are explained" with scenarios {
-  with_tool(() => {
-    expect run_command("plan x") == refusal(2, "x: no such file or folder")
-    write_file("x", "switch 1\nswitch 2")
-    expect run_command("plan x") == refusal(2, "x:2: switch is given twice")
-    expect run_command("plan -", input: "") == refusal(2, "-: there are no subsystems")
-  })
+test "failures are explained" {
+  expect budgets("plan x") == refusal(2, "x: no such file or folder")
+  expect budgets("plan system", file: "switch 1\nswitch 2")
+    == refusal(2, "system:2: switch is given twice")
+  expect budgets("plan -", input: "") == refusal(2, "-: there are no subsystems")
 }
 
-test "a hold that outlasts its job is refused, with its line" with scenarios {
+test "a hold that outlasts its job is refused, with its line" {
   input = "switch 1\nsubsystem motion rm\n  task buffet cost 10 period 400 hold 4 after 7\n"
-  with_tool(() => {
-    expect run_command("plan -", input: input)
-      == refusal(2, "-:3: the hold ends after 11 ticks, which is more than the cost of 10")
-  })
+  expect budgets("plan -", input: input)
+    == refusal(2, "-:3: the hold ends after 11 ticks, which is more than the cost of 10")
 }
 
-test "a mistaken or repeated late is refused, with its line" with scenarios {
+test "a mistaken or repeated late is refused, with its line" {
   start = "switch 0\nsubsystem panel edf period 5\n  task needle cost 2 period 10 late drop\n"
-  with_tool(() => {
-    write_file("system", "{start}  task map cost 4 period 20 late skip\n")
-    expect run_command("plan system")
-      == refusal(2, "system:4: late must be drop or finish, not 'skip'")
-    write_file("system", "{start}  task map cost 4 period 20 late drop late drop\n")
-    expect run_command("plan system") == refusal(2, "system:4: late is given twice")
-  })
+  expect budgets("plan system", file: "{start}  task map cost 4 period 20 late skip\n")
+    == refusal(2, "system:4: late must be drop or finish, not 'skip'")
+  expect budgets("plan system", file: "{start}  task map cost 4 period 20 late drop late drop\n")
+    == refusal(2, "system:4: late is given twice")
 }
 
-test "a comment that would hide a task is refused, with its line and the character" with scenarios {
+test "a comment that would hide a task is refused, with its line and the character" {
   start = "switch 0\nsubsystem a edf period 10\ntask t cost 4 period 25"
   advice = "but a line only ends at LF or CR LF"
-  with_tool(() => {
-    write_file("system", "{start} # c\rtask u cost 9 period 25\n")
-    expect run_command("plan system")
-      == refusal(2, "system:3: the comment has a lone CR (carriage return, U+000D), {advice}")
-    write_file("system", "{start}\n# added later\u{2028}task u cost 9 period 25\n")
-    expect run_command("plan system")
-      == refusal(2, "system:4: the comment has a line separator (U+2028), {advice}")
-  })
+  expect budgets("plan system", file: "{start} # c\rtask u cost 9 period 25\n")
+    == refusal(2, "system:3: the comment has a lone CR (carriage return, U+000D), {advice}")
+  expect budgets("plan system", file: "{start}\n# added later\u{2028}task u cost 9 period 25\n")
+    == refusal(2, "system:4: the comment has a line separator (U+2028), {advice}")
 }
 
-test "a comment may end at CR LF, and have tabs and accents" with scenarios {
+test "a comment may end at CR LF, and have tabs and accents" {
   input = "# café\tteam\r\nswitch 0 # c\r\nsubsystem a edf period 10 # c\r\n"
     + "task t cost 4 period 25 # c\r\ntask u cost 9 period 25 # c\r\n"
   stdout = """
@@ -1000,12 +929,10 @@ test "a comment may end at CR LF, and have tabs and accents" with scenarios {
 
     """
 
-  with_tool(() => {
-    expect run_command("plan -", input: input) == CommandResult { stdout }
-  })
+  expect budgets("plan -", input: input) == CommandResult { stdout }
 }
 
-test "joined files may each start with a byte order mark" with scenarios {
+test "joined files may each start with a byte order mark" {
   files = [
     "switch 1\n",
     "subsystem a edf period 10\ntask t cost 4 period 25\n",
@@ -1025,13 +952,11 @@ test "joined files may each start with a byte order mark" with scenarios {
 
     """
 
-  with_tool(() => {
-    write_file("system", files.map(file => "\u{feff}{file}").join(""))
-    expect run_command("plan system") == CommandResult { stdout }
-  })
+  expect budgets("plan system", file: files.map(file => "\u{feff}{file}").join(""))
+    == CommandResult { stdout }
 }
 
-test "a shorter period is only advised where it could settle the test" with scenarios {
+test "a shorter period is only advised where it could settle the test" {
   reason = "as that would mean testing intervals of over 2^60 ticks"
   tasks = """
     task x cost 5022028047 period 63264109951
@@ -1040,49 +965,42 @@ test "a shorter period is only advised where it could settle the test" with scen
     task w cost 3038320592 period 38234330104
     """
 
-  with_tool(() => {
-    expect run_command("plan -", input: "switch 0\nsubsystem a edf period 134217728\n{tasks}")
-      == refusal(
-        4,
-        "a: can't decide whether 40582116 ticks in every 134217728 are enough, {reason}; "
-          + "try a shorter period",
-      )
-    expect run_command(
-      "plan -",
-      input: "switch 0\nsubsystem a edf period 1000000\n{tasks}",
-    ).exit_code == 0
+  expect budgets("plan -", input: "switch 0\nsubsystem a edf period 134217728\n{tasks}") == refusal(
+    4,
+    "a: can't decide whether 40582116 ticks in every 134217728 are enough, {reason}; "
+      + "try a shorter period",
+  )
+  expect budgets("plan -", input: "switch 0\nsubsystem a edf period 1000000\n{tasks}").exit_code
+    == 0
 
-    // The budget that's named is the whole one, with the tick that's set aside.
-    holding = "switch 0\nsubsystem a edf period 134217728\n{tasks} hold 2"
-    expect run_command("plan -", input: holding).stderr.contains("whether 40582117 ticks in")
+  // The budget that's named is the whole one, with the tick that's set aside.
+  holding = "switch 0\nsubsystem a edf period 134217728\n{tasks} hold 2"
+  expect budgets("plan -", input: holding).stderr.contains("whether 40582117 ticks in")
 
-    // The whole processor is the same supply at every period.
-    for period in [100, 1] {
-      full = tenths(10).replace("edf period 100", "edf period {period}") + " deadline 100929"
-      expect run_command("plan -", input: full) == refusal(
-        4,
-        "a: can't decide whether the whole processor is enough, {reason}; "
-          + "try lighter tasks or rounder task periods",
-      )
-    }
-  })
+  // The whole processor is the same supply at every period.
+  for period in [100, 1] {
+    full = tenths(10).replace("edf period 100", "edf period {period}") + " deadline 100929"
+    expect budgets("plan -", input: full) == refusal(
+      4,
+      "a: can't decide whether the whole processor is enough, {reason}; "
+        + "try lighter tasks or rounder task periods",
+    )
+  }
 }
 
 test "a team that's told to shorten its period gets an answer by doing so" (
   period: PositiveTicks,
   pays_to_switch: Bool,
-) with scenarios {
+) {
   full = tenths(10).replace("switch 0", if pays_to_switch { "switch 1" } else { "switch 0" })
     + " deadline 100929"
-  with_tool(() => {
-    first = run_command("plan -", input: full.replace("edf period 100", "edf period {period}"))
-    retry = run_command("plan -", input: full.replace("edf period 100", "edf period 1"))
-    expect retry.exit_code != 4 or not first.stderr.contains("try a shorter period")
-  })
+  first = budgets("plan -", input: full.replace("edf period 100", "edf period {period}"))
+  retry = budgets("plan -", input: full.replace("edf period 100", "edf period 1"))
+  expect retry.exit_code != 4 or not first.stderr.contains("try a shorter period")
 }
 
-test "a reader that goes away ends the tool with 141" with scenarios {
-  with_tool(() => {
+test "a reader that goes away ends the tool with 141" {
+  scenarios.run(main, autostart: false, files: [("simulator", simulator)], () => {
     process = start_command("plan simulator")
     process.close_output()
     expect process.wait_for_exit(1m) == 141
