@@ -1,0 +1,96 @@
+// What `run` prints, with its options.
+import server/scenarios
+import ./tool { budgets }
+
+with scenarios
+
+// Each turn takes 5 ticks of every 10, a's first.
+const pair = """
+  switch 1
+  subsystem a rm period 10
+  task x cost 4 period 25
+  subsystem b edf period 10
+  task y cost 1 period 20
+  task z cost 2 period 25
+  """
+
+// The exit code, and what's printed after the plan.
+fn run_pair(options: Str) -> (Int, Text) {
+  plan_text = budgets("plan -", input: pair).stdout
+  result = budgets("run - {options}", input: pair)
+  (result.exit_code, "{result.stdout.trim_prefix(plan_text).trim()}{result.stderr}")
+}
+
+test "a run, worked by hand" {
+  expected = """
+    subsystem  budget  most used in a period  used in all
+    a               3                      3            8
+    b               3                      3            7
+
+    task  deadline  worst response  finished  missed
+    a.x         25              17         2       0
+    b.y         20               7         3       0
+    b.z         25               9         2       0
+
+    ran 50 ticks: 0 deadlines missed
+    """
+
+  expect run_pair("--ticks 50") == (0, expected)
+  expect run_pair("").1.ends_with("ran 250 ticks: 0 deadlines missed")
+  expect run_pair("--ticks 0").0 == 2
+}
+
+test "a team that hangs uses just its budget, and misses only its own deadlines" {
+  expected = """
+    subsystem  budget  most used in a period  used in all
+    a               3                      3           15
+    b               3                      3            7
+
+    task  deadline  worst response  finished  missed
+    a.x         25               -         0       2
+    b.y         20               7         3       0
+    b.z         25               9         2       0
+
+    ran 50 ticks: 2 deadlines missed
+    """
+
+  expect run_pair("--ticks 50 --overrun a") == (5, expected)
+}
+
+test "an overrun is rounded up, and the last that covers a task wins" {
+  (exit_code, text) = run_pair("--ticks 20 --overrun b=101 --overrun b.z=200")
+  expect exit_code == 0
+  expect text.contains("b.y         20               8         1       0")
+  expect text.contains("b.z         25              19         1       0")
+}
+
+test "a trace accounts for every tick" {
+  expected = """
+    0..1 enter a
+    1..4 run a.x
+    4..5 leave a
+    5..6 enter b
+    6..7 run b.y
+    7..9 run b.z
+    9..10 leave b
+    10..11 enter a
+    11..12 run a.x
+    12..13 unused a
+
+    subsystem
+    """
+
+  expect run_pair("--ticks 13 --trace").1.starts_with(expected)
+}
+
+test "a trace doesn't break a span at the end of a period" {
+  whole = "switch 0\nsubsystem a rm period 1\ntask t cost 3 period 5"
+  expect budgets("run - --ticks 5 --trace", input: whole).stdout
+    .contains("\n\n0..3 run a.t\n3..5 unused a\n\n")
+}
+
+test "a rejected system isn't run" {
+  input = pair.replace("switch 1", "switch 2")
+  result = budgets("run -", input: input)
+  expect result.exit_code == 1 and result == budgets("plan -", input: input)
+}
