@@ -19,7 +19,7 @@ fn declared_costs(subsystem: Subsystem) -> List<Int> {
 }
 
 // Adds whichever drawn subsystems are still accepted, so that the processor is nearly full.
-fn draw_system(edit rng: random.Rng, may_hold: Bool, may_drop: Bool) -> System {
+fn draw_busy_system(edit rng: random.Rng, may_hold: Bool, may_drop: Bool) -> System {
   var system = System { switch_cost: rng.below(3), subsystems: [] }
   for _ in 0..8 {
     policy = Policy.all[rng.below(4)]
@@ -131,7 +131,7 @@ test "whoever overruns, nobody else misses a deadline, and everybody gets just t
   may_hold = each(false, true)
   may_drop = each(false, true)
   for _ in 0..60 {
-    system = draw_system(edit rng, may_hold, may_drop)
+    system = draw_busy_system(edit rng, may_hold, may_drop)
     plan = Plan.new(system)
     :accepted(_, parent) = plan.verdict else panic("it was drawn to be accepted")
 

@@ -1,4 +1,4 @@
-// Small task sets, and a plain version of the supply test that looks at every tick. It calls
+// Task sets for tests, and a plain version of the supply test that looks at every tick. It calls
 // nothing of the code that it checks.
 import random
 import ./workload { Task }
@@ -11,6 +11,26 @@ pub fn task(name: Str, cost: Int, period: Int, deadline: Int? = none) -> Task {
 pub fn coprime_tenths(count: Int) -> List<Task> {
   primes = [10007, 10009, 10037, 10039, 10061, 10067, 10069, 10079, 10091, 10093]
   primes[..count].map(prime => task("p{prime}", prime, 10 * prime))
+}
+
+// Tasks on unrelated periods, from `first` on, which share a load of just under `thousandths`.
+pub fn spread_tasks(count: Int, first: Int, step: Int, thousandths: Int) -> List<Task> {
+  List.filled_by(count, number => {
+    period = first + step * number
+    task("t{number}", period * thousandths / (1000 * count), period)
+  })
+}
+
+// At this period, the load of `undecidable_tasks` is too close below a whole tick for the EDF test.
+pub const undecidable_period = 134_217_728
+
+pub fn undecidable_tasks() -> List<Task> {
+  [
+    task("x", 5_022_028_047, 63_264_109_951),
+    task("y", 1_481_024_199, 71_728_383_662),
+    task("z", 8_564_805_149, 69_709_108_386),
+    task("w", 3_038_320_592, 38_234_330_104),
+  ]
 }
 
 // Draws up to four tasks. Each takes up to a `1 / lightness` share, or a tick if that's more.

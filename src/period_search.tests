@@ -1,5 +1,7 @@
 import random
-import ./model { coprime_tenths, draw_tasks, task }
+import ./model {
+  coprime_tenths, draw_tasks, spread_tasks, task, undecidable_period, undecidable_tasks,
+}
 import ./subsystem { Periods, Policy }
 import ./workload { Task }
 
@@ -57,17 +59,15 @@ test "a subsystem that needs the whole processor gets a short period, if switchi
   expect best_period(subsystem, 2) == subsystem.periods.longest
 }
 
-// Forty tasks on unrelated periods, which take just under 80% of the processor.
-fn forty_tasks(first: Int) -> List<Task> {
-  List.filled_by(40, number => {
-    period = first + number * (first / 5 + 1)
-    task("t{number}", period / 50, period)
-  })
+// Forty tasks that take just under 80% of the processor, with the shortest period given.
+fn loaded_team(first: Int, periods: Periods = Periods {}) -> Subsystem {
+  tasks = spread_tasks(40, first, step: first / 5 + 1, thousandths: 800)
+  Subsystem.new("team", :edf, tasks, periods)
 }
 
 test "a budget that only the load sets gets about the shortest period that's cheap enough" {
   // Two switches are a thousandth of the load's share of 50000 ticks.
-  subsystem = Subsystem.new("team", :edf, forty_tasks(100_003))
+  subsystem = loaded_team(100_003)
   chosen = best_period(subsystem, 40)
   expect 50_000 <= chosen <= 70_000
   expect taken(subsystem, chosen, 40) is some(ticks) and 999 * ticks <= 800 * chosen
@@ -76,12 +76,12 @@ test "a budget that only the load sets gets about the shortest period that's che
 test "a range is kept to, and a period whose load is a hair below a tick is passed over" {
   // At a multiple of 5, the load is within a millionth of a tick of the budget.
   periods = Periods { shortest: 10_000, longest: 10_004 }
-  subsystem = Subsystem.new("team", :edf, forty_tasks(100_000_000_003), periods)
+  subsystem = loaded_team(100_000_000_003, periods)
   expect best_period(subsystem, 0) == 10_004
 }
 
 test "where even that period is slow, one is chosen at which a deadline sets the budget" {
-  subsystem = Subsystem.new("team", :edf, forty_tasks(100_000_007))
+  subsystem = loaded_team(100_000_007)
   period = best_period(subsystem, 40_000)
   ticks = taken(subsystem, period, 40_000) else panic("the tasks fit")
   expect 999 * ticks <= 800 * period
@@ -90,13 +90,7 @@ test "where even that period is slow, one is chosen at which a deadline sets the
 }
 
 test "the longest period is chosen if it's quick, and the shortest would be undecided" {
-  tasks = [
-    task("x", 5_022_028_047, 63_264_109_951),
-    task("y", 1_481_024_199, 71_728_383_662),
-    task("z", 8_564_805_149, 69_709_108_386),
-    task("w", 3_038_320_592, 38_234_330_104),
-  ]
-
-  periods = Periods { shortest: 134_217_728, longest: 2_000_000_000 }
-  expect best_period(Subsystem.new("team", :edf, tasks, periods), 0) == periods.longest
+  periods = Periods { shortest: undecidable_period, longest: 2_000_000_000 }
+  subsystem = Subsystem.new("team", :edf, undecidable_tasks(), periods)
+  expect best_period(subsystem, 0) == periods.longest
 }

@@ -25,8 +25,9 @@ fn watch(system: System, overruns: [Text]) -> Watched {
   Watched { by_tick, outcome }
 }
 
-// The teams' names start alike, and their tasks' names are the same.
-fn draw_system(seed: u32) -> System {
+// An accepted system with no holds. The teams' names start alike, and their tasks' names are the
+// same.
+fn draw_three_teams(seed: u32) -> System {
   var rng = random.new(seed)
   loop {
     subsystems = ["a", "ab", "abc"].map(
@@ -39,7 +40,7 @@ fn draw_system(seed: u32) -> System {
 }
 
 test "the meters agree with the trace, which has the whole budget in each period" (seed: u32) {
-  Watched { by_tick, outcome } = watch(draw_system(seed), ["ab=400"])
+  Watched { by_tick, outcome } = watch(draw_three_teams(seed), ["ab=400"])
   for at, meter in outcome.meters {
     var used = List<Int>()
     for period in by_tick.chunks(meter.supply.period) {
@@ -53,8 +54,9 @@ test "the meters agree with the trace, which has the whole budget in each period
   }
 }
 
-test "an overrun changes nothing that's shown of another subsystem" (seed: u32) {
-  system = draw_system(seed)
+// A hold can delay another team's grants, and an overrun changes when that happens.
+test "with no holds, an overrun changes nothing that's shown of another subsystem" (seed: u32) {
+  system = draw_three_teams(seed)
   calm = watch(system, [])
   for argument in ["ab", "ab=300", "ab.t0"] {
     stressed = watch(system, [argument])

@@ -1,6 +1,7 @@
 // What `plan` prints.
 import server/scenarios { CommandResult }
-import ./tool { budgets, forty_tasks, simulator, simulator_plan, tenths }
+import ../model { coprime_tenths, spread_tasks }
+import ./tool { budgets, simulator, simulator_plan, task_lines }
 
 with scenarios
 
@@ -44,7 +45,8 @@ test "a team whose deadline leaves no time to switch is told so" {
 }
 
 test "a budget that only the long run determines" {
-  expect budgets("plan -", input: tenths(9)) == CommandResult {
+  input = "switch 0\nsubsystem a edf period 100\n{task_lines(coprime_tenths(9))}"
+  expect budgets("plan -", input: input) == CommandResult {
     stdout: """
       a (edf): budget 91, period 100, 91.00% with switching
         set by task p10007, interval about 1.04e37 (the hyperperiod), demand at least 90 a period
@@ -77,7 +79,8 @@ test "a slow task's deadline is named if it's within a million of the shortest p
 }
 
 test "forty tasks on unrelated periods get a budget just above their load" {
-  input = "switch 20\nsubsystem a edf period 65536\n{forty_tasks(100_003, 22_501, 800)}"
+  tasks = spread_tasks(40, first: 100_003, step: 22_501, thousandths: 800)
+  input = "switch 20\nsubsystem a edf period 65536\n{task_lines(tasks)}"
   stdout = """
     a (edf): budget 52427, period 65536, 80.06% with switching
       set by task t0, interval about 1.49e192 (the hyperperiod), demand at least 52426 a period

@@ -1,42 +1,41 @@
 // Plans whose supply test can't be decided, or only just can.
-import server/scenarios
+import server/scenarios { CommandResult }
+import ../model { coprime_tenths, spread_tasks, undecidable_period, undecidable_tasks }
 import ../supply { PositiveTicks }
-import ./tool { budgets, forty_tasks, refusal, tenths }
+import ./tool { budgets, refusal, task_lines }
 
 with scenarios
 
 test "a system that fits isn't left undecided over a period that the command chose" {
-  input = "switch 20000\nsubsystem a edf\n{forty_tasks(1_000_000_007, 100_000_001, 999)}"
-  result = budgets("plan -", input: input)
+  tasks = spread_tasks(40, first: 1_000_000_007, step: 100_000_001, thousandths: 999)
+  result = budgets("plan -", input: "switch 20000\nsubsystem a edf\n{task_lines(tasks)}")
   expect result.stderr == ""
   expect result.exit_code == 0 and result.stdout.contains("\naccepted: ")
 }
 
+fn plan_at(period: Int, tasks: Str, switch_cost: Int = 0) -> CommandResult {
+  budgets("plan -", input: "switch {switch_cost}\nsubsystem a edf period {period}\n{tasks}")
+}
+
+// They fill the processor exactly, and the last is due a tick early.
+fn full_load() -> Text { "{task_lines(coprime_tenths(10))} deadline 100929" }
+
 test "a shorter period is only advised where it could settle the test" {
   reason = "as that would mean testing intervals of over 2^60 ticks"
-  tasks = """
-    task x cost 5022028047 period 63264109951
-    task y cost 1481024199 period 71728383662
-    task z cost 8564805149 period 69709108386
-    task w cost 3038320592 period 38234330104
-    """
-
-  expect budgets("plan -", input: "switch 0\nsubsystem a edf period 134217728\n{tasks}") == refusal(
+  tasks = task_lines(undecidable_tasks())
+  expect plan_at(undecidable_period, tasks) == refusal(
     4,
     "a: can't decide whether 40582116 ticks in every 134217728 are enough, {reason}; "
       + "try a shorter period",
   )
-  expect budgets("plan -", input: "switch 0\nsubsystem a edf period 1000000\n{tasks}").exit_code
-    == 0
+  expect plan_at(1_000_000, tasks).exit_code == 0
 
   // The budget that's named is the whole one, with the tick that's set aside.
-  holding = "switch 0\nsubsystem a edf period 134217728\n{tasks} hold 2"
-  expect budgets("plan -", input: holding).stderr.contains("whether 40582117 ticks in")
+  expect plan_at(undecidable_period, "{tasks} hold 2").stderr.contains("whether 40582117 ticks in")
 
   // The whole processor is the same supply at every period.
   for period in [100, 1] {
-    full = tenths(10).replace("edf period 100", "edf period {period}") + " deadline 100929"
-    expect budgets("plan -", input: full) == refusal(
+    expect plan_at(period, full_load()) == refusal(
       4,
       "a: can't decide whether the whole processor is enough, {reason}; "
         + "try lighter tasks or rounder task periods",
@@ -48,9 +47,8 @@ test "a team that's told to shorten its period gets an answer by doing so" (
   period: PositiveTicks,
   pays_to_switch: Bool,
 ) {
-  full = tenths(10).replace("switch 0", if pays_to_switch { "switch 1" } else { "switch 0" })
-    + " deadline 100929"
-  first = budgets("plan -", input: full.replace("edf period 100", "edf period {period}"))
-  retry = budgets("plan -", input: full.replace("edf period 100", "edf period 1"))
+  switch_cost = if pays_to_switch { 1 } else { 0 }
+  first = plan_at(period, full_load(), switch_cost)
+  retry = plan_at(1, full_load(), switch_cost)
   expect retry.exit_code != 4 or not first.stderr.contains("try a shorter period")
 }
