@@ -307,9 +307,12 @@ test "a hold keeps a more urgent subsystem waiting, and a job that hangs holds o
     == CommandResult { exit_code: 5, stdout }
 }
 
-test "a trace merges neighboring holds, and a run can end in one" {
+test "a trace merges neighboring holds" {
   whole = "switch 0\nsubsystem a rm period 1\ntask t cost 1 period 1 hold 1"
   expect budgets("run - --ticks 5 --trace", input: whole).stdout.contains("\n\n0..5 hold a.t\n\n")
+}
+
+test "a run can end in a hold" {
   long = "switch 0\nsubsystem a rm period 10\ntask t cost 4 period 100 hold 4"
   expect budgets("run - --ticks 3 --trace", input: long).stdout.contains("\n\n0..3 hold a.t\n\n")
 }

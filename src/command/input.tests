@@ -4,25 +4,26 @@ import ./tool { budgets, refusal, simulator }
 
 with scenarios
 
-test "a mistaken overrun is refused before anything is printed" {
-  for argument in ["nobody", "motion.mixer=200", "motion."] {
-    expect budgets("run - --overrun {argument}", input: simulator)
-      == refusal(2, "--overrun {argument}: there's no such subsystem or task")
-  }
+test "an overrun that names nothing is refused before anything is printed" {
+  argument = each("nobody", "motion.mixer=200", "motion.")
+  expect budgets("run system --overrun {argument}", file: simulator)
+    == refusal(2, "--overrun {argument}: there's no such subsystem or task")
+}
 
-  for argument in ["motion=", "motion=99", "motion=1000001"] {
-    expect budgets("run - --overrun {argument}", input: simulator) == refusal(
-      2,
-      "--overrun {argument}: the percentage must be a whole number from 100 to 1000000",
-    )
-  }
+test "an overrun with a mistaken percentage is refused before anything is printed" {
+  argument = each("motion=", "motion=99", "motion=1000001")
+  expect budgets("run system --overrun {argument}", file: simulator)
+    == refusal(2, "--overrun {argument}: the percentage must be a whole number from 100 to 1000000")
 }
 
 test "failures are explained" {
-  expect budgets("plan x") == refusal(2, "x: no such file or folder")
-  expect budgets("plan system", file: "switch 1\nswitch 2")
-    == refusal(2, "system:2: switch is given twice")
-  expect budgets("plan -", input: "") == refusal(2, "-: there are no subsystems")
+  (name, message) = each(
+    ("x", "x: no such file or folder"),
+    ("system", "system:2: switch is given twice"),
+    ("-", "-: there are no subsystems"),
+  )
+
+  expect budgets("plan {name}", file: "switch 1\nswitch 2") == refusal(2, message)
 }
 
 test "a hold that outlasts its job is refused, with its line" {
@@ -33,19 +34,24 @@ test "a hold that outlasts its job is refused, with its line" {
 
 test "a mistaken or repeated late is refused, with its line" {
   start = "switch 0\nsubsystem panel edf period 5\n  task needle cost 2 period 10 late drop\n"
-  expect budgets("plan system", file: "{start}  task map cost 4 period 20 late skip\n")
-    == refusal(2, "system:4: late must be drop or finish, not 'skip'")
-  expect budgets("plan system", file: "{start}  task map cost 4 period 20 late drop late drop\n")
-    == refusal(2, "system:4: late is given twice")
+  (fields, message) = each(
+    ("late skip", "late must be drop or finish, not 'skip'"),
+    ("late drop late drop", "late is given twice"),
+  )
+
+  expect budgets("plan system", file: "{start}  task map cost 4 period 20 {fields}\n")
+    == refusal(2, "system:4: {message}")
 }
 
 test "a comment that would hide a task is refused, with its line and the character" {
   start = "switch 0\nsubsystem a edf period 10\ntask t cost 4 period 25"
-  advice = "but a line only ends at LF or CR LF"
-  expect budgets("plan system", file: "{start} # c\rtask u cost 9 period 25\n")
-    == refusal(2, "system:3: the comment has a lone CR (carriage return, U+000D), {advice}")
-  expect budgets("plan system", file: "{start}\n# added later\u{2028}task u cost 9 period 25\n")
-    == refusal(2, "system:4: the comment has a line separator (U+2028), {advice}")
+  (comment, line, character) = each(
+    (" # c\r", 3, "a lone CR (carriage return, U+000D)"),
+    ("\n# added later\u{2028}", 4, "a line separator (U+2028)"),
+  )
+
+  expect budgets("plan system", file: "{start}{comment}task u cost 9 period 25\n")
+    == refusal(2, "system:{line}: the comment has {character}, but a line only ends at LF or CR LF")
 }
 
 test "a comment may end at CR LF, and have tabs and accents" {

@@ -1,6 +1,6 @@
 // What `run` prints, with its options.
-import server/scenarios
-import ./tool { budgets }
+import server/scenarios { CommandResult, run_command }
+import ./tool { budgets, with_tool }
 
 with scenarios
 
@@ -14,11 +14,27 @@ const pair = """
   task z cost 2 period 25
   """
 
+const pair_plan = """
+  a (rm): budget 3, period 10, 50.00% with switching
+    set by task x, interval 25, demand 4
+    worst supply 4, or 2 with one tick less
+
+  b (edf): budget 3, period 10, 50.00% with switching
+    set by task z, interval 25, demand 3
+    worst supply 4, or 2 with one tick less
+
+  accepted: budgets and switching take 100.00% of the processor
+
+  """
+
+test "the plan that a run begins with" {
+  expect budgets("plan -", input: pair) == CommandResult { stdout: pair_plan }
+}
+
 // The exit code, and what's printed after the plan.
 fn run_pair(options: Str) -> (Int, Text) {
-  plan_text = budgets("plan -", input: pair).stdout
   result = budgets("run - {options}", input: pair)
-  (result.exit_code, "{result.stdout.trim_prefix(plan_text).trim()}{result.stderr}")
+  (result.exit_code, "{result.stdout.trim_prefix(pair_plan).trim()}{result.stderr}")
 }
 
 test "a run, worked by hand" {
@@ -36,9 +52,13 @@ test "a run, worked by hand" {
     """
 
   expect run_pair("--ticks 50") == (0, expected)
-  expect run_pair("").1.ends_with("ran 250 ticks: 0 deadlines missed")
-  expect run_pair("--ticks 0").0 == 2
 }
+
+test "a run lasts for ten jobs of the slowest task by default" {
+  expect run_pair("").1.ends_with("ran 250 ticks: 0 deadlines missed")
+}
+
+test "a run of no ticks is refused" { expect run_pair("--ticks 0").0 == 2 }
 
 test "a team that hangs uses just its budget, and misses only its own deadlines" {
   expected = """
@@ -91,6 +111,8 @@ test "a trace doesn't break a span at the end of a period" {
 
 test "a rejected system isn't run" {
   input = pair.replace("switch 1", "switch 2")
-  result = budgets("run -", input: input)
-  expect result.exit_code == 1 and result == budgets("plan -", input: input)
+  with_tool(() => {
+    result = run_command("run -", input: input)
+    expect result.exit_code == 1 and result == run_command("plan -", input: input)
+  })
 }

@@ -6,13 +6,16 @@ import ../workload { Task }
 pub const simulator: Str = embed "../../examples/simulator.txt"
 pub const simulator_plan: Str = embed "../../test/simulator-plan.out"
 
-// Runs the command once, on a new machine whose file `system` holds `file`.
+// Starts a machine whose file `system` holds `file`. A test should start only one, since
+// `stet test --thorough` only damages the input of the first.
+pub fn with_tool(file: Str = "", scene: fn()) {
+  scenarios.run(main.main, autostart: false, files: [("system", file)], scene)
+}
+
+// Runs a test's one command on such a machine.
 pub fn budgets(arguments: Str, input: Str = "", file: Str = "") -> CommandResult {
   var result = CommandResult {}
-  scenarios.run(main.main, autostart: false, files: [("system", file)], () => {
-    result = run_command(arguments, input: input)
-  })
-
+  with_tool(file, () => { result = run_command(arguments, input: input) })
   result
 }
 
