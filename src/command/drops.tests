@@ -327,3 +327,47 @@ test "a hold runs on past the deadline at which its job is dropped" {
   expect result.stdout.contains("\n20..21 run a.t\n21..24 hold a.t\n24..27 unused a\n")
   expect result.stdout.contains("\na.t         22               -         0       1\n")
 }
+
+test "a hold that begins before its job is dropped is all traced and used" {
+  file = """
+    switch 0
+    subsystem motion fp period 10
+      task washout cost 1 period 40
+      task buffet cost 4 period 40 deadline 22 hold 3 after 1 late drop
+    """
+
+  stdout = """
+    motion (fp): budget 7, period 10, 70.00% with switching
+      set by task buffet, interval 22, demand 5
+      worst supply 7, or 4 with one tick less
+      holds: 2 of each budget set aside, 0 of the demand is blocking
+
+    accepted: budgets and switching take 70.00% of the processor
+
+    0..7 run motion.washout
+    7..10 idle
+    10..17 run motion.washout
+    17..20 idle
+    20..21 run motion.buffet
+    21..24 hold motion.buffet
+    24..27 unused motion
+    27..30 idle
+    30..37 unused motion
+    37..40 idle
+    40..47 run motion.washout
+    47..50 idle
+
+    subsystem  budget  most used in a period  used in all
+    motion          7                      7           25
+
+    task            deadline  worst response  finished  missed
+    motion.washout        40              17         1       0
+    motion.buffet         22               -         0       1
+
+    ran 50 ticks: 1 deadline missed
+
+    """
+
+  expect budgets("run system --ticks 50 --trace --overrun motion.washout=1400", file: file)
+    == CommandResult { exit_code: 5, stdout }
+}

@@ -10,6 +10,19 @@ test "an overrun that names nothing is refused before anything is printed" {
     == refusal(2, "--overrun {argument}: there's no such subsystem or task")
 }
 
+test "an overrun can't name another subsystem's task" {
+  file = """
+    switch 1
+    subsystem motion rm period 10
+      task actuators cost 2 period 20
+    subsystem sound edf period 10
+      task mixer cost 2 period 20
+    """
+
+  expect budgets("run system --overrun motion.mixer=200", file: file)
+    == refusal(2, "--overrun motion.mixer=200: there's no such subsystem or task")
+}
+
 test "an overrun with a mistaken percentage is refused before anything is printed" {
   argument = each("motion=", "motion=99", "motion=1000001")
   expect budgets("run system --overrun {argument}", file: simulator)

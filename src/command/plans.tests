@@ -108,3 +108,59 @@ test "an overload of under a tick a period still shows as one" {
         """,
     }
 }
+
+test "a period is chosen from a range, or from all" {
+  input = """
+    switch 1
+    subsystem instruments edf period 5..12
+      task attitude cost 6 period 60 deadline 45
+      task map cost 12 period 120
+    subsystem sound rm
+      task mixer cost 5 period 40
+    """
+
+  stdout = """
+    instruments (edf): budget 3, period 12, 41.67% with switching
+      set by task attitude, interval 45, demand 6
+      worst supply 9, or 5 with one tick less
+
+    sound (rm): budget 5, period 22, 31.82% with switching
+      set by task mixer, interval 40, demand 5
+      worst supply 5, or 4 with one tick less
+
+    accepted: budgets and switching take 73.49% of the processor
+
+    """
+
+  expect budgets("plan -", input: input) == CommandResult { stdout }
+}
+
+test "with no period given, forty tasks get a short one that's quick to test" {
+  tasks = spread_tasks(40, first: 100_003, step: 22_501, thousandths: 800)
+  file = "switch 20\nsubsystem a edf\n{task_lines(tasks)}"
+  stdout = """
+    a (edf): budget 54153, period 67693, 80.06% with switching
+      set by task t0, interval about 1.49e192 (the hyperperiod), demand at least 54152 a period
+      worst supply just under 54153 a period, or just under 54152 a period with one tick less
+
+    accepted: budgets and switching take 80.06% of the processor
+
+    """
+
+  expect budgets("plan system", file: file) == CommandResult { stdout }
+}
+
+test "where a short period would be slow to test, a hundred tasks get a long one" {
+  tasks = spread_tasks(100, first: 100_000_007, step: 9_000_001, thousandths: 800)
+  file = "switch 20000\nsubsystem a edf\n{task_lines(tasks)}"
+  stdout = """
+    a (edf): budget 198523982, period 248123985, 80.03% with switching
+      set by task t0, interval 100000007, demand 800000
+      worst supply 800001, or 799999 with one tick less
+
+    accepted: budgets and switching take 80.03% of the processor
+
+    """
+
+  expect budgets("plan system", file: file) == CommandResult { stdout }
+}

@@ -116,3 +116,66 @@ test "a rejected system isn't run" {
     expect result.exit_code == 1 and result == run_command("plan -", input: input)
   })
 }
+
+test "a rejected system isn't traced" {
+  file = """
+    switch 2
+    subsystem motion rm period 15
+      task actuators cost 6 period 40
+    subsystem sound edf period 12
+      task mixer cost 7 period 30
+    """
+
+  stdout = """
+    motion (rm): budget 4, period 15, 53.34% with switching
+      set by task actuators, interval 40, demand 6
+      worst supply 7, or 4 with one tick less
+
+    sound (edf): budget 5, period 12, 75.00% with switching
+      set by task mixer, interval 30, demand 7
+      worst supply 9, or 6 with one tick less
+
+    rejected: budgets and switching take 128.34% of the processor
+
+    """
+
+  expect budgets("run system --trace", file: file) == CommandResult { exit_code: 1, stdout }
+}
+
+test "a task's overrun replaces its team's, and the default run allows for offsets" {
+  file = """
+    switch 1
+    subsystem motion dm period 10
+      task actuators cost 3 period 30 offset 7
+      task washout cost 2 period 25
+    subsystem sound edf period 10
+      task mixer cost 2 period 20
+    """
+
+  stdout = """
+    motion (dm): budget 4, period 10, 60.00% with switching
+      set by task actuators, interval 30, demand 7
+      worst supply 8, or 6 with one tick less
+
+    sound (edf): budget 2, period 10, 40.00% with switching
+      set by task mixer, interval 20, demand 2
+      worst supply 2, or 1 with one tick less
+
+    accepted: budgets and switching take 100.00% of the processor
+
+    subsystem  budget  most used in a period  used in all
+    motion          4                      4          124
+    sound           2                      2           30
+
+    task              deadline  worst response  finished  missed
+    motion.washout          25              20        12       0
+    motion.actuators        30             118         6       9
+    sound.mixer             20               9        15       0
+
+    ran 307 ticks: 9 deadlines missed
+
+    """
+
+  expect budgets("run system --overrun motion=400 --overrun motion.actuators=101", file: file)
+    == CommandResult { exit_code: 5, stdout }
+}

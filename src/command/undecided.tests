@@ -29,6 +29,22 @@ test "the budget that can't be decided is named whole, with any tick that's set 
   )
 }
 
+test "one undecided team means that no plan is printed for any" {
+  file = """
+    switch 0
+    subsystem sound rm period 10
+    task mixer cost 2 period 30
+    subsystem slow edf period {undecidable_period}
+    {task_lines(undecidable_tasks())} hold 2
+    """
+
+  expect budgets("plan system", file: file) == refusal(
+    4,
+    "slow: can't decide whether 40582117 ticks in every 134217728 are enough, {reason}; "
+      + "try a shorter period",
+  )
+}
+
 test "a shorter period does settle that test" {
   input = team_at(1_000_000, task_lines(undecidable_tasks()))
   expect budgets("plan -", input: input).exit_code == 0
