@@ -1,16 +1,19 @@
 #!/bin/sh
 # Checks that the built program, $PROGRAM, plans ordinary EDF subsystems within ten seconds each.
 set -eu
+. "$(dirname "$0")/checks.sh"
 
 # Plans the file `system`, and expects this exit code and a line that starts with this text.
 expect_plan() {
-  code=0
-  timeout 10 "$PROGRAM" plan system > out 2>&1 || code=$?
-  if [ "$code" != "$1" ] || ! grep -q -- "^$2" out; then
-    echo "expected exit code $1 and '$2', but got $code (124 is a timeout): $(cat out)"
-    echo "for $(grep -c '^task' system) tasks: $(head -n 4 system)"
-    exit 1
-  fi
+  if expect_exit "$1" timeout 10 "$PROGRAM" plan system && expect_line out "^$2"; then return; fi
+  echo "124 is a timeout. There were $(grep -c '^task' system) tasks: $(head -n 4 system)"
+  return 1
+}
+
+# Compares all that was printed with standard input.
+expect_output() {
+  cat out err > printed
+  diff - printed
 }
 
 # Writes `system` with no period for its budget. The tasks share the load, in thousandths, equally.
@@ -54,7 +57,7 @@ describe_daily() {
 
 describe_daily 1000
 expect_plan 0 accepted
-diff - out <<END
+expect_output <<END
 a (edf): budget 601, period 1000, 64.10% with switching
   set by task t20, interval about 1.23e28 (the hyperperiod), demand at least 600 a period
   worst supply just under 601 a period, or just under 600 a period with one tick less
@@ -64,7 +67,7 @@ END
 
 describe_daily 100
 expect_plan 1 rejected
-diff - out <<END
+expect_output <<END
 a (edf): no budget is enough
   fails at task t20, interval about 1.23e28 (the hyperperiod), demand at least 60 a period
   worst supply just under 60 a period, with all that switching leaves of period 100
