@@ -10,7 +10,7 @@ import ./edf
 import ./subsystem { Subsystem, better_supply_passes, hyperperiod_is_supplied }
 import ./supply { PositiveTicks, Supply }
 
-part lean, proofs/period_search
+part period_margins, period_quick, proofs/period_search
 
 // The last slivers of a share would take almost all of the time, so the search gives up one part in
 // this many, in each of `worthwhile_period` and `clear_of_load`. That's a thousandth in all.
@@ -68,7 +68,7 @@ pub fn best_period(subsystem: Subsystem, overhead: Size) -> PositiveTicks {
   longest = subsystem.periods.longest
   if shortest == longest or not subsystem.workload.fits_processor() { return longest }
   var search = Search { subsystem, overhead }
-  if search.shortest_lean() is some(lean) { return search.quicker(lean).period }
+  if search.near_the_load() is some(near) { return search.quicker(near).period }
   search.sample(shortest, longest)
   if search.best is not none { search.sweep(shortest, longest) }
   prove every rival: Supply {
@@ -118,7 +118,7 @@ fn Search.sweep(edit self, shortest: PositiveTicks, longest: PositiveTicks) {
   }
 
   // It's over once even a budget that just matched the load would save too little.
-  bare_load = @sustaining_budget(longest) - 1
+  bare_load = sustaining_budget(@subsystem, longest) - 1
   var period: Int = shortest, budget = 1
   while period <= longest and @worthwhile_period(bare_load) <= longest {
     invariant period >= shortest
@@ -154,8 +154,8 @@ fn Search.visit(edit self, period: PositiveTicks, floor: Int) -> Int {
   }
 
   if period < @worthwhile_period(floor) { return floor }
-  if @lean_stand_in(period, floor) is some(lean) and @is_better(lean) {
-    @best = lean
+  if @stand_in(period, floor) is some(stand_in) and @is_better(stand_in) {
+    @best = stand_in
     if period < @worthwhile_period(floor) { return floor }
   }
 
@@ -178,7 +178,7 @@ fn Search.visit(edit self, period: PositiveTicks, floor: Int) -> Int {
 fn Search.floor(self, period: PositiveTicks) -> Int {
   claim result >= 0, is_floor(@subsystem, @overhead, period, result)
 
-  var floor = @clear_of_load(period)
+  var floor = clear_of_load(@subsystem, @overhead, period)
   proof clearance_sets_floor(@subsystem, @overhead, period)
   for failed in @failed_samples {
     if 2 * failed.period > period { break }
@@ -187,21 +187,6 @@ fn Search.floor(self, period: PositiveTicks) -> Int {
   }
 
   floor
-}
-
-// A budget a little above the load, where there's room for that. The closer the two are, the longer
-// the intervals that have to be tested.
-fn Search.clear_of_load(self, period: PositiveTicks) -> Int {
-  claim result == clearance(@subsystem, @overhead, period)
-
-  budget = @sustaining_budget(period)
-  max(budget, min(budget + budget / precision, period - @overhead))
-}
-
-fn Search.sustaining_budget(self, period: PositiveTicks) -> PositiveTicks {
-  claim result == @subsystem.workload.above_average(period)
-
-  @subsystem.workload.sustaining_budget(period) else panic("the load fits the processor")
 }
 
 fn Search.is_better(self, supply: Supply) -> Bool {

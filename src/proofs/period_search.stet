@@ -234,16 +234,16 @@ proof fn contenders_stand_for_all(
   )
 }
 
-// Lean supplies.
+// Doing without the sweep.
 
-proof fn near_the_load_is_good(subsystem: Subsystem, overhead: Size, bare: Supply, lean: Supply) {
+proof fn near_the_load_is_good(subsystem: Subsystem, overhead: Size, bare: Supply, near: Supply) {
   require bare.period == subsystem.periods.longest
   require bare.budget == subsystem.workload.above_average(bare.period) - 1
-  require is_nearly_as_cheap(lean, bare, overhead)
-  claim if is_usable(subsystem, overhead, lean) { is_good_choice(subsystem, overhead, lean) }
+  require is_nearly_as_cheap(near, bare, overhead)
+  claim if is_usable(subsystem, overhead, near) { is_good_choice(subsystem, overhead, near) }
 
   prove every rival: Supply {
-    if is_usable(subsystem, overhead, rival) { is_nearly_as_cheap(lean, rival, overhead) }
+    if is_usable(subsystem, overhead, rival) { is_nearly_as_cheap(near, rival, overhead) }
   } by {
     none_beats_the_load(subsystem, overhead, bare, rival)
   }

@@ -2,23 +2,25 @@
 //
 // Under EDF, the least budget is often the first whole tick above the average load. Showing that it
 // passes takes time that grows with the square of the period, and has no bound if the load is a
-// hair below that tick. A *lean* budget is a little further above the load, so it's quick to test.
+// hair below that tick. A padded budget is a little further above the load, so it's quick to test.
 //
 // So two kinds of period are quick: a short one, and one whose gaps are so long that the least
-// budget is itself a lean one.
+// budget is itself a padded one.
 part of period_search
 
-// A lean budget is one part in this many above the load, where there's room for that.
-const lean_parts = 8000
+// `near_the_load` steps by one part in this many of the period, or of the range if that's less. So
+// it overshoots the shortest period by little, yet crosses a vast range quickly, and has many tries
+// in a narrow one. It needs several, since only about one period in four has a tick to spare.
+const step_parts = 64
 
-// Returns a lean supply that passes, at about the shortest period where it's within a thousandth of
-// the bare load. No rival can beat that load, so there's then no need to search.
-fn Search.shortest_lean(self) -> Supply? {
+// Returns a padded supply that passes, at about the shortest period where it's within a thousandth
+// of the bare load. No rival can beat that load, so there's then no need to search.
+fn Search.near_the_load(self) -> Supply? {
   claim if result is some(found) { is_good_choice(@subsystem, @overhead, found) }
 
   if @subsystem.policy != :edf { return none }
   longest = @subsystem.periods.longest
-  bare = Supply { period: longest, budget: @sustaining_budget(longest) - 1 }
+  bare = Supply { period: longest, budget: sustaining_budget(@subsystem, longest) - 1 }
 
   // Before this, the overhead and a spare tick would take that thousandth by themselves.
   spare = i128(@overhead + 1)
@@ -27,13 +29,15 @@ fn Search.shortest_lean(self) -> Supply? {
   var period = first
   while period <= longest {
     // A supply that fills the processor is left to the search, which gives it a shorter period.
-    lean = @lean(period)
-    if lean.gap() > @overhead and @is_near(lean, bare) and @has_tick_to_spare(period) {
-      proof near_the_load_is_good(@subsystem, @overhead, bare, lean)
-      return if @quick_supply(lean) == lean { lean } else { none }
+    supply = padded(@subsystem, period)
+    if supply.gap() > @overhead
+        and @is_near(supply, bare)
+        and has_tick_to_spare(@subsystem, period) {
+      proof near_the_load_is_good(@subsystem, @overhead, bare, supply)
+      return if @quick_supply(supply) == supply { supply } else { none }
     }
 
-    period += min(period, longest - first) / 64 + 1
+    period += min(period, longest - first) / step_parts + 1
   }
 
   none
@@ -45,19 +49,19 @@ fn Search.quicker(self, found: Supply) -> Supply {
   claim is_good_choice(@subsystem, @overhead, result)
 
   if @subsystem.policy != :edf or @is_quick(found.period) { return found }
-  stand_in = @lean_stand_in(found.period, @sustaining_budget(found.period))
-  for candidate in [@longest_lean(found), stand_in] {
-    if candidate is some(lean) and @is_cheaper(lean, found) and @is_quick(lean.period) {
-      return lean
+  stand_in = @stand_in(found.period, sustaining_budget(@subsystem, found.period))
+  for candidate in [@longest_padded(found), stand_in] {
+    if candidate is some(supply) and @is_cheaper(supply, found) and @is_quick(supply.period) {
+      return supply
     }
   }
 
   found
 }
 
-// Returns a lean supply that passes, at the longest allowed period or just before one at which it
-// fails, or else `found`. Returns none if lean supplies aren't quick to test after all.
-fn Search.longest_lean(self, found: Supply) -> Supply? {
+// Returns a padded supply that passes, at the longest allowed period or just before one at which it
+// fails, or else `found`. Returns none if padded supplies aren't quick to test after all.
+fn Search.longest_padded(self, found: Supply) -> Supply? {
   proved require @subsystem.policy == :edf, @subsystem.passes(found.period, found.budget)
   proved require @subsystem.allows(found.period)
   claim if result is some(long) {
@@ -66,7 +70,7 @@ fn Search.longest_lean(self, found: Supply) -> Supply? {
 
   var passing = found, failing = @subsystem.periods.longest + 1
   while failing - passing.period > 1 {
-    middle = @lean((passing.period + failing) / 2)
+    middle = padded(@subsystem, (passing.period + failing) / 2)
     least = try @quick_supply(middle)
     if least == middle { passing = middle } else { failing = middle.period }
   }
@@ -74,28 +78,18 @@ fn Search.longest_lean(self, found: Supply) -> Supply? {
   passing
 }
 
-// A small budget has no room to be raised clear of the load, but its period can be cut instead, by
-// less than the search's precision. Returns that supply if it's needed, and passes.
-fn Search.lean_stand_in(self, period: PositiveTicks, budget: Int) -> Supply? {
+// Returns this budget at a trimmed period, if it needs one and quickly passes there.
+fn Search.stand_in(self, period: PositiveTicks, budget: Int) -> Supply? {
   proved require @subsystem.allows(period)
   claim if result is some(found) {
     found.budget >= 1 and is_usable(@subsystem, @overhead, found)
   }
 
-  cut = (period + precision) / (2 * precision)
-  if @subsystem.policy != :edf or cut == 0 { return none }
-  if period - cut < max(@subsystem.periods.shortest, budget + @overhead) { return none }
-  is_clear = @subsystem.workload.average_in(period + cut).to_int() is some(load) and load < budget
-  if is_clear { return none }
-  lean = Supply { period: period - cut, budget }
-  if @quick_supply(lean) != lean { return none }
-  proof passing_keeps_up(@subsystem, lean)
-  lean
-}
-
-fn Search.lean(self, period: PositiveTicks) -> Supply {
-  budget = @sustaining_budget(period)
-  Supply { period, budget: budget + min(budget.ceil_div(lean_parts), (period - budget) / 4) }
+  if @subsystem.policy != :edf { return none }
+  supply = try trimmed(@subsystem, @overhead, period, budget)
+  if @quick_supply(supply) != supply { return none }
+  proof passing_keeps_up(@subsystem, supply)
+  supply
 }
 
 fn Search.is_near(self, chosen: Supply, rival: Supply) -> Bool {
@@ -103,11 +97,6 @@ fn Search.is_near(self, chosen: Supply, rival: Supply) -> Bool {
 
   999 * i128(chosen.budget + @overhead) * rival.period
     <= 1000 * i128(rival.budget + @overhead) * chosen.period
-}
-
-// Whether the first whole tick above the load clears it by over three quarters of a tick.
-fn Search.has_tick_to_spare(self, period: PositiveTicks) -> Bool {
-  @subsystem.workload.average_in(4 * period).to_int() is some(quarters) and quarters % 4 == 0
 }
 
 fn Search.is_quick(self, period: PositiveTicks) -> Bool {
