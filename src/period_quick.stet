@@ -13,12 +13,18 @@ part of period_search
 // in a narrow one. It needs several, since only about one period in four has a tick to spare.
 const step_parts = 64
 
+type QuickSearch { subsystem: read Subsystem, overhead: Size, reach: Int }
+  claim @subsystem.policy == :edf
+
+spec fn QuickSearch.is_for(self, subsystem: Subsystem, overhead: Int) -> Bool {
+  identical(@subsystem, subsystem) and @overhead == overhead
+}
+
 // Returns a padded supply that passes, at about the shortest period where it's within a thousandth
-// of the bare load. No rival can beat that load, so there's then no need to search.
-fn Search.near_the_load(self) -> Supply? {
+// of the bare load. No rival can beat that load, so there's then no need to sweep.
+fn QuickSearch.near_the_load(self) -> Supply? {
   claim if result is some(found) { is_good_choice(@subsystem, @overhead, found) }
 
-  if @subsystem.policy != :edf { return none }
   longest = @subsystem.periods.longest
   bare = Supply { period: longest, budget: sustaining_budget(@subsystem, longest) - 1 }
 
@@ -28,7 +34,7 @@ fn Search.near_the_load(self) -> Supply? {
     max(Int(999 * spare * longest / (bare.budget + 1000 * spare)), @subsystem.periods.shortest)
   var period = first
   while period <= longest {
-    // A supply that fills the processor is left to the search, which gives it a shorter period.
+    // A supply that fills the processor is left to the sweep, which gives it a shorter period.
     supply = padded(@subsystem, period)
     if supply.gap() > @overhead
         and @is_near(supply, bare)
@@ -44,14 +50,16 @@ fn Search.near_the_load(self) -> Supply? {
 }
 
 // Returns `found`, or if its period is slow, a cheaper supply whose period is quick.
-fn Search.quicker(self, found: Supply) -> Supply {
+fn QuickSearch.swap_if_slow(self, found: Supply) -> Supply {
   proved require is_good_choice(@subsystem, @overhead, found)
   claim is_good_choice(@subsystem, @overhead, result)
 
-  if @subsystem.policy != :edf or @is_quick(found.period) { return found }
+  if @is_quick(found.period) { return found }
   stand_in = @stand_in(found.period, sustaining_budget(@subsystem, found.period))
   for candidate in [@longest_padded(found), stand_in] {
-    if candidate is some(supply) and @is_cheaper(supply, found) and @is_quick(supply.period) {
+    if candidate is some(supply)
+        and is_cheaper(supply, found, @overhead)
+        and @is_quick(supply.period) {
       return supply
     }
   }
@@ -61,8 +69,8 @@ fn Search.quicker(self, found: Supply) -> Supply {
 
 // Returns a padded supply that passes, at the longest allowed period or just before one at which it
 // fails, or else `found`. Returns none if padded supplies aren't quick to test after all.
-fn Search.longest_padded(self, found: Supply) -> Supply? {
-  proved require @subsystem.policy == :edf, @subsystem.passes(found.period, found.budget)
+fn QuickSearch.longest_padded(self, found: Supply) -> Supply? {
+  proved require @subsystem.passes(found.period, found.budget)
   proved require @subsystem.allows(found.period)
   claim if result is some(long) {
     @subsystem.allows(long.period) and @subsystem.passes(long.period, long.budget)
@@ -79,37 +87,32 @@ fn Search.longest_padded(self, found: Supply) -> Supply? {
 }
 
 // Returns this budget at a trimmed period, if it needs one and quickly passes there.
-fn Search.stand_in(self, period: PositiveTicks, budget: Int) -> Supply? {
+fn QuickSearch.stand_in(self, period: PositiveTicks, budget: Int) -> Supply? {
   proved require @subsystem.allows(period)
   claim if result is some(found) {
     found.budget >= 1 and is_usable(@subsystem, @overhead, found)
   }
 
-  if @subsystem.policy != :edf { return none }
   supply = try trimmed(@subsystem, @overhead, period, budget)
   if @quick_supply(supply) != supply { return none }
   proof passing_keeps_up(@subsystem, supply)
   supply
 }
 
-fn Search.is_near(self, chosen: Supply, rival: Supply) -> Bool {
+fn QuickSearch.is_near(self, chosen: Supply, rival: Supply) -> Bool {
   claim result == is_nearly_as_cheap(chosen, rival, @overhead)
 
   999 * i128(chosen.budget + @overhead) * rival.period
     <= 1000 * i128(rival.budget + @overhead) * chosen.period
 }
 
-fn Search.is_quick(self, period: PositiveTicks) -> Bool {
-  proved require @subsystem.policy == :edf
-
+fn QuickSearch.is_quick(self, period: PositiveTicks) -> Bool {
   @quick_supply(Supply { period, budget: 0 }) is not none
 }
 
 // Raises the budget of `floor` just until it passes. Returns none if that can't be done quickly.
-fn Search.quick_supply(self, floor: Supply) -> Supply? {
-  proved require @subsystem.policy == :edf
+fn QuickSearch.quick_supply(self, floor: Supply) -> Supply? {
   claim if result is some(found) { @subsystem.passes(found.period, found.budget) }
 
-  workload = @subsystem.workload
-  edf.least_supply(workload, floor, edf.quick_reach(workload)) catch edf.Undecided { .. } { none }
+  edf.least_supply(@subsystem.workload, floor, @reach) catch edf.Undecided { .. } { none }
 }
