@@ -1,7 +1,7 @@
 // The supply test for tasks that are scheduled by the earliest deadline first.
 //
-// Intervals are tested in windows that double, until it's clear that no longer one can fail. Each
-// window is walked backward, since one deadline with time to spare vouches for many before it.
+// Intervals are tested in windows that double, until edf_stops.stet says to stop. Each window is
+// walked backward, since one deadline with time to spare vouches for many before it.
 import ./supply {
   Supply, Ticks, larger_supplies_more, least_budget_for, longer_supplies_more, max_ticks,
   worst_supply,
@@ -11,7 +11,7 @@ import ./workload {
   never_outruns_processor, work_in,
 }
 
-part proofs/edf
+part edf_stops, proofs/edf
 
 // The work that can be both released and due within an interval.
 pub spec fn due(tasks: [Task], interval: Int) -> Int {
@@ -95,58 +95,69 @@ spec fn is_heaviest(tasks: [Task], name: Str) -> Bool {
   }
 }
 
-// The supply is so close to the load that the answer depends on intervals too long for 64 bits, or
-// longer than the caller would have tested.
+// The supply is so close to the load that the answer depends on intervals too long for 64 bits.
 pub data Undecided { supply: Supply }
 
-const max_interval = 1 << 60
-const far_periods = 4096
-const lagging_periods = 1_000_000
-const quick_rounds = 100_000
-
 // Raises the budget of `floor` just until it passes. Returns none if even the whole period fails.
-// It gives up once it has tested every interval up to `reach`.
-pub fn least_supply(workload: Workload, floor: Supply, reach: Int = max_interval) -> Supply? {
+pub fn least_supply(workload: Workload, floor: Supply) -> Supply? {
   require not workload.tasks.is_empty()
-  claim if succeeds and result is some(found) {
-    found.period == floor.period
-      and passes(workload.tasks, floor.period, found.budget)
-      and (found == floor or not passes(workload.tasks, floor.period, found.budget - 1))
-  }
-
+  claim if succeeds and result is some(found) { is_least_from(workload.tasks, floor, found) }
   claim if succeeds and result is none { not passes(workload.tasks, floor.period, floor.period) }
+
+  match raise(workload, floor, cutoff: none) {
+    :enough(least) => least
+    :never_enough => none
+    :unsettled(supply) => fail Undecided { supply }
+  }
+}
+
+// The same, but it also returns none if it has no answer by the cutoff.
+pub fn quick_supply(workload: Workload, floor: Supply, cutoff: Cutoff) -> Supply? {
+  require not workload.tasks.is_empty()
+  claim if result is some(found) { is_least_from(workload.tasks, floor, found) }
+
+  if raise(workload, floor, cutoff) is :enough(least) { least } else { none }
+}
+
+// Whether `found` passes at the same period, and is either `floor` or the least that does.
+pub spec fn is_least_from(tasks: [Task], floor: Supply, found: Supply) -> Bool {
+  found.period == floor.period
+    and passes(tasks, floor.period, found.budget)
+    and (found == floor or not passes(tasks, floor.period, found.budget - 1))
+}
+
+// `unsettled` has the supply that was being tested when the test stopped without an answer.
+type Raised = enough(Supply) | never_enough | unsettled(Supply)
+
+fn raise(workload: Workload, floor: Supply, cutoff: Cutoff?) -> Raised {
+  proved require not workload.tasks.is_empty()
+  claim if result is :enough(found) { is_least_from(workload.tasks, floor, found) }
+  claim if result is :never_enough { not passes(workload.tasks, floor.period, floor.period) }
 
   tasks = workload.tasks
   period = floor.period
   sustaining = workload.sustaining_budget(period) else {
     proof overload_fails(workload, period)
-    return none
+    return :never_enough
   }
 
   proof falls_behind(workload, period, sustaining - 1)
   var least = Supply { period, budget: max(floor.budget, sustaining) }
   var checked = 0
-  while not is_settled(workload, least, checked) {
+  loop {
     // The budget only rises past one that fails, and what has passed still passes afterward.
     invariant covers(tasks, least, 0, checked)
       and (least == floor or not passes(tasks, period, least.budget - 1))
 
-    if checked >= reach { fail Undecided { supply: least } }
-    end = window_end(workload, least, checked)
-    least = try raise_for(tasks, least, checked, end)
+    end = match next_step(workload, least, checked, cutoff) {
+      :settled => return :enough(least)
+      :cut_off | :undecidable => return :unsettled(least)
+      :window(next) => next
+    }
+
+    least = raise_for(tasks, least, checked, end) else return :never_enough
     checked = end
   }
-
-  least
-}
-
-// How far a test can go in a moment. A round is the time that one job of every task takes to come
-// in, at their average load, and the walk takes about two steps for each. Counting those, and not
-// seconds, gives the same plan on any machine.
-pub fn quick_reach(workload: Workload) -> Int {
-  costs = workload.tasks.sum(task => i128(task.cost))
-  load = workload.sustaining_budget(max_ticks) else panic("the load fits the processor")
-  Int(min(quick_rounds * (costs * max_ticks / load), max_interval))
 }
 
 // Raises the budget of `floor` just until it covers the next window too.
@@ -187,14 +198,16 @@ pub fn bottleneck(workload: Workload, short: Supply) -> Bottleneck? {
   claim if succeeds and result is some(found) { fails_at(workload, short, found) }
 
   tasks = workload.tasks
-  limit = longest_to_name(workload, short)
+  cutoff = hyperperiod_cutoff(workload, short)
   var checked = 0
-  while not is_settled(workload, short, checked) {
-    if is_left_to_hyperperiod(workload, short, checked) {
-      return Bottleneck { task: heaviest(tasks), interval: :hyperperiod }
+  loop {
+    end = match next_step(workload, short, checked, cutoff) {
+      :settled => return none
+      :cut_off => return Bottleneck { task: heaviest(tasks), interval: :hyperperiod }
+      :undecidable => fail Undecided { supply: short }
+      :window(next) => next
     }
 
-    end = min(window_end(workload, short, checked), limit)
     if first_shortfall(tasks, short, checked, end) is some(length) {
       return Bottleneck {
         task: heaviest(due_at(tasks, length)),
@@ -205,39 +218,6 @@ pub fn bottleneck(workload: Workload, short: Supply) -> Bottleneck? {
 
     checked = end
   }
-
-  none
-}
-
-// A supply that falls behind the load is sure to fail, and a vast interval tells its team nothing.
-fn longest_to_name(workload: Workload, short: Supply) -> Int {
-  claim result > 0
-  claim if is_behind(workload, short) {
-    every task in workload.tasks { result <= 1_000_000 * task.period }
-  }
-
-  sustaining = workload.sustaining_budget(short.period) else return max_interval
-  if short.budget >= sustaining { return max_interval }
-  workload.tasks.map(task => lagging_periods * task.period).min() else max_interval
-}
-
-// Whether the supply falls behind the load, and the search for a shortfall has gone on long enough.
-// In an overload that's sooner, since short tasks that fill the processor leave no slack to skip
-// by.
-fn is_left_to_hyperperiod(workload: Workload, short: Supply, checked: Int) -> Bool {
-  claim if result and not workload.tasks.is_empty() {
-    not is_covered(workload.tasks, short.period, short.budget, workload.hyperperiod.value())
-  }
-
-  claim if result and not workload.tasks.is_empty() and covers(workload.tasks, short, 0, checked) {
-    nothing_fails_soon(workload, short)
-  }
-
-  proof hyperperiod_fails(workload, short)
-  sustaining = workload.sustaining_budget(short.period)
-    else return workload.tasks.any(task => checked >= far_periods * task.period)
-  short.budget < sustaining
-    and (is_far(workload.tasks, checked) or checked >= longest_to_name(workload, short))
 }
 
 fn due_at(tasks: [Task], time: Int) -> List<Task> {
@@ -261,23 +241,6 @@ fn heaviest(tasks: [Task]) -> Text {
   }
 
   tasks[top].name
-}
-
-// Returns where the window after `checked` ends. A search that would never settle still goes far
-// before it fails, since a shortfall on the way gives an exact answer.
-fn window_end(workload: Workload, supply: Supply, checked: Int) -> Int {
-  claim if succeeds { result > 0 }
-
-  if is_far(workload.tasks, checked) and not is_settled(workload, supply, max_interval) {
-    fail Undecided { supply }
-  }
-
-  if checked > 0 { return min(2 * checked, max_interval) }
-  workload.tasks.map(task => task.deadline).min() else max_interval
-}
-
-fn is_far(tasks: [Task], interval: Int) -> Bool {
-  tasks.all(task => interval >= far_periods * task.period)
 }
 
 // Returns the first deadline that fails, of those above `checked` and up to `end`.
@@ -327,39 +290,6 @@ fn last_shortfall(tasks: [Task], supply: Supply, checked: Int, end: Int) -> Int?
   }
 
   none
-}
-
-// Whether every interval passes, given that those up to `checked` do.
-fn is_settled(workload: Workload, supply: Supply, checked: Int) -> Bool {
-  claim if result and covers(workload.tasks, supply, 0, checked) {
-    passes(workload.tasks, supply.period, supply.budget)
-  }
-
-  proof ways_to_settle(workload, supply, checked)
-  if workload.hyperperiod.to_int() is some(hyperperiod) and hyperperiod <= checked { return true }
-  blocked = find_longest_delay(workload.tasks, beyond: checked)
-  if supply.gap() == 0
-      and blocked == 0
-      and workload.tasks.all(task => task.deadline == task.period) {
-    return workload.fits_processor()
-  }
-
-  checked > 2 * supply.gap() and has_pulled_ahead(workload.tasks, blocked, supply, checked)
-}
-
-// Whether a straight line below the supply has crossed one above the demand. They don't cross
-// again.
-fn has_pulled_ahead(tasks: [Task], blocked: Ticks, supply: Supply, interval: Int) -> Bool {
-  proved require blocked == longest_delay_beyond(tasks, interval)
-  claim result == lines_have_crossed(tasks, supply, interval)
-
-  var ceiling = i128(blocked)
-  for task in tasks {
-    scaled = i128(interval + task.period - task.deadline) * task.cost
-    ceiling += (scaled + task.period - 1) / task.period
-  }
-
-  ceiling * supply.period <= i128(interval - 2 * supply.gap()) * supply.budget
 }
 
 fn demand(tasks: [Task], interval: Int) -> i128 {

@@ -37,6 +37,13 @@ test "a case that can't be settled isn't guessed" {
   expect least_budget(tasks, 100) fails Undecided { .. }
 }
 
+test "a quick test gives up at its cutoff, on a case that can be decided" {
+  workload = Workload.new(coprime_tenths(9))
+  floor = Supply { period: 100, budget: 0 }
+  expect quick_supply(workload, floor, quick_cutoff(workload))?.budget == 91
+  expect quick_supply(workload, floor, Cutoff { soonest: 0 }) is none
+}
+
 test "the bottleneck is the plain version's first short interval, and its task is due then" {
   var rng = random.new(3)
   may_hold = each(false, true)

@@ -13,7 +13,7 @@ part of period_search
 // in a narrow one. It needs several, since only about one period in four has a tick to spare.
 const step_parts = 64
 
-type QuickSearch { subsystem: read Subsystem, overhead: Size, reach: Int }
+type QuickSearch { subsystem: read Subsystem, overhead: Size, cutoff: edf.Cutoff }
   claim @subsystem.policy == :edf
 
 spec fn QuickSearch.is_for(self, subsystem: Subsystem, overhead: Int) -> Bool {
@@ -114,5 +114,5 @@ fn QuickSearch.is_quick(self, period: PositiveTicks) -> Bool {
 fn QuickSearch.quick_supply(self, floor: Supply) -> Supply? {
   claim if result is some(found) { @subsystem.passes(found.period, found.budget) }
 
-  edf.least_supply(@subsystem.workload, floor, @reach) catch edf.Undecided { .. } { none }
+  edf.quick_supply(@subsystem.workload, floor, @cutoff)
 }

@@ -87,7 +87,7 @@ fn choose_for_edf(subsystem: Subsystem, overhead: Size) -> Supply? {
   proved require subsystem.policy == :edf
   claim if succeeds { is_good_answer(subsystem, overhead, result) }
 
-  quick = QuickSearch { subsystem, overhead, reach: edf.quick_reach(subsystem.workload) }
+  quick = QuickSearch { subsystem, overhead, cutoff: edf.quick_cutoff(subsystem.workload) }
   found = try (quick.near_the_load() else sweep_periods(subsystem, overhead, quick))
   quick.swap_if_slow(found)
 }
