@@ -34,7 +34,6 @@ spec fn is_on_time(task: Progress, now: Int) -> Bool {
   task.late == 0 and task.dropped == 0 and now < task.release + task.deadline
 }
 
-// `supply` leaves out what's set aside.
 pub proof fn none_is_missed(subsystem: Subsystem, supply: Supply, first: Schedule, budgets: [Int]) {
   require subsystem.passes(supply.period, supply.budget)
   require supply.is_honored(dependable(budgets, longest_delay(subsystem.workload.tasks)))

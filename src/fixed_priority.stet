@@ -1,6 +1,6 @@
 // The supply test for tasks with fixed priorities, which are listed from the highest to the lowest.
 import ./supply {
-  PositiveTicks, Supply, Ticks, larger_supplies_more, longer_supplies_more, worst_supply,
+  PositiveTicks, Quota, Supply, Ticks, larger_supplies_more, longer_supplies_more, worst_supply,
 }
 import ./workload {
   Bottleneck, Task, find_longest_delay, is_common_multiple, longest_delay, work_in,
@@ -35,7 +35,7 @@ pub spec fn passes(tasks: [Task], period: Int, budget: Int) -> Bool {
 // Whether `found` names the highest task that fails with what's left of `whole`, and an interval
 // within its deadline whose demand that doesn't cover. If another tick of budget is enough for that
 // task, it's enough for that interval.
-pub spec fn fails_at(tasks: [Task], whole: Supply, set_aside: Ticks, found: Bottleneck) -> Bool {
+pub spec fn fails_at(tasks: [Task], whole: Quota, set_aside: Ticks, found: Bottleneck) -> Bool {
   short = whole.less(set_aside)
   raised = max(whole.budget + 1 - set_aside, 0)
   :ticks(length, work) = found.interval else return false
@@ -120,12 +120,12 @@ fn raise_for(tasks: [Task], rank: Size, blocked: Ticks, failed: Supply) -> Suppl
 // Returns the highest task that fails with what's left of `whole`, if any does. It fails in every
 // interval up to its deadline, so this names one that another tick of budget would mend, or else
 // the deadline.
-pub fn bottleneck(tasks: [Task], whole: Supply, set_aside: Ticks = 0) -> Bottleneck? {
+pub fn bottleneck(tasks: [Task], whole: Quota, set_aside: Ticks = 0) -> Bottleneck? {
   claim (result is none) == passes(tasks, whole.period, whole.less(set_aside).budget)
   claim if result is some(found) { fails_at(tasks, whole, set_aside, found) }
 
   short = whole.less(set_aside)
-  raised = Supply { ..whole, budget: min(whole.budget + 1, whole.period) }.less(set_aside)
+  raised = Quota { ..whole, budget: min(whole.budget + 1, whole.period) }.less(set_aside)
   for rank, task in tasks {
     blocked = find_longest_delay(tasks[rank + 1..])
     if catch_up_time(tasks, rank, blocked, short) is not none { continue }

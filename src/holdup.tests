@@ -2,13 +2,13 @@ import random
 import ./parent { Parent }
 
 // Tries every multiple of a period. Past the longest, there's no delay to add.
-fn plain_holdup(supplies: [Supply], delays: [Ticks], switch_cost: Ticks) -> Holdup? {
-  for interval in 1..=(supplies.map(supply => supply.period).max() else 0) {
-    if supplies.all(supply => interval % supply.period != 0) { continue }
+fn plain_holdup(quotas: [Quota], delays: [Ticks], switch_cost: Ticks) -> Holdup? {
+  for interval in 1..=(quotas.map(quota => quota.period).max() else 0) {
+    if quotas.all(quota => interval % quota.period != 0) { continue }
     var turns = 0, longest = 0, subsystem = 0
-    for at, supply in supplies {
-      turns += interval / supply.period * (supply.budget + 2 * switch_cost)
-      if supply.period > interval and delays[at] > longest {
+    for at, quota in quotas {
+      turns += interval / quota.period * (quota.budget + 2 * switch_cost)
+      if quota.period > interval and delays[at] > longest {
         (longest, subsystem) = (delays[at], at)
       }
     }
@@ -25,19 +25,19 @@ test "holdups agree with the plain version" {
   var rng = random.new(9), passed = 0, at_a_later_multiple = 0
   for _ in 0..5000 {
     switch_cost = rng.below(2)
-    var supplies = List<Supply>()
+    var quotas = List<Quota>()
     for _ in 0..8 {
       period = 3 + rng.below([20, 200][rng.below(2)])
-      supplies.push(Supply { period, budget: 1 + rng.below(period / 2) })
-      if Parent.admit(supplies, switch_cost) is none { _ = supplies.pop() }
+      quotas.push(Quota { period, budget: 1 + rng.below(period / 2) })
+      if Parent.admit(quotas, switch_cost) is none { _ = quotas.pop() }
     }
 
     var delays = List<Ticks>()
-    for supply in supplies { delays.push(rng.below(min(supply.budget, 8))) }
-    found = first_holdup(supplies, delays, switch_cost)
-    expect found == plain_holdup(supplies, delays, switch_cost)
+    for quota in quotas { delays.push(rng.below(min(quota.budget, 8))) }
+    found = first_holdup(quotas, delays, switch_cost)
+    expect found == plain_holdup(quotas, delays, switch_cost)
     if found is none { passed += 1 }
-    if found is some(holdup) and supplies.all(supply => supply.period != holdup.interval) {
+    if found is some(holdup) and quotas.all(quota => quota.period != holdup.interval) {
       at_a_later_multiple += 1
     }
   }
@@ -46,16 +46,16 @@ test "holdups agree with the plain version" {
 }
 
 test "subsystems with the same period don't hold each other up" {
-  expect first_holdup(List.filled(2, Supply { period: 10, budget: 5 }), [4, 4], 0) is none
+  expect first_holdup(List.filled(2, Quota { period: 10, budget: 5 }), [4, 4], 0) is none
 }
 
 test "the multiples of a short period aren't walked to the end of a long one" {
-  supplies = [
-    Supply { period: 2, budget: 1 },
-    Supply { period: 400_000_000_000, budget: 100_000_000_000 },
-    Supply { period: 1_000_000_000_000, budget: 250_000_000_000 },
+  quotas = [
+    Quota { period: 2, budget: 1 },
+    Quota { period: 400_000_000_000, budget: 100_000_000_000 },
+    Quota { period: 1_000_000_000_000, budget: 250_000_000_000 },
   ]
 
-  expect first_holdup(supplies, [0, 1, 1], 0) is none
-  expect first_holdup(supplies, [0, 1, 2], 0) == Holdup { subsystem: 2, interval: 2, demand: 3 }
+  expect first_holdup(quotas, [0, 1, 1], 0) is none
+  expect first_holdup(quotas, [0, 1, 2], 0) == Holdup { subsystem: 2, interval: 2, demand: 3 }
 }

@@ -40,7 +40,7 @@ pub fn Kernel.run<E>(edit self, end: Int, observe: fn(Span) fails E) {
   proved require @is_in_step()
   claim if succeeds {
     @parent.now == max(end, old @parent.now)
-      and @parent.supplies() == (old @parent).supplies()
+      and @parent.quotas() == (old @parent).quotas()
       and @parent.switch_cost == old @parent.switch_cost
       and @parent.delays == old @parent.delays
   }

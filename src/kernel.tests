@@ -5,7 +5,7 @@ import ./model { draw_tasks, with_drops, with_holds }
 import ./parent { Use }
 import ./plan { Plan }
 import ./subsystem { Periods, Policy, Subsystem }
-import ./supply { Supply }
+import ./supply { Quota, Supply }
 import ./workload { Task }
 
 const run_ticks = 1500
@@ -48,13 +48,13 @@ type PlainRun {
 // A plain scheduler that stores every job and decides at every tick.
 fn plain_schedule(
   subsystem: Subsystem,
-  supply: Supply,
+  quota: Quota,
   costs: [Int],
   is_granted: [Bool],
 ) -> PlainRun {
   var jobs = List<Job>(), run = PlainRun { records: costs.map(_ => TaskRecord {}) }, budget = 0
   for now, may_run in is_granted {
-    if now % supply.period == 0 { budget = supply.budget }
+    if now % quota.period == 0 { budget = quota.budget }
     for rank, task in subsystem.workload.tasks {
       if now >= task.offset and (now - task.offset) % task.period == 0 {
         jobs.push(Job { rank, release: now, due: now + task.deadline, left: costs[rank] })
@@ -161,9 +161,8 @@ test "whoever overruns, nobody else misses a deadline, and everybody gets just t
     expect by_tick.size == run_ticks
 
     for at, subsystem in system.subsystems {
-      :fits(supply, _) = plan.sizings[at] else panic("it was accepted")
-      plain =
-        plain_schedule(subsystem, supply, costs[at], by_tick.map(tick => tick.0 == :grant(at)))
+      :fits(quota, _) = plan.sizings[at] else panic("it was accepted")
+      plain = plain_schedule(subsystem, quota, costs[at], by_tick.map(tick => tick.0 == :grant(at)))
       expect by_tick.filter(tick => tick.0 == :grant(at)).map(tick => (tick.1, tick.2)) == plain.ran
       expect kernel.children[at].records(run_ticks) == plain.records
       if plain.records.any(record => record.missed > 0) {
@@ -173,10 +172,9 @@ test "whoever overruns, nobody else misses a deadline, and everybody gets just t
 
       drops += plain.drops
       waits += plain.ran.count(tick => tick.1 == :wait)
-      for period in by_tick.chunks(supply.period) {
+      for period in by_tick.chunks(quota.period) {
         received = period.count(tick => tick.0 == :grant(at))
-        expect received == supply.budget
-          or (period.size < supply.period and received < supply.budget)
+        expect received == quota.budget or (period.size < quota.period and received < quota.budget)
         if period[0].2 == :hold and period[0].0 != :grant(at) { holds_into_a_period += 1 }
       }
     }
@@ -196,21 +194,21 @@ test "on any budget, jobs are dropped as by the plain scheduler, even in a hold"
     subsystem = Subsystem.new("team", Policy.all[rng.below(4)], with_drops(edit rng, tasks))
     costs = declared_costs(subsystem).map(cost => cost * (1 + rng.below(3)))
     period = 1 + rng.below(20)
-    supply = Supply { period, budget: 1 + rng.below(period) }
+    quota = Quota { period, budget: 1 + rng.below(period) }
     ticks = 1 + rng.below(300)
 
     var child = child_with(subsystem, costs), ran = List<(Int?, Activity)>()
     for start in 0..ticks by period {
-      end = min(start + supply.budget, ticks)
+      end = min(start + quota.budget, ticks)
       run_grant(
         edit child,
-        Slot { start, end, use: :grant(0), budget: supply.budget },
+        Slot { start, end, use: :grant(0), budget: quota.budget },
         span => ran.grow_by(span.slot.end - span.slot.start, (span.task, span.activity)),
       )
     }
 
-    is_granted = List.filled_by(ticks, now => now % period < supply.budget)
-    plain = plain_schedule(subsystem, supply, costs, is_granted)
+    is_granted = List.filled_by(ticks, now => now % period < quota.budget)
+    plain = plain_schedule(subsystem, quota, costs, is_granted)
     expect ran == plain.ran and child.records(ticks) == plain.records
     drops_in_a_hold += plain.drops_in_a_hold
   }

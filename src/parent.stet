@@ -6,7 +6,7 @@
 // holds the processor. Until that hold ends, its subsystem goes first.
 import ./holdup { Holdup, first_holdup, holds_fit, is_first_holdup }
 import ./supply {
-  Count, Supply, Ticks, available, available_in, available_splits, budgets_honor_supply, dependable,
+  Count, Quota, Ticks, available, available_in, available_splits, budgets_honor_supply, dependable,
   worst_supply,
 }
 import ./workload { Task, Workload, never_outruns_processor, work_in }
@@ -20,16 +20,16 @@ part proofs/parent_switches
 // In each period, one switch enters a subsystem, and one returns to whatever that interrupted.
 pub fn overhead(switch_cost: Ticks) -> Size { 2 * switch_cost }
 
-pub fn load(supplies: [Supply], switch_cost: Ticks) -> Workload {
-  Workload.new(supplies.map(supply => as_task(supply, switch_cost)))
+pub fn load(quotas: [Quota], switch_cost: Ticks) -> Workload {
+  Workload.new(quotas.map(quota => as_task(quota, switch_cost)))
 }
 
 // To the parent, each subsystem is one task.
-pub fn as_task(supply: Supply, switch_cost: Ticks) -> Task {
-  Task { name: "", cost: turn(supply, switch_cost), period: supply.period, deadline: supply.period }
+pub fn as_task(quota: Quota, switch_cost: Ticks) -> Task {
+  Task { name: "", cost: turn(quota, switch_cost), period: quota.period, deadline: quota.period }
 }
 
-fn turn(supply: Supply, switch_cost: Ticks) -> Size { supply.budget + overhead(switch_cost) }
+fn turn(quota: Quota, switch_cost: Ticks) -> Size { quota.budget + overhead(switch_cost) }
 
 // Each case holds the subsystem's position in the system.
 pub type Use = idle | enter(Size) | grant(Size) | leave(Size)
@@ -38,7 +38,7 @@ pub type Use = idle | enter(Size) | grant(Size) | leave(Size)
 pub data Slot { start: Int, end: Int, use: Use, budget: Int = 0 }
 
 // A subsystem's current period, which ends at `deadline`, and the ticks that are left of its turn.
-type Server { supply: Supply, deadline: Int, left: Int }
+type Server { quota: Quota, deadline: Int, left: Int }
 
 // The ticks from `start` up to `end` that these slots grant to one subsystem.
 pub spec fn granted(slots: [Slot], subsystem: Int, start: Int, end: Int) -> Int {
@@ -81,7 +81,7 @@ pub type Parent {
   history: ProofOnly<List<Slot>> = proof_only([]),
 }
   claim @now >= 0
-  claim @delays.size == @servers.size and holds_fit(supplies_of(@servers), @delays, @switch_cost)
+  claim @delays.size == @servers.size and holds_fit(quotas_of(@servers), @delays, @switch_cost)
   claim is_on_track(@servers, @switch_cost, @now)
   claim matches_history(@servers, @switch_cost, @now, @history)
   claim are_in_order(@history)
@@ -103,12 +103,12 @@ pub spec fn Parent.budgets(self, subsystem: Int) -> [Int] {
   claim result.size == @now
 
   server = @servers.get(subsystem) else return range_list(0, @now).map(_ => 0)
-  range_list(0, @now).map(tick => budget_at(@history, subsystem, server.supply, tick))
+  range_list(0, @now).map(tick => budget_at(@history, subsystem, server.quota, tick))
 }
 
-spec fn budget_at(slots: [Slot], subsystem: Int, supply: Supply, tick: Int) -> Int {
+spec fn budget_at(slots: [Slot], subsystem: Int, quota: Quota, tick: Int) -> Int {
   if granted(slots, subsystem, tick, tick + 1) <= 0 { return 0 }
-  supply.budget - granted(slots, subsystem, tick / supply.period * supply.period, tick)
+  quota.budget - granted(slots, subsystem, tick / quota.period * quota.period, tick)
 }
 
 // A tick in which a subsystem has its budget is in no slot for anything else.
@@ -124,36 +124,36 @@ pub proof fn grants_are_exclusive(parent: Parent, subsystem: Int, tick: Int) {
 pub proof fn grants_exact_budgets(parent: Parent, subsystem: Int, round: Int) {
   require 0 <= subsystem < parent.servers.size, round >= 0
 
-  spec supply = parent.servers[subsystem].supply
+  spec quota = parent.servers[subsystem].quota
   spec received =
-    granted(parent.history, subsystem, round * supply.period, (round + 1) * supply.period)
-  claim received <= supply.budget
-  claim if (round + 1) * supply.period <= parent.now { received == supply.budget }
+    granted(parent.history, subsystem, round * quota.period, (round + 1) * quota.period)
+  claim received <= quota.budget
+  claim if (round + 1) * quota.period <= parent.now { received == quota.budget }
 }
 
 // So in every interval, it's granted at least what the supply test counts on.
 pub proof fn grants_worst_supply(parent: Parent, subsystem: Int) {
-  require 0 <= subsystem < parent.supplies().size
+  require 0 <= subsystem < parent.quotas().size
 
-  spec supply = parent.supplies()[subsystem]
-  claim supply.is_honored(parent.grants(subsystem))
+  spec quota = parent.quotas()[subsystem]
+  claim quota.less(0).is_honored(parent.grants(subsystem))
   claim every end in 0..=parent.now {
     every start in 0..=end {
       granted(parent.history, subsystem, start, end)
-        >= worst_supply(supply.period, supply.budget, end - start)
+        >= worst_supply(quota.period, quota.budget, end - start)
     }
   }
 
   grants = parent.grants(subsystem)
   prove every round: Count {
     if round.value >= 0 {
-      available_in(grants, supply.period, round.value) >= supply.budget
+      available_in(grants, quota.period, round.value) >= quota.budget
     }
   } by {
     budget_is_available(parent, subsystem, round.value)
   }
 
-  budgets_honor_supply(grants, supply)
+  budgets_honor_supply(grants, quota.less(0))
   prove every end in 0..=parent.now {
     every start in 0..=end {
       granted(parent.history, subsystem, start, end) == available(grants, start, end)
@@ -165,9 +165,9 @@ pub proof fn grants_worst_supply(parent: Parent, subsystem: Int) {
 
 // The same goes for the start of each budget, if its end is set aside.
 pub proof fn grants_dependable_supply(parent: Parent, subsystem: Int, set_aside: Ticks) {
-  require 0 <= subsystem < parent.supplies().size
+  require 0 <= subsystem < parent.quotas().size
 
-  spec supply = parent.supplies()[subsystem].less(set_aside)
+  spec supply = parent.quotas()[subsystem].less(set_aside)
   spec ticks = dependable(parent.budgets(subsystem), set_aside)
   claim supply.is_honored(ticks)
 
@@ -190,21 +190,21 @@ pub proof fn grants_dependable_supply(parent: Parent, subsystem: Int, set_aside:
 }
 
 // Whether the budgets that are due by any time, with two switches each, fit before that time.
-pub spec fn all_fit(supplies: [Supply], switch_cost: Ticks) -> Bool {
+pub spec fn all_fit(quotas: [Quota], switch_cost: Ticks) -> Bool {
   every time: Count {
-    time.value < 0 or needed_by(supplies, switch_cost, time.value) <= time.value
+    time.value < 0 or needed_by(quotas, switch_cost, time.value) <= time.value
   }
 }
 
-pub spec fn needed_by(supplies: [Supply], switch_cost: Ticks, time: Int) -> Int {
-  supplies.sum(supply => time / supply.period * (supply.budget + 2 * switch_cost))
+pub spec fn needed_by(quotas: [Quota], switch_cost: Ticks, time: Int) -> Int {
+  quotas.sum(quota => time / quota.period * (quota.budget + 2 * switch_cost))
 }
 
 // Returns none if the budgets and their switches need more than the processor. It allows no delays.
-pub fn Parent.admit(supplies: [Supply], switch_cost: Ticks) -> Parent? {
-  claim (result is not none) == all_fit(supplies, switch_cost)
+pub fn Parent.admit(quotas: [Quota], switch_cost: Ticks) -> Parent? {
+  claim (result is not none) == all_fit(quotas, switch_cost)
   claim if result is some(parent) {
-    parent.supplies() == supplies
+    parent.quotas() == quotas
       and parent.switch_cost == switch_cost
       and parent.allows_no_delay()
       and parent.now == 0
@@ -212,37 +212,34 @@ pub fn Parent.admit(supplies: [Supply], switch_cost: Ticks) -> Parent? {
       and parent.history.size == 0
   }
 
-  proof each_turn_must_fit(supplies, switch_cost)
-  if supplies.any(supply => supply.gap() < overhead(switch_cost)) { return none }
-  workload = load(supplies, switch_cost)
-  proof load_decides_fit(supplies, switch_cost, workload)
+  proof each_turn_must_fit(quotas, switch_cost)
+  if quotas.any(quota => quota.gap() < overhead(switch_cost)) { return none }
+  workload = load(quotas, switch_cost)
+  proof load_decides_fit(quotas, switch_cost, workload)
   if not workload.fits_processor() { return none }
-  servers = supplies.map(supply => Server {
-    supply,
-    deadline: supply.period,
-    left: turn(supply, switch_cost),
-  })
+  servers =
+    quotas.map(quota => Server { quota, deadline: quota.period, left: turn(quota, switch_cost) })
 
   Parent { now: 0, switch_cost, delays: List.filled(servers.size, 0), servers }
 }
 
 // Allows each subsystem its delay, unless that would hold up the others' budgets.
 pub fn Parent.allow(edit self, delays: [Ticks]) -> Holdup? {
-  proved require @now == 0, delays.size == @supplies().size
-  claim (result is none) == holds_fit(@supplies(), delays, @switch_cost)
-  claim if result is some(found) { is_first_holdup(@supplies(), delays, @switch_cost, found) }
+  proved require @now == 0, delays.size == @quotas().size
+  claim (result is none) == holds_fit(@quotas(), delays, @switch_cost)
+  claim if result is some(found) { is_first_holdup(@quotas(), delays, @switch_cost, found) }
   claim if result is none { @delays == delays }
-  claim @supplies() == (old self).supplies(), @switch_cost == old @switch_cost
+  claim @quotas() == (old self).quotas(), @switch_cost == old @switch_cost
   claim @now == 0, @is_held() == (old self).is_held()
 
-  holdup = first_holdup(@supplies(), delays, @switch_cost)
+  holdup = first_holdup(@quotas(), delays, @switch_cost)
   if holdup is none { @delays = delays }
   holdup
 }
 
-spec fn supplies_of(servers: [Server]) -> [Supply] { servers.map(server => server.supply) }
+spec fn quotas_of(servers: [Server]) -> [Quota] { servers.map(server => server.quota) }
 
-pub fn Parent.supplies(self) -> List<Supply> { @servers.map(server => server.supply) }
+pub fn Parent.quotas(self) -> List<Quota> { @servers.map(server => server.quota) }
 
 pub fn Parent.is_held(self) -> Bool { @now < @hold_end }
 
@@ -273,9 +270,7 @@ pub fn Parent.next_slot(edit self, limit: Int) -> Slot {
   require @now < limit
   claim old @now == result.start < result.end == @now, @now <= limit
   claim @history == old @history + [result]
-  claim @supplies() == (old self).supplies(),
-    @switch_cost == old @switch_cost,
-    @delays == old @delays
+  claim @quotas() == (old self).quotas(), @switch_cost == old @switch_cost, @delays == old @delays
   claim @follows(old self, result), @holder == old @holder, @hold_end == old @hold_end
 
   claim if result.use is :grant(_) { result.end - result.start <= result.budget }
@@ -343,7 +338,7 @@ fn after_slot(take parent: Parent, limit: Int) -> Parent? {
 
 // The rest of the switch in, the budget or the switch out, up to `limit`.
 fn Server.next_part(self, at: Size, switch_cost: Ticks, start: Int, limit: Int) -> Slot {
-  after_entry = @supply.budget + switch_cost
+  after_entry = @quota.budget + switch_cost
   if @left > after_entry {
     Slot { start, end: min(limit, start + @left - after_entry), use: :enter(at) }
   } else if @left > switch_cost {
@@ -360,8 +355,8 @@ fn renew(edit servers: [Server], switch_cost: Ticks, now: Int) {
 
   for edit server in servers {
     if server.deadline == now {
-      server.deadline += server.supply.period
-      server.left = turn(server.supply, switch_cost)
+      server.deadline += server.quota.period
+      server.left = turn(server.quota, switch_cost)
     }
   }
 }

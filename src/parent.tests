@@ -28,29 +28,29 @@ fn letter(use: Use) -> Str {
 }
 
 test "a short period's turn nests inside a long one's" {
-  supplies = [Supply { period: 6, budget: 1 }, Supply { period: 18, budget: 5 }]
-  parent = Parent.admit(supplies, switch_cost: 1) else panic("it fits")
+  quotas = [Quota { period: 6, budget: 1 }, Quota { period: 18, budget: 5 }]
+  parent = Parent.admit(quotas, switch_cost: 1) else panic("it fits")
   expect uses_of(parent, 21).map(letter).join("") == "(a)(bb(a)bbb(a))..(a)"
 }
 
 test "a more urgent turn waits for the end of a hold" {
-  supplies = [Supply { period: 6, budget: 1 }, Supply { period: 18, budget: 6 }]
-  var parent = Parent.admit(supplies, switch_cost: 1) else panic("it fits")
+  quotas = [Quota { period: 6, budget: 1 }, Quota { period: 18, budget: 6 }]
+  var parent = Parent.admit(quotas, switch_cost: 1) else panic("it fits")
   expect parent.allow([0, 4]) == Holdup { subsystem: 1, interval: 6, demand: 7 }
   expect parent.allow([0, 3]) is none
   expect uses_of(parent, 21).map(letter).join("") == "(a)(bbbbb(a)(a)b).(a)"
 }
 
 test "admission is exact" {
-  thirds = List.filled(3, Supply { period: 9, budget: 1 })
+  thirds = List.filled(3, Quota { period: 9, budget: 1 })
   expect Parent.admit(thirds, switch_cost: 1) is not none
-  expect Parent.admit(thirds + [Supply { period: 1_000_000_000_000, budget: 1 }], 1) is none
+  expect Parent.admit(thirds + [Quota { period: 1_000_000_000_000, budget: 1 }], 1) is none
   expect Parent.admit(thirds[..1], switch_cost: 5) is none
 }
 
 fn allow_longest_delays(edit parent: Parent) {
-  for at, supply in parent.supplies() {
-    for delay in 1..supply.budget {
+  for at, quota in parent.quotas() {
+    for delay in 1..quota.budget {
       var delays = copy parent.delays
       delays[at] = delay
       if parent.allow(delays) is not none { break }
@@ -64,19 +64,19 @@ test "each period has exactly its budget, and each change of subsystem is paid f
   for _ in 0..150 {
     // Adding whatever still fits brings most of these close to a full processor.
     switch_cost = rng.below(3)
-    var supplies = List<Supply>()
+    var quotas = List<Quota>()
     for _ in 0..12 {
       period = 3 + rng.below(38)
-      supplies.push(Supply { period, budget: 1 + rng.below(period / 3) })
-      if Parent.admit(supplies, switch_cost) is none { _ = supplies.pop() }
+      quotas.push(Quota { period, budget: 1 + rng.below(period / 3) })
+      if Parent.admit(quotas, switch_cost) is none { _ = quotas.pop() }
     }
 
-    var parent = Parent.admit(supplies, switch_cost) else panic("it fits")
+    var parent = Parent.admit(quotas, switch_cost) else panic("it fits")
     if may_hold { allow_longest_delays(edit parent) }
     by_tick = uses_of(parent, 600)
-    for at, supply in supplies {
-      for end in supply.period..=by_tick.size by supply.period {
-        expect by_tick[end - supply.period..end].count(use => use == :grant(at)) == supply.budget
+    for at, quota in quotas {
+      for end in quota.period..=by_tick.size by quota.period {
+        expect by_tick[end - quota.period..end].count(use => use == :grant(at)) == quota.budget
       }
     }
 

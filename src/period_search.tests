@@ -3,6 +3,7 @@ import ./model {
   coprime_tenths, draw_tasks, spread_tasks, task, undecidable_period, undecidable_tasks,
 }
 import ./subsystem { Periods, Policy }
+import ./supply { Quota }
 import ./workload { Task }
 
 // The ticks taken in each period, if they fit.
@@ -85,7 +86,7 @@ test "where even that period is slow, one is chosen at which a deadline sets the
   period = best_period(subsystem, 40_000)
   ticks = taken(subsystem, period, 40_000) else panic("the tasks fit")
   expect 999 * ticks <= 800 * period
-  short = Supply { period, budget: ticks - 40_000 - 1 }
+  short = Quota { period, budget: ticks - 40_000 - 1 }
   expect subsystem.bottleneck(short)?.interval == :ticks(100_000_007, 2_000_000)
 }
 

@@ -6,12 +6,12 @@ import ./holdup { Holdup, holds_fit, is_first_holdup }
 import ./parent { Parent }
 import ./period_search { best_period, is_nearly_as_cheap, is_usable }
 import ./subsystem { Subsystem, better_supply_passes, empty_budget_fails }
-import ./supply { Supply, Ticks }
+import ./supply { Quota, Supply, Ticks }
 import ./workload { Bottleneck, Workload }
 
 pub type Sizing =
-  | fits(least: Supply, Bottleneck)       // with where one tick less fails
-  | cannot_fit(most: Supply, Bottleneck)  // with where the most that switching leaves fails
+  | fits(least: Quota, Bottleneck)       // with where one tick less fails
+  | cannot_fit(most: Quota, Bottleneck)  // with where the most that switching leaves fails
 
 pub type Verdict =
   | accepted(load: Workload, Parent)
@@ -22,7 +22,7 @@ pub type Verdict =
 // There's a sizing for each subsystem, in order.
 pub data Plan { sizings: List<Sizing>, verdict: Verdict }
 
-// `supply` is what was being tested, which leaves out what's set aside.
+// `supply` is what was being tested.
 pub data Undecided { subsystem: Subsystem, supply: Supply }
 
 // A budget leaves room for two switches and passes the supply test, and one tick less fails it.
@@ -31,20 +31,26 @@ pub data Undecided { subsystem: Subsystem, supply: Supply }
 pub spec fn is_exact(subsystem: Subsystem, switch_cost: Ticks, sizing: Sizing) -> Bool {
   match sizing {
     :fits(least, found) => 1 <= least.budget <= least.period - 2 * switch_cost
-      and subsystem.is_enough(least.period, least.budget)
-      and (every less in 0..least.budget { not subsystem.is_enough(least.period, less) })
-      and subsystem.fails_at(Supply { ..least, budget: least.budget - 1 }, found)
+      and subsystem.is_enough(least)
+      and (every less in 0..least.budget {
+        not subsystem.is_enough(Quota { ..least, budget: less })
+      })
+      and subsystem.fails_at(Quota { ..least, budget: least.budget - 1 }, found)
     :cannot_fit(most, found) => most.budget == max(most.period - 2 * switch_cost, 0)
-      and not subsystem.is_enough(most.period, most.budget)
+      and not subsystem.is_enough(most)
       and subsystem.fails_at(most, found)
   }
 }
 
 // Whether the period is allowed and has room for `overhead`, and the whole budget is enough.
-pub spec fn would_do(subsystem: Subsystem, overhead: Int, supply: Supply) -> Bool {
-  subsystem.allows(supply.period)
-    and supply.gap() >= overhead
-    and subsystem.is_enough(supply.period, supply.budget)
+pub spec fn would_do(subsystem: Subsystem, overhead: Int, quota: Quota) -> Bool {
+  subsystem.allows(quota.period) and quota.gap() >= overhead and subsystem.is_enough(quota)
+}
+
+// Whether the rival would save at most a thousandth of the chosen quota's share.
+pub spec fn is_within_a_thousandth(chosen: Quota, rival: Quota, overhead: Int) -> Bool {
+  999 * (chosen.budget + overhead) * rival.period
+    <= 1000 * (rival.budget + overhead) * chosen.period
 }
 
 // A subsystem has a budget if any allowed period has room for one, and no other would save more
@@ -52,21 +58,21 @@ pub spec fn would_do(subsystem: Subsystem, overhead: Int, supply: Supply) -> Boo
 pub spec fn is_well_chosen(subsystem: Subsystem, switch_cost: Ticks, sizing: Sizing) -> Bool {
   overhead = 2 * switch_cost
   match sizing {
-    :fits(least, _) => subsystem.allows(least.period) and every rival: Supply {
-      if would_do(subsystem, overhead, rival) { is_nearly_as_cheap(least, rival, overhead) }
+    :fits(least, _) => subsystem.allows(least.period) and every rival: Quota {
+      if would_do(subsystem, overhead, rival) { is_within_a_thousandth(least, rival, overhead) }
     }
     :cannot_fit(most, _) => most.period == subsystem.periods.longest
-      and every rival: Supply { not would_do(subsystem, overhead, rival) }
+      and every rival: Quota { not would_do(subsystem, overhead, rival) }
   }
 }
 
-pub spec fn Sizing.supply(self) -> Supply {
+pub spec fn Sizing.quota(self) -> Quota {
   match self {
-    :fits(supply, _) | :cannot_fit(supply, _) => supply
+    :fits(quota, _) | :cannot_fit(quota, _) => quota
   }
 }
 
-pub spec fn Plan.supplies(self) -> [Supply] { @sizings.map(sizing => sizing.supply()) }
+pub spec fn Plan.quotas(self) -> [Quota] { @sizings.map(sizing => sizing.quota()) }
 
 // It has no clock, so a description has the same plan however fast or busy the machine is.
 pub fn Plan.new(system: System) -> Plan fails Undecided uses nothing {
@@ -86,15 +92,15 @@ pub fn Plan.new(system: System) -> Plan fails Undecided uses nothing {
   }
 
   claim if succeeds and result.verdict is not :some_cannot_fit {
-    (result.verdict is :overloaded(_)) != parent.all_fit(result.supplies(), system.switch_cost)
+    (result.verdict is :overloaded(_)) != parent.all_fit(result.quotas(), system.switch_cost)
   }
 
   claim if succeeds and result.verdict is :held_up(found) {
-    is_first_holdup(result.supplies(), delays, system.switch_cost, found)
+    is_first_holdup(result.quotas(), delays, system.switch_cost, found)
   }
 
   claim if succeeds and result.verdict is :accepted(_, _) {
-    holds_fit(result.supplies(), delays, system.switch_cost)
+    holds_fit(result.quotas(), delays, system.switch_cost)
   }
 
   // The parent that runs an accepted system has exactly the budgets that the teams are told.
@@ -103,9 +109,9 @@ pub fn Plan.new(system: System) -> Plan fails Undecided uses nothing {
       and not scheduler.is_held()
       and scheduler.switch_cost == system.switch_cost
       and scheduler.delays == delays
-      and scheduler.supplies().size == result.sizings.size
+      and scheduler.quotas().size == result.sizings.size
       and every at, sizing in result.sizings {
-        sizing is :fits(least, _) and scheduler.supplies()[at] == least
+        sizing is :fits(least, _) and scheduler.quotas()[at] == least
       }
   }
 
@@ -115,10 +121,10 @@ pub fn Plan.new(system: System) -> Plan fails Undecided uses nothing {
     }
   })
 
-  supplies = fitting_supplies(sizings)
-  if supplies.size < sizings.size { return Plan { sizings, verdict: :some_cannot_fit } }
-  load = parent.load(supplies, system.switch_cost)
-  var admitted = Parent.admit(supplies, system.switch_cost)
+  quotas = fitting_quotas(sizings)
+  if quotas.size < sizings.size { return Plan { sizings, verdict: :some_cannot_fit } }
+  load = parent.load(quotas, system.switch_cost)
+  var admitted = Parent.admit(quotas, system.switch_cost)
     else return Plan { sizings, verdict: :overloaded(load) }
   if admitted.allow(system.subsystems.map(subsystem => subsystem.set_aside())) is some(found) {
     return Plan { sizings, verdict: :held_up(found) }
@@ -127,11 +133,11 @@ pub fn Plan.new(system: System) -> Plan fails Undecided uses nothing {
   Plan { sizings, verdict: :accepted(load, admitted) }
 }
 
-fn fitting_supplies(sizings: [Sizing]) -> List<Supply> {
+fn fitting_quotas(sizings: [Sizing]) -> List<Quota> {
   claim (result.size < sizings.size) == sizings.any(sizing => sizing is :cannot_fit(_, _))
-  claim result.size < sizings.size or result == sizings.map(sizing => sizing.supply())
+  claim result.size < sizings.size or result == sizings.map(sizing => sizing.quota())
 
-  sizings.filter_map(sizing => if sizing is :fits(supply, _) { some(supply) } else { none })
+  sizings.filter_map(sizing => if sizing is :fits(quota, _) { some(quota) } else { none })
 }
 
 fn size(subsystem: Subsystem, switch_cost: Ticks) -> Sizing {
@@ -140,12 +146,12 @@ fn size(subsystem: Subsystem, switch_cost: Ticks) -> Sizing {
 
   // The search for a least budget can take ages or give up, so a refusal never waits for one.
   claim before Subsystem.least_supply(_, _) {
-    any supply: Supply { would_do(subsystem, 2 * switch_cost, supply) }
+    any quota: Quota { would_do(subsystem, 2 * switch_cost, quota) }
   }
 
   overhead = parent.overhead(switch_cost)
   longest = subsystem.periods.longest
-  most = Supply { period: longest, budget: max(longest - overhead, 0) }
+  most = Quota { period: longest, budget: max(longest - overhead, 0) }
   proof longest_has_most_room(subsystem, most, overhead)
   if subsystem.bottleneck(most) is some(found) { return :cannot_fit(most, found) }
 
@@ -154,31 +160,31 @@ fn size(subsystem: Subsystem, switch_cost: Ticks) -> Sizing {
   period = best_period(subsystem, overhead + set_aside)
   tested = subsystem.least_supply(Supply { period, budget: 0 })
     else panic("the best period has room, since the longest does")
-  least = Supply { period, budget: tested.budget + set_aside }
+  least = Quota { period, budget: tested.budget + set_aside }
   proof empty_budget_fails(subsystem, period)
   proof least_is_cheapest(subsystem, tested, overhead + set_aside)
   proof whole_is_cheapest(subsystem, least, overhead)
-  :fits(least, where_it_fails(subsystem, Supply { period, budget: least.budget - 1 }))
+  :fits(least, where_it_fails(subsystem, Quota { period, budget: least.budget - 1 }))
 }
 
-fn where_it_fails(subsystem: Subsystem, short: Supply) -> Bottleneck {
-  proved require not subsystem.is_enough(short.period, short.budget)
+fn where_it_fails(subsystem: Subsystem, short: Quota) -> Bottleneck {
+  proved require not subsystem.is_enough(short)
   claim if succeeds { subsystem.fails_at(short, result) }
 
   subsystem.bottleneck(short) else panic("a budget below the least one fails")
 }
 
 // One supply test decides whether any allowed period has room for a budget.
-proof fn longest_has_most_room(subsystem: Subsystem, most: Supply, overhead: Size) {
+proof fn longest_has_most_room(subsystem: Subsystem, most: Quota, overhead: Size) {
   require most.period == subsystem.periods.longest, most.budget == max(most.period - overhead, 0)
 
   spec set_aside = subsystem.set_aside()
-  claim subsystem.is_enough(most.period, most.budget) == would_do(subsystem, overhead, most)
+  claim subsystem.is_enough(most) == would_do(subsystem, overhead, most)
   claim if would_do(subsystem, overhead, most) {
     is_usable(subsystem, overhead + set_aside, most.less(set_aside))
   }
 
-  claim every rival: Supply {
+  claim every rival: Quota {
     if would_do(subsystem, overhead, rival) { would_do(subsystem, overhead, most) }
   } by {
     empty_budget_fails(subsystem, rival.period)
@@ -210,7 +216,7 @@ proof fn least_is_cheapest(subsystem: Subsystem, least: Supply, overhead: Size) 
 }
 
 // What holds of the part of a budget that's tested holds of the whole.
-proof fn whole_is_cheapest(subsystem: Subsystem, least: Supply, overhead: Size) {
+proof fn whole_is_cheapest(subsystem: Subsystem, least: Quota, overhead: Size) {
   spec set_aside = subsystem.set_aside()
 
   require least.budget > set_aside
@@ -221,9 +227,9 @@ proof fn whole_is_cheapest(subsystem: Subsystem, least: Supply, overhead: Size) 
     }
   }
 
-  claim every budget in 0..least.budget { not subsystem.is_enough(least.period, budget) }
-  claim every rival: Supply {
-    if would_do(subsystem, overhead, rival) { is_nearly_as_cheap(least, rival, overhead) }
+  claim every budget in 0..least.budget { not subsystem.is_enough(Quota { ..least, budget }) }
+  claim every rival: Quota {
+    if would_do(subsystem, overhead, rival) { is_within_a_thousandth(least, rival, overhead) }
   } by {
     empty_budget_fails(subsystem, rival.period)
     prove is_usable(subsystem, overhead + set_aside, rival.less(set_aside))

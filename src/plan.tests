@@ -13,7 +13,7 @@ test "a system that exactly fills the processor is accepted" {
   plan = twins(switch_cost: 1)
   expect plan.verdict is :accepted(_, _)
   expect plan.sizings[1]
-    == :fits(Supply { period: 10, budget: 3 }, Bottleneck { task: "t", interval: :ticks(25, 4) })
+    == :fits(Quota { period: 10, budget: 3 }, Bottleneck { task: "t", interval: :ticks(25, 4) })
 }
 
 test "switching can overload a system whose budgets would fit" {
@@ -34,8 +34,8 @@ test "a hold is only blamed if every subsystem has a budget, and they fit togeth
 test "switching can leave too little of a period, or none of it" {
   plan = twins(switch_cost: 4)
   expect plan.verdict is :some_cannot_fit
-  expect plan.sizings[0] is :cannot_fit(Supply { period: 10, budget: 2 }, _)
-  expect twins(switch_cost: 6).sizings[0] is :cannot_fit(Supply { period: 10, budget: 0 }, _)
+  expect plan.sizings[0] is :cannot_fit(Quota { period: 10, budget: 2 }, _)
+  expect twins(switch_cost: 6).sizings[0] is :cannot_fit(Quota { period: 10, budget: 0 }, _)
 }
 
 test "tasks that overload a whole processor get no budget" {
@@ -117,7 +117,7 @@ test "with holds, the budget is the plain version's, at its cheapest period" (se
 test "a refusal doesn't count on what's set aside as room for another tick" {
   tasks = "task a cost 20 period 100 hold 2\ntask b cost 70 period 105"
   expect Plan.new(parse("switch 0\nsubsystem s rm period 10\n{tasks}")).sizings[0] == :cannot_fit(
-    Supply { period: 10, budget: 10 },
+    Quota { period: 10, budget: 10 },
     Bottleneck { task: "b", interval: :ticks(105, 110) },
   )
 }

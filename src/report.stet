@@ -6,7 +6,7 @@ import ./kernel { Span }
 import ./parent
 import ./plan { Plan, Sizing, Undecided, Verdict }
 import ./subsystem { Subsystem }
-import ./supply { Supply, Ticks }
+import ./supply { Quota, Supply, Ticks }
 import ./trial { Outcome }
 import ./workload { Bottleneck, Workload }
 
@@ -26,7 +26,7 @@ fn sizing_text(subsystem: Subsystem, sizing: Sizing, switch_cost: Ticks) -> Text
   match sizing {
     :fits(least, bottleneck) => {
       share = percent(Integer.from_int(least.budget + overhead), Integer.from_int(least.period))
-      one_less = Supply { ..least, budget: least.budget - 1 }.less(set_aside)
+      one_less = Quota { ..least, budget: least.budget - 1 }.less(set_aside)
       "{title}: budget {least.budget}, period {least.period}, {share} with switching\n"
         + "  set by {demand_text(subsystem.workload, bottleneck, least.period)}\n"
         + "  worst supply {supply_text(least.less(set_aside), bottleneck)}, "
@@ -122,7 +122,7 @@ pub fn outcome_text(system: System, outcome: Outcome) -> Text {
     meter = outcome.meters[at]
     usage.push([
       subsystem.name,
-      "{meter.supply.budget}",
+      "{meter.quota.budget}",
       "{meter.most_in_a_period}",
       "{meter.total}",
     ])

@@ -2,8 +2,8 @@
 import ./edf
 import ./fixed_priority
 import ./supply {
-  PositiveTicks, Supply, Ticks, half_the_period_supplies_more, max_ticks, shorter_gaps_supply_more,
-  worst_supply,
+  PositiveTicks, Quota, Supply, Ticks, half_the_period_supplies_more, max_ticks,
+  shorter_gaps_supply_more, worst_supply,
 }
 import ./workload { Bottleneck, Task, Workload, find_longest_delay, longest_delay }
 
@@ -80,8 +80,8 @@ pub fn Subsystem.set_aside(self) -> Ticks {
 }
 
 // The supply test, for a whole budget.
-pub spec fn Subsystem.is_enough(self, period: Int, budget: Int) -> Bool {
-  @passes(period, max(budget - longest_delay(@workload.tasks), 0))
+pub spec fn Subsystem.is_enough(self, quota: Quota) -> Bool {
+  @passes(quota.period, max(quota.budget - longest_delay(@workload.tasks), 0))
 }
 
 // The same, for the part of a budget that isn't set aside.
@@ -93,7 +93,7 @@ pub spec fn Subsystem.passes(self, period: Int, budget: Int) -> Bool {
 }
 
 // Whether a whole budget fails the supply test at this task and interval, as the policy has it.
-pub spec fn Subsystem.fails_at(self, short: Supply, found: Bottleneck) -> Bool {
+pub spec fn Subsystem.fails_at(self, short: Quota, found: Bottleneck) -> Bool {
   set_aside = longest_delay(@workload.tasks)
   match @policy {
     :edf => edf.fails_at(@workload, short.less(set_aside), found)
@@ -119,8 +119,8 @@ pub fn Subsystem.least_supply(self, floor: Supply) -> Supply? {
 }
 
 // Returns where a whole budget fails, or none if it's enough.
-pub fn Subsystem.bottleneck(self, short: Supply) -> Bottleneck? {
-  claim if succeeds { (result is none) == @is_enough(short.period, short.budget) }
+pub fn Subsystem.bottleneck(self, short: Quota) -> Bottleneck? {
+  claim if succeeds { (result is none) == @is_enough(short) }
   claim if succeeds and result is some(found) { @fails_at(short, found) }
 
   match @policy {

@@ -14,7 +14,10 @@ pub const max_ticks = 1_000_000_000_000
 pub type Ticks = Int where 0 <= it <= max_ticks
 pub type PositiveTicks = Int where 1 <= it <= max_ticks
 
-// `budget` ticks in every `period`, at any times within it.
+// A subsystem's whole budget, which the parent grants it in every period, at any times within it.
+pub data Quota { period: PositiveTicks, budget: Ticks } where budget <= period
+
+// What the supply test counts on. Its `budget` leaves out the part that's set aside for holds.
 pub data Supply { period: PositiveTicks, budget: Ticks } where budget <= period
 
 // The fewest ticks that any interval of this length is given.
@@ -57,10 +60,13 @@ pub spec fn Supply.is_honored(self, grants: [Bool]) -> Bool {
 }
 
 // The ticks of each period that go to others.
+pub fn Quota.gap(self) -> Ticks { @period - @budget }
+
+// The same, along with any that are set aside.
 pub fn Supply.gap(self) -> Ticks { @period - @budget }
 
 // What's left when some of each budget is set aside.
-pub fn Supply.less(self, set_aside: Ticks) -> Supply {
+pub fn Quota.less(self, set_aside: Ticks) -> Supply {
   claim result.period == @period
   claim result.budget == if @budget > set_aside { @budget - set_aside } else { 0 }
 

@@ -5,13 +5,13 @@ import ./description { System }
 import ./kernel { Kernel, Span }
 import ./parent { Parent, Slot, grants_dependable_supply }
 import ./subsystem { Subsystem }
-import ./supply { Supply }
+import ./supply { Quota }
 
 pub type RunTicks = Int where 1 <= it <= 1_000_000_000_000_000_000
 
 // What one subsystem's tasks were seen to use. It doesn't rely on the parent's own accounts.
 pub type Meter {
-  pub readonly supply: Supply,
+  pub readonly quota: Quota,
   pub readonly total: Int = 0,
   pub readonly most_in_a_period: Int = 0,
   period_end: Int = 0,
@@ -20,7 +20,7 @@ pub type Meter {
 
 fn Meter.add(edit self, slot: Slot) {
   if slot.start >= @period_end {
-    @period_end = (slot.start + 1).round_up(@supply.period)
+    @period_end = (slot.start + 1).round_up(@quota.period)
     @in_period = 0
   }
 
@@ -59,9 +59,9 @@ pub fn default_ticks(system: System) -> RunTicks {
 // Whether the subsystem is granted a budget that passes, and no job of its costs more than
 // declared.
 pub spec fn is_provided_for(kernel: Kernel, at: Int, subsystem: Subsystem) -> Bool {
-  supply = kernel.parent.supplies().get(at) else return false
+  quota = kernel.parent.quotas().get(at) else return false
   child = kernel.children.get(at) else return false
-  subsystem.is_enough(supply.period, supply.budget)
+  subsystem.is_enough(quota)
     and child.starts(subsystem)
     and every rank, task in subsystem.workload.tasks { child.costs()[rank] <= task.cost }
 }
@@ -71,7 +71,7 @@ pub spec fn Outcome.is_on_time(self, at: Int) -> Bool {
 }
 
 proof fn provision_is_enough(kernel: Kernel, at: Int, subsystem: Subsystem, later: Parent) {
-  require is_provided_for(kernel, at, subsystem), later.supplies() == kernel.parent.supplies()
+  require is_provided_for(kernel, at, subsystem), later.quotas() == kernel.parent.quotas()
   claim every task in kernel.children[at].schedule().after(later.budgets(at)).tasks {
     task.missed(later.now) == 0
   }
@@ -79,7 +79,7 @@ proof fn provision_is_enough(kernel: Kernel, at: Int, subsystem: Subsystem, late
   grants_dependable_supply(later, at, subsystem.set_aside())
   none_is_missed(
     subsystem,
-    later.supplies()[at].less(subsystem.set_aside()),
+    later.quotas()[at].less(subsystem.set_aside()),
     kernel.children[at].schedule(),
     later.budgets(at),
   )
@@ -104,7 +104,7 @@ pub fn run<E>(
   }
 
   claim if succeeds {
-    result.parent.now == ticks and result.parent.supplies() == kernel.parent.supplies()
+    result.parent.now == ticks and result.parent.quotas() == kernel.parent.quotas()
   }
 
   // With no holds, those ticks depend on no subsystem's jobs.
@@ -121,7 +121,7 @@ pub fn run<E>(
     }
   }
 
-  var meters = kernel.parent.supplies().map(supply => Meter { supply })
+  var meters = kernel.parent.quotas().map(quota => Meter { quota })
   var growing: Span? = none
   kernel.run(ticks, span => {
     if span.slot.use is :grant(at) and span.task is not none and span.activity != :wait {

@@ -43,14 +43,14 @@ test "the meters agree with the trace, which has the whole budget in each period
   Watched { by_tick, outcome } = watch(draw_three_teams(seed), ["ab=400"])
   for at, meter in outcome.meters {
     var used = List<Int>()
-    for period in by_tick.chunks(meter.supply.period) {
+    for period in by_tick.chunks(meter.quota.period) {
       granted = period.filter(tick => tick.0 == :grant(at))
-      if period.size == meter.supply.period { expect granted.size == meter.supply.budget }
+      if period.size == meter.quota.period { expect granted.size == meter.quota.budget }
       used.push(granted.count(tick => tick.1 is not none))
     }
 
     expect meter.total == used.sum() and meter.most_in_a_period == used.max()
-    expect meter.most_in_a_period <= meter.supply.budget
+    expect meter.most_in_a_period <= meter.quota.budget
   }
 }
 

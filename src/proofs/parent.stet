@@ -5,7 +5,7 @@ part of parent
 // deadline, only turns that haven't been released are due, and admission showed that those fit.
 
 spec fn whole_turns(server: Server, switch_cost: Ticks, ticks: Int) -> Int {
-  ticks / server.supply.period * turn(server.supply, switch_cost)
+  ticks / server.quota.period * turn(server.quota, switch_cost)
 }
 
 spec fn owed_by(server: Server, switch_cost: Ticks, time: Int) -> Int {
@@ -34,8 +34,8 @@ spec fn fits_ahead(servers: [Server], switch_cost: Ticks, now: Int) -> Bool {
 }
 
 spec fn is_in_period(server: Server, switch_cost: Ticks, now: Int) -> Bool {
-  server.deadline - server.supply.period <= now <= server.deadline
-    and 0 <= server.left <= turn(server.supply, switch_cost)
+  server.deadline - server.quota.period <= now <= server.deadline
+    and 0 <= server.left <= turn(server.quota, switch_cost)
 }
 
 spec fn is_on_track(servers: [Server], switch_cost: Ticks, now: Int) -> Bool {
@@ -68,7 +68,7 @@ spec fn is_most_urgent(servers: [Server], urgent: Size?) -> Bool {
 // Whether the slot lies within one part of the server's turn, and is named for it.
 spec fn is_part_of_turn(server: Server, switch_cost: Ticks, at: Int, slot: Slot) -> Bool {
   left = server.left - (slot.end - slot.start)
-  after_entry = server.supply.budget + switch_cost
+  after_entry = server.quota.budget + switch_cost
   if slot.use is :grant(holder) {
     holder == at
       and server.left <= after_entry
@@ -104,9 +104,9 @@ spec fn are_charged(
 
 spec fn is_renewed(before: Server, after: Server, switch_cost: Ticks, now: Int) -> Bool {
   if before.deadline != now { return after == before }
-  after.supply == before.supply
-    and after.deadline == now + before.supply.period
-    and after.left == turn(before.supply, switch_cost)
+  after.quota == before.quota
+    and after.deadline == now + before.quota.period
+    and after.left == turn(before.quota, switch_cost)
 }
 
 spec fn are_renewed(before: [Server], after: [Server], switch_cost: Ticks, now: Int) -> Bool {
@@ -114,36 +114,35 @@ spec fn are_renewed(before: [Server], after: [Server], switch_cost: Ticks, now: 
     and every at in 0..before.size { is_renewed(before[at], after[at], switch_cost, now) }
 }
 
-proof fn each_turn_must_fit(supplies: [Supply], switch_cost: Ticks) {
-  claim every at, supply in supplies {
-    if all_fit(supplies, switch_cost) { supply.budget + 2 * switch_cost <= supply.period }
+proof fn each_turn_must_fit(quotas: [Quota], switch_cost: Ticks) {
+  claim every at, quota in quotas {
+    if all_fit(quotas, switch_cost) { quota.budget + 2 * switch_cost <= quota.period }
   } by {
-    first_turn_is_needed(supplies, switch_cost, at)
+    first_turn_is_needed(quotas, switch_cost, at)
   }
 }
 
-proof fn first_turn_is_needed(supplies: [Supply], switch_cost: Ticks, at: Int) {
-  require 0 <= at < supplies.size
-  claim supplies[at].budget + 2 * switch_cost
-    <= needed_by(supplies, switch_cost, supplies[at].period)
+proof fn first_turn_is_needed(quotas: [Quota], switch_cost: Ticks, at: Int) {
+  require 0 <= at < quotas.size
+  claim quotas[at].budget + 2 * switch_cost <= needed_by(quotas, switch_cost, quotas[at].period)
 }
 
-proof fn load_decides_fit(supplies: [Supply], switch_cost: Ticks, workload: Workload) {
-  require workload.tasks.size == supplies.size
+proof fn load_decides_fit(quotas: [Quota], switch_cost: Ticks, workload: Workload) {
+  require workload.tasks.size == quotas.size
   require every at, task in workload.tasks {
-    task.period == supplies[at].period and task.cost == turn(supplies[at], switch_cost)
+    task.period == quotas[at].period and task.cost == turn(quotas[at], switch_cost)
   }
 
-  claim all_fit(supplies, switch_cost) == (workload.work.value() <= workload.hyperperiod.value())
+  claim all_fit(quotas, switch_cost) == (workload.work.value() <= workload.hyperperiod.value())
 
   prove every time: Count {
-    needed_by(supplies, switch_cost, time.value) == work_in(workload.tasks, time.value)
+    needed_by(quotas, switch_cost, time.value) == work_in(workload.tasks, time.value)
   }
 
   if workload.work.value() > workload.hyperperiod.value() { return }
 
   prove every time: Count {
-    if time.value >= 0 { needed_by(supplies, switch_cost, time.value) <= time.value }
+    if time.value >= 0 { needed_by(quotas, switch_cost, time.value) <= time.value }
   } by {
     never_outruns_processor(workload, time.value)
   }
@@ -152,11 +151,11 @@ proof fn load_decides_fit(supplies: [Supply], switch_cost: Ticks, workload: Work
 proof fn first_turn_is_whole(server: Server, switch_cost: Ticks, ticks: Int) {
   require ticks >= 0
   claim whole_turns(server, switch_cost, ticks)
-    == if ticks < server.supply.period {
+    == if ticks < server.quota.period {
       0
     } else {
-      turn(server.supply, switch_cost)
-        + whole_turns(server, switch_cost, ticks - server.supply.period)
+      turn(server.quota, switch_cost)
+        + whole_turns(server, switch_cost, ticks - server.quota.period)
     }
 }
 
@@ -198,7 +197,7 @@ proof fn only_new_turns_are_owed(
 ) {
   require now <= time, before.size == after.size
   require every at, server in after {
-    server.supply == before[at].supply
+    server.quota == before[at].quota
       and now <= server.deadline
       and (server.left == 0 or time < server.deadline)
   }

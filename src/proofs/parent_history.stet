@@ -9,8 +9,8 @@ spec fn matches_history(servers: [Server], switch_cost: Ticks, now: Int, history
 
 spec fn is_accounted_for(server: Server, switch_cost: Ticks, history: [Slot], at: Int) -> Bool {
   opaque
-  period = server.supply.period
-  budget = server.supply.budget
+  period = server.quota.period
+  budget = server.quota.budget
   server.deadline >= period
     and server.deadline % period == 0
     and granted(history, at, server.deadline - period, server.deadline)

@@ -12,11 +12,11 @@ spec fn has_time_to_hold(
   end: Int,
 ) -> Bool {
   0 <= at < servers.size
-    and switch_cost + end - now <= servers[at].left <= switch_cost + servers[at].supply.budget
+    and switch_cost + end - now <= servers[at].left <= switch_cost + servers[at].quota.budget
     and (every ahead, server in servers {
       not goes_before(servers, ahead, at)
         or server.left == 0
-        or server.left == turn(server.supply, switch_cost)
+        or server.left == turn(server.quota, switch_cost)
     })
     and every time: Count {
       if now <= time.value < servers[at].deadline {
@@ -81,7 +81,7 @@ proof fn hold_may_begin(
   slot: Slot,
 ) {
   require is_on_track(before, switch_cost, slot.start), slot.use == :grant(at)
-  require delays.size == before.size, holds_fit(supplies_of(before), delays, switch_cost)
+  require delays.size == before.size, holds_fit(quotas_of(before), delays, switch_cost)
   require is_most_urgent(before, at), are_charged(before, charged, switch_cost, at, slot)
   require is_ready_to_renew(charged, switch_cost, slot.end),
     are_renewed(charged, after, switch_cost, slot.end)
@@ -108,13 +108,12 @@ proof fn new_turns_fit_behind(
   at: Int,
   ticks: Int,
 ) {
-  require 0 <= at < servers.size == delays.size, 0 <= ticks < servers[at].supply.period
-  require holds_fit(supplies_of(servers), delays, switch_cost)
+  require 0 <= at < servers.size == delays.size, 0 <= ticks < servers[at].quota.period
+  require holds_fit(quotas_of(servers), delays, switch_cost)
   claim all_turns(servers, switch_cost, ticks) <= max(ticks - delays[at], 0)
 
-  prove all_turns(servers, switch_cost, ticks)
-    == needed_by(supplies_of(servers), switch_cost, ticks)
+  prove all_turns(servers, switch_cost, ticks) == needed_by(quotas_of(servers), switch_cost, ticks)
 
   interval = Count { value: ticks }
-  prove not holdup.holds_up(supplies_of(servers), delays, switch_cost, at, interval.value)
+  prove not holdup.holds_up(quotas_of(servers), delays, switch_cost, at, interval.value)
 }

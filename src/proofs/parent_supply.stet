@@ -47,11 +47,11 @@ proof fn turn_can_finish(servers: [Server], switch_cost: Ticks, now: Int, at: In
 proof fn budget_is_available(parent: Parent, at: Int, round: Int) {
   require 0 <= at < parent.servers.size, round >= 0
 
-  spec supply = parent.servers[at].supply
-  claim available_in(parent.grants(at), supply.period, round) >= supply.budget
+  spec quota = parent.servers[at].quota
+  claim available_in(parent.grants(at), quota.period, round) >= quota.budget
 
-  start = round * supply.period
-  end = (round + 1) * supply.period
+  start = round * quota.period
+  end = (round + 1) * quota.period
   if end <= parent.now {
     past_is_as_granted(parent.history, at, parent.now, start, end)
   } else if start < parent.now {
@@ -73,13 +73,13 @@ proof fn first_ticks_are_dependable(
 ) {
   require 0 <= at < parent.servers.size, round >= 0
 
-  spec supply = parent.servers[at].supply
-  spec start = round * supply.period
+  spec quota = parent.servers[at].quota
+  spec start = round * quota.period
 
-  require start <= end <= (round + 1) * supply.period
+  require start <= end <= (round + 1) * quota.period
 
   claim available(dependable(parent.budgets(at), set_aside), start, end)
-    >= min(available(parent.grants(at), start, end), supply.budget - set_aside)
+    >= min(available(parent.grants(at), start, end), quota.budget - set_aside)
 
   decreases end - start
 
@@ -92,7 +92,7 @@ proof fn first_ticks_are_dependable(
 pub spec fn Parent.follows(self, before: Parent, slot: Slot) -> Bool {
   before.now == slot.start < slot.end == @now
     and @history == before.history + [slot]
-    and supplies_of(@servers) == supplies_of(before.servers)
+    and quotas_of(@servers) == quotas_of(before.servers)
     and if slot.use is :grant(at) {
       at < before.servers.size
         and is_part_of_turn(before.servers[at], before.switch_cost, at, slot)
@@ -101,7 +101,7 @@ pub spec fn Parent.follows(self, before: Parent, slot: Slot) -> Bool {
 }
 
 pub proof fn slot_adds_budgets(before: Parent, after: Parent, slot: Slot, at: Int) {
-  require after.follows(before, slot), 0 <= at < before.supplies().size
+  require after.follows(before, slot), 0 <= at < before.quotas().size
   claim before.budgets(at).is_prefix_of(after.budgets(at))
   claim every tick in slot.start..slot.end {
     after.budgets(at)[tick]
@@ -114,12 +114,12 @@ pub proof fn slot_adds_budgets(before: Parent, after: Parent, slot: Slot, at: In
 
   server = before.servers[at]
   prove every tick in 0..slot.start {
-    budget_at(before.history + [slot], at, server.supply, tick)
-      == budget_at(before.history, at, server.supply, tick)
+    budget_at(before.history + [slot], at, server.quota, tick)
+      == budget_at(before.history, at, server.quota, tick)
   }
 
   prove every tick in slot.start..slot.end {
-    budget_at(before.history + [slot], at, server.supply, tick)
+    budget_at(before.history + [slot], at, server.quota, tick)
       == if slot.use is :grant(holder) and holder == at {
         slot.budget - (tick - slot.start)
       } else {
@@ -143,9 +143,9 @@ proof fn budget_runs_down(
   require is_accounted_for(server, switch_cost, history, at),
     every earlier in history { earlier.end <= slot.start }
   require slot.use is :grant(_), is_part_of_turn(server, switch_cost, at, slot)
-  require server.deadline - server.supply.period <= slot.start <= tick < slot.end <= server.deadline
-  claim budget_at(history + [slot], at, server.supply, tick) == slot.budget - (tick - slot.start)
+  require server.deadline - server.quota.period <= slot.start <= tick < slot.end <= server.deadline
+  claim budget_at(history + [slot], at, server.quota, tick) == slot.budget - (tick - slot.start)
 
-  start = server.deadline - server.supply.period
-  prove tick / server.supply.period * server.supply.period == start
+  start = server.deadline - server.quota.period
+  prove tick / server.quota.period * server.quota.period == start
 }

@@ -15,7 +15,7 @@ spec fn is_covered(servers: [Server], switch_cost: Ticks, at: Int, due: Int) -> 
   server = servers[at]
   due == 0
     or server.left == 0
-    or due <= server.left - server.supply.budget - switch_cost
+    or due <= server.left - server.quota.budget - switch_cost
     or any ahead, other in servers { goes_before(servers, ahead, at) and due <= other.left }
 }
 
