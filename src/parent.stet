@@ -18,7 +18,7 @@ part proofs/parent_supply
 part proofs/parent_switches
 
 // In each period, one switch enters a subsystem, and one returns to whatever that interrupted.
-pub fn overhead(switch_cost: Ticks) -> Size { 2 * switch_cost }
+pub fn switching(switch_cost: Ticks) -> Size { 2 * switch_cost }
 
 pub fn load(quotas: [Quota], switch_cost: Ticks) -> Workload {
   Workload.new(quotas.map(quota => as_task(quota, switch_cost)))
@@ -29,7 +29,7 @@ pub fn as_task(quota: Quota, switch_cost: Ticks) -> Task {
   Task { name: "", cost: turn(quota, switch_cost), period: quota.period, deadline: quota.period }
 }
 
-fn turn(quota: Quota, switch_cost: Ticks) -> Size { quota.budget + overhead(switch_cost) }
+fn turn(quota: Quota, switch_cost: Ticks) -> Size { quota.budget + switching(switch_cost) }
 
 // Each case holds the subsystem's position in the system.
 pub type Use = idle | enter(Size) | grant(Size) | leave(Size)
@@ -213,7 +213,7 @@ pub fn Parent.admit(quotas: [Quota], switch_cost: Ticks) -> Parent? {
   }
 
   proof each_turn_must_fit(quotas, switch_cost)
-  if quotas.any(quota => quota.gap() < overhead(switch_cost)) { return none }
+  if quotas.any(quota => quota.gap() < switching(switch_cost)) { return none }
   workload = load(quotas, switch_cost)
   proof load_decides_fit(quotas, switch_cost, workload)
   if not workload.fits_processor() { return none }

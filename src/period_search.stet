@@ -1,5 +1,6 @@
 // Chooses the period of a subsystem's budget. A short one pays its overhead more often, and a long
-// one leaves longer gaps, which take a larger budget to make up for.
+// one leaves longer gaps, which take a larger budget to make up for. The *overhead* is what every
+// period costs on top of its supply: two switches, and the part of the budget that's set aside.
 //
 // The choice may cost a thousandth more than the cheapest. These are the routes to it, in order:
 // 1. If just one period is allowed, or the tasks overload the processor, there's nothing to choose.

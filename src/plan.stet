@@ -6,7 +6,7 @@ import ./holdup { Holdup, holds_fit, is_first_holdup }
 import ./parent { Parent }
 import ./period_search { best_period, is_nearly_as_cheap, is_usable }
 import ./subsystem { Subsystem, better_supply_passes, empty_budget_fails }
-import ./supply { Quota, Supply, Ticks }
+import ./supply { PositiveTicks, Quota, Supply, Ticks }
 import ./workload { Bottleneck, Workload }
 
 pub type Sizing =
@@ -22,8 +22,16 @@ pub type Verdict =
 // There's a sizing for each subsystem, in order.
 pub data Plan { sizings: List<Sizing>, verdict: Verdict }
 
-// `supply` is what was being tested.
-pub data Undecided { subsystem: Subsystem, supply: Supply }
+pub type Undecided { pub readonly subsystem: Subsystem, tested: Supply }
+
+// What can't be shown to be either enough or too little. A budget is a whole one.
+pub type Question = budget(ticks: Int, period: PositiveTicks) | whole_processor
+
+// A supply with no gaps is the same at every period.
+pub fn Undecided.question(self) -> Question {
+  if @tested.gap() == 0 { return :whole_processor }
+  :budget(@subsystem.budget_for(@tested), @tested.period)
+}
 
 // A budget leaves room for two switches and passes the supply test, and one tick less fails it.
 // With no budget, all that two switches leave fails it. Either way, it fails where the team is
@@ -42,27 +50,27 @@ pub spec fn is_exact(subsystem: Subsystem, switch_cost: Ticks, sizing: Sizing) -
   }
 }
 
-// Whether the period is allowed and has room for `overhead`, and the whole budget is enough.
-pub spec fn would_do(subsystem: Subsystem, overhead: Int, quota: Quota) -> Bool {
-  subsystem.allows(quota.period) and quota.gap() >= overhead and subsystem.is_enough(quota)
+// Whether the period is allowed and has room for `switching`, and the whole budget is enough.
+pub spec fn would_do(subsystem: Subsystem, switching: Int, quota: Quota) -> Bool {
+  subsystem.allows(quota.period) and quota.gap() >= switching and subsystem.is_enough(quota)
 }
 
 // Whether the rival would save at most a thousandth of the chosen quota's share.
-pub spec fn is_within_a_thousandth(chosen: Quota, rival: Quota, overhead: Int) -> Bool {
-  999 * (chosen.budget + overhead) * rival.period
-    <= 1000 * (rival.budget + overhead) * chosen.period
+pub spec fn is_within_a_thousandth(chosen: Quota, rival: Quota, switching: Int) -> Bool {
+  999 * (chosen.budget + switching) * rival.period
+    <= 1000 * (rival.budget + switching) * chosen.period
 }
 
 // A subsystem has a budget if any allowed period has room for one, and no other would save more
 // than a thousandth of its share. Otherwise it's told of its longest period.
 pub spec fn is_well_chosen(subsystem: Subsystem, switch_cost: Ticks, sizing: Sizing) -> Bool {
-  overhead = 2 * switch_cost
+  switching = 2 * switch_cost
   match sizing {
     :fits(least, _) => subsystem.allows(least.period) and every rival: Quota {
-      if would_do(subsystem, overhead, rival) { is_within_a_thousandth(least, rival, overhead) }
+      if would_do(subsystem, switching, rival) { is_within_a_thousandth(least, rival, switching) }
     }
     :cannot_fit(most, _) => most.period == subsystem.periods.longest
-      and every rival: Quota { not would_do(subsystem, overhead, rival) }
+      and every rival: Quota { not would_do(subsystem, switching, rival) }
   }
 }
 
@@ -117,7 +125,7 @@ pub fn Plan.new(system: System) -> Plan fails Undecided uses nothing {
 
   sizings = parallel.map(system.subsystems, subsystem => {
     size(subsystem, system.switch_cost) catch edf.Undecided { supply } {
-      fail Undecided { subsystem, supply }
+      fail Undecided { subsystem, tested: supply }
     }
   })
 
@@ -149,21 +157,21 @@ fn size(subsystem: Subsystem, switch_cost: Ticks) -> Sizing {
     any quota: Quota { would_do(subsystem, 2 * switch_cost, quota) }
   }
 
-  overhead = parent.overhead(switch_cost)
+  switching = parent.switching(switch_cost)
   longest = subsystem.periods.longest
-  most = Quota { period: longest, budget: max(longest - overhead, 0) }
-  proof longest_has_most_room(subsystem, most, overhead)
+  most = Quota { period: longest, budget: max(longest - switching, 0) }
+  proof longest_has_most_room(subsystem, most, switching)
   if subsystem.bottleneck(most) is some(found) { return :cannot_fit(most, found) }
 
   // What's set aside is paid for in every period and supplies nothing, just as the switches are.
-  set_aside = subsystem.set_aside()
-  period = best_period(subsystem, overhead + set_aside)
+  overhead = switching + subsystem.set_aside()
+  period = best_period(subsystem, overhead)
   tested = subsystem.least_supply(Supply { period, budget: 0 })
     else panic("the best period has room, since the longest does")
-  least = Quota { period, budget: tested.budget + set_aside }
+  least = Quota { period, budget: subsystem.budget_for(tested) }
   proof empty_budget_fails(subsystem, period)
-  proof least_is_cheapest(subsystem, tested, overhead + set_aside)
-  proof whole_is_cheapest(subsystem, least, overhead)
+  proof least_is_cheapest(subsystem, tested, overhead)
+  proof whole_is_cheapest(subsystem, least, switching)
   :fits(least, where_it_fails(subsystem, Quota { period, budget: least.budget - 1 }))
 }
 
@@ -175,17 +183,17 @@ fn where_it_fails(subsystem: Subsystem, short: Quota) -> Bottleneck {
 }
 
 // One supply test decides whether any allowed period has room for a budget.
-proof fn longest_has_most_room(subsystem: Subsystem, most: Quota, overhead: Size) {
-  require most.period == subsystem.periods.longest, most.budget == max(most.period - overhead, 0)
+proof fn longest_has_most_room(subsystem: Subsystem, most: Quota, switching: Size) {
+  require most.period == subsystem.periods.longest, most.budget == max(most.period - switching, 0)
 
   spec set_aside = subsystem.set_aside()
-  claim subsystem.is_enough(most) == would_do(subsystem, overhead, most)
-  claim if would_do(subsystem, overhead, most) {
-    is_usable(subsystem, overhead + set_aside, most.less(set_aside))
+  claim subsystem.is_enough(most) == would_do(subsystem, switching, most)
+  claim if would_do(subsystem, switching, most) {
+    is_usable(subsystem, switching + set_aside, most.less(set_aside))
   }
 
   claim every rival: Quota {
-    if would_do(subsystem, overhead, rival) { would_do(subsystem, overhead, most) }
+    if would_do(subsystem, switching, rival) { would_do(subsystem, switching, most) }
   } by {
     empty_budget_fails(subsystem, rival.period)
     better_supply_passes(subsystem, rival.less(set_aside), most.less(set_aside))
@@ -216,22 +224,22 @@ proof fn least_is_cheapest(subsystem: Subsystem, least: Supply, overhead: Size) 
 }
 
 // What holds of the part of a budget that's tested holds of the whole.
-proof fn whole_is_cheapest(subsystem: Subsystem, least: Quota, overhead: Size) {
+proof fn whole_is_cheapest(subsystem: Subsystem, least: Quota, switching: Size) {
   spec set_aside = subsystem.set_aside()
 
   require least.budget > set_aside
   require every budget in 0..least.budget - set_aside { not subsystem.passes(least.period, budget) }
   require every rival: Supply {
-    if is_usable(subsystem, overhead + set_aside, rival) {
-      is_nearly_as_cheap(least.less(set_aside), rival, overhead + set_aside)
+    if is_usable(subsystem, switching + set_aside, rival) {
+      is_nearly_as_cheap(least.less(set_aside), rival, switching + set_aside)
     }
   }
 
   claim every budget in 0..least.budget { not subsystem.is_enough(Quota { ..least, budget }) }
   claim every rival: Quota {
-    if would_do(subsystem, overhead, rival) { is_within_a_thousandth(least, rival, overhead) }
+    if would_do(subsystem, switching, rival) { is_within_a_thousandth(least, rival, switching) }
   } by {
     empty_budget_fails(subsystem, rival.period)
-    prove is_usable(subsystem, overhead + set_aside, rival.less(set_aside))
+    prove is_usable(subsystem, switching + set_aside, rival.less(set_aside))
   }
 }

@@ -6,7 +6,7 @@ import ./kernel { Span }
 import ./parent
 import ./plan { Plan, Sizing, Undecided, Verdict }
 import ./subsystem { Subsystem }
-import ./supply { Quota, Supply, Ticks }
+import ./supply { Quota, Ticks }
 import ./trial { Outcome }
 import ./workload { Bottleneck, Workload }
 
@@ -21,22 +21,21 @@ pub fn plan_text(system: System, plan: Plan) -> Text {
 
 fn sizing_text(subsystem: Subsystem, sizing: Sizing, switch_cost: Ticks) -> Text {
   title = "{subsystem.name} ({subsystem.policy.name})"
-  overhead = parent.overhead(switch_cost)
-  set_aside = subsystem.set_aside()
+  switching = parent.switching(switch_cost)
   match sizing {
     :fits(least, bottleneck) => {
-      share = percent(Integer.from_int(least.budget + overhead), Integer.from_int(least.period))
-      one_less = Quota { ..least, budget: least.budget - 1 }.less(set_aside)
+      share = percent(Integer.from_int(least.budget + switching), Integer.from_int(least.period))
+      one_less = Quota { ..least, budget: least.budget - 1 }
       "{title}: budget {least.budget}, period {least.period}, {share} with switching\n"
         + "  set by {demand_text(subsystem.workload, bottleneck, least.period)}\n"
-        + "  worst supply {supply_text(least.less(set_aside), bottleneck)}, "
-        + "or {supply_text(one_less, bottleneck)} with one tick less\n"
+        + "  worst supply {supply_text(subsystem, least, bottleneck)}, "
+        + "or {supply_text(subsystem, one_less, bottleneck)} with one tick less\n"
         + "{holds_line(subsystem, bottleneck)}\n"
     }
 
     :cannot_fit(most, bottleneck) => "{title}: no budget is enough\n"
       + "  fails at {demand_text(subsystem.workload, bottleneck, most.period)}\n"
-      + "  worst supply {supply_text(most.less(set_aside), bottleneck)}, "
+      + "  worst supply {supply_text(subsystem, most, bottleneck)}, "
       + "with all that switching leaves of period {most.period}\n"
       + "{holds_line(subsystem, bottleneck)}\n"
   }
@@ -65,7 +64,8 @@ fn average_text(workload: Workload, period: Int) -> Text {
   "at least {average}"
 }
 
-fn supply_text(supply: Supply, bottleneck: Bottleneck) -> Text {
+fn supply_text(subsystem: Subsystem, quota: Quota, bottleneck: Bottleneck) -> Text {
+  supply = subsystem.supply_from(quota)
   match bottleneck.interval {
     :ticks(length, _) => "{supply.least_in(length)}"
     :hyperperiod if supply.gap() == 0 => "{supply.budget} a period"
@@ -101,14 +101,9 @@ fn abridged(number: Integer) -> Text {
 }
 
 pub fn undecided_text(undecided: Undecided) -> Text {
-  supply = undecided.supply
-
-  // The whole processor is the same supply at every period.
-  (question, advice) = if supply.gap() > 0 {
-    budget = supply.budget + undecided.subsystem.set_aside()
-    ("{budget} ticks in every {supply.period} are enough", "a shorter period")
-  } else {
-    ("the whole processor is enough", "lighter tasks or rounder task periods")
+  (question, advice) = match undecided.question() {
+    :budget(ticks, period) => ("{ticks} ticks in every {period} are enough", "a shorter period")
+    :whole_processor => ("the whole processor is enough", "lighter tasks or rounder task periods")
   }
 
   "{undecided.subsystem.name}: can't decide whether {question}, "

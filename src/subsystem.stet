@@ -79,6 +79,12 @@ pub fn Subsystem.set_aside(self) -> Ticks {
   find_longest_delay(@workload.tasks)
 }
 
+// The part of a quota that the supply test counts on.
+pub fn Subsystem.supply_from(self, quota: Quota) -> Supply { quota.less(@set_aside()) }
+
+// The whole budget that it takes to give this supply. It may not fit in the period.
+pub fn Subsystem.budget_for(self, supply: Supply) -> Int { supply.budget + @set_aside() }
+
 // The supply test, for a whole budget.
 pub spec fn Subsystem.is_enough(self, quota: Quota) -> Bool {
   @passes(quota.period, max(quota.budget - longest_delay(@workload.tasks), 0))
@@ -101,8 +107,7 @@ pub spec fn Subsystem.fails_at(self, short: Quota, found: Bottleneck) -> Bool {
   }
 }
 
-// Raises the budget of `floor` just until it passes, with nothing set aside. Returns none if even
-// the whole period fails.
+// Raises the budget of `floor` just until it passes. Returns none if even the whole period fails.
 pub fn Subsystem.least_supply(self, floor: Supply) -> Supply? {
   claim if succeeds and result is some(found) {
     found.period == floor.period
@@ -124,7 +129,7 @@ pub fn Subsystem.bottleneck(self, short: Quota) -> Bottleneck? {
   claim if succeeds and result is some(found) { @fails_at(short, found) }
 
   match @policy {
-    :edf => edf.bottleneck(@workload, short.less(@set_aside()))
+    :edf => edf.bottleneck(@workload, @supply_from(short))
     :rm | :dm | :fp => fixed_priority.bottleneck(@workload.tasks, short, @set_aside())
   }
 }
