@@ -3,6 +3,7 @@
 // A late job keeps running, and its task's later jobs wait behind it, unless the task drops it. So
 // only each task's oldest unfinished job is stored, and a backlog takes no memory. A stale job is
 // only taken out of the ready queue when it comes first, since until then it's in nobody's way.
+import hint
 import ./schedule {
   Progress, Schedule, dropping_can_wait, dropping_keeps_misses, dropping_keeps_pick, grants_agree,
   nothing_is_stale, holder_keeps_running, idling_changes_nothing, picked_task_keeps_running,
@@ -16,6 +17,7 @@ part proofs/child
 // What a job really takes, whatever its task declared.
 pub type ActualCost = Int where it >= 1
 
+// `missed` counts the jobs that finished late, were dropped, or are due but unfinished.
 pub data TaskRecord { finished: Int = 0, missed: Int = 0, worst_response: Int = 0 }
 
 // What the job that's picked does. It waits if there's too little budget left for its hold.
@@ -33,8 +35,10 @@ type Runner {
   drops_late: Bool,
   release: Int,
   left: ActualCost,
-  record: TaskRecord = TaskRecord {},  // of the jobs that finished
+  finished: Int = 0,
+  finished_late: Int = 0,
   dropped: Int = 0,
+  worst_response: Int = 0,
 }
 
 // A task in a queue. Ties go to the better rank, which is its position in the subsystem.
@@ -45,15 +49,15 @@ fn comes_first(a: Entry, b: Entry) -> Bool { (a.time, a.rank) < (b.time, b.rank)
 pub type Child {
   is_edf: Bool,
   runners: List<Runner> = [],
-  waiting: Heap<Entry> = Heap(),  // by release
-  ready: Heap<Entry> = Heap(),    // by deadline under EDF, and otherwise by rank alone
+  upcoming: Heap<Entry> = Heap(),  // by release
+  ready: Heap<Entry> = Heap(),     // by deadline under EDF, and otherwise by rank alone
   // The ticks that are left of a hold. No job is readied until then, so the holder stays first.
   pub readonly held: Ticks = 0,
   pub readonly clock: ProofOnly<Int> = proof_only(0),  // when it last ran
 }
-  claim is_heap(@waiting.items(), comes_first), is_heap(@ready.items(), comes_first)
-  claim are_queued_once(@waiting.items(), @ready.items(), @runners.size)
-  claim are_waiting(@waiting.items(), @runners)
+  claim is_heap(@upcoming.items(), comes_first), is_heap(@ready.items(), comes_first)
+  claim are_queued_once(@upcoming.items(), @ready.items(), @runners.size)
+  claim are_upcoming(@upcoming.items(), @runners)
   claim are_ready(@ready.items(), @runners, @is_edf, @clock)
   claim every runner in @runners { runner.after + runner.hold <= runner.cost }
   claim @held == 0 or is_first_holding(@ready.items(), @runners, @held)
@@ -80,10 +84,10 @@ spec fn Runner.progress(self) -> Progress {
     drops_late: @drops_late,
     release: @release,
     left: @left,
-    finished: @record.finished,
-    late: @record.missed,
+    finished: @finished,
+    late: @finished_late,
     dropped: @dropped,
-    worst_response: @record.worst_response,
+    worst_response: @worst_response,
   }
 }
 
@@ -132,7 +136,7 @@ pub fn Child.new(subsystem: Subsystem, costs: [ActualCost]) -> Child {
       left: cost,
     })
 
-    child.waiting.push(Entry { time: task.offset, rank }, comes_first)
+    child.upcoming.push(Entry { time: task.offset, rank }, comes_first)
   }
 
   child
@@ -150,6 +154,9 @@ pub fn Child.run(edit self, start: Int, limit: Int, budget: Int) -> Burst {
   } else {
     every task in @schedule().tasks { task.release >= result.end }
   }
+
+  // Inlined, this would slow down every slot of the kernel, and most of those aren't grants.
+  hint.no_inline()
 
   var end = if @held > 0 { limit } else { @catch_up(start, limit) }
   spec caught_up = @stored()
@@ -175,7 +182,11 @@ pub fn Child.run(edit self, start: Int, limit: Int, budget: Int) -> Burst {
   ticks = min(end - start, if hold > 0 { hold } else { @runners[rank].ordinary_ticks() })
   end = start + ticks
   @held = if hold > 0 { hold - ticks } else { 0 }
-  if @runners[rank].left > ticks { @runners[rank].left -= ticks } else { @finish_first(rank, end) }
+  if @runners[rank].left > ticks {
+    @runners[rank].left -= ticks
+  } else {
+    @end_first(rank, end, :finish)
+  }
 
   proof if hold > 0 {
     holder_keeps_running(caught_up, rank, start, end, budget)
@@ -207,7 +218,7 @@ fn Child.catch_up(edit self, now: Int, limit: Int) -> Int {
     if not @runners[rank].drops_late { return end }
     due = @runners[rank].release + @runners[rank].deadline
     if due > now { return min(end, due) }
-    @drop_first(rank, now)
+    @end_first(rank, now, :drop)
   }
 }
 
@@ -219,47 +230,41 @@ fn Child.release_jobs(edit self, now: Int, limit: Int) -> Int {
   claim @runners == old @runners, @is_edf == old @is_edf, @held == 0
 
   @clock = proof_only(now)
-  while @waiting.peek() is some(next) {
+  while @upcoming.peek() is some(next) {
     if next.time > now {
-      proof heap_root_is_minimum(@waiting.items(), comes_first)
+      proof heap_root_is_minimum(@upcoming.items(), comes_first)
       return min(limit, next.time)
     }
 
     due = if @is_edf { next.time + @runners[next.rank].deadline } else { 0 }
     @ready.push(Entry { time: due, rank: next.rank }, comes_first)
-    @waiting.pop(comes_first)
+    @upcoming.pop(comes_first)
   }
 
   limit
 }
 
-// Finishes the first ready job, whose task then waits for its next release.
-fn Child.finish_first(edit self, rank: Size, now: Int) {
-  proved require @ready.items().first() is some(first) and first.rank == rank, @held == 0
-  spec before = (old self).stored()
-  claim @stored() == before.with_task(rank, before.tasks[rank].after_job(now), 0)
-  claim @clock == old @clock
+// How a job ends. With one that's dropped go any behind it that are stale too.
+type Ending = finish | drop
 
-  @runners[rank].finish_job(now)
+// Ends the first ready job, and queues its task for its next release.
+inline fn Child.end_first(edit self, rank: Size, now: Int, ending: Ending) {
+  proved require @is_first(rank), @held == 0
+  proved require ending == :finish or @runners[rank].progress().is_stale(now)
+  spec before = (old self).stored()
+  spec task = before.tasks[rank]
+  spec next = if ending == :finish { task.after_job(now) } else { task.without_stale(now) }
+  claim @stored() == before.with_task(rank, next, 0), @clock == old @clock
+
+  match ending {
+    :finish => @runners[rank].finish_job(now)
+    :drop => @runners[rank].drop_jobs(@runners[rank].overdue(now))
+  }
+
   @ready.pop(comes_first)
   prove places(@ready.items(), rank) == 0
   prove every entry in @ready.items() { entry.rank != rank }
-  @waiting.push(Entry { time: @runners[rank].release, rank }, comes_first)
-}
-
-// Drops the first ready job, and any behind it that are stale too.
-fn Child.drop_first(edit self, rank: Size, now: Int) {
-  proved require @ready.items().first() is some(first) and first.rank == rank, @held == 0
-  proved require @runners[rank].progress().is_stale(now)
-  spec before = (old self).stored()
-  claim @stored() == before.with_task(rank, before.tasks[rank].without_stale(now), 0)
-  claim @clock == old @clock
-
-  @runners[rank].drop_jobs(@runners[rank].overdue(now))
-  @ready.pop(comes_first)
-  prove places(@ready.items(), rank) == 0
-  prove every entry in @ready.items() { entry.rank != rank }
-  @waiting.push(Entry { time: @runners[rank].release, rank }, comes_first)
+  @upcoming.push(Entry { time: @runners[rank].release, rank }, comes_first)
 }
 
 // The length of the job's hold if that comes next, or else 0. Its place is counted from the job's
@@ -280,9 +285,9 @@ fn Runner.finish_job(edit self, now: Int) {
   // Its deadline fell inside the hold that it ended with, which nothing may cut short.
   if @drops_late and response > @deadline { return @drop_jobs(1) }
 
-  @record.finished += 1
-  if response > @deadline { @record.missed += 1 }
-  @record.worst_response = max(@record.worst_response, response)
+  @finished += 1
+  if response > @deadline { @finished_late += 1 }
+  @worst_response = max(@worst_response, response)
   @release += @period
   @left = @cost
 }
@@ -307,15 +312,14 @@ pub spec fn are_records_of(records: [TaskRecord], schedule: Schedule, now: Int) 
   }
 }
 
-// Each task's record, in which dropped jobs, and unfinished ones that were due by `now`, count as
-// missed.
 pub fn Child.records(self, now: Int) -> List<TaskRecord> {
   proved require @clock <= now
   claim are_records_of(result, @schedule(), now)
 
   proof dropping_keeps_misses(@stored(), @clock, now)
-  @runners.map(runner => {
-    missed = runner.record.missed + runner.dropped + runner.overdue(now)
-    TaskRecord { ..runner.record, missed }
+  @runners.map(runner => TaskRecord {
+    finished: runner.finished,
+    missed: runner.finished_late + runner.dropped + runner.overdue(now),
+    worst_response: runner.worst_response,
   })
 }

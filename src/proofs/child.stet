@@ -4,12 +4,12 @@ part of child
 
 spec fn places(queue: [Entry], rank: Int) -> Int { queue.count(entry => entry.rank == rank) }
 
-spec fn are_queued_once(waiting: [Entry], ready: [Entry], count: Int) -> Bool {
-  every rank in 0..count { places(waiting, rank) + places(ready, rank) == 1 }
+spec fn are_queued_once(upcoming: [Entry], ready: [Entry], count: Int) -> Bool {
+  every rank in 0..count { places(upcoming, rank) + places(ready, rank) == 1 }
 }
 
-spec fn are_waiting(waiting: [Entry], runners: [Runner]) -> Bool {
-  every entry in waiting {
+spec fn are_upcoming(upcoming: [Entry], runners: [Runner]) -> Bool {
+  every entry in upcoming {
     entry.rank < runners.size and entry.time == runners[entry.rank].release
   }
 }
@@ -27,9 +27,13 @@ spec fn is_first_holding(ready: [Entry], runners: [Runner], held: Int) -> Bool {
   ready.first() is some(first) and first.rank < runners.size and held <= runners[first.rank].left
 }
 
+spec fn Child.is_first(self, rank: Int) -> Bool {
+  @ready.items().first() is some(first) and first.rank == rank
+}
+
 // Whether every job that's released before `end` has been moved to the ready queue.
 spec fn Child.has_released(self, end: Int) -> Bool {
-  every entry in @waiting.items() { entry.time >= end }
+  every entry in @upcoming.items() { entry.time >= end }
 }
 
 proof fn queues_decide(child: Child, start: Int, end: Int) {
