@@ -158,46 +158,62 @@ pub fn Child.run(edit self, start: Int, limit: Int, budget: Int) -> Burst {
   // Inlined, this would slow down every slot of the kernel, and most of those aren't grants.
   hint.no_inline()
 
-  var end = if @held > 0 { limit } else { @catch_up(start, limit) }
+  end = if @held > 0 { limit } else { @catch_up(start, limit) }
   spec caught_up = @stored()
   proof dropping_can_wait((old self).stored(), old @clock, start)
   proof if @held == 0 { queues_decide(self, start, end) }
-  rank = @ready.peek()?.rank else {
+  burst = if @ready.peek() is some(first) {
+    proof dropping_keeps_pick(caught_up, first.rank, start)
+    @run_first(first.rank, start, end, budget)
+  } else {
     proof idling_changes_nothing(caught_up, start, end, budget)
     proof nothing_is_stale(caught_up, end)
-    proof grants_agree((old self).schedule(), caught_up, start, end, budget)
-    @clock = proof_only(end)
-    return Burst { end, task: none }
+    Burst { end, task: none }
   }
 
-  proof dropping_keeps_pick(caught_up, rank, start)
+  proof grants_agree((old self).schedule(), caught_up, start, burst.end, budget)
+  @clock = proof_only(burst.end)
+  burst
+}
+
+// The first ready job works if it has no hold just ahead. Otherwise it holds if it has begun to or
+// has the budget to, and waits if not.
+fn Child.run_first(edit self, rank: Size, start: Int, limit: Int, budget: Int) -> Burst {
+  proved require @is_first(rank), @stays_first(rank, start, limit), 0 < limit - start <= budget
+  spec before = (old self).stored()
+  claim start < result.end <= limit, result.task == rank, @clock == old @clock
+  claim @stored().without_stale(result.end) == before.after_grant(start, result.end, budget)
+
   hold = if @held > 0 { @held } else { @runners[rank].hold_reached() }
-  if @held == 0 and hold > budget {
-    proof waiting_changes_nothing(caught_up, rank, start, end, budget)
-    proof grants_agree((old self).schedule(), caught_up, start, end, budget)
-    @clock = proof_only(end)
-    return Burst { end, task: rank, activity: :wait }
+  if hold == 0 {
+    end = start + min(limit - start, @runners[rank].ordinary_ticks())
+    proof picked_task_keeps_running(before, rank, start, end, budget)
+    @advance(rank, start, end, held: 0)
+    Burst { end, task: rank, activity: :run }
+  } else if @held > 0 or hold <= budget {
+    end = start + min(limit - start, hold)
+    proof holder_keeps_running(before, rank, start, end, budget)
+    @advance(rank, start, end, held: hold - (end - start))
+    Burst { end, task: rank, activity: :hold }
+  } else {
+    proof waiting_changes_nothing(before, rank, start, limit, budget)
+    Burst { end: limit, task: rank, activity: :wait }
   }
+}
 
-  ticks = min(end - start, if hold > 0 { hold } else { @runners[rank].ordinary_ticks() })
-  end = start + ticks
-  @held = if hold > 0 { hold - ticks } else { 0 }
-  if @runners[rank].left > ticks {
-    @runners[rank].left -= ticks
+// Gives the first ready job the ticks from `start` up to `end`, which leave `held` of its hold.
+inline fn Child.advance(edit self, rank: Size, start: Int, end: Int, held: Ticks) {
+  proved require @is_first(rank), start < end, end - start + held <= @runners[rank].left
+  spec before = (old self).stored()
+  claim @stored() == before.with_task(rank, before.tasks[rank].after_burst(start, end), held)
+  claim @clock == old @clock
+
+  @held = held
+  if @runners[rank].left > end - start {
+    @runners[rank].left -= end - start
   } else {
     @end_first(rank, end, :finish)
   }
-
-  proof if hold > 0 {
-    holder_keeps_running(caught_up, rank, start, end, budget)
-  } else {
-    picked_task_keeps_running(caught_up, rank, start, end, budget)
-  }
-
-  proof grants_agree((old self).schedule(), caught_up, start, end, budget)
-  prove @stored() == caught_up.with_task(rank, caught_up.tasks[rank].after_burst(start, end), @held)
-  @clock = proof_only(end)
-  Burst { end, task: rank, activity: if hold > 0 { :hold } else { :run } }
 }
 
 // Readies the jobs that are released by `now`, and drops stale ones until the first isn't. Returns

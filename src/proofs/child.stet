@@ -31,6 +31,13 @@ spec fn Child.is_first(self, rank: Int) -> Bool {
   @ready.items().first() is some(first) and first.rank == rank
 }
 
+// Whether this task is picked at `start`, and no release or drop can change that before `end`.
+spec fn Child.stays_first(self, rank: Int, start: Int, end: Int) -> Bool {
+  schedule = @stored()
+  schedule.picks_until(rank, start, end)
+    and (@held > 0 or every task in schedule.tasks { task.release <= start or task.release >= end })
+}
+
 // Whether every job that's released before `end` has been moved to the ready queue.
 spec fn Child.has_released(self, end: Int) -> Bool {
   every entry in @upcoming.items() { entry.time >= end }
