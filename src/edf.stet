@@ -3,7 +3,7 @@
 // Intervals are tested in windows that double, until edf_stops.stet says to stop. Each window is
 // walked backward, since one deadline with time to spare vouches for many before it.
 import ./supply {
-  Supply, Ticks, larger_supplies_more, least_budget_for, longer_supplies_more, max_ticks,
+  Count, Supply, Ticks, larger_supplies_more, least_budget_for, longer_supplies_more, max_ticks,
   worst_supply,
 }
 import ./workload {
@@ -32,11 +32,8 @@ pub spec fn is_covered(tasks: [Task], period: Int, budget: Int, interval: Int) -
   interval <= 0 or needed(tasks, interval) <= worst_supply(period, budget, interval)
 }
 
-// Unlike an Int, this may be as long as any hyperperiod.
-pub spec data Length { ticks: Int }
-
 pub spec fn passes(tasks: [Task], period: Int, budget: Int) -> Bool {
-  every length: Length { is_covered(tasks, period, budget, length.ticks) }
+  every length: Count { is_covered(tasks, period, budget, length.value) }
 }
 
 // Whether `found` names the shortest interval that fails with `short`, and the heaviest task that's

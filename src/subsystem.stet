@@ -2,7 +2,7 @@
 import ./edf
 import ./fixed_priority
 import ./supply {
-  PositiveTicks, Quota, Supply, Ticks, half_the_period_supplies_more, max_ticks,
+  Count, PositiveTicks, Quota, Supply, Ticks, half_the_period_supplies_more, max_ticks,
   shorter_gaps_supply_more, worst_supply,
 }
 import ./workload { Bottleneck, Task, Workload, find_longest_delay, longest_delay }

@@ -27,7 +27,7 @@ pub spec fn worst_supply(period: Int, budget: Int, interval: Int) -> Int {
   (interval - gap) / period * budget + max((interval - gap) % period - gap, 0)
 }
 
-// A time, or a number of ticks or periods, that needn't fit in an Int.
+// A time, or a number of ticks or periods, that needn't fit in an Int. A hyperperiod may not.
 pub spec data Count { value: Int }
 
 // The ticks from `start` up to `end` that a subsystem has been granted, or may still be. `grants`

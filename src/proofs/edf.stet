@@ -173,22 +173,22 @@ proof fn ways_to_settle(workload: Workload, supply: Supply, checked: Int) {
   tasks = workload.tasks
   if not covers(tasks, supply, 0, checked) { return }
   if workload.hyperperiod.value() <= checked {
-    prove every length: Length {
-      is_covered(tasks, supply.period, supply.budget, length.ticks)
+    prove every length: Count {
+      is_covered(tasks, supply.period, supply.budget, length.value)
     } by {
-      one_hyperperiod_is_enough(workload, supply, length.ticks)
+      one_hyperperiod_is_enough(workload, supply, length.value)
     }
   } else if is_full_and_implicit(workload, supply, checked) {
-    prove every length: Length {
-      is_covered(tasks, supply.period, supply.budget, length.ticks)
+    prove every length: Count {
+      is_covered(tasks, supply.period, supply.budget, length.value)
     } by {
-      if length.ticks > checked { load_is_enough(workload, supply, length.ticks) }
+      if length.value > checked { load_is_enough(workload, supply, length.value) }
     }
   } else if checked > 2 * supply.gap() and lines_have_crossed(tasks, supply, checked) {
-    prove every length: Length {
-      is_covered(tasks, supply.period, supply.budget, length.ticks)
+    prove every length: Count {
+      is_covered(tasks, supply.period, supply.budget, length.value)
     } by {
-      if length.ticks > checked { stays_ahead(tasks, supply, checked, length.ticks) }
+      if length.value > checked { stays_ahead(tasks, supply, checked, length.value) }
     }
   }
 }

@@ -46,8 +46,7 @@ proof fn passing_turns_fit(quotas: [Quota], delays: [Ticks], switch_cost: Ticks,
       not holds_up(quotas, delays, switch_cost, at, interval.value)
     }
   } by {
-    length = edf.Length { ticks: interval.value }
-    covered_is_not_held_up(quotas, delays, switch_cost, turns, at, length.ticks)
+    covered_is_not_held_up(quotas, delays, switch_cost, turns, at, interval.value)
   }
 }
 

@@ -17,14 +17,14 @@ pub proof fn better_supply_passes(subsystem: Subsystem, worse: Supply, better: S
   }
 
   if not is_as_good(better, worse) { return }
-  prove every length: edf.Length {
-    worst_supply(worse.period, worse.budget, length.ticks)
-      <= worst_supply(better.period, better.budget, length.ticks)
+  prove every length: Count {
+    worst_supply(worse.period, worse.budget, length.value)
+      <= worst_supply(better.period, better.budget, length.value)
   } by {
     if better.gap() == 0 or (better.budget >= worse.budget and better.gap() <= worse.gap()) {
-      shorter_gaps_supply_more(worse, better, length.ticks)
+      shorter_gaps_supply_more(worse, better, length.value)
     } else {
-      half_the_period_supplies_more(worse, better, length.ticks)
+      half_the_period_supplies_more(worse, better, length.value)
     }
   }
 }
