@@ -29,7 +29,7 @@ test "holdups agree with the plain version" {
     for _ in 0..8 {
       period = 3 + rng.below([20, 200][rng.below(2)])
       quotas.push(Quota { period, budget: 1 + rng.below(period / 2) })
-      if Parent.admit(quotas, switch_cost) is none { _ = quotas.pop() }
+      if Parent.admit(quotas, switch_cost) is not :admitted(_, _) { _ = quotas.pop() }
     }
 
     var delays = List<Ticks>()

@@ -20,7 +20,7 @@ part proofs/parent_switches
 // In each period, one switch enters a subsystem, and one returns to whatever that interrupted.
 pub fn switching(switch_cost: Ticks) -> Size { 2 * switch_cost }
 
-pub fn load(quotas: [Quota], switch_cost: Ticks) -> Workload {
+fn load(quotas: [Quota], switch_cost: Ticks) -> Workload {
   Workload.new(quotas.map(quota => as_task(quota, switch_cost)))
 }
 
@@ -200,10 +200,16 @@ pub spec fn needed_by(quotas: [Quota], switch_cost: Ticks, time: Int) -> Int {
   quotas.sum(quota => time / quota.period * (quota.budget + 2 * switch_cost))
 }
 
-// Returns none if the budgets and their switches need more than the processor. It allows no delays.
-pub fn Parent.admit(quotas: [Quota], switch_cost: Ticks) -> Parent? {
-  claim (result is not none) == all_fit(quotas, switch_cost)
-  claim if result is some(parent) {
+// `load` is the share of the processor that the budgets and their switches take.
+pub type Admission =
+  | admitted(load: Workload, Parent)
+  | overloaded(load: Workload)
+  | no_room_to_switch  // some budget and its switches are longer than its own period
+
+// Makes a parent if the budgets and their switches fit in the processor. It allows no delays.
+pub fn Parent.admit(quotas: [Quota], switch_cost: Ticks) -> Admission {
+  claim (result is :admitted(_, _)) == all_fit(quotas, switch_cost)
+  claim if result is :admitted(_, parent) {
     parent.quotas() == quotas
       and parent.switch_cost == switch_cost
       and parent.allows_no_delay()
@@ -213,14 +219,15 @@ pub fn Parent.admit(quotas: [Quota], switch_cost: Ticks) -> Parent? {
   }
 
   proof each_turn_must_fit(quotas, switch_cost)
-  if quotas.any(quota => quota.gap() < switching(switch_cost)) { return none }
+  if quotas.any(quota => quota.gap() < switching(switch_cost)) { return :no_room_to_switch }
   workload = load(quotas, switch_cost)
   proof load_decides_fit(quotas, switch_cost, workload)
-  if not workload.fits_processor() { return none }
+  if not workload.fits_processor() { return :overloaded(workload) }
   servers =
     quotas.map(quota => Server { quota, deadline: quota.period, left: turn(quota, switch_cost) })
 
-  Parent { now: 0, switch_cost, delays: List.filled(servers.size, 0), servers }
+  parent = Parent { now: 0, switch_cost, delays: List.filled(servers.size, 0), servers }
+  :admitted(workload, parent)
 }
 
 // Allows each subsystem its delay, unless that would hold up the others' budgets.

@@ -18,6 +18,11 @@ fn uses_of(take parent: Parent, ticks: Int) -> List<Use> {
   by_tick
 }
 
+fn parent_of(quotas: [Quota], switch_cost: Ticks) -> Parent {
+  :admitted(_, parent) = Parent.admit(quotas, switch_cost) else panic("it fits")
+  parent
+}
+
 fn letter(use: Use) -> Str {
   match use {
     :idle => "."
@@ -29,13 +34,13 @@ fn letter(use: Use) -> Str {
 
 test "a short period's turn nests inside a long one's" {
   quotas = [Quota { period: 6, budget: 1 }, Quota { period: 18, budget: 5 }]
-  parent = Parent.admit(quotas, switch_cost: 1) else panic("it fits")
+  parent = parent_of(quotas, switch_cost: 1)
   expect uses_of(parent, 21).map(letter).join("") == "(a)(bb(a)bbb(a))..(a)"
 }
 
 test "a more urgent turn waits for the end of a hold" {
   quotas = [Quota { period: 6, budget: 1 }, Quota { period: 18, budget: 6 }]
-  var parent = Parent.admit(quotas, switch_cost: 1) else panic("it fits")
+  var parent = parent_of(quotas, switch_cost: 1)
   expect parent.allow([0, 4]) == Holdup { subsystem: 1, interval: 6, demand: 7 }
   expect parent.allow([0, 3]) is none
   expect uses_of(parent, 21).map(letter).join("") == "(a)(bbbbb(a)(a)b).(a)"
@@ -43,9 +48,10 @@ test "a more urgent turn waits for the end of a hold" {
 
 test "admission is exact" {
   thirds = List.filled(3, Quota { period: 9, budget: 1 })
-  expect Parent.admit(thirds, switch_cost: 1) is not none
-  expect Parent.admit(thirds + [Quota { period: 1_000_000_000_000, budget: 1 }], 1) is none
-  expect Parent.admit(thirds[..1], switch_cost: 5) is none
+  expect Parent.admit(thirds, switch_cost: 1) is :admitted(_, _)
+  expect Parent.admit(thirds + [Quota { period: 1_000_000_000_000, budget: 1 }], 1)
+    is :overloaded(_)
+  expect Parent.admit(thirds[..1], switch_cost: 5) is :no_room_to_switch
 }
 
 fn allow_longest_delays(edit parent: Parent) {
@@ -68,10 +74,10 @@ test "each period has exactly its budget, and each change of subsystem is paid f
     for _ in 0..12 {
       period = 3 + rng.below(38)
       quotas.push(Quota { period, budget: 1 + rng.below(period / 3) })
-      if Parent.admit(quotas, switch_cost) is none { _ = quotas.pop() }
+      if Parent.admit(quotas, switch_cost) is not :admitted(_, _) { _ = quotas.pop() }
     }
 
-    var parent = Parent.admit(quotas, switch_cost) else panic("it fits")
+    var parent = parent_of(quotas, switch_cost)
     if may_hold { allow_longest_delays(edit parent) }
     by_tick = uses_of(parent, 600)
     for at, quota in quotas {

@@ -131,9 +131,12 @@ pub fn Plan.new(system: System) -> Plan fails Undecided uses nothing {
 
   quotas = fitting_quotas(sizings)
   if quotas.size < sizings.size { return Plan { sizings, verdict: :some_cannot_fit } }
-  load = parent.load(quotas, system.switch_cost)
-  var admitted = Parent.admit(quotas, system.switch_cost)
-    else return Plan { sizings, verdict: :overloaded(load) }
+  var (load, admitted) = match Parent.admit(quotas, system.switch_cost) {
+    :admitted(share, scheduler) => (share, scheduler)
+    :overloaded(share) => return Plan { sizings, verdict: :overloaded(share) }
+    :no_room_to_switch => panic("each budget was sized with room for its switches")
+  }
+
   if admitted.allow(system.subsystems.map(subsystem => subsystem.set_aside())) is some(found) {
     return Plan { sizings, verdict: :held_up(found) }
   }
