@@ -109,30 +109,59 @@ fn Draft.add_task(edit self, take task: Task) {
   section.tasks[task.name] = task
 }
 
-type Field = cost | period | deadline | offset | hold | after | late
+table Field | needs: Str {
+  cost      | "a number of ticks"
+  period    | "a number of ticks"
+  deadline  | "a number of ticks"
+  offset    | "a number of ticks"
+  hold      | "a number of ticks"
+  after     | "a number of ticks"
+  late      | "drop or finish"
+}
 
-fn parse_task(name: Str, words: [Str]) -> Task {
-  check_name(name)
-  var fields = Map<Field, Ticks>(), late: Late? = none
+// What a task's line has given so far.
+type Fields {
+  cost: Ticks? = none,
+  period: Ticks? = none,
+  deadline: Ticks? = none,
+  offset: Ticks = 0,
+  hold: Ticks? = none,
+  after: Ticks? = none,
+  late: Late = :finish,
+}
+
+fn parse_fields(words: [Str]) -> Fields {
+  var fields = Fields {}, given = List<Field>()
   for pair in words.chunks(2) {
     field = Field.from_name(pair[0])
       else fail bad("expected cost, period, deadline, offset, hold, after or late, not '{pair[0]}'")
-    if field == :late {
-      [_, choice] = pair else fail bad("late needs drop or finish")
-      if late is not none { fail bad("late is given twice") }
-      late = Late.from_name(choice) else fail bad("late must be drop or finish, not '{choice}'")
-      continue
+    [_, word] = pair else fail bad("{field.name} needs {field.needs}")
+    if given.has(field) { fail bad("{field.name} is given twice") }
+    given.push(field)
+    match field {
+      :cost => fields.cost = parse_ticks(field.name, word, least: 1)
+      :period => fields.period = parse_ticks(field.name, word, least: 1)
+      :deadline => fields.deadline = parse_ticks(field.name, word, least: 1)
+      :offset => fields.offset = parse_ticks(field.name, word, least: 0)
+      :hold => fields.hold = parse_ticks(field.name, word, least: 1)
+      :after => fields.after = parse_ticks(field.name, word, least: 0)
+      :late => fields.late = parse_late(word)
     }
-
-    [_, value] = pair else fail bad("{field.name} needs a number of ticks")
-    if fields.has(field) { fail bad("{field.name} is given twice") }
-    least = if field is :offset | :after { 0 } else { 1 }
-    fields[field] = parse_ticks(field.name, value, least)
   }
 
-  cost = fields.get(:cost) else fail bad("task {name} has no cost")
-  period = fields.get(:period) else fail bad("task {name} has no period")
-  deadline = fields.get(:deadline) else period
+  fields
+}
+
+fn parse_late(word: Str) -> Late {
+  Late.from_name(word) else fail bad("late must be drop or finish, not '{word}'")
+}
+
+fn parse_task(name: Str, words: [Str]) -> Task {
+  check_name(name)
+  fields = parse_fields(words)
+  cost = fields.cost else fail bad("task {name} has no cost")
+  period = fields.period else fail bad("task {name} has no period")
+  deadline = fields.deadline else period
   if deadline > period {
     fail bad("the deadline of {deadline} is past the period of {period}")
   }
@@ -141,15 +170,14 @@ fn parse_task(name: Str, words: [Str]) -> Task {
     fail bad("the cost of {cost} is more than the deadline of {deadline}")
   }
 
-  if fields.has(:after) and not fields.has(:hold) { fail bad("after needs a hold") }
-  hold = fields.get(:hold) else 0
-  after = fields.get(:after) else 0
+  if fields.after is not none and fields.hold is none { fail bad("after needs a hold") }
+  hold = fields.hold else 0
+  after = fields.after else 0
   if after + hold > cost {
     fail bad("the hold ends after {after + hold} ticks, which is more than the cost of {cost}")
   }
 
-  offset = fields.get(:offset) else 0
-  Task { name, cost, period, deadline, offset, hold, after, late: late else :finish }
+  Task { name, cost, period, deadline, offset: fields.offset, hold, after, late: fields.late }
 }
 
 fn parse_periods(range: Str) -> Periods {
