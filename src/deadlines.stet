@@ -72,7 +72,7 @@ proof fn policy_is_on_time(
     prove every rank, task in keeping_stale(first, budgets, now).tasks {
       is_on_time(task, now)
     } by {
-      // Each rank has its own argument, since the tasks below it can't delay it.
+      // Each rank has its own argument, in which the tasks below it only count by their holds.
       fixed_is_on_time(first, declared, supply, budgets, rank, now)
     }
   }
