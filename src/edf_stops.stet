@@ -50,7 +50,7 @@ fn next_step(workload: Workload, supply: Supply, checked: Int, cutoff: Cutoff?) 
 }
 
 fn first_deadline(tasks: [Task]) -> Int {
-  tasks.map(task => task.deadline).min() else panic("there are tasks")
+  tasks.min_by(task => task.deadline)?.deadline else panic("there are tasks")
 }
 
 // How far a test can go in a moment. Counting rounds, and not seconds, gives the same plan on any
