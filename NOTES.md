@@ -17,11 +17,10 @@ None.
 11. No line break inside a comment ever silently hides what follows it.
 
 ## Other rules
-- The `switch` line is required, even if it's 0. Names have ASCII letters, digits, `_` and `-`. Outside a comment, a lone CR or a form feed is just a space.
+- The `switch` line is required, even if it's 0. Names have ASCII letters, digits, `_` and `-`.
 - One of a period's two switches enters the subsystem, and the other returns to whatever it interrupted. Switching between the tasks of one subsystem belongs in the tasks' costs.
 - The supply test ignores offsets, and assumes that all tasks are released together. Only a run uses them.
 - Under EDF, the period that's quick to test is a short one if that will do, or else a long one at which a deadline sets the budget.
-- Where the hyperperiod could be named after 4096 periods, a failing interval up to twice that long may still be named instead.
 - The command exits with 4 sooner than give a budget that may not be the least. The budget that it then names is a whole one, with what's set aside.
 - A hold of one tick is still traced as a hold, and gives its subsystem the plan's fourth line. No demand over the hyperperiod is blocking.
 - The parent runs the earliest deadline first, and a tie goes to the subsystem that's listed first.

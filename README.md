@@ -1,26 +1,120 @@
 # budgets
 
-Finds the smallest periodic budget that each subsystem needs for its own tasks, and then runs the subsystems' different schedulers beneath one parent, in simulated time.
+`budgets` is for people who put several teams' real-time software on one processor, such as the instruments, motion and sound of a flight simulator. Each team has tasks that repeat and have deadlines, and it schedules them in its own way. The command works out how much of the processor each team needs, and whether they all fit. It can then run them together in simulated time, to show that one team's trouble doesn't make another miss a deadline.
 
-    stet build -o tmp/budgets
-    tmp/budgets plan examples/simulator.txt
-    tmp/budgets run examples/simulator.txt --overrun motion=300
-    tmp/budgets run examples/simulator.txt --ticks 5000 --trace
+## An example
+
+Build the command, from the top of this project:
+
+    $ stet build -o tmp/budgets
+
+Then look at the description of a system that comes with it:
+
+    $ cat examples/simulator.txt
+    # A training simulator, with a tick of one microsecond.
+    switch 20
+
+    subsystem instruments edf
+      task attitude   cost 1800  period 16667  deadline 12000
+      task airspeed   cost 900   period 20000
+      task map        cost 9000  period 100000
+
+    subsystem motion rm
+      task actuators  cost 350   period 2000
+      task washout    cost 900   period 10000
+      task buffet     cost 1200  period 25000  offset 500
+
+    subsystem sound dm period 1000..4000
+      task mixer      cost 600   period 5333
+      task warnings   cost 300   period 50000  deadline 4000
+      task engines    cost 1500  period 21333
+
+Each team's part is a *subsystem*, and time is counted in whole *ticks*. The task `actuators` has a new *job* every 2000 ticks. Each job costs 350 ticks of work, and is due when the next one comes in, unless a `deadline` says sooner. The word after a subsystem's name is its *policy*, which decides which of its jobs goes first. The `switch` line says that it takes 20 ticks to move the processor from one subsystem to another.
+
+Now ask for a plan:
+
+    $ tmp/budgets plan examples/simulator.txt
+    instruments (edf): budget 1057, period 4211, 26.06% with switching
+      set by task map, interval 100000, demand 24300
+      worst supply 24304, or 24280 with one tick less
+
+    motion (rm): budget 407, period 1201, 37.22% with switching
+      set by task buffet, interval 20000, demand 6500
+      worst supply 6502, or 6485 with one tick less
+
+    sound (dm): budget 300, period 1408, 24.15% with switching
+      set by task mixer, interval 5333, demand 900
+      worst supply 900, or 897 with one tick less
+
+    accepted: budgets and switching take 87.42% of the processor
+
+Motion is given 407 ticks in every 1201. The 407 ticks are its *budget*, and the 1201 are the budget's *period*, which the command chose. Each period also costs two switches, so motion's *share* of the processor is 37.22%. The system is accepted because the three shares fit together.
+
+The next two lines say why motion needs that much. In an interval of 20000 ticks, `buffet` and the tasks ahead of it can ask for 6500 ticks of work, which is their *demand*. A budget may come anywhere in its period, and the *worst supply* is what the interval is sure to get, however badly the budgets fall. With budgets of 407 that's 6502, which is enough, but with 406 it's only 6485. Comparing demand with worst supply in this way, wherever it matters, is called the *supply test*.
+
+Finally, run the system while motion's jobs *overrun*, and take three times what they declared. A *parent* scheduler grants each subsystem its budget, and the subsystem's own policy spends it. The command prints the same plan again, which `tail` leaves out here, and then what happened:
+
+    $ tmp/budgets run examples/simulator.txt --overrun motion=300 | tail -n 17
+    subsystem    budget  most used in a period  used in all
+    instruments    1057                   1057       243000
+    motion          407                    407       339031
+    sound           300                    300       189300
+
+    task                  deadline  worst response  finished  missed
+    instruments.attitude     12000            8108        60       0
+    instruments.airspeed     20000           12282        50       0
+    instruments.map         100000           96900        10       0
+    motion.actuators          2000          355140       322     500
+    motion.washout           10000               -         0     100
+    motion.buffet            25000               -         0      39
+    sound.warnings            4000            1855        20       0
+    sound.mixer               5333            4664       188       0
+    sound.engines            21333           20145        47       0
+
+    ran 1,000,000 ticks: 639 deadlines missed
+
+Motion misses its own deadlines, but it never gets more than its 407 ticks, and the other teams miss none. A job's *response* is the time from when it comes in to when it finishes.
+
+## What's proved, and what's only tested
+
+The compiler proves these for systems of any size, whenever the command gives an answer:
+
+- Each budget passes the supply test at its period, and every smaller one fails. One tick less fails at the task and interval that the plan names.
+- No other period that the team allows would cut its share by more than a thousandth of that share.
+- No subsystem is granted more than its budget in any of its periods, and it has been granted all of it by the end of each.
+- In an accepted system, a subsystem misses no deadline unless `--overrun` names it or one of its tasks.
+
+It isn't proved that the command gives an answer. Planning can take minutes or longer, or give up, in the cases under [Speed and limits](#speed-and-limits).
+
+The proofs start once the description has been read, and stop before the results are printed. So reading, printing and the exit codes are only tested. So are the trace, the ticks that each subsystem is shown to have used, and how long planning takes. [The proofs in full](#the-proofs-in-full) has both lists complete.
 
 ## Describing a system
 
-    switch 20                            # what one switch between subsystems costs
+A description has one `switch` line, and each `subsystem` line is followed by its `task` lines, as in the example. A `#` starts a comment. A file named `-` is standard input.
 
-    subsystem motion rm                  # its budget's period is chosen for it
-      task actuators  cost 350  period 2000
-      task buffet     cost 1200 period 25000  offset 500
+| Line | Meaning |
+|-|-|
+| `switch 20` | One switch between subsystems costs 20 ticks. |
+| `subsystem motion rm` | The subsystem has the policy `rm`, and its budget may have any period. |
+| `subsystem sound dm period 1000..4000` | The budget's period is chosen from this range. One number fixes it. |
+| `task mixer cost 600 period 5333` | The task has a new job of 600 ticks every 5333. |
 
-    subsystem sound dm period 1000..4000 # or chosen from a range, or fixed by one number
-      task warnings   cost 300  period 50000  deadline 4000
+A task may also have these, in any order:
 
-Times are whole ticks, up to 10^12. A deadline is at most the task's period, which is its default. The policies are all preemptive: `edf` (earliest deadline first), `rm` (shortest period first), `dm` (shortest deadline first) and `fp` (first listed first). A file named `-` is standard input.
+| Field | Meaning |
+|-|-|
+| `deadline 4000` | A job is due this long after it comes in. That's at most the task's period, which is the default. |
+| `offset 500` | The first job comes in at this time, and not at 0. |
+| `hold 40 after 300` | Part of each job can't be interrupted. See [Holds](#holds). |
+| `late drop` | A job is abandoned at its deadline. See [Late jobs](#late-jobs). |
 
-Lines end, and are counted, at LF or CR LF. A comment is bad input if it has another character that an editor may show as a new line: a lone CR, a vertical tab, a form feed, U+0085, U+2028 or U+2029. One byte order mark is ignored at the start of any line, so teams' files can be joined.
+Times are whole ticks, up to 10^12. The policies are `edf` (earliest deadline first, or EDF), `rm` (shortest period first), `dm` (shortest deadline first) and `fp` (first listed first). The last three are called *fixed priorities*. Under all four, a more urgent job interrupts a less urgent one, and a tie goes to the task that's listed first.
+
+Lines end, and are counted, at LF or CR LF. A comment is bad input if it has another character that an editor may show as a new line: a lone CR, a vertical tab, a form feed, U+0085, U+2028 or U+2029. Outside a comment, a lone CR or a form feed is just a space.
+
+Teams' files can be joined into one description, but each must end with a line ending. Otherwise a comment on its last line takes in the next file's first line. One byte order mark is ignored at the start of any line.
+
+### Holds
 
 A task can hold the processor, for a transfer that mustn't be interrupted:
 
@@ -28,35 +122,34 @@ A task can hold the processor, for a transfer that mustn't be interrupted:
 
 Each of its jobs does 300 ticks of work (`after` is 0 by default), and then 40 that nothing may interrupt, not even another subsystem. Both are part of its cost. The hold begins only if it fits in what's left of this period's budget. Otherwise the job waits, and while it's the one picked, the budget runs down and no task runs.
 
-A task can abandon a job that has gone stale, so that it doesn't drag the team's other tasks down:
+With that line in the example, motion's plan gains a fourth line:
 
-      task map        cost 9000 period 100000 late drop
-
-With `late finish`, which is the default, a late job runs on. With `late drop`, a job that's still unfinished at its deadline is dropped, whatever made it late, and the task's next job starts afresh at its usual time. Finishing exactly at the deadline is on time. A hold that has begun still runs to its end, though its job counts as dropped. The plan doesn't depend on `late`.
-
-## Reading the plan
-
-    motion (rm): budget 407, period 1201, 37.22% with switching
+    motion (rm): budget 446, period 1201, 40.47% with switching
       set by task buffet, interval 20000, demand 6500
       worst supply 6502, or 6485 with one tick less
+      holds: 39 of each budget set aside, 0 of the demand is blocking
 
-Motion gets 407 ticks in every 1201. Over 20000 ticks, `buffet` and the tasks ahead of it can ask for 6500. However badly the budgets fall, they supply 6502, but budgets of 406 might not.
+A task's *delay* is its hold less one, so a hold of one tick delays nobody. Waiting can waste the end of any budget, so the subsystem's longest delay is *set aside*, and the worst supply is that of the rest of the budget. The demand includes *blocking*, which is the longest delay of a task that's ranked lower, or under EDF, of one whose deadline is longer than the interval, if anything is due in it.
 
-A subsystem with a hold gets a fourth line:
-
-      holds: 4 of each budget set aside, 2 of the demand is blocking
-
-A task's *delay* is its hold less one. Waiting can waste the end of any budget, so the worst supply is that of the budget less the subsystem's longest delay. The demand includes *blocking*, which is the longest delay of a task that's ranked lower, or under EDF, of one whose deadline is longer than the interval, if anything is due in it.
-
-Each period also costs two switches. The system is accepted if budgets and switches together fit in the processor, and no hold delays them too long:
+A hold can also keep other subsystems waiting. If it could do so for too long, the system is rejected, with a line like this:
 
     rejected: a hold in motion delays other budgets, interval 10, demand 11
 
-That's the shortest interval that's too short for the budgets and switches of the whole periods in it, plus the longest delay of a subsystem with a longer period. Each team's period is chosen without looking at other teams, and can be very short if switching is cheap. A `period` range that starts higher leaves more time for others' holds.
+That's the shortest interval that's too short for the budgets and switches of the whole periods in it, plus the longest delay of a subsystem with a longer period. Each team's period is chosen for its own share, without looking at other teams or their holds, and can be very short if switching is cheap. A `period` range that starts higher leaves more time for others' holds.
 
-## Running it
+### Late jobs
 
-`run` prints the plan, runs an accepted system, and reports what each subsystem used and how each task fared.
+A task can abandon a job that has gone stale:
+
+      task map        cost 9000 period 100000 late drop
+
+With `late finish`, which is the default, a late job runs on. With `late drop`, a job that's still unfinished at its deadline is dropped, whatever made it late, and the task's next job starts afresh at its usual time. Either way, finishing exactly at the deadline is on time. A hold that has begun still runs to its end, though its job counts as dropped, even if the hold was the last of its work. The plan doesn't depend on `late`.
+
+Dropping doesn't keep a job from dragging its team down, since the job may still use the team's budget until its deadline. If the example's `attitude` is marked `late drop`, then `--overrun instruments.attitude=200` makes `airspeed` miss 9 deadlines, and `map` all 10.
+
+## Options and exit codes
+
+`plan FILE` prints the plan. `run FILE` prints it too, and then runs the system if it was accepted. It takes these options:
 
 | Option | |
 |-|-|
@@ -66,15 +159,13 @@ That's the shortest interval that's too short for the budgets and switches of th
 
 Held ticks count as used, and waiting ones don't. An overrun never moves, lengthens or repeats a hold. A dropped job counts as missed, once, and not as finished or toward the worst response. The ticks that it ran count as used.
 
-It exits with 0 if all is well, 1 for a rejected system, 2 for bad input, 3 for lost output, 4 if the test can't be decided, and 5 if a deadline was missed in the run.
+The command exits with 0 if all is well, 1 for a rejected system, 2 for bad input, 3 for lost output, 4 if the supply test can't be decided, and 5 if a deadline was missed in the run.
 
-## What's proved
+## The proofs in full
 
-These hold for systems of any size, whenever the program gives an answer. It isn't proved that it gives one: planning can take minutes or longer, or give up with exit code 4. The proofs start once the description has been read, and stop before the results are printed.
+These hold for systems of any size, whenever the command gives an answer. The supply test sets the subsystem's longest delay aside, and counts blocking as demand.
 
-The *supply test* asks whether a budget covers the tasks' demand in time, however badly it falls in its periods. It sets the subsystem's longest delay aside, and counts blocking as demand.
-
-**The plan**
+### What's proved of the plan
 
 - A subsystem is tested and run with exactly the tasks that were read, in its policy's order, with ties as listed.
 - Its budget passes the supply test at its period, and every smaller one fails. The test is defined over every interval, though the code only looks at a few.
@@ -87,7 +178,7 @@ The *supply test* asks whether a budget covers the tasks' demand in time, howeve
 - If every subsystem has a budget, the system is accepted exactly if those budgets and their switches fit in the processor, and no hold delays them too long. That's only for the chosen periods. A rejected system may fit at others, which save that last thousandth or leave time for a hold.
 - A system is rejected for a hold only if its budgets fit. The rejection names the shortest interval that's too short, its demand, and the first subsystem whose hold causes the longest delay there.
 
-**The run**
+### What's proved of the run
 
 - The parent has exactly the planned budgets. Whatever is held or overrun, it never grants a subsystem more than its budget in any of its periods, and has granted all of it by the end of each. So every interval gets at least the worst supply that the test counts on.
 - At least one whole switch comes before the first grant, and between grants to different subsystems. Switching never comes out of a budget.
@@ -99,21 +190,20 @@ The *supply test* asks whether a budget covers the tasks' demand in time, howeve
 - `--overrun` changes the cost of only the tasks that it names, and never lowers one.
 - In an accepted system, a subsystem misses no deadline and has no job dropped, unless `--overrun` names it or one of its tasks. That's so whatever its policy and offsets, whatever any team holds, and however long the run. With no `--overrun`, a run never ends with a miss.
 
-## What's only tested
+### What's only tested
 
-- Reading the description and the options, and printing: the text, the percentages, the worst supplies and set-aside ticks that are shown, the average demand that's shown for a hyperperiod, and the exit codes.
-- How long a run lasts, and the total of missed deadlines on its last line.
-- The trace, including which ticks it calls `hold` or `wait`, and the ticks that each subsystem is shown to have used.
-- That a named task does overrun, by how much, and which `--overrun` wins.
-- That `late` changes nothing in the plan.
-- Which subsystem each switch is shown to enter or leave.
-- That EDF does go on to the hyperperiod soon after those 4096 periods, and that it's the *least* common multiple of the periods.
-- How long planning takes, and that a chosen period is one that can be decided.
-- With no holds, one tick less really misses a deadline on the worst supply, as well as failing the test. With holds the test is cautious, and it may not.
+- Reading the description and the options is only tested, and so is printing. That includes the text, the percentages, the worst supplies and set-aside ticks that are shown, the average demand that's shown for a hyperperiod, and the exit codes.
+- So are how long a run lasts, and the total of missed deadlines on its last line.
+- So is the trace, including which ticks it calls `hold` or `wait`, and which subsystem each switch enters or leaves. So are the ticks that each subsystem is shown to have used.
+- Tests show that a named task does overrun, by how much, and which `--overrun` wins.
+- They show that `late` changes nothing in the plan.
+- They show that EDF does go on to the hyperperiod soon after those 4096 periods, and that it's the *least* common multiple of the periods. A failing interval up to twice as long as the 4096 may still be named instead.
+- They check how long planning takes, and that a chosen period is one that can be decided.
+- They show that with no holds, one tick less really misses a deadline on the worst supply, as well as failing the test. With holds the test is cautious, and it may not.
 
 The compiler checks that planning reads no clock, or anything else but the description, so a plan doesn't depend on how fast or busy the machine is. Overflow and indexes are checked at run time. `stet prove` lists one assumption about this code: that `after_slot`, which is one step of the parent, returns.
 
-## Speed
+## Speed and limits
 
 The example is planned in a few milliseconds, and an hour of it runs in under a second. Forty subsystems of 250 tasks are planned in a second or two on four cores. Under fixed priorities, the time grows with the square of one subsystem's tasks: a thousand take five seconds, and four thousand take over a minute.
 
