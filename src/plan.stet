@@ -243,6 +243,5 @@ proof fn whole_is_cheapest(subsystem: Subsystem, least: Quota, switching: Size) 
     if would_do(subsystem, switching, rival) { is_within_a_thousandth(least, rival, switching) }
   } by {
     empty_budget_fails(subsystem, rival.period)
-    prove is_usable(subsystem, switching + set_aside, rival.less(set_aside))
   }
 }

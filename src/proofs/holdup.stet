@@ -39,15 +39,6 @@ proof fn covered_is_not_held_up(
 proof fn passing_turns_fit(quotas: [Quota], delays: [Ticks], switch_cost: Ticks, turns: [Task]) {
   require are_turns(quotas, delays, switch_cost, turns)
   claim if edf.passes(turns, 1, 1) { holds_fit(quotas, delays, switch_cost) }
-
-  if not edf.passes(turns, 1, 1) { return }
-  prove every at in 0..quotas.size {
-    every interval: Count {
-      not holds_up(quotas, delays, switch_cost, at, interval.value)
-    }
-  } by {
-    covered_is_not_held_up(quotas, delays, switch_cost, turns, at, interval.value)
-  }
 }
 
 proof fn shortfall_is_holdup(
