@@ -3,7 +3,6 @@
 // A late job keeps running, and its task's later jobs wait behind it, unless the task drops it. So
 // only each task's oldest unfinished job is stored, and a backlog takes no memory. A stale job is
 // only taken out of the ready queue when it comes first, since until then it's in nobody's way.
-import hint
 import ./schedule {
   Progress, Schedule, dropping_can_wait, dropping_keeps_misses, dropping_keeps_pick, grants_agree,
   nothing_is_stale, holder_keeps_running, idling_changes_nothing, picked_task_keeps_running,
@@ -155,9 +154,6 @@ pub fn Child.run(edit self, start: Int, limit: Int, budget: Int) -> Burst {
     every task in @schedule().tasks { task.release >= result.end }
   }
 
-  // Inlined, this would slow down every slot of the kernel, and most of those aren't grants.
-  hint.no_inline()
-
   end = if @held > 0 { limit } else { @catch_up(start, limit) }
   spec caught_up = @stored()
   proof dropping_can_wait((old self).stored(), old @clock, start)
@@ -263,7 +259,8 @@ fn Child.release_jobs(edit self, now: Int, limit: Int) -> Int {
 // How a job ends. With one that's dropped go any behind it that are stale too.
 type Ending = finish | drop
 
-// Ends the first ready job, and queues its task for its next release.
+// Ends the first ready job, and queues its task for its next release. It's inlined because a call
+// here slows a run by a few percent.
 inline fn Child.end_first(edit self, rank: Size, now: Int, ending: Ending) {
   proved require @is_first(rank), @held == 0
   proved require ending == :finish or @runners[rank].progress().is_stale(now)
